@@ -1,0 +1,37 @@
+# Notes
+
+## Open questions
+The brief is silent on these. Each has the answer that the app uses today.
+
+- **Where do book weights come from?** From a stock book that's kept elsewhere. Storekeepers copy them onto the count, and a closed count lists the corrections to post there. If nobody posts them, the same shortage comes back next month, and the app can't tell.
+- **Is there one weighing tolerance?** Each powder has its own, since cobalt isn't weighed on the same scale as silica.
+- **Does each accepted batch get the tolerance afresh?** No. All of a count's batches share it, or enough small batches could explain powder that was never missing.
+- **What's the shortage of a powder that's over its book weight?** Less than nothing, so a surplus uses up the tolerance.
+- **May storekeepers see recipes?** No. Recipes are the firm's secret, and whoever knows one could make a theft look like a forgotten batch.
+
+## Rules that must always hold
+Who may see and do what:
+- Only people who were invited can sign in, and a visitor sees nothing.
+- A **storekeeper** starts a count, enters its weights and hands it in. They see the powders, every count's weights, and why a count was returned.
+- A storekeeper never sees a recipe, a suggestion, an accepted batch or the losses that are left after one.
+- A **manager** sees everything, keeps the powders and recipes, decides on counts, and invites storekeepers. A manager never enters or changes a weight.
+- An **admin** is a manager who also gives out roles.
+- Nobody accepts a batch or the losses on a count that they handed in, even after a promotion.
+
+Suggestions:
+- A suggestion is a whole number of batches of one recipe.
+- A suggestion never uses more of any powder than its shortage plus the weighing tolerance.
+- The suggestion that explains the most missing weight comes first.
+- An accepted batch comes off the shortages before anything else is suggested.
+- No missing powder is explained twice: together, a count's accepted batches never use more of a powder than its shortage plus the tolerance.
+- A decision that's made on an out-of-date screen is refused.
+
+Counts:
+- A month has at most one count, and only one count is open at a time, so two months can't both be explaining the same shortage.
+- A count is handed in only when every powder has both of its weights.
+- What was handed in doesn't change, unless a manager returns the count.
+- A returned count has no accepted batches, since its weights may change.
+- A closed count never changes, and nor do its batches.
+- A count's history is only ever added to.
+
+## Other rules
