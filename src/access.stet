@@ -9,8 +9,8 @@ pub table Action | refusal: Str {
 }
 
 table may(role: Role, action: Action) -> Bool {
-  :staff or :admin | :keep_powders => true
-  _                | _             => false
+  :manager or :admin | :keep_powders => true
+  _                  | _             => false
 }
 
 pub fn permit(user: User, action: Action) {
