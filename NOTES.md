@@ -35,3 +35,5 @@ Counts:
 - A count's history is only ever added to.
 
 ## Other rules
+- Weights are in kilograms, to the gram, and at most 1,000,000 kg.
+- No two powders share a name, and nor do two recipes, whatever their capitals.

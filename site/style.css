@@ -23,3 +23,5 @@
 .sign-in-again > .row { order: -1 }
 .sign-in-again::backdrop { background: var(--background) }
 .short-form { max-width: 28rem }
+.short-table { max-width: 40rem }
+footer > .apart { margin-inline-end: auto }

@@ -1,5 +1,5 @@
 // The raw materials that are counted each month.
-import calls
+import calls { Edit, Seen }
 import unicode
 import server/backend { Tx, User }
 import ../share/weights { Weight }
@@ -7,12 +7,19 @@ import ./access
 import ./state { Name, State }
 
 pub data Details { name: Name, tolerance: Weight }
-pub data Powder { key id: Text, name: Name, tolerance: Weight }
+pub data Powder { key id: Text, details: Details }
 
-export query list(_user: User, db: State) -> List<Powder> {
+fn shown(id: Str, saved: state.Powder) -> Powder {
+  Powder { id, details: Details { name: saved.name, tolerance: saved.tolerance } }
+}
+
+// Everyone who is signed in may see the powders.
+export query list(_user: User, db: State) -> List<Powder> { by_name(db) }
+
+pub fn by_name(db: State) -> List<Powder> {
   db.powders.all()
-    .map(row => Powder { id: row.key(), name: row.value().name, tolerance: row.value().tolerance })
-    .sorted_by(powder => unicode.name_key(powder.name))
+    .map(row => shown(row.key(), row.value()))
+    .sorted_by(powder => unicode.name_key(powder.details.name))
 }
 
 export mutation add(user: User, edit db: State, edit tx: Tx, details: Details) -> Text {
@@ -21,6 +28,25 @@ export mutation add(user: User, edit db: State, edit tx: Tx, details: Details) -
   check_name_is_free(db, id, details.name)
   db.powders.insert(id, state.Powder { name: details.name, tolerance: details.tolerance })
   id
+}
+
+export mutation update(user: User, edit db: State, id: Text, change: Edit<Details>) -> Details {
+  access.permit(user, :keep_powders)
+  details = change.over(find(db, id).details)
+  check_name_is_free(db, id, details.name)
+  db.powders.put(id, state.Powder { name: details.name, tolerance: details.tolerance })
+  details
+}
+
+export mutation remove(user: User, edit db: State, seen: Seen<Powder>) {
+  access.permit(user, :keep_powders)
+  id = seen.value.id
+  seen.check_unchanged(find(db, id))
+  db.powders.remove(id)
+}
+
+pub fn find(db: State, id: Str) -> Powder {
+  shown(id, db.powders.get(id) else fail calls.not_found("That powder has been removed."))
 }
 
 fn check_name_is_free(db: State, id: Str, name: Str) {
