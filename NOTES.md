@@ -37,3 +37,4 @@ Counts:
 ## Other rules
 - Weights are in kilograms, to the gram, and at most 1,000,000 kg.
 - No two powders share a name, and nor do two recipes, whatever their capitals.
+- A powder can't be removed while a recipe uses it.

@@ -1,5 +1,51 @@
-// What the scenes share.
+// What the scenes share: a small glaze works, and a way to read its tables.
 import test_tabs { BrowserTab, css }
+import server/scenarios { TestClient }
+import ../share/weights { Portion, Weight }
+import ./people { invited }
+import ./powders
+import ./recipes { Ingredient }
+import ./state { Name }
+
+// Mia is a manager, and Sam is a storekeeper.
+pub data Works { mia: TestClient, sam: TestClient, sam_id: Text }
+
+// | One batch | Silica ±0.5 | Feldspar ±0.5 | Clay ±0.2 | Cobalt ±0.01 |
+// | Celadon   | 10          | 12            | 3         |              |
+// | Clear     | 8           | 2             |           |              |
+// | Blue      | 5           | 5             |           | 0.2          |
+pub fn open_works() -> Works {
+  ((mia, _), (sam, sam_id)) = (invited("mia", :manager), invited("sam"))
+  works = Works { mia, sam, sam_id }
+  works.add_powder("Silica", 0.5)
+  works.add_powder("Feldspar", 0.5)
+  works.add_powder("Clay", 0.2)
+  works.add_powder("Cobalt", 0.01)
+  works.add_recipe("Celadon", [("Silica", 10), ("Feldspar", 12), ("Clay", 3)])
+  works.add_recipe("Clear", [("Silica", 8), ("Feldspar", 2)])
+  works.add_recipe("Blue", [("Silica", 5), ("Feldspar", 5), ("Cobalt", 0.2)])
+  works
+}
+
+pub fn Works.add_powder(self, name: Name, tolerance: Weight) {
+  _ = @mia.send(Server.powders.add(powders.Details { name, tolerance }))
+}
+
+pub fn Works.powder(self, name: Str) -> powders.Powder {
+  @mia.send(Server.powders.list()).first_where(it => it.details.name == name)
+    else panic("no such powder")
+}
+
+pub fn Works.add_recipe(self, name: Name, parts: [(Text, Portion)]) {
+  ingredients =
+    parts.map(((powder, weight)) => Ingredient { powder_id: @powder(powder).id, weight })
+  _ = @mia.send(Server.recipes.add(recipes.Details { name, ingredients }))
+}
+
+pub fn Works.recipe(self, name: Str) -> recipes.Recipe {
+  @mia.send(Server.recipes.list()).first_where(it => it.details.name == name)
+    else panic("no such recipe")
+}
 
 // Reads a table back from the page, with a bar between the cells that aren't blank.
 pub fn rows_of(tab: BrowserTab, label: Str) -> List<Text> {

@@ -42,6 +42,12 @@ export mutation remove(user: User, edit db: State, seen: Seen<Powder>) {
   access.permit(user, :keep_powders)
   id = seen.value.id
   seen.check_unchanged(find(db, id))
+  for _, recipe in access.recipes(db, user) {
+    if recipe.formula.has(id) {
+      fail calls.invalid("{recipe.name} uses this powder. Change that recipe first.")
+    }
+  }
+
   db.powders.remove(id)
 }
 

@@ -1,9 +1,11 @@
 // What the server saves, and the rules that it follows. Rows are held in memory, and each change is
 // synced to a log on disk before the reply is sent.
 import server/members
+import server/private_rows { Private }
 import server/saved_state
 import server/store
-import ../share/weights { Weight }
+import ../share/colors { Color }
+import ../share/weights { Portion, Weight }
 import ./roles { Role }
 
 // A form shows the message that follows each `where`.
@@ -16,10 +18,17 @@ pub type Name = Text
 // `tolerance` is how far out the scale that weighs this powder may be.
 pub data Powder { name: Name, tolerance: Weight }
 
+// `formula` has what one batch takes, by powder id.
+pub data Recipe { name: Name, color: Color, formula: Map<Text, Portion> }
+
+// Wraps a row that only managers may read. access.stet unwraps it.
+pub fn secret<T>(take row: T) -> Private<T> { Private("managers", row) }
+
 pub type State {
   // By user id. Show these to others, and not email addresses.
   pub names: store.Table<Text, UserName> = store.Table(),
-  pub powders: store.Table<Text, Powder> = store.Table(),  // by id
+  pub powders: store.Table<Text, Powder> = store.Table(),           // by id
+  pub recipes: store.Table<Text, Private<Recipe>> = store.Table(),  // by id
 }
 
 pub State is store.Tables
@@ -46,7 +55,7 @@ pub State is saved_state.Stored {
   // nothing is saved. To add a rule, copy one of these, and test it in state.tests.
   fn rules(before: State, after: State, edit tx: saved_state.Tx) {
     // A new table won't compile until it's listed here. Give it a rule, or write `name: _`.
-    State { names, powders } = after
+    State { names, powders, recipes } = after
 
     only_own_name = names.all_changes(before.names, (member_id, _, _) => member_id == tx.user_id)
     tx.guard_rule(
@@ -55,8 +64,10 @@ pub State is saved_state.Stored {
     )
 
     is_manager = tx.role >= Role.manager.rank()
-    same_powders = powders.all_changes(before.powders, (_, _, _) => false)
-    kept_powders = tx.keeps_rule("only a manager changes the powders", is_manager or same_powders)
-    proved require kept_powders
+    same_catalog = powders.all_changes(before.powders, (_, _, _) => false)
+      and recipes.all_changes(before.recipes, (_, _, _) => false)
+    kept_catalog =
+      tx.keeps_rule("only a manager changes powders and recipes", is_manager or same_catalog)
+    proved require kept_catalog
   }
 }

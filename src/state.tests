@@ -16,8 +16,12 @@ test "only a manager can set someone else's name" {
   expect is_allowed("bo", Role.manager.rank(), current => current.names.put("ann", "Ann"))
 }
 
-test "only a manager changes the powders" {
+test "only a manager changes powders and recipes" {
   silica = Powder { name: "Silica", tolerance: 0.5 }
   expect is_allowed("mia", Role.manager.rank(), current => current.powders.put("silica", silica))
   expect not is_allowed("sam", current => current.powders.put("silica", silica))
+
+  clear = secret(Recipe { name: "Clear", color: :clear, formula: Map() })
+  expect is_allowed("mia", Role.manager.rank(), current => current.recipes.put("clear", clear))
+  expect not is_allowed("sam", current => current.recipes.put("clear", clear))
 }
