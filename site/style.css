@@ -25,3 +25,13 @@
 .short-form { max-width: 28rem }
 .short-table { max-width: 40rem }
 footer > .apart { margin-inline-end: auto }
+
+.tile {
+  display: block; flex: none; width: var(--tile-size, 2.5rem); aspect-ratio: 4 / 5; border-radius: .4rem .4rem .2rem .2rem;
+  background-image:
+    radial-gradient(130% 82% at 42% 0, transparent 98%, #d8bf9c),
+    linear-gradient(125deg, #fff6, transparent 40%, #0002);
+  box-shadow: inset 0 0 0 1px #0002;
+}
+.glaze { display: flex; align-items: center; gap: .85rem }
+.glaze > hgroup { flex: 1; min-width: 0; overflow-wrap: anywhere }

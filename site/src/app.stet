@@ -6,6 +6,7 @@ import ./layout { Doorway }
 import ./account_screen
 import ./people_screen
 import ./powders_screen
+import ./recipes_screen
 import ./reset_screens
 import ./sign_in { SignInForm }
 

@@ -46,6 +46,11 @@ pub view Shell(children: view()) in Layout {
       <a class="brand" href="/"><Icon name={icons.amphora}/>"Glaze Count"</a>
       <nav>
         <a href="/" aria-current={current("")}><Icon name={icons.package}/>"Powders"</a>
+        if @me.allowed.has(:keep_recipes) {
+          <a href="/recipes" aria-current={current("recipes")}>
+            <Icon name={icons.book_open}/>"Recipes"
+          </a>
+        }
         if @me.allowed.has(:invite) {
           <a href="/people" aria-current={current("people")}><Icon name={icons.users}/>"People"</a>
         }

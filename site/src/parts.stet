@@ -1,5 +1,5 @@
 // Small pieces that several screens draw.
-import ../../share/weights
+import ../../share/colors { Color }
 import ../../share/weights { Kg }
 
 // A weight in a table. A zero is dimmed, so that the eye goes to the rest.
@@ -9,4 +9,9 @@ pub view Figure(weight: Kg?) {
   } else {
     <span class="muted">"–"</span>
   }
+}
+
+// A glaze's test tile, dipped so that its foot is bare.
+pub view Tile(color: Color) {
+  <span class="tile" aria-hidden="true" style.background-color={color.css}></span>
 }

@@ -1,0 +1,5 @@
+input[type=search] { max-width: 20rem }
+.recipes { display: grid; grid-template-columns: repeat(auto-fill, minmax(18rem, 1fr)); gap: 1rem }
+article { align-content: start }
+dl { display: block }
+dl > div { display: flex; justify-content: space-between; gap: 1rem; padding-block: .35rem; border-top: 1px solid var(--border) }

@@ -1,0 +1,48 @@
+import test_tabs { css, role }
+import server/scenarios
+import ./helpers { open_works }
+import ./main { play }
+
+with scenarios, test_tabs
+
+test "a manager writes a recipe, and then changes it" {
+  play(() => {
+    works = open_works()
+    (tab, card) = (works.mia.open_tab("/recipes"), "article[aria-label=Slip]")
+    tab.click("Add a recipe")
+    tab.type("Name", "Slip")
+    tab.click("rust")
+    for (powder, weight) in [("Clay", "20"), ("Cobalt", "0.125")] {
+      tab.type("Add a powder", powder)
+      tab.click(role(:option, powder))
+      tab.type("{powder} in one batch", weight)
+    }
+
+    expect tab.is_visible("One batch: 20.125 kg")
+    tab.click("Add")
+    expect tab.texts(css("{card} :is(p, dt, dd)"))
+      == ["20.125 kg a batch", "Clay", "20 kg", "Cobalt", "0.125 kg"]
+    expect works.recipe("Slip").details.color is :rust
+
+    tab.click("Edit Slip")
+    tab.click("Take out Cobalt")
+    tab.type("Clay in one batch", "0")
+    tab.click("Save")
+    expect tab.is_visible("Enter a weight from 0.001 to 1,000,000 kg.")
+    tab.type("Clay in one batch", "18")
+    tab.click("Save")
+    expect tab.texts(css("{card} :is(p, dt, dd)")) == ["18 kg a batch", "Clay", "18 kg"]
+  })
+}
+
+test "recipes are listed by name, and can be found by a powder" {
+  play(() => {
+    works = open_works()
+    tab = works.mia.open_tab("/recipes")
+    expect tab.texts(css("article h2")) == ["Blue", "Celadon", "Clear"]
+    tab.type("Search", "clay")
+    expect tab.texts(css("article h2")) == ["Celadon"]
+    expect works.sam.open_tab("/recipes")
+      .is_visible("Only a manager can see or change the recipes.")
+  })
+}
