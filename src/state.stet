@@ -5,7 +5,8 @@ import server/private_rows { Private }
 import server/saved_state
 import server/store
 import ../share/colors { Color }
-import ../share/weights { Portion, Weight }
+import ../share/matching { Formula }
+import ../share/weights { Weight }
 import ./roles { Role }
 
 // A form shows the message that follows each `where`.
@@ -18,8 +19,7 @@ pub type Name = Text
 // `tolerance` is how far out the scale that weighs this powder may be.
 pub data Powder { name: Name, tolerance: Weight }
 
-// `formula` has what one batch takes, by powder id.
-pub data Recipe { name: Name, color: Color, formula: Map<Text, Portion> }
+pub data Recipe { name: Name, color: Color, formula: Formula }
 
 // Wraps a row that only managers may read. access.stet unwraps it.
 pub fn secret<T>(take row: T) -> Private<T> { Private("managers", row) }

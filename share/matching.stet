@@ -1,0 +1,98 @@
+// Tries recipes against shortages, in whole batches. The server ranks with this, and the page uses
+// it to show what a smaller number of batches would do.
+import ./weights { Kg, Portion, Weight }
+
+// What one batch takes, by powder id.
+pub type Formula = Map<Text, Portion>
+
+// `missing` is negative for a powder that's over its book weight.
+pub data Shortage { missing: Kg, tolerance: Weight }
+
+// By powder id.
+pub type Shortages = Map<Text, Shortage>
+
+// The most of a powder that batches may use. One that wasn't counted can't be used at all.
+pub fn allowance(shortages: Shortages, powder_id: Str) -> Kg {
+  shortage = shortages.get(powder_id) else return 0
+  max(0, shortage.missing + shortage.tolerance)
+}
+
+pub fn missing(shortages: Shortages, powder_id: Str) -> Kg {
+  max(0, shortages.get(powder_id)?.missing else 0)
+}
+
+// The brief's rule, which the code below is proved against.
+pub spec fn fits(formula: Formula, batches: Int, shortages: Shortages) -> Bool {
+  every id, portion in formula {
+    shortages.get(id) is some(shortage)
+      and portion * batches <= shortage.missing + shortage.tolerance
+  }
+}
+
+spec fn could_explain(formula: Formula, shortages: Shortages) -> Bool {
+  fits(formula, 1, shortages)
+    and any id, _ in formula { shortages.get(id) is some(shortage) and shortage.missing > 0 }
+}
+
+// The most batches that fit, which may be 0.
+pub fn most_batches(formula: Formula, shortages: Shortages) -> Int {
+  claim result >= 0
+  claim if not formula.is_empty() {
+    every batches: Int {
+      if batches >= 1 { (batches <= result) == fits(formula, batches, shortages) }
+    }
+  }
+
+  formula.map((id, portion) => allowance(shortages, id).units / portion.units).min() else 0
+}
+
+// How much missing powder these batches account for. What they use beyond a shortage is put down to
+// the scales, and explains nothing.
+pub fn explained(formula: Formula, batches: Int, shortages: Shortages) -> Kg {
+  formula.map((id, portion) => min(portion * batches, missing(shortages, id))).sum()
+}
+
+// The fewest batches that explain as much as this recipe can. It's 0 if that's nothing.
+pub fn best_batches(formula: Formula, shortages: Shortages) -> Int {
+  claim result == 0 or (result >= 1 and fits(formula, result, shortages))
+
+  // It only stops where another batch wouldn't fit, or would have nothing left to explain.
+  claim not fits(formula, result + 1, shortages)
+    or every id, portion in formula { portion * result >= missing(shortages, id) }
+
+  enough = formula.map((id, portion) => missing(shortages, id).units.ceil_div(portion.units)).max()
+  min(enough else 0, most_batches(formula, shortages))
+}
+
+// `excess` is what the batches use beyond the shortages.
+pub data Match { recipe_id: Text, batches: Int, explained: Kg, excess: Kg }
+
+// Returns a match for each recipe that explains something, best first. Of two that explain the
+// same, the one that leans less on the tolerances wins, and then the one that's listed first.
+pub fn rank(formulas: Map<Text, Formula>, shortages: Shortages) -> List<Match> {
+  claim every found in result {
+    formulas.get(found.recipe_id) is some(formula)
+      and found.batches >= 1
+      and fits(formula, found.batches, shortages)
+      and found.explained == explained(formula, found.batches, shortages)
+  }
+
+  claim every i in 1..result.size { result[i - 1].explained >= result[i].explained }
+  claim every id, formula in formulas {
+    if could_explain(formula, shortages) {
+      any found in result { found.recipe_id == id }
+    }
+  }
+
+  var matches = List<Match>()
+  for recipe_id, formula in formulas {
+    batches = best_batches(formula, shortages)
+    if batches == 0 { continue }
+    weight = explained(formula, batches, shortages)
+    excess = formula.values().sum(portion => portion * batches) - weight
+    matches.push(Match { recipe_id, batches, explained: weight, excess })
+  }
+
+  matches.sort_by(found => (-found.explained.units, found.excess.units))
+  matches
+}
