@@ -41,3 +41,5 @@ Counts:
 - A suggestion explains only what's missing. What it uses beyond a shortage doesn't raise its rank.
 - Each recipe is suggested once, with the fewest batches that explain the most. One that explains nothing isn't suggested, and nor is one with a powder that wasn't counted.
 - Of two suggestions that explain the same, the one that uses less tolerance comes first, and then they go by name.
+- A count is for a month that has begun somewhere on Earth, and that's later than every other count's. Months may be skipped.
+- A storekeeper may discard a count until it's first handed in.

@@ -5,16 +5,19 @@ import server/private_rows { Private }
 import ./roles { Role }
 import ./state { Recipe, State }
 
-pub type Action = keep_powders | keep_recipes | invite | give_roles
+pub type Action = count | keep_powders | keep_recipes | invite | give_roles
 
 // The first row that matches wins.
 table may(role: Role, action: Action) -> Bool {
+  :storekeeper | :count      => true
   :storekeeper | _           => false
+  _            | :count      => false
   :manager     | :give_roles => false
   _            | _           => true
 }
 
 table refusal(action: Action) -> Str {
+  :count        => "Only a storekeeper can work on a count's weights."
   :keep_powders => "Only a manager can change the powders."
   :keep_recipes => "Only a manager can see or change the recipes."
   :invite       => "Only a manager can invite people."

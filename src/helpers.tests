@@ -5,7 +5,12 @@ import ../share/weights { Portion, Weight }
 import ./people { invited }
 import ./powders
 import ./recipes { Ingredient }
+import ./saved_count { Month }
 import ./state { Name }
+
+// A scene starts on 1 March 2027.
+pub const february = Month { year: 2027, month: 2 }
+pub const march = Month { year: 2027, month: 3 }
 
 // Mia is a manager, and Sam is a storekeeper.
 pub data Works { mia: TestClient, sam: TestClient, sam_id: Text }

@@ -8,6 +8,7 @@ import ../share/colors { Color }
 import ../share/matching { Formula }
 import ../share/weights { Weight }
 import ./roles { Role }
+import ./saved_count { Count, Month }
 
 // A form shows the message that follows each `where`.
 pub type UserName = Text
@@ -29,9 +30,20 @@ pub type State {
   pub names: store.Table<Text, UserName> = store.Table(),
   pub powders: store.Table<Text, Powder> = store.Table(),           // by id
   pub recipes: store.Table<Text, Private<Recipe>> = store.Table(),  // by id
+  pub counts: store.Table<Month, Count, store.InMemory, CountIndexes> = store.Table(),
 }
 
 pub State is store.Tables
+
+pub data CountIndexes { stage: store.Index<Text> }
+
+pub CountIndexes is store.Indexes<Month, Count> {
+  fn add_keys(edit self, _month: Month, count: Count) {
+    if count.status is not :closed { @stage.add("open") }
+  }
+}
+
+pub fn State.open_counts(self) -> Int { @counts.count_by(it => it.stage, "open") }
 
 pub const database = saved_state.Database<State>.new()
 
@@ -55,7 +67,7 @@ pub State is saved_state.Stored {
   // nothing is saved. To add a rule, copy one of these, and test it in state.tests.
   fn rules(before: State, after: State, edit tx: saved_state.Tx) {
     // A new table won't compile until it's listed here. Give it a rule, or write `name: _`.
-    State { names, powders, recipes } = after
+    State { names, powders, recipes, counts } = after
 
     only_own_name = names.all_changes(before.names, (member_id, _, _) => member_id == tx.user_id)
     tx.guard_rule(
@@ -69,5 +81,13 @@ pub State is saved_state.Stored {
     kept_catalog =
       tx.keeps_rule("only a manager changes powders and recipes", is_manager or same_catalog)
     proved require kept_catalog
+
+    one_open = counts.all_new_values(
+      before.counts,
+      count => count.status is :closed,
+      is_closed => is_closed or after.open_counts() <= 1,
+    )
+    kept_one_open = tx.keeps_rule("only one count is open at a time", one_open)
+    proved require kept_one_open
   }
 }

@@ -1,5 +1,6 @@
 // These tests break each rule in `State.rules` on purpose. The mutations never do, so nothing else
 // would notice if a rule were weakened or removed. The same works for a rule that you add.
+import ./helpers { february, march }
 
 // Returns whether the rules let `user_id` make this edit.
 fn is_allowed(user_id: Str, role: Int = 0, make_edit: fn(edit State)) -> Bool {
@@ -24,4 +25,11 @@ test "only a manager changes powders and recipes" {
   clear = secret(Recipe { name: "Clear", color: :clear, formula: Map() })
   expect is_allowed("mia", Role.manager.rank(), current => current.recipes.put("clear", clear))
   expect not is_allowed("sam", current => current.recipes.put("clear", clear))
+}
+
+test "only one count is open at a time" {
+  expect is_allowed("sam", current => current.counts.put(march, Count {}))
+  expect not is_allowed("sam", current => {
+    for month in [february, march] { current.counts.put(month, Count {}) }
+  })
 }

@@ -1,0 +1,29 @@
+// A month's count, as it's saved.
+import time
+import ../share/weights { Weight }
+
+pub type Month = time.YearMonth
+pub type Note = Text where it.char_count() <= 1_000, "Keep this to 1,000 characters."
+
+pub type Status = counting | returned | in_review | closed
+
+pub fn Status.is_with_storekeepers(self) -> Bool { self is :counting | :returned }
+
+// What has been entered for a powder so far.
+pub data Entry { book: Weight? = none, counted: Weight? = none }
+
+// A powder as it was handed in. It has its own copy of the name and the tolerance, so editing the
+// powder later can't change what a manager decided on.
+pub data Line { name: Text, tolerance: Weight, book: Weight, counted: Weight }
+
+pub type Step = started | handed_in | returned | closed
+pub data Event { step: Step, user_id: Text, at: Moment, note: Note = "" }
+
+// `entries` and `lines` are by powder id. `lines` is empty while the storekeepers have the count.
+pub data Count {
+  status: Status = :counting,
+  entries: Map<Text, Entry> = Map(),
+  lines: Map<Text, Line> = Map(),
+  handed_in_by: Text? = none,
+  history: List<Event> = [],
+}
