@@ -37,9 +37,10 @@ Counts:
 ## Other rules
 - Weights are in kilograms, to the gram, and at most 1,000,000 kg.
 - No two powders share a name, and nor do two recipes, whatever their capitals.
-- A powder can't be removed while a recipe uses it.
+- A powder can't be removed while a recipe uses it, or while it has a weight on the open count.
 - A suggestion explains only what's missing. What it uses beyond a shortage doesn't raise its rank.
 - Each recipe is suggested once, with the fewest batches that explain the most. One that explains nothing isn't suggested, and nor is one with a powder that wasn't counted.
 - Of two suggestions that explain the same, the one that uses less tolerance comes first, and then they go by name.
 - A count is for a month that has begun somewhere on Earth, and that's later than every other count's. Months may be skipped.
 - A storekeeper may discard a count until it's first handed in.
+- All storekeepers share the open count. Until it's handed in, it follows the list of powders, and after that it keeps their names and tolerances as they were.

@@ -1,12 +1,15 @@
 // What the scenes share: a small glaze works, and a way to read its tables.
+import calls { Edit, Seen }
 import test_tabs { BrowserTab, css }
 import server/scenarios { TestClient }
 import ../share/weights { Portion, Weight }
+import ./counts { Sheet }
 import ./people { invited }
 import ./powders
 import ./recipes { Ingredient }
 import ./saved_count { Month }
 import ./state { Name }
+import ./weighing { Column }
 
 // A scene starts on 1 March 2027.
 pub const february = Month { year: 2027, month: 2 }
@@ -50,6 +53,31 @@ pub fn Works.add_recipe(self, name: Name, parts: [(Text, Portion)]) {
 pub fn Works.recipe(self, name: Str) -> recipes.Recipe {
   @mia.send(Server.recipes.list()).first_where(it => it.details.name == name)
     else panic("no such recipe")
+}
+
+pub fn Works.sheet(self, month: Month) -> Sheet { @sam.send(Server.counts.sheet(month)) }
+
+pub fn Works.enter(self, month: Month, name: Str, column: Column, weight: Weight?) {
+  row = @sheet(month).rows.first_where(it => it.name == name) else panic("no such row")
+  was = if column is :book { row.book } else { row.counted }
+  _ = @sam.send(Server.weighing.enter(month, row.powder_id, column, Edit.of(was, weight)))
+}
+
+// Starts a count that's short by 25.2 kg of silica, 28.7 of feldspar, 6.1 of clay and 0.2 of
+// cobalt. That's two batches of Celadon and one of Blue, give or take the scales.
+pub fn Works.weigh_everything(self, month: Month) {
+  _ = @sam.send(Server.counts.start(month))
+  weights: [(Text, Weight, Weight)] = [
+    ("Silica", 1200, 1174.8), ("Feldspar", 400, 371.3), ("Clay", 90, 83.9), ("Cobalt", 2, 1.8),
+  ]
+  for (name, book, counted) in weights {
+    @enter(month, name, :book, book)
+    @enter(month, name, :counted, counted)
+  }
+}
+
+pub fn Works.hand_in(self, month: Month) {
+  @sam.send(Server.weighing.hand_in(Seen.of(@sheet(month)), ""))
 }
 
 // Reads a table back from the page, with a bar between the cells that aren't blank.

@@ -4,6 +4,7 @@ import unicode
 import server/backend { Tx, User }
 import ../share/weights { Weight }
 import ./access
+import ./saved_count { Entry }
 import ./state { Name, State }
 
 pub data Details { name: Name, tolerance: Weight }
@@ -48,7 +49,19 @@ export mutation remove(user: User, edit db: State, seen: Seen<Powder>) {
     }
   }
 
+  // Otherwise a manager could make a shortage vanish.
+  if is_on_open_count(db, id) {
+    fail calls.invalid("This powder has a weight on the open count. Remove it once that's closed.")
+  }
+
   db.powders.remove(id)
+}
+
+fn is_on_open_count(db: State, id: Str) -> Bool {
+  db.counts
+    .all_with_key(it => it.stage, "open")
+    .values()
+    .any(count => count.entries.get(id) is some(entry) and entry != Entry {})
 }
 
 pub fn find(db: State, id: Str) -> Powder {

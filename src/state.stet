@@ -7,6 +7,7 @@ import server/store
 import ../share/colors { Color }
 import ../share/matching { Formula }
 import ../share/weights { Weight }
+import ./count_rules
 import ./roles { Role }
 import ./saved_count { Count, Month }
 
@@ -89,5 +90,20 @@ pub State is saved_state.Stored {
     )
     kept_one_open = tx.keeps_rule("only one count is open at a time", one_open)
     proved require kept_one_open
+
+    same_weights =
+      counts.all_changes(before.counts, (_, was, now) => count_rules.keeps_weights(was, now))
+    kept_weights = tx.keeps_rule("a manager never changes a weight", not is_manager or same_weights)
+    proved require kept_weights
+
+    same_hand_in =
+      counts.all_changes(before.counts, (_, was, now) => count_rules.keeps_hand_in(was, now))
+    kept_hand_in = tx.keeps_rule("what was handed in stays until it's returned", same_hand_in)
+    proved require kept_hand_in
+
+    same_past =
+      counts.all_changes(before.counts, (_, was, now) => count_rules.keeps_history(was, now))
+    kept_past = tx.keeps_rule("a count's history is only added to", same_past)
+    proved require kept_past
   }
 }

@@ -1,29 +1,54 @@
 // These tests break each rule in `State.rules` on purpose. The mutations never do, so nothing else
 // would notice if a rule were weakened or removed. The same works for a rule that you add.
 import ./helpers { february, march }
+import ./saved_count { Entry, Event, Line, Status }
 
-// Returns whether the rules let `user_id` make this edit.
-fn is_allowed(user_id: Str, role: Int = 0, make_edit: fn(edit State)) -> Bool {
-  before = State {}
-  var after = copy before, tx = saved_state.fake_tx(user_id, Moment.epoch(), role)
+// Mia and Max are managers, and everyone else is a storekeeper.
+fn broken_rule(before: State, user_id: Str, make_edit: fn(edit State)) -> Text? {
+  role = if user_id is "mia" | "max" { Role.manager } else { Role.storekeeper }
+  var after = copy before, tx = saved_state.fake_tx(user_id, Moment.epoch(), role.rank())
   make_edit(edit after)
   saved_state.run_rules(before, after, edit tx)
-  tx.broken_rule is none  // It's an Error, whose text() is the rule's message, or else its name.
+  tx.broken_rule.map(error => "{error.text()}")
+}
+
+fn is_allowed(user_id: Str, make_edit: fn(edit State)) -> Bool {
+  broken_rule(State {}, user_id, make_edit) is none
+}
+
+// March is 10 kg short of silica. Max handed it in, before he was promoted.
+fn with_count(status: Status) -> State {
+  var count = Count { status, handed_in_by: "max" }
+  count.lines["silica"] = silica_line(90)
+  count.history.push(Event { step: :started, user_id: "max", at: Moment.epoch() })
+  var sample = State {}
+  sample.counts.put(march, count)
+  sample
+}
+
+fn silica_line(counted: Weight) -> Line {
+  Line { name: "Silica", tolerance: 0.5, book: 100, counted }
+}
+
+fn broken_by_edit(status: Status, user_id: Str, make_edit: fn(edit Count)) -> Text? {
+  broken_rule(with_count(status), user_id, current => {
+    _ = current.counts.update(march, make_edit)
+  })
 }
 
 test "only a manager can set someone else's name" {
   expect is_allowed("ann", current => current.names.put("ann", "Ann"))
   expect not is_allowed("bo", current => current.names.put("ann", "Ann"))
-  expect is_allowed("bo", Role.manager.rank(), current => current.names.put("ann", "Ann"))
+  expect is_allowed("mia", current => current.names.put("ann", "Ann"))
 }
 
 test "only a manager changes powders and recipes" {
   silica = Powder { name: "Silica", tolerance: 0.5 }
-  expect is_allowed("mia", Role.manager.rank(), current => current.powders.put("silica", silica))
+  expect is_allowed("mia", current => current.powders.put("silica", silica))
   expect not is_allowed("sam", current => current.powders.put("silica", silica))
 
   clear = secret(Recipe { name: "Clear", color: :clear, formula: Map() })
-  expect is_allowed("mia", Role.manager.rank(), current => current.recipes.put("clear", clear))
+  expect is_allowed("mia", current => current.recipes.put("clear", clear))
   expect not is_allowed("sam", current => current.recipes.put("clear", clear))
 }
 
@@ -32,4 +57,28 @@ test "only one count is open at a time" {
   expect not is_allowed("sam", current => {
     for month in [february, march] { current.counts.put(month, Count {}) }
   })
+}
+
+test "a manager never changes a weight" {
+  (rule, entry) = ("a manager never changes a weight", Entry { counted: 5 })
+  expect broken_by_edit(:counting, "sam", count => { count.entries["silica"] = entry }) is none
+  expect broken_by_edit(:counting, "mia", count => { count.entries["silica"] = entry }) == rule
+  expect broken_by_edit(:counting, "mia", count => { count.lines["silica"] = silica_line(5) })
+    == rule
+}
+
+test "what was handed in stays until it's returned" {
+  rule = "what was handed in stays until it's returned"
+  expect broken_by_edit(:in_review, "sam", count => { count.lines["silica"] = silica_line(5) })
+    == rule
+  expect broken_by_edit(:in_review, "max", count => { count.handed_in_by = "sam" }) == rule
+  expect broken_by_edit(:in_review, "mia", count => { count.status = :counting }) == rule
+  expect broken_by_edit(:in_review, "mia", count => { count.status = :returned }) is none
+}
+
+test "a count's history is only added to" {
+  rule = "a count's history is only added to"
+  expect broken_by_edit(:returned, "sam", count => count.history.clear()) == rule
+  expect broken_by_edit(:returned, "sam", count => { count.history[0].user_id = "sue" }) == rule
+  expect broken_rule(with_count(:returned), "sam", current => current.counts.remove(march)) == rule
 }

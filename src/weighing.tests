@@ -1,0 +1,97 @@
+import tasks
+import server/scenarios { kill, start }
+import ./helpers { march, open_works }
+import ./main { play }
+import ./people { invited }
+import ./powders
+
+with scenarios
+
+test "a count is handed in only with every weight, and zero is a weight" {
+  play(() => {
+    works = open_works()
+    works.weigh_everything(march)
+    works.add_powder("Talc", 0.1)
+    expect works.hand_in(march) fails e and e.message == "Talc still needs its book weight."
+    works.enter(march, "Talc", :book, 5)
+    expect works.hand_in(march) fails e and e.message == "Talc hasn't been weighed yet."
+    works.enter(march, "Talc", :counted, 0)
+    works.hand_in(march)
+  })
+}
+
+test "what was handed in stays as it was, even through a restart" {
+  play(() => {
+    works = open_works()
+    works.weigh_everything(march)
+    works.hand_in(march)
+    (sheet, clay) = (works.sheet(march), works.powder("Clay"))
+
+    why = "This count has already been handed in."
+    expect works.enter(march, "Clay", :counted, 1) fails e and e.message == why
+    expect works.hand_in(march) fails e and e.message == why
+    expect works.sam.send(Server.counts.discard(Seen.of(sheet))) fails e
+      and e.message.contains("can't be discarded")
+
+    loosening = Edit.of(clay.details, powders.Details { name: "Kaolin", tolerance: 50 })
+    _ = works.mia.send(Server.powders.update(clay.id, loosening))
+    works.add_powder("Talc", 0.1)
+    kill()
+    start([])
+    expect works.sheet(march) == sheet
+  })
+}
+
+test "a manager can't enter a weight, hand in a count, or take a weighed powder off it" {
+  play(() => {
+    works = open_works()
+    works.weigh_everything(march)
+    works.add_powder("Talc", 0.1)
+    (mia, talc) = (works.mia, works.powder("Talc"))
+    expect mia.send(Server.weighing.enter(march, talc.id, :book, first_weight(5))) fails e
+      and e.kind is :forbidden
+    expect mia.send(Server.weighing.hand_in(Seen.of(works.sheet(march)), "")) fails e
+      and e.kind is :forbidden
+
+    works.enter(march, "Talc", :book, 5)
+    expect mia.send(Server.powders.remove(Seen.of(talc))) fails e
+      and e.message.contains("on the open count")
+    works.enter(march, "Talc", :book, none)
+    mia.send(Server.powders.remove(Seen.of(talc)))
+  })
+}
+
+test "nobody hands in a weight that they haven't seen" {
+  play(() => {
+    works = open_works()
+    works.weigh_everything(march)
+    seen = Seen.of(works.sheet(march))
+    works.enter(march, "Clay", :counted, 1)
+    expect invited("sue").0.send(Server.weighing.hand_in(seen, "")) fails e
+      and e.code == "changed_elsewhere"
+  })
+}
+
+test "storekeepers who weigh at once keep their own weights, and don't overwrite each other's" {
+  play(() => {
+    works = open_works()
+    _ = works.sam.send(Server.counts.start(march))
+    keepers = [copy works.sam, invited("sue").0, invited("sid").0]
+    ids = ["Clay", "Clay", "Cobalt"].map(name => works.powder(name).id)
+    weights: [Weight] = [1, 2, 3]
+    simulate(only: [], () => {
+      saved = tasks.map_index(3, i => {
+        keepers[i].post_call(
+          Server.weighing.enter(march, ids[i], :counted, first_weight(weights[i]))
+        ).status() == 200
+      })
+
+      expect saved[0] != saved[1] and saved[2]
+      rows = works.sheet(march).rows
+      expect rows[0].counted == weights[if saved[0] { 0 } else { 1 }]
+        and rows[1].counted == weights[2]
+    })
+  })
+}
+
+fn first_weight(weight: Weight) -> Edit<Weight?> { Edit.of(none, some(weight)) }
