@@ -44,3 +44,4 @@ Counts:
 - A count is for a month that has begun somewhere on Earth, and that's later than every other count's. Months may be skipped.
 - A storekeeper may discard a count until it's first handed in.
 - All storekeepers share the open count. Until it's handed in, it follows the list of powders, and after that it keeps their names and tolerances as they were.
+- In a total, a surplus of one powder doesn't cancel a shortage of another, and a shortage within the tolerance still counts.

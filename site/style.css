@@ -35,3 +35,8 @@ footer > .apart { margin-inline-end: auto }
 }
 .glaze { display: flex; align-items: center; gap: .85rem }
 .glaze > hgroup { flex: 1; min-width: 0; overflow-wrap: anywhere }
+
+.banner { display: flex; flex-flow: row wrap; align-items: center; gap: 1rem; background: var(--bisque) }
+.banner > :first-child { flex: 1 1 16rem; --gap: .5rem }
+.banner select { width: auto }
+.banner progress { max-width: 24rem }

@@ -14,6 +14,7 @@ test "each route keeps users apart" with scenarios {
     :shared("/_calls/reset/*"),
     :shared("/_calls/powders/list"),
     :shared("/_calls/counts/*"),
+    :shared("/_calls/overview/*"),
     :shared("/_calls/weighing/*"),
   ])
 }

@@ -4,6 +4,7 @@ import server/http
 import ./account
 import ./account_mail
 import ./counts
+import ./overview
 import ./people
 import ./powders
 import ./recipes
@@ -22,6 +23,7 @@ pub fn config() -> http.Config {
 pub fn add(edit router: backend.Router) {
   account.add_routes(edit router)
   counts.add_routes(edit router)
+  overview.add_routes(edit router)
   people.add_routes(edit router)
   powders.add_routes(edit router)
   recipes.add_routes(edit router)

@@ -1,6 +1,6 @@
 // A month's count, as it's saved.
 import time
-import ../share/weights { Weight }
+import ../share/weights { Kg, Weight }
 
 pub type Month = time.YearMonth
 pub type Note = Text where it.char_count() <= 1_000, "Keep this to 1,000 characters."
@@ -26,4 +26,9 @@ pub data Count {
   lines: Map<Text, Line> = Map(),
   handed_in_by: Text? = none,
   history: List<Event> = [],
+}
+
+// A surplus of one powder doesn't make up for a shortage of another.
+pub fn Count.total_short(self) -> Kg {
+  @lines.values().sum(line => max(0, line.book - line.counted))
 }

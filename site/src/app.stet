@@ -4,6 +4,8 @@ import calls { CallError }
 import site
 import ./layout { Doorway }
 import ./account_screen
+import ./count_screen
+import ./counts_screen
 import ./people_screen
 import ./powders_screen
 import ./recipes_screen

@@ -45,7 +45,10 @@ pub view Shell(children: view()) in Layout {
     <header>
       <a class="brand" href="/"><Icon name={icons.amphora}/>"Glaze Count"</a>
       <nav>
-        <a href="/" aria-current={current("")}><Icon name={icons.package}/>"Powders"</a>
+        <a href="/" aria-current={current("counts")}><Icon name={icons.scale}/>"Counts"</a>
+        <a href="/powders" aria-current={current("powders")}>
+          <Icon name={icons.package}/>"Powders"
+        </a>
         if @me.allowed.has(:keep_recipes) {
           <a href="/recipes" aria-current={current("recipes")}>
             <Icon name={icons.book_open}/>"Recipes"
@@ -68,7 +71,7 @@ pub view Shell(children: view()) in Layout {
 }
 
 fn current(section: Str) -> Literal? {
-  if (router.segments().first() else "") == section { "page" } else { none }
+  if (router.segments().first() else "counts") == section { "page" } else { none }
 }
 
 // An input and its label. If what's typed is refused, Stet puts the reason after the label, inside

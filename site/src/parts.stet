@@ -1,6 +1,19 @@
 // Small pieces that several screens draw.
+import locale
 import ../../share/colors { Color }
 import ../../share/weights { Kg }
+import ../../src/saved_count { Month, Status }
+
+pub fn month_name(month: Month) -> Text { "{locale.month_name(month.month)} {month.year}" }
+
+pub view StatusBadge(status: Status) {
+  match status {
+    :counting => <span class="badge">"Counting"</span>
+    :returned => <span class="badge warning">"Returned"</span>
+    :in_review => <span class="badge primary">"In review"</span>
+    :closed => <span class="badge success">"Closed"</span>
+  }
+}
 
 // A weight in a table. A zero is dimmed, so that the eye goes to the rest.
 pub view Figure(weight: Kg?) {
@@ -8,6 +21,25 @@ pub view Figure(weight: Kg?) {
     <span class="number" class.muted={known == 0}>{weights.figure(known)}</span>
   } else {
     <span class="muted">"–"</span>
+  }
+}
+
+// How far a powder is above or below its book weight.
+pub view Difference(weight: Kg?) {
+  if weight is some(known) and known != 0 {
+    sign = if known < 0 { "−" } else { "+" }
+    <span class="number">"{sign}{weights.figure(known.abs())}"</span>
+  } else {
+    <Figure weight={weight}/>
+  }
+}
+
+pub view Verdict(difference: Kg?, tolerance: Kg) {
+  match difference {
+    none => <span class="status muted">"To do"</span>
+    some(known) if known < -tolerance => <span class="status danger">"Short"</span>
+    some(known) if known > tolerance => <span class="status warning">"Over"</span>
+    some(_) => <span class="status success">"Within tolerance"</span>
   }
 }
 

@@ -14,7 +14,7 @@ import ./parts { Figure }
 data Row { id: Text, name: Text, tolerance: Kg }
 Row is fields.Fields
 
-view PowdersScreen() at "/" in Shell {
+view PowdersScreen() at "/powders" in Shell {
   live listed = await Server.powders.list()
   live me = await Server.account.me()
   live may_edit = @me.allowed.has(:keep_powders)

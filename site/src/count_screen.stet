@@ -1,0 +1,35 @@
+// One month's count.
+import locale
+import ../../src/counts
+import ../../src/overview { Happening }
+import ../../src/saved_count { Month }
+import ./layout { Shell }
+import ./parts { StatusBadge, month_name }
+import ./sheet_table { SheetTable }
+
+view CountScreen(month: Month) at "/counts/{month}" in Shell {
+  live sheet = await Server.counts.sheet(month)
+  live history = await Server.overview.history(month)
+
+  <title>{month_name(month)}</title>
+  <header>
+    <div class="row"><h1>{month_name(month)}</h1><StatusBadge status={@sheet.status}/></div>
+  </header>
+  <SheetTable sheet={@sheet}/>
+  <History history={@history}/>
+}
+
+view History(history: [Happening]) {
+  <section>
+    <h2>"History"</h2>
+    <ol class="history">
+      for i, happening in history key i {
+        <li>
+          <p><strong>{happening.who}</strong>" {happening.what}"</p>
+          <small class="muted">{locale.date_time(happening.at)}</small>
+          if not happening.note.is_blank() { <blockquote>{happening.note}</blockquote> }
+        </li>
+      }
+    </ol>
+  </section>
+}

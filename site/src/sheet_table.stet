@@ -1,0 +1,52 @@
+// A count's weights, beside the stock book's.
+import fields
+import extra/data_table
+import ../../share/weights { Kg, Weight }
+import ../../src/counts { Sheet }
+import ./parts { Difference, Figure, Verdict }
+
+data Row {
+  id: Text,
+  name: Text,
+  tolerance: Weight,
+  book: Weight?,
+  counted: Weight?,
+  difference: Kg?,
+}
+
+Row is fields.Fields { writes_null = true }
+
+fn Row.new(row: counts.Row) -> Row {
+  counts.Row { powder_id, name, tolerance, book, counted } = row
+  Row { id: powder_id, name, tolerance, book, counted, difference: difference(row) }
+}
+
+// It's negative for a shortage, and none until both weights are in.
+pub fn difference(row: counts.Row) -> Kg? { (try row.counted) - (try row.book) }
+
+pub view SheetTable(sheet: Sheet) {
+  live rows = sheet.rows.map(row => Row(row))
+  live columns = [
+    data_table.column("name", "Powder"),
+    data_table.column("book", "Book (kg)", sortable: false),
+    data_table.column("counted", "Counted (kg)", sortable: false),
+    data_table.column("difference", "Difference (kg)"),
+    data_table.column("tolerance", "Tolerance (kg)", cell_class: "wide-only"),
+    data_table.column("verdict", "Result", cell_class: "card-top", has_data: false),
+  ]
+  live table = data_table.table(@rows, row => row.id, @columns, is_paged: false)
+
+  <data_table.Search table={@table} label="Find a powder"/>
+  <data_table.Table table={@table} label="Weights">
+    view cell(row, field) {
+      match field {
+        "name" => "{row.name}"
+        "book" => <Figure weight={row.book}/>
+        "counted" => <Figure weight={row.counted}/>
+        "difference" => <Difference weight={row.difference}/>
+        "tolerance" => <Figure weight={row.tolerance}/>
+        else => <Verdict difference={row.difference} tolerance={row.tolerance}/>
+      }
+    }
+  </data_table.Table>
+}

@@ -1,0 +1,50 @@
+import test_tabs { css }
+import server/scenarios
+import ./helpers { march, open_works, rows_of }
+import ./main { play }
+import ./people { invited }
+
+with scenarios, test_tabs
+
+test "a new store says what it's waiting for" {
+  play(() => {
+    tab = invited("sam").0.open_tab("/")
+    expect tab.is_visible("There's nothing to count until a manager adds the powders.")
+    tab.visit("/counts/2027-03")
+    expect tab.is_visible("There's no count for that month.")
+  })
+}
+
+test "a storekeeper starts last month's count, which a manager can't" {
+  play(() => {
+    works = open_works()
+    expect not works.mia.open_tab("/").is_visible("Start the count")
+    tab = works.sam.open_tab("/")
+    tab.type("Month", "February 2027")
+    tab.click("Start the count")
+    expect tab.address() == "/counts/2027-02" and tab.texts(css("h1")) == ["February 2027"]
+    tab.click("Counts")
+    expect tab.is_visible("0 of 4 powders have both weights.")
+  })
+}
+
+test "a count shows each difference, and a surplus doesn't cancel a shortage" {
+  play(() => {
+    works = open_works()
+    works.weigh_everything(march)
+    works.enter(march, "Clay", :counted, 90.201)
+    works.enter(march, "Cobalt", :counted, 1.99)
+    works.hand_in(march)
+
+    tab = works.sam.open_tab("/")
+    expect rows_of(tab, "Counts") == ["March 2027 | In review | 53.910"]
+    tab.click("See the count")
+    expect rows_of(tab, "Weights") == [
+      "Clay | 90.000 | 90.201 | +0.201 | 0.200 | Over",
+      "Cobalt | 2.000 | 1.990 | −0.010 | 0.010 | Within tolerance",
+      "Feldspar | 400.000 | 371.300 | −28.700 | 0.500 | Short",
+      "Silica | 1,200.000 | 1,174.800 | −25.200 | 0.500 | Short",
+    ]
+    expect tab.texts(css(".history p")) == ["sam started the count", "sam handed it in"]
+  })
+}
