@@ -1,8 +1,10 @@
 // One month's count.
 import locale
+import ../../src/account
 import ../../src/counts
 import ../../src/overview { Happening }
 import ../../src/saved_count { Month }
+import ./hand_in { HandInBar }
 import ./layout { Shell }
 import ./parts { StatusBadge, month_name }
 import ./sheet_table { SheetTable }
@@ -10,12 +12,15 @@ import ./sheet_table { SheetTable }
 view CountScreen(month: Month) at "/counts/{month}" in Shell {
   live sheet = await Server.counts.sheet(month)
   live history = await Server.overview.history(month)
+  live me = await Server.account.me()
+  live may_edit = @me.allowed.has(:count) and @sheet.status is :counting | :returned
 
   <title>{month_name(month)}</title>
   <header>
     <div class="row"><h1>{month_name(month)}</h1><StatusBadge status={@sheet.status}/></div>
   </header>
-  <SheetTable sheet={@sheet}/>
+  if @may_edit { <HandInBar sheet={@sheet}/> }
+  <SheetTable sheet={@sheet} may_edit={@may_edit}/>
   <History history={@history}/>
 }
 

@@ -4,6 +4,7 @@ import extra/data_table
 import ../../share/weights { Kg, Weight }
 import ../../src/counts { Sheet }
 import ./parts { Difference, Figure, Verdict }
+import ./weight_field { WeightField }
 
 data Row {
   id: Text,
@@ -24,7 +25,7 @@ fn Row.new(row: counts.Row) -> Row {
 // It's negative for a shortage, and none until both weights are in.
 pub fn difference(row: counts.Row) -> Kg? { (try row.counted) - (try row.book) }
 
-pub view SheetTable(sheet: Sheet) {
+pub view SheetTable(sheet: Sheet, may_edit: Bool) {
   live rows = sheet.rows.map(row => Row(row))
   live columns = [
     data_table.column("name", "Powder"),
@@ -41,6 +42,20 @@ pub view SheetTable(sheet: Sheet) {
     view cell(row, field) {
       match field {
         "name" => "{row.name}"
+        "book" if may_edit => <WeightField
+          month={sheet.month}
+          powder_id={row.id}
+          name={row.name}
+          column={:book}
+          weight={row.book}
+        />
+        "counted" if may_edit => <WeightField
+          month={sheet.month}
+          powder_id={row.id}
+          name={row.name}
+          column={:counted}
+          weight={row.counted}
+        />
         "book" => <Figure weight={row.book}/>
         "counted" => <Figure weight={row.counted}/>
         "difference" => <Difference weight={row.difference}/>

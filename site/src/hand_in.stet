@@ -1,0 +1,81 @@
+// What a storekeeper does with the whole count.
+import calls
+import locale
+import router
+import widgets/dialog
+import widgets/toasts
+import ../../share/weights { kg }
+import ../../src/counts { Sheet }
+import ../../src/weighing
+import ./parts { month_name }
+import ./sheet_table { difference }
+import ./weight_field { is_unsaved }
+
+pub view HandInBar(sheet: Sheet) {
+  live decision = calls.deciding_on(sheet)
+  live weighed = sheet.rows.count(row => difference(row) is not none)
+  var is_asking = false
+
+  fn discard() {
+    detail = "Its weights will be lost, including any that other people have entered."
+    if await dialog.confirm(
+      "Discard this count?",
+      detail: detail,
+      accept: "Discard it",
+      is_destructive: true,
+    ) {
+      await Server.counts.discard(@decision.seen)
+      router.push("/")
+    }
+  }
+
+  <div class="card banner">
+    <div class="stack">
+      <strong>"{@weighed} of {sheet.rows.size} powders have both weights."</strong>
+      <progress aria-label="Powders weighed" value={@weighed} max={sheet.rows.size}></progress>
+      <small class="muted">"Each weight is saved when you leave its box."</small>
+    </div>
+    if sheet.status is :counting {
+      <button class="ghost" on.click={await discard()}>"Discard"</button>
+    }
+    <button class="primary" disabled={@weighed < sheet.rows.size} on.click={@is_asking = true}>
+      "Hand in the count"
+    </button>
+  </div>
+  if @is_asking {
+    <dialog.Dialog aria-label="Handing in" on.close={@is_asking = false}>
+      <form
+        on.submit={
+          await Server.weighing.hand_in(@decision.seen, form)
+          toasts.show("The count has been handed in.", kind: :success)
+        }
+      >
+        <h2>"Hand in {month_name(sheet.month)}?"</h2>
+        <LastLook sheet={sheet}/>
+        <label>"Note for the manager (optional)" <textarea name="note"></textarea></label>
+        <footer>
+          <button type="button" on.click={@is_asking = false}>"Keep counting"</button>
+          <button class="primary" disabled={sheet.rows.any(row => is_unsaved(row.powder_id))}>
+            "Hand it in"
+          </button>
+        </footer>
+      </form>
+    </dialog.Dialog>
+  }
+}
+
+// A slipped decimal point usually shows up as the largest difference.
+view LastLook(sheet: Sheet) {
+  live unsaved = sheet.rows.filter(row => is_unsaved(row.powder_id)).map(row => row.name)
+
+  <p>"Its weights can't be changed afterward, unless a manager returns it."</p>
+  if sheet.rows.max_by(row => difference(row)?.abs() else 0) is some(row)
+      and difference(row) is some(gap)
+      and gap != 0 {
+    direction = if gap < 0 { "short" } else { "over" }
+    <p>"The largest difference is {row.name}, which is {kg(gap.abs())} {direction}."</p>
+  }
+  if not @unsaved.is_empty() {
+    <p class="alert danger">"What you typed for {locale.list(@unsaved)} hasn't been saved."</p>
+  }
+}

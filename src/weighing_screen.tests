@@ -1,0 +1,70 @@
+import test_tabs { css }
+import server/scenarios { becomes_true, wait }
+import ./helpers { march, open_works, rows_of }
+import ./main { play }
+import ./people { invited }
+
+with scenarios, test_tabs
+
+test "a storekeeper weighs the last powder, and hands the count in with a note" {
+  play(() => {
+    works = open_works()
+    works.weigh_everything(march)
+    works.add_powder("Talc", 0.1)
+    tab = works.sam.open_tab("/counts/2027-03")
+    tab.type("Talc, book weight", "50")
+    tab.press("tab")
+    expect tab.is_visible("4 of 5 powders have both weights.")
+      and tab.is_disabled("Hand in the count")
+    tab.type("Talc, counted weight", "80.5")
+    tab.press("enter")
+
+    tab.click("Hand in the count")
+    expect tab.is_visible("The largest difference is Talc, which is 30.5 kg over.")
+    tab.type("Note for the manager (optional)", "A sack turned up.")
+    tab.click("Hand it in")
+    expect rows_of(tab, "Weights")[4] == "Talc | 50.000 | 80.500 | +30.500 | 0.100 | Over"
+    expect tab.texts(css(".history blockquote")) == ["A sack turned up."]
+  })
+}
+
+test "a weight that wasn't saved stops the hand-in" {
+  play(() => {
+    works = open_works()
+    works.weigh_everything(march)
+    tab = works.sam.open_tab("/counts/2027-03")
+    tab.type("Clay, counted weight", each("-5", "8o", "1.2345"))
+    tab.click("Hand in the count")
+    expect tab.is_visible("What you typed for Clay hasn't been saved.")
+      and tab.is_disabled("Hand it in")
+  })
+}
+
+test "a weight is saved whatever the network does, and shows on a colleague's screen" {
+  play(() => {
+    works = open_works()
+    works.weigh_everything(march)
+    (sam, sue) =
+      (works.sam.open_tab("/counts/2027-03"), invited("sue").0.open_tab("/counts/2027-03"))
+    sam.set_network(each(:lost_request(1), :lost_reply(1)))
+    sam.type("Clay, counted weight", "70.125")
+    sam.press("tab")
+    wait(20s)
+    expect becomes_true(15s, () => sue.value("Clay, counted weight") == "70.125")
+    expect sam.count(css(".field-error, .form-error")) == 0
+  })
+}
+
+test "a manager can watch a count, and a storekeeper can discard it" {
+  play(() => {
+    works = open_works()
+    works.weigh_everything(march)
+    mia = works.mia.open_tab("/counts/2027-03")
+    expect mia.count(css("td input")) == 0 and not mia.is_visible("Discard")
+
+    sam = works.sam.open_tab("/counts/2027-03")
+    sam.click("Discard")
+    sam.click("Discard it")
+    expect sam.address() == "/" and sam.is_visible("Start the count")
+  })
+}
