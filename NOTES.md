@@ -45,3 +45,4 @@ Counts:
 - A storekeeper may discard a count until it's first handed in.
 - All storekeepers share the open count. Until it's handed in, it follows the list of powders, and after that it keeps their names and tolerances as they were.
 - In a total, a surplus of one powder doesn't cancel a shortage of another, and a shortage within the tolerance still counts.
+- A manager may accept fewer batches than were suggested. An accepted batch keeps its recipe's name and weights as they were.

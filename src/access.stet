@@ -1,11 +1,14 @@
 // Who may see and do what. Queries and mutations ask here, and don't test the user themselves.
 import calls
+import unicode
 import server/backend { User }
 import server/private_rows { Private }
+import ./findings { Findings }
 import ./roles { Role }
+import ./saved_count { Count, Month }
 import ./state { Recipe, State }
 
-pub type Action = count | keep_powders | keep_recipes | invite | give_roles
+pub type Action = count | review | keep_powders | keep_recipes | invite | give_roles
 
 // The first row that matches wins.
 table may(role: Role, action: Action) -> Bool {
@@ -18,6 +21,7 @@ table may(role: Role, action: Action) -> Bool {
 
 table refusal(action: Action) -> Str {
   :count        => "Only a storekeeper can work on a count's weights."
+  :review       => "Only a manager can review a count."
   :keep_powders => "Only a manager can change the powders."
   :keep_recipes => "Only a manager can see or change the recipes."
   :invite       => "Only a manager can invite people."
@@ -33,6 +37,15 @@ pub fn permit(user: User, action: Action) {
   if not can(user, action) { fail calls.forbidden(refusal(action)) }
 }
 
+// A storekeeper may have been promoted since they handed a count in.
+pub fn is_impartial(user: User, count: Count) -> Bool { count.handed_in_by != user.id }
+
+pub fn check_impartial(user: User, count: Count) {
+  if not is_impartial(user, count) {
+    fail calls.forbidden("You handed this count in, so another manager has to decide on it.")
+  }
+}
+
 // ## What only managers see
 
 // main.stet claims that a query has no other way to look inside a private row.
@@ -43,15 +56,20 @@ pub fn unwrap<T: Copy + Owned>(user: User, stored: Private<T>) -> T {
   stored.read(private_rows.read_as(stored.owner)) else never
 }
 
-// Every recipe, by id.
+// Every recipe by its id, in the order of their names.
 pub fn recipes(db: State, user: User) -> Map<Text, Recipe> {
   permit(user, :keep_recipes)
-  var found = Map<Text, Recipe>()
-  for row in db.recipes.all() { found[row.key()] = unwrap(user, row.value()) }
-  found
+  var rows = List<(Text, Recipe)>()
+  for row in db.recipes.all() { rows.push((row.key(), unwrap(user, row.value()))) }
+  Map.of(rows.sorted_by(((_, found)) => unicode.name_key(found.name)), row => row)
 }
 
 pub fn recipe(db: State, user: User, id: Str) -> Recipe {
   permit(user, :keep_recipes)
   unwrap(user, db.recipes.get(id) else fail calls.not_found("That recipe has been removed."))
+}
+
+pub fn findings_for(db: State, user: User, month: Month) -> Findings {
+  permit(user, :review)
+  unwrap(user, db.findings.get(month) else return Findings {})
 }

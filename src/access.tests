@@ -55,6 +55,8 @@ fn set_up_users(name: Str) -> Customer {
       "/_calls/people/*",
       "/_calls/powders/* except /_calls/powders/list",
       "/_calls/recipes/*",
+      "/_calls/reviews/*",
+      "/_calls/decisions/*",
     ],
     refused: [(signed_out, "/_calls/account/me"), (clerk, only_for_admins)],
     leavers: [(leaver, admin.new_call(Server.people.set_disabled(leaver_id, true)))],

@@ -1,12 +1,14 @@
 // What the scenes share: a small glaze works, and a way to read its tables.
-import calls { Edit, Seen }
+import calls { Edit, ExportCall, Seen }
 import test_tabs { BrowserTab, css }
 import server/scenarios { TestClient }
-import ../share/weights { Portion, Weight }
+import ../share/weights { Portion, Weight, kg }
 import ./counts { Sheet }
+import ./decisions { Offer }
 import ./people { invited }
 import ./powders
 import ./recipes { Ingredient }
+import ./reviews { Review }
 import ./saved_count { Month }
 import ./state { Name }
 import ./weighing { Column }
@@ -78,6 +80,30 @@ pub fn Works.weigh_everything(self, month: Month) {
 
 pub fn Works.hand_in(self, month: Month) {
   @sam.send(Server.weighing.hand_in(Seen.of(@sheet(month)), ""))
+}
+
+// Sam has handed in March's count.
+pub fn works_in_review() -> Works {
+  works = open_works()
+  works.weigh_everything(march)
+  works.hand_in(march)
+  works
+}
+
+pub fn Works.review(self, month: Month = march) -> Review { @mia.send(Server.reviews.get(month)) }
+
+pub fn Works.suggested(self) -> List<Text> {
+  review = @review()
+  review.suggestions.map(
+    it => "{it.batches} {review.glazes.get(it.recipe_id)?.name else "?"}: {kg(it.explained)}"
+  )
+}
+
+// The call that a manager's screen would make if it were opened now.
+pub fn Works.accepting(self, name: Str, batches: Int, month: Month = march) -> ExportCall<()> {
+  (review, recipe_id) = (@review(month), @recipe(name).id)
+  glaze = review.glazes.get(recipe_id) else panic("that recipe wasn't tried")
+  Server.decisions.accept(Seen.of(Offer { turn: review.turn, glaze }), batches)
 }
 
 // Reads a table back from the page, with a bar between the cells that aren't blank.

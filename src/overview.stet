@@ -1,8 +1,10 @@
 // The list of counts, and what has happened to each.
 import server/backend { User }
 import ../share/weights { Kg }
+import ./access
 import ./account
 import ./counts
+import ./findings { Findings }
 import ./saved_count { Count, Month, Status, Step }
 import ./state { State }
 
@@ -26,19 +28,28 @@ fn summary(db: State, month: Month, count: Count) -> Summary {
 
 pub data Happening { who: Text, what: Text, at: Moment, note: Text }
 
-// Oldest first.
-export query history(_user: User, db: State, month: Month) -> List<Happening> {
-  counts.find(db, month).history.map(event => Happening {
+// Oldest first. A storekeeper isn't told about batches.
+export query history(user: User, db: State, month: Month) -> List<Happening> {
+  found = if access.can(user, :review) { access.findings_for(db, user, month) } else { Findings {} }
+  counts.find(db, month).history.filter_map(event => some(Happening {
     who: account.name_of(db, event.user_id),
-    what: describe(event.step),
+    what: try describe(event.step, found),
     at: event.at,
     note: event.note,
-  })
+  }))
 }
 
-table describe(step: Step) -> Str {
-  :started   => "started the count"
-  :handed_in => "handed it in"
-  :returned  => "returned it"
-  :closed    => "closed it"
+fn describe(step: Step, found: Findings) -> Text? {
+  match step {
+    :started => "started the count"
+    :handed_in => "handed it in"
+    :accepted(id) => "accepted {try title_of(found, id)}"
+    :returned => "returned it"
+    :closed => "closed it"
+  }
+}
+
+fn title_of(found: Findings, id: Str) -> Text? {
+  finding = try found.accepted.first_where(it => it.id == id)
+  "{finding.batches.with_noun("batch", "batches")} of {finding.name}"
 }

@@ -17,9 +17,7 @@ fn shown(id: Str, saved: state.Recipe) -> Recipe {
 }
 
 export query list(user: User, db: State) -> List<Recipe> {
-  access.recipes(db, user)
-    .map((id, saved) => shown(id, saved))
-    .sorted_by(recipe => unicode.name_key(recipe.details.name))
+  access.recipes(db, user).map((id, saved) => shown(id, saved))
 }
 
 export mutation add(user: User, edit db: State, edit tx: Tx, details: Details) -> Text {

@@ -4,11 +4,13 @@ import server/http
 import ./account
 import ./account_mail
 import ./counts
+import ./decisions
 import ./overview
 import ./people
 import ./powders
 import ./recipes
 import ./reset
+import ./reviews
 import ./state { database }
 import ./weighing
 
@@ -23,11 +25,13 @@ pub fn config() -> http.Config {
 pub fn add(edit router: backend.Router) {
   account.add_routes(edit router)
   counts.add_routes(edit router)
+  decisions.add_routes(edit router)
   overview.add_routes(edit router)
   people.add_routes(edit router)
   powders.add_routes(edit router)
   recipes.add_routes(edit router)
   reset.add_routes(edit router)
+  reviews.add_routes(edit router)
   weighing.add_routes(edit router)
   backend.add_sign_out(edit router, database)
   router.background(() => account_mail.send_links(database))

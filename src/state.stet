@@ -1,13 +1,14 @@
 // What the server saves, and the rules that it follows. Rows are held in memory, and each change is
 // synced to a log on disk before the reply is sent.
 import server/members
-import server/private_rows { Private }
+import server/private_rows { Private, Reader }
 import server/saved_state
 import server/store
 import ../share/colors { Color }
 import ../share/matching { Formula }
 import ../share/weights { Weight }
 import ./count_rules
+import ./findings { Findings }
 import ./roles { Role }
 import ./saved_count { Count, Month }
 
@@ -23,8 +24,10 @@ pub data Powder { name: Name, tolerance: Weight }
 
 pub data Recipe { name: Name, color: Color, formula: Formula }
 
+const owner_of_secrets = "managers"
+
 // Wraps a row that only managers may read. access.stet unwraps it.
-pub fn secret<T>(take row: T) -> Private<T> { Private("managers", row) }
+pub fn secret<T>(take row: T) -> Private<T> { Private(owner_of_secrets, row) }
 
 pub type State {
   // By user id. Show these to others, and not email addresses.
@@ -32,6 +35,7 @@ pub type State {
   pub powders: store.Table<Text, Powder> = store.Table(),           // by id
   pub recipes: store.Table<Text, Private<Recipe>> = store.Table(),  // by id
   pub counts: store.Table<Month, Count, store.InMemory, CountIndexes> = store.Table(),
+  pub findings: store.Table<Month, Private<Findings>> = store.Table(),
 }
 
 pub State is store.Tables
@@ -68,7 +72,7 @@ pub State is saved_state.Stored {
   // nothing is saved. To add a rule, copy one of these, and test it in state.tests.
   fn rules(before: State, after: State, edit tx: saved_state.Tx) {
     // A new table won't compile until it's listed here. Give it a rule, or write `name: _`.
-    State { names, powders, recipes, counts } = after
+    State { names, powders, recipes, counts, findings: _ } = after
 
     only_own_name = names.all_changes(before.names, (member_id, _, _) => member_id == tx.user_id)
     tx.guard_rule(
@@ -105,5 +109,35 @@ pub State is saved_state.Stored {
       counts.all_changes(before.counts, (_, was, now) => count_rules.keeps_history(was, now))
     kept_past = tx.keeps_rule("a count's history is only added to", same_past)
     proved require kept_past
+  }
+
+  // A release also tests this on all of the rows that it starts with, against an empty `before`.
+  fn invariants(before: State, after: State, edit checks: saved_state.Checks) {
+    reader = private_rows.read_as(owner_of_secrets)
+    once = after.findings.all_changes(
+      before.findings,
+      (month, _, _) => still_explains_once(before, after, reader, month),
+    )
+      and after.counts.all_changes(
+        before.counts,
+        (month, _, _) => still_explains_once(before, after, reader, month),
+      )
+    kept_once = checks.keeps_rule("no missing powder is explained twice", once)
+    proved require kept_once
+  }
+}
+
+fn still_explains_once(before: State, after: State, reader: Reader, month: Month) -> Bool {
+  after.explains_once(reader, month) or not before.explains_once(reader, month)
+}
+
+// A count whose weights can still change has nothing to explain.
+fn State.explains_once(self, reader: Reader, month: Month) -> Bool {
+  stored = @findings.get(month) else return true
+  accepted = (stored.read(reader) else return false).accepted
+  if @counts.get(month) is some(count) and not count.status.is_with_storekeepers() {
+    findings.explains_once(count.lines, accepted)
+  } else {
+    accepted.is_empty()
   }
 }

@@ -1,5 +1,6 @@
 // These tests break each rule in `State.rules` on purpose. The mutations never do, so nothing else
 // would notice if a rule were weakened or removed. The same works for a rule that you add.
+import ./findings { Amount, Finding }
 import ./helpers { february, march }
 import ./saved_count { Entry, Event, Line, Status }
 
@@ -81,4 +82,29 @@ test "a count's history is only added to" {
   expect broken_by_edit(:returned, "sam", count => count.history.clear()) == rule
   expect broken_by_edit(:returned, "sam", count => { count.history[0].user_id = "sue" }) == rule
   expect broken_rule(with_count(:returned), "sam", current => current.counts.remove(march)) == rule
+}
+
+// Saves a batch for each weight, without any of the checks in decisions.stet.
+fn force_batches(edit current: State, powder_id: Str, weights: [Amount]) {
+  accepted = weights.map(weight => {
+    uses = Map.of([weight], amount => (Text(powder_id), amount))
+    Finding { id: "{weight}", recipe_id: "clear", name: "Clear", color: :clear, batches: 1, uses }
+  })
+
+  current.findings.put(march, secret(Findings { accepted }))
+}
+
+test "no missing powder is explained twice" {
+  (rule, before) = ("no missing powder is explained twice", with_count(:in_review))
+  expect broken_rule(before, "mia", current => force_batches(edit current, "silica", [6, 4.5]))
+    is none
+  expect broken_rule(before, "mia", current => force_batches(edit current, "silica", [6, 4.501]))
+    == rule
+  expect broken_rule(before, "mia", current => force_batches(edit current, "talc", [0.1])) == rule
+
+  var explained = copy before
+  force_batches(edit explained, "silica", [10])
+  expect broken_rule(explained, "mia", current => {
+    _ = current.counts.update(march, count => { count.status = :returned })
+  }) == rule
 }

@@ -1,0 +1,110 @@
+// The unrecorded batches that managers have accepted for a count, and what those leave unexplained.
+import ../share/colors { Color }
+import ../share/matching { Formula, Shortage, Shortages }
+import ../share/weights { Kg }
+import ./saved_count { Line }
+
+pub type Amount = Kg where it > 0
+
+// A recipe, as it's tried against a count.
+pub data Glaze { recipe_id: Text, name: Text, color: Color, formula: Formula }
+
+// Whole batches of one glaze. `uses` has what they take altogether, by powder id. It's a copy, so
+// editing the recipe later doesn't change it.
+pub data Finding {
+  key id: Text,
+  recipe_id: Text,
+  name: Text,
+  color: Color,
+  batches: Int,
+  uses: Map<Text, Amount>,
+}
+
+pub data Findings { accepted: List<Finding> = [] }
+
+fn uses_of(formula: Formula, batches: Int) -> Map<Text, Amount> {
+  require batches >= 1
+  claim every id, portion in formula {
+    result.get(id) is some(amount) and amount == portion * batches
+  }
+
+  claim every id, _ in result { formula.has(id) }
+
+  var uses = Map<Text, Amount>()
+  for id, portion in formula { uses[id] = portion * batches }
+  uses
+}
+
+pub fn used(accepted: [Finding], powder_id: Str) -> Kg {
+  Kg.units(Int(grams_used(accepted, powder_id)))
+}
+
+// This can't overflow, so `explains_once` has an answer for any rows at all.
+fn grams_used(accepted: [Finding], powder_id: Str) -> i128 {
+  accepted.sum(finding => i128(finding.uses.get(powder_id)?.units else 0))
+}
+
+// Suggestions are only ever made from what this leaves.
+pub fn shortages_left(lines: Map<Text, Line>, accepted: [Finding]) -> Shortages {
+  claim every id, line in lines {
+    result.get(id) is some(left)
+      and line.counted + used(accepted, id) + left.missing == line.book
+      and left.tolerance == line.tolerance
+  }
+
+  claim every id, _ in result { lines.has(id) }
+
+  var shortages = Map<Text, Shortage>()
+  for id, line in lines {
+    missing = line.book - line.counted - used(accepted, id)
+    shortages[id] = Shortage { missing, tolerance: line.tolerance }
+  }
+
+  shortages
+}
+
+// Whether no missing powder is explained twice. The batches share one tolerance between them.
+pub fn explains_once(lines: Map<Text, Line>, accepted: [Finding]) -> Bool {
+  accepted.all(finding => finding.uses.all((id, _) => lines.has(id)))
+    and lines.all(
+      (id, line) => grams_used(accepted, id)
+        <= max(0, (line.book - line.counted + line.tolerance).units)
+    )
+}
+
+// Returns false if that many batches wouldn't be suggested.
+pub fn Findings.accept(
+  edit self,
+  lines: Map<Text, Line>,
+  id: Str,
+  glaze: Glaze,
+  batches: Int,
+) -> Bool {
+  require batches >= 1
+  claim if explains_once(lines, old @accepted) { explains_once(lines, @accepted) }
+  claim every powder_id: Text {
+    added = if result and glaze.formula.get(powder_id) is some(portion) {
+      portion * batches
+    } else {
+      0
+    }
+
+    used(@accepted, powder_id) == used(old @accepted, powder_id) + added
+  }
+
+  Glaze { recipe_id, name, color, formula } = glaze
+  if batches > matching.best_batches(formula, shortages_left(lines, @accepted)) { return false }
+  @add(lines, Finding { id, recipe_id, name, color, batches, uses: uses_of(formula, batches) })
+  true
+}
+
+fn Findings.add(edit self, lines: Map<Text, Line>, finding: Finding) {
+  proved require every id, amount in finding.uses {
+    lines.get(id) is some(line)
+      and used(@accepted, id) + amount <= line.book - line.counted + line.tolerance
+  }
+
+  claim if explains_once(lines, old @accepted) { explains_once(lines, @accepted) }
+
+  @accepted.push(finding)
+}
