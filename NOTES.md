@@ -46,3 +46,6 @@ Counts:
 - All storekeepers share the open count. Until it's handed in, it follows the list of powders, and after that it keeps their names and tolerances as they were.
 - In a total, a surplus of one powder doesn't cancel a shortage of another, and a shortage within the tolerance still counts.
 - A manager may accept fewer batches than were suggested. An accepted batch keeps its recipe's name and weights as they were.
+- An accepted batch can be taken back until its count is closed.
+- Returning a count takes a reason, and keeps its weights for the storekeepers to correct. Any manager may return one, even if they handed it in.
+- Everyone can read the notes that go with handing in, returning and closing.

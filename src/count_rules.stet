@@ -23,3 +23,12 @@ pub fn keeps_history(before: Count?, after: Count?) -> Bool {
   now = after else return was.status is :counting
   was.history.size <= now.history.size and now.history[..was.history.size] == was.history
 }
+
+// Whether this change closes the count, or does anything to one that's in review.
+pub fn is_decision(before: Count?, after: Count?) -> Bool {
+  before?.status == :in_review or after?.status == :closed
+}
+
+pub fn awaits_decision_by(count: Count?, user_id: Str) -> Bool {
+  count is some(known) and known.status is :in_review and known.handed_in_by != user_id
+}

@@ -5,7 +5,7 @@ import ./access
 import ./counts
 import ./findings { Glaze }
 import ./reviews { Turn, glaze_of, turn_of }
-import ./saved_count { Count, Event, Month }
+import ./saved_count { Count, Event, Month, Note }
 import ./state { State }
 
 // A suggestion, as the manager saw it.
@@ -37,6 +37,53 @@ export mutation accept(
 
   count.history.push(Event { step: :accepted(id), user_id: user.id, at: now })
   db.findings.put(month, state.secret(found))
+  db.counts.put(month, count)
+}
+
+// Puts an accepted batch's ingredients back among the shortages.
+export mutation undo(user: User, edit db: State, now: Now, seen: Seen<Turn>, finding_id: Text) {
+  month = seen.value.month
+  var count = count_to_decide(user, db, month)
+  access.check_impartial(user, count)
+  seen.check_unchanged(turn_of(month, count), out_of_date)
+
+  var found = access.findings_for(db, user, month)
+  if not found.withdraw(finding_id) {
+    fail calls.not_found("That batch isn't one of this count's.")
+  }
+
+  count.history.push(Event { step: :undone(finding_id), user_id: user.id, at: now })
+  db.findings.put(month, state.secret(found))
+  db.counts.put(month, count)
+}
+
+// Even whoever handed a count in may return it, or a works with one manager could be stuck with it.
+export mutation send_back(user: User, edit db: State, now: Now, seen: Seen<Turn>, reason: Note) {
+  month = seen.value.month
+  var count = count_to_decide(user, db, month)
+  seen.check_unchanged(turn_of(month, count), out_of_date)
+  if reason.is_blank() {
+    fail calls.invalid("Tell the storekeepers what to check.", field: "reason")
+  }
+
+  var found = access.findings_for(db, user, month)
+  found.withdraw_all()
+  count.status = :returned
+  count.lines = Map()
+  count.history.push(Event { step: :returned, user_id: user.id, at: now, note: reason })
+  db.findings.put(month, state.secret(found))
+  db.counts.put(month, count)
+}
+
+// Accepts the differences that are left as losses.
+export mutation close(user: User, edit db: State, now: Now, seen: Seen<Turn>, note: Note) {
+  month = seen.value.month
+  var count = count_to_decide(user, db, month)
+  access.check_impartial(user, count)
+  seen.check_unchanged(turn_of(month, count), out_of_date)
+
+  count.status = :closed
+  count.history.push(Event { step: :closed, user_id: user.id, at: now, note })
   db.counts.put(month, count)
 }
 

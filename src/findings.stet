@@ -20,7 +20,8 @@ pub data Finding {
   uses: Map<Text, Amount>,
 }
 
-pub data Findings { accepted: List<Finding> = [] }
+// What's `withdrawn` explains nothing, and is only kept for the count's history.
+pub data Findings { accepted: List<Finding> = [], withdrawn: List<Finding> = [] }
 
 fn uses_of(formula: Formula, batches: Int) -> Map<Text, Amount> {
   require batches >= 1
@@ -108,3 +109,16 @@ fn Findings.add(edit self, lines: Map<Text, Line>, finding: Finding) {
 
   @accepted.push(finding)
 }
+
+// Returns false if there's no such finding among those that are accepted.
+pub fn Findings.withdraw(edit self, id: Str) -> Bool {
+  claim every lines: Map<Text, Line> {
+    if explains_once(lines, old @accepted) { explains_once(lines, @accepted) }
+  }
+
+  position = @accepted.find_where(finding => finding.id == id) else return false
+  @withdrawn.push(@accepted.remove(position))
+  true
+}
+
+pub fn Findings.withdraw_all(edit self) { @withdrawn.append(replace(edit @accepted, [])) }

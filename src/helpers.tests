@@ -106,6 +106,8 @@ pub fn Works.accepting(self, name: Str, batches: Int, month: Month = march) -> E
   Server.decisions.accept(Seen.of(Offer { turn: review.turn, glaze }), batches)
 }
 
+pub fn Works.turn(self, month: Month = march) -> Seen<reviews.Turn> { Seen.of(@review(month).turn) }
+
 // Reads a table back from the page, with a bar between the cells that aren't blank.
 pub fn rows_of(tab: BrowserTab, label: Str) -> List<Text> {
   table = "table[aria-label='{label}']"

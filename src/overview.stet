@@ -44,12 +44,13 @@ fn describe(step: Step, found: Findings) -> Text? {
     :started => "started the count"
     :handed_in => "handed it in"
     :accepted(id) => "accepted {try title_of(found, id)}"
+    :undone(id) => "took back {try title_of(found, id)}"
     :returned => "returned it"
     :closed => "closed it"
   }
 }
 
 fn title_of(found: Findings, id: Str) -> Text? {
-  finding = try found.accepted.first_where(it => it.id == id)
+  finding = try (found.accepted + found.withdrawn).first_where(it => it.id == id)
   "{finding.batches.with_noun("batch", "batches")} of {finding.name}"
 }

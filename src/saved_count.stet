@@ -16,7 +16,14 @@ pub data Entry { book: Weight? = none, counted: Weight? = none }
 // powder later can't change what a manager decided on.
 pub data Line { name: Text, tolerance: Weight, book: Weight, counted: Weight }
 
-pub type Step = started | handed_in | accepted(finding_id: Text) | returned | closed
+pub type Step =
+  | started
+  | handed_in
+  | accepted(finding_id: Text)
+  | undone(finding_id: Text)
+  | returned
+  | closed
+
 pub data Event { step: Step, user_id: Text, at: Moment, note: Note = "" }
 
 // `entries` and `lines` are by powder id. `lines` is empty while the storekeepers have the count.

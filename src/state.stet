@@ -109,6 +109,32 @@ pub State is saved_state.Stored {
       counts.all_changes(before.counts, (_, was, now) => count_rules.keeps_history(was, now))
     kept_past = tx.keeps_rule("a count's history is only added to", same_past)
     proved require kept_past
+
+    same_closed = counts.all_old_rows(before.counts, count => count.status is not :closed)
+      and after.findings.all_changes(
+        before.findings,
+        (month, _, _) => before.counts.get(month)?.status != :closed,
+      )
+    kept_closed = tx.keeps_rule("a closed count never changes", same_closed)
+    proved require kept_closed
+
+    no_decision = counts.all_changes(
+      before.counts,
+      (_, was, now) => not count_rules.is_decision(was, now),
+    ) and after.findings.all_changes(before.findings, (_, _, _) => false)
+    kept_decisions = tx.keeps_rule("only a manager decides on a count", is_manager or no_decision)
+    proved require kept_decisions
+
+    impartial = counts.all_changes(before.counts, (_, was, now) => {
+      now?.status != :closed or count_rules.awaits_decision_by(was, tx.user_id)
+    })
+      and after.findings.all_changes(before.findings, (month, _, _) => {
+        counts.get(month)?.status == :returned
+          or count_rules.awaits_decision_by(before.counts.get(month), tx.user_id)
+      })
+
+    kept_impartial = tx.keeps_rule("nobody settles a count that they handed in", impartial)
+    proved require kept_impartial
   }
 
   // A release also tests this on all of the rows that it starts with, against an empty `before`.

@@ -108,3 +108,24 @@ test "no missing powder is explained twice" {
     _ = current.counts.update(march, count => { count.status = :returned })
   }) == rule
 }
+
+test "a closed count never changes" {
+  (rule, before) = ("a closed count never changes", with_count(:closed))
+  expect broken_by_edit(:closed, "mia", count => { count.status = :in_review }) == rule
+  expect broken_rule(before, "mia", current => force_batches(edit current, "silica", [1])) == rule
+}
+
+test "only a manager decides on a count" {
+  (rule, before) = ("only a manager decides on a count", with_count(:in_review))
+  status = each(Status.returned, Status.closed)
+  expect broken_by_edit(:in_review, "sam", count => { count.status = status }) == rule
+  expect broken_by_edit(:counting, "sam", count => { count.status = :closed }) == rule
+  expect broken_rule(before, "sam", current => force_batches(edit current, "silica", [1])) == rule
+}
+
+test "nobody settles a count that they handed in" {
+  (rule, before) = ("nobody settles a count that they handed in", with_count(:in_review))
+  expect broken_by_edit(:in_review, "mia", count => { count.status = :closed }) is none
+  expect broken_by_edit(:in_review, "max", count => { count.status = :closed }) == rule
+  expect broken_rule(before, "max", current => force_batches(edit current, "silica", [1])) == rule
+}

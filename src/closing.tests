@@ -1,0 +1,103 @@
+// Taking a batch back, returning a count, and closing one.
+import calls { ExportCall, Seen }
+import tasks
+import server/scenarios { kill, start }
+import ./account { signed_in }
+import ./helpers { Works, february, march, works_in_review }
+import ./main { play }
+import ./decisions
+import ./counts
+import ./people
+
+with scenarios
+
+// Accepts a batch, and returns what a manager could do next: accept, undo, close or return.
+fn every_decision(works: Works) -> List<ExportCall<()>> {
+  works.mia.send(works.accepting("Celadon", 1))
+  [
+    works.accepting("Blue", 1),
+    Server.decisions.undo(works.turn(), works.review().accepted[0].id),
+    Server.decisions.close(works.turn(), ""),
+    Server.decisions.send_back(works.turn(), "Weigh it again."),
+  ]
+}
+
+test "taking a batch back frees its powder, and only its own" {
+  play(() => {
+    works = works_in_review()
+    works.mia.send(works.accepting("Celadon", 2))
+    works.mia.send(works.accepting("Blue", 1))
+    blue = works.review().accepted[1].id
+    works.mia.send(Server.decisions.undo(works.turn(), blue))
+    expect works.suggested() == ["1 Blue: 9.9 kg"]
+    expect works.mia.send(Server.decisions.undo(works.turn(), blue)) fails e
+      and e.kind is :not_found
+  })
+}
+
+test "a returned count loses its batches, and is judged afresh on its new weights" {
+  play(() => {
+    works = works_in_review()
+    works.mia.send(works.accepting("Celadon", 2))
+    old_turn = works.turn()
+    expect works.mia.send(Server.decisions.send_back(old_turn, " ")) fails e
+      and e.message == "Tell the storekeepers what to check."
+    works.mia.send(Server.decisions.send_back(old_turn, "Look for the clay."))
+    expect works.mia.send(Server.decisions.close(works.turn(), "")) fails e
+      and e.message == "This count has been returned to the storekeepers."
+    expect works.sam.send(Server.counts.discard(Seen.of(works.sheet(march)))) fails e
+      and e.message.contains("can't be discarded")
+
+    works.enter(march, "Clay", :counted, 90)
+    works.hand_in(march)
+    expect works.suggested() == ["3 Clear: 30 kg", "1 Blue: 10.2 kg"]
+    expect works.mia.send(Server.decisions.close(old_turn, "")) fails e
+      and e.code == "changed_elsewhere"
+  })
+}
+
+test "a closed count is final, and no earlier month can follow it" {
+  play(() => {
+    works = works_in_review()
+    decisions = every_decision(works)
+    works.mia.send(Server.decisions.close(works.turn(), ""))
+    kill()
+    start([])
+    for decision in decisions {
+      expect works.mia.send(decision) fails e and e.message == "This count has already been closed."
+    }
+
+    expect works.review().accepted.size == 1 and works.suggested().is_empty()
+    expect works.sam.send(Server.counts.start(february)) fails e
+      and e.message == "A later month has already been counted."
+  })
+}
+
+test "of four different decisions that are made at once, exactly one stands" {
+  play(() => {
+    works = works_in_review()
+    (decisions, managers) = (every_decision(works), [copy works.mia, signed_in("admin")])
+    simulate(only: [], () => {
+      replies = tasks.map_index(4, i => managers[i % 2].post_call(decisions[i]))
+      expect replies.count(reply => reply.status() == 200) == 1
+      expect replies.all(reply => reply.status() < 500)
+    })
+  })
+}
+
+test "a storekeeper decides nothing, and once promoted can only return their own count" {
+  play(() => {
+    works = works_in_review()
+    decisions = every_decision(works)
+    for decision in decisions {
+      expect works.sam.send(decision) fails e and e.message == "Only a manager can review a count."
+    }
+
+    signed_in("admin").send(Server.people.set_role(works.sam_id, :manager))
+    for decision in decisions[..3] {
+      expect works.sam.send(decision) fails e and e.message.contains("You handed this count in")
+    }
+
+    works.sam.send(decisions[3])
+  })
+}
