@@ -1,14 +1,23 @@
+import calls { Edit, Seen }
 import server/access_test { Customer }
 import server/scenarios { anonymous }
 import server/two_worlds
 import ./account { signed_in }
+import ./helpers { Works, february, march, works_in_review }
 import ./main { play }
 import ./people { invited }
+import ./saved_count { Month }
+import ./decisions
+import ./reviews
+import ./counts
+import ./overview
+import ./weighing
+import ./recipes
+import ./powders
 
-// This fails if a user can see or change what's another's, or use what's only for staff. It finds
-// each export by itself, so keep it when you replace the example. If the app is meant to share
-// something, list that here.
-test "each route keeps users apart" with scenarios {
+// This fails if a storekeeper, a visitor or someone who has left can use what's only for managers.
+// It finds each export by itself. Storekeepers all work on the same counts, so those are shared.
+test "each route is only for those who may use it" with scenarios {
   set_time_limit(5m)
   access_test.run(play, set_up_users, [
     :shared("/_calls/reset/*"),
@@ -19,20 +28,67 @@ test "each route keeps users apart" with scenarios {
   ])
 }
 
-// The test above lets a `:shared` route send anything. This one plays a scene twice, changing only
-// a secret, and fails if any route then sends an outsider something different. Copy it for each
-// thing that your app hides, such as a private title or a bid.
-test "only staff can tell what a member's email address is" with scenarios {
+// The test above lets a `:shared` route send anything. These play a scene twice, changing only a
+// secret, and fail if any route then sends an outsider something different.
+test "only a manager can tell what someone's email address is" with scenarios {
   set_time_limit(5m)
   two_worlds.run(play, worlds => {
-    (admin, (bo, _)) = (signed_in("admin"), invited("bo"))
+    (admin, works) = (signed_in("admin"), works_in_review())
     _ = worlds.secretly_either(
       owner: admin,
-      outsiders: [bo, anonymous()],
+      outsiders: [copy works.sam, anonymous()],
       () => admin.post_call(Server.people.invite("Ann", "ann@example.com", :storekeeper)),
       () => admin.post_call(Server.people.invite("Ann", "amy@example.com", :storekeeper)),
     )
+    pry(works)
   })
+}
+
+test "a storekeeper can't tell what the recipes are, or that a batch was accepted" with scenarios {
+  set_time_limit(5m)
+  two_worlds.run(play, worlds => {
+    works = works_in_review()
+    _ = worlds.secretly(owner: works.mia, outsiders: [copy works.sam, anonymous()], () => {
+      works.add_recipe("Slip", [("Clay", 6)])
+      works.mia.post_call(works.accepting("Slip", 1))
+    })
+
+    pry(works)
+    works.mia.send(Server.decisions.close(works.turn(), ""))
+    pry(works)
+  })
+}
+
+// Has the outsiders make each call that takes a month, since two_worlds can't make one up.
+fn pry(works: Works) {
+  (sheet, turn) = (works.sheet(march), reviews.Turn { month: march, number: 2 })
+  glaze = findings.Glaze {
+    recipe_id: works.recipe("Blue").id,
+    name: "Blue",
+    color: :cobalt,
+    formula: Map(),
+  }
+
+  for outsider in [copy works.sam, anonymous()] {
+    _ = outsider.post_call(Server.counts.sheet(march))
+    _ = outsider.post_call(Server.counts.start(march))
+    _ = outsider.post_call(Server.counts.discard(Seen.of(sheet)))
+    _ = outsider.post_call(Server.overview.history(march))
+    _ = outsider.post_call(
+      Server.weighing.enter(
+        march,
+        sheet.rows[0].powder_id,
+        :book,
+        Edit.of(sheet.rows[0].book, none),
+      )
+    )
+    _ = outsider.post_call(Server.weighing.hand_in(Seen.of(sheet), ""))
+    _ = outsider.post_call(Server.reviews.get(march))
+    _ = outsider.post_call(Server.decisions.accept(Seen.of(decisions.Offer { turn, glaze }), 1))
+    _ = outsider.post_call(Server.decisions.undo(Seen.of(turn), ""))
+    _ = outsider.post_call(Server.decisions.send_back(Seen.of(turn), "Again."))
+    _ = outsider.post_call(Server.decisions.close(Seen.of(turn), ""))
+  }
 }
 
 // List what a lower role may use after `except`, so that a route that's added later is refused too.
@@ -46,11 +102,13 @@ const only_for_admins = """
 fn set_up_users(name: Str) -> Customer {
   (user, signed_out, admin) = (invited(name).0, invited("old-{name}").0, signed_in("admin"))
   expect signed_out.post("/_calls/sign_out", "").status() == 204
-  ((clerk, _), (leaver, leaver_id)) =
-    (invited("clerk-{name}", :manager), invited("left-{name}", :manager))
+  ((manager, _), (leaver, leaver_id)) =
+    (invited("manager-{name}", :manager), invited("left-{name}", :manager))
+  works = Works { mia: copy manager, sam: copy user, sam_id: "" }
+  go_through_a_count(works, name, if name == access_test.names[0] { february } else { march })
   Customer {
     people: [user],
-    staff: [copy admin, copy clerk],  // They may see every user's data.
+    staff: [copy admin, copy manager],
     staff_only: [
       "/_calls/people/*",
       "/_calls/powders/* except /_calls/powders/list",
@@ -58,7 +116,32 @@ fn set_up_users(name: Str) -> Customer {
       "/_calls/reviews/*",
       "/_calls/decisions/*",
     ],
-    refused: [(signed_out, "/_calls/account/me"), (clerk, only_for_admins)],
+    refused: [(signed_out, "/_calls/account/me"), (manager, only_for_admins)],
     leavers: [(leaver, admin.new_call(Server.people.set_disabled(leaver_id, true)))],
+  }
+}
+
+// Sends one request that works to each route that the test can't reach by itself.
+fn go_through_a_count(works: Works, name: Str, month: Month) {
+  (frit, stain) = ("{name} frit", "{name} stain")
+  for powder in [copy frit, copy stain] { works.add_powder(powder, 0.5) }
+  works.add_recipe(name, [(frit, 4), (stain, 4)])
+  _ = works.sam.send(Server.counts.start(month))
+  for row in works.sheet(month).rows {
+    works.enter(month, row.name, :book, 20)
+    works.enter(month, row.name, :counted, 10)
+  }
+
+  works.hand_in(month)
+  works.mia.send(Server.decisions.send_back(works.turn(month), "Weigh it again."))
+  works.hand_in(month)
+  for _ in 0..2 { works.mia.send(works.accepting(name, 1, month)) }
+  works.mia.send(Server.decisions.undo(works.turn(month), works.review(month).accepted[0].id))
+  works.mia.send(Server.decisions.close(works.turn(month), ""))
+
+  // The test needs both of its counts to have the same number of rows.
+  works.mia.send(Server.recipes.remove(Seen.of(works.recipe(name))))
+  for powder in works.mia.send(Server.powders.list()) {
+    works.mia.send(Server.powders.remove(Seen.of(powder)))
   }
 }

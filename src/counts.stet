@@ -85,7 +85,7 @@ export mutation discard(user: User, edit db: State, seen: Seen<Sheet>) {
   month = seen.value.month
   count = find(db, month)
   if count.status is not :counting {
-    fail calls.invalid("A count that has been handed in can't be discarded.")
+    fail calls.forbidden("A count that has been handed in can't be discarded.")
   }
 
   seen.check_unchanged(sheet_of(db, month, count))
