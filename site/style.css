@@ -5,6 +5,7 @@
 
 :root {
   --font-heading: "Iowan Old Style", "Palatino Linotype", Palatino, Georgia, serif;
+  --clay: light-dark(#e2b48f, #8a5a38);
   --bisque: light-dark(#f6efe4, #26211b);
 }
 
@@ -40,3 +41,7 @@ footer > .apart { margin-inline-end: auto }
 .banner > :first-child { flex: 1 1 16rem; --gap: .5rem }
 .banner select { width: auto }
 .banner progress { max-width: 24rem }
+
+/* Missing powder is bare clay, and what a batch explains is glazed. */
+.bar { width: 100%; height: .45rem; border-radius: 1rem; overflow: hidden; background: var(--clay); print-color-adjust: exact }
+.bar > div { height: 100%; background: var(--primary-text) }

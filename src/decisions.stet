@@ -8,9 +8,6 @@ import ./reviews { Turn, glaze_of, turn_of }
 import ./saved_count { Count, Event, Month, Note }
 import ./state { State }
 
-// A suggestion, as the manager saw it.
-pub data Offer { turn: Turn, glaze: Glaze }
-
 const out_of_date = "Someone has changed this since you saw it. Take another look, and then decide."
 
 // A manager may accept fewer batches than were suggested.
@@ -19,14 +16,16 @@ export mutation accept(
   edit db: State,
   edit tx: Tx,
   now: Now,
-  seen: Seen<Offer>,
+  seen: Seen<Turn>,
+  seen_glaze: Seen<Glaze>,
   batches: Int,
 ) {
-  (month, recipe_id) = (seen.value.turn.month, seen.value.glaze.recipe_id)
+  (month, recipe_id) = (seen.value.month, seen_glaze.value.recipe_id)
   var count = count_to_decide(user, db, month)
   access.check_impartial(user, count)
+  seen.check_unchanged(turn_of(month, count), out_of_date)
   glaze = glaze_of(recipe_id, access.recipe(db, user, recipe_id))
-  seen.check_unchanged(Offer { turn: turn_of(month, count), glaze }, out_of_date)
+  seen_glaze.check_unchanged(glaze, out_of_date)
 
   var found = access.findings_for(db, user, month)
   id = tx.new_id()

@@ -114,8 +114,7 @@ test "nothing is suggested or accepted before a count is handed in" {
       formula: Map(),
     }
 
-    offer = Offer { turn: works.review().turn, glaze }
-    expect works.mia.send(Server.decisions.accept(Seen.of(offer), 1)) fails e
+    expect works.mia.send(Server.decisions.accept(works.turn(), Seen.of(glaze), 1)) fails e
       and e.message == "This count hasn't been handed in yet."
   })
 }

@@ -4,7 +4,7 @@ import test_tabs { BrowserTab, css }
 import server/scenarios { TestClient }
 import ../share/weights { Portion, Weight, kg }
 import ./counts { Sheet }
-import ./decisions { Offer }
+import ./decisions
 import ./people { invited }
 import ./powders
 import ./recipes { Ingredient }
@@ -103,7 +103,7 @@ pub fn Works.suggested(self) -> List<Text> {
 pub fn Works.accepting(self, name: Str, batches: Int, month: Month = march) -> ExportCall<()> {
   (review, recipe_id) = (@review(month), @recipe(name).id)
   glaze = review.glazes.get(recipe_id) else panic("that recipe wasn't tried")
-  Server.decisions.accept(Seen.of(Offer { turn: review.turn, glaze }), batches)
+  Server.decisions.accept(Seen.of(review.turn), Seen.of(glaze), batches)
 }
 
 pub fn Works.turn(self, month: Month = march) -> Seen<reviews.Turn> { Seen.of(@review(month).turn) }

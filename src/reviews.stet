@@ -1,6 +1,7 @@
 // What a manager sees of a count: what's been explained, what's left, and what might explain that.
 import server/backend { User }
 import ../share/matching { Formula, Match, Shortages }
+import ../share/weights { Kg }
 import ./access
 import ./counts
 import ./findings { Finding, Glaze }
@@ -19,6 +20,7 @@ pub fn glaze_of(recipe_id: Str, recipe: state.Recipe) -> Glaze {
 // `glazes` has every recipe that was tried, by id.
 pub data Review {
   turn: Turn,
+  short: Kg,
   accepted: List<Finding>,
   left: Shortages,
   glazes: Map<Text, Glaze> = Map(),
@@ -32,6 +34,7 @@ export query get(user: User, db: State, month: Month) -> Review {
   left = findings.shortages_left(count.lines, accepted)
   var review = Review {
     turn: turn_of(month, count),
+    short: count.total_short(),
     accepted,
     left,
     may_accept: access.is_impartial(user, count),

@@ -7,6 +7,7 @@ import ../../src/saved_count { Month }
 import ./hand_in { HandInBar }
 import ./layout { Shell }
 import ./parts { StatusBadge, month_name }
+import ./review { ReviewPanel }
 import ./sheet_table { SheetTable }
 
 view CountScreen(month: Month) at "/counts/{month}" in Shell {
@@ -20,7 +21,11 @@ view CountScreen(month: Month) at "/counts/{month}" in Shell {
     <div class="row"><h1>{month_name(month)}</h1><StatusBadge status={@sheet.status}/></div>
   </header>
   if @may_edit { <HandInBar sheet={@sheet}/> }
-  <SheetTable sheet={@sheet} may_edit={@may_edit}/>
+  if @me.allowed.has(:review) and @sheet.status is :in_review | :closed {
+    <ReviewPanel sheet={@sheet}/>
+  } else {
+    <SheetTable sheet={@sheet} may_edit={@may_edit}/>
+  }
   <History history={@history}/>
 }
 

@@ -2,7 +2,17 @@
 import locale
 import ../../share/colors { Color }
 import ../../share/weights { Kg }
+import ../../src/counts { Sheet }
 import ../../src/saved_count { Month, Status }
+import ./totals
+
+pub fn batches_of(count: Int, name: Str) -> Text {
+  "{count.with_noun("batch", "batches")} of {name}"
+}
+
+pub fn name_on(sheet: Sheet, powder_id: Str) -> Text {
+  sheet.rows.first_where(row => row.powder_id == powder_id)?.name else "A removed powder"
+}
 
 pub fn month_name(month: Month) -> Text { "{locale.month_name(month.month)} {month.year}" }
 
@@ -46,4 +56,11 @@ pub view Verdict(difference: Kg?, tolerance: Kg) {
 // A glaze's test tile, dipped so that its foot is bare.
 pub view Tile(color: Color) {
   <span class="tile" aria-hidden="true" style.background-color={color.css}></span>
+}
+
+// A picture of figures that are written beside it.
+pub view Bar(part: Kg, whole: Kg, ...div) {
+  <div class="bar" aria-hidden="true" ...>
+    <div style.width="{totals.percent(part, whole)}%"></div>
+  </div>
 }

@@ -1,0 +1,86 @@
+// March is short by 25.2 kg of silica, 28.7 of feldspar, 6.1 of clay and 0.2 of cobalt.
+// helpers.tests has the recipes, and every figure here was worked out by hand.
+import test_tabs { css }
+import server/scenarios { becomes_true, wait }
+import ./helpers { works_in_review }
+import ./main { play }
+import ./people { invited }
+
+with scenarios, test_tabs
+
+const address = "/counts/2027-03"
+
+test "a manager sees the suggestions in order, and how each one fits" {
+  play(() => {
+    tab = works_in_review().mia.open_tab(address)
+    expect tab.texts(css(".stats dd")) == ["60.2 kg", "0 kg", "60.2 kg", "0 kg"]
+    expect tab.texts(css("article :is(h3, p, .share)")) == [
+      "2 batches of Celadon", "Explains 50 kg", "83%",
+      "3 batches of Clear", "Explains 30 kg", "49%",
+      "1 batch of Blue", "Explains 10.2 kg", "16%",
+    ]
+    expect tab.texts(css(".best li > :is(span, small)")) == [
+      "Silica",
+      "20 kg of 25.2 kg missing",
+      "Feldspar",
+      "24 kg of 28.7 kg missing",
+      "Clay",
+      "6 kg of 6.1 kg missing",
+    ]
+    expect tab.attribute(css(".best li:first-child .bar > *"), "style")?.contains("79%") == true
+    expect tab.texts(css(".rivals"))
+      == ["Accepting this rules out Clear.", "Accepting this rules out Celadon and Blue."]
+  })
+}
+
+test "accepting a batch changes the totals and what's suggested next" {
+  play(() => {
+    tab = works_in_review().mia.open_tab(address)
+    tab.click("Accept Celadon")
+    expect tab.texts(css(".stats dd")) == ["60.2 kg", "50 kg", "10.2 kg", "0 kg"]
+    expect tab.texts(css("article :is(h3, p, .share)"))
+      == ["1 batch of Blue", "Explains 9.9 kg", "97%"]
+    expect tab.is_visible("5 kg, with 0.3 kg of tolerance")
+    tab.click("Why not the other recipes?")
+    expect tab.texts(css(".ruled-out small")) == [
+      "A batch takes 12 kg of Feldspar, and only 4.7 kg is missing.",
+      "A batch takes 8 kg of Silica, and only 5.2 kg is missing.",
+    ]
+
+    tab.click("Accept Blue")
+    expect tab.texts(css(".stats dd")) == ["60.2 kg", "59.9 kg", "0.3 kg", "0.3 kg"]
+    expect tab.is_visible("No whole batch of any recipe fits what's left.")
+  })
+}
+
+test "a manager accepts fewer batches, once, even if the reply is lost" {
+  play(() => {
+    works = works_in_review()
+    tab = works.mia.open_tab(address)
+    tab.click("Fewer batches of Celadon")
+    expect tab.texts(css(".best :is(h3, p, .share)"))
+      == ["1 batch of Celadon", "Explains 25 kg", "41%"]
+    tab.set_network(:lost_reply(1))
+    tab.click("Accept Celadon")
+    wait(10s)
+    expect works.review().accepted.map(finding => finding.batches) == [1]
+  })
+}
+
+test "of two managers who accept the same batch, the second is told to look again" {
+  play(() => {
+    works = works_in_review()
+    (mia, max) = (works.mia.open_tab(address), invited("max", :manager).0.open_tab(address))
+    for tab in [mia, max] { tab.click("Fewer batches of Celadon") }
+
+    // Max clicks first, on a slow connection, and Mia's request overtakes his.
+    max.set_network(:late_request(2s))
+    max.click("Accept Celadon")
+    mia.click("Accept Celadon")
+    expect becomes_true(
+      10s,
+      () => max.has_text(css("body"), "Someone has changed this since you saw it."),
+    )
+    expect works.review().accepted.size == 1
+  })
+}
