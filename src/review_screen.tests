@@ -2,7 +2,8 @@
 // helpers.tests has the recipes, and every figure here was worked out by hand.
 import test_tabs { css }
 import server/scenarios { becomes_true, wait }
-import ./helpers { works_in_review }
+import ./account { signed_in }
+import ./helpers { march, rows_of, works_in_review }
 import ./main { play }
 import ./people { invited }
 
@@ -82,5 +83,78 @@ test "of two managers who accept the same batch, the second is told to look agai
       () => max.has_text(css("body"), "Someone has changed this since you saw it."),
     )
     expect works.review().accepted.size == 1
+  })
+}
+
+test "a manager takes a batch back, and accepts the rest as losses" {
+  play(() => {
+    tab = works_in_review().mia.open_tab(address)
+    for button in ["Accept Celadon", "Accept Blue", "Take back 1 batch of Blue"] {
+      tab.click(button)
+    }
+
+    tab.click("Accept the rest as losses")
+    expect tab.is_visible("Accept 10.2 kg as losses?")
+      and tab.is_visible("Blue could still explain 9.9 kg.")
+    tab.click("Close the count")
+
+    expect tab.is_visible("Accepted as losses") and tab.count(css("article, .accepted button")) == 0
+    expect tab.texts(css(".accepted :is(strong, small)"))
+      == ["2 batches of Celadon", "Silica 20 kg · Feldspar 24 kg · Clay 6 kg"]
+    expect rows_of(tab, "Differences") == [
+      "Feldspar | 400.000 | 371.300 | −28.700 | 24.000 | −4.700 | 0.500 | Short",
+      "Silica | 1,200.000 | 1,174.800 | −25.200 | 20.000 | −5.200 | 0.500 | Short",
+      "Clay | 90.000 | 83.900 | −6.100 | 6.000 | −0.100 | 0.200 | Within tolerance",
+      "Cobalt | 2.000 | 1.800 | −0.200 | 0.000 | −0.200 | 0.010 | Short",
+    ]
+    expect tab.texts(css(".history p"))[2..] == [
+      "mia accepted 2 batches of Celadon",
+      "mia accepted 1 batch of Blue",
+      "mia took back 1 batch of Blue",
+      "mia closed it",
+    ]
+  })
+}
+
+test "a returned count reaches the storekeeper with its reason, and comes back corrected" {
+  play(() => {
+    works = works_in_review()
+    (mia, sam) = (works.mia.open_tab(address), works.sam.open_tab(address))
+    expect not sam.is_visible("Return the count") and not sam.has_text(css("body"), "Celadon")
+    mia.click("Return the count")
+    mia.type("What should the storekeepers check?", "Try the back shelf.")
+    mia.click("Return it")
+
+    expect becomes_true(15s, () => sam.is_visible("mia returned this count: “Try the back shelf.”"))
+    sam.type("Clay, counted weight", "90")
+    sam.click("Hand in the count")
+    sam.click("Hand it in")
+    expect becomes_true(
+      15s,
+      () => mia.texts(css("h3")) == ["3 batches of Clear", "1 batch of Blue"],
+    )
+  })
+}
+
+test "losses that changed while the dialog was open take a second press" {
+  play(() => {
+    works = works_in_review()
+    max = invited("max", :manager).0.open_tab(address)
+    max.click("Accept the rest as losses")
+    works.mia.send(works.accepting("Celadon", 2))
+    expect becomes_true(15s, () => max.is_visible("Accept 10.2 kg as losses?"))
+    max.click("Close the count")
+    expect works.sheet(march).status is :in_review and max.has_text(css("dialog"), "changed")
+    max.click("Close the count")
+    expect works.sheet(march).status is :closed
+  })
+}
+
+test "someone who was promoted after handing in is only offered a return" {
+  play(() => {
+    works = works_in_review()
+    signed_in("admin").send(Server.people.set_role(works.sam_id, :manager))
+    tab = works.sam.open_tab(address)
+    expect tab.texts(css(".banner button, article button")) == ["Return the count"]
   })
 }

@@ -20,6 +20,9 @@ view CountScreen(month: Month) at "/counts/{month}" in Shell {
   <header>
     <div class="row"><h1>{month_name(month)}</h1><StatusBadge status={@sheet.status}/></div>
   </header>
+  if @sheet.status is :returned and @history.last() is some(last) {
+    <p class="alert warning">"{last.who} returned this count: “{last.note}”"</p>
+  }
   if @may_edit { <HandInBar sheet={@sheet}/> }
   if @me.allowed.has(:review) and @sheet.status is :in_review | :closed {
     <ReviewPanel sheet={@sheet}/>

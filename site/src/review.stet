@@ -1,9 +1,12 @@
 // What a manager sees of a count that has been handed in.
-import calls
+import calls { Seen }
 import ../../share/weights { kg }
 import ../../src/counts { Sheet }
-import ../../src/reviews { Review }
-import ./sheet_table { SheetTable }
+import ../../src/decisions
+import ../../src/reviews { Review, Turn }
+import ./parts { Tile, batches_of, name_on }
+import ./review_endings { EndingBar }
+import ./review_table { ReviewTable }
 import ./suggestions { Suggestions }
 import ./totals
 
@@ -22,12 +25,17 @@ pub view ReviewPanel(sheet: Sheet) {
 view Workbench(review: Review, sheet: Sheet) {
   // Every button shares this, so that only another manager's decision stops the next press.
   live decision = calls.deciding_on(review.turn)
+  live is_open = sheet.status is :in_review
 
-  <Totals review={review} is_closed={sheet.status is :closed}/>
-  if sheet.status is :in_review {
+  <Totals review={review} is_closed={not @is_open}/>
+  if @is_open { <EndingBar review={review} turn={@decision.seen}/> }
+  if not review.accepted.is_empty() {
+    <Accepted review={review} turn={@decision.seen} sheet={sheet}/>
+  }
+  if @is_open {
     <Suggestions review={review} turn={@decision.seen} sheet={sheet}/>
   }
-  <SheetTable sheet={sheet} may_edit={false}/>
+  <ReviewTable review={review} sheet={sheet}/>
 }
 
 view Totals(review: Review, is_closed: Bool) {
@@ -45,4 +53,28 @@ view Totals(review: Review, is_closed: Bool) {
     </div>
     <div><dt>"Surplus"</dt><dd>{kg(totals.surplus(review.left))}</dd></div>
   </dl>
+}
+
+view Accepted(review: Review, turn: Seen<Turn>, sheet: Sheet) {
+  <section>
+    <h2>"Accepted batches"</h2>
+    <ul class="list accepted">
+      for finding in review.accepted {
+        title = batches_of(finding.batches, finding.name)
+        parts = finding.uses.map((id, amount) => "{name_on(sheet, id)} {kg(amount)}")
+        <li>
+          <Tile color={finding.color}/>
+          <div><strong>{title}</strong><small>{parts.join(" · ")}</small></div>
+          if sheet.status is :in_review and review.may_accept {
+            <button
+              aria-label="Take back {title}"
+              on.click={await Server.decisions.undo(turn, finding.id)}
+            >
+              "Take back"
+            </button>
+          }
+        </li>
+      }
+    </ul>
+  </section>
 }

@@ -1,0 +1,82 @@
+// The two ways in which a review ends.
+import calls { Seen }
+import widgets/dialog
+import ../../share/weights { kg }
+import ../../src/decisions
+import ../../src/reviews { Review, Turn }
+import ./parts { month_name }
+import ./totals
+
+type Ending = close | send_back
+
+pub view EndingBar(review: Review, turn: Seen<Turn>) {
+  var asking: Ending? = none
+
+  <div class="card banner">
+    <p>
+      if not review.may_accept {
+        "You handed this count in, so another manager has to decide on it."
+      } else if review.suggestions.is_empty() {
+        "Accept what's left as losses, or have it weighed again."
+      } else {
+        "Accept any batch that was really mixed, and then the rest as losses."
+      }
+    </p>
+    <button on.click={@asking = :send_back}>"Return the count"</button>
+    if review.may_accept {
+      <button class.primary={review.suggestions.is_empty()} on.click={@asking = :close}>
+        "Accept the rest as losses"
+      </button>
+    }
+  </div>
+  match @asking {
+    some(:close) => <CloseDialog review={review} turn={turn} on.close={@asking = none}/>
+    some(:send_back) => <ReturnDialog review={review} turn={turn} on.close={@asking = none}/>
+    none => {}
+  }
+}
+
+view CloseDialog(review: Review, turn: Seen<Turn>, on.close) {
+  live surplus = totals.surplus(review.left)
+
+  <dialog.Dialog aria-label="Closing" on.close={on.close()}>
+    <form on.submit={await Server.decisions.close(turn, form)}>
+      <h2>"Accept {kg(totals.missing(review.left))} as losses?"</h2>
+      <p>
+        if @surplus > 0 { "A surplus of {kg(@surplus)} is accepted too. " }
+        "This closes {month_name(review.turn.month)} for good."
+      </p>
+      if review.suggestions.first() is some(best)
+          and review.glazes.get(best.recipe_id) is some(glaze) {
+        <p class="alert warning">"{glaze.name} could still explain {kg(best.explained)}."</p>
+      }
+      <label>"Note for everyone (optional)" <textarea name="note"></textarea></label>
+      <footer>
+        <button type="button" on.click={on.close()}>"Cancel"</button>
+        <button class="primary">"Close the count"</button>
+      </footer>
+    </form>
+  </dialog.Dialog>
+}
+
+view ReturnDialog(review: Review, turn: Seen<Turn>, on.close) {
+  <dialog.Dialog aria-label="Returning" on.close={on.close()}>
+    <form on.submit={await Server.decisions.send_back(turn, form)}>
+      <h2>"Return {month_name(review.turn.month)}?"</h2>
+      if not review.accepted.is_empty() {
+        <p class="alert warning">
+          "Its accepted batches will be taken back, since the weights may change."
+        </p>
+      }
+      <div>
+        <label>
+          "What should the storekeepers check?" <textarea name="reason" required></textarea>
+        </label>
+      </div>
+      <footer>
+        <button type="button" on.click={on.close()}>"Cancel"</button>
+        <button class="primary">"Return it"</button>
+      </footer>
+    </form>
+  </dialog.Dialog>
+}
