@@ -11,6 +11,7 @@ import ./powders
 import ./recipes
 import ./reset
 import ./reviews
+import ./sample
 import ./state { database }
 import ./weighing
 
@@ -32,6 +33,7 @@ pub fn add(edit router: backend.Router) {
   recipes.add_routes(edit router)
   reset.add_routes(edit router)
   reviews.add_routes(edit router)
+  sample.add_routes(edit router)
   weighing.add_routes(edit router)
   backend.add_sign_out(edit router, database)
   router.background(() => account_mail.send_links(database))

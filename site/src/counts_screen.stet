@@ -6,6 +6,7 @@ import ../../share/weights { Kg, kg }
 import ../../src/account
 import ../../src/counts
 import ../../src/overview { Summary }
+import ../../src/sample
 import ../../src/saved_count { Month, Status }
 import ./layout { Shell }
 import ./parts { Figure, StatusBadge, month_name }
@@ -26,17 +27,38 @@ view CountsScreen() at "/" in Shell {
   if @listed.first_where(count => count.status is not :closed) is some(open) {
     <OpenCount count={open} is_storekeeper={@is_storekeeper}/>
   } else if @startable.is_empty() and @listed.is_empty() {
-    <p class="empty">"There's nothing to count until a manager adds the powders."</p>
+    if @is_storekeeper {
+      <p class="empty">"There's nothing to count until a manager adds the powders."</p>
+    } else {
+      <GettingStarted/>
+    }
   } else if @startable.is_empty() {
     <p class="empty">"This month's count is closed. The next can start next month."</p>
   } else if @is_storekeeper {
     <StartCount months={@startable}/>
   } else {
-    <p class="empty">"No count is open. A storekeeper starts the next one."</p>
+    <p class="empty">
+      "No count is open. A storekeeper starts the next one. "
+      if @listed.is_empty() { <a href="/people">"Invite one"</a> }
+    </p>
   }
   if not @listed.is_empty() {
     <section><h2>"Every count"</h2><CountTable listed={@listed}/></section>
   }
+}
+
+view GettingStarted() {
+  <article class="card banner">
+    <div class="stack">
+      <h2>"Set up your store"</h2>
+      <ol>
+        <li><a href="/powders">"Add the powders"</a>" that you keep."</li>
+        <li><a href="/recipes">"Write down the recipes"</a>" that you mix from them."</li>
+        <li><a href="/people">"Invite a storekeeper"</a>" to make the first count."</li>
+      </ol>
+    </div>
+    <button on.click={await Server.sample.load()}>"Load a sample"</button>
+  </article>
 }
 
 view OpenCount(count: Summary, is_storekeeper: Bool) {
