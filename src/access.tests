@@ -83,6 +83,7 @@ fn pry(works: Works) {
       )
     )
     _ = outsider.post_call(Server.weighing.hand_in(Seen.of(sheet), ""))
+    _ = outsider.post_call(Server.weighing.paste(Seen.of(sheet), []))
     _ = outsider.post_call(Server.reviews.get(march))
     _ = outsider.post_call(Server.decisions.accept(Seen.of(turn), Seen.of(glaze), 1))
     _ = outsider.post_call(Server.decisions.undo(Seen.of(turn), ""))

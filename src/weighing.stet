@@ -29,6 +29,27 @@ export mutation enter(
   weight
 }
 
+// A weight that's none is left as it is.
+pub data Pasted { powder_id: Text, book: Weight?, counted: Weight? }
+
+export mutation paste(user: User, edit db: State, seen: Seen<Sheet>, weights: List<Pasted>) {
+  month = seen.value.month
+  var count = count_to_weigh(user, db, month)
+  seen.check_unchanged(counts.sheet_of(db, month, count))
+
+  for pasted in weights {
+    if not db.powders.has(pasted.powder_id) {
+      fail calls.not_found("That powder has been removed.")
+    }
+
+    edit entry = count.entries.get_or_insert(pasted.powder_id, Entry {})
+    if pasted.book is some(weight) { entry.book = weight }
+    if pasted.counted is some(weight) { entry.counted = weight }
+  }
+
+  db.counts.put(month, count)
+}
+
 export mutation hand_in(user: User, edit db: State, now: Now, seen: Seen<Sheet>, note: Note) {
   month = seen.value.month
   var count = count_to_weigh(user, db, month)

@@ -94,4 +94,19 @@ test "storekeepers who weigh at once keep their own weights, and don't overwrite
   })
 }
 
+test "a paste keeps the weights that it leaves blank, and can't undo a colleague's unseen" {
+  play(() => {
+    works = open_works()
+    works.weigh_everything(march)
+    pasted = Pasted { powder_id: works.powder("Clay").id, book: 95, counted: none }
+    pasting = Server.weighing.paste(Seen.of(works.sheet(march)), [pasted])
+    expect works.mia.send(pasting) fails e and e.kind is :forbidden
+    works.sam.send(pasting)
+    expect works.sheet(march).rows[0].book == some(95)
+      and works.sheet(march).rows[0].counted == some(83.9)
+    works.enter(march, "Clay", :book, 96)
+    expect works.sam.send(pasting) fails e and e.code == "changed_elsewhere"
+  })
+}
+
 fn first_weight(weight: Weight) -> Edit<Weight?> { Edit.of(none, some(weight)) }

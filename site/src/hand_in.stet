@@ -1,5 +1,5 @@
 // What a storekeeper does with the whole count.
-import calls
+import calls { Seen }
 import locale
 import router
 import widgets/dialog
@@ -8,6 +8,7 @@ import ../../share/weights { kg }
 import ../../src/counts { Sheet }
 import ../../src/weighing
 import ./parts { month_name }
+import ./paste_dialog { PasteDialog }
 import ./sheet_table { difference }
 import ./weight_field { is_unsaved }
 
@@ -15,6 +16,7 @@ pub view HandInBar(sheet: Sheet) {
   live decision = calls.deciding_on(sheet)
   live weighed = sheet.rows.count(row => difference(row) is not none)
   var is_asking = false
+  var is_pasting = false
 
   fn discard() {
     detail = "Its weights will be lost, including any that other people have entered."
@@ -38,30 +40,38 @@ pub view HandInBar(sheet: Sheet) {
     if sheet.status is :counting {
       <button class="ghost" on.click={await discard()}>"Discard"</button>
     }
+    <button on.click={@is_pasting = true}>"Paste weights"</button>
     <button class="primary" disabled={@weighed < sheet.rows.size} on.click={@is_asking = true}>
       "Hand in the count"
     </button>
   </div>
-  if @is_asking {
-    <dialog.Dialog aria-label="Handing in" on.close={@is_asking = false}>
-      <form
-        on.submit={
-          await Server.weighing.hand_in(@decision.seen, form)
-          toasts.show("The count has been handed in.", kind: :success)
-        }
-      >
-        <h2>"Hand in {month_name(sheet.month)}?"</h2>
-        <LastLook sheet={sheet}/>
-        <label>"Note for the manager (optional)" <textarea name="note"></textarea></label>
-        <footer>
-          <button type="button" on.click={@is_asking = false}>"Keep counting"</button>
-          <button class="primary" disabled={sheet.rows.any(row => is_unsaved(row.powder_id))}>
-            "Hand it in"
-          </button>
-        </footer>
-      </form>
-    </dialog.Dialog>
+  if @is_pasting {
+    <PasteDialog sheet={sheet} seen={@decision.seen} on.close={@is_pasting = false}/>
   }
+  if @is_asking {
+    <HandInDialog sheet={sheet} seen={@decision.seen} on.close={@is_asking = false}/>
+  }
+}
+
+view HandInDialog(sheet: Sheet, seen: Seen<Sheet>, on.close) {
+  <dialog.Dialog aria-label="Handing in" on.close={on.close()}>
+    <form
+      on.submit={
+        await Server.weighing.hand_in(seen, form)
+        toasts.show("The count has been handed in.", kind: :success)
+      }
+    >
+      <h2>"Hand in {month_name(sheet.month)}?"</h2>
+      <LastLook sheet={sheet}/>
+      <label>"Note for the manager (optional)" <textarea name="note"></textarea></label>
+      <footer>
+        <button type="button" on.click={on.close()}>"Keep counting"</button>
+        <button class="primary" disabled={sheet.rows.any(row => is_unsaved(row.powder_id))}>
+          "Hand it in"
+        </button>
+      </footer>
+    </form>
+  </dialog.Dialog>
 }
 
 // A slipped decimal point usually shows up as the largest difference.
