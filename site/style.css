@@ -23,6 +23,8 @@
 .sign-in-again[open] { display: grid; gap: 1rem }
 .sign-in-again > .row { order: -1 }
 .sign-in-again::backdrop { background: var(--background) }
+.refusal { justify-items: center; align-items: center; padding: 15vh 1rem; text-align: center }
+
 .short-form { max-width: 28rem }
 .short-table { max-width: 40rem }
 footer > .apart { margin-inline-end: auto }
@@ -37,11 +39,17 @@ footer > .apart { margin-inline-end: auto }
 .glaze { display: flex; align-items: center; gap: .85rem }
 .glaze > hgroup { flex: 1; min-width: 0; overflow-wrap: anywhere }
 
-.banner { display: flex; flex-flow: row wrap; align-items: center; gap: 1rem; background: var(--bisque) }
-.banner > :first-child { flex: 1 1 16rem; --gap: .5rem }
+.banner { display: flex; flex-flow: row wrap; align-items: center; gap: .75rem; background: var(--bisque) }
+.banner > * { margin: 0 }
+.banner > :first-child { flex: 1 1 16rem; max-width: none; --gap: .5rem }
+.banner > :is(button, .button):not(.primary, .ghost) { background: var(--card); box-shadow: inset 0 0 0 1px var(--border) }
+.stats + .banner { margin-top: 1.5rem }
 .banner select { width: auto }
 .banner progress { max-width: 24rem }
 
 /* Missing powder is bare clay, and what a batch explains is glazed. */
 .bar { width: 100%; height: .45rem; border-radius: 1rem; overflow: hidden; background: var(--clay); print-color-adjust: exact }
 .bar > div { height: 100%; background: var(--primary-text) }
+
+.list > li { column-gap: .75rem }
+main > .alert { max-width: none; overflow-wrap: anywhere }

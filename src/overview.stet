@@ -26,7 +26,7 @@ fn summary(db: State, month: Month, count: Count) -> Summary {
   }
 }
 
-pub data Happening { who: Text, what: Text, at: Moment, note: Text }
+pub data Happening { who: Text, what: Text, at: Moment, note: Text, is_hand_in: Bool }
 
 // Oldest first. A storekeeper isn't told about batches.
 export query history(user: User, db: State, month: Month) -> List<Happening> {
@@ -36,6 +36,7 @@ export query history(user: User, db: State, month: Month) -> List<Happening> {
     what: try describe(event.step, found),
     at: event.at,
     note: event.note,
+    is_hand_in: event.step is :handed_in,
   }))
 }
 

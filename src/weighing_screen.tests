@@ -25,6 +25,7 @@ test "a storekeeper weighs the last powder, and hands the count in with a note" 
     tab.click("Hand it in")
     expect rows_of(tab, "Weights")[4] == "Talc | 50.000 | 80.500 | +30.500 | 0.100 | Over"
     expect tab.texts(css(".history blockquote")) == ["A sack turned up."]
+    expect works.mia.open_tab("/counts/2027-03").is_visible("sam left a note: “A sack turned up.”")
   })
 }
 

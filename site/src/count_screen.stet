@@ -23,6 +23,11 @@ view CountScreen(month: Month) at "/counts/{month}" in Shell {
   if @sheet.status is :returned and @history.last() is some(last) {
     <p class="alert warning">"{last.who} returned this count: “{last.note}”"</p>
   }
+  if @sheet.status is :in_review
+      and @history.last_where(it => it.is_hand_in) is some(last)
+      and not last.note.is_blank() {
+    <p class="alert">"{last.who} left a note: “{last.note}”"</p>
+  }
   if @may_edit { <HandInBar sheet={@sheet}/> }
   if @me.allowed.has(:review) and @sheet.status is :in_review | :closed {
     <ReviewPanel sheet={@sheet}/>

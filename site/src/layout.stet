@@ -23,7 +23,9 @@ pub view Layout(children: view()) {
 }
 
 // Goes around the screens that a visitor can see.
-pub view Doorway(children: view()) in Layout {
+pub view Doorway(children: view()) in Layout { <Welcome>children()</Welcome> }
+
+pub view Welcome(children: view()) {
   <main class="flow narrow doorway">
     <hgroup class="welcome">
       <Icon name={icons.amphora}/>

@@ -17,7 +17,7 @@ view PeopleScreen() at "/people" in Shell {
   <header>
     <hgroup>
       <h1>"People"</h1>
-      <p>"Storekeepers count, and managers decide. Nobody does both for the same count."</p>
+      <p>"Storekeepers weigh the powders, and managers decide what the differences mean."</p>
     </hgroup>
   </header>
   <div class="columns">

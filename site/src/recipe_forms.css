@@ -1,4 +1,4 @@
-.colors { display: flex; flex-flow: row wrap; gap: .4rem; --tile-size: 1.75rem }
+.colors { display: flex; flex-flow: row wrap; gap: .4rem; --tile-size: 1.6rem }
 .colors label { position: relative; display: flex; padding: 0; border-radius: .3rem }
 .colors input { position: absolute; inset: 0; width: 100%; height: 100%; margin: 0; opacity: 0; cursor: pointer }
 .colors label:has(:checked) { outline: 2px solid var(--primary); outline-offset: 2px }

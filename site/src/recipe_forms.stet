@@ -103,7 +103,7 @@ view RecipeFields(edit details: Draft<Details>, stock: [Powder]) {
             value={edit @details.ingredients[i].weight}
             required
           />
-          "kg"
+          <span>"kg"</span>
         </span>
         <button
           type="button"

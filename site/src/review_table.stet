@@ -37,14 +37,14 @@ fn row_for(row: counts.Row, review: Review) -> Row? {
 pub view ReviewTable(review: Review, sheet: Sheet) {
   live rows = sheet.rows.filter_map(row => row_for(row, review))
   live columns = [
-    data_table.column("name", "Powder"),
-    data_table.column("book", "Book"),
-    data_table.column("counted", "Counted"),
-    data_table.column("difference", "Difference", cell_class: "wide-only"),
-    data_table.column("used", "In batches"),
-    data_table.column("left", "Left"),
-    data_table.column("tolerance", "Tolerance", cell_class: "wide-only"),
-    data_table.column("verdict", "Result", cell_class: "card-top", has_data: false),
+    data_table.column("name", "Powder", width: 200, cell_class: "wrap"),
+    data_table.column("book", "Book", width: 115),
+    data_table.column("counted", "Counted", width: 115),
+    data_table.column("difference", "Difference", width: 115, cell_class: "wide-only"),
+    data_table.column("used", "In batches", width: 115),
+    data_table.column("left", "Left", width: 115),
+    data_table.column("tolerance", "Tolerance", width: 115, cell_class: "wide-only"),
+    data_table.column("verdict", "Result", width: 160, cell_class: "card-top", has_data: false),
   ]
   live table =
     data_table.table(@rows, row => row.id, @columns, default_sort: "difference", is_paged: false)

@@ -28,12 +28,12 @@ pub fn difference(row: counts.Row) -> Kg? { (try row.counted) - (try row.book) }
 pub view SheetTable(sheet: Sheet, may_edit: Bool) {
   live rows = sheet.rows.map(row => Row(row))
   live columns = [
-    data_table.column("name", "Powder"),
+    data_table.column("name", "Powder", width: 200, cell_class: "wrap"),
     data_table.column("book", "Book (kg)", sortable: false),
     data_table.column("counted", "Counted (kg)", sortable: false),
     data_table.column("difference", "Difference (kg)"),
     data_table.column("tolerance", "Tolerance (kg)", cell_class: "wide-only"),
-    data_table.column("verdict", "Result", cell_class: "card-top", has_data: false),
+    data_table.column("verdict", "Result", width: 160, cell_class: "card-top", has_data: false),
   ]
   live table = data_table.table(@rows, row => row.id, @columns, is_paged: false)
 

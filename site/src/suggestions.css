@@ -1,7 +1,8 @@
 .suggestions { display: grid; grid-template-columns: repeat(auto-fill, minmax(min(21rem, 100%), 1fr)); gap: 1rem }
 article { display: flex; flex-direction: column; gap: 1rem }
 article.best { border-color: var(--primary); box-shadow: 0 0 0 1px var(--primary) }
-article footer { margin-top: auto }
+article > * { margin: 0 }
+article > footer { margin-top: auto }
 .share { font: 600 1.6rem var(--font-heading) }
 .best .share { color: var(--primary-text) }
 
