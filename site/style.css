@@ -44,6 +44,7 @@ footer > .apart { margin-inline-end: auto }
 .banner > :first-child { flex: 1 1 16rem; max-width: none; --gap: .5rem }
 .banner > :is(button, .button):not(.primary, .ghost) { background: var(--card); box-shadow: inset 0 0 0 1px var(--border) }
 .stats + .banner { margin-top: 1.5rem }
+@media print { .banner { display: none } }
 .banner select { width: auto }
 .banner progress { max-width: 24rem }
 

@@ -1,11 +1,14 @@
 // March is short by 25.2 kg of silica, 28.7 of feldspar, 6.1 of clay and 0.2 of cobalt.
 // helpers.tests has the recipes, and every figure here was worked out by hand.
+import csv
 import test_tabs { css }
 import server/scenarios { becomes_true, wait }
+import ../share/weights { Kg }
 import ./account { signed_in }
 import ./helpers { march, rows_of, works_in_review }
 import ./main { play }
 import ./people { invited }
+import ./decisions
 
 with scenarios, test_tabs
 
@@ -156,5 +159,35 @@ test "someone who was promoted after handing in is only offered a return" {
     signed_in("admin").send(Server.people.set_role(works.sam_id, :manager))
     tab = works.sam.open_tab(address)
     expect tab.texts(css(".banner button, article button")) == ["Return the count"]
+  })
+}
+
+data Correction { powder: Text, reason: Text, change: Kg }
+
+Correction is csv.Csv {
+  powder as "Powder", reason as "Reason", change as "Change (kg)"
+}
+
+test "a closed count's corrections bring the stock book to the counted weights" {
+  play(() => {
+    works = works_in_review()
+    works.mia.send(works.accepting("Celadon", 2))
+    works.mia.send(works.accepting("Blue", 1))
+    works.mia.send(Server.decisions.close(works.turn(), ""))
+    tab = works.mia.open_tab(address)
+    tab.click("Download the corrections")
+    expect csv.decode<Correction>(tab.downloads()[0].text(), ',')
+        .map(it => "{it.powder}: {it.reason}: {it.change}")
+      == [
+        "Silica: 2 batches of Celadon: -20.000",
+        "Feldspar: 2 batches of Celadon: -24.000",
+        "Clay: 2 batches of Celadon: -6.000",
+        "Silica: 1 batch of Blue: -5.000",
+        "Feldspar: 1 batch of Blue: -5.000",
+        "Cobalt: 1 batch of Blue: -0.200",
+        "Clay: Loss: -0.100",
+        "Feldspar: Surplus: 0.300",
+        "Silica: Loss: -0.200",
+      ]
   })
 }

@@ -4,6 +4,7 @@ import ../../share/weights { kg }
 import ../../src/counts { Sheet }
 import ../../src/decisions
 import ../../src/reviews { Review, Turn }
+import ./corrections { CorrectionsBar }
 import ./parts { Tile, batches_of, name_on }
 import ./review_endings { EndingBar }
 import ./review_table { ReviewTable }
@@ -28,7 +29,11 @@ view Workbench(review: Review, sheet: Sheet) {
   live is_open = sheet.status is :in_review
 
   <Totals review={review} is_closed={not @is_open}/>
-  if @is_open { <EndingBar review={review} turn={@decision.seen}/> }
+  if @is_open {
+    <EndingBar review={review} turn={@decision.seen}/>
+  } else {
+    <CorrectionsBar review={review} sheet={sheet}/>
+  }
   if not review.accepted.is_empty() {
     <Accepted review={review} turn={@decision.seen} sheet={sheet}/>
   }
