@@ -54,3 +54,4 @@ footer > .apart { margin-inline-end: auto }
 
 .list > li { column-gap: .75rem }
 main > .alert { max-width: none; overflow-wrap: anywhere }
+.forgotten li { --tile-size: 1.9rem; align-items: center }

@@ -114,6 +114,7 @@ fn set_up_users(name: Str) -> Customer {
       "/_calls/people/*",
       "/_calls/powders/* except /_calls/powders/list",
       "/_calls/recipes/*",
+      "/_calls/patterns/*",
       "/_calls/sample/*",
       "/_calls/reviews/*",
       "/_calls/decisions/*",

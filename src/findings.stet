@@ -45,6 +45,10 @@ fn grams_used(accepted: [Finding], powder_id: Str) -> i128 {
   accepted.sum(finding => i128(finding.uses.get(powder_id)?.units else 0))
 }
 
+pub fn still_missing(line: Line, powder_id: Str, accepted: [Finding]) -> Kg {
+  line.book - line.counted - used(accepted, powder_id)
+}
+
 // Suggestions are only ever made from what this leaves.
 pub fn shortages_left(lines: Map<Text, Line>, accepted: [Finding]) -> Shortages {
   claim every id, line in lines {
@@ -57,7 +61,7 @@ pub fn shortages_left(lines: Map<Text, Line>, accepted: [Finding]) -> Shortages 
 
   var shortages = Map<Text, Shortage>()
   for id, line in lines {
-    missing = line.book - line.counted - used(accepted, id)
+    missing = still_missing(line, id, accepted)
     shortages[id] = Shortage { missing, tolerance: line.tolerance }
   }
 

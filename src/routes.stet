@@ -6,6 +6,7 @@ import ./account_mail
 import ./counts
 import ./decisions
 import ./overview
+import ./patterns
 import ./people
 import ./powders
 import ./recipes
@@ -28,6 +29,7 @@ pub fn add(edit router: backend.Router) {
   counts.add_routes(edit router)
   decisions.add_routes(edit router)
   overview.add_routes(edit router)
+  patterns.add_routes(edit router)
   people.add_routes(edit router)
   powders.add_routes(edit router)
   recipes.add_routes(edit router)

@@ -67,7 +67,7 @@ const glazes: List<Glaze> = [
 export mutation load(user: User, edit db: State, edit tx: Tx) {
   access.permit(user, :keep_powders)
   if db.powders.size() > 0 {
-    fail calls.invalid("The sample is only for a store that has no powders yet.")
+    fail calls.forbidden("The sample is only for a store that has no powders yet.")
   }
 
   var ids = List<Text>()

@@ -67,7 +67,7 @@ fn count_to_weigh(user: User, db: State, month: Month) -> Count {
   access.permit(user, :count)
   count = counts.find(db, month)
   if not count.status.is_with_storekeepers() {
-    fail calls.invalid("This count has already been handed in.")
+    fail calls.forbidden("This count has already been handed in.")
   }
 
   count

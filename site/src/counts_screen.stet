@@ -10,6 +10,7 @@ import ../../src/sample
 import ../../src/saved_count { Month, Status }
 import ./layout { Shell }
 import ./parts { Figure, StatusBadge, month_name }
+import ./recent_patterns { RecentPatterns }
 
 view CountsScreen() at "/" in Shell {
   live listed = await Server.overview.list()
@@ -42,6 +43,7 @@ view CountsScreen() at "/" in Shell {
       if @listed.is_empty() { <a href="/people">"Invite one"</a> }
     </p>
   }
+  if @me.allowed.has(:review) { <RecentPatterns/> }
   if not @listed.is_empty() {
     <section><h2>"Every count"</h2><CountTable listed={@listed}/></section>
   }
