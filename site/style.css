@@ -27,6 +27,7 @@
 
 .short-form { max-width: 28rem }
 .short-table { max-width: 40rem }
+dialog form > p { margin: 0 }
 footer > .apart { margin-inline-end: auto }
 
 .tile {
@@ -39,7 +40,7 @@ footer > .apart { margin-inline-end: auto }
 .glaze { display: flex; align-items: center; gap: .85rem }
 .glaze > hgroup { flex: 1; min-width: 0; overflow-wrap: anywhere }
 
-.banner { display: flex; flex-flow: row wrap; align-items: center; gap: .75rem; background: var(--bisque) }
+.banner { display: flex; max-width: none; flex-flow: row wrap; align-items: center; gap: .75rem; background: var(--bisque) }
 .banner > * { margin: 0 }
 .banner > :first-child { flex: 1 1 16rem; max-width: none; --gap: .5rem }
 .banner > :is(button, .button):not(.primary, .ghost) { background: var(--card); box-shadow: inset 0 0 0 1px var(--border) }
@@ -55,3 +56,6 @@ footer > .apart { margin-inline-end: auto }
 .list > li { column-gap: .75rem }
 main > .alert { max-width: none; overflow-wrap: anywhere }
 .forgotten li { --tile-size: 1.9rem; align-items: center }
+
+/* This keeps toasts clear of the nav, which is at the bottom on a phone. */
+.toasts { --toasts-inset: auto 1rem 4.5rem auto }

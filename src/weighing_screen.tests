@@ -3,6 +3,7 @@ import server/scenarios { becomes_true, wait }
 import ./helpers { march, open_works, rows_of }
 import ./main { play }
 import ./people { invited }
+import ./weighing
 
 with scenarios, test_tabs
 
@@ -67,5 +68,22 @@ test "a manager can watch a count, and a storekeeper can discard it" {
     sam.click("Discard")
     sam.click("Discard it")
     expect sam.address() == "/" and sam.is_visible("Start the count")
+  })
+}
+
+test "on a long count, a mistyped weight is still noticed after scrolling away from it" {
+  set_time_limit(120s)
+  play(() => {
+    works = open_works()
+    works.weigh_everything(march)
+    for number in 10..70 {
+      works.add_powder("Stain {number}", 0.1)
+      for column in weighing.Column.all { works.enter(march, "Stain {number}", column, 5) }
+    }
+
+    tab = works.sam.open_tab("/counts/2027-03")
+    tab.type("Stain 69, counted weight", "4,5")
+    tab.click("Hand in the count")
+    expect tab.is_visible("What you typed for Stain 69 hasn't been saved.")
   })
 }

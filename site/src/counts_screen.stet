@@ -29,16 +29,16 @@ view CountsScreen() at "/" in Shell {
     <OpenCount count={open} is_storekeeper={@is_storekeeper}/>
   } else if @startable.is_empty() and @listed.is_empty() {
     if @is_storekeeper {
-      <p class="empty">"There's nothing to count until a manager adds the powders."</p>
+      <p class="card banner">"There's nothing to count until a manager adds the powders."</p>
     } else {
       <GettingStarted/>
     }
   } else if @startable.is_empty() {
-    <p class="empty">"This month's count is closed. The next can start next month."</p>
+    <p class="card banner">"This month's count is closed. The next can start next month."</p>
   } else if @is_storekeeper {
     <StartCount months={@startable}/>
   } else {
-    <p class="empty">
+    <p class="card banner">
       "No count is open. A storekeeper starts the next one. "
       if @listed.is_empty() { <a href="/people">"Invite one"</a> }
     </p>

@@ -44,7 +44,7 @@ pub view ReviewTable(review: Review, sheet: Sheet) {
     data_table.column("used", "In batches", width: 115),
     data_table.column("left", "Left", width: 115),
     data_table.column("tolerance", "Tolerance", width: 115, cell_class: "wide-only"),
-    data_table.column("verdict", "Result", width: 160, cell_class: "card-top", has_data: false),
+    data_table.column("verdict", "Result", width: 180, cell_class: "card-top", has_data: false),
   ]
   live table =
     data_table.table(@rows, row => row.id, @columns, default_sort: "difference", is_paged: false)

@@ -28,14 +28,17 @@ pub fn difference(row: counts.Row) -> Kg? { (try row.counted) - (try row.book) }
 pub view SheetTable(sheet: Sheet, may_edit: Bool) {
   live rows = sheet.rows.map(row => Row(row))
   live columns = [
-    data_table.column("name", "Powder", width: 200, cell_class: "wrap"),
+    data_table.column("name", "Powder", cell_class: "wrap"),
     data_table.column("book", "Book (kg)", sortable: false),
     data_table.column("counted", "Counted (kg)", sortable: false),
     data_table.column("difference", "Difference (kg)"),
     data_table.column("tolerance", "Tolerance (kg)", cell_class: "wide-only"),
-    data_table.column("verdict", "Result", width: 160, cell_class: "card-top", has_data: false),
+    data_table.column("verdict", "Result", width: 180, cell_class: "card-top", has_data: false),
   ]
-  live table = data_table.table(@rows, row => row.id, @columns, is_paged: false)
+
+  // A table with no pages drops the rows that are scrolled away, along with any unsaved typing.
+  var query = data_table.Query { page_size: 500 }
+  live table = data_table.table(@rows, row => row.id, @columns, @query, on.query: @query = value)
 
   <data_table.Search table={@table} label="Find a powder"/>
   <data_table.Table table={@table} label="Weights">
@@ -64,4 +67,5 @@ pub view SheetTable(sheet: Sheet, may_edit: Bool) {
       }
     }
   </data_table.Table>
+  if @table.page_count > 1 { <data_table.Footer table={@table}/> }
 }
