@@ -1,34 +1,104 @@
-// How a count may change. `State.rules` tests every change with these. A count is none before it's
-// started, and after it's discarded.
-import ./saved_count { Count }
+// The questions that `State.rules` and `State.invariants` ask about each change to the counts. In
+// the closures, `was` is none for a new count, and `now` is none for one that's being discarded.
+import server/private_rows { Reader }
+import ./findings
+import ./saved_count { Count, Month }
+import ./state { State }
+
+pub fn leaves_one_open(before: State, after: State) -> Bool {
+  after.counts.all_new_values(
+    before.counts,
+    count => count.status is :closed,
+    is_closed => is_closed or after.open_counts() <= 1,
+  )
+}
 
 // A return drops the lines, but keeps the entries that they were made from.
-pub fn keeps_weights(before: Count?, after: Count?) -> Bool {
-  (some(was), some(now)) = (before, after) else return false
-  now.entries == was.entries and (now.lines == was.lines or now.lines.is_empty())
+pub fn keeps_weights(before: State, after: State) -> Bool {
+  after.counts.all_changes(before.counts, (_, was, now) => {
+    (some(earlier), some(later)) = (was, now) else return false
+    later.entries == earlier.entries and (later.lines == earlier.lines or later.lines.is_empty())
+  })
 }
 
-pub fn keeps_hand_in(before: Count?, after: Count?) -> Bool {
-  was = before else return true
-  if was.status is not :in_review { return true }
-  now = after else return false
-  now.status is :returned
-    or (now.status is not :counting
-      and now.lines == was.lines
-      and now.handed_in_by == was.handed_in_by)
+pub fn signs_hand_ins(before: State, after: State, user_id: Str) -> Bool {
+  after.counts.all_changes(before.counts, (_, was, now) => {
+    later = now else return true
+    later.status is not :in_review or was?.status == :in_review or later.handed_in_by == user_id
+  })
 }
 
-pub fn keeps_history(before: Count?, after: Count?) -> Bool {
-  was = before else return true
-  now = after else return was.status is :counting
-  was.history.size <= now.history.size and now.history[..was.history.size] == was.history
+pub fn keeps_hand_ins(before: State, after: State) -> Bool {
+  after.counts.all_changes(before.counts, (_, was, now) => {
+    if was?.status != :in_review or now?.status == :returned { return true }
+    (some(earlier), some(later)) = (was, now) else return false
+    later.status is not :counting
+      and later.lines == earlier.lines
+      and later.handed_in_by == earlier.handed_in_by
+  })
 }
 
-// Whether this change closes the count, or does anything to one that's in review.
-pub fn is_decision(before: Count?, after: Count?) -> Bool {
-  before?.status == :in_review or after?.status == :closed
+pub fn keeps_history(before: State, after: State) -> Bool {
+  after.counts.all_changes(before.counts, (_, was, now) => {
+    earlier = was else return true
+    later = now else return earlier.status is :counting
+    size = earlier.history.size
+    size <= later.history.size and later.history[..size] == earlier.history
+  })
 }
 
-pub fn awaits_decision_by(count: Count?, user_id: Str) -> Bool {
+pub fn keeps_closed_counts(before: State, after: State) -> Bool {
+  after.counts.all_old_rows(before.counts, count => count.status is not :closed)
+    and after.findings.all_changes(
+      before.findings,
+      (month, _, _) => before.counts.get(month)?.status != :closed,
+    )
+}
+
+pub fn decides_nothing(before: State, after: State) -> Bool {
+  after.findings.all_changes(before.findings, (_, _, _) => false)
+    and after.counts.all_changes(
+      before.counts,
+      (_, was, now) => was?.status != :in_review and now?.status != :closed,
+    )
+}
+
+pub fn is_impartial(before: State, after: State, user_id: Str) -> Bool {
+  fair_closing = after.counts.all_changes(before.counts, (_, was, now) => {
+    now?.status != :closed or may_settle(was, user_id)
+  })
+
+  fair_batches = after.findings.all_changes(before.findings, (month, _, _) => {
+    after.counts.get(month)?.status == :returned or may_settle(before.counts.get(month), user_id)
+  })
+
+  fair_closing and fair_batches
+}
+
+fn may_settle(count: Count?, user_id: Str) -> Bool {
   count is some(known) and known.status is :in_review and known.handed_in_by != user_id
+}
+
+// Either a new batch or a new weight could break this.
+pub fn explains_nothing_twice(before: State, after: State, reader: Reader) -> Bool {
+  by_batches = after.findings.all_changes(before.findings, (month, _, _) => {
+    is_sound(after, reader, month) or not is_sound(before, reader, month)
+  })
+
+  by_weights = after.counts.all_changes(before.counts, (month, _, _) => {
+    is_sound(after, reader, month) or not is_sound(before, reader, month)
+  })
+
+  by_batches and by_weights
+}
+
+// A count whose weights can still change has nothing to explain.
+fn is_sound(db: State, reader: Reader, month: Month) -> Bool {
+  stored = db.findings.get(month) else return true
+  accepted = (stored.read(reader) else return false).accepted
+  if db.counts.get(month) is some(count) and not count.status.is_with_storekeepers() {
+    findings.explains_once(count.lines, accepted)
+  } else {
+    accepted.is_empty()
+  }
 }

@@ -129,3 +129,8 @@ test "nobody settles a count that they handed in" {
   expect broken_by_edit(:in_review, "max", count => { count.status = :closed }) == rule
   expect broken_rule(before, "max", current => force_batches(edit current, "silica", [1])) == rule
 }
+
+test "nobody hands in a count in someone else's name" {
+  expect broken_by_edit(:returned, "sam", count => { count.status = :in_review })
+    == "nobody hands in a count in someone else's name"
+}
