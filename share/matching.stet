@@ -49,6 +49,9 @@ pub fn most_batches(formula: Formula, shortages: Shortages) -> Int {
 // How much missing powder these batches account for. What they use beyond a shortage is put down to
 // the scales, and explains nothing.
 pub fn explained(formula: Formula, batches: Int, shortages: Shortages) -> Kg {
+  // No recipe takes credit for more powder than is gone.
+  claim result <= formula.map((id, _) => missing(shortages, id)).sum()
+
   formula.map((id, portion) => min(portion * batches, missing(shortages, id))).sum()
 }
 

@@ -103,6 +103,7 @@ pub fn Findings.accept(
   true
 }
 
+// This is a step of its own so that the prover can take the arithmetic and the list in turn.
 fn Findings.add(edit self, lines: Map<Text, Line>, finding: Finding) {
   proved require every id, amount in finding.uses {
     lines.get(id) is some(line)
@@ -126,3 +127,15 @@ pub fn Findings.withdraw(edit self, id: Str) -> Bool {
 }
 
 pub fn Findings.withdraw_all(edit self) { @withdrawn.append(replace(edit @accepted, [])) }
+
+// The rules would all hold if every batch were refused, so this proves that no suggested one is.
+pub fn accepts_what_is_suggested(
+  edit found: Findings,
+  lines: Map<Text, Line>,
+  glaze: Glaze,
+) -> Bool {
+  claim result
+
+  batches = matching.best_batches(glaze.formula, shortages_left(lines, found.accepted))
+  batches == 0 or found.accept(lines, "", glaze, batches)
+}

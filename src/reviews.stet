@@ -29,6 +29,19 @@ pub data Review {
 }
 
 export query get(user: User, db: State, month: Month) -> Review {
+  // Whatever a manager is offered fits in the count's shortages, on top of what's been accepted.
+  claim if succeeds {
+    every suggestion in result.suggestions {
+      db.counts.row(month) is some(saved)
+        and result.glazes.get(suggestion.recipe_id) is some(glaze)
+        and matching.fits(
+          glaze.formula,
+          suggestion.batches,
+          findings.shortages_left(saved.lines, result.accepted),
+        )
+    }
+  }
+
   accepted = access.findings_for(db, user, month).accepted
   count = counts.find(db, month)
   left = findings.shortages_left(count.lines, accepted)
@@ -44,6 +57,10 @@ export query get(user: User, db: State, month: Month) -> Review {
 
   var formulas = Map<Text, Formula>()
   for id, recipe in access.recipes(db, user) {
+    invariant every key, formula in formulas {
+      review.glazes.get(key) is some(glaze) and identical(glaze.formula, formula)
+    }
+
     formulas[id] = recipe.formula
     review.glazes[id] = glaze_of(id, recipe)
   }
