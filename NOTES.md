@@ -7,6 +7,7 @@ The brief is silent on these. Each has the answer that the app uses today.
 - **Is there one weighing tolerance?** Each powder has its own, since cobalt isn't weighed on the same scale as silica.
 - **Does each accepted batch get the tolerance afresh?** No. All of a count's batches share it, or enough small batches could explain powder that was never missing.
 - **What's the shortage of a powder that's over its book weight?** Less than nothing, so a surplus uses up the tolerance.
+- **Can a manager be kept from counting?** Only by account. A manager may invite storekeepers, so could invite a second address of their own. Every manager can see the list of accounts.
 - **May storekeepers see recipes?** No. Recipes are the firm's secret, and whoever knows one could make a theft look like a forgotten batch.
 
 ## Rules that must always hold
