@@ -33,9 +33,18 @@ test "only a storekeeper starts a count or discards it" {
     _ = works.sam.send(Server.counts.start(march))
     expect anonymous().send(Server.counts.sheet(march)) fails e and e.kind is :signed_out
 
+    outdated = Server.counts.discard(Seen.of(works.sheet(march)))
+    works.enter(march, "Clay", :book, 9)
+    expect works.sam.send(outdated) fails e and e.code == "changed_elsewhere"
+
     discarding = Server.counts.discard(Seen.of(works.sam.send(Server.counts.sheet(march))))
     expect works.mia.send(discarding) fails e and e.kind is :forbidden
     works.sam.send(discarding)
     expect works.sam.send(Server.counts.start(february)) == february
   })
+}
+
+test "a month begins when it first does anywhere" {
+  first_midnight = time.parse("2027-03-01T00:00:00+14:00") else panic("that's a time")
+  expect this_month(first_midnight) == march and this_month(first_midnight - 1s) == february
 }

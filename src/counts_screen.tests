@@ -1,6 +1,6 @@
 import test_tabs { css }
 import server/scenarios
-import ./helpers { march, open_works, rows_of }
+import ./helpers { february, march, open_works, rows_of }
 import ./main { play }
 import ./people { invited }
 
@@ -23,8 +23,11 @@ test "a storekeeper starts last month's count, which a manager can't" {
     tab.type("Month", "February 2027")
     tab.click("Start the count")
     expect tab.address() == "/counts/2027-02" and tab.texts(css("h1")) == ["February 2027"]
+    works.enter(february, "Clay", :book, 9)
+    works.enter(february, "Clay", :counted, 9)
+    works.enter(february, "Silica", :book, 9)
     tab.click("Counts")
-    expect tab.is_visible("0 of 4 powders have both weights.")
+    expect tab.is_visible("1 of 4 powders have both weights.")
   })
 }
 

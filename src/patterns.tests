@@ -1,6 +1,6 @@
 import test_tabs { css }
 import server/scenarios
-import ./helpers { february, march, open_works }
+import ./helpers { february, march, open_works, rows_of }
 import ./main { play }
 import ./saved_count { Month }
 import ./decisions
@@ -30,6 +30,11 @@ test "a manager sees the batches and losses of the closed counts, added up" with
     expect tab.texts(css(".lost li :is(span, small, strong)")) == [
       "Feldspar", "In 2 counts", "16.4 kg", "Silica", "In 2 counts", "15.4 kg", "Clay",
       "In 1 count", "3.1 kg", "Cobalt", "In 1 count", "0.2 kg",
+    ]
+    expect rows_of(tab, "Counts") == [
+      "March 2027 | In review | 60.200",
+      "February 2027 | Closed | 60.200",
+      "January 2027 | Closed | 60.200",
     ]
     expect works.sam.send(Server.patterns.recent()) fails e and e.kind is :forbidden
   })

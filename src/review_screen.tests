@@ -54,6 +54,8 @@ test "accepting a batch changes the totals and what's suggested next" {
     tab.click("Accept Blue")
     expect tab.texts(css(".stats dd")) == ["60.2 kg", "59.9 kg", "0.3 kg", "0.3 kg"]
     expect tab.is_visible("No whole batch of any recipe fits what's left.")
+    tab.click("Accept the rest as losses")
+    expect tab.has_text(css("dialog"), "A surplus of 0.3 kg is accepted too.")
   })
 }
 
@@ -64,6 +66,7 @@ test "a manager accepts fewer batches, once, even if the reply is lost" {
     tab.click("Fewer batches of Celadon")
     expect tab.texts(css(".best :is(h3, p, .share)"))
       == ["1 batch of Celadon", "Explains 25 kg", "41%"]
+    expect tab.is_visible("12 kg of 28.7 kg missing")
     tab.set_network(:lost_reply(1))
     tab.click("Accept Celadon")
     wait(10s)
@@ -99,6 +102,7 @@ test "a manager takes a batch back, and accepts the rest as losses" {
     tab.click("Accept the rest as losses")
     expect tab.is_visible("Accept 10.2 kg as losses?")
       and tab.is_visible("Blue could still explain 9.9 kg.")
+    expect not tab.has_text(css("dialog"), "surplus")
     tab.click("Close the count")
 
     expect tab.is_visible("Accepted as losses") and tab.count(css("article, .accepted button")) == 0

@@ -87,3 +87,21 @@ test "on a long count, a mistyped weight is still noticed after scrolling away f
     expect tab.is_visible("What you typed for Stain 69 hasn't been saved.")
   })
 }
+
+test "a storekeeper is asked before their weight replaces a colleague's" {
+  play(() => {
+    works = open_works()
+    works.weigh_everything(march)
+    sue = invited("sue").0.open_tab("/counts/2027-03")
+    sue.set_network(:late_request(2s))
+    sue.type("Clay, counted weight", "70")
+    sue.press("tab")
+    works.enter(march, "Clay", :counted, 75)
+    sue.set_network(:ok)
+    expect becomes_true(15s, () => sue.is_visible("Keep mine"))
+    expect works.sheet(march).rows[0].counted == some(75)
+
+    sue.click("Keep mine")
+    expect works.sheet(march).rows[0].counted == some(70)
+  })
+}
