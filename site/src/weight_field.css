@@ -1,2 +1,5 @@
-form { display: grid; max-width: 10rem; margin-inline-start: auto; justify-items: end; gap: .25rem; white-space: normal }
+form { display: grid; max-width: 13rem; margin-inline-start: auto; justify-items: end; gap: .25rem; white-space: normal }
 input { width: 7.5rem; text-align: end; font-variant-numeric: tabular-nums }
+
+/* A clash with a colleague's weight is explained at the field, and a cell has no room to say it twice. */
+form:has([aria-invalid=true]) :global(.form-error) { display: none }
