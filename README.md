@@ -7,11 +7,11 @@ Storekeepers enter each powder's counted weight beside its book weight, and hand
 ![A manager's review, with three suggested batches](docs/review.png)
 
 ## Starting it
-It's written in Stet. Its tests and `--watch` need Node 22.15 or later.
+It's written in Stet. Its tests and `stet run --watch` need Node 22.15 or later.
 
-    ADMIN_EMAIL=you@example.com ADMIN_PASSWORD=choose-a-password stet run --watch
+    ADMIN_EMAIL=you@example.com ADMIN_PASSWORD=choose-a-password stet run
 
-1. Sign in at http://127.0.0.1:8081, and press **Load a sample**.
+1. Sign in at http://127.0.0.1:8080, and press **Load a sample**.
 2. Under **People**, invite a storekeeper, since managers can't enter weights. The mail is printed in the terminal. Open its link in a private window.
 3. As the storekeeper, start a count, paste in [docs/sample-count.txt](docs/sample-count.txt), and hand it in.
 4. Review it as yourself. It hides two batches of Tenmoku and one of Floating Blue.
