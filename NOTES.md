@@ -8,6 +8,7 @@ The brief is silent on these. Each has the answer that the app uses today.
 - **Does each accepted batch get the tolerance afresh?** No. All of a count's batches share it, or enough small batches could explain powder that was never missing.
 - **What's the shortage of a powder that's over its book weight?** Less than nothing, so a surplus uses up the tolerance.
 - **Can a manager be kept from counting?** Only by account. A manager may invite storekeepers, so could invite a second address of their own. Every manager can see the list of accounts.
+- **May someone who entered weights, but didn't hand them in, settle that count once promoted?** Yes. The app records who hands a count in, and not who typed each weight.
 - **May storekeepers see recipes?** No. Recipes are the firm's secret, and whoever knows one could make a theft look like a forgotten batch.
 
 ## Rules that must always hold
@@ -17,7 +18,7 @@ Who may see and do what:
 - A storekeeper never sees a recipe, a suggestion, an accepted batch or the losses that are left after one.
 - A **manager** sees everything, keeps the powders and recipes, decides on counts, and invites storekeepers. A manager never enters or changes a weight.
 - An **admin** is a manager who also gives out roles.
-- Nobody accepts a batch or the losses on a count that they handed in, even after a promotion.
+- Nobody accepts a batch or the losses on a count that they ever handed in, even after a promotion, and even if it was returned and someone else handed it in again.
 
 Suggestions:
 - A suggestion is a whole number of batches of one recipe.

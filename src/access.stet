@@ -37,8 +37,11 @@ pub fn permit(user: User, action: Action) {
   if not can(user, action) { fail calls.forbidden(refusal(action)) }
 }
 
-// A storekeeper may have been promoted since they handed a count in.
-pub fn is_impartial(user: User, count: Count) -> Bool { count.handed_in_by != user.id }
+// A storekeeper may have been promoted since they handed a count in. Every hand-in counts, or they
+// could return it and have a colleague hand in the same weights.
+pub fn is_impartial(user: User, count: Count) -> Bool {
+  not count.history.any(event => event.step is :handed_in and event.user_id == user.id)
+}
 
 pub fn check_impartial(user: User, count: Count) {
   if not is_impartial(user, count) {

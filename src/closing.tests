@@ -7,7 +7,9 @@ import ./helpers { Works, february, march, works_in_review }
 import ./main { play }
 import ./decisions
 import ./counts
-import ./people
+import ./people { invited }
+import ./weighing
+import ./reviews
 
 with scenarios
 
@@ -99,5 +101,22 @@ test "a storekeeper decides nothing, and once promoted can only return their own
     }
 
     works.sam.send(decisions[3])
+  })
+}
+
+test "whoever handed a count in still can't settle it once someone else has handed it in again" {
+  play(() => {
+    works = works_in_review()
+    signed_in("admin").send(Server.people.set_role(works.sam_id, :manager))
+    works.sam.send(Server.decisions.send_back(works.turn(), "Hand this in for me."))
+    invited("sue").0.send(Server.weighing.hand_in(Seen.of(works.sheet(march)), ""))
+
+    decisions = every_decision(works)
+    for decision in decisions[..3] {
+      expect works.sam.send(decision) fails e and e.message.contains("You handed this count in")
+    }
+
+    expect not works.sam.send(Server.reviews.get(march)).may_accept
+    works.mia.send(decisions[2])
   })
 }

@@ -21,10 +21,12 @@ pub fn keeps_weights(before: State, after: State) -> Bool {
   })
 }
 
+// `may_settle` goes by the history, so it has to have every hand-in.
 pub fn signs_hand_ins(before: State, after: State, user_id: Str) -> Bool {
   after.counts.all_changes(before.counts, (_, was, now) => {
     later = now else return true
-    later.status is not :in_review or was?.status == :in_review or later.handed_in_by == user_id
+    if later.status is not :in_review or was?.status == :in_review { return true }
+    later.history.last() is some(event) and event.step is :handed_in and event.user_id == user_id
   })
 }
 
@@ -32,9 +34,7 @@ pub fn keeps_hand_ins(before: State, after: State) -> Bool {
   after.counts.all_changes(before.counts, (_, was, now) => {
     if was?.status != :in_review or now?.status == :returned { return true }
     (some(earlier), some(later)) = (was, now) else return false
-    later.status is not :counting
-      and later.lines == earlier.lines
-      and later.handed_in_by == earlier.handed_in_by
+    later.status is not :counting and later.lines == earlier.lines
   })
 }
 
@@ -75,8 +75,11 @@ pub fn is_impartial(before: State, after: State, user_id: Str) -> Bool {
   fair_closing and fair_batches
 }
 
+// This doesn't call access.is_impartial, so that one slip can't change both.
 fn may_settle(count: Count?, user_id: Str) -> Bool {
-  count is some(known) and known.status is :in_review and known.handed_in_by != user_id
+  count is some(known)
+    and known.status is :in_review
+    and known.history.all(event => event.step is not :handed_in or event.user_id != user_id)
 }
 
 // Either a new batch or a new weight could break this.

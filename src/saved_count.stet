@@ -1,5 +1,6 @@
 // A month's count, as it's saved.
 import time
+import server/store
 import ../share/weights { Kg, Weight }
 
 pub type Month = time.YearMonth
@@ -31,9 +32,11 @@ pub data Count {
   status: Status = :counting,
   entries: Map<Text, Entry> = Map(),
   lines: Map<Text, Line> = Map(),
-  handed_in_by: Text? = none,
   history: List<Event> = [],
 }
+
+// That field named only the latest hand-in. The history has always had all of them.
+pub Count is store.Row { removed = ["handed_in_by"] }
 
 // A surplus of one powder doesn't make up for a shortage of another.
 pub fn Count.total_short(self) -> Kg {

@@ -2,7 +2,7 @@
 // would notice if a rule were weakened or removed. The same works for a rule that you add.
 import ./findings { Amount, Finding }
 import ./helpers { february, march }
-import ./saved_count { Entry, Event, Line, Status }
+import ./saved_count { Entry, Event, Line, Status, Step }
 
 // Mia and Max are managers, and everyone else is a storekeeper.
 fn broken_rule(before: State, user_id: Str, make_edit: fn(edit State)) -> Text? {
@@ -17,11 +17,14 @@ fn is_allowed(user_id: Str, make_edit: fn(edit State)) -> Bool {
   broken_rule(State {}, user_id, make_edit) is none
 }
 
-// March is 10 kg short of silica. Max handed it in, before he was promoted.
+fn event(step: Step, user_id: Str) -> Event { Event { step, user_id, at: Moment.epoch() } }
+
+// March is 10 kg short of silica. Max handed it in and was promoted. He then returned it, and Sue
+// handed it in again.
 fn with_count(status: Status) -> State {
-  var count = Count { status, handed_in_by: "max" }
+  history = [event(:handed_in, "max"), event(:returned, "max"), event(:handed_in, "sue")]
+  var count = Count { status, history }
   count.lines["silica"] = silica_line(90)
-  count.history.push(Event { step: :started, user_id: "max", at: Moment.epoch() })
   var sample = State {}
   sample.counts.put(march, count)
   sample
@@ -34,6 +37,15 @@ fn silica_line(counted: Weight) -> Line {
 fn broken_by_edit(status: Status, user_id: Str, make_edit: fn(edit Count)) -> Text? {
   broken_rule(with_count(status), user_id, current => {
     _ = current.counts.update(march, make_edit)
+  })
+}
+
+// Sam hands the count in, with a slip.
+fn broken_by_hand_in(make_slip: fn(edit Count)) -> Text? {
+  broken_by_edit(:returned, "sam", count => {
+    count.status = :in_review
+    count.history.push(event(:handed_in, "sam"))
+    make_slip(edit count)
   })
 }
 
@@ -72,7 +84,6 @@ test "what was handed in stays until it's returned" {
   rule = "what was handed in stays until it's returned"
   expect broken_by_edit(:in_review, "sam", count => { count.lines["silica"] = silica_line(5) })
     == rule
-  expect broken_by_edit(:in_review, "max", count => { count.handed_in_by = "sam" }) == rule
   expect broken_by_edit(:in_review, "mia", count => { count.status = :counting }) == rule
   expect broken_by_edit(:in_review, "mia", count => { count.status = :returned }) is none
 }
@@ -81,6 +92,7 @@ test "a count's history is only added to" {
   rule = "a count's history is only added to"
   expect broken_by_edit(:returned, "sam", count => count.history.clear()) == rule
   expect broken_by_edit(:returned, "sam", count => { count.history[0].user_id = "sue" }) == rule
+  expect broken_by_edit(:in_review, "max", count => { count.history[0].user_id = "sam" }) == rule
   expect broken_rule(with_count(:returned), "sam", current => current.counts.remove(march)) == rule
 }
 
@@ -131,6 +143,9 @@ test "nobody settles a count that they handed in" {
 }
 
 test "nobody hands in a count in someone else's name" {
-  expect broken_by_edit(:returned, "sam", count => { count.status = :in_review })
-    == "nobody hands in a count in someone else's name"
+  rule = "nobody hands in a count in someone else's name"
+  expect broken_by_hand_in(_ => {}) is none
+  expect broken_by_hand_in(count => { count.history[3].user_id = "sue" }) == rule
+  expect broken_by_hand_in(count => { count.history[3].step = :started }) == rule
+  expect broken_by_edit(:returned, "sam", count => { count.status = :in_review }) == rule
 }

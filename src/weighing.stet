@@ -58,7 +58,6 @@ export mutation hand_in(user: User, edit db: State, now: Now, seen: Seen<Sheet>,
 
   count.lines = lines_of(sheet.rows)
   count.status = :in_review
-  count.handed_in_by = user.id
   count.history.push(Event { step: :handed_in, user_id: user.id, at: now, note })
   db.counts.put(month, count)
 }
