@@ -1,4 +1,4 @@
-import test_tabs { css }
+import test_tabs { BrowserTab, css }
 import server/scenarios { becomes_true, wait }
 import ./helpers { march, open_works, rows_of }
 import ./main { play }
@@ -105,3 +105,64 @@ test "a storekeeper is asked before their weight replaces a colleague's" {
     expect works.sheet(march).rows[0].counted == some(70)
   })
 }
+
+test "a mistyped weight stays in view through a search, and stops the hand-in until it's mended" {
+  play(() => {
+    works = open_works()
+    works.weigh_everything(march)
+    tab = works.sam.open_tab("/counts/2027-03")
+    (search, found) = each(("Sil", "Clay Silica"), ("Unobtainium", "Clay"), ("Cl", "Clay"))
+    tab.type("Clay, counted weight", "8o")
+    tab.type("Find a powder", search)
+    wait(2s)
+    expect powders_shown(tab) == found and tab.value("Clay, counted weight") == "8o"
+    tab.click("Hand in the count")
+    expect tab.is_visible("What you typed for Clay hasn't been saved.")
+      and tab.is_disabled("Hand it in")
+
+    tab.click("Keep counting")
+    tab.type("Clay, counted weight", "80")
+    tab.click("Hand in the count")
+    tab.click("Hand it in")
+    sheet = works.sheet(march)
+    expect sheet.status is :in_review and sheet.rows[0].counted == some(80)
+  })
+}
+
+test "a weight that hasn't reached the server stays in view through a search, until it has" {
+  play(() => {
+    works = open_works()
+    works.weigh_everything(march)
+    tab = works.sam.open_tab("/counts/2027-03")
+    tab.set_network(:offline)
+    tab.type("Clay, book weight", "95")
+    tab.type("Find a powder", "Sil")
+    wait(2s)
+    expect powders_shown(tab) == "Clay Silica"
+    tab.set_network(:ok)
+    expect becomes_true(20s, () => powders_shown(tab) == "Silica")
+    expect works.sheet(march).rows[0].book == some(95)
+  })
+}
+
+test "a mistyped weight still stops the hand-in after a reload, or a visit to another screen" {
+  play(() => {
+    works = open_works()
+    works.weigh_everything(march)
+    tab = works.sam.open_tab("/counts/2027-03")
+    tab.type("Clay, counted weight", "8o")
+    tab.press("tab")
+    if each(true, false) {
+      tab.reload()
+    } else {
+      tab.click("Powders")
+      tab.visit("/counts/2027-03")
+    }
+
+    tab.click("Hand in the count")
+    expect tab.is_visible("What you typed for Clay hasn't been saved.")
+      and tab.is_disabled("Hand it in")
+  })
+}
+
+fn powders_shown(tab: BrowserTab) -> Text { tab.texts(css("tbody .wrap")).join(" ") }

@@ -3,8 +3,9 @@ import fields
 import extra/data_table
 import ../../share/weights { Kg, Weight }
 import ../../src/counts { Sheet }
+import ../../src/saved_count { Month }
 import ./parts { Difference, Figure, Verdict }
-import ./weight_field { WeightField }
+import ./weight_field { WeightField, is_unsaved }
 
 data Row {
   id: Text,
@@ -40,32 +41,49 @@ pub view SheetTable(sheet: Sheet, may_edit: Bool) {
   var query = data_table.Query { page_size: 500 }
   live table = data_table.table(@rows, row => row.id, @columns, @query, on.query: @query = value)
 
+  // Unsaved typing goes when its field does, and would no longer stop the hand-in. So its row
+  // stays, above the others, even if it doesn't match the search or is on another page.
+  live held = List
+    .filled_by(@rows.size, position => position)
+    .filter(position => is_unsaved(@rows[position].id) and not @table.positions.has(position))
+  live drawn = (@held + @table.positions).filter_map(position => @table.row_at(position))
+
   <data_table.Search table={@table} label="Find a powder"/>
   <data_table.Table table={@table} label="Weights">
-    view cell(row, field) {
-      match field {
-        "name" => "{row.name}"
-        "book" if may_edit => <WeightField
-          month={sheet.month}
-          powder_id={row.id}
-          name={row.name}
-          column={:book}
-          weight={row.book}
-        />
-        "counted" if may_edit => <WeightField
-          month={sheet.month}
-          powder_id={row.id}
-          name={row.name}
-          column={:counted}
-          weight={row.counted}
-        />
-        "book" => <Figure weight={row.book}/>
-        "counted" => <Figure weight={row.counted}/>
-        "difference" => <Difference weight={row.difference}/>
-        "tolerance" => <Figure weight={row.tolerance}/>
-        else => <Verdict difference={row.difference} tolerance={row.tolerance}/>
+    view body() {
+      for index, drawn_row in @drawn key drawn_row.id {
+        <data_table.TableRow table={@table} index={index} row={drawn_row}>
+          view cell(row, field) {
+            <Cell month={sheet.month} row={row} field={field} may_edit={may_edit}/>
+          }
+        </data_table.TableRow>
       }
     }
   </data_table.Table>
   if @table.page_count > 1 { <data_table.Footer table={@table}/> }
+}
+
+view Cell(month: Month, row: Row, field: Str, may_edit: Bool) {
+  match field {
+    "name" => "{row.name}"
+    "book" if may_edit => <WeightField
+      month={month}
+      powder_id={row.id}
+      name={row.name}
+      column={:book}
+      weight={row.book}
+    />
+    "counted" if may_edit => <WeightField
+      month={month}
+      powder_id={row.id}
+      name={row.name}
+      column={:counted}
+      weight={row.counted}
+    />
+    "book" => <Figure weight={row.book}/>
+    "counted" => <Figure weight={row.counted}/>
+    "difference" => <Difference weight={row.difference}/>
+    "tolerance" => <Figure weight={row.tolerance}/>
+    else => <Verdict difference={row.difference} tolerance={row.tolerance}/>
+  }
 }

@@ -1,4 +1,5 @@
 // One weight on a count, which is saved as soon as the storekeeper leaves it.
+import drafts
 import editing { Draft }
 import form_state
 import ../../share/weights { Weight }
@@ -21,6 +22,8 @@ pub view WeightField(month: Month, powder_id: Str, name: Str, column: Column, we
       value={edit @draft}
       on.change={form.submit()}
     />
+    // So that a mistyped weight is still here, and still stops the hand-in, after a reload.
+    <drafts.Autosave name="{column.name} weight of {powder_id}"/>
   </form>
 }
 
