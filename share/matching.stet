@@ -1,5 +1,8 @@
 // Tries recipes against shortages, in whole batches. The server ranks with this, and the page uses
 // it to show what a smaller number of batches would do.
+import ./matching_rules {
+  could_explain, covers, fits, grams_explained, is_best, is_in_order, is_match, stops_at_best,
+}
 import ./weights { Kg, Portion, Weight }
 
 // What one batch takes, by powder id.
@@ -21,19 +24,6 @@ pub fn missing(shortages: Shortages, powder_id: Str) -> Kg {
   max(0, shortages.get(powder_id)?.missing else 0)
 }
 
-// The brief's rule, which the code below is proved against.
-pub spec fn fits(formula: Formula, batches: Int, shortages: Shortages) -> Bool {
-  every id, portion in formula {
-    shortages.get(id) is some(shortage)
-      and portion * batches <= shortage.missing + shortage.tolerance
-  }
-}
-
-spec fn could_explain(formula: Formula, shortages: Shortages) -> Bool {
-  fits(formula, 1, shortages)
-    and any id, _ in formula { shortages.get(id) is some(shortage) and shortage.missing > 0 }
-}
-
 // The most batches that fit, which may be 0.
 pub fn most_batches(formula: Formula, shortages: Shortages) -> Int {
   claim result >= 0
@@ -49,6 +39,8 @@ pub fn most_batches(formula: Formula, shortages: Shortages) -> Int {
 // How much missing powder these batches account for. What they use beyond a shortage is put down to
 // the scales, and explains nothing.
 pub fn explained(formula: Formula, batches: Int, shortages: Shortages) -> Kg {
+  claim if batches >= 0 { result.units == grams_explained(formula, batches, shortages) }
+
   // No recipe takes credit for more powder than is gone.
   claim result <= formula.map((id, _) => missing(shortages, id)).sum()
 
@@ -60,8 +52,12 @@ pub fn best_batches(formula: Formula, shortages: Shortages) -> Int {
   claim result == 0 or (result >= 1 and fits(formula, result, shortages))
 
   // It only stops where another batch wouldn't fit, or would have nothing left to explain.
-  claim not fits(formula, result + 1, shortages)
-    or every id, portion in formula { portion * result >= missing(shortages, id) }
+  claim not fits(formula, result + 1, shortages) or covers(formula, result, shortages)
+
+  // The last batch was needed.
+  claim result == 0 or not covers(formula, result - 1, shortages)
+
+  claim is_best(formula, result, shortages) by { stops_at_best(formula, result, shortages) }
 
   enough = formula.map((id, portion) => missing(shortages, id).units.ceil_div(portion.units)).max()
   min(enough else 0, most_batches(formula, shortages))
@@ -70,17 +66,14 @@ pub fn best_batches(formula: Formula, shortages: Shortages) -> Int {
 // `excess` is what the batches use beyond the shortages.
 pub data Match { recipe_id: Text, batches: Int, explained: Kg, excess: Kg }
 
-// Returns a match for each recipe that explains something, best first. Of two that explain the
-// same, the one that leans less on the tolerances wins, and then the one that's listed first.
+// Returns a match for each recipe that explains something, best first. Of two that are as good, the
+// one that's listed first wins.
 pub fn rank(formulas: Map<Text, Formula>, shortages: Shortages) -> List<Match> {
   claim every found in result {
-    formulas.get(found.recipe_id) is some(formula)
-      and found.batches >= 1
-      and fits(formula, found.batches, shortages)
-      and found.explained == explained(formula, found.batches, shortages)
+    formulas.get(found.recipe_id) is some(formula) and is_match(found, formula, shortages)
   }
 
-  claim every i in 1..result.size { result[i - 1].explained >= result[i].explained }
+  claim is_in_order(result)
   claim every id, formula in formulas {
     if could_explain(formula, shortages) {
       any found in result { found.recipe_id == id }
@@ -89,6 +82,11 @@ pub fn rank(formulas: Map<Text, Formula>, shortages: Shortages) -> List<Match> {
 
   var matches = List<Match>()
   for recipe_id, formula in formulas {
+    invariant every found in matches { not _rest.has(found.recipe_id) }
+    invariant every j in 0..matches.size {
+      every i in 0..j { matches[i].recipe_id != matches[j].recipe_id }
+    }
+
     batches = best_batches(formula, shortages)
     if batches == 0 { continue }
     weight = explained(formula, batches, shortages)

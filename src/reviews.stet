@@ -1,6 +1,7 @@
 // What a manager sees of a count: what's been explained, what's left, and what might explain that.
 import server/backend { User }
 import ../share/matching { Formula, Match, Shortages }
+import ../share/matching_rules
 import ../share/weights { Kg }
 import ./access
 import ./counts
@@ -34,7 +35,7 @@ export query get(user: User, db: State, month: Month) -> Review {
     every suggestion in result.suggestions {
       db.counts.row(month) is some(saved)
         and result.glazes.get(suggestion.recipe_id) is some(glaze)
-        and matching.fits(
+        and matching_rules.fits(
           glaze.formula,
           suggestion.batches,
           findings.shortages_left(saved.lines, result.accepted),
