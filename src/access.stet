@@ -54,6 +54,7 @@ pub fn check_impartial(user: User, count: Count) {
 // main.stet claims that a query has no other way to look inside a private row.
 pub fn unwrap<T: Copy + Owned>(user: User, stored: Private<T>) -> T {
   claim succeeds == (user.role >= Role.manager.rank())
+  claim if succeeds { identical(result, state.inside(stored)) }
 
   permit(user, :keep_recipes)
   stored.read(private_rows.read_as(stored.owner)) else never
@@ -61,18 +62,34 @@ pub fn unwrap<T: Copy + Owned>(user: User, stored: Private<T>) -> T {
 
 // Every recipe by its id, in the order of their names.
 pub fn recipes(db: State, user: User) -> Map<Text, Recipe> {
+  claim succeeds == (user.role >= Role.manager.rank())
+  claim if succeeds {
+    every id, found in result { identical(some(found), db.saved_recipe(id)) }
+  }
+
+  claim if succeeds {
+    every id: Text { result.has(id) == (db.recipes.row(id) is not none) }
+  }
+
   permit(user, :keep_recipes)
-  var rows = List<(Text, Recipe)>()
-  for row in db.recipes.all() { rows.push((row.key(), unwrap(user, row.value()))) }
-  Map.of(rows.sorted_by(((_, found)) => unicode.name_key(found.name)), row => row)
+  ids = db.recipes.all().keys().sorted_by(id => unicode.name_key(recipe(db, user, id).name))
+  var by_id = Map<Text, Recipe>()
+  for id in ids { by_id[id] = recipe(db, user, id) }
+  by_id
 }
 
 pub fn recipe(db: State, user: User, id: Str) -> Recipe {
+  claim succeeds == (user.role >= Role.manager.rank() and db.recipes.row(id) is not none)
+  claim if succeeds { identical(some(result), db.saved_recipe(id)) }
+
   permit(user, :keep_recipes)
   unwrap(user, db.recipes.get(id) else fail calls.not_found("That recipe has been removed."))
 }
 
 pub fn findings_for(db: State, user: User, month: Month) -> Findings {
+  claim succeeds == (user.role >= Role.manager.rank())
+  claim if succeeds { identical(result, db.saved_findings(month)) }
+
   permit(user, :review)
   unwrap(user, db.findings.get(month) else return Findings {})
 }

@@ -34,6 +34,10 @@ export mutation accept(
     fail calls.invalid("Not enough powder is missing for that much {glaze.name}.")
   }
 
+  prove if findings.explains_once(count.lines, db.saved_findings(month).accepted) {
+    findings.explains_once(count.lines, found.accepted)
+  }
+
   count.history.push(Event { step: :accepted(id), user_id: user.id, at: now })
   db.findings.put(month, state.secret(found))
   db.counts.put(month, count)

@@ -1,20 +1,21 @@
 // What a manager sees of a count: what's been explained, what's left, and what might explain that.
 import server/backend { User }
 import ../share/matching { Formula, Match, Shortages }
-import ../share/matching_rules
+import ../share/matching_rules { could_explain, is_in_order, is_match }
 import ../share/weights { Kg }
 import ./access
 import ./counts
 import ./findings { Finding, Glaze }
+import ./roles { Role }
 import ./saved_count { Count, Month }
-import ./state { State }
+import ./state { Recipe, State }
 
 // Every decision on a count starts a new turn, so one that's made on an old screen can be refused.
 pub data Turn { month: Month, number: Int }
 
 pub fn turn_of(month: Month, count: Count) -> Turn { Turn { month, number: count.history.size } }
 
-pub fn glaze_of(recipe_id: Str, recipe: state.Recipe) -> Glaze {
+pub fn glaze_of(recipe_id: Str, recipe: Recipe) -> Glaze {
   Glaze { recipe_id, name: recipe.name, color: recipe.color, formula: recipe.formula }
 }
 
@@ -30,18 +31,43 @@ pub data Review {
 }
 
 export query get(user: User, db: State, month: Month) -> Review {
-  // Whatever a manager is offered fits in the count's shortages, on top of what's been accepted.
+  claim succeeds == (user.role >= Role.manager.rank() and db.counts.row(month) is not none)
+
+  // It starts from the saved weights, less the saved batches.
+  claim if succeeds {
+    identical(result.accepted, db.saved_findings(month).accepted)
+      and db.counts.row(month) is some(saved)
+      and identical(result.left, findings.shortages_left(saved.lines, result.accepted))
+  }
+
+  // Each suggestion is the best number of batches of a saved recipe, and fits in what's left.
   claim if succeeds {
     every suggestion in result.suggestions {
-      db.counts.row(month) is some(saved)
-        and result.glazes.get(suggestion.recipe_id) is some(glaze)
-        and matching_rules.fits(
-          glaze.formula,
-          suggestion.batches,
-          findings.shortages_left(saved.lines, result.accepted),
-        )
+      db.saved_recipe(suggestion.recipe_id) is some(recipe)
+        and is_match(suggestion, recipe.formula, result.left)
     }
   }
+
+  claim if succeeds { is_in_order(result.suggestions) }
+
+  // While a count is in review, each recipe is shown as it's saved, and is suggested if it could
+  // explain anything.
+  claim if succeeds and db.counts.row(month)?.status == :in_review {
+    every id: Text {
+      if db.saved_recipe(id) is some(recipe) {
+        result.glazes.get(id) is some(glaze)
+          and glaze.recipe_id == id
+          and glaze.name == recipe.name
+          and identical(glaze.formula, recipe.formula)
+          and (not could_explain(recipe.formula, result.left)
+            or any suggestion in result.suggestions { suggestion.recipe_id == id })
+      } else {
+        not result.glazes.has(id)
+      }
+    }
+  }
+
+  claim if succeeds and db.counts.row(month)?.status != :in_review { result.suggestions.is_empty() }
 
   accepted = access.findings_for(db, user, month).accepted
   count = counts.find(db, month)
@@ -56,16 +82,26 @@ export query get(user: User, db: State, month: Month) -> Review {
 
   if count.status is not :in_review { return review }
 
-  var formulas = Map<Text, Formula>()
-  for id, recipe in access.recipes(db, user) {
-    invariant every key, formula in formulas {
-      review.glazes.get(key) is some(glaze) and identical(glaze.formula, formula)
-    }
-
-    formulas[id] = recipe.formula
-    review.glazes[id] = glaze_of(id, recipe)
-  }
-
-  review.suggestions = matching.rank(formulas, review.left)
+  recipes = access.recipes(db, user)
+  review.glazes = glazes_of(recipes)
+  review.suggestions = matching.rank(formulas_of(recipes), review.left)
   review
+}
+
+fn glazes_of(recipes: Map<Text, Recipe>) -> Map<Text, Glaze> {
+  claim every id: Text { result.has(id) == recipes.has(id) }
+  claim every id, recipe in recipes { identical(result.get(id), some(glaze_of(id, recipe))) }
+
+  var glazes = Map<Text, Glaze>()
+  for id, recipe in recipes { glazes[id] = glaze_of(id, recipe) }
+  glazes
+}
+
+fn formulas_of(recipes: Map<Text, Recipe>) -> Map<Text, Formula> {
+  claim every id: Text { result.has(id) == recipes.has(id) }
+  claim every id, recipe in recipes { identical(result.get(id), some(recipe.formula)) }
+
+  var formulas = Map<Text, Formula>()
+  for id, recipe in recipes { formulas[id] = recipe.formula }
+  formulas
 }

@@ -29,6 +29,11 @@ const owner_of_secrets = "managers"
 // Wraps a row that only managers may read. access.stet unwraps it.
 pub fn secret<T>(take row: T) -> Private<T> { Private(owner_of_secrets, row) }
 
+// What's in such a row. Only claims can ask.
+pub spec fn inside<T>(stored: Private<T>) -> T {
+  stored.read(private_rows.read_as(stored.owner)) else never
+}
+
 pub type State {
   // By user id. Show these to others, and not email addresses.
   pub names: store.Table<Text, UserName> = store.Table(),
@@ -49,6 +54,14 @@ pub CountIndexes is store.Indexes<Month, Count> {
 }
 
 pub fn State.open_counts(self) -> Int { @counts.count_by(it => it.stage, "open") }
+
+pub spec fn State.saved_recipe(self, id: Str) -> Recipe? {
+  if @recipes.row(id) is some(stored) { inside(stored) } else { none }
+}
+
+pub spec fn State.saved_findings(self, month: Month) -> Findings {
+  if @findings.row(month) is some(stored) { inside(stored) } else { Findings {} }
+}
 
 pub const database = saved_state.Database<State>.new()
 
