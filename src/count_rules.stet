@@ -2,8 +2,8 @@
 // the closures, `was` is none for a new count, and `now` is none for one that's being discarded.
 import server/private_rows { Reader }
 import ./findings
-import ./saved_count { Count, Month }
-import ./state { State }
+import ./saved_count { Count, Entry, Line, Month }
+import ./state { Powder, State }
 
 pub fn leaves_one_open(before: State, after: State) -> Bool {
   after.counts.all_new_values(
@@ -21,6 +21,15 @@ pub fn keeps_weights(before: State, after: State) -> Bool {
   })
 }
 
+// A hand-in has only the powders that are listed, so removing one would hide its shortage.
+pub fn keeps_weighed_powders(before: State, after: State) -> Bool {
+  after.powders.all_changes(before.powders, (id, _, now) => {
+    now is not none or before.counts.all_with_key(it => it.stage, "open").values().all(count => {
+      count.entries.get(id)?.book is none and count.entries.get(id)?.counted is none
+    })
+  })
+}
+
 // `may_settle` goes by the history, so it has to have every hand-in.
 pub fn signs_hand_ins(before: State, after: State, user_id: Str) -> Bool {
   after.counts.all_changes(before.counts, (_, was, now) => {
@@ -28,6 +37,28 @@ pub fn signs_hand_ins(before: State, after: State, user_id: Str) -> Bool {
     if later.status is not :in_review or was?.status == :in_review { return true }
     later.history.last() is some(event) and event.step is :handed_in and event.user_id == user_id
   })
+}
+
+// Each listed powder has a line, and each line is a listed powder's, with its saved weights.
+pub fn hands_in_entries(before: State, after: State) -> Bool {
+  after.counts.all_changes(before.counts, (_, was, now) => {
+    later = now else return true
+    if later.status is not :in_review or was?.status == :in_review { return true }
+    earlier = was else return false
+    later.entries == earlier.entries
+      and before.powders.all().keys().all(id => later.lines.has(id))
+      and later.lines.all(
+        (id, line) => is_line_of(line, before.powders.get(id), earlier.entries.get(id))
+      )
+  })
+}
+
+pub fn is_line_of(line: Line, powder: Powder?, entry: Entry?) -> Bool {
+  (some(listed), some(entered)) = (powder, entry) else return false
+  line.name == listed.name
+    and line.tolerance == listed.tolerance
+    and entered.book == some(line.book)
+    and entered.counted == some(line.counted)
 }
 
 pub fn keeps_hand_ins(before: State, after: State) -> Bool {

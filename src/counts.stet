@@ -38,8 +38,26 @@ fn rows_of(db: State, count: Count) -> List<Row> {
     })
   }
 
+  rows_to_weigh(db, count.entries)
+}
+
+fn rows_to_weigh(db: State, entries: Map<Text, Entry>) -> List<Row> {
+  claim every row in result {
+    db.powders.row(row.powder_id) is some(powder)
+      and row.name == powder.name
+      and row.tolerance == powder.tolerance
+      and row.book == entries.get(row.powder_id)?.book
+      and row.counted == entries.get(row.powder_id)?.counted
+  }
+
+  claim every id: Text {
+    if db.powders.row(id) is not none {
+      any row in result { row.powder_id == id }
+    }
+  }
+
   powders.by_name(db).map(powder => {
-    entry = count.entries.get(powder.id) else Entry {}
+    entry = entries.get(powder.id) else Entry {}
     powders.Details { name, tolerance } = powder.details
     Row { powder_id: powder.id, name, tolerance, book: entry.book, counted: entry.counted }
   })

@@ -18,8 +18,21 @@ fn shown(id: Str, saved: state.Powder) -> Powder {
 export query list(_user: User, db: State) -> List<Powder> { by_name(db) }
 
 pub fn by_name(db: State) -> List<Powder> {
+  claim every powder in result {
+    db.powders.row(powder.id) is some(saved)
+      and saved.name == powder.details.name
+      and saved.tolerance == powder.details.tolerance
+  }
+
+  claim every id: Text {
+    if db.powders.row(id) is not none {
+      any powder in result { powder.id == id }
+    }
+  }
+
   db.powders.all()
-    .map(row => shown(row.key(), row.value()))
+    .to_list()
+    .map(((id, saved)) => shown(id, saved))
     .sorted_by(powder => unicode.name_key(powder.details.name))
 }
 

@@ -111,11 +111,23 @@ pub State is saved_state.Stored {
     )
     proved require kept_weights
 
+    kept_powders = tx.keeps_rule(
+      "a powder with a weight on the open count isn't removed",
+      count_rules.keeps_weighed_powders(before, after),
+    )
+    proved require kept_powders
+
     kept_names = tx.keeps_rule(
       "nobody hands in a count in someone else's name",
       count_rules.signs_hand_ins(before, after, tx.user_id),
     )
     proved require kept_names
+
+    kept_lines = tx.keeps_rule(
+      "a count is handed in with the weights that were entered for every powder",
+      count_rules.hands_in_entries(before, after),
+    )
+    proved require kept_lines
 
     kept_hand_ins = tx.keeps_rule(
       "what was handed in stays until it's returned",

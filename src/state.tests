@@ -24,8 +24,10 @@ fn event(step: Step, user_id: Str) -> Event { Event { step, user_id, at: Moment.
 fn with_count(status: Status) -> State {
   history = [event(:handed_in, "max"), event(:returned, "max"), event(:handed_in, "sue")]
   var count = Count { status, history }
+  count.entries["silica"] = Entry { book: 100, counted: 90 }
   count.lines["silica"] = silica_line(90)
   var sample = State {}
+  sample.powders.put("silica", Powder { name: "Silica", tolerance: 0.5 })
   sample.counts.put(march, count)
   sample
 }
@@ -41,11 +43,13 @@ fn broken_by_edit(status: Status, user_id: Str, make_edit: fn(edit Count)) -> Te
 }
 
 // Sam hands the count in, with a slip.
-fn broken_by_hand_in(make_slip: fn(edit Count)) -> Text? {
-  broken_by_edit(:returned, "sam", count => {
-    count.status = :in_review
-    count.history.push(event(:handed_in, "sam"))
-    make_slip(edit count)
+fn broken_by_hand_in(make_slip: fn(edit Count), before: State = with_count(:returned)) -> Text? {
+  broken_rule(before, "sam", current => {
+    _ = current.counts.update(march, count => {
+      count.status = :in_review
+      count.history.push(event(:handed_in, "sam"))
+      make_slip(edit count)
+    })
   })
 }
 
@@ -148,4 +152,33 @@ test "nobody hands in a count in someone else's name" {
   expect broken_by_hand_in(count => { count.history[3].user_id = "sue" }) == rule
   expect broken_by_hand_in(count => { count.history[3].step = :started }) == rule
   expect broken_by_edit(:returned, "sam", count => { count.status = :in_review }) == rule
+}
+
+test "a count is handed in with the weights that were entered for every powder" {
+  rule = "a count is handed in with the weights that were entered for every powder"
+  right = silica_line(90)
+  wrong = each(
+    Line { ..right, book: 99 },
+    Line { ..right, counted: 91 },
+    Line { ..right, tolerance: 5 },
+    Line { ..right, name: "Sand" },
+  )
+  expect broken_by_hand_in(count => { count.lines["silica"] = wrong }) == rule
+  expect broken_by_hand_in(count => count.lines.clear()) == rule
+  expect broken_by_hand_in(count => { count.lines["talc"] = right }) == rule
+  expect broken_by_hand_in(count => { count.entries["silica"] = Entry { book: 100, counted: 5 } })
+    == rule
+
+  // A weight that nobody entered can't be taken for zero.
+  var unweighed = with_count(:returned)
+  _ = unweighed.counts.update(march, count => { count.entries["silica"] = Entry { book: 100 } })
+  expect broken_by_hand_in(count => { count.lines["silica"] = silica_line(0) }, unweighed) == rule
+}
+
+test "a powder with a weight on the open count isn't removed" {
+  rule = "a powder with a weight on the open count isn't removed"
+  open = with_count(each(Status.counting, Status.returned, Status.in_review))
+  expect broken_rule(open, "mia", current => current.powders.remove("silica")) == rule
+  expect broken_rule(with_count(:closed), "mia", current => current.powders.remove("silica"))
+    is none
 }

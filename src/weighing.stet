@@ -6,6 +6,7 @@ import ./access
 import ./counts { Row, Sheet }
 import ./saved_count { Count, Entry, Event, Line, Month, Note }
 import ./state { State }
+import ./count_rules
 
 pub type Column = book | counted
 
@@ -57,6 +58,15 @@ export mutation hand_in(user: User, edit db: State, now: Now, seen: Seen<Sheet>,
   seen.check_unchanged(sheet)
 
   count.lines = lines_of(sheet.rows)
+  prove every id: Text {
+    if db.powders.row(id) is not none { count.lines.has(id) }
+  }
+
+  prove every id, line in count.lines {
+    count_rules.is_line_of(line, db.powders.row(id), count.entries.get(id))
+  }
+
+  prove db.powders.all().keys().all(id => count.lines.has(id))
   count.status = :in_review
   count.history.push(Event { step: :handed_in, user_id: user.id, at: now, note })
   db.counts.put(month, count)
@@ -73,6 +83,22 @@ fn count_to_weigh(user: User, db: State, month: Month) -> Count {
 }
 
 fn lines_of(rows: [Row]) -> Map<Text, Line> {
+  claim if succeeds {
+    every row in rows { result.has(row.powder_id) }
+  }
+
+  claim if succeeds {
+    every id, line in result {
+      any row in rows {
+        row.powder_id == id
+          and row.name == line.name
+          and row.tolerance == line.tolerance
+          and row.book == some(line.book)
+          and row.counted == some(line.counted)
+      }
+    }
+  }
+
   if rows.is_empty() { fail calls.invalid("There are no powders on this count.") }
 
   var lines = Map<Text, Line>()
