@@ -1,9 +1,9 @@
 // The questions that `State.rules` and `State.invariants` ask about each change to the counts. In
 // the closures, `was` is none for a new count, and `now` is none for one that's being discarded.
 import server/private_rows { Reader }
-import ./findings
+import ./findings { Finding }
 import ./saved_count { Count, Entry, Line, Month }
-import ./state { Powder, State }
+import ./state { Powder, Recipe, State }
 
 pub fn leaves_one_open(before: State, after: State) -> Bool {
   after.counts.all_new_values(
@@ -111,6 +111,16 @@ fn may_settle(count: Count?, user_id: Str) -> Bool {
   count is some(known)
     and known.status is :in_review
     and known.history.all(event => event.step is not :handed_in or event.user_id != user_id)
+}
+
+pub fn is_whole_batches(finding: Finding, saved: Recipe?) -> Bool {
+  recipe = saved else return false
+  finding.batches >= 1
+    and finding.name == recipe.name
+    and finding.uses.all((id, _) => recipe.formula.has(id))
+    and recipe.formula.all((id, portion) => {
+      finding.uses.get(id) is some(amount) and amount.units == i128(portion.units) * finding.batches
+    })
 }
 
 // Either a new batch or a new weight could break this.

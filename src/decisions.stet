@@ -7,6 +7,7 @@ import ./findings { Glaze }
 import ./reviews { Turn, glaze_of, turn_of }
 import ./saved_count { Count, Event, Month, Note }
 import ./state { State }
+import ./count_rules
 
 const out_of_date = "Someone has changed this since you saw it. Take another look, and then decide."
 
@@ -38,6 +39,8 @@ export mutation accept(
     findings.explains_once(count.lines, found.accepted)
   }
 
+  prove found.accepted.last() is some(added)
+    and count_rules.is_whole_batches(added, db.saved_recipe(added.recipe_id))
   count.history.push(Event { step: :accepted(id), user_id: user.id, at: now })
   db.findings.put(month, state.secret(found))
   db.counts.put(month, count)

@@ -97,6 +97,15 @@ pub fn Findings.accept(
     used(@accepted, powder_id) == used(old @accepted, powder_id) + added
   }
 
+  claim if result {
+    @accepted.last() is some(added)
+      and added.recipe_id == glaze.recipe_id
+      and added.name == glaze.name
+      and added.batches == batches
+      and identical(added.uses, uses_of(glaze.formula, batches))
+      and identical(@accepted[..], (old @accepted + [added])[..])
+  }
+
   Glaze { recipe_id, name, color, formula } = glaze
   if batches > matching.best_batches(formula, shortages_left(lines, @accepted)) { return false }
   @add(lines, Finding { id, recipe_id, name, color, batches, uses: uses_of(formula, batches) })

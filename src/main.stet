@@ -18,7 +18,11 @@ import ./routes
 import ./state { database }
 
 // Only a manager's call can look inside a private row. This doesn't cover a copy of what it read.
-claim never uses private_rows.read_as except [access.unwrap, state.State.invariants]
+claim never uses private_rows.read_as except [
+  access.unwrap,
+  state.State.rules,
+  state.State.invariants,
+]
 
 fn main() {
   system.private_file_modes()  // so that this machine's other users can't read what it saves

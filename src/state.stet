@@ -8,7 +8,7 @@ import ../share/colors { Color }
 import ../share/matching { Formula }
 import ../share/weights { Weight }
 import ./count_rules
-import ./findings { Findings }
+import ./findings { Finding, Findings }
 import ./roles { Role }
 import ./saved_count { Count, Month }
 
@@ -150,6 +150,12 @@ pub State is saved_state.Stored {
       count_rules.is_impartial(before, after, tx.user_id),
     )
     proved require kept_impartial
+
+    kept_recipes = tx.keeps_rule(
+      "what's accepted is whole batches of a saved recipe",
+      accepts_whole_batches(before, after),
+    )
+    proved require kept_recipes
   }
 
   // A release also tests this on all of the rows that it starts with, against an empty `before`.
@@ -158,4 +164,25 @@ pub State is saved_state.Stored {
     kept_once = checks.keeps_rule("no missing powder is explained twice", once)
     proved require kept_once
   }
+}
+
+// A batch that was accepted earlier may stay though its recipe has changed or gone. The last line
+// stops a second copy of it from being added.
+fn accepts_whole_batches(before: State, after: State) -> Bool {
+  after.findings.all_changes(before.findings, (_, was, now) => {
+    earlier = (opened(was) else Findings {}).accepted
+    later = (opened(now) else Findings {}).accepted
+    later.all(finding => earlier.has(finding) or follows_recipe(before, finding))
+      and later[min(earlier.size, later.size)..].all(finding => follows_recipe(before, finding))
+  })
+}
+
+fn follows_recipe(db: State, finding: Finding) -> Bool {
+  count_rules.is_whole_batches(finding, opened(db.recipes.get(finding.recipe_id)))
+}
+
+// main.stet claims that only the rules can call this.
+fn opened<T: Copy + Owned>(row: Private<T>?) -> T? {
+  stored = try row
+  stored.read(private_rows.read_as(stored.owner))
 }

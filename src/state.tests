@@ -1,6 +1,6 @@
 // These tests break each rule in `State.rules` on purpose. The mutations never do, so nothing else
 // would notice if a rule were weakened or removed. The same works for a rule that you add.
-import ./findings { Amount, Finding }
+import ./findings { Amount }
 import ./helpers { february, march }
 import ./saved_count { Entry, Event, Line, Status, Step }
 
@@ -29,6 +29,12 @@ fn with_count(status: Status) -> State {
   var sample = State {}
   sample.powders.put("silica", Powder { name: "Silica", tolerance: 0.5 })
   sample.counts.put(march, count)
+  for id in ["silica", "talc"] {
+    var formula = Formula()
+    formula[id] = 0.001
+    sample.recipes.put(id, secret(Recipe { name: "Wash", color: :clear, formula }))
+  }
+
   sample
 }
 
@@ -100,14 +106,54 @@ test "a count's history is only added to" {
   expect broken_rule(with_count(:returned), "sam", current => current.counts.remove(march)) == rule
 }
 
-// Saves a batch for each weight, without any of the checks in decisions.stet.
-fn force_batches(edit current: State, powder_id: Str, weights: [Amount]) {
-  accepted = weights.map(weight => {
-    uses = Map.of([weight], amount => (Text(powder_id), amount))
-    Finding { id: "{weight}", recipe_id: "clear", name: "Clear", color: :clear, batches: 1, uses }
-  })
-
+fn save_findings(edit current: State, accepted: [Finding]) {
   current.findings.put(march, secret(Findings { accepted }))
+}
+
+// A batch of either recipe in `with_count` is one gram of the powder that it's named for.
+fn batches_of(powder_id: Str, weight: Amount) -> Finding {
+  uses = Map.of([weight], amount => (Text(powder_id), amount))
+  Finding {
+    id: "{weight}",
+    recipe_id: powder_id,
+    name: "Wash",
+    color: :clear,
+    batches: weight.units,
+    uses,
+  }
+}
+
+// Accepts each weight, without any of the checks in decisions.stet.
+fn force_batches(edit current: State, powder_id: Str, weights: [Amount]) {
+  save_findings(edit current, weights.map(weight => batches_of(powder_id, weight)))
+}
+
+test "what's accepted is whole batches of a saved recipe" {
+  (rule, before) = ("what's accepted is whole batches of a saved recipe", with_count(:in_review))
+  right = batches_of("silica", 0.002)
+  wrong = each(
+    Finding { ..right, batches: 1 },
+    Finding { ..right, batches: 3 },
+    Finding { ..right, uses: Map() },
+    Finding { ..right, batches: 0, uses: Map() },
+    Finding { ..right, uses: Map.of(["silica", "clay"], id => (Text(id), Amount(0.002))) },
+    Finding { ..right, recipe_id: "talc" },
+    Finding { ..right, recipe_id: "gone" },
+    Finding { ..right, name: "Celadon" },
+  )
+  expect broken_rule(before, "mia", current => save_findings(edit current, [right])) is none
+  expect broken_rule(before, "mia", current => save_findings(edit current, [wrong])) == rule
+}
+
+test "a batch outlasts its recipe, but can't then be accepted again" {
+  (old_batch, new_batch) =
+    (Finding { ..batches_of("silica", 2), recipe_id: "gone" }, batches_of("silica", 1))
+  var before = with_count(:in_review)
+  save_findings(edit before, [old_batch])
+  expect broken_rule(before, "mia", current => save_findings(edit current, [old_batch, new_batch]))
+    is none
+  expect broken_rule(before, "mia", current => save_findings(edit current, [old_batch, old_batch]))
+    == "what's accepted is whole batches of a saved recipe"
 }
 
 test "no missing powder is explained twice" {
