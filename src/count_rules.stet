@@ -1,9 +1,10 @@
 // The questions that `State.rules` and `State.invariants` ask about each change to the counts. In
 // the closures, `was` is none for a new count, and `now` is none for one that's being discarded.
 import server/private_rows { Reader }
+import ../share/matching { Formula }
 import ./findings { Finding }
 import ./saved_count { Count, Entry, Line, Month }
-import ./state { Powder, Recipe, State }
+import ./state { Powder, State }
 
 pub fn leaves_one_open(before: State, after: State) -> Bool {
   after.counts.all_new_values(
@@ -78,6 +79,23 @@ pub fn keeps_history(before: State, after: State) -> Bool {
   })
 }
 
+// A screen is known to be out of date by the length of the history.
+pub fn records_decisions(before: State, after: State) -> Bool {
+  by_batches = after.findings.all_changes(
+    before.findings,
+    (month, _, _) => has_new_event(before.counts.get(month), after.counts.get(month)),
+  )
+  by_status = after.counts.all_changes(
+    before.counts,
+    (_, was, now) => was?.status != :in_review or has_new_event(was, now),
+  )
+  by_batches and by_status
+}
+
+fn has_new_event(was: Count?, now: Count?) -> Bool {
+  (now?.history.size else 0) > (was?.history.size else 0)
+}
+
 pub fn keeps_closed_counts(before: State, after: State) -> Bool {
   after.counts.all_old_rows(before.counts, count => count.status is not :closed)
     and after.findings.all_changes(
@@ -113,12 +131,10 @@ fn may_settle(count: Count?, user_id: Str) -> Bool {
     and known.history.all(event => event.step is not :handed_in or event.user_id != user_id)
 }
 
-pub fn is_whole_batches(finding: Finding, saved: Recipe?) -> Bool {
-  recipe = saved else return false
+pub fn is_whole_batches(finding: Finding, formula: Formula) -> Bool {
   finding.batches >= 1
-    and finding.name == recipe.name
-    and finding.uses.all((id, _) => recipe.formula.has(id))
-    and recipe.formula.all((id, portion) => {
+    and finding.uses.all((id, _) => formula.has(id))
+    and formula.all((id, portion) => {
       finding.uses.get(id) is some(amount) and amount.units == i128(portion.units) * finding.batches
     })
 }

@@ -1,15 +1,47 @@
 // What managers decide about a count that has been handed in.
 import calls { Seen }
 import server/backend { Now, Tx, User }
+import ../share/matching_rules { is_best }
 import ./access
+import ./count_rules
 import ./counts
 import ./findings { Glaze }
 import ./reviews { Turn, glaze_of, turn_of }
+import ./roles { Role }
 import ./saved_count { Count, Event, Month, Note }
 import ./state { State }
-import ./count_rules
 
 const out_of_date = "Someone has changed this since you saw it. Take another look, and then decide."
+
+// A manager is looking at the latest turn of a count that's in review.
+spec fn may_decide(user: User, db: State, turn: Turn) -> Bool {
+  user.role >= Role.manager.rank()
+    and db.counts.row(turn.month) is some(count)
+    and count.status is :in_review
+    and turn.number == count.history.size
+}
+
+// They also never handed that count in.
+spec fn may_settle(user: User, db: State, turn: Turn) -> Bool {
+  may_decide(user, db, turn)
+    and db.counts.row(turn.month) is some(count)
+    and every event in count.history { event.step is not :handed_in or event.user_id != user.id }
+}
+
+// The glaze is a saved recipe, and at least this many batches of it are suggested.
+spec fn is_offered(db: State, month: Month, glaze: Glaze, batches: Int) -> Bool {
+  db.counts.row(month) is some(count)
+    and db.saved_recipe(glaze.recipe_id) is some(recipe)
+    and glaze == glaze_of(glaze.recipe_id, recipe)
+    and any best: Int {
+      1 <= batches <= best
+        and is_best(
+          recipe.formula,
+          best,
+          findings.shortages_left(count.lines, db.saved_findings(month).accepted),
+        )
+    }
+}
 
 // A manager may accept fewer batches than were suggested.
 export mutation accept(
@@ -21,6 +53,34 @@ export mutation accept(
   seen_glaze: Seen<Glaze>,
   batches: Int,
 ) {
+  claim if succeeds { may_settle(user, old db, seen.value) }
+
+  // The rules would all hold if every batch were refused, so this says that no suggested one is.
+  claim if may_settle(user, old db, seen.value)
+      and is_offered(old db, seen.value.month, seen_glaze.value, batches) {
+    succeeds
+  }
+
+  // What's saved is the batches that they were shown, beside those that were there.
+  spec earlier = (old db).saved_findings(seen.value.month).accepted
+  claim if succeeds {
+    later = db.saved_findings(seen.value.month).accepted
+    later.last() is some(added)
+      and identical(later[..], (earlier + [added])[..])
+      and added.recipe_id == seen_glaze.value.recipe_id
+      and added.batches == batches
+      and (old db).saved_recipe(added.recipe_id) is some(recipe)
+      and recipe.formula == seen_glaze.value.formula
+      and added.name == recipe.name
+      and count_rules.is_whole_batches(added, recipe.formula)
+  }
+
+  // The proof of `State.invariants` needs this.
+  claim if succeeds and (old db).counts.row(seen.value.month) is some(saved) {
+    later = db.saved_findings(seen.value.month).accepted
+    not findings.explains_once(saved.lines, earlier) or findings.explains_once(saved.lines, later)
+  }
+
   (month, recipe_id) = (seen.value.month, seen_glaze.value.recipe_id)
   var count = count_to_decide(user, db, month)
   access.check_impartial(user, count)
@@ -35,12 +95,6 @@ export mutation accept(
     fail calls.invalid("Not enough powder is missing for that much {glaze.name}.")
   }
 
-  prove if findings.explains_once(count.lines, db.saved_findings(month).accepted) {
-    findings.explains_once(count.lines, found.accepted)
-  }
-
-  prove found.accepted.last() is some(added)
-    and count_rules.is_whole_batches(added, db.saved_recipe(added.recipe_id))
   count.history.push(Event { step: :accepted(id), user_id: user.id, at: now })
   db.findings.put(month, state.secret(found))
   db.counts.put(month, count)
@@ -48,6 +102,12 @@ export mutation accept(
 
 // Puts an accepted batch's ingredients back among the shortages.
 export mutation undo(user: User, edit db: State, now: Now, seen: Seen<Turn>, finding_id: Text) {
+  claim succeeds
+    == (may_settle(user, old db, seen.value)
+      and any finding in (old db).saved_findings(seen.value.month).accepted {
+        finding.id == finding_id
+      })
+
   month = seen.value.month
   var count = count_to_decide(user, db, month)
   access.check_impartial(user, count)
@@ -65,6 +125,9 @@ export mutation undo(user: User, edit db: State, now: Now, seen: Seen<Turn>, fin
 
 // Even whoever handed a count in may return it, or a works with one manager could be stuck with it.
 export mutation send_back(user: User, edit db: State, now: Now, seen: Seen<Turn>, reason: Note) {
+  claim succeeds == (may_decide(user, old db, seen.value) and not reason.is_blank())
+  claim if succeeds { db.counts.row(seen.value.month)?.status == :returned }
+
   month = seen.value.month
   var count = count_to_decide(user, db, month)
   seen.check_unchanged(turn_of(month, count), out_of_date)
@@ -83,6 +146,9 @@ export mutation send_back(user: User, edit db: State, now: Now, seen: Seen<Turn>
 
 // Accepts the differences that are left as losses.
 export mutation close(user: User, edit db: State, now: Now, seen: Seen<Turn>, note: Note) {
+  claim succeeds == may_settle(user, old db, seen.value)
+  claim if succeeds { db.counts.row(seen.value.month)?.status == :closed }
+
   month = seen.value.month
   var count = count_to_decide(user, db, month)
   access.check_impartial(user, count)

@@ -1,7 +1,9 @@
 // The unrecorded batches that managers have accepted for a count, and what those leave unexplained.
 import ../share/colors { Color }
 import ../share/matching { Formula, Shortage, Shortages }
+import ../share/matching_rules { is_best }
 import ../share/weights { Kg }
+import ./count_rules
 import ./saved_count { Line }
 
 pub type Amount = Kg where it > 0
@@ -97,12 +99,18 @@ pub fn Findings.accept(
     used(@accepted, powder_id) == used(old @accepted, powder_id) + added
   }
 
+  claim every best: Int {
+    if batches <= best and is_best(glaze.formula, best, shortages_left(lines, old @accepted)) {
+      result
+    }
+  }
+
   claim if result {
     @accepted.last() is some(added)
       and added.recipe_id == glaze.recipe_id
       and added.name == glaze.name
       and added.batches == batches
-      and identical(added.uses, uses_of(glaze.formula, batches))
+      and count_rules.is_whole_batches(added, glaze.formula)
       and identical(@accepted[..], (old @accepted + [added])[..])
   }
 
@@ -136,15 +144,3 @@ pub fn Findings.withdraw(edit self, id: Str) -> Bool {
 }
 
 pub fn Findings.withdraw_all(edit self) { @withdrawn.append(replace(edit @accepted, [])) }
-
-// The rules would all hold if every batch were refused, so this proves that no suggested one is.
-pub fn accepts_what_is_suggested(
-  edit found: Findings,
-  lines: Map<Text, Line>,
-  glaze: Glaze,
-) -> Bool {
-  claim result
-
-  batches = matching.best_batches(glaze.formula, shortages_left(lines, found.accepted))
-  batches == 0 or found.accept(lines, "", glaze, batches)
-}

@@ -33,6 +33,10 @@ pub data Review {
 export query get(user: User, db: State, month: Month) -> Review {
   claim succeeds == (user.role >= Role.manager.rank() and db.counts.row(month) is not none)
 
+  claim if succeeds {
+    result.turn.month == month and db.counts.row(month)?.history.size == result.turn.number
+  }
+
   // It starts from the saved weights, less the saved batches.
   claim if succeeds {
     identical(result.accepted, db.saved_findings(month).accepted)

@@ -139,6 +139,12 @@ pub State is saved_state.Stored {
       tx.keeps_rule("a count's history is only added to", count_rules.keeps_history(before, after))
     proved require kept_history
 
+    kept_turns = tx.keeps_rule(
+      "every decision adds to its count's history",
+      count_rules.records_decisions(before, after),
+    )
+    proved require kept_turns
+
     kept_decisions = tx.keeps_rule(
       "only a manager decides on a count",
       is_manager or count_rules.decides_nothing(before, after),
@@ -178,7 +184,8 @@ fn accepts_whole_batches(before: State, after: State) -> Bool {
 }
 
 fn follows_recipe(db: State, finding: Finding) -> Bool {
-  count_rules.is_whole_batches(finding, opened(db.recipes.get(finding.recipe_id)))
+  recipe = opened(db.recipes.get(finding.recipe_id)) else return false
+  finding.name == recipe.name and count_rules.is_whole_batches(finding, recipe.formula)
 }
 
 // main.stet claims that only the rules can call this.

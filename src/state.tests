@@ -48,6 +48,11 @@ fn broken_by_edit(status: Status, user_id: Str, make_edit: fn(edit Count)) -> Te
   })
 }
 
+fn decide(edit count: Count, status: Status) {
+  count.status = status
+  count.history.push(event(if status is :closed { :closed } else { :returned }, "mia"))
+}
+
 // Sam hands the count in, with a slip.
 fn broken_by_hand_in(make_slip: fn(edit Count), before: State = with_count(:returned)) -> Text? {
   broken_rule(before, "sam", current => {
@@ -95,7 +100,7 @@ test "what was handed in stays until it's returned" {
   expect broken_by_edit(:in_review, "sam", count => { count.lines["silica"] = silica_line(5) })
     == rule
   expect broken_by_edit(:in_review, "mia", count => { count.status = :counting }) == rule
-  expect broken_by_edit(:in_review, "mia", count => { count.status = :returned }) is none
+  expect broken_by_edit(:in_review, "mia", count => decide(edit count, :returned)) is none
 }
 
 test "a count's history is only added to" {
@@ -108,6 +113,7 @@ test "a count's history is only added to" {
 
 fn save_findings(edit current: State, accepted: [Finding]) {
   current.findings.put(march, secret(Findings { accepted }))
+  _ = current.counts.update(march, count => count.history.push(event(:accepted(""), "mia")))
 }
 
 // A batch of either recipe in `with_count` is one gram of the powder that it's named for.
@@ -167,7 +173,7 @@ test "no missing powder is explained twice" {
   var explained = copy before
   force_batches(edit explained, "silica", [10])
   expect broken_rule(explained, "mia", current => {
-    _ = current.counts.update(march, count => { count.status = :returned })
+    _ = current.counts.update(march, count => decide(edit count, :returned))
   }) == rule
 }
 
@@ -180,15 +186,15 @@ test "a closed count never changes" {
 test "only a manager decides on a count" {
   (rule, before) = ("only a manager decides on a count", with_count(:in_review))
   status = each(Status.returned, Status.closed)
-  expect broken_by_edit(:in_review, "sam", count => { count.status = status }) == rule
+  expect broken_by_edit(:in_review, "sam", count => decide(edit count, status)) == rule
   expect broken_by_edit(:counting, "sam", count => { count.status = :closed }) == rule
   expect broken_rule(before, "sam", current => force_batches(edit current, "silica", [1])) == rule
 }
 
 test "nobody settles a count that they handed in" {
   (rule, before) = ("nobody settles a count that they handed in", with_count(:in_review))
-  expect broken_by_edit(:in_review, "mia", count => { count.status = :closed }) is none
-  expect broken_by_edit(:in_review, "max", count => { count.status = :closed }) == rule
+  expect broken_by_edit(:in_review, "mia", count => decide(edit count, :closed)) is none
+  expect broken_by_edit(:in_review, "max", count => decide(edit count, :closed)) == rule
   expect broken_rule(before, "max", current => force_batches(edit current, "silica", [1])) == rule
 }
 
@@ -227,4 +233,13 @@ test "a powder with a weight on the open count isn't removed" {
   expect broken_rule(open, "mia", current => current.powders.remove("silica")) == rule
   expect broken_rule(with_count(:closed), "mia", current => current.powders.remove("silica"))
     is none
+}
+
+test "every decision adds to its count's history" {
+  (rule, status) =
+    ("every decision adds to its count's history", each(Status.returned, Status.closed))
+  expect broken_by_edit(:in_review, "mia", count => { count.status = status }) == rule
+  expect broken_rule(with_count(:in_review), "mia", current => {
+    current.findings.put(march, secret(Findings { accepted: [batches_of("silica", 1)] }))
+  }) == rule
 }

@@ -3,10 +3,10 @@ import calls { Edit, Seen }
 import server/backend { Now, User }
 import ../share/weights { Weight }
 import ./access
+import ./count_rules
 import ./counts { Row, Sheet }
 import ./saved_count { Count, Entry, Event, Line, Month, Note }
 import ./state { State }
-import ./count_rules
 
 pub type Column = book | counted
 
