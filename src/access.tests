@@ -1,6 +1,6 @@
 import calls { Edit, Seen }
 import server/access_test { Customer }
-import server/scenarios { anonymous }
+import server/scenarios { Call, TestClient, anonymous, served_routes }
 import server/two_worlds
 import ./account { signed_in }
 import ./helpers { Works, february, march, works_in_review }
@@ -14,6 +14,8 @@ import ./overview
 import ./weighing
 import ./recipes
 import ./powders
+import ./patterns
+import ./sample
 
 // This fails if a storekeeper, a visitor or someone who has left can use what's only for managers.
 // It finds each export by itself. Storekeepers all work on the same counts, so those are shared.
@@ -59,37 +61,86 @@ test "a storekeeper can't tell what the recipes are, or that a batch was accepte
   })
 }
 
-// Has the outsiders make each call that takes a month, since two_worlds can't make one up.
-fn pry(works: Works) {
-  (sheet, turn) = (works.sheet(march), reviews.Turn { month: march, number: 2 })
-  glaze = findings.Glaze {
-    recipe_id: works.recipe("Blue").id,
-    name: "Blue",
-    color: :cobalt,
-    formula: Map(),
-  }
+test "a storekeeper can't tell that a batch was taken back, or that a returned count had one"
+    with scenarios {
+  set_time_limit(5m)
+  two_worlds.run(play, worlds => {
+    works = works_in_review()
+    _ = worlds.secretly(owner: works.mia, outsiders: [copy works.sam, anonymous()], () => {
+      works.mia.send(works.accepting("Celadon", 2))
+      works.mia.send(works.accepting("Blue", 1))
+      works.mia.post_call(Server.decisions.undo(works.turn(), works.review().accepted[1].id))
+    })
 
-  for outsider in [copy works.sam, anonymous()] {
-    _ = outsider.post_call(Server.counts.sheet(march))
-    _ = outsider.post_call(Server.counts.start(march))
-    _ = outsider.post_call(Server.counts.discard(Seen.of(sheet)))
-    _ = outsider.post_call(Server.overview.history(march))
-    _ = outsider.post_call(
-      Server.weighing.enter(
-        march,
-        sheet.rows[0].powder_id,
-        :book,
-        Edit.of(sheet.rows[0].book, none),
-      )
-    )
-    _ = outsider.post_call(Server.weighing.hand_in(Seen.of(sheet), ""))
-    _ = outsider.post_call(Server.weighing.paste(Seen.of(sheet), []))
-    _ = outsider.post_call(Server.reviews.get(march))
-    _ = outsider.post_call(Server.decisions.accept(Seen.of(turn), Seen.of(glaze), 1))
-    _ = outsider.post_call(Server.decisions.undo(Seen.of(turn), ""))
-    _ = outsider.post_call(Server.decisions.send_back(Seen.of(turn), "Again."))
-    _ = outsider.post_call(Server.decisions.close(Seen.of(turn), ""))
+    // Prying into a returned count hands it in again. The scene ends on a returned one, so that
+    // two_worlds makes its own calls there too.
+    pry(works)
+    works.mia.send(Server.decisions.send_back(works.turn(), "Weigh it again."))
+    pry(works)
+    expect works.sheet(march).status is :in_review
+    pry(works)
+    works.mia.send(Server.decisions.send_back(works.turn(), "Once more."))
+  })
+}
+
+// two_worlds only makes its own calls when a scene ends, and can't make up every write.
+fn pry(works: Works) {
+  for outsider in [anonymous(), copy works.sam] {
+    for call in prying_calls(works, outsider) { _ = call.send() }
   }
+}
+
+fn prying_calls(works: Works, outsider: TestClient) -> List<Call> {
+  (sheet, blue, clay) = (works.sheet(march), works.recipe("Blue"), works.powder("Clay"))
+  (turn, row) = (Seen.of(reviews.Turn { month: march, number: 2 }), sheet.rows[0])
+  glaze = findings.Glaze { recipe_id: blue.id, name: "Blue", color: :cobalt, formula: Map() }
+  [
+    outsider.new_call(Server.account.me()),
+    outsider.new_call(Server.counts.sheet(march)),
+    outsider.new_call(Server.counts.startable()),
+    outsider.new_call(Server.counts.start(march)),
+    outsider.new_call(Server.counts.discard(Seen.of(sheet))),
+    outsider.new_call(Server.decisions.accept(turn, Seen.of(glaze), 1)),
+    outsider.new_call(Server.decisions.undo(turn, "")),
+    outsider.new_call(Server.decisions.send_back(turn, "Again.")),
+    outsider.new_call(Server.decisions.close(turn, "")),
+    outsider.new_call(Server.overview.list()),
+    outsider.new_call(Server.overview.history(march)),
+    outsider.new_call(Server.patterns.recent()),
+    outsider.new_call(Server.powders.list()),
+    outsider.new_call(Server.powders.add(clay.details)),
+    outsider.new_call(Server.powders.update(clay.id, Edit.of(clay.details, clay.details))),
+    outsider.new_call(Server.powders.remove(Seen.of(clay))),
+    outsider.new_call(Server.recipes.list()),
+    outsider.new_call(Server.recipes.add(recipes.Details { ..blue.details, name: "Slip" })),
+    outsider.new_call(Server.recipes.update(blue.id, Edit.of(blue.details, blue.details))),
+    outsider.new_call(Server.recipes.remove(Seen.of(blue))),
+    outsider.new_call(Server.reviews.get(march)),
+    outsider.new_call(Server.sample.load()),
+    outsider.new_call(
+      Server.weighing.enter(march, row.powder_id, :book, Edit.of(row.book, row.book))
+    ),
+    outsider.new_call(Server.weighing.paste(Seen.of(sheet), [])),
+    outsider.new_call(Server.weighing.hand_in(Seen.of(sheet), "")),
+  ]
+}
+
+// None of these takes a month, so two_worlds can try them by itself.
+const account_routes: [Str] = [
+  "account/sign_in", "account/change_password", "reset/send_link", "reset/set_password",
+  "people/list", "people/invite", "people/withdraw", "people/set_role", "people/set_disabled",
+  "session", "sign_out", "live",
+]
+
+// If this fails, add a call of the new export to `prying_calls`.
+test "the outsiders pry with every export" with scenarios {
+  play(() => {
+    works = works_in_review()
+    covered = prying_calls(works, works.sam).map(call => call.path)
+      + account_routes.map(route => "/_calls/{route}")
+    exports = served_routes().map(((_, path)) => path).filter(path => path.starts_with("/_calls/"))
+    expect exports.sorted() == covered.sorted()
+  })
 }
 
 // List what a lower role may use after `except`, so that a route that's added later is refused too.
