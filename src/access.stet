@@ -31,7 +31,15 @@ table refusal(action: Action) -> Str {
 // The page asks for these, so that it offers only what the server would allow.
 pub fn allowed(user: User) -> List<Action> { Action.all.filter(action => can(user, action)) }
 
-pub fn can(user: User, action: Action) -> Bool { may(roles.with_rank(user.role), action) }
+pub fn can(user: User, action: Action) -> Bool {
+  claim result == match action {
+    :count => user.role < Role.manager.rank()
+    :give_roles => user.role >= Role.admin.rank()
+    else => user.role >= Role.manager.rank()
+  }
+
+  may(roles.with_rank(user.role), action)
+}
 
 pub fn permit(user: User, action: Action) {
   if not can(user, action) { fail calls.forbidden(refusal(action)) }

@@ -1,12 +1,12 @@
 // The list of counts, and what has happened to each.
 import server/backend { User }
+import server/store
 import ../share/weights { Kg }
 import ./access
-import ./account
 import ./counts
 import ./findings { Findings }
-import ./saved_count { Count, Month, Status, Step }
-import ./state { State }
+import ./saved_count { Count, Event, Month, Status, Step }
+import ./state { State, UserName }
 
 // `short` is none until the count is handed in.
 pub data Summary { key month: Month, status: Status, powders: Int, weighed: Int, short: Kg? }
@@ -15,7 +15,7 @@ export query list(_user: User, db: State) -> List<Summary> {
   db.counts.all().reversed().map(row => summary(db, row.key(), row.value()))
 }
 
-fn summary(db: State, month: Month, count: Count) -> Summary {
+pub fn summary(db: State, month: Month, count: Count) -> Summary {
   rows = counts.sheet_of(db, month, count).rows
   Summary {
     month,
@@ -30,9 +30,21 @@ pub data Happening { who: Text, what: Text, at: Moment, note: Text, is_hand_in: 
 
 // Oldest first. A storekeeper isn't told about batches.
 export query history(user: User, db: State, month: Month) -> List<Happening> {
-  found = if access.can(user, :review) { access.findings_for(db, user, month) } else { Findings {} }
-  counts.find(db, month).history.filter_map(event => some(Happening {
-    who: account.name_of(db, event.user_id),
+  events = counts.find(db, month).history
+  if access.can(user, :review) {
+    return happenings(db.names, events, access.findings_for(db, user, month))
+  }
+
+  happenings(db.names, events.filter(event => not event.step.is_about_batch()), Findings {})
+}
+
+fn happenings(
+  names: store.Table<Text, UserName>,
+  events: [Event],
+  found: Findings,
+) -> List<Happening> {
+  events.filter_map(event => some(Happening {
+    who: names.get(event.user_id) else "",
     what: try describe(event.step, found),
     at: event.at,
     note: event.note,

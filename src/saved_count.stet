@@ -25,6 +25,8 @@ pub type Step =
   | returned
   | closed
 
+pub fn Step.is_about_batch(self) -> Bool { self is :accepted(_) | :undone(_) }
+
 pub data Event { step: Step, user_id: Text, at: Moment, note: Note = "" }
 
 // `entries` and `lines` are by powder id. `lines` is empty while the storekeepers have the count.

@@ -38,17 +38,20 @@ export mutation paste(user: User, edit db: State, seen: Seen<Sheet>, weights: Li
   var count = count_to_weigh(user, db, month)
   seen.check_unchanged(counts.sheet_of(db, month, count))
 
-  for pasted in weights {
-    if not db.powders.has(pasted.powder_id) {
-      fail calls.not_found("That powder has been removed.")
-    }
+  if not weights.all(pasted => db.powders.has(pasted.powder_id)) {
+    fail calls.not_found("That powder has been removed.")
+  }
 
-    edit entry = count.entries.get_or_insert(pasted.powder_id, Entry {})
+  fill_in(edit count.entries, weights)
+  db.counts.put(month, count)
+}
+
+fn fill_in(edit entries: Map<Text, Entry>, weights: [Pasted]) {
+  for pasted in weights {
+    edit entry = entries.get_or_insert(pasted.powder_id, Entry {})
     if pasted.book is some(weight) { entry.book = weight }
     if pasted.counted is some(weight) { entry.counted = weight }
   }
-
-  db.counts.put(month, count)
 }
 
 export mutation hand_in(user: User, edit db: State, now: Now, seen: Seen<Sheet>, note: Note) {

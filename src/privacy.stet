@@ -1,0 +1,156 @@
+// Proves that what a storekeeper is sent doesn't depend on recipes or batches. Nothing calls this.
+// Each proof changes a secret, and compares a call's reply or refusal before and after.
+import calls { Edit, Seen }
+import server/backend { Now, User }
+import server/private_rows { Private }
+import server/store
+import ../share/weights { Weight }
+import ./account
+import ./counts { Sheet }
+import ./findings { Findings }
+import ./overview
+import ./patterns
+import ./powders
+import ./recipes
+import ./reviews
+import ./roles { Role }
+import ./saved_count { Event, Month, Note }
+import ./state { Recipe, State }
+import ./weighing { Column, Pasted }
+
+// Any recipes and batches at all.
+pub type Secrets {
+  recipes: store.Table<Text, Private<Recipe>>,
+  findings: store.Table<Month, Private<Findings>>,
+}
+
+// Every query that reads the tables. Add a case for each new one.
+pub type Query =
+  | me
+  | sheet(Month)
+  | startable
+  | counts
+  | history(Month)
+  | powders
+  | recipes
+  | review(Month)
+  | patterns
+
+pub fn secrets_change_no_query(
+  edit db: State,
+  user: User,
+  now: Now,
+  query: Query,
+  other: Secrets,
+) -> ProofOnly<Bool> fails nothing {
+  claim result
+
+  if user.role >= Role.manager.rank() { return proof_only(true) }
+  before = copy db
+  swap_in(edit db, other)
+  match query {
+    :me => agree(before, db, it => account.me(user, it))
+    :sheet(month) => agree(before, db, it => counts.sheet(user, it, month))
+    :startable => agree(before, db, it => counts.startable(user, it, now))
+    :counts => agree(before, db, it => overview.list(user, it))
+    :history(month) => agree(before, db, it => overview.history(user, it, month))
+    :powders => agree(before, db, it => powders.list(user, it))
+    :recipes => agree(before, db, it => recipes.list(user, it))
+    :review(month) => agree(before, db, it => reviews.get(user, it, month))
+    :patterns => agree(before, db, it => patterns.recent(user, it))
+  }
+}
+
+// Every mutation that a storekeeper may make on a count.
+pub type Mutation =
+  | start(Month)
+  | discard(Seen<Sheet>)
+  | enter(month: Month, powder_id: Text, column: Column, change: Edit<Weight?>)
+  | paste(seen: Seen<Sheet>, weights: List<Pasted>)
+  | hand_in(seen: Seen<Sheet>, note: Note)
+
+pub fn secrets_change_no_mutation(
+  edit db: State,
+  user: User,
+  now: Now,
+  mutation: Mutation,
+  other: Secrets,
+) -> ProofOnly<Bool> fails nothing {
+  claim result
+
+  before = copy db
+  swap_in(edit db, other)
+  match mutation {
+    :start(month) =>
+      agree_on_change(before, db, (edit it) => counts.start(user, edit it, now, month))
+    :discard(seen) => agree_on_change(before, db, (edit it) => counts.discard(user, edit it, seen))
+    :enter(month, powder_id, column, change) => agree_on_change(
+      before,
+      db,
+      (edit it) => weighing.enter(user, edit it, month, powder_id, column, change),
+    )
+    :paste(seen, weights) =>
+      agree_on_change(before, db, (edit it) => weighing.paste(user, edit it, seen, weights))
+    :hand_in(seen, note) =>
+      agree_on_change(before, db, (edit it) => weighing.hand_in(user, edit it, now, seen, note))
+  }
+}
+
+// What a storekeeper can see of one count. `summary` is its row in the list of counts.
+pub type CountView = sheet | history | summary
+
+// Accepting a batch or taking one back also adds to the count's history, which isn't a private row.
+pub fn batch_events_change_no_view(
+  edit db: State,
+  user: User,
+  shown: CountView,
+  asked: Month,
+  month: Month,
+  position: Size,
+  event: Event,
+) -> ProofOnly<Bool> fails nothing {
+  claim result
+
+  if user.role >= Role.manager.rank() { return proof_only(true) }
+  if event.step is not :accepted(_) | :undone(_) { return proof_only(true) }
+  var count = db.counts.get(month) else return proof_only(true)
+  if position > count.history.size { return proof_only(true) }
+
+  before = copy db
+  count.history.insert(position, event)
+  db.counts.put(month, count)
+  match shown {
+    :sheet => agree(before, db, it => counts.sheet(user, it, asked))
+    :history => agree(before, db, it => overview.history(user, it, asked))
+    :summary => agree(before, db, it => overview.summary(it, asked, counts.find(it, asked)))
+  }
+}
+
+fn swap_in(edit db: State, other: Secrets) {
+  db.recipes = copy other.recipes
+  db.findings = copy other.findings
+}
+
+type Outcome<T, E> = replied(T) | refused(E)
+
+fn outcome<T, E>(call: fn() -> T fails E) -> Outcome<T, E> {
+  :replied(call() catch refusal { return :refused(refusal) })
+}
+
+fn agree<T, E>(before: State, after: State, ask: fn(State) -> T fails E) -> ProofOnly<Bool> {
+  (first, second) = (outcome(() => ask(before)), outcome(() => ask(after)))
+  proof_only(identical(first, second))
+}
+
+// The saved counts have to agree too, or a mutation could copy a secret to where a query shows it.
+fn agree_on_change<T, E>(
+  before: State,
+  after: State,
+  change: fn(edit State) -> T fails E,
+) -> ProofOnly<Bool> {
+  var one = copy before, other = copy after
+
+  // allow(lost-edit): The copies are only compared.
+  (first, second) = (outcome(() => change(edit one)), outcome(() => change(edit other)))
+  proof_only(identical(first, second) and identical(one.counts, other.counts))
+}
