@@ -37,6 +37,14 @@ test "only whole batches that fit can be accepted" {
   })
 }
 
+test "suggestions that are just as good go by name, and not by age or capitals" {
+  play(() => {
+    works = works_in_review()
+    for name in ["Wash", "engobe", "Slip"] { works.add_recipe(Text(name), [("Clay", 6)]) }
+    expect works.suggested()[3..] == ["1 engobe: 6 kg", "1 Slip: 6 kg", "1 Wash: 6 kg"]
+  })
+}
+
 test "a count's batches share one tolerance" {
   play(() => {
     works = works_in_review()

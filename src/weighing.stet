@@ -61,6 +61,8 @@ export mutation hand_in(user: User, edit db: State, now: Now, seen: Seen<Sheet>,
   seen.check_unchanged(sheet)
 
   count.lines = lines_of(sheet.rows)
+
+  // The proof of `count_rules.hands_in_entries` needs these steps.
   prove every id: Text {
     if db.powders.row(id) is not none { count.lines.has(id) }
   }

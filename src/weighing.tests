@@ -109,4 +109,43 @@ test "a paste keeps the weights that it leaves blank, and can't undo a colleague
   })
 }
 
+test "a paste that names a removed powder saves nothing" {
+  play(() => {
+    works = open_works()
+    works.weigh_everything(march)
+    sheet = works.sheet(march)
+    weights =
+      [works.powder("Clay").id, "gone"].map(powder_id => Pasted { powder_id, book: 1, counted: 1 })
+    expect works.sam.send(Server.weighing.paste(Seen.of(sheet), weights)) fails e
+      and e.message == "That powder has been removed."
+    expect works.sheet(march) == sheet
+  })
+}
+
+test "a hand-in that races a new weight and a new tolerance has just what its storekeeper saw" {
+  play(() => {
+    works = open_works()
+    works.weigh_everything(march)
+    (seen, clay, sue) = (works.sheet(march), works.powder("Clay"), invited("sue").0)
+    looser = powders.Details { ..clay.details, tolerance: 50 }
+    racing = [
+      works.sam.new_call(Server.weighing.hand_in(Seen.of(seen), "")),
+      sue.new_call(
+        Server.weighing.enter(march, clay.id, :counted, Edit.of(seen.rows[0].counted, some(1)))
+      ),
+      works.mia.new_call(Server.powders.update(clay.id, Edit.of(clay.details, looser))),
+    ]
+    simulate(only: [], () => {
+      replies = tasks.map_index(3, i => racing[i].send())
+      (statuses, sheet) = (replies.map(reply => reply.status()), works.sheet(march))
+      if sheet.status is :in_review {
+        expect statuses == [200, 403, 200] and sheet.rows == seen.rows
+      } else {
+        expect statuses == [400, 200, 200] and replies[0].text_at("code") == "changed_elsewhere"
+        expect sheet.rows[0].counted == some(1)
+      }
+    })
+  })
+}
+
 fn first_weight(weight: Weight) -> Edit<Weight?> { Edit.of(none, some(weight)) }
