@@ -21,7 +21,7 @@ Who may see and do what:
 - Nobody accepts a batch or the losses on a count that they ever handed in, even after a promotion, and even if it was returned and someone else handed it in again.
 
 Suggestions:
-- A suggestion is a whole number of batches of one recipe.
+- A suggestion, or a batch that's accepted, is a whole number of batches, at least one, of one saved recipe.
 - A suggestion never uses more of any powder than its shortage plus the weighing tolerance.
 - The suggestion that explains the most missing weight comes first.
 - An accepted batch comes off the shortages before anything else is suggested.
@@ -30,11 +30,11 @@ Suggestions:
 
 Counts:
 - A month has at most one count, and only one count is open at a time, so two months can't both be explaining the same shortage.
-- A count is handed in only when every powder has both of its weights.
+- A count is handed in only when every powder has both of its weights, and with exactly those weights and each powder's tolerance.
 - What was handed in doesn't change, unless a manager returns the count.
 - A returned count has no accepted batches, since its weights may change.
 - A closed count never changes, and nor do its batches.
-- A count's history is only ever added to.
+- A count's history is only ever added to, and has every hand-in and every decision.
 
 ## Other rules
 - Weights are in kilograms, to the gram, and at most 1,000,000 kg.

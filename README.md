@@ -21,31 +21,49 @@ Admins give out roles, and can demote or disable each other.
 ## What's proved
 `stet prove --thorough` proves these, for calls that return.
 
-About the suggestions (share/matching.stet, src/findings.stet and src/reviews.stet):
-- Each one that a manager is sent uses no more of any powder than its shortage plus its tolerance, once the accepted batches have been taken off.
-- The ranking has only whole batches, and is in order of the weight explained. It leaves out no recipe that it's given, if a batch of that fits and one of its powders is missing.
-- No recipe is credited with more powder than is missing. The exact weight that it explains is only tested.
-- Accepting adds exactly the batches' ingredients to what's been used, and that step never turns down the number that was suggested. That the result is then saved is only tested.
+About what a manager is sent (src/reviews.stet, against share/matching_rules.stet):
+- Every manager gets a review of any count that exists, and nobody else does. Its shortages are the saved weights, less the saved batches.
+- Each suggestion is whole batches of a saved recipe, and uses no more of any powder than its shortage plus its tolerance.
+- The weight that it explains is exact. No number of batches that fits explains more, and any smaller number explains less.
+- While a count is in review, a saved recipe is suggested, once, if a batch of it fits and one of its powders is missing. Nothing is suggested for a count that isn't in review.
+- The most weight comes first, and of two that explain the same, the one that uses less tolerance. That any other tie goes by name is only tested.
 
-About every change that the server can save (src/state.stet):
+About a manager's decisions (src/decisions.stet):
+- A decision from a screen that has missed another decision or a hand-in is refused, and so is a batch whose recipe has different weights from those that were shown.
+- An up-to-date manager who never handed the count in can accept any number of batches up to what's suggested, take one back, or close the count. Any up-to-date manager can return it, with a reason.
+- Accepting saves exactly the batches that were asked for, beside those that were there. That taking one back removes the right one is only tested.
+
+About every change that the server can save (src/state.stet). These are also checked as each change is made:
 - Within a count, no missing powder is explained twice, and a returned count has no accepted batches.
+- A newly accepted batch is a whole number, at least one, of a recipe that's saved at the time, with exactly its weights.
+- A count is handed in with a line for every powder and no others. Each has the two weights that were entered, and that powder's name and tolerance.
+- A powder that has a weight on the open count isn't removed.
 - Only one count is open at a time.
 - What was handed in stays as it is until it's returned, a closed count never changes, and a history is only added to, unless its count is discarded before the hand-in.
+- Every decision adds to the history, and after a hand-in the history's last line names whoever made it.
 - Only a manager changes powders or recipes, or decides on a count. A manager never changes a count's weights.
-- Nobody accepts a batch or the losses on a count that they handed in.
+- Nobody accepts a batch or the losses on a count that they ever handed in. That goes by account, and says nothing of who typed the weights.
 
-Only a manager's call can unwrap a saved recipe or batch (src/access.stet). That no copy of one reaches a storekeeper is only tested.
+Those cover this build's changes, and take the store's word for what it saves. Of rows that an earlier release saved, only the first line is checked, at the start.
+
+About what a storekeeper can learn (src/privacy.stet and src/access.stet):
+- Only a manager's call, or the store's rules, can unwrap a saved recipe or batch.
+- Whatever recipes and batches are saved, a storekeeper gets the same reply or refusal from each query about counts, powders, recipes or their own account. Starting, weighing, pasting, discarding and handing in give the same answer too, and save the same count.
+- Accepting a batch or taking one back also adds to the count's history. That makes no difference to the sheet, the history or the count's summary that a storekeeper sees. That it makes none to their other calls is only tested.
+
+These cover the calls that privacy.stet lists. They say nothing of timing, and an open page is prompted to refresh after a change, so a storekeeper who watches their network could tell that someone has saved something.
 
 ## What's only tested
 `stet test --thorough --scripts` runs the tests.
-- The number of batches that's suggested, the weight that they explain and the order of ties, against a model that tries every number.
-- Refusing a decision from an out-of-date screen, people acting at once, lost replies, crashes and restarts.
-- Which months can be counted, and that a count is complete when it's handed in.
-- Signing in, invitations, and who may call what.
-- Everything on the page, including its totals, pasting, the corrections file and the twelve-count summary.
+- That a storekeeper can't tell, by any export, that a recipe was added, that a batch was accepted or taken back, or that a returned count had one. A test fails if a new export is left out.
+- People acting at once, lost replies, crashes and restarts.
+- Which months can be counted, that a weight is saved as it was typed, and that a complete count can be handed in.
+- Refusing a hand-in, a paste or an edit from an out-of-date screen.
+- Signing in, invitations, and who may call what, apart from the above.
+- Everything on the page, including its totals, pasting, the corrections file and the twelve-count summary, and that a mistyped weight stops the hand-in. The server can't see such a weight, so it doesn't stop a colleague.
 
 ## The code
-- share/matching.stet tries recipes against shortages. Start there.
+- share/matching.stet tries recipes against shortages. Start there. matching_rules.stet says what its answers have to be.
 - src/ is the server. state.stet has what's saved and its rules, access.stet says who may do what, weighing.stet is the storekeepers' side, and reviews.stet and decisions.stet are the managers'.
 - site/ is the page, which starts in site/src/app.stet.
 
