@@ -24,42 +24,76 @@ pub type Secrets {
   findings: store.Table<Month, Private<Findings>>,
 }
 
-// Every query that reads the tables. Add a case for each new one.
-pub type Query =
-  | me
-  | sheet(Month)
-  | startable
-  | counts
-  | history(Month)
-  | powders
-  | recipes
-  | review(Month)
-  | patterns
+// ## Queries
+// Each that reads the tables has a proof of its own, since one for them all was only sometimes
+// found.
 
-pub fn secrets_change_no_query(
-  edit db: State,
-  user: User,
-  now: Now,
-  query: Query,
-  other: Secrets,
-) -> ProofOnly<Bool> fails nothing {
+pub type Trial { db: State, user: User, now: Now, month: Month, other: Secrets }
+
+fn Trial.hides_secrets<T, E>(self, ask: fn(State) -> T fails E) -> ProofOnly<Bool> {
+  if @user.role >= Role.manager.rank() { return proof_only(true) }
+  var changed = copy @db
+
+  // allow(lost-edit): The copy is only compared.
+  swap_in(edit changed, @other)
+  agree(@db, changed, ask)
+}
+
+pub fn hidden_from_account(trial: Trial) -> ProofOnly<Bool> fails nothing {
   claim result
 
-  if user.role >= Role.manager.rank() { return proof_only(true) }
-  before = copy db
-  swap_in(edit db, other)
-  match query {
-    :me => agree(before, db, it => account.me(user, it))
-    :sheet(month) => agree(before, db, it => counts.sheet(user, it, month))
-    :startable => agree(before, db, it => counts.startable(user, it, now))
-    :counts => agree(before, db, it => overview.list(user, it))
-    :history(month) => agree(before, db, it => overview.history(user, it, month))
-    :powders => agree(before, db, it => powders.list(user, it))
-    :recipes => agree(before, db, it => recipes.list(user, it))
-    :review(month) => agree(before, db, it => reviews.get(user, it, month))
-    :patterns => agree(before, db, it => patterns.recent(user, it))
-  }
+  trial.hides_secrets(db => account.me(trial.user, db))
 }
+
+pub fn hidden_from_sheet(trial: Trial) -> ProofOnly<Bool> fails nothing {
+  claim result
+
+  trial.hides_secrets(db => counts.sheet(trial.user, db, trial.month))
+}
+
+pub fn hidden_from_startable(trial: Trial) -> ProofOnly<Bool> fails nothing {
+  claim result
+
+  trial.hides_secrets(db => counts.startable(trial.user, db, trial.now))
+}
+
+pub fn hidden_from_counts(trial: Trial) -> ProofOnly<Bool> fails nothing {
+  claim result
+
+  trial.hides_secrets(db => overview.list(trial.user, db))
+}
+
+pub fn hidden_from_history(trial: Trial) -> ProofOnly<Bool> fails nothing {
+  claim result
+
+  trial.hides_secrets(db => overview.history(trial.user, db, trial.month))
+}
+
+pub fn hidden_from_powders(trial: Trial) -> ProofOnly<Bool> fails nothing {
+  claim result
+
+  trial.hides_secrets(db => powders.list(trial.user, db))
+}
+
+pub fn hidden_from_recipes(trial: Trial) -> ProofOnly<Bool> fails nothing {
+  claim result
+
+  trial.hides_secrets(db => recipes.list(trial.user, db))
+}
+
+pub fn hidden_from_review(trial: Trial) -> ProofOnly<Bool> fails nothing {
+  claim result
+
+  trial.hides_secrets(db => reviews.get(trial.user, db, trial.month))
+}
+
+pub fn hidden_from_patterns(trial: Trial) -> ProofOnly<Bool> fails nothing {
+  claim result
+
+  trial.hides_secrets(db => patterns.recent(trial.user, db))
+}
+
+// ## Mutations
 
 // Every mutation that a storekeeper may make on a count.
 pub type Mutation =
@@ -96,6 +130,8 @@ pub fn secrets_change_no_mutation(
   }
 }
 
+// ## Batches in the history
+
 // What a storekeeper can see of one count. `summary` is its row in the list of counts.
 pub type CountView = sheet | history | summary
 
@@ -125,6 +161,8 @@ pub fn batch_events_change_no_view(
     :summary => agree(before, db, it => overview.summary(it, asked, counts.find(it, asked)))
   }
 }
+
+// ## Comparing two runs
 
 fn swap_in(edit db: State, other: Secrets) {
   db.recipes = copy other.recipes
