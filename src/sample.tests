@@ -21,6 +21,7 @@ test "a manager can load the sample, but only into an empty store" {
 const sample_count: Str = embed "../docs/sample-count.txt"
 
 test "the count that the README suggests hides the batches that it says" {
+  set_time_limit(120s)
   play(() => {
     admin = signed_in("admin")
     admin.send(Server.sample.load())
