@@ -1,5 +1,6 @@
 import test_tabs { css }
-import server/scenarios
+import server/scenarios { wait }
+import ./account { signed_in }
 import ./helpers { february, march, open_works, rows_of }
 import ./main { play }
 import ./people { invited }
@@ -49,5 +50,15 @@ test "a count shows each difference, and a surplus doesn't cancel a shortage" {
       "Silica | 1,200.000 | 1,174.800 | −25.200 | 0.500 | Short",
     ]
     expect tab.texts(css(".history p")) == ["sam started the count", "sam handed it in"]
+  })
+}
+
+test "a count that's started on the last afternoon of a month is for that month" {
+  play(() => {
+    _ = open_works()
+    wait(30 * 24h + 7h)  // until 16:00 on 31 March
+    tab = signed_in("sam").open_tab("/")
+    tab.click("Start the count")
+    expect tab.texts(css("h1")) == ["March 2027"]
   })
 }
