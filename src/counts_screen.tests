@@ -1,6 +1,7 @@
-import test_tabs { css }
+import test_tabs { css, open_blank_tab }
+import time
 import server/scenarios { wait }
-import ./account { signed_in }
+import ./account { sign_in_by_form, signed_in }
 import ./helpers { february, march, open_works, rows_of }
 import ./main { play }
 import ./people { invited }
@@ -60,5 +61,30 @@ test "a count that's started on the last afternoon of a month is for that month"
     tab = signed_in("sam").open_tab("/")
     tab.click("Start the count")
     expect tab.texts(css("h1")) == ["March 2027"]
+  })
+}
+
+test "in any time zone, a month is offered from the midnight at which it begins there" {
+  set_time_limit(120s)
+  play(() => {
+    _ = open_works()
+    (zone, offset) = each(
+      ("Pacific/Kiritimati", "+14:00"),
+      ("Asia/Kolkata", "+05:30"),
+      ("Europe/London", "+01:00"),
+      ("Pacific/Pago_Pago", "-11:00"),
+    )
+    midnight = time.parse("2027-04-01T00:00:00{offset}") else panic("that's a time")
+    wait(midnight - 1m - Clock.now())
+    tab = open_blank_tab()
+    tab.set_time_zone(zone)
+    tab.visit("/")
+    sign_in_by_form(tab, "sam", "a-password")
+    expect tab.texts(css("option"))[0] == "March 2027" and tab.value("Month") == "2027-03"
+
+    wait(3m)
+    tab.type("Month", "April 2027")
+    tab.click("Start the count")
+    expect tab.texts(css("h1")) == ["April 2027"]
   })
 }
