@@ -44,6 +44,7 @@ Counts:
 - Each recipe is suggested once, with the fewest batches that explain the most. One that explains nothing isn't suggested, and nor is one with a powder that wasn't counted.
 - Of two suggestions that explain the same, the one that uses less tolerance comes first, and then they go by name.
 - A count is for a month that has begun somewhere on Earth, and that's later than every other count's. Months may be skipped.
+- The page offers the last twelve such months, but not one that has yet to begin in the device's time zone.
 - A storekeeper may discard a count until it's first handed in.
 - All storekeepers share the open count. Until it's handed in, it follows the list of powders, and after that it keeps their names and tolerances as they were.
 - In a total, a surplus of one powder doesn't cancel a shortage of another, and a shortage within the tolerance still counts.

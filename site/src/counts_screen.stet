@@ -1,6 +1,8 @@
 // The first screen: the count that's open, and every one so far.
 import fields
+import locale
 import router
+import time
 import extra/data_table
 import ../../share/weights { Kg, kg }
 import ../../src/account
@@ -14,9 +16,18 @@ import ./recent_patterns { RecentPatterns }
 
 view CountsScreen() at "/" in Shell {
   live listed = await Server.overview.list()
-  live startable = await Server.counts.startable()
+  live allowed_months = await Server.counts.startable()
   live me = await Server.account.me()
   live is_storekeeper = @me.allowed.has(:count)
+  var now = Clock.now()
+  live startable = @allowed_months.filter(month => has_begun_here(month, @now))
+
+  task keep_time {
+    loop {
+      await sleep(1m)
+      @now = Clock.now()
+    }
+  }
 
   <title>"Counts"</title>
   <header>
@@ -47,6 +58,11 @@ view CountsScreen() at "/" in Shell {
   if not @listed.is_empty() {
     <section><h2>"Every count"</h2><CountTable listed={@listed}/></section>
   }
+}
+
+// The server allows a month up to a day early, since it doesn't know the works' time zone.
+fn has_begun_here(month: Month, now: Moment) -> Bool {
+  month.first_day() <= (locale.local_date(now) else time.date(now))
 }
 
 view GettingStarted() {
