@@ -1,10 +1,15 @@
+import calls { Seen }
 import test_tabs { css, open_blank_tab }
 import time
 import server/scenarios { wait }
 import ./account { sign_in_by_form, signed_in }
-import ./helpers { february, march, open_works, rows_of }
+import ./helpers { Works, february, march, open_works, rows_of }
 import ./main { play }
 import ./people { invited }
+import ./decisions
+import ./powders
+import ./recipes
+import ./saved_count { Month }
 
 with scenarios, test_tabs
 
@@ -87,4 +92,30 @@ test "in any time zone, a month is offered from the midnight at which it begins 
     tab.click("Start the count")
     expect tab.texts(css("h1")) == ["April 2027"]
   })
+}
+
+test "a store whose powders have all been removed says that it's waiting for some" {
+  play(() => {
+    works = open_works()
+    count_and_close(works, february)
+    remove_everything(works)
+    expect works.sam.open_tab("/").texts(css(".banner"))
+      == ["There's nothing to count until a manager adds the powders."]
+  })
+}
+
+fn count_and_close(works: Works, month: Month) {
+  works.weigh_everything(month)
+  works.hand_in(month)
+  works.mia.send(Server.decisions.close(works.turn(month), ""))
+}
+
+fn remove_everything(works: Works) {
+  for recipe in works.mia.send(Server.recipes.list()) {
+    works.mia.send(Server.recipes.remove(Seen.of(recipe)))
+  }
+
+  for powder in works.mia.send(Server.powders.list()) {
+    works.mia.send(Server.powders.remove(Seen.of(powder)))
+  }
 }
