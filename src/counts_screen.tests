@@ -104,6 +104,23 @@ test "a store whose powders have all been removed says that it's waiting for som
   })
 }
 
+test "between counts, the first screen gives the real reason that none can be started" {
+  set_time_limit(120s)
+  play(() => {
+    works = open_works()
+    (counted, has_powders) = (each(february, march), each(true, false))
+    count_and_close(works, counted)
+    if not has_powders { remove_everything(works) }
+
+    (sam, mia) = (works.sam.open_tab("/"), works.mia.open_tab("/"))
+    expect sam.is_visible("Start the count") == (has_powders and counted != march)
+    expect mia.is_visible("Set up your store") == not has_powders
+    for tab in [sam, mia] {
+      expect tab.has_text(css(".banner"), "is closed") == (has_powders and counted == march)
+    }
+  })
+}
+
 fn count_and_close(works: Works, month: Month) {
   works.weigh_everything(month)
   works.hand_in(month)
