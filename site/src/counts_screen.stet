@@ -8,6 +8,7 @@ import ../../share/weights { Kg, kg }
 import ../../src/account
 import ../../src/counts
 import ../../src/overview { Summary }
+import ../../src/powders
 import ../../src/sample
 import ../../src/saved_count { Month, Status }
 import ./layout { Shell }
@@ -17,6 +18,7 @@ import ./recent_patterns { RecentPatterns }
 view CountsScreen() at "/" in Shell {
   live listed = await Server.overview.list()
   live allowed_months = await Server.counts.startable()
+  live stock = await Server.powders.list()
   live me = await Server.account.me()
   live is_storekeeper = @me.allowed.has(:count)
   var now = Clock.now()
@@ -38,7 +40,7 @@ view CountsScreen() at "/" in Shell {
   </header>
   if @listed.first_where(count => count.status is not :closed) is some(open) {
     <OpenCount count={open} is_storekeeper={@is_storekeeper}/>
-  } else if @startable.is_empty() and @listed.is_empty() {
+  } else if @stock.is_empty() {
     if @is_storekeeper {
       <p class="card banner">"There's nothing to count until a manager adds the powders."</p>
     } else {
