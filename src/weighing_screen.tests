@@ -165,4 +165,19 @@ test "a mistyped weight still stops the hand-in after a reload, or a visit to an
   })
 }
 
+test "a weight that was typed in an outage can be saved afterward, with no Enter key" {
+  play(() => {
+    works = open_works()
+    works.weigh_everything(march)
+    tab = works.sam.open_tab("/counts/2027-03")
+    tab.set_network(:offline)
+    tab.type("Clay, counted weight", "70")
+    tab.click("Find a powder")
+    wait(1m)
+    tab.set_network(:ok)
+    tab.click("Save Clay, counted weight")
+    expect works.sheet(march).rows[0].counted == some(70)
+  })
+}
+
 fn powders_shown(tab: BrowserTab) -> Text { tab.texts(css("tbody .wrap")).join(" ") }
