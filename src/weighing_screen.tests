@@ -1,5 +1,5 @@
 import test_tabs { BrowserTab, css }
-import server/scenarios { becomes_true, wait }
+import server/scenarios { becomes_true, kill, start, wait }
 import ./helpers { march, open_works, rows_of }
 import ./main { play }
 import ./people { invited }
@@ -177,6 +177,50 @@ test "a weight that was typed in an outage can be saved afterward, with no Enter
     tab.set_network(:ok)
     tab.click("Save Clay, counted weight")
     expect works.sheet(march).rows[0].counted == some(70)
+  })
+}
+
+type Mishap = outage | outage_and_reload | reload_while_typing | server_down
+
+fn type_without_saving(tab: BrowserTab, field: Str, text: Str, mishap: Mishap) {
+  if mishap is :outage | :outage_and_reload { tab.set_network(:offline) }
+  if mishap is :server_down { kill() }
+  tab.type(field, text)
+  if mishap is not :reload_while_typing { tab.click("Find a powder") }
+  wait(1m)
+  tab.set_network(:ok)
+  if mishap is :server_down { start([]) }
+  if mishap is :outage_and_reload | :reload_while_typing { tab.reload() }
+}
+
+test "however a weight came to be unsaved, one tap saves it, and the count can be handed in" {
+  play(() => {
+    works = open_works()
+    works.weigh_everything(march)
+    (tab, column) = (works.sam.open_tab("/counts/2027-03"), each(weighing.Column.all))
+    field = "Clay, {column.name} weight"
+    type_without_saving(tab, field, "70", each(Mishap.all))
+    tab.click("Save {field}")
+    expect tab.count(css("td button")) == 0
+    tab.click("Hand in the count")
+    tab.click("Hand it in")
+
+    sheet = works.sheet(march)
+    expect sheet.status is :in_review
+    expect (if column is :book { sheet.rows[0].book } else { sheet.rows[0].counted }) == some(70)
+  })
+}
+
+test "a weight that's saved late doesn't replace a colleague's without asking" {
+  play(() => {
+    works = open_works()
+    works.weigh_everything(march)
+    sue = invited("sue").0.open_tab("/counts/2027-03")
+    type_without_saving(sue, "Clay, counted weight", "70", each(Mishap.all))
+    works.enter(march, "Clay", :counted, 75)
+    wait(20s)
+    sue.click("Save Clay, counted weight")
+    expect sue.is_visible("Keep mine") and works.sheet(march).rows[0].counted == some(75)
   })
 }
 
