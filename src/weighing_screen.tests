@@ -180,6 +180,19 @@ test "a weight that was typed in an outage can be saved afterward, with no Enter
   })
 }
 
+test "Tab goes from one weight straight to the next, even while the first is being saved" {
+  play(() => {
+    works = open_works()
+    works.weigh_everything(march)
+    tab = works.sam.open_tab("/counts/2027-03")
+    tab.set_network(:late_request(1s))
+    tab.type("Clay, book weight", "70")
+    tab.press("tab")
+    expect tab.is_focused("Clay, counted weight") and not tab.is_visible("Save")
+    expect becomes_true(20s, () => works.sheet(march).rows[0].book == some(70))
+  })
+}
+
 type Mishap = outage | outage_and_reload | reload_while_typing | server_down
 
 fn type_without_saving(tab: BrowserTab, field: Str, text: Str, mishap: Mishap) {

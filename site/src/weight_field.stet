@@ -7,21 +7,26 @@ import ../../src/saved_count { Month }
 import ../../src/weighing { Column }
 
 pub view WeightField(month: Month, powder_id: Str, name: Str, column: Column, weight: Weight?) {
+  live label = "{name}, {column.name} weight"
   var draft = Draft.of(weight)
 
   <form
-    id="weight-{column.name}-{powder_id}"
+    id={form_id(powder_id, column)}
     edits={edit @draft}
     key={powder_id}
     on.submit={await Server.weighing.enter(month, powder_id, column, form)}
   >
     <input
-      aria-label="{name}, {column.name} weight"
+      aria-label={@label}
       inputmode="decimal"
       autocomplete="off"
       value={edit @draft}
       on.change={form.submit()}
     />
+    // Leaving a field again doesn't repeat a save that failed, and a number pad may have no Enter.
+    if form_state.is_dirty(form_id(powder_id, column)) {
+      <button class="small save" aria-label="Save {@label}">"Save"</button>
+    }
     // So that a mistyped weight is still here, and still stops the hand-in, after a reload.
     <drafts.Autosave name="{column.name} weight of {powder_id}"/>
   </form>
@@ -29,5 +34,7 @@ pub view WeightField(month: Month, powder_id: Str, name: Str, column: Column, we
 
 // Whether either of a powder's fields shows something that the server doesn't have.
 pub fn is_unsaved(powder_id: Str) -> Bool {
-  Column.all.any(column => form_state.is_dirty("weight-{column.name}-{powder_id}"))
+  Column.all.any(column => form_state.is_dirty(form_id(powder_id, column)))
 }
+
+fn form_id(powder_id: Str, column: Column) -> HtmlName { "weight-{column.name}-{powder_id}" }
