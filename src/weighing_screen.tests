@@ -165,6 +165,21 @@ test "a mistyped weight still stops the hand-in after a reload, or a visit to an
   })
 }
 
+test "a mistyped weight stops the hand-in from another tab of the same browser" {
+  play(() => {
+    works = open_works()
+    works.weigh_everything(march)
+    first = works.sam.open_tab("/counts/2027-03")
+    first.type("Clay, counted weight", "8o")
+    first.press("tab")
+
+    second = works.sam.open_tab("/counts/2027-03")
+    second.click("Hand in the count")
+    expect second.is_visible("What you typed for Clay hasn't been saved.")
+      and second.is_disabled("Hand it in")
+  })
+}
+
 test "a weight that was typed in an outage can be saved afterward, with no Enter key" {
   play(() => {
     works = open_works()
