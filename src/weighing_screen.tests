@@ -180,6 +180,42 @@ test "a mistyped weight stops the hand-in from another tab of the same browser" 
   })
 }
 
+type Return = same_tab | reload | tab_opened_before | tab_opened_after | after_closing
+
+test "wherever its storekeeper comes back, an unsaved weight stops the hand-in until it's discarded" {
+  set_time_limit(120s)
+  play(() => {
+    works = open_works()
+    works.weigh_everything(march)
+    (address, way) = ("/counts/2027-03", each(Return.all))
+    (earlier, first) = (works.sam.open_tab(address), works.sam.open_tab(address))
+    type_without_saving(first, "Clay, counted weight", each("70", "8o"), :outage)
+    if way is :reload { first.reload() }
+    if way is :after_closing { first.close() }
+    tab = match way {
+      :same_tab | :reload => first
+      :tab_opened_before => earlier
+      :tab_opened_after | :after_closing => works.sam.open_tab(address)
+    }
+
+    tab.click("Hand in the count")
+    expect tab.is_visible("What you typed for Clay hasn't been saved.")
+      and tab.is_disabled("Hand it in")
+
+    tab.click("Keep counting")
+    if way is :same_tab {
+      tab.type("Clay, counted weight", "83.900")
+    } else {
+      tab.click(css("td button", text: "Discard"))
+    }
+
+    tab.click("Hand in the count")
+    tab.click("Hand it in")
+    sheet = works.sheet(march)
+    expect sheet.status is :in_review and sheet.rows[0].counted == some(83.9)
+  })
+}
+
 test "a weight that was typed in an outage can be saved afterward, with no Enter key" {
   play(() => {
     works = open_works()
