@@ -28,13 +28,16 @@ pub view WeightField(month: Month, powder_id: Str, name: Str, column: Column, we
       <button class="small save" aria-label="Save {@label}">"Save"</button>
     }
     // So that a mistyped weight is still here, and still stops the hand-in, after a reload.
-    <drafts.Autosave name="{column.name} weight of {powder_id}"/>
+    <drafts.Autosave name={draft_name(powder_id, column)}/>
   </form>
 }
 
-// Whether either of a powder's fields shows something that the server doesn't have.
+// Whether this browser has typing for a powder that the server doesn't. A draft may be another
+// tab's, or be for a row that hasn't been drawn since a reload.
 pub fn is_unsaved(powder_id: Str) -> Bool {
-  Column.all.any(column => form_state.is_dirty(form_id(powder_id, column)))
+  Column.all.any(column => form_state.is_dirty(form_id(powder_id, column)) or drafts.exists(draft_name(powder_id, column)))
 }
 
 fn form_id(powder_id: Str, column: Column) -> HtmlName { "weight-{column.name}-{powder_id}" }
+
+fn draft_name(powder_id: Str, column: Column) -> Text { "{column.name} weight of {powder_id}" }
