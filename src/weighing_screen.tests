@@ -1,5 +1,6 @@
-import test_tabs { BrowserTab, css }
+import test_tabs { BrowserTab, css, open_blank_tab }
 import server/scenarios { becomes_true, kill, start, wait }
+import ./account { sign_in_by_form }
 import ./helpers { march, open_works, rows_of }
 import ./main { play }
 import ./people { invited }
@@ -285,6 +286,24 @@ test "a weight that's saved late doesn't replace a colleague's without asking" {
     wait(20s)
     sue.click("Save Clay, counted weight")
     expect sue.is_visible("Keep mine") and works.sheet(march).rows[0].counted == some(75)
+  })
+}
+
+fn sams_tab_in(language: Str) -> BrowserTab {
+  tab = open_blank_tab()
+  tab.set_language(language)
+  tab.visit("/counts/2027-03")
+  sign_in_by_form(tab, "sam", "a-password")
+  tab
+}
+
+test "1.250 from a German spreadsheet isn't taken for a kilogram and a quarter" {
+  play(() => {
+    open_works().weigh_everything(march)
+    tab = sams_tab_in("de")
+    tab.click("Paste weights")
+    tab.type("Rows", "Silica;1.250")
+    expect tab.is_visible("1 line will be left out") and tab.is_disabled("Fill in 0 powders")
   })
 }
 
