@@ -4,6 +4,7 @@ import ./account { sign_in_by_form }
 import ./helpers { march, open_works, rows_of }
 import ./main { play }
 import ./people { invited }
+import ./counts
 import ./weighing
 
 with scenarios, test_tabs
@@ -304,6 +305,23 @@ test "1.250 from a German spreadsheet isn't taken for a kilogram and a quarter" 
     tab.click("Paste weights")
     tab.type("Rows", "Silica;1.250")
     expect tab.is_visible("1 line will be left out") and tab.is_disabled("Fill in 0 powders")
+  })
+}
+
+// A field reads numbers by the browser's language, and a paste has its own code for that.
+test "in any language, a weight with no comma is pasted just as it would be typed" {
+  play(() => {
+    works = open_works()
+    _ = works.sam.send(Server.counts.start(march))
+    tab = sams_tab_in(each("en-US", "de", "fr"))
+    text = each("1.250", "125.000", " +1.250 ", "0.250", "1250.500", "1.25", "1.2500")
+    tab.click("Paste weights")
+    tab.type("Rows", "Clay;{text}")
+    tab.click(if tab.is_visible("Fill in 1 powder") { "Fill in 1 powder" } else { "Cancel" })
+    tab.type("Clay, counted weight", text)
+    tab.press("tab")
+    clay = works.sheet(march).rows[0]
+    expect clay.book == clay.counted
   })
 }
 
