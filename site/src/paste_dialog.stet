@@ -1,4 +1,5 @@
 // Fills in many weights at once, from a spreadsheet.
+import browser
 import calls { Seen }
 import widgets/dialog
 import ../../src/counts { Sheet }
@@ -7,7 +8,10 @@ import ./pasting
 
 pub view PasteDialog(sheet: Sheet, seen: Seen<Sheet>, on.close) {
   var text = ""
-  live reading = pasting.read(@text, sheet.rows)
+
+  // `locale` would go by the page's language, which is always English.
+  var groups_with_point = NumberFormat(navigator.language).format(1_000_000).has('.')
+  live reading = pasting.read(@text, sheet.rows, groups_with_point: @groups_with_point)
 
   <dialog.Dialog aria-label="Pasting" on.close={on.close()}>
     <form
