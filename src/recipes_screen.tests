@@ -1,7 +1,8 @@
-import test_tabs { css, role }
+import test_tabs { BrowserTab, css, role }
 import server/scenarios
 import ./helpers { open_works }
 import ./main { play }
+import ./recipes
 
 with scenarios, test_tabs
 
@@ -44,5 +45,24 @@ test "recipes are listed by name, and can be found by a powder" {
     expect tab.texts(css("article h2")) == ["Celadon"]
     expect works.sam.open_tab("/recipes")
       .is_visible("Only a manager can see or change the recipes.")
+  })
+}
+
+fn begin_slip(tab: BrowserTab) {
+  tab.click("Add a recipe")
+  tab.type("Name", "Slip")
+  tab.type("Add a powder", "Clay")
+  tab.press("enter")
+  tab.type("Clay in one batch", "20")
+}
+
+test "Enter after a misspelled powder doesn't save half a recipe" {
+  play(() => {
+    works = open_works()
+    tab = works.mia.open_tab("/recipes")
+    begin_slip(tab)
+    tab.type("Add a powder", "Cobolt")
+    tab.press("enter")
+    expect works.mia.send(Server.recipes.list()).size == 3 and tab.value("Name") == "Slip"
   })
 }
