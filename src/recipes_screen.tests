@@ -66,3 +66,23 @@ test "Enter after a misspelled powder doesn't save half a recipe" {
     expect works.mia.send(Server.recipes.list()).size == 3 and tab.value("Name") == "Slip"
   })
 }
+
+test "whatever is in the powder picker, Enter saves neither a new recipe nor an edited one" {
+  play(() => {
+    works = open_works()
+    (tab, saved) = (works.mia.open_tab("/recipes"), works.mia.send(Server.recipes.list()))
+    if each(true, false) {
+      begin_slip(tab)
+    } else {
+      tab.click("Edit Celadon")
+      tab.type("Clay in one batch", "20")
+    }
+
+    // Clay is in both recipes already, so it isn't offered.
+    typed = each("", "Cobolt", "Clay", "Cobalt")
+    tab.type("Add a powder", typed)
+    tab.press("enter")
+    expect works.mia.send(Server.recipes.list()) == saved and tab.value("Clay in one batch") == "20"
+    if typed == "Cobalt" { expect tab.is_visible("Take out Cobalt") }
+  })
+}
