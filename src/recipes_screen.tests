@@ -68,6 +68,7 @@ test "Enter after a misspelled powder doesn't save half a recipe" {
 }
 
 test "whatever is in the powder picker, Enter saves neither a new recipe nor an edited one" {
+  set_time_limit(120s)
   play(() => {
     works = open_works()
     (tab, saved) = (works.mia.open_tab("/recipes"), works.mia.send(Server.recipes.list()))
@@ -79,10 +80,10 @@ test "whatever is in the powder picker, Enter saves neither a new recipe nor an 
     }
 
     // Clay is in both recipes already, so it isn't offered.
-    typed = each("", "Cobolt", "Clay", "Cobalt")
+    (typed, key) = (each("", "Cobolt", "Clay", "Cobalt"), each("enter", "shift+enter"))
     tab.type("Add a powder", typed)
-    tab.press("enter")
+    tab.press(key)
     expect works.mia.send(Server.recipes.list()) == saved and tab.value("Clay in one batch") == "20"
-    if typed == "Cobalt" { expect tab.is_visible("Take out Cobalt") }
+    expect tab.is_visible("Take out Cobalt") == (typed == "Cobalt" and key == "enter")
   })
 }

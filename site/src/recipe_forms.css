@@ -8,3 +8,4 @@
 .ingredient { display: grid; grid-template-columns: 1fr 9rem auto; align-items: center; gap: .5rem }
 .ingredient input { text-align: end }
 .ingredient :global(.field-error) { grid-column: 1 / -1; order: 1 }
+.picker { display: contents }

@@ -115,7 +115,10 @@ view RecipeFields(edit details: Draft<Details>, stock: [Powder]) {
         </button>
       </div>
     }
-    <PowderPicker choices={@unused} on.pick={@details.ingredients.add().powder_id.set(value.id)}/>
+    // If there's nothing to pick, Enter would send the form, and save half a recipe.
+    <div class="picker" on.keydown={if event.key == "Enter" { event.prevent_default() }}>
+      <PowderPicker choices={@unused} on.pick={@details.ingredients.add().powder_id.set(value.id)}/>
+    </div>
   </fieldset>
 }
 
