@@ -87,3 +87,14 @@ test "whatever is in the powder picker, Enter saves neither a new recipe nor an 
     expect tab.is_visible("Take out Cobalt") == (typed == "Cobalt" and key == "enter")
   })
 }
+
+test "a click beside the form doesn't throw away a half-written recipe" {
+  play(() => {
+    tab = open_works().mia.open_tab("/recipes")
+    begin_slip(tab)
+    tab.point_at(css("dialog[open]"), -50.0, 20.0)
+    tab.pointer_down()
+    tab.pointer_up()
+    expect tab.count(css("dialog .ingredient")) == 1 and tab.value("Clay in one batch") == "20"
+  })
+}
