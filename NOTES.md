@@ -54,5 +54,6 @@ Counts:
 - Everyone can read the notes that go with handing in, returning and closing.
 - A weight that's mistyped or not yet saved stops its storekeeper from handing in from any tab of that browser, until it's mended or discarded. Its row stays in view through a search, and its text is kept on the device through a reload.
 - A weight whose save failed, or that came back after a reload, waits for its Save button.
+- Escape or a click beside a dialog asks before it throws away typing. Its Cancel button doesn't.
 - Pasted weights are matched to powders by name. A line that can't be read is listed and left out, and that includes a number with a comma. It also includes one such as 1.250 if the browser's language groups thousands with a point.
 - A manager's first screen adds up the last twelve closed counts. It leaves out any loss that was within the tolerance.

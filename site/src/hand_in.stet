@@ -7,6 +7,7 @@ import widgets/toasts
 import ../../share/weights { kg }
 import ../../src/counts { Sheet }
 import ../../src/weighing
+import ./form_dialog { FormDialog }
 import ./parts { month_name }
 import ./paste_dialog { PasteDialog }
 import ./sheet_table { difference }
@@ -54,7 +55,7 @@ pub view HandInBar(sheet: Sheet) {
 }
 
 view HandInDialog(sheet: Sheet, seen: Seen<Sheet>, on.close) {
-  <dialog.Dialog aria-label="Handing in" on.close={on.close()}>
+  <FormDialog label="Handing in" on.close={on.close()}>
     <form
       on.submit={
         await Server.weighing.hand_in(seen, form)
@@ -71,7 +72,7 @@ view HandInDialog(sheet: Sheet, seen: Seen<Sheet>, on.close) {
         </button>
       </footer>
     </form>
-  </dialog.Dialog>
+  </FormDialog>
 }
 
 // A slipped decimal point usually shows up as the largest difference.

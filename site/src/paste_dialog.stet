@@ -1,9 +1,9 @@
 // Fills in many weights at once, from a spreadsheet.
 import browser
 import calls { Seen }
-import widgets/dialog
 import ../../src/counts { Sheet }
 import ../../src/weighing
+import ./form_dialog { FormDialog }
 import ./pasting
 
 pub view PasteDialog(sheet: Sheet, seen: Seen<Sheet>, on.close) {
@@ -13,7 +13,7 @@ pub view PasteDialog(sheet: Sheet, seen: Seen<Sheet>, on.close) {
   var groups_with_point = NumberFormat(navigator.language).format(1_000_000).has('.')
   live reading = pasting.read(@text, sheet.rows, groups_with_point: @groups_with_point)
 
-  <dialog.Dialog aria-label="Pasting" on.close={on.close()}>
+  <FormDialog label="Pasting" on.close={on.close()}>
     <form
       on.submit={
         await Server.weighing.paste(seen, @reading.weights)
@@ -47,5 +47,5 @@ pub view PasteDialog(sheet: Sheet, seen: Seen<Sheet>, on.close) {
         </button>
       </footer>
     </form>
-  </dialog.Dialog>
+  </FormDialog>
 }

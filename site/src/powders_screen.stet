@@ -8,6 +8,7 @@ import widgets/dialog
 import ../../share/weights { Kg }
 import ../../src/account
 import ../../src/powders { Details, Powder }
+import ./form_dialog { FormDialog }
 import ./layout { Field, Shell }
 import ./parts { Figure }
 
@@ -74,7 +75,7 @@ view PowderTable(listed: [Powder], may_edit: Bool, on.open: Text) {
 view NewPowder(on.close) {
   var draft = Draft<Details>.blank()
 
-  <dialog.Dialog aria-label="New powder" on.close={on.close()}>
+  <FormDialog label="New powder" on.close={on.close()}>
     <form
       edits={edit @draft}
       key={1}
@@ -90,7 +91,7 @@ view NewPowder(on.close) {
         <button class="primary">"Add"</button>
       </footer>
     </form>
-  </dialog.Dialog>
+  </FormDialog>
 }
 
 view PowderEditor(powder: Powder, on.close) {
@@ -109,7 +110,7 @@ view PowderEditor(powder: Powder, on.close) {
     }
   }
 
-  <dialog.Dialog aria-label="Edit the powder" on.close={on.close()}>
+  <FormDialog label="Edit the powder" on.close={on.close()}>
     <form
       edits={edit @draft}
       key={powder.id}
@@ -127,7 +128,7 @@ view PowderEditor(powder: Powder, on.close) {
         <button class="primary">"Save"</button>
       </footer>
     </form>
-  </dialog.Dialog>
+  </FormDialog>
 }
 
 view PowderFields(edit details: Draft<Details>) {

@@ -9,6 +9,7 @@ import ../../share/colors { Color }
 import ../../share/weights { Kg, kg }
 import ../../src/powders { Powder }
 import ../../src/recipes { Details, Recipe }
+import ./form_dialog { FormDialog }
 import ./layout { Field }
 import ./parts { Tile }
 
@@ -19,7 +20,7 @@ pub fn powder_name(stock: [Powder], id: Str) -> Text {
 pub view NewRecipe(stock: [Powder], on.close) {
   var draft = Draft<Details>.blank()
 
-  <dialog.Dialog aria-label="New recipe" on.close={on.close()}>
+  <FormDialog label="New recipe" on.close={on.close()}>
     <form
       edits={edit @draft}
       key={1}
@@ -35,7 +36,7 @@ pub view NewRecipe(stock: [Powder], on.close) {
         <button class="primary">"Add"</button>
       </footer>
     </form>
-  </dialog.Dialog>
+  </FormDialog>
 }
 
 pub view RecipeEditor(recipe: Recipe, stock: [Powder], on.close) {
@@ -50,7 +51,7 @@ pub view RecipeEditor(recipe: Recipe, stock: [Powder], on.close) {
     }
   }
 
-  <dialog.Dialog aria-label="Edit the recipe" on.close={on.close()}>
+  <FormDialog label="Edit the recipe" on.close={on.close()}>
     <form
       edits={edit @draft}
       key={recipe.id}
@@ -67,7 +68,7 @@ pub view RecipeEditor(recipe: Recipe, stock: [Powder], on.close) {
         <button class="primary">"Save"</button>
       </footer>
     </form>
-  </dialog.Dialog>
+  </FormDialog>
 }
 
 view RecipeFields(edit details: Draft<Details>, stock: [Powder]) {

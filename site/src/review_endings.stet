@@ -1,9 +1,9 @@
 // The two ways in which a review ends.
 import calls { Seen }
-import widgets/dialog
 import ../../share/weights { kg }
 import ../../src/decisions
 import ../../src/reviews { Review, Turn }
+import ./form_dialog { FormDialog }
 import ./parts { month_name }
 import ./totals
 
@@ -39,7 +39,7 @@ pub view EndingBar(review: Review, turn: Seen<Turn>) {
 view CloseDialog(review: Review, turn: Seen<Turn>, on.close) {
   live surplus = totals.surplus(review.left)
 
-  <dialog.Dialog aria-label="Closing" on.close={on.close()}>
+  <FormDialog label="Closing" on.close={on.close()}>
     <form on.submit={await Server.decisions.close(turn, form)}>
       <h2>"Accept {kg(totals.missing(review.left))} as losses?"</h2>
       <p>
@@ -56,11 +56,11 @@ view CloseDialog(review: Review, turn: Seen<Turn>, on.close) {
         <button class="primary">"Close the count"</button>
       </footer>
     </form>
-  </dialog.Dialog>
+  </FormDialog>
 }
 
 view ReturnDialog(review: Review, turn: Seen<Turn>, on.close) {
-  <dialog.Dialog aria-label="Returning" on.close={on.close()}>
+  <FormDialog label="Returning" on.close={on.close()}>
     <form on.submit={await Server.decisions.send_back(turn, form)}>
       <h2>"Return {month_name(review.turn.month)}?"</h2>
       if not review.accepted.is_empty() {
@@ -78,5 +78,5 @@ view ReturnDialog(review: Review, turn: Seen<Turn>, on.close) {
         <button class="primary">"Return it"</button>
       </footer>
     </form>
-  </dialog.Dialog>
+  </FormDialog>
 }
