@@ -40,7 +40,8 @@ About every change that the server can save (src/state.stet). These are also che
 - A powder that has a weight on the open count isn't removed.
 - Only one count is open at a time.
 - What was handed in stays as it is until it's returned, a closed count never changes, and a history is only added to, unless its count is discarded before the hand-in.
-- Every decision adds to the history, and after a hand-in the history's last line names whoever made it.
+- A count is only returned from review, and one that has been handed in never becomes one that can be discarded.
+- Every decision adds to the history, and a hand-in's line there names whoever handed it in. That a decision's line names the right manager is only tested.
 - Only a manager changes powders or recipes, or decides on a count. A manager never changes a count's weights.
 - Nobody accepts a batch or the losses on a count that they ever handed in. That goes by account, and says nothing of who typed the weights.
 

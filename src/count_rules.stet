@@ -14,6 +14,16 @@ pub fn leaves_one_open(before: State, after: State) -> Bool {
   )
 }
 
+// Only a count that's `:counting` can be discarded, so none may return to that after a hand-in. The
+// other rules say where a hand-in, a closing and a discard may start from.
+pub fn follows_stages(before: State, after: State) -> Bool {
+  after.counts.all_changes(before.counts, (_, was, now) => match now?.status {
+    some(:counting) => was is none or was?.status == :counting
+    some(:returned) => was?.status == :in_review or was?.status == :returned
+    else => true
+  })
+}
+
 // A return drops the lines, but keeps the entries that they were made from.
 pub fn keeps_weights(before: State, after: State) -> Bool {
   after.counts.all_changes(before.counts, (_, was, now) => {

@@ -162,6 +162,12 @@ pub State is saved_state.Stored {
       accepts_whole_batches(before, after),
     )
     proved require kept_recipes
+
+    kept_stages = tx.keeps_rule(
+      "a count only moves on to its next stage",
+      count_rules.follows_stages(before, after),
+    )
+    proved require kept_stages
   }
 
   // A release also tests this on all of the rows that it starts with, against an empty `before`.

@@ -243,3 +243,19 @@ test "every decision adds to its count's history" {
     current.findings.put(march, secret(Findings { accepted: [batches_of("silica", 1)] }))
   }) == rule
 }
+
+// Otherwise it could be discarded, along with the record of who had handed it in.
+test "a count that has been handed in never goes back to being a new one" {
+  rule = "a count only moves on to its next stage"
+  expect broken_by_edit(:returned, "sam", count => { count.status = :counting }) == rule
+  expect broken_by_edit(:returned, "mia", count => { count.status = :counting }) == rule
+}
+
+test "only a count that's in review is returned" {
+  rule = "a count only moves on to its next stage"
+  expect broken_by_edit(:counting, each("sam", "mia"), count => decide(edit count, :returned))
+    == rule
+  expect broken_rule(State {}, "sam", current => current.counts.put(march, Count {
+    status: :returned,
+  })) == rule
+}
