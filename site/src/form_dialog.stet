@@ -6,12 +6,13 @@ pub view FormDialog(label: Str, on.close, children: view()) {
   var has_typing = false
 
   fn dismiss() {
-    if not @has_typing or await dialog.confirm(
-      "Throw away what you've typed?",
-      accept: "Throw it away",
-      decline: "Keep it",
-      is_destructive: true,
-    ) {
+    if not @has_typing
+        or await dialog.confirm(
+          "Throw away what you've typed?",
+          accept: "Throw it away",
+          decline: "Keep it",
+          is_destructive: true,
+        ) {
       await on.close()
     }
   }

@@ -35,7 +35,10 @@ pub view WeightField(month: Month, powder_id: Str, name: Str, column: Column, we
 // Whether this browser has typing for a powder that the server doesn't. A draft may be another
 // tab's, or be for a row that hasn't been drawn since a reload.
 pub fn is_unsaved(powder_id: Str) -> Bool {
-  Column.all.any(column => form_state.is_dirty(form_id(powder_id, column)) or drafts.exists(draft_name(powder_id, column)))
+  Column.all.any(
+    column => form_state.is_dirty(form_id(powder_id, column))
+      or drafts.exists(draft_name(powder_id, column))
+  )
 }
 
 fn form_id(powder_id: Str, column: Column) -> HtmlName { "weight-{column.name}-{powder_id}" }
