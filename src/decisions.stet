@@ -108,6 +108,15 @@ export mutation undo(user: User, edit db: State, now: Now, seen: Seen<Turn>, fin
         finding.id == finding_id
       })
 
+  // The batch that was named goes, and the others stay as they were.
+  spec earlier = (old db).saved_findings(seen.value.month).accepted
+  claim if succeeds {
+    later = db.saved_findings(seen.value.month).accepted
+    any at in 0..earlier.size {
+      earlier[at].id == finding_id and identical(later[..], (earlier[..at] + earlier[at + 1..])[..])
+    }
+  }
+
   month = seen.value.month
   var count = count_to_decide(user, db, month)
   access.check_impartial(user, count)
@@ -148,6 +157,9 @@ export mutation send_back(user: User, edit db: State, now: Now, seen: Seen<Turn>
 export mutation close(user: User, edit db: State, now: Now, seen: Seen<Turn>, note: Note) {
   claim succeeds == may_settle(user, old db, seen.value)
   claim if succeeds { db.counts.row(seen.value.month)?.status == :closed }
+
+  // No batch that was accepted turns into a loss.
+  claim identical(db.saved_findings(seen.value.month), (old db).saved_findings(seen.value.month))
 
   month = seen.value.month
   var count = count_to_decide(user, db, month)
