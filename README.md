@@ -31,6 +31,7 @@ About what a manager is sent (src/reviews.stet, against share/matching_rules.ste
 About a manager's decisions (src/decisions.stet):
 - A decision from a screen that has missed another decision or a hand-in is refused, and so is a batch whose recipe has different weights from those that were shown.
 - An up-to-date manager who never handed the count in can accept any number of batches up to what's suggested, take one back, or close the count. Any up-to-date manager can return it, with a reason.
+- No more batches are accepted than are suggested.
 - Accepting saves exactly the batches that were asked for, beside those that were there, and adds exactly their ingredients to what's been used.
 - Taking a batch back removes that one and no other, and closing a count keeps them all.
 

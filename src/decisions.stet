@@ -55,6 +55,11 @@ export mutation accept(
 ) {
   claim if succeeds { may_settle(user, old db, seen.value) }
 
+  // So no batch is accepted that only fits in the tolerance, and explains nothing.
+  claim if succeeds {
+    is_offered(old db, seen.value.month, seen_glaze.value, batches)
+  }
+
   // The rules would all hold if every batch were refused, so this says that no suggested one is.
   claim if may_settle(user, old db, seen.value)
       and is_offered(old db, seen.value.month, seen_glaze.value, batches) {

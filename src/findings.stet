@@ -106,6 +106,12 @@ pub fn Findings.accept(
   }
 
   claim if result {
+    any best: Int {
+      batches <= best and is_best(glaze.formula, best, shortages_left(lines, old @accepted))
+    }
+  }
+
+  claim if result {
     @accepted.last() is some(added)
       and added.recipe_id == glaze.recipe_id
       and added.name == glaze.name
