@@ -54,7 +54,7 @@ About what a storekeeper can learn (src/privacy.stet and src/access.stet):
 - Whatever recipes and batches are saved, a storekeeper gets the same reply or refusal from each query about counts, powders, recipes or their own account. Starting, weighing, pasting, discarding and handing in give the same answer too, and save the same count.
 - Accepting a batch or taking one back also adds to the count's history. That makes no difference to the sheet, the history or the count's summary that a storekeeper sees. That it makes none to their other calls is only tested.
 
-These cover the calls that privacy.stet lists. They say nothing of timing, and an open page is prompted to refresh after a change, so a storekeeper who watches their network could tell that someone has saved something.
+These cover the calls that privacy.stet lists. They say nothing of timing. That a manager's call doesn't copy a secret to where a storekeeper can read it is only tested, and so is that a storekeeper's open page is sent nothing when a batch is accepted.
 
 ## What's only tested
 `stet test --thorough --scripts` runs the tests.

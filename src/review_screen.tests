@@ -166,6 +166,22 @@ test "someone who was promoted after handing in is only offered a return" {
   })
 }
 
+test "a storekeeper's open page is sent nothing when a batch is accepted or a recipe is added" {
+  play(() => {
+    works = works_in_review()
+    sam = works.sam.open_tab(each(address, "/"))
+    wait(3s)
+    received = sam.received_text()
+    works.mia.send(works.accepting("Celadon", 1))
+    works.add_recipe("Slip", [("Clay", 6)])
+    wait(8s)
+    expect sam.received_text() == received
+
+    works.mia.send(Server.decisions.close(works.turn(), ""))
+    expect becomes_true(15s, () => sam.is_visible("Closed"))
+  })
+}
+
 data Correction { powder: Text, reason: Text, change: Kg }
 
 Correction is csv.Csv {
