@@ -3,12 +3,17 @@
 ## Open questions
 The brief is silent on these. Each has the answer that the app uses today.
 
-- **Where do book weights come from?** From a stock book that's kept elsewhere. Storekeepers copy them onto the count, and a closed count lists the corrections to post there. If nobody posts them, the same shortage comes back next month, and the app can't tell.
+- **Where do book weights come from?** From a stock book that's kept elsewhere. Storekeepers copy them onto the count, and a closed count lists the corrections to post there. If nobody posts them, the same shortage comes back next month, and the same batches can be accepted again. The app can't tell, unless it's also given deliveries and recorded batches.
 - **Is there one weighing tolerance?** Each powder has its own, since cobalt isn't weighed on the same scale as silica.
 - **Does each accepted batch get the tolerance afresh?** No. All of a count's batches share it, or enough small batches could explain powder that was never missing.
 - **What's the shortage of a powder that's over its book weight?** Less than nothing, so a surplus uses up the tolerance.
-- **Can a manager be kept from counting?** Only by account. A manager may invite storekeepers, so could invite a second address of their own. Every manager can see the list of accounts.
-- **May someone who entered weights, but didn't hand them in, settle that count once promoted?** Yes. The app records who hands a count in, and not who typed each weight.
+- **Can a manager be kept from counting?** Only by account. A manager may invite storekeepers, so could invite a second address of their own. Every manager can see the list of accounts. The alternative is that only admins invite.
+- **May someone who entered weights, but didn't hand them in, settle that count once promoted?** Yes. The app records who hands a count in, and not who typed each weight. It could record both, and bar them too.
+- **May a manager loosen a tolerance while a count is open?** Yes, until the hand-in and again after a return, and the history doesn't show it. A loose one lets more batches fit, and keeps a loss out of the twelve-count summary. The alternative is to fix the tolerances when a count starts.
+- **May a recipe that's written or edited during a review be accepted in it?** Yes, so a manager can write one that matches any shortage, and the history doesn't show that it's new. The alternative is to try only the recipes that were saved at the hand-in.
+- **Who may read the corrections file?** Only managers can download it, but it has each batch's name and weights, so whoever posts it learns those recipes. The alternative is one total for each powder.
+- **Should one storekeeper's unsaved weight stop another's hand-in?** It doesn't, since the server can't see it. Its author is shown what they typed afterward. The alternative is that each storekeeper signs the count off.
+- **What if a count is handed in under the wrong month?** It stays there, and no earlier month can be counted. The alternative is to let a manager move it.
 - **May storekeepers see recipes?** No. Recipes are the firm's secret, and whoever knows one could make a theft look like a forgotten batch.
 
 ## Rules that must always hold
@@ -16,7 +21,7 @@ Who may see and do what:
 - Only people who were invited can sign in, and a visitor sees nothing.
 - A **storekeeper** starts a count, enters its weights and hands it in. They see the powders, every count's weights, and why a count was returned.
 - A storekeeper never sees a recipe, a suggestion, an accepted batch or the losses that are left after one.
-- A **manager** sees everything, keeps the powders and recipes, decides on counts, and invites storekeepers. A manager never enters or changes a weight.
+- A **manager** sees everything, keeps the powders and recipes, decides on counts, and invites, disables and enables storekeepers. A manager never enters or changes a weight.
 - An **admin** is a manager who also gives out roles.
 - Nobody accepts a batch or the losses on a count that they ever handed in, even after a promotion, and even if it was returned and someone else handed it in again.
 

@@ -47,7 +47,7 @@ About every change that the server can save (src/state.stet). These are also che
 - Only a manager changes powders or recipes, or decides on a count. A manager never changes a count's weights.
 - Nobody accepts a batch or the losses on a count that they ever handed in. That goes by account, and says nothing of who typed the weights.
 
-Those cover this build's changes, and take the store's word for what it saves. Of rows that an earlier release saved, only the first line is checked, at the start.
+Those cover this build's changes, and take the store's word for what it saves. Of rows that an earlier release saved, only the first line is checked, at the start. The two lines about the open count find it by an index, as the code does, and that the index lists every open count is only tested.
 
 About what a storekeeper can learn (src/privacy.stet and src/access.stet):
 - Only a manager's call, or the store's rules, can unwrap a saved recipe or batch.
@@ -63,7 +63,7 @@ These cover the calls that privacy.stet lists. They say nothing of timing. That 
 - Which months can be counted, that a weight is saved as it was typed, and that a complete count can be handed in.
 - Refusing a hand-in, a paste or an edit from an out-of-date screen.
 - Signing in, invitations, and who may call what, apart from the above.
-- Everything on the page, including its totals, pasting, the corrections file and the twelve-count summary, and that a mistyped weight stops the hand-in. The server can't see such a weight, so it doesn't stop a colleague.
+- Everything on the page, including its totals, pasting, the corrections file and the twelve-count summary, and that a mistyped weight stops the hand-in. The server can't see such a weight, so it doesn't stop a colleague, or another device.
 
 ## The code
 - share/matching.stet tries recipes against shortages. Start there. matching_rules.stet says what its answers have to be.
