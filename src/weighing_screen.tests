@@ -64,12 +64,26 @@ test "a manager can watch a count, and a storekeeper can discard it" {
     works = open_works()
     works.weigh_everything(march)
     mia = works.mia.open_tab("/counts/2027-03")
-    expect mia.count(css("td input")) == 0 and not mia.is_visible("Discard")
+    expect mia.count(css("td input")) == 0 and not mia.is_visible("Discard the count")
 
     sam = works.sam.open_tab("/counts/2027-03")
-    sam.click("Discard")
+    sam.click("Discard the count")
     sam.click("Discard it")
     expect sam.address() == "/" and sam.is_visible("Start the count")
+  })
+}
+
+test "after a reload, the only button called Discard drops just the mistyped weight" {
+  play(() => {
+    works = open_works()
+    works.weigh_everything(march)
+    (sheet, tab) = (works.sheet(march), works.sam.open_tab("/counts/2027-03"))
+    tab.type("Clay, counted weight", "8o")
+    tab.reload()
+    expect tab.texts(css("button")).filter(label => label.contains("Discard"))
+      == ["Discard the count", "Discard"]
+    tab.click("Discard")
+    expect tab.value("Clay, counted weight") == "83.900" and works.sheet(march) == sheet
   })
 }
 

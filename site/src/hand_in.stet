@@ -39,7 +39,7 @@ pub view HandInBar(sheet: Sheet) {
       <small class="muted">"Each weight is saved when you leave its box."</small>
     </div>
     if sheet.status is :counting {
-      <button class="ghost" on.click={await discard()}>"Discard"</button>
+      <button class="ghost" on.click={await discard()}>"Discard the count"</button>
     }
     <button on.click={@is_pasting = true}>"Paste weights"</button>
     <button class="primary" disabled={@weighed < sheet.rows.size} on.click={@is_asking = true}>
