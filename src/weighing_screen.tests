@@ -1,3 +1,4 @@
+import calls { Seen }
 import test_tabs { BrowserTab, css, open_blank_tab }
 import server/scenarios { becomes_true, kill, start, wait }
 import ./account { sign_in_by_form }
@@ -5,6 +6,7 @@ import ./helpers { march, open_works, rows_of }
 import ./main { play }
 import ./people { invited }
 import ./counts
+import ./decisions
 import ./weighing
 
 with scenarios, test_tabs
@@ -86,6 +88,62 @@ test "after a reload, the only button called Discard drops just the mistyped wei
     expect tab.value("Clay, counted weight") == "83.900" and works.sheet(march) == sheet
   })
 }
+
+test "when a colleague hands the count in, a notice says which weight it went without" {
+  play(() => {
+    works = open_works()
+    works.weigh_everything(march)
+    (tab, sue) = (works.sam.open_tab("/counts/2027-03"), invited("sue").0)
+    tab.type("Clay, counted weight", "8o")
+    if each(false, true) { tab.reload() }
+    expect notices(tab).is_empty()
+
+    sue.send(Server.weighing.hand_in(Seen.of(works.sheet(march)), ""))
+    expect becomes_true(15s, () => tab.is_visible("In review"))
+    if each(false, true) { tab.reload() }
+    expect notices(tab)
+      == ["This count was handed in without what you typed.", "Clay, counted weight: “8o”"]
+    expect tab.screen().split_text("8o").list().size == 2
+    expect tab.bounding_box(css("h1")).y < tab.bounding_box(css(".left-out")).y
+
+    tab.click("Discard")
+    expect notices(tab).is_empty() and not tab.screen().contains("8o")
+  })
+}
+
+test "a weight that was left out is back in its field if the count is returned" {
+  play(() => {
+    works = open_works()
+    works.weigh_everything(march)
+    tab = works.sam.open_tab("/counts/2027-03")
+    tab.type("Clay, counted weight", "8o")
+    works.hand_in(march)
+    expect becomes_true(15s, () => not notices(tab).is_empty())
+    works.mia.send(Server.decisions.send_back(works.turn(), "Weigh the clay again."))
+    expect becomes_true(15s, () => tab.is_visible("Returned"))
+    expect notices(tab).is_empty() and tab.value("Clay, counted weight") == "8o"
+  })
+}
+
+test "a weight whose reply was lost isn't said to have been left out" {
+  play(() => {
+    works = open_works()
+    works.weigh_everything(march)
+    tab = works.sam.open_tab("/counts/2027-03")
+    tab.set_network(:lost_reply(1_000))
+    tab.type("Clay, counted weight", "70")
+    tab.press("tab")
+    wait(each(2s, 1m))
+    works.hand_in(march)
+    tab.set_network(:ok)
+    if each(false, true) { tab.reload() }
+    expect becomes_true(1m, () => tab.is_visible("In review"))
+    expect works.sheet(march).rows[0].counted == some(70)
+    expect not tab.is_visible("This count was handed in without what you typed.")
+  })
+}
+
+fn notices(tab: BrowserTab) -> List<Text> { tab.texts(css(".left-out.alert :is(strong, p)")) }
 
 test "on a long count, a mistyped weight is still noticed after scrolling away from it" {
   set_time_limit(120s)

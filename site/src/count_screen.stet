@@ -9,6 +9,7 @@ import ./layout { Shell }
 import ./parts { StatusBadge, month_name }
 import ./review { ReviewPanel }
 import ./sheet_table { SheetTable }
+import ./unsaved_weights { UnsavedWeights }
 
 view CountScreen(month: Month) at "/counts/{month}" in Shell {
   live sheet = await Server.counts.sheet(month)
@@ -20,6 +21,7 @@ view CountScreen(month: Month) at "/counts/{month}" in Shell {
   <header>
     <div class="row"><h1>{month_name(month)}</h1><StatusBadge status={@sheet.status}/></div>
   </header>
+  <UnsavedWeights sheet={@sheet}/>
   if @sheet.status is :returned and @history.last() is some(last) {
     <p class="alert warning">"{last.who} returned this count: “{last.note}”"</p>
   }

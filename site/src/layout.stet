@@ -69,7 +69,11 @@ pub view Shell(children: view()) in Layout {
         <menus.MenuItem on.click={Server.sign_out("/")}>"Sign out"</menus.MenuItem>
       </menus.Menu>
     </header>
-    <main class="flow"><drafts.UnsavedDrafts/>children()</main>
+    <main class="flow">
+      // A count's screen lists its own, under its title.
+      if router.segments().first() != "counts" { <drafts.UnsavedDrafts/> }
+      children()
+    </main>
   </div>
 }
 
