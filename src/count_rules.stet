@@ -89,21 +89,39 @@ pub fn keeps_history(before: State, after: State) -> Bool {
   })
 }
 
-// A screen is known to be out of date by the length of the history.
+pub fn records_tolerances(before: State, after: State, user_id: Str) -> Bool {
+  after.powders.all_changes(before.powders, (_, was, now) => {
+    (some(earlier), some(later)) = (was, now) else return true
+    if later.tolerance == earlier.tolerance { return true }
+    month = before.open_month() else return true
+    (some(old_count), some(count)) = (before.counts.get(month), after.counts.get(month))
+      else return false
+    count.history.size > old_count.history.size
+      and count.history.last() is some(event)
+      and event.user_id == user_id
+      and event.step == :changed_tolerance(later.name, earlier.tolerance, later.tolerance)
+  })
+}
+
+// A screen is known to be out of date by the number of turns in the history.
 pub fn records_decisions(before: State, after: State) -> Bool {
   by_batches = after.findings.all_changes(
     before.findings,
-    (month, _, _) => has_new_event(before.counts.get(month), after.counts.get(month)),
+    (month, _, _) => has_new_turn(before.counts.get(month), after.counts.get(month)),
   )
-  by_status = after.counts.all_changes(
-    before.counts,
-    (_, was, now) => was?.status != :in_review or has_new_event(was, now),
-  )
+  by_status = after.counts.all_changes(before.counts, (_, was, now) => {
+    if was?.status != :in_review { return true }
+    if now?.status == :in_review { has_new_event(was, now) } else { has_new_turn(was, now) }
+  })
   by_batches and by_status
 }
 
 fn has_new_event(was: Count?, now: Count?) -> Bool {
   (now?.history.size else 0) > (was?.history.size else 0)
+}
+
+fn has_new_turn(was: Count?, now: Count?) -> Bool {
+  (now?.turns() else 0) > (was?.turns() else 0)
 }
 
 pub fn keeps_closed_counts(before: State, after: State) -> Bool {

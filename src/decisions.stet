@@ -18,7 +18,7 @@ spec fn may_decide(user: User, db: State, turn: Turn) -> Bool {
   user.role >= Role.manager.rank()
     and db.counts.row(turn.month) is some(count)
     and count.status is :in_review
-    and turn.number == count.history.size
+    and turn.number == count.turns()
 }
 
 // They also never handed that count in.

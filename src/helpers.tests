@@ -5,6 +5,7 @@ import server/scenarios { TestClient }
 import ../share/weights { Portion, Weight, kg }
 import ./counts { Sheet }
 import ./decisions
+import ./overview
 import ./people { invited }
 import ./powders
 import ./recipes { Ingredient }
@@ -44,6 +45,17 @@ pub fn Works.add_powder(self, name: Name, tolerance: Weight) {
 pub fn Works.powder(self, name: Str) -> powders.Powder {
   @mia.send(Server.powders.list()).first_where(it => it.details.name == name)
     else panic("no such powder")
+}
+
+pub fn Works.edit_powder(self, name: Str, make_edit: fn(edit powders.Details)) {
+  powder = @powder(name)
+  var details = copy powder.details
+  make_edit(edit details)
+  _ = @mia.send(Server.powders.update(powder.id, Edit.of(powder.details, details)))
+}
+
+pub fn Works.set_tolerance(self, name: Str, tolerance: Weight) {
+  @edit_powder(name, details => { details.tolerance = tolerance })
 }
 
 pub fn Works.add_recipe(self, name: Name, parts: [(Text, Portion)]) {
@@ -107,6 +119,14 @@ pub fn Works.accepting(self, name: Str, batches: Int, month: Month = march) -> E
 }
 
 pub fn Works.turn(self, month: Month = march) -> Seen<reviews.Turn> { Seen.of(@review(month).turn) }
+
+pub fn Works.close(self, month: Month = march) {
+  @mia.send(Server.decisions.close(@turn(month), ""))
+}
+
+pub fn history_of(reader: TestClient, month: Month = march) -> List<Text> {
+  reader.send(Server.overview.history(month)).map(it => "{it.who} {it.what}")
+}
 
 // Reads a table back from the page, with a bar between the cells that aren't blank.
 pub fn rows_of(tab: BrowserTab, label: Str) -> List<Text> {

@@ -1,7 +1,7 @@
 // The list of counts, and what has happened to each.
 import server/backend { User }
 import server/store
-import ../share/weights { Kg }
+import ../share/weights { Kg, kg }
 import ./access
 import ./counts
 import ./findings { Findings }
@@ -26,7 +26,7 @@ pub fn summary(db: State, month: Month, count: Count) -> Summary {
   }
 }
 
-pub data Happening { who: Text, what: Text, at: Moment, note: Text, is_hand_in: Bool }
+pub data Happening { who: Text, what: Text, at: Moment, note: Text, is_hand_in: Bool, is_return: Bool }
 
 // Oldest first. A storekeeper isn't told about batches.
 export query history(user: User, db: State, month: Month) -> List<Happening> {
@@ -49,6 +49,7 @@ fn happenings(
     at: event.at,
     note: event.note,
     is_hand_in: event.step is :handed_in,
+    is_return: event.step is :returned,
   }))
 }
 
@@ -60,6 +61,7 @@ fn describe(step: Step, found: Findings) -> Text? {
     :undone(id) => "took back {try title_of(found, id)}"
     :returned => "returned it"
     :closed => "closed it"
+    :changed_tolerance(powder, was, now) => "changed {powder}'s tolerance from {kg(was)} to {kg(now)}"
   }
 }
 

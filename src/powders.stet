@@ -1,10 +1,10 @@
 // The raw materials that are counted each month.
 import calls { Edit, Seen }
 import unicode
-import server/backend { Tx, User }
+import server/backend { Now, Tx, User }
 import ../share/weights { Weight }
 import ./access
-import ./saved_count { Entry }
+import ./saved_count { Entry, Event, Step }
 import ./state { Name, State }
 
 pub data Details { name: Name, tolerance: Weight }
@@ -44,11 +44,27 @@ export mutation add(user: User, edit db: State, edit tx: Tx, details: Details) -
   id
 }
 
-export mutation update(user: User, edit db: State, id: Text, change: Edit<Details>) -> Details {
+export mutation update(
+  user: User,
+  edit db: State,
+  now: Now,
+  id: Text,
+  change: Edit<Details>,
+) -> Details {
   access.permit(user, :keep_powders)
-  details = change.over(find(db, id).details)
+  earlier = find(db, id).details
+  details = change.over(earlier)
   check_name_is_free(db, id, details.name)
   db.powders.put(id, state.Powder { name: details.name, tolerance: details.tolerance })
+  if details.tolerance != earlier.tolerance and db.open_month() is some(month) {
+    step = Step.changed_tolerance(details.name, earlier.tolerance, details.tolerance)
+    _ = db.counts.update(month, count => count.history.push(Event {
+      step,
+      user_id: user.id,
+      at: now,
+    }))
+  }
+
   details
 }
 

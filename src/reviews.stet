@@ -13,7 +13,7 @@ import ./state { Recipe, State }
 // Every decision on a count starts a new turn, so one that's made on an old screen can be refused.
 pub data Turn { month: Month, number: Int }
 
-pub fn turn_of(month: Month, count: Count) -> Turn { Turn { month, number: count.history.size } }
+pub fn turn_of(month: Month, count: Count) -> Turn { Turn { month, number: count.turns() } }
 
 pub fn glaze_of(recipe_id: Str, recipe: Recipe) -> Glaze {
   Glaze { recipe_id, name: recipe.name, color: recipe.color, formula: recipe.formula }
@@ -34,7 +34,7 @@ export query get(user: User, db: State, month: Month) -> Review {
   claim succeeds == (user.role >= Role.manager.rank() and db.counts.row(month) is not none)
 
   claim if succeeds {
-    result.turn.month == month and db.counts.row(month)?.history.size == result.turn.number
+    result.turn.month == month and db.counts.row(month)?.turns() == result.turn.number
   }
 
   // It starts from the saved weights, less the saved batches.

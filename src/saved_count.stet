@@ -24,6 +24,7 @@ pub type Step =
   | undone(finding_id: Text)
   | returned
   | closed
+  | changed_tolerance(powder: Text, was: Weight, now: Weight)  // `powder` is its name at the time.
 
 pub fn Step.is_about_batch(self) -> Bool { self is :accepted(_) | :undone(_) }
 
@@ -39,6 +40,11 @@ pub data Count {
 
 // That field named only the latest hand-in. The history has always had all of them.
 pub Count is store.Row { removed = ["handed_in_by"] }
+
+// A count that's in review keeps its tolerances, so a new one doesn't put a screen out of date.
+pub fn Count.turns(self) -> Int {
+  @history.count(event => event.step is not :changed_tolerance(_, _, _))
+}
 
 // A surplus of one powder doesn't make up for a shortage of another.
 pub fn Count.total_short(self) -> Kg {

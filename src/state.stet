@@ -55,6 +55,10 @@ pub CountIndexes is store.Indexes<Month, Count> {
 
 pub fn State.open_counts(self) -> Int { @counts.count_by(it => it.stage, "open") }
 
+pub fn State.open_month(self) -> Month? {
+  @counts.all_with_key(it => it.stage, "open").keys().first()
+}
+
 pub spec fn State.saved_recipe(self, id: Str) -> Recipe? {
   if @recipes.row(id) is some(stored) { inside(stored) } else { none }
 }
@@ -168,6 +172,12 @@ pub State is saved_state.Stored {
       count_rules.follows_stages(before, after),
     )
     proved require kept_stages
+
+    kept_tolerances = tx.keeps_rule(
+      "a change of tolerance is in the open count's history",
+      count_rules.records_tolerances(before, after, tx.user_id),
+    )
+    proved require kept_tolerances
   }
 
   // A release also tests this on all of the rows that it starts with, against an empty `before`.

@@ -239,6 +239,11 @@ test "every decision adds to its count's history" {
   (rule, status) =
     ("every decision adds to its count's history", each(Status.returned, Status.closed))
   expect broken_by_edit(:in_review, "mia", count => { count.status = status }) == rule
+  expect broken_by_edit(:in_review, "mia", count => {
+    count.status = status
+    count.history.push(event(:changed_tolerance("Silica", 0.5, 9), "mia"))
+  }) == rule
+
   expect broken_rule(with_count(:in_review), "mia", current => {
     current.findings.put(march, secret(Findings { accepted: [batches_of("silica", 1)] }))
   }) == rule
@@ -258,4 +263,27 @@ test "only a count that's in review is returned" {
   expect broken_rule(State {}, "sam", current => current.counts.put(march, Count {
     status: :returned,
   })) == rule
+}
+
+test "a change of tolerance is in the open count's history" {
+  rule = "a change of tolerance is in the open count's history"
+  open = with_count(each(Status.counting, Status.returned, Status.in_review))
+  expect broken_by_loosening(open, [event(:changed_tolerance("Silica", 0.5, 9), "mia")]) is none
+  expect broken_by_loosening(with_count(:closed), []) is none
+  expect broken_by_loosening(open, []) == rule
+  for wrong in [
+    event(:changed_tolerance("Silica", 0.5, 9), "max"),
+    event(:changed_tolerance("Silica", 0.5, 1), "mia"),
+    event(:changed_tolerance("Silica", 8, 9), "mia"),
+    event(:changed_tolerance("Talc", 0.5, 9), "mia"),
+  ] {
+    expect broken_by_loosening(open, [wrong]) == rule
+  }
+}
+
+fn broken_by_loosening(before: State, events: [Event]) -> Text? {
+  broken_rule(before, "mia", current => {
+    current.powders.put("silica", Powder { name: "Silica", tolerance: 9 })
+    _ = current.counts.update(march, count => count.history.extend(events))
+  })
 }

@@ -22,7 +22,7 @@ view CountScreen(month: Month) at "/counts/{month}" in Shell {
     <div class="row"><h1>{month_name(month)}</h1><StatusBadge status={@sheet.status}/></div>
   </header>
   <UnsavedWeights sheet={@sheet}/>
-  if @sheet.status is :returned and @history.last() is some(last) {
+  if @sheet.status is :returned and @history.last_where(it => it.is_return) is some(last) {
     <p class="alert warning">"{last.who} returned this count: “{last.note}”"</p>
   }
   if @sheet.status is :in_review
