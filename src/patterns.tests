@@ -1,6 +1,6 @@
 import test_tabs { css }
 import server/scenarios
-import ./helpers { february, march, open_works, rows_of }
+import ./helpers { february, march, open_works, rows_of, works_in_review }
 import ./main { play }
 import ./saved_count { Month }
 import ./decisions
@@ -31,6 +31,9 @@ test "a manager sees the batches and losses of the closed counts, added up" with
       "Feldspar", "In 2 counts", "16.4 kg", "Silica", "In 2 counts", "15.4 kg", "Clay",
       "In 1 count", "3.1 kg", "Cobalt", "In 1 count", "0.2 kg",
     ]
+
+    // That's January's clay. February's cobalt was all explained, and March is still open.
+    expect tab.is_visible("0.1 kg was lost within the tolerance.")
     expect rows_of(tab, "Counts") == [
       "March 2027 | In review | 60.200",
       "February 2027 | Closed | 60.200",
@@ -46,10 +49,36 @@ test "only the last twelve counts are added up" {
     for month in (Month { year: 2026, month: 3 }).through(march) {
       works.weigh_everything(month)
       if month == march { works.enter(month, "Feldspar", :counted, 370.3) }
+      works.enter(month, "Cobalt", :counted, 1.99)
       works.hand_in(month)
       works.mia.send(Server.decisions.close(works.turn(month), ""))
     }
 
     expect works.mia.send(Server.patterns.recent()).lost[0].weight == 345.4  // 11 × 28.7 + 29.7
+    expect works.mia.send(Server.patterns.recent()).tolerated == 0.12
+  })
+}
+
+test "a surplus doesn't reduce what was lost within the tolerance" with test_tabs {
+  play(() => {
+    works = works_in_review()
+    works.set_tolerance("Clay", 0.05)
+    works.mia.send(works.accepting("Celadon", 2))
+    works.mia.send(works.accepting("Blue", 1))
+    works.close()
+
+    // Silica is left 0.2 short, feldspar 0.3 over, and clay 0.1 short with its tolerance of 0.2.
+    tab = works.mia.open_tab("/")
+    expect tab.count(css(".lost li")) == 0
+      and tab.is_visible("0.3 kg was lost within the tolerance.")
+  })
+}
+
+test "if no loss was within the tolerance, the summary gives no total" with test_tabs {
+  play(() => {
+    works = works_in_review()
+    works.close()
+    tab = works.mia.open_tab("/")
+    expect tab.count(css(".lost li")) == 4 and tab.count(css(".tolerated")) == 0
   })
 }

@@ -12,7 +12,8 @@ import ./powders
 
 with scenarios
 
-test "a tolerance that was loosened for a count is in its history for everyone" with test_tabs {
+test "a tolerance that was loosened for a count shows in its history and in the summary"
+    with test_tabs {
   play(() => {
     works = open_works()
     works.weigh_everything(march)
@@ -37,6 +38,10 @@ test "a tolerance that was loosened for a count is in its history for everyone" 
         "mia closed it",
       ]
     }
+
+    summary = works.mia.open_tab("/")
+    expect summary.count(css(".lost li")) == 0
+      and summary.is_visible("60 kg was lost within the tolerance.")
   })
 }
 

@@ -1,5 +1,5 @@
 // The glazes that keep going unrecorded, and the powders that keep going missing.
-import ../../share/weights { kg }
+import ../../share/weights { Kg, kg }
 import ../../src/patterns { Forgotten, Lost }
 import ./parts { Tile }
 
@@ -14,7 +14,7 @@ pub view RecentPatterns() {
     }
     <div class="columns">
       <ForgottenGlazes glazes={recent.forgotten} period={period}/>
-      <LostPowders powders={recent.lost} period={period}/>
+      <LostPowders powders={recent.lost} tolerated={recent.tolerated} period={period}/>
     </div>
   }
 }
@@ -35,7 +35,7 @@ view ForgottenGlazes(glazes: [Forgotten], period: Str) {
   </section>
 }
 
-view LostPowders(powders: [Lost], period: Str) {
+view LostPowders(powders: [Lost], tolerated: Kg, period: Str) {
   <section class="lost">
     <hgroup><h2>"Lost"</h2><p>"Losses larger than the tolerance, in {period}."</p></hgroup>
     if powders.is_empty() { <p class="empty">"Every loss was within its tolerance."</p> }
@@ -50,5 +50,6 @@ view LostPowders(powders: [Lost], period: Str) {
         </li>
       }
     </ul>
+    if tolerated > 0 { <p class="tolerated">"{kg(tolerated)} was lost within the tolerance."</p> }
   </section>
 }
