@@ -92,7 +92,7 @@ fn pry(works: Works) {
 
 fn prying_calls(works: Works, outsider: TestClient) -> List<Call> {
   (sheet, blue, clay) = (works.sheet(march), works.recipe("Blue"), works.powder("Clay"))
-  (turn, row) = (Seen.of(reviews.Turn { month: march, number: 2 }), sheet.rows[0])
+  (turn, row) = (Seen.of(reviews.Turn { month: march, serial: 1, number: 2 }), sheet.rows[0])
   glaze = findings.Glaze { recipe_id: blue.id, name: "Blue", color: :cobalt, formula: Map() }
   [
     outsider.new_call(Server.account.me()),

@@ -14,6 +14,15 @@ pub fn leaves_one_open(before: State, after: State) -> Bool {
   )
 }
 
+pub fn numbers_counts(before: State, after: State) -> Bool {
+  after.counts_started >= before.counts_started
+    and after.counts.all_changes(before.counts, (_, was, now) => {
+      later = now else return true
+      if was is some(earlier) { return later.serial == earlier.serial }
+      later.serial == after.counts_started and later.serial > before.counts_started
+    })
+}
+
 // Only a count that's `:counting` can be discarded, so none may return to that after a hand-in. The
 // other rules say where a hand-in, a closing and a discard may start from.
 pub fn follows_stages(before: State, after: State) -> Bool {

@@ -10,8 +10,9 @@ import ./state { State }
 
 pub data Row { key powder_id: Text, name: Text, tolerance: Weight, book: Weight?, counted: Weight? }
 
-// A count's weights, which everyone may see. `returns` tells one round of counting from the next.
-pub data Sheet { month: Month, status: Status, returns: Int, rows: List<Row> }
+// A count's weights, which everyone may see. `serial` tells one count of a month from the next, and
+// `returns` one round of counting from the next.
+pub data Sheet { month: Month, serial: Int, status: Status, returns: Int, rows: List<Row> }
 
 export query sheet(_user: User, db: State, month: Month) -> Sheet {
   sheet_of(db, month, find(db, month))
@@ -23,7 +24,7 @@ pub fn find(db: State, month: Month) -> Count {
 
 pub fn sheet_of(db: State, month: Month, count: Count) -> Sheet {
   returns = count.history.count(event => event.step is :returned)
-  Sheet { month, status: count.status, returns, rows: rows_of(db, count) }
+  Sheet { month, serial: count.serial, status: count.status, returns, rows: rows_of(db, count) }
 }
 
 // Until it's handed in, a count follows the list of powders.
@@ -94,7 +95,9 @@ fn start_refusal(db: State, now: Moment, month: Month) -> Str? {
 export mutation start(user: User, edit db: State, now: Now, month: Month) -> Month {
   access.permit(user, :count)
   if start_refusal(db, now, month) is some(reason) { fail calls.invalid(reason) }
-  db.counts.insert(month, Count { history: [Event { step: :started, user_id: user.id, at: now }] })
+  db.counts_started += 1
+  started = Event { step: :started, user_id: user.id, at: now }
+  db.counts.insert(month, Count { serial: db.counts_started, history: [started] })
   month
 }
 

@@ -2,6 +2,7 @@ import server/scenarios { anonymous }
 import ./helpers { february, march, open_works }
 import ./main { play }
 import ./people { invited }
+import ./weighing
 
 with scenarios
 
@@ -41,6 +42,19 @@ test "only a storekeeper starts a count or discards it" {
     expect works.mia.send(discarding) fails e and e.kind is :forbidden
     works.sam.send(discarding)
     expect works.sam.send(Server.counts.start(february)) == february
+  })
+}
+
+test "a screen of one count can't change a later count of the same month" {
+  play(() => {
+    works = open_works()
+    works.weigh_everything(march)
+    seen = Seen.of(works.sheet(march))
+    works.sam.send(Server.counts.discard(seen))
+    works.weigh_everything(march)
+    for call in [Server.counts.discard(seen), Server.weighing.hand_in(seen, "")] {
+      expect works.sam.send(call) fails e and e.code == "changed_elsewhere"
+    }
   })
 }
 

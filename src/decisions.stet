@@ -18,6 +18,7 @@ spec fn may_decide(user: User, db: State, turn: Turn) -> Bool {
   user.role >= Role.manager.rank()
     and db.counts.row(turn.month) is some(count)
     and count.status is :in_review
+    and turn.serial == count.serial
     and turn.number == count.turns()
 }
 

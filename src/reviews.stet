@@ -11,9 +11,10 @@ import ./saved_count { Count, Month }
 import ./state { Recipe, State }
 
 // Every decision on a count starts a new turn, so one that's made on an old screen can be refused.
-pub data Turn { month: Month, number: Int }
+// By then the month may have another count, which `serial` tells apart.
+pub data Turn { month: Month, serial: Int, number: Int }
 
-pub fn turn_of(month: Month, count: Count) -> Turn { Turn { month, number: count.turns() } }
+pub fn turn_of(month: Month, count: Count) -> Turn { Turn { month, serial: count.serial, number: count.turns() } }
 
 pub fn glaze_of(recipe_id: Str, recipe: Recipe) -> Glaze {
   Glaze { recipe_id, name: recipe.name, color: recipe.color, formula: recipe.formula }
@@ -34,7 +35,9 @@ export query get(user: User, db: State, month: Month) -> Review {
   claim succeeds == (user.role >= Role.manager.rank() and db.counts.row(month) is not none)
 
   claim if succeeds {
-    result.turn.month == month and db.counts.row(month)?.turns() == result.turn.number
+    result.turn.month == month
+      and db.counts.row(month)?.serial == result.turn.serial
+      and db.counts.row(month)?.turns() == result.turn.number
   }
 
   // It starts from the saved weights, less the saved batches.

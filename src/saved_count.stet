@@ -36,6 +36,10 @@ pub data Count {
   entries: Map<Text, Entry> = Map(),
   lines: Map<Text, Line> = Map(),
   history: List<Event> = [],
+
+  // No other count has this, even one for the same month. It's 0 for those that were started before
+  // counts were numbered.
+  serial: Int = 0,
 }
 
 // That field named only the latest hand-in. The history has always had all of them.

@@ -41,6 +41,7 @@ pub type State {
   pub recipes: store.Table<Text, Private<Recipe>> = store.Table(),  // by id
   pub counts: store.Table<Month, Count, store.InMemory, CountIndexes> = store.Table(),
   pub findings: store.Table<Month, Private<Findings>> = store.Table(),
+  pub counts_started: Int = 0,  // The newest count's serial, even if that count was discarded.
 }
 
 pub State is store.Tables
@@ -88,8 +89,8 @@ pub State is saved_state.Stored {
   // This runs after every change, whichever mutation, job or sign-up made it. If a rule is broken,
   // nothing is saved. To add a rule, copy one of these, and test it in state.tests.
   fn rules(before: State, after: State, edit tx: saved_state.Tx) {
-    // A new table won't compile until it's listed here. count_rules.stet covers the last two.
-    State { names, powders, recipes, counts: _, findings: _ } = after
+    // A new table won't compile until it's listed here. count_rules.stet covers the last three.
+    State { names, powders, recipes, counts: _, findings: _, counts_started: _ } = after
     is_manager = tx.role >= Role.manager.rank()
 
     only_own_name = names.all_changes(before.names, (member_id, _, _) => member_id == tx.user_id)
@@ -178,6 +179,10 @@ pub State is saved_state.Stored {
       count_rules.records_tolerances(before, after, tx.user_id),
     )
     proved require kept_tolerances
+
+    kept_serials =
+      tx.keeps_rule("each count has its own serial", count_rules.numbers_counts(before, after))
+    proved require kept_serials
   }
 
   // A release also tests this on all of the rows that it starts with, against an empty `before`.

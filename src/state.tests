@@ -81,10 +81,27 @@ test "only a manager changes powders and recipes" {
 }
 
 test "only one count is open at a time" {
-  expect is_allowed("sam", current => current.counts.put(march, Count {}))
-  expect not is_allowed("sam", current => {
-    for month in [february, march] { current.counts.put(month, Count {}) }
-  })
+  expect is_allowed("sam", current => start(edit current, march))
+  expect broken_rule(State {}, "sam", current => {
+    for month in [february, march] { start(edit current, month) }
+  }) == "only one count is open at a time"
+}
+
+fn start(edit current: State, month: Month) {
+  current.counts_started += 1
+  current.counts.put(month, Count { serial: current.counts_started })
+}
+
+test "each count has its own serial" {
+  (rule, before) = ("each count has its own serial", State { counts_started: 3 })
+  expect broken_rule(before, "sam", current => start(edit current, march)) is none
+  for serial in [3, 4] {
+    expect broken_rule(before, "sam", current => current.counts.put(march, Count { serial }))
+      == rule
+  }
+
+  expect broken_rule(before, "sam", current => { current.counts_started = 2 }) == rule
+  expect broken_by_edit(:counting, "sam", count => { count.serial = 7 }) == rule
 }
 
 test "a manager never changes a weight" {

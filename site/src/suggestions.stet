@@ -58,8 +58,8 @@ view Suggestion(
   live decision = calls.deciding_on(glaze)
 
   // A manager's own number of batches lasts only for the turn in which they chose it.
-  var choice: (Int, Int)? = none
-  live batches = if @choice is some((number, chosen)) and number == review.turn.number {
+  var choice: (Turn, Int)? = none
+  live batches = if @choice is some((chosen_in, chosen)) and chosen_in == review.turn {
     min(chosen, most)
   } else {
     most
@@ -102,7 +102,7 @@ view Suggestion(
             name={glaze.name}
             count={@batches}
             most={most}
-            on.step={@choice = (review.turn.number, value)}
+            on.step={@choice = (review.turn, value)}
           />
         }
         <button
