@@ -52,6 +52,7 @@ test "a storekeeper can't tell what the recipes are, or that a batch was accepte
     works = works_in_review()
     _ = worlds.secretly(owner: works.mia, outsiders: [copy works.sam, anonymous()], () => {
       works.add_recipe("Slip", [("Clay", 6)])
+      works.edit_recipe("Blue", details => { details.ingredients[2].weight = 0.1 })
       works.mia.post_call(works.accepting("Slip", 1))
     })
 
@@ -93,7 +94,14 @@ fn pry(works: Works) {
 fn prying_calls(works: Works, outsider: TestClient) -> List<Call> {
   (sheet, blue, clay) = (works.sheet(march), works.recipe("Blue"), works.powder("Clay"))
   (turn, row) = (Seen.of(reviews.Turn { month: march, serial: 1, number: 2 }), sheet.rows[0])
-  glaze = findings.Glaze { recipe_id: blue.id, name: "Blue", color: :cobalt, formula: Map() }
+  glaze = findings.Glaze {
+    recipe_id: blue.id,
+    name: "Blue",
+    color: :cobalt,
+    formula: Map(),
+    is_recipe_changed: false,
+  }
+
   [
     outsider.new_call(Server.account.me()),
     outsider.new_call(Server.counts.sheet(march)),

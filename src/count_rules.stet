@@ -103,8 +103,8 @@ pub fn records_tolerances(before: State, after: State, user_id: Str) -> Bool {
     (some(earlier), some(later)) = (was, now) else return true
     if later.tolerance == earlier.tolerance { return true }
     month = before.open_month() else return true
-    (some(old_count), some(count)) = (before.counts.get(month), after.counts.get(month))
-      else return false
+    (some(old_count), some(count)) =
+      (before.counts.get(month), after.counts.get(month)) else return false
     count.history.size > old_count.history.size
       and count.history.last() is some(event)
       and event.user_id == user_id
@@ -122,6 +122,7 @@ pub fn records_decisions(before: State, after: State) -> Bool {
     if was?.status != :in_review { return true }
     if now?.status == :in_review { has_new_event(was, now) } else { has_new_turn(was, now) }
   })
+
   by_batches and by_status
 }
 
@@ -129,9 +130,7 @@ fn has_new_event(was: Count?, now: Count?) -> Bool {
   (now?.history.size else 0) > (was?.history.size else 0)
 }
 
-fn has_new_turn(was: Count?, now: Count?) -> Bool {
-  (now?.turns() else 0) > (was?.turns() else 0)
-}
+fn has_new_turn(was: Count?, now: Count?) -> Bool { (now?.turns() else 0) > (was?.turns() else 0) }
 
 pub fn keeps_closed_counts(before: State, after: State) -> Bool {
   after.counts.all_old_rows(before.counts, count => count.status is not :closed)

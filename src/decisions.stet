@@ -33,7 +33,7 @@ spec fn may_settle(user: User, db: State, turn: Turn) -> Bool {
 spec fn is_offered(db: State, month: Month, glaze: Glaze, batches: Int) -> Bool {
   db.counts.row(month) is some(count)
     and db.saved_recipe(glaze.recipe_id) is some(recipe)
-    and glaze == glaze_of(glaze.recipe_id, recipe)
+    and glaze == glaze_of(glaze.recipe_id, recipe, count)
     and any best: Int {
       1 <= batches <= best
         and is_best(
@@ -75,6 +75,7 @@ export mutation accept(
       and identical(later[..], (earlier + [added])[..])
       and added.recipe_id == seen_glaze.value.recipe_id
       and added.batches == batches
+      and added.is_recipe_changed == seen_glaze.value.is_recipe_changed
       and (old db).saved_recipe(added.recipe_id) is some(recipe)
       and recipe.formula == seen_glaze.value.formula
       and added.name == recipe.name
@@ -91,7 +92,7 @@ export mutation accept(
   var count = count_to_decide(user, db, month)
   access.check_impartial(user, count)
   seen.check_unchanged(turn_of(month, count), out_of_date)
-  glaze = glaze_of(recipe_id, access.recipe(db, user, recipe_id))
+  glaze = glaze_of(recipe_id, access.recipe(db, user, recipe_id), count)
   seen_glaze.check_unchanged(glaze, out_of_date)
 
   var found = access.findings_for(db, user, month)

@@ -120,6 +120,7 @@ test "nothing is suggested or accepted before a count is handed in" {
       name: "Clear",
       color: :celadon,
       formula: Map(),
+      is_recipe_changed: false,
     }
 
     expect works.mia.send(Server.decisions.accept(works.turn(), Seen.of(glaze), 1)) fails e

@@ -8,8 +8,15 @@ import ./saved_count { Line }
 
 pub type Amount = Kg where it > 0
 
-// A recipe, as it's tried against a count.
-pub data Glaze { recipe_id: Text, name: Text, color: Color, formula: Formula }
+// A recipe, as it's tried against a count. `is_recipe_changed` says that it was added, or its
+// formula was changed, after that count was started.
+pub data Glaze {
+  recipe_id: Text,
+  name: Text,
+  color: Color,
+  formula: Formula,
+  is_recipe_changed: Bool,
+}
 
 // Whole batches of one glaze. `uses` has what they take altogether, by powder id. It's a copy, so
 // editing the recipe later doesn't change it.
@@ -20,6 +27,7 @@ pub data Finding {
   color: Color,
   batches: Int,
   uses: Map<Text, Amount>,
+  is_recipe_changed: Bool = false,  // as its Glaze said when it was accepted
 }
 
 // What's `withdrawn` explains nothing, and is only kept for the count's history.
@@ -116,13 +124,23 @@ pub fn Findings.accept(
       and added.recipe_id == glaze.recipe_id
       and added.name == glaze.name
       and added.batches == batches
+      and added.is_recipe_changed == glaze.is_recipe_changed
       and count_rules.is_whole_batches(added, glaze.formula)
       and identical(@accepted[..], (old @accepted + [added])[..])
   }
 
-  Glaze { recipe_id, name, color, formula } = glaze
+  Glaze { recipe_id, name, color, formula, is_recipe_changed } = glaze
   if batches > matching.best_batches(formula, shortages_left(lines, @accepted)) { return false }
-  @add(lines, Finding { id, recipe_id, name, color, batches, uses: uses_of(formula, batches) })
+  @add(lines, Finding {
+    id,
+    recipe_id,
+    name,
+    color,
+    batches,
+    uses: uses_of(formula, batches),
+    is_recipe_changed,
+  })
+
   true
 }
 

@@ -69,6 +69,13 @@ pub fn Works.recipe(self, name: Str) -> recipes.Recipe {
     else panic("no such recipe")
 }
 
+pub fn Works.edit_recipe(self, name: Str, make_edit: fn(edit recipes.Details)) {
+  recipe = @recipe(name)
+  var details = copy recipe.details
+  make_edit(edit details)
+  _ = @mia.send(Server.recipes.update(recipe.id, Edit.of(recipe.details, details)))
+}
+
 pub fn Works.sheet(self, month: Month) -> Sheet { @sam.send(Server.counts.sheet(month)) }
 
 pub fn Works.enter(self, month: Month, name: Str, column: Column, weight: Weight?) {

@@ -4,7 +4,7 @@ import server/store
 import ../share/weights { Kg, kg }
 import ./access
 import ./counts
-import ./findings { Findings }
+import ./findings { Finding, Findings }
 import ./saved_count { Count, Event, Month, Status, Step }
 import ./state { State, UserName }
 
@@ -26,7 +26,15 @@ pub fn summary(db: State, month: Month, count: Count) -> Summary {
   }
 }
 
-pub data Happening { who: Text, what: Text, at: Moment, note: Text, is_hand_in: Bool, is_return: Bool }
+pub data Happening {
+  who: Text,
+  what: Text,
+  at: Moment,
+  note: Text,
+  is_hand_in: Bool,
+  is_return: Bool,
+  is_recipe_changed: Bool,
+}
 
 // Oldest first. A storekeeper isn't told about batches.
 export query history(user: User, db: State, month: Month) -> List<Happening> {
@@ -43,29 +51,41 @@ fn happenings(
   events: [Event],
   found: Findings,
 ) -> List<Happening> {
-  events.filter_map(event => some(Happening {
-    who: names.get(event.user_id) else "",
-    what: try describe(event.step, found),
-    at: event.at,
-    note: event.note,
-    is_hand_in: event.step is :handed_in,
-    is_return: event.step is :returned,
-  }))
+  events.filter_map(event => {
+    batch = batch_of(event.step, found)
+    some(Happening {
+      who: names.get(event.user_id) else "",
+      what: try describe(event.step, batch),
+      at: event.at,
+      note: event.note,
+      is_hand_in: event.step is :handed_in,
+      is_return: event.step is :returned,
+      is_recipe_changed: batch?.is_recipe_changed == true,
+    })
+  })
 }
 
-fn describe(step: Step, found: Findings) -> Text? {
+fn batch_of(step: Step, found: Findings) -> Finding? {
   match step {
-    :started => "started the count"
-    :handed_in => "handed it in"
-    :accepted(id) => "accepted {try title_of(found, id)}"
-    :undone(id) => "took back {try title_of(found, id)}"
-    :returned => "returned it"
-    :closed => "closed it"
-    :changed_tolerance(powder, was, now) => "changed {powder}'s tolerance from {kg(was)} to {kg(now)}"
+    :accepted(id) | :undone(id) => found.accepted.first_where(it => it.id == id)
+      else found.withdrawn.first_where(it => it.id == id)
+    else => none
   }
 }
 
-fn title_of(found: Findings, id: Str) -> Text? {
-  finding = try (found.accepted + found.withdrawn).first_where(it => it.id == id)
+fn describe(step: Step, batch: Finding?) -> Text? {
+  match step {
+    :started => "started the count"
+    :handed_in => "handed it in"
+    :accepted(_) => "accepted {title_of(try batch)}"
+    :undone(_) => "took back {title_of(try batch)}"
+    :returned => "returned it"
+    :closed => "closed it"
+    :changed_tolerance(powder, was, now) =>
+      "changed {powder}'s tolerance from {kg(was)} to {kg(now)}"
+  }
+}
+
+fn title_of(finding: Finding) -> Text {
   "{finding.batches.with_noun("batch", "batches")} of {finding.name}"
 }

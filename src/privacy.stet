@@ -190,5 +190,9 @@ fn agree_on_change<T, E>(
 
   // allow(lost-edit): The copies are only compared.
   (first, second) = (outcome(() => change(edit one)), outcome(() => change(edit other)))
-  proof_only(identical(first, second) and identical(one.counts, other.counts) and one.counts_started == other.counts_started)
+  proof_only(
+    identical(first, second)
+      and identical(one.counts, other.counts)
+      and one.counts_started == other.counts_started
+  )
 }

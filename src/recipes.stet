@@ -46,10 +46,19 @@ fn save(user: User, edit db: State, id: Str, details: Details) {
   }
 
   formula = formula_of(db, details.ingredients)
+  var changed_after = some(db.counts_started)
+  if db.recipes.has(id) {
+    earlier = access.recipe(db, user, id)
+
+    // This ignores the order of the powders.
+    if earlier.formula == formula { changed_after = earlier.changed_after }
+  }
+
   db.recipes.put(id, state.secret(state.Recipe {
     name: details.name,
     color: details.color,
     formula,
+    changed_after,
   }))
 }
 

@@ -166,7 +166,7 @@ test "someone who was promoted after handing in is only offered a return" {
   })
 }
 
-test "a storekeeper's open page is sent nothing when a batch is accepted or a recipe is added" {
+test "a storekeeper's open page is sent nothing when a batch is accepted or a recipe is saved" {
   play(() => {
     works = works_in_review()
     sam = works.sam.open_tab(each(address, "/"))
@@ -174,6 +174,7 @@ test "a storekeeper's open page is sent nothing when a batch is accepted or a re
     received = sam.received_text()
     works.mia.send(works.accepting("Celadon", 1))
     works.add_recipe("Slip", [("Clay", 6)])
+    works.edit_recipe("Blue", details => { details.ingredients[2].weight = 0.1 })
     wait(8s)
     expect sam.received_text() == received
 

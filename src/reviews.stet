@@ -14,10 +14,18 @@ import ./state { Recipe, State }
 // By then the month may have another count, which `serial` tells apart.
 pub data Turn { month: Month, serial: Int, number: Int }
 
-pub fn turn_of(month: Month, count: Count) -> Turn { Turn { month, serial: count.serial, number: count.turns() } }
+pub fn turn_of(month: Month, count: Count) -> Turn {
+  Turn { month, serial: count.serial, number: count.turns() }
+}
 
-pub fn glaze_of(recipe_id: Str, recipe: Recipe) -> Glaze {
-  Glaze { recipe_id, name: recipe.name, color: recipe.color, formula: recipe.formula }
+pub fn glaze_of(recipe_id: Str, recipe: Recipe, count: Count) -> Glaze {
+  Glaze {
+    recipe_id,
+    name: recipe.name,
+    color: recipe.color,
+    formula: recipe.formula,
+    is_recipe_changed: recipe.has_changed_during(count),
+  }
 }
 
 // `glazes` has every recipe that was tried, by id.
@@ -66,6 +74,8 @@ export query get(user: User, db: State, month: Month) -> Review {
           and glaze.recipe_id == id
           and glaze.name == recipe.name
           and identical(glaze.formula, recipe.formula)
+          and glaze.is_recipe_changed
+            == (recipe.changed_after is some(serial) and serial >= result.turn.serial)
           and (not could_explain(recipe.formula, result.left)
             or any suggestion in result.suggestions { suggestion.recipe_id == id })
       } else {
@@ -90,17 +100,17 @@ export query get(user: User, db: State, month: Month) -> Review {
   if count.status is not :in_review { return review }
 
   recipes = access.recipes(db, user)
-  review.glazes = glazes_of(recipes)
+  review.glazes = glazes_of(recipes, count)
   review.suggestions = matching.rank(formulas_of(recipes), review.left)
   review
 }
 
-fn glazes_of(recipes: Map<Text, Recipe>) -> Map<Text, Glaze> {
+fn glazes_of(recipes: Map<Text, Recipe>, count: Count) -> Map<Text, Glaze> {
   claim every id: Text { result.has(id) == recipes.has(id) }
-  claim every id, recipe in recipes { identical(result.get(id), some(glaze_of(id, recipe))) }
+  claim every id, recipe in recipes { identical(result.get(id), some(glaze_of(id, recipe, count))) }
 
   var glazes = Map<Text, Glaze>()
-  for id, recipe in recipes { glazes[id] = glaze_of(id, recipe) }
+  for id, recipe in recipes { glazes[id] = glaze_of(id, recipe, count) }
   glazes
 }
 

@@ -81,7 +81,12 @@ export mutation load(user: User, edit db: State, edit tx: Tx) {
     formula = Map.of(glaze.parts, ((material, portion)) => (ids[Int(material)], portion))
     db.recipes.insert(
       tx.new_id(),
-      state.secret(Recipe { name: glaze.name, color: glaze.color, formula }),
+      state.secret(Recipe {
+        name: glaze.name,
+        color: glaze.color,
+        formula,
+        changed_after: db.counts_started,
+      }),
     )
   }
 }

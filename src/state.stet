@@ -22,7 +22,14 @@ pub type Name = Text
 // `tolerance` is how far out the scale that weighs this powder may be.
 pub data Powder { name: Name, tolerance: Weight }
 
-pub data Recipe { name: Name, color: Color, formula: Formula }
+// `changed_after` is the serial of the newest count that had been started when the recipe was
+// added, or its formula last changed. It's none if that was before counts were numbered. It's kept
+// here, and not on the count, where a storekeeper might notice it.
+pub data Recipe { name: Name, color: Color, formula: Formula, changed_after: Int? = none }
+
+pub fn Recipe.has_changed_during(self, count: Count) -> Bool {
+  @changed_after is some(serial) and serial >= count.serial
+}
 
 const owner_of_secrets = "managers"
 
@@ -183,6 +190,12 @@ pub State is saved_state.Stored {
     kept_serials =
       tx.keeps_rule("each count has its own serial", count_rules.numbers_counts(before, after))
     proved require kept_serials
+
+    kept_marks = tx.keeps_rule(
+      "a recipe says when its formula last changed",
+      dates_recipe_changes(before, after),
+    )
+    proved require kept_marks
   }
 
   // A release also tests this on all of the rows that it starts with, against an empty `before`.
@@ -196,17 +209,34 @@ pub State is saved_state.Stored {
 // A batch that was accepted earlier may stay though its recipe has changed or gone. The last line
 // stops a second copy of it from being added.
 fn accepts_whole_batches(before: State, after: State) -> Bool {
-  after.findings.all_changes(before.findings, (_, was, now) => {
+  after.findings.all_changes(before.findings, (month, was, now) => {
     earlier = (opened(was) else Findings {}).accepted
     later = (opened(now) else Findings {}).accepted
-    later.all(finding => earlier.has(finding) or follows_recipe(before, finding))
-      and later[min(earlier.size, later.size)..].all(finding => follows_recipe(before, finding))
+    later.all(finding => earlier.has(finding) or follows_recipe(before, month, finding))
+      and later[min(earlier.size, later.size)..].all(
+        finding => follows_recipe(before, month, finding)
+      )
   })
 }
 
-fn follows_recipe(db: State, finding: Finding) -> Bool {
+fn follows_recipe(db: State, month: Month, finding: Finding) -> Bool {
   recipe = opened(db.recipes.get(finding.recipe_id)) else return false
-  finding.name == recipe.name and count_rules.is_whole_batches(finding, recipe.formula)
+  count = db.counts.get(month) else return false
+  finding.name == recipe.name
+    and count_rules.is_whole_batches(finding, recipe.formula)
+    and finding.is_recipe_changed
+      == (recipe.changed_after is some(serial) and serial >= count.serial)
+}
+
+fn dates_recipe_changes(before: State, after: State) -> Bool {
+  after.recipes.all_changes(before.recipes, (_, was, now) => {
+    later = opened(now) else return true
+    if opened(was) is some(earlier) and earlier.formula == later.formula {
+      later.changed_after == earlier.changed_after
+    } else {
+      later.changed_after == some(after.counts_started)
+    }
+  })
 }
 
 // main.stet claims that only the rules can call this.

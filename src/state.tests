@@ -75,7 +75,7 @@ test "only a manager changes powders and recipes" {
   expect is_allowed("mia", current => current.powders.put("silica", silica))
   expect not is_allowed("sam", current => current.powders.put("silica", silica))
 
-  clear = secret(Recipe { name: "Clear", color: :clear, formula: Map() })
+  clear = secret(Recipe { name: "Clear", color: :clear, formula: Map(), changed_after: 0 })
   expect is_allowed("mia", current => current.recipes.put("clear", clear))
   expect not is_allowed("sam", current => current.recipes.put("clear", clear))
 }
@@ -163,6 +163,7 @@ test "what's accepted is whole batches of a saved recipe" {
     Finding { ..right, recipe_id: "talc" },
     Finding { ..right, recipe_id: "gone" },
     Finding { ..right, name: "Celadon" },
+    Finding { ..right, is_recipe_changed: true },
   )
   expect broken_rule(before, "mia", current => save_findings(edit current, [right])) is none
   expect broken_rule(before, "mia", current => save_findings(edit current, [wrong])) == rule
@@ -303,4 +304,37 @@ fn broken_by_loosening(before: State, events: [Event]) -> Text? {
     current.powders.put("silica", Powder { name: "Silica", tolerance: 9 })
     _ = current.counts.update(march, count => count.history.extend(events))
   })
+}
+
+test "a recipe says when its formula last changed" {
+  rule = "a recipe says when its formula last changed"
+  before = State { ..with_count(:in_review), counts_started: 3 }
+  wash = opened(before.recipes.get("silica")) else panic("it's there")
+  var heavier = copy wash
+  heavier.formula["silica"] = 2
+  for right in [Recipe { ..wash, name: "Slip" }, Recipe { ..heavier, changed_after: 3 }] {
+    expect broken_rule(before, "mia", current => current.recipes.put("silica", secret(right)))
+      is none
+  }
+
+  for wrong in [
+    Recipe { ..wash, changed_after: 3 },
+    Recipe { ..heavier, changed_after: 2 },
+    heavier,
+  ] {
+    expect broken_rule(before, "mia", current => current.recipes.put("silica", secret(wrong)))
+      == rule
+  }
+
+  expect broken_rule(before, "mia", current => current.recipes.put("new", secret(wash))) == rule
+}
+
+test "a batch of a recipe that changed during its count has to be marked" {
+  var before = with_count(:in_review)
+  wash = opened(before.recipes.get("silica")) else panic("it's there")
+  before.recipes.put("silica", secret(Recipe { ..wash, changed_after: 0 }))
+  (plain, rule) = (batches_of("silica", 1), "what's accepted is whole batches of a saved recipe")
+  marked = Finding { ..plain, is_recipe_changed: true }
+  expect broken_rule(before, "mia", current => save_findings(edit current, [marked])) is none
+  expect broken_rule(before, "mia", current => save_findings(edit current, [plain])) == rule
 }

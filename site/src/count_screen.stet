@@ -6,7 +6,7 @@ import ../../src/overview { Happening }
 import ../../src/saved_count { Month }
 import ./hand_in { HandInBar }
 import ./layout { Shell }
-import ./parts { StatusBadge, month_name }
+import ./parts { ChangedMark, StatusBadge, month_name }
 import ./review { ReviewPanel }
 import ./sheet_table { SheetTable }
 import ./unsaved_weights { UnsavedWeights }
@@ -46,6 +46,7 @@ view History(history: [Happening]) {
       for i, happening in history key i {
         <li>
           <p><strong>{happening.who}</strong>" {happening.what}"</p>
+          if happening.is_recipe_changed { <ChangedMark/> }
           <small class="muted">{locale.date_time(happening.at)}</small>
           if not happening.note.is_blank() { <blockquote>{happening.note}</blockquote> }
         </li>

@@ -25,6 +25,10 @@ pub view StatusBadge(status: Status) {
   }
 }
 
+pub view ChangedMark() {
+  <span class="badge warning changed">"Recipe changed during this count"</span>
+}
+
 // A weight in a table. A zero is dimmed, so that the eye goes to the rest.
 pub view Figure(weight: Kg?) {
   if weight is some(known) {

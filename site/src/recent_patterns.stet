@@ -50,6 +50,8 @@ view LostPowders(powders: [Lost], tolerated: Kg, period: Str) {
         </li>
       }
     </ul>
-    if tolerated > 0 { <p class="tolerated">"{kg(tolerated)} was lost within the tolerance."</p> }
+    if tolerated > 0 {
+      <p class="tolerated">"{kg(tolerated)} was lost within the tolerance."</p>
+    }
   </section>
 }

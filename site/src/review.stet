@@ -5,7 +5,7 @@ import ../../src/counts { Sheet }
 import ../../src/decisions
 import ../../src/reviews { Review, Turn }
 import ./corrections { CorrectionsBar }
-import ./parts { Tile, batches_of, name_on }
+import ./parts { ChangedMark, Tile, batches_of, name_on }
 import ./review_endings { EndingBar }
 import ./review_table { ReviewTable }
 import ./suggestions { Suggestions }
@@ -69,7 +69,11 @@ view Accepted(review: Review, turn: Seen<Turn>, sheet: Sheet) {
         parts = finding.uses.map((id, amount) => "{name_on(sheet, id)} {kg(amount)}")
         <li>
           <Tile color={finding.color}/>
-          <div><strong>{title}</strong><small>{parts.join(" · ")}</small></div>
+          <div>
+            <strong>{title}</strong>
+            <small>{parts.join(" · ")}</small>
+            if finding.is_recipe_changed { <ChangedMark/> }
+          </div>
           if sheet.status is :in_review and review.may_accept {
             <button
               aria-label="Take back {title}"

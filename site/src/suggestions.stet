@@ -8,7 +8,7 @@ import ../../src/counts { Sheet }
 import ../../src/decisions
 import ../../src/findings { Glaze }
 import ../../src/reviews { Review, Turn }
-import ./parts { Bar, Tile, batches_of, name_on }
+import ./parts { Bar, ChangedMark, Tile, batches_of, name_on }
 import ./totals
 
 pub view Suggestions(review: Review, turn: Seen<Turn>, sheet: Sheet) {
@@ -83,6 +83,7 @@ view Suggestion(
       </hgroup>
       <strong class="share">"{totals.percent(@explained, totals.missing(review.left))}%"</strong>
     </div>
+    if glaze.is_recipe_changed { <ChangedMark/> }
     <ul>
       for powder_id, portion in glaze.formula key powder_id {
         <Ingredient

@@ -1,0 +1,158 @@
+// The mark on a recipe that was changed during a count, and on its batches.
+import calls { Seen }
+import test_tabs { css }
+import server/scenarios { kill, start }
+import ./account { signed_in }
+import ./helpers { Works, february, march, open_works, works_in_review }
+import ./main { play }
+import ./people { invited }
+import ./saved_count { Month }
+import ./counts
+import ./decisions
+import ./overview
+import ./powders
+import ./recipes
+import ./sample
+import ./weighing
+
+with scenarios
+
+const mark = "Recipe changed during this count"
+
+fn marked(works: Works, month: Month = march) -> List<Text> {
+  works.review(month).glazes.values().filter(it => it.is_recipe_changed).map(it => it.name)
+}
+
+fn marked_lines(works: Works, month: Month = march) -> List<Text> {
+  works.mia.send(Server.overview.history(month))
+    .filter(it => it.is_recipe_changed)
+    .map(it => it.what)
+}
+
+test "a recipe that's written to fit is marked, and its batch stays marked for good"
+    with test_tabs {
+  play(() => {
+    works = works_in_review()
+    works.add_recipe("Test Blue", [
+      ("Silica", 25.2), ("Feldspar", 28.7), ("Clay", 6.1), ("Cobalt", 0.2),
+    ])
+    mia = works.mia.open_tab("/counts/2027-03")
+    expect mia.texts(css("article :is(h3, p, .changed)"))[..5] == [
+      "1 batch of Test Blue",
+      "Explains 60.2 kg",
+      mark,
+      "2 batches of Celadon",
+      "Explains 50 kg",
+    ]
+    expect mia.count(css(".changed")) == 1
+    mia.click("Accept Test Blue")
+    works.close()
+    works.mia.send(Server.recipes.remove(Seen.of(works.recipe("Test Blue"))))
+    kill()
+    start([])
+
+    max = invited("max", :manager).0.open_tab("/counts/2027-03")
+    expect max.texts(css(".accepted :is(strong, .changed)")) == ["1 batch of Test Blue", mark]
+    expect max.texts(css(".history :is(p, .changed)"))[2..]
+      == ["mia accepted 1 batch of Test Blue", mark, "mia closed it"]
+    expect works.sam.open_tab("/counts/2027-03").texts(css(".history p, .changed"))
+      == ["sam started the count", "sam handed it in", "mia closed it"]
+  })
+}
+
+test "changing a recipe back doesn't clear its mark, which lasts for that count alone" {
+  play(() => {
+    works = open_works()
+    works.weigh_everything(february)
+    works.edit_recipe("Blue", details => { details.ingredients[2].weight = 0.3 })
+    works.edit_recipe("Blue", details => { details.ingredients[2].weight = 0.2 })
+    works.edit_recipe("Celadon", details => { details.name = "Jade" })
+    works.hand_in(february)
+    expect marked(works, february) == ["Blue"]
+
+    works.mia.send(works.accepting("Jade", 2, february))
+    works.edit_recipe("Jade", details => { details.ingredients[2].weight = 4 })
+    expect marked(works, february) == ["Blue", "Jade"]
+    works.close(february)
+    expect works.review(february).accepted.map(it => it.is_recipe_changed) == [false]
+    expect marked_lines(works, february).is_empty()
+
+    works.edit_recipe("Clear", details => { details.ingredients[0].weight = 7 })
+    works.weigh_everything(march)
+    works.hand_in(march)
+    expect marked(works).is_empty()
+  })
+}
+
+test "a powder more or fewer is a change, and a new name, color or order neither marks nor clears" {
+  play(() => {
+    works = works_in_review()
+    clay = recipes.Ingredient { powder_id: works.powder("Clay").id, weight: 0.001 }
+    works.edit_recipe("Blue", details => details.ingredients.truncate(2))
+    works.edit_recipe("Clear", details => details.ingredients.push(clay))
+    for name in ["Blue", "Celadon"] {
+      works.edit_recipe(name, details => {
+        details.name = "{name} 2"
+        details.color = :rust
+        details.ingredients.reverse()
+      })
+    }
+
+    expect marked(works) == ["Blue 2", "Clear"]
+
+    // A tie still goes by name, marked or not.
+    expect works.suggested() == ["5 Blue 2: 50 kg", "2 Celadon 2: 50 kg", "3 Clear: 30.003 kg"]
+  })
+}
+
+test "a batch isn't accepted from a screen that has missed its mark" {
+  play(() => {
+    works = works_in_review()
+    accepting = works.accepting("Blue", 1)
+    works.edit_recipe("Blue", details => { details.ingredients[2].weight = 0.3 })
+    works.edit_recipe("Blue", details => { details.ingredients[2].weight = 0.2 })
+    expect works.mia.send(accepting) fails e and e.code == "changed_elsewhere"
+  })
+}
+
+test "a marked batch stays marked in the history when it's taken back, or its count is returned" {
+  play(() => {
+    works = works_in_review()
+    works.add_recipe("Slip", [("Clay", 2)])
+    for batches in [1, 2] { works.mia.send(works.accepting("Slip", batches)) }
+    works.mia.send(Server.decisions.undo(works.turn(), works.review().accepted[0].id))
+    works.mia.send(Server.decisions.send_back(works.turn(), "Weigh it again."))
+    works.hand_in(march)
+    expect marked(works) == ["Slip"]
+    expect marked_lines(works)
+      == ["accepted 1 batch of Slip", "accepted 2 batches of Slip", "took back 1 batch of Slip"]
+  })
+}
+
+test "a change during a count that was discarded doesn't mark the next" {
+  play(() => {
+    works = open_works()
+    works.weigh_everything(march)
+    works.add_recipe("Slip", [("Clay", 2)])
+    works.sam.send(Server.counts.discard(Seen.of(works.sheet(march))))
+    works.weigh_everything(march)
+    works.hand_in(march)
+    expect marked(works).is_empty()
+  })
+}
+
+test "the sample's recipes are marked if they're loaded during a count" {
+  play(() => {
+    (sam, sam_id) = invited("sam")
+    works = Works { mia: signed_in("admin"), sam, sam_id }
+    works.add_powder("Grog", 1)
+    _ = works.sam.send(Server.counts.start(march))
+    works.mia.send(Server.powders.remove(Seen.of(works.powder("Grog"))))
+    works.mia.send(Server.sample.load())
+    weights = works.sheet(march).rows
+      .map(row => weighing.Pasted { powder_id: row.powder_id, book: 50, counted: 0 })
+    works.sam.send(Server.weighing.paste(Seen.of(works.sheet(march)), weights))
+    works.hand_in(march)
+    expect marked(works).size == 7
+  })
+}
