@@ -3,7 +3,7 @@ import server/access_test { Customer }
 import server/scenarios { Call, TestClient, anonymous, served_routes }
 import server/two_worlds
 import ./account { signed_in }
-import ./helpers { Works, february, march, works_in_review }
+import ./helpers { Works, february, january, march, works_in_review }
 import ./main { play }
 import ./people { invited }
 import ./saved_count { Month }
@@ -84,6 +84,22 @@ test "a storekeeper can't tell that a batch was taken back, or that a returned c
   })
 }
 
+test "a storekeeper can't tell that a moved count has a batch" with scenarios {
+  set_time_limit(5m)
+  two_worlds.run(play, worlds => {
+    works = works_in_review()
+    _ = worlds.secretly(owner: works.mia, outsiders: [copy works.sam, anonymous()], () => {
+      works.mia.post_call(works.accepting("Celadon", 2))
+    })
+
+    works.move(march, february)
+    _ = works.sam.send(Server.counts.sheet(february))
+    _ = works.sam.send(Server.overview.history(february))
+    works.move(february, march)
+    pry(works)
+  })
+}
+
 // two_worlds only makes its own calls when a scene ends, and can't make up every write.
 fn pry(works: Works) {
   for outsider in [anonymous(), copy works.sam] {
@@ -112,6 +128,8 @@ fn prying_calls(works: Works, outsider: TestClient) -> List<Call> {
     outsider.new_call(Server.decisions.undo(turn, "")),
     outsider.new_call(Server.decisions.send_back(turn, "Again.")),
     outsider.new_call(Server.decisions.close(turn, "")),
+    outsider.new_call(Server.decisions.destinations(march)),
+    outsider.new_call(Server.decisions.move(turn, february)),
     outsider.new_call(Server.overview.list()),
     outsider.new_call(Server.overview.history(march)),
     outsider.new_call(Server.patterns.recent()),
@@ -165,7 +183,7 @@ fn set_up_users(name: Str) -> Customer {
   ((manager, _), (leaver, leaver_id)) =
     (invited("manager-{name}", :manager), invited("left-{name}", :manager))
   works = Works { mia: copy manager, sam: copy user, sam_id: "" }
-  go_through_a_count(works, name, if name == access_test.names[0] { february } else { march })
+  go_through_a_count(works, name, if name == access_test.names[0] { january } else { march })
   Customer {
     people: [user],
     staff: [copy admin, copy manager],
@@ -199,6 +217,8 @@ fn go_through_a_count(works: Works, name: Str, month: Month) {
   works.hand_in(month)
   for _ in 0..2 { works.mia.send(works.accepting(name, 1, month)) }
   works.mia.send(Server.decisions.undo(works.turn(month), works.review(month).accepted[0].id))
+  works.move(month, february)
+  works.move(february, month)
   works.mia.send(Server.decisions.close(works.turn(month), ""))
 
   // The test needs both of its counts to have the same number of rows.

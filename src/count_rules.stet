@@ -6,6 +6,33 @@ import ./findings { Finding }
 import ./saved_count { Count, Entry, Line, Month }
 import ./state { Powder, State }
 
+// Whether all that happened to the counts is that one, which is in review, went to a free month
+// with its batches, and gained a line that says so.
+pub fn only_moves_a_count(before: State, after: State, user_id: Str) -> Bool {
+  not after.counts.all_changes(
+    before.counts,
+    (to, _, _) => not is_move_to(before, after, to, user_id),
+  )
+}
+
+fn is_move_to(before: State, after: State, to: Month, user_id: Str) -> Bool {
+  later = after.counts.get(to) else return false
+  event = later.history.last() else return false
+  :moved(from, named) = event.step else return false
+  earlier = before.counts.get(from) else return false
+  named == to
+    and event.user_id == user_id
+    and earlier.status is :in_review
+    and later == Count { ..earlier, history: later.history }
+    and later.history[..later.history.size - 1] == earlier.history
+    and after.findings.get(to) == before.findings.get(from)
+    and not before.counts.has(to)
+    and not after.counts.has(from)
+    and not after.findings.has(from)
+    and after.counts.all_changes(before.counts, (month, _, _) => month == from or month == to)
+    and after.findings.all_changes(before.findings, (month, _, _) => month == from or month == to)
+}
+
 pub fn leaves_one_open(before: State, after: State) -> Bool {
   after.counts.all_new_values(
     before.counts,
@@ -15,12 +42,11 @@ pub fn leaves_one_open(before: State, after: State) -> Bool {
 }
 
 pub fn numbers_counts(before: State, after: State) -> Bool {
-  after.counts_started >= before.counts_started
-    and after.counts.all_changes(before.counts, (_, was, now) => {
-      later = now else return true
-      if was is some(earlier) { return later.serial == earlier.serial }
-      later.serial == after.counts_started and later.serial > before.counts_started
-    })
+  after.counts.all_changes(before.counts, (_, was, now) => {
+    later = now else return true
+    if was is some(earlier) { return later.serial == earlier.serial }
+    later.serial == after.counts_started and later.serial > before.counts_started
+  })
 }
 
 // Only a count that's `:counting` can be discarded, so none may return to that after a hand-in. The

@@ -66,9 +66,13 @@ fn rows_to_weigh(db: State, entries: Map<Text, Entry>) -> List<Row> {
 
 // The months of the past year for which a count could be started now, newest first.
 export query startable(_user: User, db: State, now: Now) -> List<Month> {
+  past_year(now).filter(month => start_refusal(db, now, month) is none)
+}
+
+pub fn past_year(now: Moment) -> List<Month> {
   newest = this_month(now)
   oldest = newest.plus_months(-11) else newest
-  oldest.through(newest).reversed().filter(month => start_refusal(db, now, month) is none)
+  oldest.through(newest).reversed()
 }
 
 // The server doesn't know the works' time zone, so a month begins when it first does anywhere.

@@ -178,6 +178,71 @@ export mutation close(user: User, edit db: State, now: Now, seen: Seen<Turn>, no
   db.counts.put(month, count)
 }
 
+// The months of the past year that a month's count could be moved to, newest first.
+export query destinations(user: User, db: State, now: Now, month: Month) -> List<Month> {
+  access.permit(user, :review)
+  counts.past_year(now).filter(to => move_refusal(db, now, month, to) is none)
+}
+
+// Puts a count under the month that it was really for. That settles nothing, so even whoever handed
+// it in may.
+export mutation move(user: User, edit db: State, now: Now, seen: Seen<Turn>, to: Month) -> Month {
+  spec from_month = seen.value.month
+  claim succeeds
+    == (may_decide(user, old db, seen.value)
+      and to != from_month
+      and to <= counts.this_month(now)
+      and every other: Month {
+        if other != from_month and (old db).counts.row(other) is not none { other < to }
+      })
+
+  claim if succeeds {
+    moved = Event { step: :moved(from_month, to), user_id: user.id, at: now }
+    (old db).counts.row(from_month) is some(earlier)
+      and db.counts.row(to) is some(later)
+      and identical(later, Count { ..earlier, history: later.history })
+      and identical(later.history[..], (earlier.history + [moved])[..])
+      and identical(db.saved_findings(to), (old db).saved_findings(from_month))
+      and db.counts.row(from_month) is none
+      and db.findings.row(from_month) is none
+  }
+
+  // Moving a count is no way round the bar on settling one's own.
+  claim if succeeds and (old db).counts.row(from_month) is some(earlier) {
+    every anyone: User, turn: Turn {
+      if turn.month == to and may_settle(anyone, db, turn) { access.is_impartial(anyone, earlier) }
+    }
+  }
+
+  from = seen.value.month
+  var count = count_to_decide(user, db, from)
+  seen.check_unchanged(turn_of(from, count), out_of_date)
+  if move_refusal(db, now, from, to) is some(reason) { fail calls.invalid(reason, field: "to") }
+
+  count.history.push(Event { step: :moved(from, to), user_id: user.id, at: now })
+  db.counts.remove(from)
+  db.counts.put(to, count)
+  if db.findings.get(from) is some(found) {
+    db.findings.put(to, found)
+  } else {
+    db.findings.remove(to)
+  }
+
+  db.findings.remove(from)
+  to
+}
+
+fn move_refusal(db: State, now: Moment, from: Month, to: Month) -> Str? {
+  if to == from { return "This count is already for that month." }
+  if db.counts.has(to) { return "That month has already been counted." }
+  if to > counts.this_month(now) { return "That month hasn't begun yet." }
+  if db.counts.all().after(to).keys().any(month => month != from) {
+    return "A later month has already been counted."
+  }
+
+  none
+}
+
 fn count_to_decide(user: User, db: State, month: Month) -> Count {
   access.permit(user, :review)
   count = counts.find(db, month)

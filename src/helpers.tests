@@ -15,6 +15,7 @@ import ./state { Name }
 import ./weighing { Column }
 
 // A scene starts on 1 March 2027.
+pub const january = Month { year: 2027, month: 1 }
 pub const february = Month { year: 2027, month: 2 }
 pub const march = Month { year: 2027, month: 3 }
 
@@ -129,6 +130,10 @@ pub fn Works.turn(self, month: Month = march) -> Seen<reviews.Turn> { Seen.of(@r
 
 pub fn Works.close(self, month: Month = march) {
   @mia.send(Server.decisions.close(@turn(month), ""))
+}
+
+pub fn Works.move(self, from: Month, to: Month) {
+  _ = @mia.send(Server.decisions.move(@turn(from), to))
 }
 
 pub fn history_of(reader: TestClient, month: Month = march) -> List<Text> {

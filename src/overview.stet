@@ -1,4 +1,5 @@
 // The list of counts, and what has happened to each.
+import time
 import server/backend { User }
 import server/store
 import ../share/weights { Kg, kg }
@@ -83,8 +84,11 @@ fn describe(step: Step, batch: Finding?) -> Text? {
     :closed => "closed it"
     :changed_tolerance(powder, was, now) =>
       "changed {powder}'s tolerance from {kg(was)} to {kg(now)}"
+    :moved(from, to) => "moved it from {month_name(from)} to {month_name(to)}"
   }
 }
+
+fn month_name(month: Month) -> Text { "{time.month_names[month.month - 1]} {month.year}" }
 
 fn title_of(finding: Finding) -> Text {
   "{finding.batches.with_noun("batch", "batches")} of {finding.name}"

@@ -7,6 +7,7 @@ import server/store
 import ../share/weights { Weight }
 import ./account
 import ./counts { Sheet }
+import ./decisions
 import ./findings { Findings }
 import ./overview
 import ./patterns
@@ -85,6 +86,12 @@ pub fn hidden_from_review(trial: Trial) -> ProofOnly<Bool> fails nothing {
   claim result
 
   trial.hides_secrets(db => reviews.get(trial.user, db, trial.month))
+}
+
+pub fn hidden_from_destinations(trial: Trial) -> ProofOnly<Bool> fails nothing {
+  claim result
+
+  trial.hides_secrets(db => decisions.destinations(trial.user, db, trial.now, trial.month))
 }
 
 pub fn hidden_from_patterns(trial: Trial) -> ProofOnly<Bool> fails nothing {

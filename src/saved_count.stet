@@ -25,6 +25,7 @@ pub type Step =
   | returned
   | closed
   | changed_tolerance(powder: Text, was: Weight, now: Weight)  // `powder` is its name at the time.
+  | moved(from: Month, to: Month)
 
 pub fn Step.is_about_batch(self) -> Bool { self is :accepted(_) | :undone(_) }
 

@@ -100,6 +100,10 @@ pub State is saved_state.Stored {
     State { names, powders, recipes, counts: _, findings: _, counts_started: _ } = after
     is_manager = tx.role >= Role.manager.rank()
 
+    // Most rules compare a month's rows with what they were. To those, a move looks like one count
+    // going and another coming, so they let it through. Nothing else can come with it.
+    is_move = count_rules.only_moves_a_count(before, after, tx.user_id)
+
     only_own_name = names.all_changes(before.names, (member_id, _, _) => member_id == tx.user_id)
     tx.guard_rule("only a manager can set someone else's name", only_own_name or is_manager)
 
@@ -119,7 +123,7 @@ pub State is saved_state.Stored {
 
     kept_weights = tx.keeps_rule(
       "a manager never changes a weight",
-      not is_manager or count_rules.keeps_weights(before, after),
+      not is_manager or is_move or count_rules.keeps_weights(before, after),
     )
     proved require kept_weights
 
@@ -131,29 +135,31 @@ pub State is saved_state.Stored {
 
     kept_names = tx.keeps_rule(
       "nobody hands in a count in someone else's name",
-      count_rules.signs_hand_ins(before, after, tx.user_id),
+      is_move or count_rules.signs_hand_ins(before, after, tx.user_id),
     )
     proved require kept_names
 
     kept_lines = tx.keeps_rule(
       "a count is handed in with the weights that were entered for every powder",
-      count_rules.hands_in_entries(before, after),
+      is_move or count_rules.hands_in_entries(before, after),
     )
     proved require kept_lines
 
     kept_hand_ins = tx.keeps_rule(
       "what was handed in stays until it's returned",
-      count_rules.keeps_hand_ins(before, after),
+      is_move or count_rules.keeps_hand_ins(before, after),
     )
     proved require kept_hand_ins
 
-    kept_history =
-      tx.keeps_rule("a count's history is only added to", count_rules.keeps_history(before, after))
+    kept_history = tx.keeps_rule(
+      "a count's history is only added to",
+      is_move or count_rules.keeps_history(before, after),
+    )
     proved require kept_history
 
     kept_turns = tx.keeps_rule(
       "every decision adds to its count's history",
-      count_rules.records_decisions(before, after),
+      is_move or count_rules.records_decisions(before, after),
     )
     proved require kept_turns
 
@@ -165,13 +171,13 @@ pub State is saved_state.Stored {
 
     kept_impartial = tx.keeps_rule(
       "nobody settles a count that they handed in",
-      count_rules.is_impartial(before, after, tx.user_id),
+      is_move or count_rules.is_impartial(before, after, tx.user_id),
     )
     proved require kept_impartial
 
     kept_recipes = tx.keeps_rule(
       "what's accepted is whole batches of a saved recipe",
-      accepts_whole_batches(before, after),
+      is_move or accepts_whole_batches(before, after),
     )
     proved require kept_recipes
 
@@ -187,8 +193,11 @@ pub State is saved_state.Stored {
     )
     proved require kept_tolerances
 
-    kept_serials =
-      tx.keeps_rule("each count has its own serial", count_rules.numbers_counts(before, after))
+    kept_serials = tx.keeps_rule(
+      "each count has its own serial",
+      after.counts_started >= before.counts_started
+        and (is_move or count_rules.numbers_counts(before, after)),
+    )
     proved require kept_serials
 
     kept_marks = tx.keeps_rule(

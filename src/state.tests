@@ -1,7 +1,7 @@
 // These tests break each rule in `State.rules` on purpose. The mutations never do, so nothing else
 // would notice if a rule were weakened or removed. The same works for a rule that you add.
 import ./findings { Amount }
-import ./helpers { february, march }
+import ./helpers { february, january, march }
 import ./saved_count { Entry, Event, Line, Status, Step }
 
 // Mia and Max are managers, and everyone else is a storekeeper.
@@ -337,4 +337,57 @@ test "a batch of a recipe that changed during its count has to be marked" {
   marked = Finding { ..plain, is_recipe_changed: true }
   expect broken_rule(before, "mia", current => save_findings(edit current, [marked])) is none
   expect broken_rule(before, "mia", current => save_findings(edit current, [plain])) == rule
+}
+
+// Moves March's count, which has a batch, to February, and then makes a slip.
+fn broken_by_move(user_id: Str, make_slip: fn(edit State), status: Status = :in_review) -> Text? {
+  var before = with_count(status)
+  force_batches(edit before, "silica", if status is :in_review | :closed { [1] } else { [] })
+  broken_rule(before, user_id, current => {
+    var count = current.counts.get(march) else panic("it's there")
+    count.history.push(event(:moved(march, february), user_id))
+    current.counts.put(february, count)
+    current.findings.put(february, current.findings.get(march) else panic("they're there"))
+    current.counts.remove(march)
+    current.findings.remove(march)
+    make_slip(edit current)
+  })
+}
+
+fn broken_by_moved_count(make_slip: fn(edit Count)) -> Text? {
+  broken_by_move("max", current => { _ = current.counts.update(february, make_slip) })
+}
+
+test "only a manager moves a count, and only one that's in review" {
+  for manager in ["mia", "max"] {
+    expect broken_by_move(manager, _ => {}) is none
+  }
+
+  expect broken_by_move("sam", _ => {}) == "only a manager decides on a count"
+  for status in [Status.counting, Status.returned, Status.closed] {
+    expect broken_by_move("mia", _ => {}, status: status) is not none
+  }
+}
+
+test "a move changes only the count's month, and adds a true line to its history" {
+  expect broken_by_moved_count(count => { count.status = :closed }) is not none
+  expect broken_by_moved_count(count => { count.serial = 9 }) is not none
+  expect broken_by_moved_count(count => count.entries.clear()) is not none
+  expect broken_by_moved_count(count => { count.lines["silica"] = silica_line(5) }) is not none
+  expect broken_by_moved_count(count => { count.history[0].user_id = "sam" }) is not none
+  expect broken_by_moved_count(count => count.history.truncate(4)) is not none
+  expect broken_by_moved_count(count => { count.history[4].user_id = "mia" }) is not none
+  expect broken_by_moved_count(count => { count.history[4].step = :moved(march, march) })
+    is not none
+
+  expect broken_by_move("max", current => current.findings.remove(february)) is not none
+  expect broken_by_move("max", current => current.findings.put(march, secret(Findings {})))
+    is not none
+  expect broken_by_move("max", current => {
+    current.findings.put(february, secret(Findings { accepted: [batches_of("silica", 2)] }))
+  }) is not none
+
+  expect broken_by_move("max", current => {
+    current.counts.put(january, Count { status: :closed })
+  }) is not none
 }
