@@ -157,12 +157,13 @@ test "losses that changed while the dialog was open take a second press" {
   })
 }
 
-test "someone who was promoted after handing in is only offered a return" {
+test "someone who was promoted after handing in is only offered a move or a return" {
   play(() => {
     works = works_in_review()
     signed_in("admin").send(Server.people.set_role(works.sam_id, :manager))
     tab = works.sam.open_tab(address)
-    expect tab.texts(css(".banner button, article button")) == ["Return the count"]
+    expect tab.texts(css(".banner button, article button"))
+      == ["Move to another month", "Return the count"]
   })
 }
 

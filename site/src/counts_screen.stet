@@ -1,8 +1,6 @@
 // The first screen: the count that's open, and every one so far.
 import fields
-import locale
 import router
-import time
 import extra/data_table
 import ../../share/weights { Kg, kg }
 import ../../src/account
@@ -12,6 +10,7 @@ import ../../src/powders
 import ../../src/sample
 import ../../src/saved_count { Month, Status }
 import ./layout { Shell }
+import ./months { MonthOptions, begun_here }
 import ./parts { Figure, StatusBadge, month_name }
 import ./recent_patterns { RecentPatterns }
 
@@ -21,15 +20,7 @@ view CountsScreen() at "/" in Shell {
   live stock = await Server.powders.list()
   live me = await Server.account.me()
   live is_storekeeper = @me.allowed.has(:count)
-  var now = Clock.now()
-  live startable = @allowed_months.filter(month => has_begun_here(month, @now))
-
-  task keep_time {
-    loop {
-      await sleep(1m)
-      @now = Clock.now()
-    }
-  }
+  live startable = begun_here(@allowed_months)
 
   <title>"Counts"</title>
   <header>
@@ -46,10 +37,10 @@ view CountsScreen() at "/" in Shell {
     } else {
       <GettingStarted/>
     }
-  } else if @startable.is_empty() {
+  } else if @startable.months.is_empty() {
     <p class="card banner">"This month's count is closed. The next can start next month."</p>
   } else if @is_storekeeper {
-    <StartCount months={@startable}/>
+    <StartCount months={@startable.months}/>
   } else {
     <p class="card banner">
       "No count is open. A storekeeper starts the next one. "
@@ -60,11 +51,6 @@ view CountsScreen() at "/" in Shell {
   if not @listed.is_empty() {
     <section><h2>"Every count"</h2><CountTable listed={@listed}/></section>
   }
-}
-
-// The server allows a month up to a day early, since it doesn't know the works' time zone.
-fn has_begun_here(month: Month, now: Moment) -> Bool {
-  month.first_day() <= (locale.local_date(now) else time.date(now))
 }
 
 view GettingStarted() {
@@ -114,9 +100,7 @@ view StartCount(months: [Month]) {
     }
   >
     <hgroup><h2>"Ready to weigh?"</h2><p>"Choose the month that this count is for."</p></hgroup>
-    <select name="month" aria-label="Month">
-      for month in months key "{month}" { <option value="{month}">{month_name(month)}</option> }
-    </select>
+    <select name="month" aria-label="Month"><MonthOptions months={months}/></select>
     <button class="primary">"Start the count"</button>
   </form>
 }

@@ -1,16 +1,21 @@
-// The two ways in which a review ends.
+// The two ways in which a review ends, and moving a count that has the wrong month.
 import calls { Seen }
+import router
 import ../../share/weights { kg }
 import ../../src/decisions
 import ../../src/reviews { Review, Turn }
+import ../../src/saved_count { Month }
 import ./form_dialog { FormDialog }
+import ./months { MonthOptions, begun_here }
 import ./parts { month_name }
 import ./totals
 
-type Ending = close | send_back
+type Question = close | send_back | move
 
 pub view EndingBar(review: Review, turn: Seen<Turn>) {
-  var asking: Ending? = none
+  live allowed_months = Server.decisions.destinations(review.turn.month)
+  live movable = begun_here(@allowed_months else [])
+  var asking: Question? = none
 
   <div class="card banner">
     <p>
@@ -22,6 +27,9 @@ pub view EndingBar(review: Review, turn: Seen<Turn>) {
         "Accept any batch that was really mixed, and then the rest as losses."
       }
     </p>
+    if not @movable.months.is_empty() {
+      <button class="ghost" on.click={@asking = :move}>"Move to another month"</button>
+    }
     <button on.click={@asking = :send_back}>"Return the count"</button>
     if review.may_accept {
       <button class.primary={review.suggestions.is_empty()} on.click={@asking = :close}>
@@ -32,6 +40,12 @@ pub view EndingBar(review: Review, turn: Seen<Turn>) {
   match @asking {
     some(:close) => <CloseDialog review={review} turn={turn} on.close={@asking = none}/>
     some(:send_back) => <ReturnDialog review={review} turn={turn} on.close={@asking = none}/>
+    some(:move) => <MoveDialog
+      month={review.turn.month}
+      months={@movable.months}
+      turn={turn}
+      on.close={@asking = none}
+    />
     none => {}
   }
 }
@@ -76,6 +90,29 @@ view ReturnDialog(review: Review, turn: Seen<Turn>, on.close) {
       <footer>
         <button type="button" on.click={on.close()}>"Cancel"</button>
         <button class="primary">"Return it"</button>
+      </footer>
+    </form>
+  </FormDialog>
+}
+
+view MoveDialog(month: Month, months: [Month], turn: Seen<Turn>, on.close) {
+  <FormDialog label="Moving" on.close={on.close()}>
+    <form
+      on.submit={
+        to = await Server.decisions.move(turn, form)
+        router.replace("/counts/{to}")
+      }
+    >
+      <h2>"Move the count for {month_name(month)}?"</h2>
+      <p>"It keeps its weights, batches and history, and stays in review."</p>
+      <div>
+        <label>
+          "The month that it's for" <select name="to"><MonthOptions months={months}/></select>
+        </label>
+      </div>
+      <footer>
+        <button type="button" on.click={on.close()}>"Cancel"</button>
+        <button class="primary">"Move it"</button>
       </footer>
     </form>
   </FormDialog>
