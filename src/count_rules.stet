@@ -6,16 +6,11 @@ import ./findings { Finding }
 import ./saved_count { Count, Entry, Line, Month }
 import ./state { Powder, State }
 
-// Whether all that happened to the counts is that one, which is in review, went to a free month
-// with its batches, and gained a line that says so.
+// Whether all that happened to the counts is that one, which is in review, went with its batches to
+// a month that's later than every other count's, and gained a line that says so.
 pub fn only_moves_a_count(before: State, after: State, user_id: Str) -> Bool {
-  not after.counts.all_changes(
-    before.counts,
-    (to, _, _) => not is_move_to(before, after, to, user_id),
-  )
-}
-
-fn is_move_to(before: State, after: State, to: Month, user_id: Str) -> Bool {
+  to = after.counts.all().keys().max() else return false
+  if before.counts.has(to) { return false }
   later = after.counts.get(to) else return false
   event = later.history.last() else return false
   :moved(from, named) = event.step else return false
@@ -26,7 +21,6 @@ fn is_move_to(before: State, after: State, to: Month, user_id: Str) -> Bool {
     and later == Count { ..earlier, history: later.history }
     and later.history[..later.history.size - 1] == earlier.history
     and after.findings.get(to) == before.findings.get(from)
-    and not before.counts.has(to)
     and not after.counts.has(from)
     and not after.findings.has(from)
     and after.counts.all_changes(before.counts, (month, _, _) => month == from or month == to)
@@ -204,14 +198,22 @@ pub fn is_whole_batches(finding: Finding, formula: Formula) -> Bool {
 // Either a new batch or a new weight could break this.
 pub fn explains_nothing_twice(before: State, after: State, reader: Reader) -> Bool {
   by_batches = after.findings.all_changes(before.findings, (month, _, _) => {
-    is_sound(after, reader, month) or not is_sound(before, reader, month)
+    is_sound(after, reader, month) or was_unsound(before, after, reader, month)
   })
 
   by_weights = after.counts.all_changes(before.counts, (month, _, _) => {
-    is_sound(after, reader, month) or not is_sound(before, reader, month)
+    is_sound(after, reader, month) or was_unsound(before, after, reader, month)
   })
 
   by_batches and by_weights
+}
+
+// A count that has just been moved was under another month.
+fn was_unsound(before: State, after: State, reader: Reader, month: Month) -> Bool {
+  if not is_sound(before, reader, month) { return true }
+  not before.counts.has(month)
+    and after.counts.get(month)?.history.last()?.step is some(:moved(from, _))
+    and not is_sound(before, reader, from)
 }
 
 // A count whose weights can still change has nothing to explain.

@@ -44,6 +44,13 @@ spec fn is_offered(db: State, month: Month, glaze: Glaze, batches: Int) -> Bool 
     }
 }
 
+// The history finds a batch's name and mark among these, so none may be lost or rewritten.
+spec fn keeps_on_record(before: State, after: State, month: Month) -> Bool {
+  (earlier, later) = (before.saved_findings(month), after.saved_findings(month))
+  (every batch in earlier.accepted { later.accepted.has(batch) or later.withdrawn.has(batch) })
+    and every batch in earlier.withdrawn { later.withdrawn.has(batch) }
+}
+
 // A manager may accept fewer batches than were suggested.
 export mutation accept(
   user: User,
@@ -81,6 +88,8 @@ export mutation accept(
       and added.name == recipe.name
       and count_rules.is_whole_batches(added, recipe.formula)
   }
+
+  claim if succeeds { keeps_on_record(old db, db, seen.value.month) }
 
   // The proof of `State.invariants` needs this.
   claim if succeeds and (old db).counts.row(seen.value.month) is some(saved) {
@@ -124,6 +133,8 @@ export mutation undo(user: User, edit db: State, now: Now, seen: Seen<Turn>, fin
     }
   }
 
+  claim if succeeds { keeps_on_record(old db, db, seen.value.month) }
+
   month = seen.value.month
   var count = count_to_decide(user, db, month)
   access.check_impartial(user, count)
@@ -143,6 +154,7 @@ export mutation undo(user: User, edit db: State, now: Now, seen: Seen<Turn>, fin
 export mutation send_back(user: User, edit db: State, now: Now, seen: Seen<Turn>, reason: Note) {
   claim succeeds == (may_decide(user, old db, seen.value) and not reason.is_blank())
   claim if succeeds { db.counts.row(seen.value.month)?.status == :returned }
+  claim if succeeds { keeps_on_record(old db, db, seen.value.month) }
 
   month = seen.value.month
   var count = count_to_decide(user, db, month)
@@ -236,7 +248,7 @@ fn move_refusal(db: State, now: Moment, from: Month, to: Month) -> Str? {
   if to == from { return "This count is already for that month." }
   if db.counts.has(to) { return "That month has already been counted." }
   if to > counts.this_month(now) { return "That month hasn't begun yet." }
-  if db.counts.all().after(to).keys().any(month => month != from) {
+  if db.counts.all().keys().any(month => month > to and month != from) {
     return "A later month has already been counted."
   }
 

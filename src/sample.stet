@@ -78,6 +78,12 @@ export mutation load(user: User, edit db: State, edit tx: Tx) {
   }
 
   for glaze in glazes {
+    invariant every id: Text {
+      identical(db.recipes.row(id), (old db).recipes.row(id))
+        or ((old db).recipes.row(id) is none
+          and db.saved_recipe(id)?.changed_after == db.counts_started)
+    }
+
     formula = Map.of(glaze.parts, ((material, portion)) => (ids[Int(material)], portion))
     db.recipes.insert(
       tx.new_id(),

@@ -113,8 +113,10 @@ pub State is saved_state.Stored {
       tx.keeps_rule("only a manager changes powders and recipes", is_manager or same_catalog)
     proved require kept_catalog
 
-    kept_one_open =
-      tx.keeps_rule("only one count is open at a time", count_rules.leaves_one_open(before, after))
+    kept_one_open = tx.keeps_rule(
+      "only one count is open at a time",
+      is_move or count_rules.leaves_one_open(before, after),
+    )
     proved require kept_one_open
 
     kept_closed =
