@@ -83,3 +83,28 @@ test "a screen that stopped updating before a move can't decide on the month's n
     expect history_of(works.mia) == ["sam started the count", "sam handed it in"]
   })
 }
+
+test "an unsaved weight's notice follows its count, and stays out of the month's next one" {
+  play(() => {
+    works = open_works()
+    works.weigh_everything(march)
+    first = works.sam.open_tab(address)
+    first.type("Clay, counted weight", "8o")
+    first.close()
+    works.hand_in(march)
+    works.move(march, february)
+    works.close(february)
+    works.weigh_everything(march)
+
+    tab = works.sam.open_tab(address)
+    expect tab.value("Clay, counted weight") == "83.900"
+    tab.click("Hand in the count")
+    tab.click("Hand it in")
+    expect tab.is_visible("In review") and tab.count(css(".left-out")) == 0
+
+    tab.visit("/counts/2027-02")
+    expect tab.texts(css(".left-out p")) == ["Clay, counted weight: “8o”"]
+    tab.click("Discard")
+    expect tab.count(css(".left-out")) == 0
+  })
+}

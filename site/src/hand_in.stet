@@ -67,7 +67,10 @@ view HandInDialog(sheet: Sheet, seen: Seen<Sheet>, on.close) {
       <label>"Note for the manager (optional)" <textarea name="note"></textarea></label>
       <footer>
         <button type="button" on.click={on.close()}>"Keep counting"</button>
-        <button class="primary" disabled={sheet.rows.any(row => is_unsaved(row.powder_id))}>
+        <button
+          class="primary"
+          disabled={sheet.rows.any(row => is_unsaved(sheet.serial, row.powder_id))}
+        >
           "Hand it in"
         </button>
       </footer>
@@ -77,7 +80,8 @@ view HandInDialog(sheet: Sheet, seen: Seen<Sheet>, on.close) {
 
 // A slipped decimal point usually shows up as the largest difference.
 view LastLook(sheet: Sheet) {
-  live unsaved = sheet.rows.filter(row => is_unsaved(row.powder_id)).map(row => row.name)
+  live unsaved =
+    sheet.rows.filter(row => is_unsaved(sheet.serial, row.powder_id)).map(row => row.name)
 
   <p>"Its weights can't be changed afterward, unless a manager returns it."</p>
   if sheet.rows.max_by(row => difference(row)?.abs() else 0) is some(row)

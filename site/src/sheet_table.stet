@@ -45,7 +45,10 @@ pub view SheetTable(sheet: Sheet, may_edit: Bool) {
   // stays, above the others, even if it doesn't match the search or is on another page.
   live held = List
     .filled_by(@rows.size, position => position)
-    .filter(position => is_unsaved(@rows[position].id) and not @table.positions.has(position))
+    .filter(
+      position => is_unsaved(sheet.serial, @rows[position].id)
+        and not @table.positions.has(position)
+    )
   live drawn = (@held + @table.positions).filter_map(position => @table.row_at(position))
 
   <data_table.Search table={@table} label="Find a powder"/>
@@ -54,7 +57,13 @@ pub view SheetTable(sheet: Sheet, may_edit: Bool) {
       for index, drawn_row in @drawn key drawn_row.id {
         <data_table.TableRow table={@table} index={index} row={drawn_row}>
           view cell(row, field) {
-            <Cell month={sheet.month} row={row} field={field} may_edit={may_edit}/>
+            <Cell
+              month={sheet.month}
+              serial={sheet.serial}
+              row={row}
+              field={field}
+              may_edit={may_edit}
+            />
           }
         </data_table.TableRow>
       }
@@ -63,11 +72,12 @@ pub view SheetTable(sheet: Sheet, may_edit: Bool) {
   if @table.page_count > 1 { <data_table.Footer table={@table}/> }
 }
 
-view Cell(month: Month, row: Row, field: Str, may_edit: Bool) {
+view Cell(month: Month, serial: Int, row: Row, field: Str, may_edit: Bool) {
   match field {
     "name" => "{row.name}"
     "book" if may_edit => <WeightField
       month={month}
+      serial={serial}
       powder_id={row.id}
       name={row.name}
       column={:book}
@@ -75,6 +85,7 @@ view Cell(month: Month, row: Row, field: Str, may_edit: Bool) {
     />
     "counted" if may_edit => <WeightField
       month={month}
+      serial={serial}
       powder_id={row.id}
       name={row.name}
       column={:counted}

@@ -1,11 +1,11 @@
 // What a storekeeper had typed, and not saved, when a colleague handed the count in.
 import drafts { Summary }
 import ../../src/counts { Sheet }
+import ./weight_field { is_draft_for }
 
 pub view UnsavedWeights(sheet: Sheet) {
-  live left_out = drafts.all.filter(
-    draft => sheet.status is :in_review | :closed and draft.path == "/counts/{sheet.month}"
-  )
+  live left_out =
+    drafts.all.filter(draft => sheet.status is :in_review | :closed and is_draft_for(sheet, draft))
 
   for draft in @left_out key draft.id { <LeftOut draft={draft}/> }
 
