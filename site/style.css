@@ -37,7 +37,7 @@ footer > .apart { margin-inline-end: auto }
     linear-gradient(125deg, #fff6, transparent 40%, #0002);
   box-shadow: inset 0 0 0 1px #0002;
 }
-.badge.changed { width: fit-content }
+.badge.changed { width: fit-content; margin: 0 }
 .glaze { display: flex; align-items: center; gap: .85rem }
 .glaze > hgroup { flex: 1; min-width: 0; overflow-wrap: anywhere }
 
