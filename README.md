@@ -4,6 +4,10 @@ A monthly count of a pottery supplier's raw materials, which explains several sh
 
 Storekeepers enter each powder's counted weight beside its book weight, and hand the count in. The app tries every recipe in whole batches, and ranks them by how much of the shortage they explain. A manager accepts batches, and then accepts the rest as losses or returns the count. A closed count gives the corrections to post to the stock book. [NOTES.md](NOTES.md) has the rules and the open questions.
 
+A count shows any tolerance that was changed while it was open, and marks any batch whose recipe had been changed since its start. A manager can move a count that was handed in under the wrong month.
+
+**A manager has to post each count's corrections.** The file shows the recipes of the accepted batches, so don't pass it to a storekeeper. If the corrections aren't posted, the same shortage comes back next month, and the same batches can be accepted again. The app can't tell.
+
 ![A manager's review, with three suggested batches](docs/review.png)
 
 ## Starting it
@@ -27,40 +31,47 @@ About what a manager is sent (src/reviews.stet, against share/matching_rules.ste
 - The weight that it explains is exact. No number of batches that fits explains more, and any smaller number explains less.
 - While a count is in review, a saved recipe is suggested, once, if a batch of it fits and one of its powders is missing. Nothing is suggested for a count that isn't in review.
 - The most weight comes first, and of two that explain the same, the one that uses less tolerance. That any other tie goes by name is only tested.
+- A suggestion is marked just when its recipe records a change since that count was started.
 
 About a manager's decisions (src/decisions.stet):
-- A decision from a screen that has missed another decision or a hand-in is refused, and so is a batch whose recipe has different weights from those that were shown.
+- A decision from a screen that has missed another decision or a hand-in is refused, and so is one from a screen of another count that had the same month. So is a batch whose recipe has different weights, or a different mark, from those that were shown.
 - An up-to-date manager who never handed the count in can accept any number of batches up to what's suggested, take one back, or close the count. Any up-to-date manager can return it, with a reason.
 - No more batches are accepted than are suggested.
-- Accepting saves exactly the batches that were asked for, beside those that were there, and adds exactly their ingredients to what's been used.
-- Taking a batch back removes that one and no other, and closing a count keeps them all.
+- Accepting saves exactly the batches that were asked for, beside those that were there, and adds exactly their ingredients to what's been used. They get the mark if their suggestion had it, and otherwise don't.
+- Taking a batch back removes that one and no other, and closing a count keeps them all. A batch that's taken back, or whose count is returned, stays on record with its mark.
+- Any up-to-date manager can move a count that's in review, and just to another month that has begun and is later than every other count's. When a month begins is only tested.
+- A moved count keeps its weights, stage, batches and history, and gains one line, with who, when and both months. The month that it left has no count, and whoever handed it in still can't settle it.
 
 About every change that the server can save (src/state.stet). These are also checked as each change is made:
 - Within a count, no missing powder is explained twice, and a returned count has no accepted batches.
-- A newly accepted batch is a whole number, at least one, of a recipe that's saved at the time, with exactly its weights.
+- A newly accepted batch is a whole number, at least one, of a recipe that's saved at the time, with exactly its weights. It's marked just when that recipe records a change since the count was started.
+- A recipe that's added, or given other powders or weights, records which count had last been started. No other edit changes that record.
+- Each new count has a higher number than any before it, and keeps it. Counts from before this was added all have 0.
+- A change of tolerance while a count is open adds a line to its history, with the manager, the powder's name and both tolerances. The line's time, and that no other edit adds one, are only tested.
 - A count is handed in with a line for every powder and no others. Each has the two weights that were entered, and that powder's name and tolerance.
 - A powder that has a weight on the open count isn't removed.
 - Only one count is open at a time.
-- What was handed in stays as it is until it's returned, a closed count never changes, and a history is only added to, unless its count is discarded before the hand-in.
+- What was handed in stays as it is until it's returned, a closed count never changes, and a history is only added to, unless its count is discarded before the hand-in. A count takes all of that with it when it's moved.
 - A count is only returned from review, and one that has been handed in never becomes one that can be discarded.
 - Every decision adds to the history, and a hand-in's line there names whoever handed it in. That a decision's line names the right manager is only tested.
 - Only a manager changes powders or recipes, or decides on a count. A manager never changes a count's weights.
 - Nobody accepts a batch or the losses on a count that they ever handed in. That goes by account, and says nothing of who typed the weights.
 
-Those cover this build's changes, and take the store's word for what it saves. Of rows that an earlier release saved, only the first line is checked, at the start. The two lines about the open count find it by an index, as the code does, and that the index lists every open count is only tested.
+Those cover this build's changes, and take the store's word for what it saves. Of rows that an earlier release saved, only the first line is checked, at the start. The three lines about an open count find it by an index, as the code does, and that the index lists every open count is only tested.
 
 About what a storekeeper can learn (src/privacy.stet and src/access.stet):
 - Only a manager's call, or the store's rules, can unwrap a saved recipe or batch.
 - Whatever recipes and batches are saved, a storekeeper gets the same reply or refusal from each query about counts, powders, recipes or their own account. Starting, weighing, pasting, discarding and handing in give the same answer too, and save the same count.
 - Accepting a batch or taking one back also adds to the count's history. That makes no difference to the sheet, the history or the count's summary that a storekeeper sees. That it makes none to their other calls is only tested.
 
-These cover the calls that privacy.stet lists. They say nothing of timing. That a manager's call doesn't copy a secret to where a storekeeper can read it is only tested, and so is that a storekeeper's open page is sent nothing when a batch is accepted.
+These cover the calls that privacy.stet lists. They say nothing of timing. That a manager's call doesn't copy a secret to where a storekeeper can read it is only tested, and so is that a storekeeper's open page is sent nothing when a batch is accepted or a recipe is saved.
 
 ## What's only tested
 `stet test --thorough --scripts` runs the tests.
-- That a storekeeper can't tell, by any export, that a recipe was added, that a batch was accepted or taken back, or that a returned count had one. A test fails if a new export is left out.
+- That a storekeeper can't tell, by any export, that a recipe was added or changed, that a batch was accepted or taken back, or that a returned or moved count had one. A test fails if a new export is left out.
 - People acting at once, lost replies, crashes and restarts.
-- Which months can be counted, that a weight is saved as it was typed, and that a complete count can be handed in.
+- The wording of a history's lines, and that a manager's history and page show each mark.
+- Which months can be counted or are offered for a move, that a weight is saved as it was typed, and that a complete count can be handed in.
 - Refusing a hand-in, a paste or an edit from an out-of-date screen.
 - Signing in, invitations, and who may call what, apart from the above.
 - Everything on the page, including its totals, pasting, the corrections file and the twelve-count summary, and that a mistyped weight stops the hand-in. The server can't see such a weight, so it doesn't stop a colleague, or another device.
@@ -81,3 +92,5 @@ For a hosting service, run `stet release --verify --target x86_64-linux-gnu` and
 - DATA is the folder that it saves in, which has to be on a disk that lasts. After the first start, set DATA_THERE=1, so that it won't start empty if that disk is missing. Back it up with `out/backup --from FOLDER --to NEW_FOLDER`, and never with cp.
 - ADMIN_EMAIL and ADMIN_PASSWORD add an admin. Use an address that's yours, since its mail can reset the password. If no admin can sign in, a new address adds another.
 - SMTP is the mail relay's HOST:PORT, and SMTP_LOGIN is user:password@HOST if it needs a login. MAIL_FROM is the sender's address, and SITE_URL is where a mail's links lead.
+
+Data from an earlier release opens as it is. Once this one has started a count, saved a recipe or added one of the new lines to a history, going back needs a backup.
