@@ -1,19 +1,16 @@
 # Notes
 
 ## Open questions
-The owner has settled the earlier ones, which are under "Decided". These came up since, and each has the answer that the app uses today.
-
-- **Should a count that has a tolerance change in its history still be discardable?** It is, until its first hand-in, and its history goes with it. The next count then starts with the new tolerance, no line about it, and no marked recipes, just as if the changes had been made between counts. The alternative is a log of every change, apart from the counts.
-- **Is adding a powder during a count a change of tolerance?** No, so it adds no line. A powder that has no weight yet, and is in no recipe, can therefore be removed and added again with a looser one. Its loss still shows in the summary's total. The alternative is a line for each powder that's added or removed.
+There are none. The owner has settled the earlier ones, which are under "Decided".
 
 ## Rules that must always hold
 Who may see and do what:
 - Only people who were invited can sign in, and a visitor sees nothing.
 - A **storekeeper** starts a count, enters its weights and hands it in. They see the powders, every count's weights, and why a count was returned.
-- A storekeeper never sees a recipe, a suggestion, an accepted batch or the losses that are left after one, and can't tell that a recipe was changed.
+- A storekeeper never sees a recipe, a suggestion, an accepted batch or the losses that are left after one, and can't tell that a recipe was changed or set aside, or that a combination was accepted.
 - A **manager** sees everything, keeps the powders and recipes, decides on counts, and invites, disables and enables storekeepers. A manager never enters or changes a weight.
 - An **admin** is a manager who also gives out roles.
-- Nobody accepts a batch or the losses on a count that they ever handed in, even after a promotion, and even if it was moved, or was returned and someone else handed it in again.
+- Nobody accepts a batch, a combination or the losses, or sets a recipe aside or puts one back, on a count that they ever handed in, even after a promotion, and even if it was moved, or was returned and someone else handed it in again.
 
 Suggestions:
 - A suggestion, or a batch that's accepted, is a whole number of batches, at least one, of one saved recipe.
@@ -21,7 +18,10 @@ Suggestions:
 - The suggestion that explains the most missing weight comes first.
 - An accepted batch comes off the shortages before anything else is suggested.
 - No missing powder is explained twice: together, a count's accepted batches never use more of a powder than its shortage plus the tolerance.
-- A decision that's made on an out-of-date screen is refused, even if another count has since taken that screen's month. A move is a decision.
+- A decision that's made on an out-of-date screen is refused, even if another count has since taken that screen's month. A move is a decision, and so is setting a recipe aside or putting it back.
+- A combination is accepted whole, exactly as it was shown, or not at all. With the batches already accepted, it never uses more of a powder than its shortage plus the tolerance.
+- Unless the page says that the search stopped early, nothing that fits explains more than the first thing that it offers, leaving out recipes that are set aside.
+- A recipe that's set aside isn't suggested, is in no combination, and has no accepted batch on that count.
 
 Counts:
 - A month has at most one count, and only one count is open at a time, so two months can't both be explaining the same shortage.
@@ -43,6 +43,8 @@ Counts:
 - One storekeeper's unsaved weight doesn't stop another's hand-in.
 - Storekeepers may not see recipes, since whoever knows one could make a theft look like a forgotten batch.
 - A manager may change a tolerance or a recipe while a count is open, and may move a count to another month. Each shows on the count, as the rules below say.
+- A count can be discarded until its first hand-in, even if its history has a change of tolerance. That history goes with it, and the next count starts with no such line and no marked recipes.
+- Adding a powder during a count isn't a change of tolerance, and adds no line. So one that has no weight yet, and is in no recipe, can be removed and added again with a looser one.
 
 ## Other rules
 - Weights are in kilograms, to the gram, and at most 1,000,000 kg.
@@ -51,6 +53,16 @@ Counts:
 - A suggestion explains only what's missing. What it uses beyond a shortage doesn't raise its rank.
 - Each recipe is suggested once, with the fewest batches that explain the most. One that explains nothing isn't suggested, and nor is one with a powder that wasn't counted.
 - Of two suggestions that explain the same, the one that uses less tolerance comes first, and then they go by name.
+- A combination is whole batches of one or more saved recipes. It fits if together they use no more of each of their powders than what's left of its shortage plus its tolerance, and it explains weight as a suggestion does.
+- The best combination explains the most. Ties go to less tolerance used, then fewer batches in all, then more batches of whichever recipe comes first by name, and so on.
+- A review shows it above the suggestions, just when it explains more than the first of them. It gives each recipe's batches and mark, the weight explained, and each powder that would still be outside its tolerance, short or over, with its whole difference from the book.
+- Accepting a combination makes an ordinary accepted batch of each recipe, in order of name. Each has its own mark and history line, and can be taken back alone.
+- A combination is refused if one of its recipes has been removed, or given another name, color, powder or weight, since it was shown, even if that was changed back. A change to any other recipe doesn't stop the server from accepting it.
+- A review opens within two seconds, even with 500 recipes. The search for a combination finishes whenever at most 100,000 fit. If it stops early, the page says that there may be a better one, even if it shows none.
+- What a search that stopped early has found explains at least as much as accepting the first suggestion again and again would, and has no batch that adds nothing. The same weights, batches and recipes always give the same answer.
+- Whoever may accept a batch can set a recipe aside as "Not mixed" while the count is in review, unless it has an accepted batch there, and can put it back. Each adds a history line that only managers see.
+- A recipe stays aside through a return, a move, and any edit or removal of it. Every manager sees it listed on the review, also once the count is closed. The next count starts with none.
+- The list and the history give such a recipe the name that it had when it was set aside. While the count is in review, the list also says if it has since been renamed or removed, and it can still be put back.
 - A count is for a month that has begun somewhere on Earth, and that's later than every other count's. Months may be skipped.
 - The page offers the last twelve such months, but not one that has yet to begin in the device's time zone.
 - Any manager may move a count that's in review, even if they handed it in, to another month that has begun and is later than every other count's. The page offers months as it does for a start, and offers no move if there are none.
