@@ -34,8 +34,13 @@ pub fn search(
     if trial.score() >= best_score { (best, best_score) = (copy trial.batches, trial.score()) }
   }
 
-  mix = mix_of(formulas, best)
-  Search { best: Combination { mix, explained: Kg.units(best_score.0) }, has_stopped_early }
+  found = Combination { mix: mix_of(formulas, best), explained: Kg.units(best_score.0) }
+  if has_stopped_early {
+    fallback = one_at_a_time(formulas, shortages)
+    if fallback.explained > found.explained { return Search { best: fallback, has_stopped_early } }
+  }
+
+  Search { best: found, has_stopped_early }
 }
 
 fn mix_of(formulas: Map<Text, Formula>, batches: [Int]) -> Mix {
@@ -45,6 +50,37 @@ fn mix_of(formulas: Map<Text, Formula>, batches: [Int]) -> Mix {
   }
 
   mix
+}
+
+// ## When there are too many
+// A search that stops early has only tried the last few recipes.
+
+// What accepting the first suggestion again and again would give, less any batches that the later
+// ones made needless. No recipe is suggested again once its best batches are taken.
+fn one_at_a_time(formulas: Map<Text, Formula>, shortages: Shortages) -> Combination {
+  var left = copy shortages, taken = Mix(), explained: Kg = 0
+  var remaining = copy formulas
+  while matching.rank(remaining, left).first() is some(first) {
+    take_from(edit left, formulas[first.recipe_id], first.batches)
+    taken[first.recipe_id] = first.batches
+    explained += first.explained
+    remaining.retain((id, _) => id != first.recipe_id)
+  }
+
+  var mix = Mix()
+  for id, formula in formulas {
+    batches = taken.get(id) else continue
+    take_from(edit left, formula, -batches)
+    needed = min(batches, matching.best_batches(formula, left))
+    take_from(edit left, formula, needed)
+    if needed > 0 { mix[id] = needed }
+  }
+
+  Combination { mix, explained }
+}
+
+fn take_from(edit left: Shortages, formula: Formula, batches: Int) {
+  for id, portion in formula { left[id].missing -= portion * batches }
 }
 
 // ## Trying each combination in turn

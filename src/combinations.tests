@@ -128,3 +128,58 @@ test "the best is what sorting every combination gives, if the limit allows for 
   expect batches_in(found) == ranked[0] and found.best.explained.units == model.explained(ranked[0])
   expect found.best.mix.all((_, batches) => batches > 0)
 }
+
+// What accepting the first suggestion again and again would explain.
+fn Model.explained_one_at_a_time(self) -> Int {
+  var accepted = [0, 0, 0]
+  loop {
+    var choices = List<[Int; 3]>()
+    for recipe in 0..3 {
+      var batches = accepted
+      for _ in 0..17 {
+        batches[recipe] += 1
+        if @fits(batches) { choices.push(batches) }
+      }
+    }
+
+    first = choices.min_by(it => (-@explained(it), @powders.sum(powder => powder.used_by(it))))
+    if first is not some(next) or @explained(next) == @explained(accepted) {
+      return @explained(accepted)
+    }
+
+    accepted = next
+  }
+}
+
+test "a search that stops early says so, is no worse than the suggestions, and wastes no batch" (
+  model: Model,
+  limit: Few,
+) {
+  found = model.search(limit)
+  (batches, explained) = (batches_in(found), found.best.explained.units)
+  expect found.has_stopped_early == (model.ranked().size - 1 > limit)
+  expect model.fits(batches) and explained == model.explained(batches)
+  expect explained >= model.explained_one_at_a_time()
+  for recipe in 0..3 {
+    var fewer = copy batches
+    fewer[recipe] -= 1
+    expect batches[recipe] == 0 or model.explained(fewer) < explained
+  }
+}
+
+test "a first suggestion that later ones made needless is dropped" {
+  formulas = formulas_of([
+    ("a", [("silica", 0.25), ("iron", 0.1)]),
+    ("b", [("clay", 0.25), ("tin", 0.1)]),
+    ("both", [("silica", 0.4), ("clay", 0.4)]),
+  ])
+  shortages = short_by([("silica", 0.4), ("clay", 0.4), ("iron", 0.2), ("tin", 0.2)])
+  found = search(formulas, shortages, limit: 0)
+  expect listed(found) == ["2 a", "2 b"] and found.best.explained == 1.2
+}
+
+test "a billion batches of a gram are found without counting up to them" {
+  formulas = formulas_of([("a", [("iron", 0.001)]), ("b", [("tin", 0.001)])])
+  found = search(formulas, short_by([("iron", 1_000_000), ("tin", 1_000_000)]))
+  expect listed(found) == ["1000000000 a", "1000000000 b"] and found.has_stopped_early
+}
