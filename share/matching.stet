@@ -24,6 +24,13 @@ pub fn missing(shortages: Shortages, powder_id: Str) -> Kg {
   max(0, shortages.get(powder_id)?.missing else 0)
 }
 
+// Takes batches off the shortages, or puts them back if `batches` is negative.
+pub fn take_from(edit shortages: Shortages, formula: Formula, batches: Int) {
+  for id, portion in formula {
+    if edit shortages.get(id) is some(shortage) { shortage.missing -= portion * batches }
+  }
+}
+
 // The most batches that fit, which may be 0.
 pub fn most_batches(formula: Formula, shortages: Shortages) -> Int {
   claim result >= 0

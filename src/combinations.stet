@@ -1,5 +1,5 @@
 // Finds the batches of several recipes that together explain the most, by trying all that fit.
-import ../share/matching { Formula, Shortages }
+import ../share/matching { Formula, Shortages, take_from }
 import ../share/weights { Kg }
 
 // How many batches there are of each recipe, by its id.
@@ -77,10 +77,6 @@ fn one_at_a_time(formulas: Map<Text, Formula>, shortages: Shortages) -> Combinat
   }
 
   Combination { mix, explained }
-}
-
-fn take_from(edit left: Shortages, formula: Formula, batches: Int) {
-  for id, portion in formula { left[id].missing -= portion * batches }
 }
 
 // ## Trying each combination in turn

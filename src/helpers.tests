@@ -2,7 +2,7 @@
 import calls { Edit, ExportCall, Seen }
 import test_tabs { BrowserTab, css }
 import server/scenarios { TestClient }
-import ../share/weights { Portion, Weight, kg }
+import ../share/weights { Kg, Portion, Weight, kg }
 import ./counts { Sheet }
 import ./decisions
 import ./overview
@@ -110,6 +110,28 @@ pub fn works_in_review() -> Works {
   works
 }
 
+// Hands in a count that's short by these weights of silica, feldspar, clay and cobalt.
+pub fn Works.hand_in_short(self, shortages: [Kg; 4], month: Month = march) {
+  _ = @sam.send(Server.counts.start(month))
+  weights = List.filled_by(4, i => weighing.Pasted {
+    powder_id: @powder(["Silica", "Feldspar", "Clay", "Cobalt"][i]).id,
+    book: Weight(2000),
+    counted: Weight(2000 - shortages[i]),
+  })
+
+  @sam.send(Server.weighing.paste(Seen.of(@sheet(month)), weights))
+  @hand_in(month)
+}
+
+// That's exactly two batches of Blue, one of Celadon and two of Clear.
+pub const busy: [Kg; 4] = [36, 26, 3, 0.4]
+
+pub fn busy_works() -> Works {
+  works = open_works()
+  works.hand_in_short(busy)
+  works
+}
+
 pub fn Works.review(self, month: Month = march) -> Review { @mia.send(Server.reviews.get(month)) }
 
 pub fn Works.suggested(self) -> List<Text> {
@@ -117,6 +139,11 @@ pub fn Works.suggested(self) -> List<Text> {
   review.suggestions.map(
     it => "{it.batches} {review.glazes.get(it.recipe_id)?.name else "?"}: {kg(it.explained)}"
   )
+}
+
+pub fn Works.combined(self, month: Month = march) -> Text? {
+  offer = try @review(month).combination
+  "{offer.parts.map(it => "{it.batches} {it.glaze.name}").join(", ")}: {kg(offer.explained)}"
 }
 
 // The call that a manager's screen would make if it were opened now.

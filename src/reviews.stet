@@ -4,6 +4,7 @@ import ../share/matching { Formula, Match, Shortages }
 import ../share/matching_rules { could_explain, is_in_order, is_match }
 import ../share/weights { Kg }
 import ./access
+import ./combinations { Mix }
 import ./counts
 import ./findings { Finding, Glaze }
 import ./roles { Role }
@@ -28,7 +29,14 @@ pub fn glaze_of(recipe_id: Str, recipe: Recipe, count: Count) -> Glaze {
   }
 }
 
-// `glazes` has every recipe that was tried, by id.
+// One recipe's batches in a combination.
+pub data Part { glaze: Glaze, batches: Int }
+
+// The parts are in order of name.
+pub data Offer { parts: List<Part>, explained: Kg }
+
+// `glazes` has every recipe that was tried, by id. There's a `combination` only if it explains more
+// than the first suggestion.
 pub data Review {
   turn: Turn,
   short: Kg,
@@ -36,6 +44,8 @@ pub data Review {
   left: Shortages,
   glazes: Map<Text, Glaze> = Map(),
   suggestions: List<Match> = [],
+  combination: Offer? = none,
+  has_stopped_early: Bool = false,
   may_accept: Bool,
 }
 
@@ -101,8 +111,19 @@ export query get(user: User, db: State, month: Month) -> Review {
 
   recipes = access.recipes(db, user)
   review.glazes = glazes_of(recipes, count)
-  review.suggestions = matching.rank(formulas_of(recipes), review.left)
+  formulas = formulas_of(recipes)
+  review.suggestions = matching.rank(formulas, review.left)
+  combinations.Search { best, has_stopped_early } = combinations.search(formulas, review.left)
+  review.has_stopped_early = has_stopped_early
+  if best.explained > (review.suggestions.first()?.explained else 0) {
+    review.combination = Offer { parts: parts_of(best.mix, recipes, count), explained: best.explained }
+  }
+
   review
+}
+
+fn parts_of(mix: Mix, recipes: Map<Text, Recipe>, count: Count) -> List<Part> {
+  mix.map((id, batches) => Part { glaze: glaze_of(id, recipes[id], count), batches })
 }
 
 fn glazes_of(recipes: Map<Text, Recipe>, count: Count) -> Map<Text, Glaze> {

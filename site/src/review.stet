@@ -4,6 +4,7 @@ import ../../share/weights { kg }
 import ../../src/counts { Sheet }
 import ../../src/decisions
 import ../../src/reviews { Review, Turn }
+import ./combination { BestCombination }
 import ./corrections { CorrectionsBar }
 import ./parts { ChangedMark, Tile, batches_of, name_on }
 import ./review_endings { EndingBar }
@@ -38,6 +39,7 @@ view Workbench(review: Review, sheet: Sheet) {
     <Accepted review={review} turn={@decision.seen} sheet={sheet}/>
   }
   if @is_open {
+    <BestCombination review={review} sheet={sheet}/>
     <Suggestions review={review} turn={@decision.seen} sheet={sheet}/>
   }
   <ReviewTable review={review} sheet={sheet}/>

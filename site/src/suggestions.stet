@@ -158,10 +158,7 @@ view Stepper(name: Str, count: Int, most: Int, on.step: Int) {
 // The names of the other suggestions that would go if these batches were accepted.
 fn displaced(review: Review, glaze: Glaze, batches: Int) -> List<Text> {
   var left = copy review.left
-  for powder_id, portion in glaze.formula {
-    if edit left.get(powder_id) is some(shortage) { shortage.missing -= portion * batches }
-  }
-
+  matching.take_from(edit left, glaze.formula, batches)
   review.suggestions
     .filter_map(suggestion => review.glazes.get(suggestion.recipe_id))
     .filter(
