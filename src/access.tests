@@ -84,6 +84,20 @@ test "a storekeeper can't tell that a batch was taken back, or that a returned c
   })
 }
 
+test "a storekeeper can't tell that a combination was accepted" with scenarios {
+  set_time_limit(5m)
+  two_worlds.run(play, worlds => {
+    works = works_in_review()
+    _ = worlds.secretly(owner: works.mia, outsiders: [copy works.sam, anonymous()], () => {
+      works.mia.post_call(works.accepting_combination())
+    })
+
+    pry(works)
+    works.close()
+    pry(works)
+  })
+}
+
 test "a storekeeper can't tell that a moved count has a batch" with scenarios {
   set_time_limit(5m)
   two_worlds.run(play, worlds => {
@@ -118,6 +132,7 @@ fn prying_calls(works: Works, outsider: TestClient) -> List<Call> {
     is_recipe_changed: false,
   }
 
+  parts: List<reviews.Part> = [reviews.Part { glaze, revision: 0, batches: 1 }]
   [
     outsider.new_call(Server.account.me()),
     outsider.new_call(Server.counts.sheet(march)),
@@ -125,6 +140,7 @@ fn prying_calls(works: Works, outsider: TestClient) -> List<Call> {
     outsider.new_call(Server.counts.start(march)),
     outsider.new_call(Server.counts.discard(Seen.of(sheet))),
     outsider.new_call(Server.decisions.accept(turn, Seen.of(glaze), 1)),
+    outsider.new_call(Server.decisions.accept_combination(turn, Seen.of(parts))),
     outsider.new_call(Server.decisions.undo(turn, "")),
     outsider.new_call(Server.decisions.send_back(turn, "Again.")),
     outsider.new_call(Server.decisions.close(turn, "")),
@@ -215,14 +231,20 @@ fn go_through_a_count(works: Works, name: Str, month: Month) {
   works.hand_in(month)
   works.mia.send(Server.decisions.send_back(works.turn(month), "Weigh it again."))
   works.hand_in(month)
-  for _ in 0..2 { works.mia.send(works.accepting(name, 1, month)) }
+  works.mia.send(works.accepting(name, 1, month))
+  works.add_recipe(frit, [(frit, 6)])
+  works.add_recipe(stain, [(stain, 6)])
+  works.mia.send(works.accepting_combination(month))
   works.mia.send(Server.decisions.undo(works.turn(month), works.review(month).accepted[0].id))
   works.move(month, february)
   works.move(february, month)
   works.mia.send(Server.decisions.close(works.turn(month), ""))
 
   // The test needs both of its counts to have the same number of rows.
-  works.mia.send(Server.recipes.remove(Seen.of(works.recipe(name))))
+  for recipe in works.mia.send(Server.recipes.list()) {
+    works.mia.send(Server.recipes.remove(Seen.of(recipe)))
+  }
+
   for powder in works.mia.send(Server.powders.list()) {
     works.mia.send(Server.powders.remove(Seen.of(powder)))
   }

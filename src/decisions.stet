@@ -5,8 +5,8 @@ import ../share/matching_rules { is_best }
 import ./access
 import ./count_rules
 import ./counts
-import ./findings { Glaze }
-import ./reviews { Turn, glaze_of, turn_of }
+import ./findings { Findings, Glaze }
+import ./reviews { Part, Turn, glaze_of, part_of, turn_of }
 import ./roles { Role }
 import ./saved_count { Count, Event, Month, Note }
 import ./state { State }
@@ -106,14 +106,50 @@ export mutation accept(
 
   var found = access.findings_for(db, user, month)
   id = tx.new_id()
+  add_batches(edit found, count, id, glaze, batches)
+  count.history.push(Event { step: :accepted(id), user_id: user.id, at: now })
+  db.findings.put(month, state.secret(found))
+  db.counts.put(month, count)
+}
+
+// This doesn't search again. Each part is held to the rules for a batch that's accepted by itself,
+// and if one is refused, none is saved.
+export mutation accept_combination(
+  user: User,
+  edit db: State,
+  edit tx: Tx,
+  now: Now,
+  seen: Seen<Turn>,
+  seen_parts: Seen<List<Part>>,
+) {
+  month = seen.value.month
+  var count = count_to_decide(user, db, month)
+  access.check_impartial(user, count)
+  seen.check_unchanged(turn_of(month, count), out_of_date)
+  parts = seen_parts.value.map(part => {
+    recipe_id = part.glaze.recipe_id
+    part_of(recipe_id, access.recipe(db, user, recipe_id), count, part.batches)
+  })
+
+  seen_parts.check_unchanged(parts, out_of_date)
+  if parts.is_empty() { fail calls.invalid("Accept at least one whole batch.") }
+
+  var found = access.findings_for(db, user, month)
+  for part in parts {
+    id = tx.new_id()
+    add_batches(edit found, count, id, part.glaze, part.batches)
+    count.history.push(Event { step: :accepted(id), user_id: user.id, at: now })
+  }
+
+  db.findings.put(month, state.secret(found))
+  db.counts.put(month, count)
+}
+
+fn add_batches(edit found: Findings, count: Count, id: Str, glaze: Glaze, batches: Int) {
   if batches < 1 { fail calls.invalid("Accept at least one whole batch.") }
   if not found.accept(count.lines, id, glaze, batches) {
     fail calls.invalid("Not enough powder is missing for that much {glaze.name}.")
   }
-
-  count.history.push(Event { step: :accepted(id), user_id: user.id, at: now })
-  db.findings.put(month, state.secret(found))
-  db.counts.put(month, count)
 }
 
 // Puts an accepted batch's ingredients back among the shortages.

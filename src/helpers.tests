@@ -153,6 +153,12 @@ pub fn Works.accepting(self, name: Str, batches: Int, month: Month = march) -> E
   Server.decisions.accept(Seen.of(review.turn), Seen.of(glaze), batches)
 }
 
+pub fn Works.accepting_combination(self, month: Month = march) -> ExportCall<()> {
+  review = @review(month)
+  offer = review.combination else panic("there's no combination")
+  Server.decisions.accept_combination(Seen.of(review.turn), Seen.of(offer.parts))
+}
+
 pub fn Works.turn(self, month: Month = march) -> Seen<reviews.Turn> { Seen.of(@review(month).turn) }
 
 pub fn Works.close(self, month: Month = march) {

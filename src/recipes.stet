@@ -46,12 +46,15 @@ fn save(user: User, edit db: State, id: Str, details: Details) {
   }
 
   formula = formula_of(db, details.ingredients)
-  var changed_after = some(db.counts_started)
+  var changed_after = some(db.counts_started), revision = 0
   if db.recipes.has(id) {
     earlier = access.recipe(db, user, id)
 
     // This ignores the order of the powders.
     if earlier.formula == formula { changed_after = earlier.changed_after }
+    is_same =
+      earlier.formula == formula and earlier.name == details.name and earlier.color == details.color
+    revision = if is_same { earlier.revision } else { earlier.revision + 1 }
   }
 
   db.recipes.put(id, state.secret(state.Recipe {
@@ -59,6 +62,7 @@ fn save(user: User, edit db: State, id: Str, details: Details) {
     color: details.color,
     formula,
     changed_after,
+    revision,
   }))
 }
 

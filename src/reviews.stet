@@ -30,7 +30,11 @@ pub fn glaze_of(recipe_id: Str, recipe: Recipe, count: Count) -> Glaze {
 }
 
 // One recipe's batches in a combination.
-pub data Part { glaze: Glaze, batches: Int }
+pub data Part { glaze: Glaze, revision: Int, batches: Int }
+
+pub fn part_of(recipe_id: Str, recipe: Recipe, count: Count, batches: Int) -> Part {
+  Part { glaze: glaze_of(recipe_id, recipe, count), revision: recipe.revision, batches }
+}
 
 // The parts are in order of name.
 pub data Offer { parts: List<Part>, explained: Kg }
@@ -116,14 +120,17 @@ export query get(user: User, db: State, month: Month) -> Review {
   combinations.Search { best, has_stopped_early } = combinations.search(formulas, review.left)
   review.has_stopped_early = has_stopped_early
   if best.explained > (review.suggestions.first()?.explained else 0) {
-    review.combination = Offer { parts: parts_of(best.mix, recipes, count), explained: best.explained }
+    review.combination = Offer {
+      parts: parts_of(best.mix, recipes, count),
+      explained: best.explained,
+    }
   }
 
   review
 }
 
 fn parts_of(mix: Mix, recipes: Map<Text, Recipe>, count: Count) -> List<Part> {
-  mix.map((id, batches) => Part { glaze: glaze_of(id, recipes[id], count), batches })
+  mix.map((id, batches) => part_of(id, recipes[id], count, batches))
 }
 
 fn glazes_of(recipes: Map<Text, Recipe>, count: Count) -> Map<Text, Glaze> {

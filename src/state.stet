@@ -24,8 +24,15 @@ pub data Powder { name: Name, tolerance: Weight }
 
 // `changed_after` is the serial of the newest count that had been started when the recipe was
 // added, or its formula last changed. It's none if that was before counts were numbered. It's kept
-// here, and not on the count, where a storekeeper might notice it.
-pub data Recipe { name: Name, color: Color, formula: Formula, changed_after: Int? = none }
+// here, and not on the count, where a storekeeper might notice it. `revision` goes up with
+// each new name, color or formula, so it shows an edit that was changed back.
+pub data Recipe {
+  name: Name,
+  color: Color,
+  formula: Formula,
+  changed_after: Int? = none,
+  revision: Int = 0,
+}
 
 pub fn Recipe.has_changed_during(self, count: Count) -> Bool {
   @changed_after is some(serial) and serial >= count.serial

@@ -1,22 +1,29 @@
 // Batches of several recipes that together explain more than any one suggestion does.
+import calls { Seen }
+import widgets/toasts
 import ../../share/matching
 import ../../share/weights { kg }
 import ../../src/counts { Sheet }
-import ../../src/reviews { Offer, Review }
+import ../../src/decisions
+import ../../src/reviews { Offer, Review, Turn }
 import ./parts { ChangedMark, Tile, batches_of }
 import ./totals
 
-pub view BestCombination(review: Review, sheet: Sheet) {
+pub view BestCombination(review: Review, turn: Seen<Turn>, sheet: Sheet) {
   if review.combination is some(offer) {
     <section>
       <hgroup>
         <h2>
-          if review.has_stopped_early { "The best combination found" } else { "The best combination" }
+          if review.has_stopped_early {
+            "The best combination found"
+          } else {
+            "The best combination"
+          }
         </h2>
         <p>"Together, these explain more than any one recipe does."</p>
       </hgroup>
       if review.has_stopped_early { <StoppedEarly/> }
-      <Combination review={review} sheet={sheet} offer={offer}/>
+      <Combination review={review} turn={turn} sheet={sheet} offer={offer}/>
     </section>
   } else if review.has_stopped_early {
     <StoppedEarly/>
@@ -30,8 +37,14 @@ view StoppedEarly() {
   </p>
 }
 
-view Combination(review: Review, sheet: Sheet, offer: Offer) {
+view Combination(review: Review, turn: Seen<Turn>, sheet: Sheet, offer: Offer) {
+  live decision = calls.deciding_on(offer.parts)
   live outside = left_outside(review, sheet, offer)
+
+  fn accept() {
+    await Server.decisions.accept_combination(turn, @decision.seen)
+    toasts.show("Accepted the combination.", kind: :success)
+  }
 
   <div class="card combination">
     <ul class="list parts">
@@ -48,7 +61,9 @@ view Combination(review: Review, sheet: Sheet, offer: Offer) {
     <div class="outcome">
       <div class="row">
         <p class="explains">"Explains {kg(offer.explained)}"</p>
-        <strong class="share end">"{totals.percent(offer.explained, totals.missing(review.left))}%"</strong>
+        <strong class="share end">
+          "{totals.percent(offer.explained, totals.missing(review.left))}%"
+        </strong>
       </div>
       if @outside.is_empty() {
         <p class="muted">"No powder would be left outside its tolerance."</p>
@@ -58,13 +73,21 @@ view Combination(review: Review, sheet: Sheet, offer: Offer) {
           for i, line in @outside key i { <li>{line}</li> }
         </ul>
       }
+      if review.may_accept {
+        <footer class="row">
+          <button class="primary end" on.click={await accept()}>"Accept the combination"</button>
+        </footer>
+      }
     </div>
   </div>
 }
 
 fn left_outside(review: Review, sheet: Sheet, offer: Offer) -> List<Text> {
   var left = copy review.left
-  for part in offer.parts { matching.take_from(edit left, part.glaze.formula, part.batches) }
+  for part in offer.parts {
+    matching.take_from(edit left, part.glaze.formula, part.batches)
+  }
+
   sheet.rows.filter_map(row => {
     shortage = try left.get(row.powder_id)
     if shortage.missing.abs() <= shortage.tolerance { return none }

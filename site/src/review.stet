@@ -39,7 +39,7 @@ view Workbench(review: Review, sheet: Sheet) {
     <Accepted review={review} turn={@decision.seen} sheet={sheet}/>
   }
   if @is_open {
-    <BestCombination review={review} sheet={sheet}/>
+    <BestCombination review={review} turn={@decision.seen} sheet={sheet}/>
     <Suggestions review={review} turn={@decision.seen} sheet={sheet}/>
   }
   <ReviewTable review={review} sheet={sheet}/>
