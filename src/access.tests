@@ -84,11 +84,14 @@ test "a storekeeper can't tell that a batch was taken back, or that a returned c
   })
 }
 
-test "a storekeeper can't tell that a combination was accepted" with scenarios {
+test "a storekeeper can't tell that a combination was accepted, or a recipe set aside or put back"
+    with scenarios {
   set_time_limit(5m)
   two_worlds.run(play, worlds => {
     works = works_in_review()
     _ = worlds.secretly(owner: works.mia, outsiders: [copy works.sam, anonymous()], () => {
+      for name in ["Blue", "Clear"] { works.mia.send(works.setting_aside(name)) }
+      works.mia.send(works.putting_back("Blue"))
       works.mia.post_call(works.accepting_combination())
     })
 
@@ -142,6 +145,8 @@ fn prying_calls(works: Works, outsider: TestClient) -> List<Call> {
     outsider.new_call(Server.decisions.accept(turn, Seen.of(glaze), 1)),
     outsider.new_call(Server.decisions.accept_combination(turn, Seen.of(parts))),
     outsider.new_call(Server.decisions.undo(turn, "")),
+    outsider.new_call(Server.decisions.set_aside(turn, Seen.of(glaze))),
+    outsider.new_call(Server.decisions.put_back(turn, "")),
     outsider.new_call(Server.decisions.send_back(turn, "Again.")),
     outsider.new_call(Server.decisions.close(turn, "")),
     outsider.new_call(Server.decisions.destinations(march)),
@@ -231,6 +236,8 @@ fn go_through_a_count(works: Works, name: Str, month: Month) {
   works.hand_in(month)
   works.mia.send(Server.decisions.send_back(works.turn(month), "Weigh it again."))
   works.hand_in(month)
+  works.mia.send(works.setting_aside(name, month))
+  works.mia.send(works.putting_back(name, month))
   works.mia.send(works.accepting(name, 1, month))
   works.add_recipe(frit, [(frit, 6)])
   works.add_recipe(stain, [(stain, 6)])

@@ -5,7 +5,7 @@ import ../share/matching_rules { is_best }
 import ./access
 import ./count_rules
 import ./counts
-import ./findings { Findings, Glaze }
+import ./findings { Findings, Glaze, NotMixed }
 import ./reviews { Part, Turn, glaze_of, part_of, turn_of }
 import ./roles { Role }
 import ./saved_count { Count, Event, Month, Note }
@@ -29,11 +29,13 @@ spec fn may_settle(user: User, db: State, turn: Turn) -> Bool {
     and every event in count.history { event.step is not :handed_in or event.user_id != user.id }
 }
 
-// The glaze is a saved recipe, and at least this many batches of it are suggested.
+// The glaze is a saved recipe that isn't set aside, and at least this many batches of it are
+// suggested.
 spec fn is_offered(db: State, month: Month, glaze: Glaze, batches: Int) -> Bool {
   db.counts.row(month) is some(count)
     and db.saved_recipe(glaze.recipe_id) is some(recipe)
     and glaze == glaze_of(glaze.recipe_id, recipe, count)
+    and (every aside in db.saved_findings(month).set_aside { aside.recipe_id != glaze.recipe_id })
     and any best: Int {
       1 <= batches <= best
         and is_best(
@@ -146,6 +148,10 @@ export mutation accept_combination(
 }
 
 fn add_batches(edit found: Findings, count: Count, id: Str, glaze: Glaze, batches: Int) {
+  if found.is_set_aside(glaze.recipe_id) {
+    fail calls.invalid("{glaze.name} has been set aside as not mixed. Put it back first.")
+  }
+
   if batches < 1 { fail calls.invalid("Accept at least one whole batch.") }
   if not found.accept(count.lines, id, glaze, batches) {
     fail calls.invalid("Not enough powder is missing for that much {glaze.name}.")
@@ -182,6 +188,59 @@ export mutation undo(user: User, edit db: State, now: Now, seen: Seen<Turn>, fin
   }
 
   count.history.push(Event { step: :undone(finding_id), user_id: user.id, at: now })
+  db.findings.put(month, state.secret(found))
+  db.counts.put(month, count)
+}
+
+// Says that a recipe wasn't mixed, so that this count's shortages aren't explained by it.
+export mutation set_aside(
+  user: User,
+  edit db: State,
+  edit tx: Tx,
+  now: Now,
+  seen: Seen<Turn>,
+  seen_glaze: Seen<Glaze>,
+) {
+  (month, recipe_id) = (seen.value.month, seen_glaze.value.recipe_id)
+  var count = count_to_decide(user, db, month)
+  access.check_impartial(user, count)
+  seen.check_unchanged(turn_of(month, count), out_of_date)
+  glaze = glaze_of(recipe_id, access.recipe(db, user, recipe_id), count)
+  seen_glaze.check_unchanged(glaze, out_of_date)
+
+  var found = access.findings_for(db, user, month)
+  if found.is_set_aside(recipe_id) {
+    fail calls.invalid("{glaze.name} has already been set aside.")
+  }
+
+  if found.accepted.any(finding => finding.recipe_id == recipe_id) {
+    fail calls.invalid("{glaze.name} has an accepted batch. Take that back first.")
+  }
+
+  id = tx.new_id()
+  found.set_aside.push(NotMixed { id, recipe_id, name: glaze.name, color: glaze.color })
+  count.history.push(Event { step: :set_aside(id), user_id: user.id, at: now })
+  db.findings.put(month, state.secret(found))
+  db.counts.put(month, count)
+}
+
+export mutation put_back(
+  user: User,
+  edit db: State,
+  now: Now,
+  seen: Seen<Turn>,
+  not_mixed_id: Text,
+) {
+  month = seen.value.month
+  var count = count_to_decide(user, db, month)
+  access.check_impartial(user, count)
+  seen.check_unchanged(turn_of(month, count), out_of_date)
+
+  var found = access.findings_for(db, user, month)
+  position = found.set_aside.find_where(it => it.id == not_mixed_id)
+    else fail calls.not_found("That recipe isn't set aside on this count.")
+  found.put_back.push(found.set_aside.remove(position))
+  count.history.push(Event { step: :put_back(not_mixed_id), user_id: user.id, at: now })
   db.findings.put(month, state.secret(found))
   db.counts.put(month, count)
 }

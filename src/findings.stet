@@ -1,4 +1,5 @@
-// The unrecorded batches that managers have accepted for a count, and what those leave unexplained.
+// The unrecorded batches that managers have accepted for a count, what those leave unexplained, and
+// the recipes that they've set aside.
 import ../share/colors { Color }
 import ../share/matching { Formula, Shortage, Shortages }
 import ../share/matching_rules { is_best }
@@ -30,8 +31,21 @@ pub data Finding {
   is_recipe_changed: Bool = false,  // as its Glaze said when it was accepted
 }
 
-// What's `withdrawn` explains nothing, and is only kept for the count's history.
-pub data Findings { accepted: List<Finding> = [], withdrawn: List<Finding> = [] }
+// A recipe that a manager has said wasn't mixed. The name and the color are copies, which outlast
+// it.
+pub data NotMixed { key id: Text, recipe_id: Text, name: Text, color: Color }
+
+// What's `withdrawn` or `put_back` has no effect, and is only kept for the count's history.
+pub data Findings {
+  accepted: List<Finding> = [],
+  withdrawn: List<Finding> = [],
+  set_aside: List<NotMixed> = [],
+  put_back: List<NotMixed> = [],
+}
+
+pub fn Findings.is_set_aside(self, recipe_id: Str) -> Bool {
+  @set_aside.any(it => it.recipe_id == recipe_id)
+}
 
 fn uses_of(formula: Formula, batches: Int) -> Map<Text, Amount> {
   require batches >= 1

@@ -134,8 +134,8 @@ pub fn busy_works() -> Works {
 
 pub fn Works.review(self, month: Month = march) -> Review { @mia.send(Server.reviews.get(month)) }
 
-pub fn Works.suggested(self) -> List<Text> {
-  review = @review()
+pub fn Works.suggested(self, month: Month = march) -> List<Text> {
+  review = @review(month)
   review.suggestions.map(
     it => "{it.batches} {review.glazes.get(it.recipe_id)?.name else "?"}: {kg(it.explained)}"
   )
@@ -157,6 +157,18 @@ pub fn Works.accepting_combination(self, month: Month = march) -> ExportCall<()>
   review = @review(month)
   offer = review.combination else panic("there's no combination")
   Server.decisions.accept_combination(Seen.of(review.turn), Seen.of(offer.parts))
+}
+
+pub fn Works.setting_aside(self, name: Str, month: Month = march) -> ExportCall<()> {
+  review = @review(month)
+  glaze = review.glazes.get(@recipe(name).id) else panic("that recipe wasn't tried")
+  Server.decisions.set_aside(Seen.of(review.turn), Seen.of(glaze))
+}
+
+pub fn Works.putting_back(self, name: Str, month: Month = march) -> ExportCall<()> {
+  review = @review(month)
+  aside = review.set_aside.first_where(it => it.name == name) else panic("it isn't set aside")
+  Server.decisions.put_back(Seen.of(review.turn), aside.id)
 }
 
 pub fn Works.turn(self, month: Month = march) -> Seen<reviews.Turn> { Seen.of(@review(month).turn) }

@@ -37,14 +37,14 @@ pub data Happening {
   is_recipe_changed: Bool,
 }
 
-// Oldest first. A storekeeper isn't told about batches.
+// Oldest first. A storekeeper isn't told about batches or recipes.
 export query history(user: User, db: State, month: Month) -> List<Happening> {
   events = counts.find(db, month).history
   if access.can(user, :review) {
     return happenings(db.names, events, access.findings_for(db, user, month))
   }
 
-  happenings(db.names, events.filter(event => not event.step.is_about_batch()), Findings {})
+  happenings(db.names, events.filter(event => not event.step.is_only_for_managers()), Findings {})
 }
 
 fn happenings(
@@ -56,7 +56,7 @@ fn happenings(
     batch = batch_of(event.step, found)
     some(Happening {
       who: names.get(event.user_id) else "",
-      what: try describe(event.step, batch),
+      what: try describe(event.step, batch, found),
       at: event.at,
       note: event.note,
       is_hand_in: event.step is :handed_in,
@@ -74,7 +74,7 @@ fn batch_of(step: Step, found: Findings) -> Finding? {
   }
 }
 
-fn describe(step: Step, batch: Finding?) -> Text? {
+fn describe(step: Step, batch: Finding?, found: Findings) -> Text? {
   match step {
     :started => "started the count"
     :handed_in => "handed it in"
@@ -85,7 +85,14 @@ fn describe(step: Step, batch: Finding?) -> Text? {
     :changed_tolerance(powder, was, now) =>
       "changed {powder}'s tolerance from {kg(was)} to {kg(now)}"
     :moved(from, to) => "moved it from {month_name(from)} to {month_name(to)}"
+    :set_aside(id) => "set {try name_set_aside(id, found)} aside as not mixed"
+    :put_back(id) => "put {try name_set_aside(id, found)} back"
   }
+}
+
+fn name_set_aside(id: Str, found: Findings) -> Text? {
+  found.set_aside.first_where(it => it.id == id)?.name
+    else found.put_back.first_where(it => it.id == id)?.name
 }
 
 fn month_name(month: Month) -> Text { "{time.month_names[month.month - 1]} {month.year}" }

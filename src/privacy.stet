@@ -137,12 +137,13 @@ pub fn secrets_change_no_mutation(
   }
 }
 
-// ## Batches in the history
+// ## Batches and recipes in the history
 
 // What a storekeeper can see of one count. `summary` is its row in the list of counts.
 pub type CountView = sheet | history | summary
 
-// Accepting a batch or taking one back also adds to the count's history, which isn't a private row.
+// Accepting a batch, setting a recipe aside or undoing either also adds to the count's history,
+// which isn't a private row.
 pub fn batch_events_change_no_view(
   edit db: State,
   user: User,
@@ -155,7 +156,10 @@ pub fn batch_events_change_no_view(
   claim result
 
   if user.role >= Role.manager.rank() { return proof_only(true) }
-  if event.step is not :accepted(_) | :undone(_) { return proof_only(true) }
+  if event.step is not :accepted(_) | :undone(_) | :set_aside(_) | :put_back(_) {
+    return proof_only(true)
+  }
+
   var count = db.counts.get(month) else return proof_only(true)
   if position > count.history.size { return proof_only(true) }
 

@@ -6,7 +6,7 @@ import ../share/weights { Kg }
 import ./access
 import ./combinations { Mix }
 import ./counts
-import ./findings { Finding, Glaze }
+import ./findings { Finding, Findings, Glaze, NotMixed }
 import ./roles { Role }
 import ./saved_count { Count, Month }
 import ./state { Recipe, State }
@@ -39,12 +39,13 @@ pub fn part_of(recipe_id: Str, recipe: Recipe, count: Count, batches: Int) -> Pa
 // The parts are in order of name.
 pub data Offer { parts: List<Part>, explained: Kg }
 
-// `glazes` has every recipe that was tried, by id. There's a `combination` only if it explains more
-// than the first suggestion.
+// `glazes` has every recipe by its id, even one that's set aside. There's a `combination` only if
+// it explains more than the first suggestion.
 pub data Review {
   turn: Turn,
   short: Kg,
   accepted: List<Finding>,
+  set_aside: List<NotMixed>,
   left: Shortages,
   glazes: Map<Text, Glaze> = Map(),
   suggestions: List<Match> = [],
@@ -65,6 +66,7 @@ export query get(user: User, db: State, month: Month) -> Review {
   // It starts from the saved weights, less the saved batches.
   claim if succeeds {
     identical(result.accepted, db.saved_findings(month).accepted)
+      and identical(result.set_aside, db.saved_findings(month).set_aside)
       and db.counts.row(month) is some(saved)
       and identical(result.left, findings.shortages_left(saved.lines, result.accepted))
   }
@@ -74,13 +76,14 @@ export query get(user: User, db: State, month: Month) -> Review {
     every suggestion in result.suggestions {
       db.saved_recipe(suggestion.recipe_id) is some(recipe)
         and is_match(suggestion, recipe.formula, result.left)
+        and every aside in result.set_aside { aside.recipe_id != suggestion.recipe_id }
     }
   }
 
   claim if succeeds { is_in_order(result.suggestions) }
 
   // While a count is in review, each recipe is shown as it's saved, and is suggested if it could
-  // explain anything.
+  // explain anything and isn't set aside.
   claim if succeeds and db.counts.row(month)?.status == :in_review {
     every id: Text {
       if db.saved_recipe(id) is some(recipe) {
@@ -91,6 +94,7 @@ export query get(user: User, db: State, month: Month) -> Review {
           and glaze.is_recipe_changed
             == (recipe.changed_after is some(serial) and serial >= result.turn.serial)
           and (not could_explain(recipe.formula, result.left)
+            or (any aside in result.set_aside { aside.recipe_id == id })
             or any suggestion in result.suggestions { suggestion.recipe_id == id })
       } else {
         not result.glazes.has(id)
@@ -100,13 +104,14 @@ export query get(user: User, db: State, month: Month) -> Review {
 
   claim if succeeds and db.counts.row(month)?.status != :in_review { result.suggestions.is_empty() }
 
-  accepted = access.findings_for(db, user, month).accepted
+  found = access.findings_for(db, user, month)
   count = counts.find(db, month)
-  left = findings.shortages_left(count.lines, accepted)
+  left = findings.shortages_left(count.lines, found.accepted)
   var review = Review {
     turn: turn_of(month, count),
     short: count.total_short(),
-    accepted,
+    accepted: found.accepted,
+    set_aside: found.set_aside,
     left,
     may_accept: access.is_impartial(user, count),
   }
@@ -115,7 +120,7 @@ export query get(user: User, db: State, month: Month) -> Review {
 
   recipes = access.recipes(db, user)
   review.glazes = glazes_of(recipes, count)
-  formulas = formulas_of(recipes)
+  formulas = formulas_to_try(recipes, found)
   review.suggestions = matching.rank(formulas, review.left)
   combinations.Search { best, has_stopped_early } = combinations.search(formulas, review.left)
   review.has_stopped_early = has_stopped_early
@@ -142,11 +147,17 @@ fn glazes_of(recipes: Map<Text, Recipe>, count: Count) -> Map<Text, Glaze> {
   glazes
 }
 
-fn formulas_of(recipes: Map<Text, Recipe>) -> Map<Text, Formula> {
-  claim every id: Text { result.has(id) == recipes.has(id) }
-  claim every id, recipe in recipes { identical(result.get(id), some(recipe.formula)) }
+fn formulas_to_try(recipes: Map<Text, Recipe>, found: Findings) -> Map<Text, Formula> {
+  claim every id: Text {
+    result.has(id) == (recipes.has(id) and not found.is_set_aside(id))
+  }
+
+  claim every id, formula in result { identical(recipes.get(id)?.formula, some(formula)) }
 
   var formulas = Map<Text, Formula>()
-  for id, recipe in recipes { formulas[id] = recipe.formula }
+  for id, recipe in recipes {
+    if not found.is_set_aside(id) { formulas[id] = recipe.formula }
+  }
+
   formulas
 }

@@ -26,8 +26,12 @@ pub type Step =
   | closed
   | changed_tolerance(powder: Text, was: Weight, now: Weight)  // `powder` is its name at the time.
   | moved(from: Month, to: Month)
+  | set_aside(not_mixed_id: Text)
+  | put_back(not_mixed_id: Text)
 
-pub fn Step.is_about_batch(self) -> Bool { self is :accepted(_) | :undone(_) }
+pub fn Step.is_only_for_managers(self) -> Bool {
+  self is :accepted(_) | :undone(_) | :set_aside(_) | :put_back(_)
+}
 
 pub data Event { step: Step, user_id: Text, at: Moment, note: Note = "" }
 

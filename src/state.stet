@@ -190,6 +190,12 @@ pub State is saved_state.Stored {
     )
     proved require kept_recipes
 
+    kept_aside = tx.keeps_rule(
+      "a recipe that's set aside has no accepted batch",
+      is_move or accepts_nothing_set_aside(before, after),
+    )
+    proved require kept_aside
+
     kept_stages = tx.keeps_rule(
       "a count only moves on to its next stage",
       count_rules.follows_stages(before, after),
@@ -244,6 +250,17 @@ fn follows_recipe(db: State, month: Month, finding: Finding) -> Bool {
     and count_rules.is_whole_batches(finding, recipe.formula)
     and finding.is_recipe_changed
       == (recipe.changed_after is some(serial) and serial >= count.serial)
+}
+
+fn accepts_nothing_set_aside(before: State, after: State) -> Bool {
+  after.findings.all_changes(before.findings, (_, was, now) => {
+    not has_batch_set_aside(opened(now) else Findings {})
+      or has_batch_set_aside(opened(was) else Findings {})
+  })
+}
+
+fn has_batch_set_aside(found: Findings) -> Bool {
+  found.accepted.any(finding => found.set_aside.any(aside => aside.recipe_id == finding.recipe_id))
 }
 
 fn dates_recipe_changes(before: State, after: State) -> Bool {

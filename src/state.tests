@@ -1,6 +1,6 @@
 // These tests break each rule in `State.rules` on purpose. The mutations never do, so nothing else
 // would notice if a rule were weakened or removed. The same works for a rule that you add.
-import ./findings { Amount }
+import ./findings { Amount, NotMixed }
 import ./helpers { february, january, march }
 import ./saved_count { Entry, Event, Line, Status, Step }
 
@@ -193,6 +193,29 @@ test "no missing powder is explained twice" {
   expect broken_rule(explained, "mia", current => {
     _ = current.counts.update(march, count => decide(edit count, :returned))
   }) == rule
+}
+
+test "a recipe that's set aside has no accepted batch" {
+  rule = "a recipe that's set aside has no accepted batch"
+  batch = Findings { accepted: [batches_of("silica", 1)] }
+  aside = NotMixed { id: "", recipe_id: "silica", name: "Wash", color: :clear }
+  both = Findings { ..batch, set_aside: [aside] }
+  expect broken_by_findings(batch, both) == rule
+  expect broken_by_findings(Findings { set_aside: [aside] }, both) == rule
+  expect broken_by_findings(batch, Findings { ..batch, put_back: [aside] }) is none
+  expect broken_by_findings(batch, Findings {
+    ..batch,
+    set_aside: [NotMixed { ..aside, recipe_id: "talc" }],
+  }) is none
+}
+
+fn broken_by_findings(earlier: Findings, later: Findings) -> Text? {
+  var before = with_count(:in_review)
+  before.findings.put(march, secret(earlier))
+  broken_rule(before, "mia", current => {
+    current.findings.put(march, secret(later))
+    _ = current.counts.update(march, count => count.history.push(event(:set_aside(""), "mia")))
+  })
 }
 
 test "a closed count never changes" {
