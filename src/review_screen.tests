@@ -173,7 +173,10 @@ test "a storekeeper's open page is sent nothing when a batch is accepted or a re
     sam = works.sam.open_tab(each(address, "/"))
     wait(3s)
     received = sam.received_text()
+    works.mia.send(works.setting_aside("Blue"))
+    works.mia.send(works.putting_back("Blue"))
     works.mia.send(works.accepting("Celadon", 1))
+    works.mia.send(works.accepting_combination())
     works.add_recipe("Slip", [("Clay", 6)])
     works.edit_recipe("Blue", details => { details.ingredients[2].weight = 0.1 })
     wait(8s)

@@ -6,6 +6,7 @@ import ../../share/weights { kg }
 import ../../src/counts { Sheet }
 import ../../src/decisions
 import ../../src/reviews { Offer, Review, Turn }
+import ./not_mixed { NotMixedButton }
 import ./parts { ChangedMark, Tile, batches_of }
 import ./totals
 
@@ -55,6 +56,7 @@ view Combination(review: Review, turn: Seen<Turn>, sheet: Sheet, offer: Offer) {
             <strong>{batches_of(part.batches, part.glaze.name)}</strong>
             if part.glaze.is_recipe_changed { <ChangedMark/> }
           </div>
+          if review.may_accept { <NotMixedButton turn={turn} glaze={part.glaze}/> }
         </li>
       }
     </ul>

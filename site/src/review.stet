@@ -6,6 +6,7 @@ import ../../src/decisions
 import ../../src/reviews { Review, Turn }
 import ./combination { BestCombination }
 import ./corrections { CorrectionsBar }
+import ./not_mixed { NotMixedList }
 import ./parts { ChangedMark, Tile, batches_of, name_on }
 import ./review_endings { EndingBar }
 import ./review_table { ReviewTable }
@@ -37,6 +38,9 @@ view Workbench(review: Review, sheet: Sheet) {
   }
   if not review.accepted.is_empty() {
     <Accepted review={review} turn={@decision.seen} sheet={sheet}/>
+  }
+  if not review.set_aside.is_empty() {
+    <NotMixedList review={review} turn={@decision.seen} is_open={@is_open}/>
   }
   if @is_open {
     <BestCombination review={review} turn={@decision.seen} sheet={sheet}/>

@@ -8,12 +8,14 @@ import ../../src/counts { Sheet }
 import ../../src/decisions
 import ../../src/findings { Glaze }
 import ../../src/reviews { Review, Turn }
+import ./not_mixed { NotMixedButton }
 import ./parts { Bar, ChangedMark, Tile, batches_of, name_on }
 import ./totals
 
 pub view Suggestions(review: Review, turn: Seen<Turn>, sheet: Sheet) {
   live others = review.glazes.values()
     .filter(glaze => not review.suggestions.any(it => it.recipe_id == glaze.recipe_id))
+    .filter(glaze => not review.set_aside.any(it => it.recipe_id == glaze.recipe_id))
 
   <section>
     <hgroup>
@@ -25,7 +27,8 @@ pub view Suggestions(review: Review, turn: Seen<Turn>, sheet: Sheet) {
     if review.glazes.is_empty() {
       <p class="empty">"There are no recipes to try yet. " <a href="/recipes">"Add one"</a></p>
     } else if review.suggestions.is_empty() {
-      <p class="empty">"No whole batch of any recipe fits what's left."</p>
+      which = if review.set_aside.is_empty() { "any recipe" } else { "any other recipe" }
+      <p class="empty">"No whole batch of {which} fits what's left."</p>
     } else {
       <div class="suggestions">
         for place, suggestion in review.suggestions key suggestion.recipe_id {
@@ -106,14 +109,16 @@ view Suggestion(
             on.step={@choice = (review.turn, value)}
           />
         }
-        <button
-          class="end"
-          class.primary={is_best}
-          aria-label="Accept {glaze.name}"
-          on.click={await accept()}
-        >
-          "Accept {@batches.with_noun("batch", "batches")}"
-        </button>
+        <div class="row end choices">
+          <NotMixedButton turn={turn} glaze={glaze}/>
+          <button
+            class.primary={is_best}
+            aria-label="Accept {glaze.name}"
+            on.click={await accept()}
+          >
+            "Accept {@batches.with_noun("batch", "batches")}"
+          </button>
+        </div>
       </footer>
     }
   </article>

@@ -1,0 +1,82 @@
+// "Not mixed" on a manager's review. helpers.tests has the recipes and the busy count.
+import calls { Seen }
+import test_tabs { css }
+import server/scenarios
+import ./account { signed_in }
+import ./helpers { busy_works, open_works }
+import ./main { play }
+import ./people { invited }
+import ./recipes
+
+with scenarios, test_tabs
+
+const address = "/counts/2027-03"
+
+test "a recipe is set aside from its suggestion or from the combination, and is put back" {
+  play(() => {
+    tab = busy_works().mia.open_tab(address)
+    tab.click(css("{each("article", ".combination")} [aria-label='Not mixed: Blue']"))
+    expect tab.texts(css(".set-aside :is(strong, small)")) == ["Blue"]
+    expect tab.texts(css("h3")) == ["4 batches of Clear", "1 batch of Celadon"]
+    expect tab.texts(css(".combination :is(.parts strong, p, .outside li)")) == [
+      "1 batch of Celadon",
+      "3 batches of Clear",
+      "Explains 55 kg",
+      "Still outside their tolerance:",
+      "Cobalt 0.4 kg short",
+      "Feldspar 8 kg short",
+      "Silica 2 kg short",
+    ]
+    expect not tab.is_visible("Why not the other recipes?")
+
+    tab.click("Put back Blue")
+    expect tab.count(css(".set-aside")) == 0 and tab.is_visible("Explains 65.4 kg")
+    expect tab.texts(css(".history p"))[2..]
+      == ["mia set Blue aside as not mixed", "mia put Blue back"]
+  })
+}
+
+test "the page says why a recipe with an accepted batch can't be set aside" {
+  play(() => {
+    works = busy_works()
+    works.mia.send(works.accepting("Blue", 1))
+    tab = works.mia.open_tab(address)
+    tab.click(css("article [aria-label='Not mixed: Blue']"))
+    expect tab.has_text(css("body"), "Blue has an accepted batch. Take that back first.")
+  })
+}
+
+test "every manager sees the list, with what became of each recipe, and still once the count is closed" {
+  play(() => {
+    works = busy_works()
+    for name in ["Clear", "Blue", "Celadon"] { works.mia.send(works.setting_aside(name)) }
+    works.edit_recipe("Blue", details => { details.name = "Azure" })
+    works.mia.send(Server.recipes.remove(Seen.of(works.recipe("Clear"))))
+    max = invited("max", :manager).0
+    open = max.open_tab(address)
+    expect open.texts(css(".set-aside :is(strong, small)")) == [
+      "Clear",
+      "This recipe has since been removed.",
+      "Blue",
+      "It's now called Azure.",
+      "Celadon",
+    ]
+    expect open.is_visible("No whole batch of any other recipe fits what's left.")
+
+    works.close()
+    expect max.open_tab(address).texts(css(".set-aside :is(strong, small, button)"))
+      == ["Clear", "Blue", "Celadon"]
+    expect not works.sam.open_tab(address).has_text(css("body"), "mixed")
+  })
+}
+
+test "whoever handed the count in sees the list once promoted, but has no buttons for it" {
+  play(() => {
+    works = busy_works()
+    works.mia.send(works.setting_aside("Blue"))
+    signed_in("admin").send(Server.people.set_role(works.sam_id, :manager))
+    tab = works.sam.open_tab(address)
+    expect tab.texts(css(".set-aside strong")) == ["Blue"] and tab.is_visible("Explains 55 kg")
+    expect tab.count(css(":is(.set-aside, .combination, article) button")) == 0
+  })
+}
