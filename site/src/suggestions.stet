@@ -12,10 +12,24 @@ import ./not_mixed { NotMixedButton }
 import ./parts { Bar, ChangedMark, Tile, batches_of, name_on }
 import ./totals
 
+// Drawing 500 cards takes seconds, so a review opens with the first few, and the rest follow.
+const cards_at_once = 12
+
 pub view Suggestions(review: Review, turn: Seen<Turn>, sheet: Sheet) {
   live others = review.glazes.values()
     .filter(glaze => not review.suggestions.any(it => it.recipe_id == glaze.recipe_id))
     .filter(glaze => not review.set_aside.any(it => it.recipe_id == glaze.recipe_id))
+
+  var cards = cards_at_once
+
+  task draw_the_rest {
+    run while @cards < review.suggestions.size
+
+    loop {
+      await sleep(20ms)
+      @cards += cards_at_once
+    }
+  }
 
   <section>
     <hgroup>
@@ -31,7 +45,7 @@ pub view Suggestions(review: Review, turn: Seen<Turn>, sheet: Sheet) {
       <p class="empty">"No whole batch of {which} fits what's left."</p>
     } else {
       <div class="suggestions">
-        for place, suggestion in review.suggestions key suggestion.recipe_id {
+        for place, suggestion in review.suggestions if place < @cards key suggestion.recipe_id {
           glaze = review.glazes.get(suggestion.recipe_id) else continue
           <Suggestion
             review={review}
