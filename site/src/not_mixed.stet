@@ -15,9 +15,7 @@ pub view NotMixedButton(turn: Seen<Turn>, glaze: Glaze) {
     toasts.show("Set {name} aside as not mixed.", kind: :success)
   }
 
-  <button class="ghost" aria-label="Not mixed: {glaze.name}" on.click={await set_aside()}>
-    "Not mixed"
-  </button>
+  <button aria-label="Not mixed: {glaze.name}" on.click={await set_aside()}>"Not mixed"</button>
 }
 
 pub view NotMixedList(review: Review, turn: Seen<Turn>, is_open: Bool) {

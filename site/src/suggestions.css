@@ -9,5 +9,5 @@ article > footer { margin-top: auto }
 article ul { display: grid; gap: .6rem; padding: 0; list-style: none }
 article li { display: flex; flex-wrap: wrap; justify-content: space-between; align-items: baseline; gap: .15rem .75rem; margin: 0 }
 .stepper { --gap: .6rem }
-.choices { --gap: .25rem }
+.choices { --gap: .5rem }
 .ruled-out { --tile-size: 1.5rem }
