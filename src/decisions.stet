@@ -53,6 +53,26 @@ spec fn keeps_on_record(before: State, after: State, month: Month) -> Bool {
     and every batch in earlier.withdrawn { later.withdrawn.has(batch) }
 }
 
+spec fn keeps_aside(before: State, after: State, month: Month) -> Bool {
+  identical(after.saved_findings(month).set_aside, before.saved_findings(month).set_aside)
+}
+
+// Each part has become a batch, in order, and nothing else has changed.
+spec fn adds_parts(earlier: Findings, later: Findings, parts: [Part]) -> Bool {
+  start = earlier.accepted.size
+  identical(later, Findings { ..earlier, accepted: later.accepted })
+    and later.accepted.size == start + parts.size
+    and (every at in 0..start { identical(later.accepted[at], earlier.accepted[at]) })
+    and every at in start..later.accepted.size {
+      (added, part) = (later.accepted[at], parts[at - start])
+      added.recipe_id == part.glaze.recipe_id
+        and added.name == part.glaze.name
+        and added.batches == part.batches
+        and added.is_recipe_changed == part.glaze.is_recipe_changed
+        and count_rules.is_whole_batches(added, part.glaze.formula)
+    }
+}
+
 // A manager may accept fewer batches than were suggested.
 export mutation accept(
   user: User,
@@ -92,6 +112,7 @@ export mutation accept(
   }
 
   claim if succeeds { keeps_on_record(old db, db, seen.value.month) }
+  claim if succeeds { keeps_aside(old db, db, seen.value.month) }
 
   // The proof of `State.invariants` needs this.
   claim if succeeds and (old db).counts.row(seen.value.month) is some(saved) {
@@ -124,27 +145,106 @@ export mutation accept_combination(
   seen: Seen<Turn>,
   seen_parts: Seen<List<Part>>,
 ) {
+  claim if succeeds { may_settle(user, old db, seen.value) }
+
+  // No recipe has been changed, removed or set aside since it was shown.
+  spec earlier = (old db).saved_findings(seen.value.month)
+  claim if succeeds {
+    every part in seen_parts.value {
+      (old db).counts.row(seen.value.month) is some(saved)
+        and (old db).saved_recipe(part.glaze.recipe_id) is some(recipe)
+        and part.glaze == glaze_of(part.glaze.recipe_id, recipe, saved)
+        and part.revision == recipe.revision
+        and not earlier.is_set_aside(part.glaze.recipe_id)
+    }
+  }
+
+  // What's saved is all that they were shown, after the batches that were there, or else nothing.
+  claim if succeeds {
+    adds_parts(earlier, db.saved_findings(seen.value.month), seen_parts.value)
+  }
+
+  claim if fails { identical(db, old db) }
+
+  // The proofs of `State.rules` and `State.invariants` need these.
+  claim if succeeds {
+    db.counts.row(seen.value.month) is some(later) and later.turns() > seen.value.number
+  }
+
+  claim if succeeds {
+    later = db.saved_findings(seen.value.month).accepted
+    every at in earlier.accepted.size..later.size {
+      (old db).counts.row(seen.value.month) is some(saved)
+        and (old db).saved_recipe(later[at].recipe_id) is some(recipe)
+        and later[at].name == recipe.name
+        and later[at].is_recipe_changed == recipe.has_changed_during(saved)
+        and count_rules.is_whole_batches(later[at], recipe.formula)
+    }
+  }
+
+  claim if succeeds and (old db).counts.row(seen.value.month) is some(saved) {
+    later = db.saved_findings(seen.value.month).accepted
+    not findings.explains_once(saved.lines, earlier.accepted)
+      or findings.explains_once(saved.lines, later)
+  }
+
   month = seen.value.month
   var count = count_to_decide(user, db, month)
   access.check_impartial(user, count)
   seen.check_unchanged(turn_of(month, count), out_of_date)
-  parts = seen_parts.value.map(part => {
-    recipe_id = part.glaze.recipe_id
-    part_of(recipe_id, access.recipe(db, user, recipe_id), count, part.batches)
-  })
-
-  seen_parts.check_unchanged(parts, out_of_date)
+  seen_parts.check_unchanged(as_now_saved(user, db, count, seen_parts.value), out_of_date)
+  parts = seen_parts.value
   if parts.is_empty() { fail calls.invalid("Accept at least one whole batch.") }
 
   var found = access.findings_for(db, user, month)
-  for part in parts {
-    id = tx.new_id()
-    add_batches(edit found, count, id, part.glaze, part.batches)
-    count.history.push(Event { step: :accepted(id), user_id: user.id, at: now })
+  var ids = List<Text>()
+  for at in 0..parts.size {
+    invariant ids.size == at
+
+    ids.push(tx.new_id())
   }
 
+  add_parts(edit found, count, ids, parts)
+  events = ids.map(id => Event { step: :accepted(id), user_id: user.id, at: now })
+  prove events[0].step is :accepted(_)
+  count.history.append(events)
   db.findings.put(month, state.secret(found))
   db.counts.put(month, count)
+}
+
+fn as_now_saved(user: User, db: State, count: Count, parts: [Part]) -> List<Part> {
+  claim if succeeds {
+    result.size == parts.size and every at, part in parts {
+      db.saved_recipe(part.glaze.recipe_id) is some(recipe)
+        and identical(result[at], part_of(part.glaze.recipe_id, recipe, count, part.batches))
+    }
+  }
+
+  parts.map(part => {
+    recipe_id = part.glaze.recipe_id
+    part_of(recipe_id, access.recipe(db, user, recipe_id), count, part.batches)
+  })
+}
+
+fn add_parts(edit found: Findings, count: Count, ids: [Text], parts: [Part]) {
+  claim if succeeds { adds_parts(old found, found, parts) }
+  claim if succeeds {
+    every part in parts { not found.is_set_aside(part.glaze.recipe_id) }
+  }
+
+  claim if succeeds and findings.explains_once(count.lines, old found.accepted) {
+    findings.explains_once(count.lines, found.accepted)
+  }
+
+  for at, part in parts {
+    invariant adds_parts(old found, found, parts[..at])
+    invariant every done in parts[..at] { not found.is_set_aside(done.glaze.recipe_id) }
+    invariant if findings.explains_once(count.lines, old found.accepted) {
+      findings.explains_once(count.lines, found.accepted)
+    }
+
+    add_batches(edit found, count, ids[at], part.glaze, part.batches)
+  }
 }
 
 fn add_batches(edit found: Findings, count: Count, id: Str, glaze: Glaze, batches: Int) {
@@ -176,6 +276,7 @@ export mutation undo(user: User, edit db: State, now: Now, seen: Seen<Turn>, fin
   }
 
   claim if succeeds { keeps_on_record(old db, db, seen.value.month) }
+  claim if succeeds { keeps_aside(old db, db, seen.value.month) }
 
   month = seen.value.month
   var count = count_to_decide(user, db, month)
@@ -201,6 +302,24 @@ export mutation set_aside(
   seen: Seen<Turn>,
   seen_glaze: Seen<Glaze>,
 ) {
+  spec earlier = (old db).saved_findings(seen.value.month)
+  spec wanted = seen_glaze.value.recipe_id
+  claim succeeds
+    == (may_settle(user, old db, seen.value)
+      and (old db).counts.row(seen.value.month) is some(saved)
+      and (old db).saved_recipe(wanted) is some(recipe)
+      and seen_glaze.value == glaze_of(wanted, recipe, saved)
+      and (every aside in earlier.set_aside { aside.recipe_id != wanted })
+      and every batch in earlier.accepted { batch.recipe_id != wanted })
+
+  claim if succeeds {
+    later = db.saved_findings(seen.value.month)
+    later.set_aside.last() is some(added)
+      and added.recipe_id == wanted
+      and identical(later.set_aside[..], (earlier.set_aside + [added])[..])
+      and identical(later, Findings { ..earlier, set_aside: later.set_aside })
+  }
+
   (month, recipe_id) = (seen.value.month, seen_glaze.value.recipe_id)
   var count = count_to_decide(user, db, month)
   access.check_impartial(user, count)
@@ -231,6 +350,30 @@ export mutation put_back(
   seen: Seen<Turn>,
   not_mixed_id: Text,
 ) {
+  spec earlier = (old db).saved_findings(seen.value.month)
+  claim succeeds
+    == (may_settle(user, old db, seen.value)
+      and any aside in earlier.set_aside { aside.id == not_mixed_id })
+
+  // The recipe that was named goes, and the others stay as they were.
+  claim if succeeds {
+    later = db.saved_findings(seen.value.month)
+    any at in 0..earlier.set_aside.size {
+      earlier.set_aside[at].id == not_mixed_id
+        and identical(
+          later.set_aside[..],
+          (earlier.set_aside[..at] + earlier.set_aside[at + 1..])[..],
+        )
+    }
+  }
+
+  claim if succeeds {
+    later = db.saved_findings(seen.value.month)
+    identical(later.accepted, earlier.accepted)
+      and identical(later.withdrawn, earlier.withdrawn)
+      and every aside in later.set_aside { earlier.set_aside.has(aside) }
+  }
+
   month = seen.value.month
   var count = count_to_decide(user, db, month)
   access.check_impartial(user, count)
@@ -249,7 +392,9 @@ export mutation put_back(
 export mutation send_back(user: User, edit db: State, now: Now, seen: Seen<Turn>, reason: Note) {
   claim succeeds == (may_decide(user, old db, seen.value) and not reason.is_blank())
   claim if succeeds { db.counts.row(seen.value.month)?.status == :returned }
+  claim if succeeds { db.saved_findings(seen.value.month).accepted.is_empty() }
   claim if succeeds { keeps_on_record(old db, db, seen.value.month) }
+  claim if succeeds { keeps_aside(old db, db, seen.value.month) }
 
   month = seen.value.month
   var count = count_to_decide(user, db, month)

@@ -143,6 +143,8 @@ pub fn Findings.accept(
       and identical(@accepted[..], (old @accepted + [added])[..])
   }
 
+  claim identical(self, Findings { ..old self, accepted: @accepted })
+
   Glaze { recipe_id, name, color, formula, is_recipe_changed } = glaze
   if batches > matching.best_batches(formula, shortages_left(lines, @accepted)) { return false }
   @add(lines, Finding {

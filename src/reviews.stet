@@ -4,7 +4,8 @@ import ../share/matching { Formula, Match, Shortages }
 import ../share/matching_rules { could_explain, is_in_order, is_match }
 import ../share/weights { Kg }
 import ./access
-import ./combinations { Mix }
+import ./combination_rules { explains_most, is_combination }
+import ./combinations { Combination, Mix }
 import ./counts
 import ./findings { Finding, Findings, Glaze, NotMixed }
 import ./roles { Role }
@@ -54,6 +55,27 @@ pub data Review {
   may_accept: Bool,
 }
 
+// These are the saved recipes that aren't set aside, and no others.
+spec fn may_be_tried(formulas: Map<Text, Formula>, db: State, month: Month) -> Bool {
+  every id: Text {
+    is_aside = any aside in db.saved_findings(month).set_aside { aside.recipe_id == id }
+    if is_aside {
+      not formulas.has(id)
+    } else {
+      identical(formulas.get(id), db.saved_recipe(id)?.formula)
+    }
+  }
+}
+
+// There's a part for each recipe of the mix, with its batches.
+spec fn lists(parts: [Part], mix: Mix, glazes: Map<Text, Glaze>) -> Bool {
+  parts.size == mix.size and every at, id in mix.keys() {
+    identical(glazes.get(id), some(parts[at].glaze)) and mix.get(id) == parts[at].batches
+  }
+}
+
+spec fn first_suggested(review: Review) -> Kg { review.suggestions.first()?.explained else 0 }
+
 export query get(user: User, db: State, month: Month) -> Review {
   claim succeeds == (user.role >= Role.manager.rank() and db.counts.row(month) is not none)
 
@@ -102,7 +124,30 @@ export query get(user: User, db: State, month: Month) -> Review {
     }
   }
 
-  claim if succeeds and db.counts.row(month)?.status != :in_review { result.suggestions.is_empty() }
+  // A combination is of recipes that may be tried. It fits in what's left, its weight is exact, and
+  // that's more than the first suggestion's.
+  claim if succeeds and result.combination is some(offer) {
+    offer.explained > first_suggested(result) and any formulas: Map<Text, Formula>, mix: Mix {
+      may_be_tried(formulas, db, month)
+        and is_combination(Combination { mix, explained: offer.explained }, formulas, result.left)
+        and lists(offer.parts, mix, result.glazes)
+    }
+  }
+
+  // Unless it says that it stopped early, nothing that fits explains more than what it offers
+  // first.
+  claim if succeeds
+      and db.counts.row(month)?.status == :in_review
+      and not result.has_stopped_early {
+    first = result.combination?.explained else first_suggested(result)
+    any formulas: Map<Text, Formula> {
+      may_be_tried(formulas, db, month) and explains_most(first, formulas, result.left)
+    }
+  }
+
+  claim if succeeds and db.counts.row(month)?.status != :in_review {
+    result.suggestions.is_empty() and result.combination is none
+  }
 
   found = access.findings_for(db, user, month)
   count = counts.find(db, month)
@@ -135,6 +180,13 @@ export query get(user: User, db: State, month: Month) -> Review {
 }
 
 fn parts_of(mix: Mix, recipes: Map<Text, Recipe>, count: Count) -> List<Part> {
+  claim result.size == mix.size
+  claim every at, id in mix.keys() {
+    recipes.get(id) is some(recipe)
+      and identical(result[at].glaze, glaze_of(id, recipe, count))
+      and mix.get(id) == result[at].batches
+  }
+
   mix.map((id, batches) => part_of(id, recipes[id], count, batches))
 }
 

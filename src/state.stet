@@ -252,15 +252,19 @@ fn follows_recipe(db: State, month: Month, finding: Finding) -> Bool {
       == (recipe.changed_after is some(serial) and serial >= count.serial)
 }
 
+// A proof starts from any rows at all, so this lets through a clash that was already saved.
 fn accepts_nothing_set_aside(before: State, after: State) -> Bool {
   after.findings.all_changes(before.findings, (_, was, now) => {
-    not has_batch_set_aside(opened(now) else Findings {})
-      or has_batch_set_aside(opened(was) else Findings {})
+    (earlier, later) = (opened(was) else Findings {}, opened(now) else Findings {})
+    later.accepted.all(
+      batch => not clashes(later, batch.recipe_id) or clashes(earlier, batch.recipe_id)
+    )
   })
 }
 
-fn has_batch_set_aside(found: Findings) -> Bool {
-  found.accepted.any(finding => found.set_aside.any(aside => aside.recipe_id == finding.recipe_id))
+fn clashes(found: Findings, recipe_id: Str) -> Bool {
+  found.set_aside.any(aside => aside.recipe_id == recipe_id)
+    and found.accepted.any(batch => batch.recipe_id == recipe_id)
 }
 
 fn dates_recipe_changes(before: State, after: State) -> Bool {
