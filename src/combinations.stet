@@ -51,11 +51,6 @@ fn problem_of(formulas: Map<Text, Formula>, shortages: Shortages) -> Problem {
   }
 
   for recipe in 0..formulas.size {
-    invariant problem.rows.size == recipe
-    invariant every r in 0..recipe {
-      trial_proofs.is_row_of(problem.rows[r], formulas.value_at(r), shortages)
-    }
-
     problem.rows.push(row_of(formulas.value_at(recipe), shortages))
   }
 
@@ -100,7 +95,6 @@ fn combination_of(
   grams = trials.weigh(problem, batches) else panic("the search only finds batches that fit")
   var mix = Mix()
   for recipe in 0..formulas.size {
-    invariant every id, count in mix { formulas.has(id) and count >= 1 }
     invariant every r in 0..formulas.size {
       combination_rules.batches_in(mix, formulas.key_at(r))
         == if r < recipe { batches[r] } else { 0 }

@@ -103,12 +103,6 @@ pub proof fn one_recipe_changes(
   )
 }
 
-pub proof fn explained_is_worth(problem: Problem, batches: [Int], used: [Int]) {
-  require used.size == problem.stocks.size
-  require every p in 0..used.size { used[p] == load(problem, batches, p) }
-  claim explained_by(problem, used) == worth(problem, batches)
-}
-
 // ## The odometer's order
 
 // The rival has more of the first recipe at which they differ, and that's one of the first `among`.
@@ -134,7 +128,6 @@ pub proof fn none_comes_first(problem: Problem, batches: [Int], rival: [Int]) {
   claim is_later(rival, batches, batches.size) or worth(problem, rival) == worth(problem, batches)
 
   same_or_later(rival, batches, batches.size)
-  prove is_later(rival, batches, batches.size) or rival == batches
 }
 
 pub proof fn is_next(problem: Problem, before: [Int], after: [Int], recipe: Int, rival: [Int]) {
@@ -167,12 +160,9 @@ pub proof fn must_carry(problem: Problem, before: [Int], trial: Trial, recipe: I
   claim is_later(rival, before, recipe)
 
   if not is_later(rival, before, recipe) and problem.rows[recipe] is some(needs) {
-    prove rival[recipe] > trial.batches[recipe]
-    prove every r in 0..rival.size { rival[r] >= trial.batches[r] }
     prove every need in needs {
       load(problem, trial.batches, need.powder) + need.grams <= load(problem, rival, need.powder)
     } by {
-      prove need.grams <= grams_of(needs, need.powder)
       more_batches_use_more(problem, trial.batches, rival, recipe, need.powder)
     }
   }
@@ -193,28 +183,8 @@ proof fn more_batches_use_more(
   }
 
   prove every r in 0..fewer.size {
-    if problem.rows[r] is some(needs) { grams_of(needs, powder) >= 0 }
-  }
-
-  prove every r in 0..fewer.size {
     load_of_one(problem, fewer, r, powder) <= load_of_one(problem, more, r, powder)
   }
-
-  gap_of_sums(
-    range_list(0, problem.rows.size),
-    recipe,
-    r => load_of_one(problem, fewer, r, powder),
-    r => load_of_one(problem, more, r, powder),
-  )
-}
-
-proof fn gap_of_sums(xs: [Int], at: Int, low: fn(Int) -> Int, high: fn(Int) -> Int) {
-  require 0 <= at < xs.size and every x in xs { low(x) <= high(x) }
-  claim xs.sum(low) + high(xs[at]) - low(xs[at]) <= xs.sum(high)
-
-  sum_without(xs, at, low)
-  sum_without(xs, at, high)
-  sum_le(xs.without(at), low, high)
 }
 
 // ## From ids to positions
@@ -265,12 +235,6 @@ pub proof fn same_in_both_forms(
   } by {
     same_load(formulas, shortages, problem, mix, batches, p)
   }
-
-  sum_by_position(
-    shortages.keys(),
-    id => combination_rules.explained_of_one(mix, formulas, shortages, id),
-    p => worth_of_one(problem, batches, p),
-  )
 }
 
 proof fn same_load(
