@@ -3,7 +3,7 @@ import calls { Seen }
 import test_tabs { css }
 import server/scenarios
 import ./account { signed_in }
-import ./helpers { busy_works, open_works }
+import ./helpers { busy, busy_works, open_works }
 import ./main { play }
 import ./people { invited }
 import ./recipes
@@ -33,6 +33,30 @@ test "a recipe is set aside from its suggestion or from the combination, and is 
     expect tab.count(css(".set-aside")) == 0 and tab.is_visible("Explains 65.4 kg")
     expect tab.texts(css(".history p"))[2..]
       == ["mia set Blue aside as not mixed", "mia put Blue back"]
+  })
+}
+
+test "a combination that a manager's own decisions have changed takes just one press" {
+  play(() => {
+    works = open_works()
+    works.add_recipe("Satin", [("Silica", 8), ("Feldspar", 2)])
+    works.add_recipe("Tub", [("Silica", 16), ("Feldspar", 4)])
+    works.hand_in_short(busy)
+    tab = works.mia.open_tab(address)
+    for button in each(
+      [
+        ".combination [aria-label='Not mixed: Tub']",
+        ".combination [aria-label='Not mixed: Clear']",
+      ],
+      ["article [aria-label='Not mixed: Tub']", "article [aria-label='Not mixed: Clear']"],
+    ) {
+      tab.click(css(button))
+    }
+
+    if each(false, true) { tab.click("Accept Blue") }
+    tab.click("Accept the combination")
+    expect tab.texts(css(".accepted strong"))
+      == ["2 batches of Blue", "1 batch of Celadon", "2 batches of Satin"]
   })
 }
 
