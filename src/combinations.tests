@@ -93,7 +93,7 @@ fn Model.ranked(self) -> List<[Int; 3]> {
   })
 }
 
-fn Model.search(self, limit: Int) -> Search {
+fn Model.inputs(self) -> (Map<Text, Formula>, Shortages) {
   var shortages = Map<Text, Shortage>(), formulas = Map<Text, Formula>()
   for i, powder in @powders {
     shortages["{i}"] = Shortage {
@@ -111,6 +111,11 @@ fn Model.search(self, limit: Int) -> Search {
     }
   }
 
+  (formulas, shortages)
+}
+
+fn Model.search(self, limit: Int) -> Search {
+  (formulas, shortages) = @inputs()
   search(formulas, shortages, limit: limit)
 }
 
@@ -164,6 +169,20 @@ test "a search that stops early says so, is no worse than the suggestions, and w
     var fewer = copy batches
     fewer[recipe] -= 1
     expect batches[recipe] == 0 or model.explained(fewer) < explained
+  }
+}
+
+test "each part of what's found is still suggested once those before it are accepted" (
+  model: Model,
+  limit: Few,
+) {
+  (formulas, shortages) = model.inputs()
+  var left = copy shortages
+  mix = model.search(each(Int(limit), most_tried)).best.mix
+  expect mix.keys() == mix.keys().sorted()
+  for id, batches in mix {
+    expect batches <= matching.best_batches(formulas[id], left)
+    take_from(edit left, formulas[id], batches)
   }
 }
 
