@@ -55,7 +55,7 @@ Counts:
 - Of two suggestions that explain the same, the one that uses less tolerance comes first, and then they go by name.
 - A combination is whole batches of one or more saved recipes. It fits if together they use no more of each of their powders than what's left of its shortage plus its tolerance, and it explains weight as a suggestion does.
 - The best combination explains the most. Ties go to less tolerance used, then fewer batches in all, then more batches of whichever recipe comes first by name, and so on.
-- A review shows it above the suggestions, just when it explains more than the first of them. It gives each recipe's batches and mark, the weight explained, and each powder that would still be outside its tolerance, short or over, with its whole difference from the book.
+- A review shows it above the suggestions, just when it explains more than the first of them. It gives each recipe's batches and mark, the weight explained, and each powder that would still be outside its tolerance, short or over, by all that would be left of its difference from the book.
 - Accepting a combination makes an ordinary accepted batch of each recipe, in order of name. Each has its own mark and history line, and can be taken back alone.
 - A combination is refused if one of its recipes has been removed, or given another name, color, powder or weight, since it was shown, even if that was changed back. A change to any other recipe doesn't stop the server from accepting it.
 - A review opens within two seconds, even with 500 recipes. The search for a combination finishes whenever at most 100,000 fit. If it stops early, the page says that there may be a better one, even if it shows none.
