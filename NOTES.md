@@ -1,14 +1,18 @@
 # Notes
 
 ## Open questions
-There are none. The owner has settled the earlier ones, which are under "Decided".
+- If a marked powder's counted weight is emptied, and the old weight is then typed again, has it been weighed again? For now it hasn't. "A different counted weight" means different from the one that was handed in, so the mark stays until "Same weight" is pressed.
+- What should "Same weight" do while the counted weight is empty? For now it's refused, since there's no weight to confirm.
+- Should a powder start ticked if accepted batches have brought it within its tolerance? For now it does. A return takes those batches back, and ticks that followed them would tell storekeepers what had been accepted.
+
+The owner has settled the earlier ones, which are under "Decided".
 
 ## Rules that must always hold
 Who may see and do what:
 - Only people who were invited can sign in, and a visitor sees nothing.
-- A **storekeeper** starts a count, enters its weights and hands it in. They see the powders, every count's weights, and why a count was returned.
+- A **storekeeper** starts a count, enters its weights and hands it in. They see the powders, every count's weights, why a count was returned, and which powders to weigh again.
 - A storekeeper never sees a recipe, a suggestion, an accepted batch or the losses that are left after one, and can't tell that a recipe was changed or set aside, or that a combination was accepted.
-- A **manager** sees everything, keeps the powders and recipes, decides on counts, and invites, disables and enables storekeepers. A manager never enters or changes a weight.
+- A **manager** sees everything, keeps the powders and recipes, decides on counts, and invites, disables and enables storekeepers. A manager never enters, changes or confirms a weight.
 - An **admin** is a manager who also gives out roles.
 - Nobody accepts a batch, a combination or the losses, or sets a recipe aside or puts one back, on a count that they ever handed in, even after a promotion, and even if it was moved, or was returned and someone else handed it in again.
 
@@ -28,6 +32,7 @@ Counts:
 - A count is handed in only when every powder has both of its weights, and with exactly those weights and each powder's tolerance.
 - What was handed in doesn't change, unless a manager returns the count.
 - A returned count has no accepted batches, since its weights may change.
+- A returned count isn't handed in until a storekeeper has weighed again, or confirmed, every ticked powder that's still on it.
 - A closed count never changes, and nor do its batches.
 - A count's history is only ever added to, and has every hand-in and every decision.
 - If a tolerance was changed while a count was open, or a batch was accepted from a recipe that had changed since its start, a manager can always see that on the count.
@@ -56,6 +61,8 @@ Counts:
 - A combination is whole batches of one or more saved recipes. It fits if together they use no more of each of their powders than what's left of its shortage plus its tolerance, and it explains weight as a suggestion does.
 - The best combination explains the most. Ties go to less tolerance used, then fewer batches in all, then more batches of whichever recipe comes first by name, and so on.
 - A review shows it above the suggestions, just when it explains more than the first of them. It gives each recipe's batches and mark, the weight explained, and each powder that would still be outside its tolerance, short or over, by all that would be left of its difference from the book.
+- A review highlights its combination, or the first suggestion if it shows none. The dialog for closing warns of the same one, with the weight that it could still explain.
+- A suggestion names at most three of the other suggestions that accepting it would rule out, best first, and says how many more there are.
 - Accepting a combination makes an ordinary accepted batch of each recipe, in order of name. Each has its own mark and history line, and can be taken back alone.
 - A combination is refused if one of its recipes has been removed, or given another name, color, powder or weight, since it was shown, even if that was changed back. A change to any other recipe doesn't stop the server from accepting it.
 - A review opens within two seconds, even with 500 recipes. The search for a combination finishes whenever at most 100,000 fit. If it stops early, the page says that there may be a better one, even if it shows none.
@@ -76,6 +83,13 @@ Counts:
 - A manager may accept fewer batches than were suggested. An accepted batch keeps its recipe's name and weights as they were.
 - An accepted batch can be taken back until its count is closed.
 - Returning a count takes a reason, and keeps its weights for the storekeepers to correct. Any manager may return one, even if they handed it in.
+- The dialog for a return has a tick box for each powder that was handed in. Those that were outside their tolerance then, short or over, start ticked. The manager may change any tick, or leave none.
+- A return's line in the history names the ticked powders in order of name, as they were called at the hand-in. Everyone sees it.
+- On the returned count, everyone sees each ticked powder marked "Weigh again", and how many remain. Storekeepers may still correct any powder.
+- That mark goes when a storekeeper saves another counted weight than was handed in, typed or pasted, or presses "Same weight". Changing the weight back doesn't bring it back. Emptying the field or changing the book weight doesn't clear it.
+- It stays through a rename, a new tolerance and a restart, and goes if its powder is removed. While one remains, a hand-in is refused, and the refusal names a marked powder.
+- Each return marks only its own ticks. A count that was returned before there were ticks has no marks.
+- "Same weight" is refused from a screen of an earlier return or of another count, and if that powder now has another counted weight. A colleague's work on other powders doesn't stop it, and nor does their confirming the same one. It adds no line to the history.
 - Everyone can read the notes that go with handing in, returning and closing.
 - A weight that's mistyped or not yet saved stops its storekeeper from handing in from any tab of that browser, until it's mended or discarded. Its row stays in view through a search, and its text is kept on the device through a reload.
 - If a count is handed in without a storekeeper's unsaved weight, its page shows them a notice that says so, until they discard what they typed. The weight stays with its count through a move, and is never put into another count's field.
