@@ -1,5 +1,5 @@
 // The best combination, as a manager sees it. helpers.tests has the recipes and the busy count.
-import test_tabs { css }
+import test_tabs { BrowserTab, css }
 import server/scenarios
 import ./helpers { busy, busy_works, march, open_works }
 import ./main { play }
@@ -25,6 +25,26 @@ test "the best combination is shown above the suggestions, which stay as they ar
     expect tab.texts(css(".combination .share")) == ["100%"]
     expect tab.count(css(".stopped-early")) == 0
   })
+}
+
+test "only the best answer is highlighted" {
+  play(() => {
+    works = busy_works()
+    tab = works.mia.open_tab(address)
+    expect tab.texts(css("button.primary")) == ["Accept the combination"]
+    expect tab.count(css(".best")) == 0
+
+    leave_only_clear(tab)
+    expect tab.count(css(".combination")) == 0
+    expect tab.texts(css(".best h3")) == ["4 batches of Clear"]
+    expect tab.texts(css("button.primary")) == ["Accept 4 batches"]
+  })
+}
+
+fn leave_only_clear(tab: BrowserTab) {
+  for name in ["Blue", "Celadon"] {
+    tab.click(css("article[aria-label='{name}'] button", text: "Not mixed"))
+  }
 }
 
 test "a combination may use all of a tolerance" {

@@ -23,7 +23,7 @@ test "a manager sees the suggestions in order, and how each one fits" {
       "3 batches of Clear", "Explains 30 kg", "49%",
       "1 batch of Blue", "Explains 10.2 kg", "16%",
     ]
-    expect tab.texts(css(".best li > :is(span, small)")) == [
+    expect tab.texts(css("article:first-child li > :is(span, small)")) == [
       "Silica",
       "20 kg of 25.2 kg missing",
       "Feldspar",
@@ -31,7 +31,9 @@ test "a manager sees the suggestions in order, and how each one fits" {
       "Clay",
       "6 kg of 6.1 kg missing",
     ]
-    expect tab.attribute(css(".best li:first-child .bar > *"), "style")?.contains("79%") == true
+    expect tab.attribute(css("article:first-child li:first-child .bar > *"), "style")
+        ?.contains("79%")
+      == true
     expect tab.texts(css(".rivals"))
       == ["Accepting this rules out Clear.", "Accepting this rules out Celadon and Blue."]
   })
@@ -64,7 +66,7 @@ test "a manager accepts fewer batches, once, even if the reply is lost" {
     works = works_in_review()
     tab = works.mia.open_tab(address)
     tab.click("Fewer batches of Celadon")
-    expect tab.texts(css(".best :is(h3, p, .share)"))
+    expect tab.texts(css("article:first-child :is(h3, p, .share)"))
       == ["1 batch of Celadon", "Explains 25 kg", "41%"]
     expect tab.is_visible("12 kg of 28.7 kg missing")
     tab.set_network(:lost_reply(1))

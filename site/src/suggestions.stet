@@ -53,7 +53,7 @@ pub view Suggestions(review: Review, turn: Seen<Turn>, sheet: Sheet) {
             sheet={sheet}
             glaze={glaze}
             most={suggestion.batches}
-            is_best={place == 0}
+            is_best={place == 0 and review.combination is none}
           />
         }
       </div>
