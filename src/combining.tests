@@ -41,6 +41,19 @@ test "only the best answer is highlighted" {
   })
 }
 
+test "the dialog for closing warns of the best answer" {
+  play(() => {
+    tab = busy_works().mia.open_tab(address)
+    tab.click("Accept the rest as losses")
+    expect tab.texts(css("dialog .alert")) == ["A combination could still explain 65.4 kg."]
+    tab.click("Cancel")
+
+    leave_only_clear(tab)
+    tab.click("Accept the rest as losses")
+    expect tab.texts(css("dialog .alert")) == ["Clear could still explain 40 kg."]
+  })
+}
+
 fn leave_only_clear(tab: BrowserTab) {
   for name in ["Blue", "Celadon"] {
     tab.click(css("article[aria-label='{name}'] button", text: "Not mixed"))

@@ -60,7 +60,9 @@ view CloseDialog(review: Review, turn: Seen<Turn>, on.close) {
         if @surplus > 0 { "A surplus of {kg(@surplus)} is accepted too. " }
         "This closes {month_name(review.turn.month)} for good."
       </p>
-      if review.suggestions.first() is some(best)
+      if review.combination is some(offer) {
+        <p class="alert warning">"A combination could still explain {kg(offer.explained)}."</p>
+      } else if review.suggestions.first() is some(best)
           and review.glazes.get(best.recipe_id) is some(glaze) {
         <p class="alert warning">"{glaze.name} could still explain {kg(best.explained)}."</p>
       }
