@@ -5,9 +5,10 @@ import test_tabs { css }
 import server/scenarios { becomes_true, wait }
 import ../share/weights { Kg }
 import ./account { signed_in }
-import ./helpers { march, rows_of, works_in_review }
+import ./helpers { busy, march, open_works, rows_of, works_in_review }
 import ./main { play }
 import ./people { invited }
+import ./state { Name }
 import ./decisions
 
 with scenarios, test_tabs
@@ -36,6 +37,23 @@ test "a manager sees the suggestions in order, and how each one fits" {
       == true
     expect tab.texts(css(".rivals"))
       == ["Accepting this rules out Clear.", "Accepting this rules out Celadon and Blue."]
+  })
+}
+
+test "a suggestion names at most three of the recipes that it rules out, and counts the rest" {
+  play(() => {
+    (added, ruled_out) = each(
+      (0, "Celadon and Blue"),
+      (1, "Ash, Celadon, and Blue"),
+      (2, "Ash, Dune, Celadon, and 1 more"),
+      (3, "Ash, Dune, Moss, and 2 more"),
+    )
+    works = open_works()
+    names: [Name] = ["Ash", "Dune", "Moss"]
+    for name in names[..added] { works.add_recipe(name, [("Silica", 5)]) }
+    works.hand_in_short(busy)
+    expect works.mia.open_tab(address).texts(css("article[aria-label='Clear'] .rivals"))
+      == ["Accepting this rules out {ruled_out}."]
   })
 }
 

@@ -10,6 +10,14 @@ pub fn batches_of(count: Int, name: Str) -> Text {
   "{count.with_noun("batch", "batches")} of {name}"
 }
 
+const most_named = 3
+
+// Names the first few, and counts the rest.
+pub fn a_few_of(names: [Text]) -> Text {
+  if names.size <= most_named { return locale.list(names) }
+  locale.list(names[..most_named] + ["{names.size - most_named} more"])
+}
+
 pub fn name_on(sheet: Sheet, powder_id: Str) -> Text {
   sheet.rows.first_where(row => row.powder_id == powder_id)?.name else "A removed powder"
 }

@@ -1,6 +1,5 @@
 // The batches that might explain what's missing, and why the other recipes don't.
 import calls { Seen }
-import locale
 import widgets/toasts
 import ../../share/matching { Formula, Match, Shortages }
 import ../../share/weights { Kg, kg }
@@ -9,7 +8,7 @@ import ../../src/decisions
 import ../../src/findings { Glaze }
 import ../../src/reviews { Review, Turn }
 import ./not_mixed { NotMixedButton }
-import ./parts { Bar, ChangedMark, Tile, batches_of, name_on }
+import ./parts { Bar, ChangedMark, Tile, a_few_of, batches_of, name_on }
 import ./totals
 
 // Drawing 500 cards takes seconds, so a review opens with the first few, and the rest follow.
@@ -111,7 +110,7 @@ view Suggestion(
       }
     </ul>
     if not @rivals.is_empty() {
-      <small class="muted rivals">"Accepting this rules out {locale.list(@rivals)}."</small>
+      <small class="muted rivals">"Accepting this rules out {a_few_of(@rivals)}."</small>
     }
     if review.may_accept {
       <footer class="row">
