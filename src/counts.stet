@@ -8,7 +8,14 @@ import ./powders
 import ./saved_count { Count, Entry, Event, Month, Status }
 import ./state { State }
 
-pub data Row { key powder_id: Text, name: Text, tolerance: Weight, book: Weight?, counted: Weight? }
+pub data Row {
+  key powder_id: Text,
+  name: Text,
+  tolerance: Weight,
+  book: Weight?,
+  counted: Weight?,
+  doubted: Weight? = none,  // While it's marked "Weigh again", the weight that was handed in.
+}
 
 // A count's weights, which everyone may see. `serial` tells one count of a month from the next, and
 // `returns` one round of counting from the next.
@@ -39,10 +46,10 @@ fn rows_of(db: State, count: Count) -> List<Row> {
     })
   }
 
-  rows_to_weigh(db, count.entries)
+  rows_to_weigh(db, count.entries, count.to_weigh_again)
 }
 
-fn rows_to_weigh(db: State, entries: Map<Text, Entry>) -> List<Row> {
+fn rows_to_weigh(db: State, entries: Map<Text, Entry>, marks: Map<Text, Weight>) -> List<Row> {
   claim every row in result {
     db.powders.row(row.powder_id) is some(powder)
       and row.name == powder.name
@@ -60,7 +67,14 @@ fn rows_to_weigh(db: State, entries: Map<Text, Entry>) -> List<Row> {
   powders.by_name(db).map(powder => {
     entry = entries.get(powder.id) else Entry {}
     powders.Details { name, tolerance } = powder.details
-    Row { powder_id: powder.id, name, tolerance, book: entry.book, counted: entry.counted }
+    Row {
+      powder_id: powder.id,
+      name,
+      tolerance,
+      book: entry.book,
+      counted: entry.counted,
+      doubted: marks.get(powder.id),
+    }
   })
 }
 

@@ -389,7 +389,15 @@ export mutation put_back(
 }
 
 // Even whoever handed a count in may return it, or a works with one manager could be stuck with it.
-export mutation send_back(user: User, edit db: State, now: Now, seen: Seen<Turn>, reason: Note) {
+// `ticked` has the ids of the powders to weigh again.
+export mutation send_back(
+  user: User,
+  edit db: State,
+  now: Now,
+  seen: Seen<Turn>,
+  reason: Note,
+  ticked: Set<Text> = Set(),
+) {
   claim succeeds == (may_decide(user, old db, seen.value) and not reason.is_blank())
   claim if succeeds { db.counts.row(seen.value.month)?.status == :returned }
   claim if succeeds { db.saved_findings(seen.value.month).accepted.is_empty() }
@@ -403,11 +411,29 @@ export mutation send_back(user: User, edit db: State, now: Now, seen: Seen<Turn>
     fail calls.invalid("Tell the storekeepers what to check.", field: "reason")
   }
 
+  if not ticked.all(id => count.lines.has(id)) {
+    fail calls.not_found("That powder isn't on this count.")
+  }
+
+  // The lines are in order of name.
+  var doubted = copy count.lines
+  doubted.retain((id, _) => ticked.has(id))
+  names = doubted.map((_, line) => line.name)
+
   var found = access.findings_for(db, user, month)
   found.withdraw_all()
   count.status = :returned
   count.lines = Map()
-  count.history.push(Event { step: :returned, user_id: user.id, at: now, note: reason })
+  count.to_weigh_again = Map()
+  for id, line in doubted { count.to_weigh_again[id] = line.counted }
+  count.history.push(Event {
+    step: :returned,
+    user_id: user.id,
+    at: now,
+    note: reason,
+    ticked: names,
+  })
+
   db.findings.put(month, state.secret(found))
   db.counts.put(month, count)
 }

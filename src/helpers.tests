@@ -10,7 +10,7 @@ import ./people { invited }
 import ./powders
 import ./recipes { Ingredient }
 import ./reviews { Review }
-import ./saved_count { Month }
+import ./saved_count { Month, Note }
 import ./state { Name }
 import ./weighing { Column }
 
@@ -130,6 +130,33 @@ pub fn busy_works() -> Works {
   works = open_works()
   works.hand_in_short(busy)
   works
+}
+
+// Silica is 36 kg short, Feldspar is short by just its tolerance, and Clay is over by a gram more
+// than its own.
+pub fn doubtful_works() -> Works {
+  works = open_works()
+  works.hand_in_short([36, 0.5, -0.201, 0])
+  works
+}
+
+// Mia has returned that count, with Clay and Silica ticked.
+pub fn returned_works() -> Works {
+  works = doubtful_works()
+  works.mia.send(works.returning(["Silica", "Clay"]))
+  works
+}
+
+pub fn Works.returning(
+  self,
+  names: [Text],
+  reason: Note = "Look on the top shelf",
+) -> ExportCall<()> {
+  Server.decisions.send_back(@turn(), reason, Set.of(names.map(name => @powder(name).id)))
+}
+
+pub fn Works.to_weigh_again(self, month: Month = march) -> List<Text> {
+  @sheet(month).rows.filter(row => row.doubted is not none).map(row => row.name)
 }
 
 pub fn Works.review(self, month: Month = march) -> Review { @mia.send(Server.reviews.get(month)) }

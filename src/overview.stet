@@ -56,7 +56,7 @@ fn happenings(
     batch = batch_of(event.step, found)
     some(Happening {
       who: names.get(event.user_id) else "",
-      what: try describe(event.step, batch, found),
+      what: try describe(event, batch, found),
       at: event.at,
       note: event.note,
       is_hand_in: event.step is :handed_in,
@@ -74,13 +74,14 @@ fn batch_of(step: Step, found: Findings) -> Finding? {
   }
 }
 
-fn describe(step: Step, batch: Finding?, found: Findings) -> Text? {
-  match step {
+fn describe(event: Event, batch: Finding?, found: Findings) -> Text? {
+  match event.step {
     :started => "started the count"
     :handed_in => "handed it in"
     :accepted(_) => "accepted {title_of(try batch)}"
     :undone(_) => "took back {title_of(try batch)}"
-    :returned => "returned it"
+    :returned if event.ticked.is_empty() => "returned it"
+    :returned => "returned it, to have {in_words(event.ticked)} weighed again"
     :closed => "closed it"
     :changed_tolerance(powder, was, now) =>
       "changed {powder}'s tolerance from {kg(was)} to {kg(now)}"
@@ -88,6 +89,11 @@ fn describe(step: Step, batch: Finding?, found: Findings) -> Text? {
     :set_aside(id) => "set {try name_set_aside(id, found)} aside as not mixed"
     :put_back(id) => "put {try name_set_aside(id, found)} back"
   }
+}
+
+fn in_words(names: [Text]) -> Text {
+  if names.size <= 2 { return names.join(" and ") }
+  "{names[..names.size - 1].join(", ")}, and {names[names.size - 1]}"
 }
 
 fn name_set_aside(id: Str, found: Findings) -> Text? {

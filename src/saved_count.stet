@@ -33,7 +33,13 @@ pub fn Step.is_only_for_managers(self) -> Bool {
   self is :accepted(_) | :undone(_) | :set_aside(_) | :put_back(_)
 }
 
-pub data Event { step: Step, user_id: Text, at: Moment, note: Note = "" }
+pub data Event {
+  step: Step,
+  user_id: Text,
+  at: Moment,
+  note: Note = "",
+  ticked: List<Text> = [],  // The powders that a return asked for, by their names at the hand-in.
+}
 
 // `entries` and `lines` are by powder id. `lines` is empty while the storekeepers have the count.
 pub data Count {
@@ -45,6 +51,10 @@ pub data Count {
   // No other count has this, even one for the same month. It's 0 for those that were started before
   // counts were numbered.
   serial: Int = 0,
+
+  // The powders that are marked "Weigh again", by id, each with the counted weight that was handed
+  // in. Like an entry, a mark means nothing once its powder has been removed.
+  to_weigh_again: Map<Text, Weight> = Map(),
 }
 
 // That field named only the latest hand-in. The history has always had all of them.

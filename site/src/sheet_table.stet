@@ -19,7 +19,7 @@ data Row {
 Row is fields.Fields { writes_null = true }
 
 fn Row.new(row: counts.Row) -> Row {
-  counts.Row { powder_id, name, tolerance, book, counted } = row
+  counts.Row { powder_id, name, tolerance, book, counted, doubted: _ } = row
   Row { id: powder_id, name, tolerance, book, counted, difference: difference(row) }
 }
 
