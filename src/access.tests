@@ -80,7 +80,7 @@ test "a storekeeper can't tell that a batch was taken back, or that a returned c
     pry(works)
     expect works.sheet(march).status is :in_review
     pry(works)
-    works.mia.send(Server.decisions.send_back(works.turn(), "Once more."))
+    works.mia.send(works.returning(["Clay", "Silica"]))
   })
 }
 
@@ -168,6 +168,7 @@ fn prying_calls(works: Works, outsider: TestClient) -> List<Call> {
       Server.weighing.enter(march, row.powder_id, :book, Edit.of(row.book, row.book))
     ),
     outsider.new_call(Server.weighing.paste(Seen.of(sheet), [])),
+    outsider.new_call(works.confirming("Clay")),
     outsider.new_call(Server.weighing.hand_in(Seen.of(sheet), "")),
   ]
 }
@@ -234,7 +235,9 @@ fn go_through_a_count(works: Works, name: Str, month: Month) {
   }
 
   works.hand_in(month)
-  works.mia.send(Server.decisions.send_back(works.turn(month), "Weigh it again."))
+  ticked = Set.of([works.powder(frit).id])
+  works.mia.send(Server.decisions.send_back(works.turn(month), "Weigh it again.", ticked))
+  works.sam.send(works.confirming(frit, month))
   works.hand_in(month)
   works.mia.send(works.setting_aside(name, month))
   works.mia.send(works.putting_back(name, month))

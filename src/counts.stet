@@ -30,7 +30,7 @@ pub fn find(db: State, month: Month) -> Count {
 }
 
 pub fn sheet_of(db: State, month: Month, count: Count) -> Sheet {
-  returns = count.history.count(event => event.step is :returned)
+  returns = count.returns()
   Sheet { month, serial: count.serial, status: count.status, returns, rows: rows_of(db, count) }
 }
 

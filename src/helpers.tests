@@ -155,6 +155,20 @@ pub fn Works.returning(
   Server.decisions.send_back(@turn(), reason, Set.of(names.map(name => @powder(name).id)))
 }
 
+// The call that "Same weight" would make on a screen that was opened now.
+pub fn Works.confirming(self, name: Str, month: Month = march) -> ExportCall<()> {
+  Sheet { serial, returns, rows, .. } = @sheet(month)
+  row = rows.first_where(it => it.name == name) else panic("no such row")
+  counted = (row.doubted else row.counted) else panic("it has no weight")
+  Server.weighing.confirm(Seen.of(weighing.Doubt {
+    month,
+    serial,
+    returns,
+    powder_id: row.powder_id,
+    counted,
+  }))
+}
+
 pub fn Works.to_weigh_again(self, month: Month = march) -> List<Text> {
   @sheet(month).rows.filter(row => row.doubted is not none).map(row => row.name)
 }

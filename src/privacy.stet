@@ -17,7 +17,7 @@ import ./reviews
 import ./roles { Role }
 import ./saved_count { Event, Month, Note }
 import ./state { Recipe, State }
-import ./weighing { Column, Pasted }
+import ./weighing { Column, Doubt, Pasted }
 
 // Any recipes and batches at all.
 pub type Secrets {
@@ -108,6 +108,7 @@ pub type Mutation =
   | discard(Seen<Sheet>)
   | enter(month: Month, powder_id: Text, column: Column, change: Edit<Weight?>)
   | paste(seen: Seen<Sheet>, weights: List<Pasted>)
+  | confirm(Seen<Doubt>)
   | hand_in(seen: Seen<Sheet>, note: Note)
 
 pub fn secrets_change_no_mutation(
@@ -132,6 +133,8 @@ pub fn secrets_change_no_mutation(
     )
     :paste(seen, weights) =>
       agree_on_change(before, db, (edit it) => weighing.paste(user, edit it, seen, weights))
+    :confirm(seen) =>
+      agree_on_change(before, db, (edit it) => weighing.confirm(user, edit it, seen))
     :hand_in(seen, note) =>
       agree_on_change(before, db, (edit it) => weighing.hand_in(user, edit it, now, seen, note))
   }

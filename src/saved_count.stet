@@ -65,6 +65,8 @@ pub fn Count.turns(self) -> Int {
   @history.count(event => event.step is not :changed_tolerance(_, _, _))
 }
 
+pub fn Count.returns(self) -> Int { @history.count(event => event.step is :returned) }
+
 // A surplus of one powder doesn't make up for a shortage of another.
 pub fn Count.total_short(self) -> Kg {
   @lines.values().sum(line => max(0, line.book - line.counted))

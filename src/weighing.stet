@@ -1,10 +1,11 @@
-// What storekeepers do to a count: enter its weights, and hand it in.
+// What storekeepers do to a count: enter or confirm its weights, and hand it in.
 import calls { Edit, Seen }
 import server/backend { Now, User }
 import ../share/weights { Weight }
 import ./access
 import ./count_rules
 import ./counts { Row, Sheet }
+import ./powders
 import ./saved_count { Count, Entry, Event, Line, Month, Note }
 import ./state { State }
 
@@ -26,6 +27,7 @@ export mutation enter(
   edit cell = if column is :book { entry.book } else { entry.counted }
   weight = change.over(cell)
   cell = weight
+  unmark_reweighed(edit count)
   db.counts.put(month, count)
   weight
 }
@@ -43,6 +45,7 @@ export mutation paste(user: User, edit db: State, seen: Seen<Sheet>, weights: Li
   }
 
   fill_in(edit count.entries, weights)
+  unmark_reweighed(edit count)
   db.counts.put(month, count)
 }
 
@@ -54,11 +57,46 @@ fn fill_in(edit entries: Map<Text, Entry>, weights: [Pasted]) {
   }
 }
 
+// This compares with what was handed in, so emptying a field and filling it in as it was isn't a
+// new weight.
+fn unmark_reweighed(edit count: Count) {
+  count.to_weigh_again.retain((id, doubted) => {
+    counted = count.entries.get(id)?.counted
+    counted is none or counted == doubted
+  })
+}
+
+// A counted weight that one return of one count asked about. It leaves out the rest of the sheet,
+// so that several people can confirm weights at once.
+pub data Doubt { month: Month, serial: Int, returns: Int, powder_id: Text, counted: Weight }
+
+// Says that a powder still weighs what was handed in.
+export mutation confirm(user: User, edit db: State, seen: Seen<Doubt>) {
+  (month, powder_id) = (seen.value.month, seen.value.powder_id)
+  var count = count_to_weigh(user, db, month)
+  name = powders.find(db, powder_id).details.name
+  counted = count.entries.get(powder_id)?.counted
+    else fail calls.invalid("{name} has no counted weight to confirm. Enter it first.")
+  seen.check_unchanged(Doubt {
+    month,
+    serial: count.serial,
+    returns: count.returns(),
+    powder_id,
+    counted,
+  })
+
+  count.to_weigh_again.retain((id, _) => id != powder_id)
+  db.counts.put(month, count)
+}
+
 export mutation hand_in(user: User, edit db: State, now: Now, seen: Seen<Sheet>, note: Note) {
   month = seen.value.month
   var count = count_to_weigh(user, db, month)
   sheet = counts.sheet_of(db, month, count)
   seen.check_unchanged(sheet)
+  if sheet.rows.first_where(row => row.doubted is not none) is some(row) {
+    fail calls.invalid("{row.name} still has to be weighed again.")
+  }
 
   count.lines = lines_of(sheet.rows)
 
