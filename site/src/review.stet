@@ -32,7 +32,7 @@ view Workbench(review: Review, sheet: Sheet) {
 
   <Totals review={review} is_closed={not @is_open}/>
   if @is_open {
-    <EndingBar review={review} turn={@decision.seen}/>
+    <EndingBar review={review} turn={@decision.seen} sheet={sheet}/>
   } else {
     <CorrectionsBar review={review} sheet={sheet}/>
   }

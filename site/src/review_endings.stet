@@ -2,17 +2,19 @@
 import calls { Seen }
 import router
 import ../../share/weights { kg }
+import ../../src/counts { Row, Sheet }
 import ../../src/decisions
 import ../../src/reviews { Review, Turn }
 import ../../src/saved_count { Month }
 import ./form_dialog { FormDialog }
 import ./months { MonthOptions, begun_here }
 import ./parts { month_name }
+import ./sheet_table { difference }
 import ./totals
 
 type Question = close | send_back | move
 
-pub view EndingBar(review: Review, turn: Seen<Turn>) {
+pub view EndingBar(review: Review, turn: Seen<Turn>, sheet: Sheet) {
   live allowed_months = Server.decisions.destinations(review.turn.month)
   live movable = begun_here(@allowed_months else [])
   var asking: Question? = none
@@ -39,7 +41,12 @@ pub view EndingBar(review: Review, turn: Seen<Turn>) {
   </div>
   match @asking {
     some(:close) => <CloseDialog review={review} turn={turn} on.close={@asking = none}/>
-    some(:send_back) => <ReturnDialog review={review} turn={turn} on.close={@asking = none}/>
+    some(:send_back) => <ReturnDialog
+      review={review}
+      turn={turn}
+      sheet={sheet}
+      on.close={@asking = none}
+    />
     some(:move) => <MoveDialog
       month={review.turn.month}
       months={@movable.months}
@@ -75,7 +82,7 @@ view CloseDialog(review: Review, turn: Seen<Turn>, on.close) {
   </FormDialog>
 }
 
-view ReturnDialog(review: Review, turn: Seen<Turn>, on.close) {
+view ReturnDialog(review: Review, turn: Seen<Turn>, sheet: Sheet, on.close) {
   <FormDialog label="Returning" on.close={on.close()}>
     <form on.submit={await Server.decisions.send_back(turn, form)}>
       <h2>"Return {month_name(review.turn.month)}?"</h2>
@@ -89,12 +96,41 @@ view ReturnDialog(review: Review, turn: Seen<Turn>, on.close) {
           "What should the storekeepers check?" <textarea name="reason" required></textarea>
         </label>
       </div>
+      <fieldset name="ticked">
+        <legend>"Powders to weigh again"</legend>
+        <div class="ticks">
+          for row in sheet.rows { <Tick row={row}/> }
+        </div>
+      </fieldset>
       <footer>
         <button type="button" on.click={on.close()}>"Cancel"</button>
         <button class="primary">"Return it"</button>
       </footer>
     </form>
   </FormDialog>
+}
+
+// This goes by the weights as they were handed in. Storekeepers see the ticks, so ones that allowed
+// for the accepted batches would give those away.
+view Tick(row: Row) {
+  live gap = difference(row) else never
+  live is_outside = @gap.abs() > row.tolerance
+
+  <label>
+    <input
+      type="checkbox"
+      name="ticked"
+      value={row.powder_id}
+      checked={@is_outside}
+      aria-label={row.name}
+    />
+    <span>{row.name}</span>
+    if @is_outside {
+      <small class="number muted">
+        "{kg(@gap.abs())} {if @gap < 0 { "short" } else { "over" }}"
+      </small>
+    }
+  </label>
 }
 
 view MoveDialog(month: Month, months: [Month], turn: Seen<Turn>, on.close) {
