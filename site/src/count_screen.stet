@@ -10,6 +10,7 @@ import ./parts { ChangedMark, StatusBadge, month_name }
 import ./review { ReviewPanel }
 import ./sheet_table { SheetTable }
 import ./unsaved_weights { UnsavedWeights }
+import ./weigh_again { Remaining }
 
 view CountScreen(month: Month) at "/counts/{month}" in Shell {
   live sheet = await Server.counts.sheet(month)
@@ -23,7 +24,12 @@ view CountScreen(month: Month) at "/counts/{month}" in Shell {
   </header>
   <UnsavedWeights sheet={@sheet}/>
   if @sheet.status is :returned and @history.last_where(it => it.is_return) is some(last) {
-    <p class="alert warning">"{last.who} returned this count: “{last.note}”"</p>
+    <div class="alert warning">
+      <div>
+        <p>"{last.who} returned this count: “{last.note}”"</p>
+        <Remaining sheet={@sheet}/>
+      </div>
+    </div>
   }
   if @sheet.status is :in_review
       and @history.last_where(it => it.is_hand_in) is some(last)

@@ -8,9 +8,10 @@ import ../../share/weights { kg }
 import ../../src/counts { Sheet }
 import ../../src/weighing
 import ./form_dialog { FormDialog }
-import ./parts { month_name }
+import ./parts { a_few_of, month_name }
 import ./paste_dialog { PasteDialog }
 import ./sheet_table { difference }
+import ./weigh_again { to_weigh_again }
 import ./weight_field { is_unsaved }
 
 pub view HandInBar(sheet: Sheet) {
@@ -69,7 +70,9 @@ view HandInDialog(sheet: Sheet, seen: Seen<Sheet>, on.close) {
         <button type="button" on.click={on.close()}>"Keep counting"</button>
         <button
           class="primary"
-          disabled={sheet.rows.any(row => is_unsaved(sheet.serial, row.powder_id))}
+          disabled={sheet.rows.any(
+            row => row.doubted is not none or is_unsaved(sheet.serial, row.powder_id)
+          )}
         >
           "Hand it in"
         </button>
@@ -82,6 +85,7 @@ view HandInDialog(sheet: Sheet, seen: Seen<Sheet>, on.close) {
 view LastLook(sheet: Sheet) {
   live unsaved =
     sheet.rows.filter(row => is_unsaved(sheet.serial, row.powder_id)).map(row => row.name)
+  live marked = to_weigh_again(sheet)
 
   <p>"Its weights can't be changed afterward, unless a manager returns it."</p>
   if sheet.rows.max_by(row => difference(row)?.abs() else 0) is some(row)
@@ -89,6 +93,9 @@ view LastLook(sheet: Sheet) {
       and gap != 0 {
     direction = if gap < 0 { "short" } else { "over" }
     <p>"The largest difference is {row.name}, which is {kg(gap.abs())} {direction}."</p>
+  }
+  if not @marked.is_empty() {
+    <p class="alert danger">"Weigh {a_few_of(@marked)} again first."</p>
   }
   if not @unsaved.is_empty() {
     <p class="alert danger">"What you typed for {locale.list(@unsaved)} hasn't been saved."</p>

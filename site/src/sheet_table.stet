@@ -4,7 +4,9 @@ import extra/data_table
 import ../../share/weights { Kg, Weight }
 import ../../src/counts { Sheet }
 import ../../src/saved_count { Month }
+import ../../src/weighing { Doubt }
 import ./parts { Difference, Figure, Verdict }
+import ./weigh_again { WeighAgain }
 import ./weight_field { WeightField, is_unsaved }
 
 data Row {
@@ -14,13 +16,14 @@ data Row {
   book: Weight?,
   counted: Weight?,
   difference: Kg?,
+  doubted: Weight?,
 }
 
 Row is fields.Fields { writes_null = true }
 
 fn Row.new(row: counts.Row) -> Row {
-  counts.Row { powder_id, name, tolerance, book, counted, doubted: _ } = row
-  Row { id: powder_id, name, tolerance, book, counted, difference: difference(row) }
+  counts.Row { powder_id, name, tolerance, book, counted, doubted } = row
+  Row { id: powder_id, name, tolerance, book, counted, difference: difference(row), doubted }
 }
 
 // It's negative for a shortage, and none until both weights are in.
@@ -28,10 +31,12 @@ pub fn difference(row: counts.Row) -> Kg? { (try row.counted) - (try row.book) }
 
 pub view SheetTable(sheet: Sheet, may_edit: Bool) {
   live rows = sheet.rows.map(row => Row(row))
+  live has_marks = sheet.status is :returned
   live columns = [
     data_table.column("name", "Powder", cell_class: "wrap"),
     data_table.column("book", "Book (kg)", sortable: false),
     data_table.column("counted", "Counted (kg)", sortable: false),
+    data_table.column("mark", "To check", hidden: not @has_marks, width: 240, has_data: false),
     data_table.column("difference", "Difference (kg)"),
     data_table.column("tolerance", "Tolerance (kg)", cell_class: "wide-only"),
     data_table.column("verdict", "Result", width: 180, cell_class: "card-top", has_data: false),
@@ -60,6 +65,7 @@ pub view SheetTable(sheet: Sheet, may_edit: Bool) {
             <Cell
               month={sheet.month}
               serial={sheet.serial}
+              returns={sheet.returns}
               row={row}
               field={field}
               may_edit={may_edit}
@@ -72,7 +78,7 @@ pub view SheetTable(sheet: Sheet, may_edit: Bool) {
   if @table.page_count > 1 { <data_table.Footer table={@table}/> }
 }
 
-view Cell(month: Month, serial: Int, row: Row, field: Str, may_edit: Bool) {
+view Cell(month: Month, serial: Int, returns: Int, row: Row, field: Str, may_edit: Bool) {
   match field {
     "name" => "{row.name}"
     "book" if may_edit => <WeightField
@@ -93,6 +99,13 @@ view Cell(month: Month, serial: Int, row: Row, field: Str, may_edit: Bool) {
     />
     "book" => <Figure weight={row.book}/>
     "counted" => <Figure weight={row.counted}/>
+    "mark" => if row.doubted is some(counted) {
+      <WeighAgain
+        name={row.name}
+        doubt={Doubt { month, serial, returns, powder_id: row.id, counted }}
+        may_confirm={may_edit}
+      />
+    }
     "difference" => <Difference weight={row.difference}/>
     "tolerance" => <Figure weight={row.tolerance}/>
     else => <Verdict difference={row.difference} tolerance={row.tolerance}/>

@@ -1,4 +1,5 @@
-form { display: grid; max-width: 13rem; margin-inline-start: auto; justify-items: end; gap: .25rem; white-space: normal }
+/* Without a least width, a table that's short of room squeezes a weight until it can't be read. */
+form { display: grid; min-width: 7.5rem; max-width: 13rem; margin-inline-start: auto; justify-items: end; gap: .25rem; white-space: normal }
 input { width: 7.5rem; text-align: end; font-variant-numeric: tabular-nums }
 
 /* A clash with a colleague's weight is explained at the field, and a cell has no room to say it twice. */
