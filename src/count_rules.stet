@@ -61,6 +61,23 @@ pub fn keeps_weights(before: State, after: State) -> Bool {
   })
 }
 
+pub fn only_marks_by_returning(before: State, after: State) -> Bool {
+  after.counts.all_changes(before.counts, (_, was, now) => {
+    (some(earlier), some(later)) = (was, now) else return true
+    later.to_weigh_again == earlier.to_weigh_again
+      or (earlier.status is :in_review and later.status is :returned)
+  })
+}
+
+// This looks at the marks from before the change, so a hand-in can't clear them itself.
+pub fn hands_in_nothing_marked(before: State, after: State) -> Bool {
+  after.counts.all_changes(before.counts, (_, was, now) => {
+    (some(earlier), some(later)) = (was, now) else return true
+    if later.status is not :in_review or earlier.status is :in_review { return true }
+    earlier.to_weigh_again.all((id, _) => not before.powders.has(id))
+  })
+}
+
 // A hand-in has only the powders that are listed, so removing one would hide its shortage.
 pub fn keeps_weighed_powders(before: State, after: State) -> Bool {
   after.powders.all_changes(before.powders, (id, _, now) => {

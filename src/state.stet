@@ -136,6 +136,18 @@ pub State is saved_state.Stored {
     )
     proved require kept_weights
 
+    kept_doubts = tx.keeps_rule(
+      "a manager never confirms a weight",
+      not is_manager or is_move or count_rules.only_marks_by_returning(before, after),
+    )
+    proved require kept_doubts
+
+    kept_waiting = tx.keeps_rule(
+      "a count isn't handed in with a powder still to weigh again",
+      is_move or count_rules.hands_in_nothing_marked(before, after),
+    )
+    proved require kept_waiting
+
     kept_powders = tx.keeps_rule(
       "a powder with a weight on the open count isn't removed",
       count_rules.keeps_weighed_powders(before, after),

@@ -268,6 +268,38 @@ test "a count is handed in with the weights that were entered for every powder" 
   expect broken_by_hand_in(count => { count.lines["silica"] = silica_line(0) }, unweighed) == rule
 }
 
+fn with_mark(status: Status, powder_id: Str) -> State {
+  var sample = with_count(status)
+  _ = sample.counts.update(march, count => { count.to_weigh_again[powder_id] = 90 })
+  sample
+}
+
+test "a count isn't handed in with a powder still to weigh again" {
+  (rule, marked) =
+    ("a count isn't handed in with a powder still to weigh again", with_mark(:returned, "silica"))
+  expect broken_by_hand_in(_ => {}, marked) == rule
+  expect broken_by_hand_in(count => count.to_weigh_again.clear(), marked) == rule
+  expect broken_by_hand_in(_ => {}, with_mark(:returned, "removed")) is none
+}
+
+test "a manager never confirms a weight" {
+  (rule, marked) = ("a manager never confirms a weight", with_mark(:returned, "silica"))
+  expect broken_rule(marked, "sam", unmark) is none
+  expect broken_rule(marked, "mia", unmark) == rule
+  expect broken_rule(marked, "mia", current => {
+    _ = current.counts.update(march, count => { count.to_weigh_again["silica"] = 1 })
+  }) == rule
+
+  expect broken_by_edit(:in_review, "mia", count => {
+    decide(edit count, :returned)
+    count.to_weigh_again["silica"] = 90
+  }) is none
+}
+
+fn unmark(edit current: State) {
+  _ = current.counts.update(march, count => count.to_weigh_again.clear())
+}
+
 test "a powder with a weight on the open count isn't removed" {
   rule = "a powder with a weight on the open count isn't removed"
   open = with_count(each(Status.counting, Status.returned, Status.in_review))
