@@ -56,6 +56,7 @@ fn rows_to_weigh(db: State, entries: Map<Text, Entry>, marks: Map<Text, Weight>)
       and row.tolerance == powder.tolerance
       and row.book == entries.get(row.powder_id)?.book
       and row.counted == entries.get(row.powder_id)?.counted
+      and row.doubted == marks.get(row.powder_id)
   }
 
   claim every id: Text {

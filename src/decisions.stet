@@ -398,7 +398,23 @@ export mutation send_back(
   reason: Note,
   ticked: Set<Text> = Set(),
 ) {
-  claim succeeds == (may_decide(user, old db, seen.value) and not reason.is_blank())
+  claim succeeds
+    == (may_decide(user, old db, seen.value)
+      and not reason.is_blank()
+      and (old db).counts.row(seen.value.month) is some(saved)
+      and every id in ticked { saved.lines.has(id) })
+
+  // Every weight is kept, and just the ticked powders are marked, whatever was marked before.
+  claim if succeeds {
+    (old db).counts.row(seen.value.month) is some(earlier)
+      and db.counts.row(seen.value.month) is some(later)
+      and identical(later.entries, earlier.entries)
+      and every id: Text {
+        later.to_weigh_again.get(id)
+          == if ticked.has(id) { earlier.lines.get(id)?.counted } else { none }
+      }
+  }
+
   claim if succeeds { db.counts.row(seen.value.month)?.status == :returned }
   claim if succeeds { db.saved_findings(seen.value.month).accepted.is_empty() }
   claim if succeeds { keeps_on_record(old db, db, seen.value.month) }

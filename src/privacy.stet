@@ -101,43 +101,62 @@ pub fn hidden_from_patterns(trial: Trial) -> ProofOnly<Bool> fails nothing {
 }
 
 // ## Mutations
+// Each that a storekeeper may make on a count has a proof of its own too.
 
-// Every mutation that a storekeeper may make on a count.
-pub type Mutation =
-  | start(Month)
-  | discard(Seen<Sheet>)
-  | enter(month: Month, powder_id: Text, column: Column, change: Edit<Weight?>)
-  | paste(seen: Seen<Sheet>, weights: List<Pasted>)
-  | confirm(Seen<Doubt>)
-  | hand_in(seen: Seen<Sheet>, note: Note)
+fn Trial.ignores_secrets<T, E>(self, change: fn(edit State) -> T fails E) -> ProofOnly<Bool> {
+  var changed = copy @db
 
-pub fn secrets_change_no_mutation(
-  edit db: State,
-  user: User,
-  now: Now,
-  mutation: Mutation,
-  other: Secrets,
+  // allow(lost-edit): The copy is only compared.
+  swap_in(edit changed, @other)
+  agree_on_change(@db, changed, change)
+}
+
+pub fn hidden_from_starting(trial: Trial) -> ProofOnly<Bool> fails nothing {
+  claim result
+
+  trial.ignores_secrets((edit db) => counts.start(trial.user, edit db, trial.now, trial.month))
+}
+
+pub fn hidden_from_discarding(trial: Trial, seen: Seen<Sheet>) -> ProofOnly<Bool> fails nothing {
+  claim result
+
+  trial.ignores_secrets((edit db) => counts.discard(trial.user, edit db, seen))
+}
+
+pub fn hidden_from_entering(
+  trial: Trial,
+  powder_id: Text,
+  column: Column,
+  change: Edit<Weight?>,
 ) -> ProofOnly<Bool> fails nothing {
   claim result
 
-  before = copy db
-  swap_in(edit db, other)
-  match mutation {
-    :start(month) =>
-      agree_on_change(before, db, (edit it) => counts.start(user, edit it, now, month))
-    :discard(seen) => agree_on_change(before, db, (edit it) => counts.discard(user, edit it, seen))
-    :enter(month, powder_id, column, change) => agree_on_change(
-      before,
-      db,
-      (edit it) => weighing.enter(user, edit it, month, powder_id, column, change),
-    )
-    :paste(seen, weights) =>
-      agree_on_change(before, db, (edit it) => weighing.paste(user, edit it, seen, weights))
-    :confirm(seen) =>
-      agree_on_change(before, db, (edit it) => weighing.confirm(user, edit it, seen))
-    :hand_in(seen, note) =>
-      agree_on_change(before, db, (edit it) => weighing.hand_in(user, edit it, now, seen, note))
-  }
+  trial.ignores_secrets(
+    (edit db) => weighing.enter(trial.user, edit db, trial.month, powder_id, column, change)
+  )
+}
+
+pub fn hidden_from_pasting(
+  trial: Trial,
+  seen: Seen<Sheet>,
+  weights: List<Pasted>,
+) -> ProofOnly<Bool> fails nothing {
+  claim result
+
+  trial.ignores_secrets((edit db) => weighing.paste(trial.user, edit db, seen, weights))
+}
+
+pub fn hidden_from_confirming(trial: Trial, seen: Seen<Doubt>) -> ProofOnly<Bool> fails nothing {
+  claim result
+
+  trial.ignores_secrets((edit db) => weighing.confirm(trial.user, edit db, seen))
+}
+
+pub fn hidden_from_handing_in(trial: Trial, seen: Seen<Sheet>, note: Note) -> ProofOnly<Bool>
+    fails nothing {
+  claim result
+
+  trial.ignores_secrets((edit db) => weighing.hand_in(trial.user, edit db, trial.now, seen, note))
 }
 
 // ## Batches and recipes in the history

@@ -6,10 +6,22 @@ import ./access
 import ./count_rules
 import ./counts { Row, Sheet }
 import ./powders
+import ./roles { Role }
 import ./saved_count { Count, Entry, Event, Line, Month, Note }
 import ./state { State }
 
 pub type Column = book | counted
+
+// A mark has gone just if its powder is now counted at another weight than was handed in.
+spec fn unmarks_new_weights(before: State, after: State, month: Month) -> Bool {
+  before.counts.row(month) is some(earlier)
+    and after.counts.row(month) is some(later)
+    and every id: Text {
+      mark = earlier.to_weigh_again.get(id)
+      is_new = later.entries.get(id)?.counted is some(weight) and mark != some(weight)
+      later.to_weigh_again.get(id) == if is_new { none } else { mark }
+    }
+}
 
 // Each weight is saved by itself, so that several people can work through the store at once.
 export mutation enter(
@@ -20,6 +32,8 @@ export mutation enter(
   column: Column,
   change: Edit<Weight?>,
 ) -> Weight? {
+  claim if succeeds { unmarks_new_weights(old db, db, month) }
+
   var count = count_to_weigh(user, db, month)
   if not db.powders.has(powder_id) { fail calls.not_found("That powder has been removed.") }
 
@@ -36,6 +50,8 @@ export mutation enter(
 pub data Pasted { powder_id: Text, book: Weight?, counted: Weight? }
 
 export mutation paste(user: User, edit db: State, seen: Seen<Sheet>, weights: List<Pasted>) {
+  claim if succeeds { unmarks_new_weights(old db, db, seen.value.month) }
+
   month = seen.value.month
   var count = count_to_weigh(user, db, month)
   seen.check_unchanged(counts.sheet_of(db, month, count))
@@ -72,6 +88,27 @@ pub data Doubt { month: Month, serial: Int, returns: Int, powder_id: Text, count
 
 // Says that a powder still weighs what was handed in.
 export mutation confirm(user: User, edit db: State, seen: Seen<Doubt>) {
+  spec shown = seen.value
+  claim succeeds
+    == (user.role < Role.manager.rank()
+      and (old db).counts.row(shown.month) is some(saved)
+      and saved.status is :counting | :returned
+      and saved.serial == shown.serial
+      and saved.history.count(event => event.step is :returned) == shown.returns
+      and (old db).powders.row(shown.powder_id) is not none
+      and saved.entries.get(shown.powder_id)?.counted == some(shown.counted))
+
+  // That powder's mark goes, and nothing else about the count changes.
+  claim if succeeds {
+    (old db).counts.row(shown.month) is some(earlier)
+      and db.counts.row(shown.month) is some(later)
+      and identical(later, Count { ..earlier, to_weigh_again: later.to_weigh_again })
+      and every id: Text {
+        later.to_weigh_again.get(id)
+          == if id == shown.powder_id { none } else { earlier.to_weigh_again.get(id) }
+      }
+  }
+
   (month, powder_id) = (seen.value.month, seen.value.powder_id)
   var count = count_to_weigh(user, db, month)
   name = powders.find(db, powder_id).details.name
