@@ -1,5 +1,6 @@
 #!/usr/bin/env node
 // Times the built server on reviews of about 500 recipes, each of which is hard in its own way.
+// Each count is then returned with every powder ticked, which is 505 of them in the last.
 import assert from 'node:assert/strict'
 import { spawn } from 'node:child_process'
 import { randomUUID } from 'node:crypto'
@@ -90,7 +91,7 @@ async function handIn({ recipes, short }, readLog) {
   const weights = [...ids].map(([name, powder_id]) => ({ powder_id, book: short(name), counted: 0 }))
   await sam('weighing/paste', { seen: await sam('counts/sheet', { month }), weights })
   await sam('weighing/hand_in', { seen: await sam('counts/sheet', { month }), note: '' })
-  return mia
+  return { mia, sam }
 }
 
 async function checkReview(mia, { name, stopsEarly, combines }) {
@@ -110,6 +111,26 @@ async function checkReview(mia, { name, stopsEarly, combines }) {
   assert.deepEqual(accepted.map(it => [it.name, it.batches]), parts.map(it => [it.glaze.name, it.batches]))
 }
 
+async function checkReturn(mia, sam) {
+  const { turn } = await mia('reviews/get', { month })
+  const { rows, serial } = await sam('counts/sheet', { month })
+  const start = performance.now()
+  await mia('decisions/send_back', { seen: turn, reason: 'All of it.', ticked: rows.map(it => it.powder_id) })
+  const returned = await sam('counts/sheet', { month })
+  assert.deepEqual(returned.rows, rows.map(it => ({ ...it, doubted: it.counted })))
+  const { what } = (await sam('overview/history', { month })).at(-1)
+  assert.deepEqual(what.match(/(Base|Stain) \d+/g), rows.map(it => it.name))
+
+  const confirm = ({ powder_id, counted }) =>
+    sam('weighing/confirm', { seen: { month, serial, returns: 1, powder_id, counted } })
+  const handInAgain = async () => sam('weighing/hand_in', { seen: await sam('counts/sheet', { month }), note: '' })
+  for (const row of rows.slice(0, -1)) await confirm(row)
+  await assert.rejects(handInAgain, new RegExp(`${rows.at(-1).name} still has to be weighed again`))
+  await confirm(rows.at(-1))
+  await handInAgain()
+  console.log(`returning and confirming ${rows.length} powders: ${Math.round(performance.now() - start)} ms`)
+}
+
 for (const one of works) {
   const folder = mkdtempSync(join(tmpdir(), 'glaze-count-'))
   const settings = { PORT, DATA: join(folder, 'data'), SMTP: 'log', ADMIN_EMAIL: 'mia@example.com', ADMIN_PASSWORD: password }
@@ -118,7 +139,9 @@ for (const one of works) {
   let log = ''
   for (const output of [server.stdout, server.stderr]) output.on('data', text => { log += text })
   try {
-    await checkReview(await handIn(one, () => log), one)
+    const { mia, sam } = await handIn(one, () => log)
+    await checkReview(mia, one)
+    await checkReturn(mia, sam)
   } finally {
     server.kill('SIGKILL')
     await exited
