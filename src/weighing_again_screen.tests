@@ -67,6 +67,9 @@ test "the ticks go by what was handed in, and not by batches or later changes to
     tab.click("Return the count")
     expect tab.count(css(".ticks input")) == 4
     expect ticked(tab) == ["Clay", "Cobalt", "Feldspar", "Silica"]
+    tab.type(reason, "Look again.")
+    tab.click("Return it")
+    expect marked(tab) == ["Clay", "Cobalt", "Feldspar", "Sand"]
   })
 }
 
@@ -88,6 +91,24 @@ test "the dialog starts afresh after a Cancel, and for the next return" {
     expect becomes_true(15s, () => tab.is_visible("Return the count"))
     tab.click("Return the count")
     expect ticked(tab) == ["Clay"]
+  })
+}
+
+test "ticks that were left behind at a reload don't come back for a later return" {
+  play(() => {
+    works = doubtful_works()
+    tab = works.mia.open_tab(address)
+    tab.click("Return the count")
+    for name in ["Clay", "Cobalt"] { tab.click(name) }
+    tab.type(reason, "Look again.")
+    wait(2s)
+    tab.reload()
+    works.mia.send(works.returning([]))
+    works.hand_in(march)
+    if each(false, true) { tab.reload() } else { wait(15s) }
+    tab.click("Return the count")
+    wait(2s)
+    expect ticked(tab) == ["Clay", "Silica"]
   })
 }
 
