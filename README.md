@@ -8,6 +8,8 @@ Recipes share their base powders, so the first suggestion may take powder that w
 
 **The search tries at most 100,000 combinations.** If no more than that fit, it finds the best. Otherwise it stops early, and the page says that there may be a better one. What it then offers explains at least as much as accepting the first suggestion again and again would. Accepting a batch or setting a recipe aside leaves fewer to try.
 
+A manager who returns a count ticks the powders to weigh again. Each is marked on the sheet, and the count can't be handed in until a storekeeper has given it a different weight, or pressed "Same weight".
+
 A count shows any tolerance that was changed while it was open, and marks any batch whose recipe had been changed since its start. A manager can move a count that was handed in under the wrong month.
 
 **A manager has to post each count's corrections.** The file shows the recipes of the accepted batches, so don't pass it to a storekeeper. If the corrections aren't posted, the same shortage comes back next month, and the same batches can be accepted again. The app can't tell.
@@ -42,7 +44,8 @@ About what a manager is sent (src/reviews.stet, against share/matching_rules.ste
 
 About a manager's decisions (src/decisions.stet):
 - A decision from a screen that has missed another decision or a hand-in is refused, and so is one from a screen of another count that had the same month. So is a batch whose recipe has different weights, or a different mark, from those that were shown.
-- An up-to-date manager who never handed the count in can accept any number of batches up to what's suggested, take one back, or close the count. Any up-to-date manager can return it, with a reason.
+- An up-to-date manager who never handed the count in can accept any number of batches up to what's suggested, take one back, or close the count. Any up-to-date manager can return it, with a reason and any of its powders ticked.
+- A return keeps every weight, and marks just the ticked powders "Weigh again". Which ones start ticked, and that the history names them, are only tested.
 - No more batches are accepted than are suggested.
 - Accepting saves exactly the batches that were asked for, beside those that were there, and adds exactly their ingredients to what's been used. They get the mark if their suggestion had it, and otherwise don't.
 - A combination is accepted whole or not at all, and only by such a manager. Each of its recipes becomes a batch, with the name, number, weights and mark that were shown, in the order shown. It's refused if one of them has been removed or set aside, or has recorded an edit since. That every edit is recorded, that the order is by name, and that a combination that's offered can be accepted are only tested.
@@ -50,6 +53,10 @@ About a manager's decisions (src/decisions.stet):
 - Taking a batch back removes that one and no other, and closing a count keeps them all. A batch that's taken back, or whose count is returned, stays on record with its mark.
 - Any up-to-date manager can move a count that's in review, and just to another month that has begun and is later than every other count's. When a month begins is only tested.
 - A moved count keeps its weights, stage, batches and history, and gains one line, with who, when and both months. The month that it left has no count, and whoever handed it in still can't settle it.
+
+About weighing again (src/weighing.stet):
+- Typing or pasting weights clears a powder's mark just if that leaves it with a counted weight, and not the one that was handed in. Neither brings a mark back.
+- "Same weight" is accepted just from a storekeeper whose screen shows that count's latest return, for a powder that's still listed and still has that weight. It clears that mark, and changes nothing else on the count.
 
 About every change that the server can save (src/state.stet). These are also checked as each change is made:
 - Within a count, no missing powder is explained twice, and a returned count has no accepted batches.
@@ -59,6 +66,7 @@ About every change that the server can save (src/state.stet). These are also che
 - Each new count has a higher number than any before it, and keeps it. Counts from before this was added all have 0.
 - A change of tolerance while a count is open adds a line to its history, with the manager, the powder's name and both tolerances. The line's time, and that no other edit adds one, are only tested.
 - A count is handed in with a line for every powder and no others. Each has the two weights that were entered, and that powder's name and tolerance.
+- A count isn't handed in while a powder that's still listed is marked "Weigh again". A manager changes those marks only by returning a count that's in review, and so can't confirm a weight.
 - A powder that has a weight on the open count isn't removed.
 - Only one count is open at a time.
 - What was handed in stays as it is until it's returned, a closed count never changes, and a history is only added to, unless its count is discarded before the hand-in. A count takes all of that with it when it's moved.
@@ -71,7 +79,7 @@ Those cover this build's changes, and take the store's word for what it saves. O
 
 About what a storekeeper can learn (src/privacy.stet and src/access.stet):
 - Only a manager's call, or the store's rules, can unwrap a saved recipe or batch.
-- Whatever recipes and batches are saved or set aside, a storekeeper gets the same reply or refusal from each query about counts, powders, recipes or their own account. Starting, weighing, pasting, discarding and handing in give the same answer too, and save the same count.
+- Whatever recipes and batches are saved or set aside, a storekeeper gets the same reply or refusal from each query about counts, powders, recipes or their own account. Starting, weighing, pasting, confirming, discarding and handing in give the same answer too, and save the same count.
 - Accepting a batch, setting a recipe aside or undoing either also adds to the count's history. That makes no difference to the sheet, the history or the count's summary that a storekeeper sees. That it makes none to their other calls is only tested.
 
 These cover the calls that privacy.stet lists. They say nothing of timing. That a manager's call doesn't copy a secret to where a storekeeper can read it is only tested, and so is that a storekeeper's open page is sent nothing when a batch or a combination is accepted, or a recipe is saved or set aside.
@@ -81,6 +89,7 @@ These cover the calls that privacy.stet lists. They say nothing of timing. That 
 - That a storekeeper can't tell, by any export, that a recipe was added or changed, that a recipe was set aside or put back, that a batch or a combination was accepted, that a batch was taken back, or that a returned or moved count had one. A test fails if a new export is left out.
 - That the search finishes when at most 100,000 combinations fit, settles ties as NOTES.md says, and on stopping early is no worse than the suggestions and has no needless batch. It's compared with a slow model.
 - That the server answers a review of 500 recipes within two seconds (test/large_reviews.mjs). The page was timed by hand, and opened within a second with up to 15 powders in each recipe, and in about two with 41. It draws the first twelve suggestions at once, and with 500 the rest follow over a few seconds.
+- That a count with no marks left can be handed in, that a refusal names a marked powder, and that a return of 505 powders works (test/large_reviews.mjs).
 - People acting at once, lost replies, crashes and restarts.
 - The wording of a history's lines, and that a manager's history and page show each mark.
 - Which months can be counted or are offered for a move, that a weight is saved as it was typed, and that a complete count can be handed in.
@@ -94,7 +103,7 @@ These cover the calls that privacy.stet lists. They say nothing of timing. That 
 - src/ is the server. state.stet has what's saved and its rules, access.stet says who may do what, weighing.stet is the storekeepers' side, and reviews.stet and decisions.stet are the managers'.
 - site/ is the page, which starts in site/src/app.stet.
 
-The page uses Stet's look, data table, dialogs, menus, toasts and combobox. It leaves out the data table's `grid`, since storekeepers count on phones, where a plain field with a number pad is easier than a cell cursor, and since pasting by position could put a weight on the wrong powder. It leaves out tabs and tooltips so that a whole review shows on one page, which can be printed. It leaves out a loop's `row_height` for the suggestions, since that doesn't work in a grid.
+The page uses Stet's look, data table, dialogs, menus, toasts and combobox. It leaves out the data table's `grid`, since storekeepers count on phones, where a plain field with a number pad is easier than a cell cursor, and since pasting by position could put a weight on the wrong powder. It leaves out tabs and tooltips so that a whole review shows on one page, which can be printed. It leaves out a loop's `row_height` for the suggestions, since that doesn't work in a grid. A return's powders are plain tick boxes, and not a `MultiSelect` or a data table's selection, so that every powder shows without a search and the form sends the ticks itself.
 
 ## Putting it online
 Stet's pages are experimental, and `stet doc KNOWN.pages` lists their known bugs.
@@ -106,4 +115,4 @@ For a hosting service, run `stet release --verify --target x86_64-linux-gnu` and
 - ADMIN_EMAIL and ADMIN_PASSWORD add an admin. Use an address that's yours, since its mail can reset the password. If no admin can sign in, a new address adds another.
 - SMTP is the mail relay's HOST:PORT, and SMTP_LOGIN is user:password@HOST if it needs a login. MAIL_FROM is the sender's address, and SITE_URL is where a mail's links lead.
 
-Data from an earlier release opens as it is. Once this one has saved a recipe or a decision on a count, going back needs a backup.
+Data from an earlier release opens as it is. Once this one has saved a recipe or a count, going back needs a backup.
