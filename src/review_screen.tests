@@ -153,6 +153,7 @@ test "a returned count reaches the storekeeper with its reason, and comes back c
     mia.click("Return it")
 
     expect becomes_true(15s, () => sam.is_visible("mia returned this count: “Try the back shelf.”"))
+    for name in ["Cobalt", "Feldspar", "Silica"] { sam.click("Same weight for {name}") }
     sam.type("Clay, counted weight", "90")
     sam.click("Hand in the count")
     sam.click("Hand it in")
