@@ -29,60 +29,68 @@ It's written in Stet. Its tests and `stet run --watch` need Node 22.15 or later.
 Admins give out roles, and can demote or disable each other.
 
 ## What's proved
-`stet prove --thorough` proves these, for calls that return.
+`stet prove --thorough` proves these, for calls that return. They're all about the server. That the page shows what it's sent, and sends back what it showed, is only tested.
 
-About what a manager is sent (src/reviews.stet, against share/matching_rules.stet and src/combination_rules.stet):
-- Every manager gets a review of any count that exists, and nobody else does. Its shortages are the saved weights, less the saved batches.
-- Each suggestion is whole batches of a saved recipe, and uses no more of any powder than its shortage plus its tolerance.
+### What a manager is shown
+These are in src/reviews.stet, against share/matching_rules.stet and src/combination_rules.stet. Batches *fit* if they use no more of any powder than what's left of its shortage, plus its tolerance.
+- Every manager gets a review of any count that exists, and nobody else does. Its shortages come from the saved weights, less the accepted batches.
+- Each suggestion is whole batches of a saved recipe, and fits.
 - The weight that it explains is exact. No number of batches that fits explains more, and any smaller number explains less.
-- While a count is in review, a saved recipe is suggested, once, if a batch of it fits and one of its powders is missing, unless it's set aside. One that's set aside is never suggested. There's no suggestion or combination for a count that isn't in review.
-- The most weight comes first, and of two that explain the same, the one that uses less tolerance. That any other tie goes by name is only tested.
-- A suggestion is marked just when its recipe records a change since that count was started.
-- A combination is whole batches of saved recipes that aren't set aside, with the same marks as their suggestions. Its weight is exact, and is more than the first suggestion's.
-- Together its batches use no more of any powder than its shortage plus its tolerance. That's checked on every call, and that the search never fails the check is only tested.
+- While a count is in review, a recipe is suggested, once, if a batch of it fits and one of its powders is missing, unless it's set aside. One that's set aside is never suggested. A count that isn't in review has no suggestion or combination.
+- The suggestion that explains most comes first, and of two that explain the same, the one that uses less tolerance. That any other tie goes by name is only tested.
+- A suggestion, or a recipe in a combination, says "Recipe changed during this count" just when that recipe was added, or given other powders or weights, after the count was started.
+- A combination is whole batches of saved recipes that aren't set aside. The weight that it explains is exact, and is more than the first suggestion's.
+- A combination fits. That's checked on every call, and that the search never fails the check is only tested.
 - Unless the review says that the search stopped early, no combination that fits explains more than the first thing that it offers, leaving out recipes that are set aside. When it stops early, what it has found by then, and how ties are settled are only tested.
 
-About a manager's decisions (src/decisions.stet):
-- A decision from a screen that has missed another decision or a hand-in is refused, and so is one from a screen of another count that had the same month. So is a batch whose recipe has different weights, or a different mark, from those that were shown.
-- An up-to-date manager who never handed the count in can accept any number of batches up to what's suggested, take one back, or close the count. Any up-to-date manager can return it, with a reason and any of its powders ticked.
-- A return keeps every weight, and marks just the ticked powders "Weigh again". Which ones start ticked, and that the history names them, are only tested.
-- No more batches are accepted than are suggested.
-- Accepting saves exactly the batches that were asked for, beside those that were there, and adds exactly their ingredients to what's been used. They get the mark if their suggestion had it, and otherwise don't.
-- A combination is accepted whole or not at all, and only by such a manager. Each of its recipes becomes a batch, with the name, number, weights and mark that were shown, in the order shown. It's refused if one of them has been removed or set aside, or has recorded an edit since. That every edit is recorded, that the order is by name, and that a combination that's offered can be accepted are only tested.
-- Such a manager, and nobody else, can set aside a recipe that's as they saw it and has no accepted batch, or put one back. That changes no batch and no other recipe. What's set aside stays so when batches are accepted or taken back, and when the count is returned, moved or closed.
-- Taking a batch back removes that one and no other, and closing a count keeps them all. A batch that's taken back, or whose count is returned, stays on record with its mark.
-- Any up-to-date manager can move a count that's in review, and just to another month that has begun and is later than every other count's. When a month begins is only tested.
-- A moved count keeps its weights, stage, batches and history, and gains one line, with who, when and both months. The month that it left has no count, and whoever handed it in still can't settle it.
+### A manager's decisions
+These are in src/decisions.stet, and are about a count that's in review.
+- A decision is refused if its screen has missed another decision or a hand-in, or shows another count that had the same month.
+- From an up-to-date screen, any manager can return the count or move it. Only one who never handed it in can accept or take back batches, set a recipe aside or put it back, or close the count.
+- Such a manager can accept any number of a suggestion's batches, up to what's suggested and no more. That's refused if the recipe's weights, or its "Recipe changed" warning, aren't as they were shown.
+- Accepting a suggestion saves exactly those batches, with the warning if it had one, and takes exactly their ingredients off the shortages. Earlier batches stay.
+- A combination is accepted whole or not at all. Each of its recipes becomes a batch, with the name, number, weights and warning that were shown, in the order shown.
+- A combination is refused if one of its recipes has since been removed, set aside or edited. That every edit is noticed, even one that was changed back, is only tested. So is that a combination that's offered can be accepted, and that its recipes are in order of name.
+- Any accepted batch can be taken back, which removes that one and no other. Closing a count keeps them all. A batch that's taken back, or whose count is returned, stays on record with its warning.
+- A recipe can be set aside if it's as it was shown and has no accepted batch, and can be put back. That changes no batch and no other recipe. It stays aside when batches are accepted or taken back, and when the count is returned, moved or closed.
+- A return needs a reason, and may tick any of the count's powders. It keeps every weight, and marks just the ticked powders "Weigh again". Which ones start ticked, and that the history names them, are only tested.
+- A count can be moved to any other month that has begun and is later than every other count's, and to no other. When a month begins is only tested.
+- A moved count keeps its weights, stage, batches and history, and the history gains a line with who, when and both months. The month that it left has no count, and whoever handed it in still can't accept or close anything on it.
 
-About weighing again (src/weighing.stet):
-- Typing or pasting weights clears a powder's mark just if that leaves it with a counted weight, and not the one that was handed in. Neither brings a mark back.
-- "Same weight" is accepted just from a storekeeper whose screen shows that count's latest return, for a powder that's still listed and still has that weight. It clears that mark, and changes nothing else on the count.
+### Weighing again
+These are in src/weighing.stet.
+- When typed or pasted weights are saved, a powder's "Weigh again" mark goes just if it now has a counted weight that differs from the one handed in. No mark comes back.
+- "Same weight" is accepted just from a storekeeper whose screen shows that count's latest return, for a powder that's still listed and whose counted weight is the one being confirmed. It clears that mark, and changes nothing else on the count.
 
-About every change that the server can save (src/state.stet). These are also checked as each change is made:
-- Within a count, no missing powder is explained twice, and a returned count has no accepted batches.
-- A newly accepted batch is a whole number, at least one, of a recipe that's saved at the time, with exactly its weights. It's marked just when that recipe records a change since the count was started.
+The proofs don't say that a typed or pasted weight is saved as it was given, or to the count that was on the screen. [REVIEWS.md](REVIEWS.md) has a case in which a typed one goes to another count.
+
+### Every change that the server can save
+These are in src/state.stet, and are also checked as each change is made.
+- No missing powder is explained twice: together, a count's accepted batches use no more of a powder than its shortage plus its tolerance. A returned count has no accepted batches.
+- What's newly accepted is a whole number of batches, at least one, of a recipe that's saved at the time, with exactly its weights. It has the "Recipe changed" warning just when that recipe was changed after the count was started.
 - No change leaves a recipe both set aside and with an accepted batch on the same count, if it wasn't so already.
-- A recipe that's added, or given other powders or weights, records which count had last been started. No other edit changes that record.
-- Each new count has a higher number than any before it, and keeps it. Counts from before this was added all have 0.
-- A change of tolerance while a count is open adds a line to its history, with the manager, the powder's name and both tolerances. The line's time, and that no other edit adds one, are only tested.
-- A count is handed in with a line for every powder and no others. Each has the two weights that were entered, and that powder's name and tolerance.
-- A count isn't handed in while a powder that's still listed is marked "Weigh again". A manager changes those marks only by returning a count that's in review, and so can't confirm a weight.
-- A powder that has a weight on the open count isn't removed.
+- Adding a recipe, or giving it other powders or weights, counts as a change for that warning. No other edit sets or clears it.
+- Each new count gets a number that no earlier one has had, and keeps it, so two counts of one month can be told apart. Counts from before there were numbers all have 0.
 - Only one count is open at a time.
-- What was handed in stays as it is until it's returned, a closed count never changes, and a history is only added to, unless its count is discarded before the hand-in. A count takes all of that with it when it's moved.
-- A count is only returned from review, and one that has been handed in never becomes one that can be discarded.
+- A change of tolerance while a count is open adds a line to its history, with the manager, the powder's name and both tolerances. The line's time, and that no other edit adds one, are only tested.
+- A powder that has a weight on the open count isn't removed.
+- A count is handed in with every listed powder and no others. Each has its two saved weights, its name and its tolerance.
+- A count isn't handed in while a powder that's still listed is marked "Weigh again". A manager changes those marks only by returning a count that's in review, and so can't confirm a weight.
+- What was handed in stays as it is until it's returned, and a closed count never changes. A history is only added to, unless its count is discarded before the hand-in. A move changes none of that.
+- A count is only returned from review, and can never be discarded once it has been handed in.
 - Every decision adds to the history, and a hand-in's line there names whoever handed it in. That a decision's line names the right manager is only tested.
 - Only a manager changes powders or recipes, or decides on a count. A manager never changes a count's weights.
 - Nobody accepts a batch or the losses, or sets a recipe aside or puts one back, on a count that they ever handed in. That goes by account, and says nothing of who typed the weights.
 
-Those cover this build's changes, and take the store's word for what it saves. Of rows that an earlier release saved, only the first line is checked, at the start. The three lines about an open count find it by an index, as the code does, and that the index lists every open count is only tested.
+These cover this build's changes, and take the store's word for what it saves. Data from an earlier release is checked when the server starts, but only against the first rule. The three rules that speak of an open count rely on an index to find it, and that the index misses none is only tested.
 
-About what a storekeeper can learn (src/privacy.stet and src/access.stet):
-- Only a manager's call, or the store's rules, can unwrap a saved recipe or batch.
-- Whatever recipes and batches are saved or set aside, a storekeeper gets the same reply or refusal from each query about counts, powders, recipes or their own account. Starting, weighing, pasting, confirming, discarding and handing in give the same answer too, and save the same count.
+### What a storekeeper can learn
+These are in src/privacy.stet and src/access.stet.
+- Only a manager's call, or the checks on each change, can read a saved recipe or batch.
+- Whatever recipes and batches are saved or set aside, a storekeeper gets the same reply or refusal when they ask about counts, powders, recipes or their own account. Starting, weighing, pasting, confirming, discarding and handing in give the same answer too, and save the same count.
 - Accepting a batch, setting a recipe aside or undoing either also adds to the count's history. That makes no difference to the sheet, the history or the count's summary that a storekeeper sees. That it makes none to their other calls is only tested.
 
-These cover the calls that privacy.stet lists. They say nothing of timing. That a manager's call doesn't copy a secret to where a storekeeper can read it is only tested, and so is that a storekeeper's open page is sent nothing when a batch or a combination is accepted, or a recipe is saved or set aside.
+These cover the calls that privacy.stet lists. They say nothing of timing, or of what a manager gives away in a note or a return's ticks, which everyone sees. That a manager's call doesn't copy a secret to where a storekeeper can read it is only tested. So is that a storekeeper's open page is sent nothing when a batch or a combination is accepted, or a recipe is saved or set aside.
 
 ## What's only tested
 `stet test --thorough --scripts` runs the tests.
