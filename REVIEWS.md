@@ -1,5 +1,47 @@
 # Reviews
 
+## 8 January 2027, a second review, of 85a4c9c
+This looked where the review below didn't. The code is the same, so that review's bug and questions still stand. Two smaller bugs were found, both in the weight fields.
+
+### Bug: Backspace is ignored while a weight is being saved, so a correction saves the wrong weight
+**Input.** On the built server, in Chromium, with replies taking a second, as they may on a phone in a store:
+1. Sam types 45 as Clay's counted weight, and presses Enter. He sees that he meant 46.
+2. Half a second later he presses Backspace. After another 0.8 seconds, when the save has ended, he types 6 and leaves the field.
+
+**Right answer.** 46 kg is saved, as it is with the same keys on a fast connection. Or else the page says that it missed a key, as it does if the 6 also comes during the save.
+
+**What it did.** It saved 456 kg, with no notice, in all four tries. In three of them the count was then handed in with that weight. The same happens if he leaves the field by Tab and clicks back into it. Likewise 455, Enter, Backspace and Tab leaves 455 saved, in place of 45.
+
+Someone who's watching can catch it: the field's text is dimmed during the save and shows the wrong weight afterward, and the dialog for handing in names the largest difference.
+
+### Bug: a move loses the notice of an unsaved weight, on a count that was started under an early release
+This needs a count that was started before counts were numbered, and is still open after the upgrade.
+
+**Input.**
+1. On a build of d89f04c, Sam starts January's count and fills it in. He then mistypes Clay's counted weight as "19x".
+2. The server is upgraded to this build, he reloads, and the count is handed in from another device. His page rightly says that it was handed in without "19x".
+3. A manager moves the count to December, and Sam opens it there. The manager then returns it.
+
+**Right answer.** December's page has the notice, and after the return the mistyped weight stops his hand-in. NOTES.md says that it "stays with its count through a move". That's what happens if the count was started on a build of 6e993e8.
+
+**What it did.** December's page had no notice. After the return, Clay showed its old weight, and "Hand it in" was enabled.
+
+### Too small to count as bugs
+- When a count is moved, a colleague who has it open is told "There's no count for that month", and not where it went. A note that they were typing is quoted back to them.
+- Escape closes a recipe's dialog without asking if the only edit was to take a powder out.
+- With 500 suggestions of 41 powders each, accepting a batch or taking one back takes 3 to 4 seconds to show. With 6 or 14 powders each it takes about a second.
+
+### What else was tried, and held
+- Accounts: a manager inviting an address that's taken or that outranks them, used links, a disabled person's link, and two admins demoting each other at once, 20 times.
+- A manager who was demoted with recipes and a review open, who then pressed Back or repeated an earlier call. A session that ended over a typed weight, after which a colleague signed in.
+- Two managers editing one recipe in six ways, and a return's ticks through a colleague's decision and a restart.
+- Upgrading from d89f04c and 6e993e8 with a batch accepted. Going back was refused, and lost nothing. The server also refused to start with its saved data cut short.
+- Accepting a combination of 500 recipes in Chromium. Each powder's lines in the corrections file added up to its difference, in files of up to 20,000 lines.
+- The first screen's summary after 14 closed counts, against a separate model, and that screen left open into a new month.
+- Pastes with stray quotes, headings and mixed separators, and a paste over a colleague's newer weight.
+
+`stet release` passed. Its `--verify`, `stet deploy docker` and so `out/backup` couldn't be tried, since they need Stet's extra tools, which weren't installed.
+
 ## 8 January 2027, of e5b27d6
 One bug was found. It needs a bad connection at an unlucky time.
 
