@@ -1,11 +1,7 @@
 # Notes
 
 ## Open questions
-- If a marked powder's counted weight is emptied, and the old weight is then typed again, has it been weighed again? For now it hasn't. "A different counted weight" means different from the one that was handed in, so the mark stays until "Same weight" is pressed.
-- What should "Same weight" do while the counted weight is empty? For now it's refused, since there's no weight to confirm.
-- Should a powder start ticked if accepted batches have brought it within its tolerance? For now it does. A return takes those batches back, and ticks that followed them would tell storekeepers what had been accepted.
-
-The owner has settled the earlier ones, which are under "Decided".
+There are none. The owner has settled the earlier ones, which are under "Decided".
 
 ## Rules that must always hold
 Who may see and do what:
@@ -31,11 +27,13 @@ Counts:
 - A month has at most one count, and only one count is open at a time, so two months can't both be explaining the same shortage.
 - A count is handed in only when every powder has both of its weights, and with exactly those weights and each powder's tolerance.
 - What was handed in doesn't change, unless a manager returns the count.
+- A powder that has been handed in can't leave that count.
+- No edit of a weight is dropped in silence, and a weight is saved only to the count whose sheet it was typed on.
 - A returned count has no accepted batches, since its weights may change.
 - A returned count isn't handed in until a storekeeper has weighed again, or confirmed, every ticked powder that's still on it.
 - A closed count never changes, and nor do its batches.
 - A count's history is only ever added to, and has every hand-in and every decision.
-- If a tolerance was changed while a count was open, or a batch was accepted from a recipe that had changed since its start, a manager can always see that on the count.
+- If a powder was renamed or its tolerance changed while a count was open, or a batch was accepted from a recipe that had changed since its start, a manager can always see that on the count.
 - Moving a count changes only its month, and adds to its history.
 
 ## Decided
@@ -48,13 +46,16 @@ Counts:
 - One storekeeper's unsaved weight doesn't stop another's hand-in.
 - Storekeepers may not see recipes, since whoever knows one could make a theft look like a forgotten batch.
 - A manager may change a tolerance or a recipe while a count is open, and may move a count to another month. Each shows on the count, as the rules below say.
-- A count can be discarded until its first hand-in, even if its history has a change of tolerance. That history goes with it, and the next count starts with no such line and no marked recipes.
+- A count can be discarded until its first hand-in, even if its history has a rename or a change of tolerance. That history goes with it, and the next count starts with no such line and no marked recipes.
 - Adding a powder during a count isn't a change of tolerance, and adds no line. So one that has no weight yet, and is in no recipe, can be removed and added again with a looser one.
+- Emptying a marked powder's counted weight and typing the old one again isn't weighing it again, so the mark stays.
+- "Same weight" is refused while the counted weight is empty.
+- A return's starting ticks ignore accepted batches. Ticks that followed them would tell storekeepers what had been accepted.
 
 ## Other rules
 - Weights are in kilograms, to the gram, and at most 1,000,000 kg.
 - No two powders share a name, and nor do two recipes, whatever their capitals.
-- A powder can't be removed while a recipe uses it, or while it has a weight on the open count.
+- A powder can't be removed while a recipe uses it, or while it has a weight on the open count. Nor can one that has been on any hand-in of the open count, even if its weights are now empty. The refusal says that it can go once the count is closed.
 - A suggestion explains only what's missing. What it uses beyond a shortage doesn't raise its rank.
 - Each recipe is suggested once, with the fewest batches that explain the most. One that explains nothing isn't suggested, and nor is one with a powder that wasn't counted.
 - Of two suggestions that explain the same, the one that uses less tolerance comes first, and then they go by name.
@@ -77,6 +78,7 @@ Counts:
 - A storekeeper may discard a count until it's first handed in.
 - All storekeepers share the open count. Until it's handed in, it follows the list of powders, and after that it keeps their names and tolerances as they were.
 - Each change to a tolerance while a count is open adds a line to its history, which everyone sees: who, when, the powder's name as it was then saved, and both tolerances. It isn't a decision, so it doesn't put a review's screen out of date.
+- So does each rename of a powder, even if only its capitals change: who, when and both names. An edit of both adds the rename first. A rename marks no recipe as changed.
 - A suggestion is marked "Recipe changed during this count" if its recipe was added, or had its powders or weights changed, after the count was started. Changing it back doesn't clear that. A new name, color or order of powders isn't a change, and the mark changes no ranking.
 - A batch that's accepted from a marked suggestion keeps the mark for good, on the review and on its lines in the history, even if it's taken back. No other batch gains it. Recipes and batches that were saved before there were marks start unmarked.
 - In a total, a surplus of one powder doesn't cancel a shortage of another, and a shortage within the tolerance still counts.
@@ -87,7 +89,7 @@ Counts:
 - A return's line in the history names the ticked powders in order of name, as they were called at the hand-in. Everyone sees it.
 - On the returned count, everyone sees each ticked powder marked "Weigh again", and how many remain. Storekeepers may still correct any powder.
 - That mark goes when a storekeeper saves another counted weight than was handed in, typed or pasted, or presses "Same weight". Changing the weight back doesn't bring it back. Emptying the field or changing the book weight doesn't clear it.
-- It stays through a rename, a new tolerance and a restart, and goes if its powder is removed. While one remains, a hand-in is refused, and the refusal names a marked powder.
+- It stays through a rename, a new tolerance and a restart. While one remains, a hand-in is refused, and the refusal names a marked powder. One whose powder was removed under an earlier release holds nothing up.
 - Each return marks only its own ticks. A count that was returned before there were ticks has no marks.
 - "Same weight" is refused from a screen of an earlier return or of another count, and if that powder now has another counted weight. A colleague's work on other powders doesn't stop it, and nor does their confirming the same one. It adds no line to the history.
 - Everyone can read the notes that go with handing in, returning and closing.
