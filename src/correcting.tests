@@ -1,0 +1,68 @@
+// Editing a weight while it's being saved.
+import test_tabs { BrowserTab }
+import server/scenarios { wait }
+import ./helpers { Works, march, open_works }
+import ./main { play }
+
+with scenarios, test_tabs
+
+const field = "Clay, counted weight"
+
+// Types a weight and presses Enter. Its save is half over when this returns.
+fn begin_saving(tab: BrowserTab, text: Str) {
+  tab.set_network(:late_reply(1s))
+  tab.type(field, text)
+  tab.press("enter")
+  wait(500ms)
+}
+
+fn open_sheet(works: Works) -> BrowserTab {
+  works.weigh_everything(march)
+  works.sam.open_tab("/counts/2027-03")
+}
+
+fn missed(tab: BrowserTab) -> List<Text> {
+  tab.screen().lines().filter(line => line.contains("missed")).map(line => Text(line))
+}
+
+test "a Backspace during a save gets a notice at once, which outlasts the next save" {
+  play(() => {
+    tab = open_sheet(open_works())
+    begin_saving(tab, "45")
+    tab.press("backspace")
+    notices = missed(tab)
+    expect notices.size == 1 and notices[0].contains(field)
+
+    wait(800ms)
+    tab.press("6")
+    tab.press("tab")
+    wait(1m)
+    expect missed(tab) == notices
+  })
+}
+
+test "deleting or cutting during a save gets a notice at once, and Tab goes on to the next weight" {
+  play(() => {
+    works = open_works()
+    tab = open_sheet(works)
+    begin_saving(tab, "455")
+    for key in each("backspace", "home delete", "shift+left ctrl+x").words() { tab.press(key) }
+    expect missed(tab).size == 1
+
+    tab.press("tab")
+    wait(2s)
+    expect tab.is_focused("Cobalt, book weight") and works.sheet(march).rows[0].counted == some(455)
+  })
+}
+
+test "there's no notice unless the weight that's being saved is edited" {
+  play(() => {
+    works = open_works()
+    tab = open_sheet(works)
+    begin_saving(tab, "45")
+    for key in ["left", "tab", "7", "8", "backspace", "tab"] { tab.press(key) }
+    wait(2s)
+    rows = works.sheet(march).rows
+    expect missed(tab).is_empty() and rows[0].counted == some(45) and rows[1].book == some(7)
+  })
+}
