@@ -1,6 +1,7 @@
 // Editing a weight while it's being saved.
 import test_tabs { BrowserTab }
 import server/scenarios { wait }
+import ../share/weights { Kg, Weight }
 import ./helpers { Works, march, open_works }
 import ./main { play }
 
@@ -64,5 +65,39 @@ test "there's no notice unless the weight that's being saved is edited" {
     wait(2s)
     rows = works.sheet(march).rows
     expect missed(tab).is_empty() and rows[0].counted == some(45) and rows[1].book == some(7)
+  })
+}
+
+const keys: [Str] = ["6", "backspace", "delete", "left", "ctrl+a", "ctrl+x", "ctrl+v", "ctrl+z"]
+
+// What's right is what the same keys do to the field when nothing is being saved.
+test "any keys during a save do as they would otherwise, or their first edit gets a notice at once" {
+  set_time_limit(120s)
+  play(() => {
+    works = open_works()
+    (tab, first) = (open_sheet(works), each(keys))
+    for second in keys {
+      pressed = [first, second, "7"]
+      tab.reload()
+      tab.set_clipboard("8")
+      tab.type(field, "455")
+      shown = pressed.map(key => {
+        tab.press(key)
+        tab.value(field)
+      })
+
+      tab.set_clipboard("8")
+      begin_saving(tab, "455")
+      was_told = pressed.map(key => {
+        tab.press(key)
+        not missed(tab).is_empty()
+      })
+
+      wait(1s)
+      tab.press("tab")
+      first_edit = shown.find_where(text => text != "455") else panic("the 7 is an edit")
+      typed = Weight.of(Kg.read(shown[2]) else panic("it has only digits"))
+      expect was_told[first_edit] or works.sheet(march).rows[0].counted == typed
+    }
   })
 }
