@@ -95,6 +95,7 @@ Counts:
 - Everyone can read the notes that go with handing in, returning and closing.
 - A weight that's mistyped or not yet saved stops its storekeeper from handing in from any tab of that browser, until it's mended or discarded. Its row stays in view through a search, and its text is kept on the device through a reload.
 - If a count is handed in without a storekeeper's unsaved weight, its page shows them a notice that says so, until they discard what they typed. The weight stays with its count through a move, and is never put into another count's field.
+- A weight's field takes no edit while that weight is being saved. Typing, deleting, cutting or pasting there gets a notice at once, which names the field and stays until it's dismissed.
 - A weight whose save failed, or that came back after a reload, waits for its Save button.
 - Escape or a click beside a dialog asks before it throws away typing. Its Cancel button doesn't.
 - Pasted weights are matched to powders by name. A line that can't be read is listed and left out, and that includes a number with a comma. It also includes one such as 1.250 if the browser's language groups thousands with a point.

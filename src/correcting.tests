@@ -96,8 +96,9 @@ test "any keys during a save do as they would otherwise, or their first edit get
       wait(1s)
       tab.press("tab")
       first_edit = shown.find_where(text => text != "455") else panic("the 7 is an edit")
-      typed = Weight.of(Kg.read(shown[2]) else panic("it has only digits"))
-      expect was_told[first_edit] or works.sheet(march).rows[0].counted == typed
+      typed = Kg.read(shown[2])  // An undo may leave more decimals than a weight has.
+      is_saved = typed is some(weight) and works.sheet(march).rows[0].counted == Weight.of(weight)
+      expect was_told[first_edit] or is_saved
     }
   })
 }

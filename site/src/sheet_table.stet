@@ -5,6 +5,7 @@ import ../../share/weights { Kg, Weight }
 import ../../src/counts { Sheet }
 import ../../src/saved_count { Month }
 import ../../src/weighing { Doubt }
+import ./missed_edits { MissedEdits }
 import ./parts { Difference, Figure, Verdict }
 import ./weigh_again { WeighAgain }
 import ./weight_field { WeightField, is_unsaved }
@@ -56,6 +57,7 @@ pub view SheetTable(sheet: Sheet, may_edit: Bool) {
     )
   live drawn = (@held + @table.positions).filter_map(position => @table.row_at(position))
 
+  <MissedEdits/>
   <data_table.Search table={@table} label="Find a powder"/>
   <data_table.Table table={@table} label="Weights">
     view body() {

@@ -19,6 +19,7 @@ pub view WeightField(
   var draft = Draft.of(weight)
 
   <form
+    class="weight"
     id={form_id(powder_id, column)}
     edits={edit @draft}
     key="{serial} {powder_id}"
