@@ -1,0 +1,119 @@
+// A weight that's typed on a count which is then discarded, or whose month goes to another count.
+import calls { Seen }
+import test_tabs { BrowserTab, css }
+import server/scenarios { becomes_true, wait }
+import ./helpers { Works, january, open_works }
+import ./main { play }
+import ./people { invited }
+import ./saved_count { Month }
+import ./counts
+import ./weighing
+
+with scenarios, test_tabs
+
+const december = Month { year: 2026, month: 12 }
+const field = "Clay, counted weight"
+
+// January's count is empty, and Sue has it open.
+fn sues_tab(works: Works) -> BrowserTab {
+  start_january(works)
+  invited("sue").0.open_tab("/counts/2027-01")
+}
+
+fn start_january(works: Works) { _ = works.sam.send(Server.counts.start(january)) }
+
+fn discard_january(works: Works) {
+  works.sam.send(Server.counts.discard(Seen.of(works.sheet(january))))
+}
+
+fn close_as_december(works: Works) {
+  sheet = works.sheet(january)
+  weights =
+    sheet.rows.map(row => weighing.Pasted { powder_id: row.powder_id, book: 2000, counted: 1999 })
+  works.sam.send(Server.weighing.paste(Seen.of(sheet), weights))
+  works.hand_in(january)
+  works.move(january, december)
+  works.close(december)
+}
+
+fn type_and_leave(tab: BrowserTab, text: Str) {
+  tab.type(field, text)
+  tab.press("tab")
+}
+
+fn stop_updating(tab: BrowserTab) {
+  tab.set_network(:lost_request(1_000), only: "/_calls/live")
+  wait(40s)  // until the request that was already waiting for changes has ended
+}
+
+fn is_january_empty(works: Works, tab: BrowserTab) -> Bool {
+  works.sheet(january).rows.all(row => {
+    row.book is none
+      and row.counted is none
+      and weighing.Column.all.all(column => tab.value("{row.name}, {column.name} weight") == "")
+  })
+}
+
+fn notices(tab: BrowserTab) -> List<Text> { tab.texts(css(".left-out.alert :is(strong, p)")) }
+
+const discarded = "A count was discarded, so what you typed on it wasn't saved."
+const quoted = "Clay, counted weight: “70”"
+
+test "a weight that arrives after its count was moved stays off the month's next count" {
+  play(() => {
+    works = open_works()
+    (tab, is_offline) = (sues_tab(works), each(true, false))
+    if is_offline {
+      tab.set_network(:offline)
+      type_and_leave(tab, "70")
+    } else {
+      stop_updating(tab)
+    }
+
+    close_as_december(works)
+    start_january(works)
+    if not is_offline { type_and_leave(tab, "70") }
+    tab.set_network(:ok)
+    wait(30s)
+    expect is_january_empty(works, tab)
+      and is_january_empty(works, works.sam.open_tab("/counts/2027-01"))
+    expect not tab.is_visible(discarded)
+
+    tab.visit("/counts/2026-12")
+    expect works.sheet(december).rows[0].counted == some(1999)
+    expect notices(tab) == ["This count was handed in without what you typed.", quoted]
+  })
+}
+
+test "a weight whose count was discarded is said not to be saved, and the next count takes another" {
+  play(() => {
+    works = open_works()
+    tab = sues_tab(works)
+    tab.set_network(:offline)
+    type_and_leave(tab, "70")
+    discard_january(works)
+    start_january(works)
+    tab.set_network(:ok)
+    wait(30s)
+    expect is_january_empty(works, tab)
+    expect notices(tab) == [discarded, quoted] and tab.count(css("button", text: "Discard")) == 1
+
+    type_and_leave(tab, "71")
+    expect works.sheet(january).rows[0].counted == some(71)
+    tab.click("Discard")
+    expect notices(tab).is_empty()
+  })
+}
+
+test "a weight that's typed in a short outage is saved afterward, if its count is still there" {
+  play(() => {
+    works = open_works()
+    tab = sues_tab(works)
+    tab.set_network(:offline)
+    type_and_leave(tab, "70")
+    wait(10s)
+    tab.set_network(:ok)
+    expect becomes_true(20s, () => works.sheet(january).rows[0].counted == some(70))
+    expect notices(tab).is_empty()
+  })
+}
