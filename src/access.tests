@@ -165,7 +165,7 @@ fn prying_calls(works: Works, outsider: TestClient) -> List<Call> {
     outsider.new_call(Server.reviews.get(march)),
     outsider.new_call(Server.sample.load()),
     outsider.new_call(
-      Server.weighing.enter(march, row.powder_id, :book, Edit.of(row.book, row.book))
+      Server.weighing.enter(march, sheet.serial, row.powder_id, :book, Edit.of(row.book, row.book))
     ),
     outsider.new_call(Server.weighing.paste(Seen.of(sheet), [])),
     outsider.new_call(works.confirming("Clay")),

@@ -80,9 +80,10 @@ pub fn Works.edit_recipe(self, name: Str, make_edit: fn(edit recipes.Details)) {
 pub fn Works.sheet(self, month: Month) -> Sheet { @sam.send(Server.counts.sheet(month)) }
 
 pub fn Works.enter(self, month: Month, name: Str, column: Column, weight: Weight?) {
-  row = @sheet(month).rows.first_where(it => it.name == name) else panic("no such row")
+  Sheet { serial, rows, .. } = @sheet(month)
+  row = rows.first_where(it => it.name == name) else panic("no such row")
   was = if column is :book { row.book } else { row.counted }
-  _ = @sam.send(Server.weighing.enter(month, row.powder_id, column, Edit.of(was, weight)))
+  _ = @sam.send(Server.weighing.enter(month, serial, row.powder_id, column, Edit.of(was, weight)))
 }
 
 // Starts a count that's short by 25.2 kg of silica, 28.7 of feldspar, 6.1 of clay and 0.2 of

@@ -125,6 +125,7 @@ pub fn hidden_from_discarding(trial: Trial, seen: Seen<Sheet>) -> ProofOnly<Bool
 
 pub fn hidden_from_entering(
   trial: Trial,
+  serial: Int,
   powder_id: Text,
   column: Column,
   change: Edit<Weight?>,
@@ -132,7 +133,7 @@ pub fn hidden_from_entering(
   claim result
 
   trial.ignores_secrets(
-    (edit db) => weighing.enter(trial.user, edit db, trial.month, powder_id, column, change)
+    (edit db) => weighing.enter(trial.user, edit db, trial.month, serial, powder_id, column, change)
   )
 }
 

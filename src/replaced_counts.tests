@@ -117,3 +117,68 @@ test "a weight that's typed in a short outage is saved afterward, if its count i
     expect notices(tab).is_empty()
   })
 }
+
+type Entering = in_short_outage | in_long_outage | on_stale_screen | still_typing | pasting
+type Fate = discarded | discarded_and_restarted | moved_and_restarted
+
+// A storekeeper may well press whatever offers to save it, and press again if that's refused.
+fn insist(tab: BrowserTab) {
+  for button in ["Fill in 1 powder", "Fill in 1 powder", "Save {field}"] {
+    if tab.is_visible(button) { tab.click(button) }
+    wait(2s)
+  }
+
+  tab.press("tab")
+}
+
+test "however a weight is entered, and whatever becomes of its count, it reaches no other" {
+  set_time_limit(120s)
+  play(() => {
+    works = open_works()
+    (tab, way, fate) = (sues_tab(works), each(Entering.all), each(Fate.all))
+    match way {
+      :in_short_outage | :in_long_outage => {
+        tab.set_network(:offline)
+        type_and_leave(tab, "70")
+        if way is :in_long_outage { wait(1m) }
+      }
+      :on_stale_screen => stop_updating(tab)
+      :still_typing => tab.type(field, "70")
+      :pasting => {
+        tab.click("Paste weights")
+        tab.type("Rows", "Clay;2000;70")
+      }
+    }
+
+    if fate is :moved_and_restarted { close_as_december(works) } else { discard_january(works) }
+    if fate is not :discarded { start_january(works) }
+    if way is :on_stale_screen { type_and_leave(tab, "70") }
+    tab.set_network(:ok)
+    wait(30s)
+    insist(tab)
+
+    expect tab.screen().contains(if way is :pasting { "“Clay;2000;70”" } else { "70" })
+    if fate is :discarded { start_january(works) }
+    tab.reload()
+    expect is_january_empty(works, tab)
+  })
+}
+
+test "a weight whose count was discarded has its notice on any screen, until it's discarded too" {
+  play(() => {
+    works = open_works()
+    tab = sues_tab(works)
+    tab.type(field, "70")
+    discard_january(works)
+    if each(false, true) { _ = works.sam.send(Server.counts.start(december)) }
+    expect becomes_true(15s, () => notices(tab) == [discarded, quoted])
+    for address in ["/counts/2027-01", "/counts/2026-12", "/powders", "/"] {
+      tab.visit(address)
+      expect notices(tab) == [discarded, quoted]
+    }
+
+    tab.click("Discard")
+    tab.reload()
+    expect notices(tab).is_empty()
+  })
+}

@@ -23,16 +23,26 @@ spec fn unmarks_new_weights(before: State, after: State, month: Month) -> Bool {
     }
 }
 
+// No count has changed but the one that had this month and this serial.
+spec fn changes_only(before: State, after: State, month: Month, serial: Int) -> Bool {
+  every any_month: Month {
+    identical(after.counts.row(any_month), before.counts.row(any_month))
+      or (any_month == month and before.counts.row(month)?.serial == serial)
+  }
+}
+
 // Each weight is saved by itself, so that several people can work through the store at once.
 export mutation enter(
   user: User,
   edit db: State,
   month: Month,
+  serial: Int,
   powder_id: Text,
   column: Column,
   change: Edit<Weight?>,
 ) -> Weight? {
   claim if succeeds { unmarks_new_weights(old db, db, month) }
+  claim changes_only(old db, db, month, serial)
 
   var count = count_to_weigh(user, db, month)
   if not db.powders.has(powder_id) { fail calls.not_found("That powder has been removed.") }
@@ -51,6 +61,7 @@ pub data Pasted { powder_id: Text, book: Weight?, counted: Weight? }
 
 export mutation paste(user: User, edit db: State, seen: Seen<Sheet>, weights: List<Pasted>) {
   claim if succeeds { unmarks_new_weights(old db, db, seen.value.month) }
+  claim changes_only(old db, db, seen.value.month, seen.value.serial)
 
   month = seen.value.month
   var count = count_to_weigh(user, db, month)

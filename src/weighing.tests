@@ -48,7 +48,7 @@ test "a manager can't enter a weight, hand in a count, or take a weighed powder 
     works.weigh_everything(march)
     works.add_powder("Talc", 0.1)
     (mia, talc) = (works.mia, works.powder("Talc"))
-    expect mia.send(Server.weighing.enter(march, talc.id, :book, first_weight(5))) fails e
+    expect mia.send(Server.weighing.enter(march, 1, talc.id, :book, first_weight(5))) fails e
       and e.kind is :forbidden
     expect mia.send(Server.weighing.hand_in(Seen.of(works.sheet(march)), "")) fails e
       and e.kind is :forbidden
@@ -82,7 +82,7 @@ test "storekeepers who weigh at once keep their own weights, and don't overwrite
     simulate(only: [], () => {
       saved = tasks.map_index(3, i => {
         keepers[i].post_call(
-          Server.weighing.enter(march, ids[i], :counted, first_weight(weights[i]))
+          Server.weighing.enter(march, 1, ids[i], :counted, first_weight(weights[i]))
         ).status() == 200
       })
 
@@ -131,7 +131,7 @@ test "a hand-in that races a new weight and a new tolerance has just what its st
     racing = [
       works.sam.new_call(Server.weighing.hand_in(Seen.of(seen), "")),
       sue.new_call(
-        Server.weighing.enter(march, clay.id, :counted, Edit.of(seen.rows[0].counted, some(1)))
+        Server.weighing.enter(march, seen.serial, clay.id, :counted, Edit.of(seen.rows[0].counted, some(1)))
       ),
       works.mia.new_call(Server.powders.update(clay.id, Edit.of(clay.details, looser))),
     ]

@@ -23,7 +23,7 @@ pub view WeightField(
     id={form_id(powder_id, column)}
     edits={edit @draft}
     key="{serial} {powder_id}"
-    on.submit={await Server.weighing.enter(month, powder_id, column, form)}
+    on.submit={await Server.weighing.enter(month, serial, powder_id, column, form)}
   >
     <input
       aria-label={@label}
