@@ -1,7 +1,8 @@
 // A weight that's typed on a count which is then discarded, or whose month goes to another count.
-import calls { Seen }
+import calls { Edit, Seen }
 import test_tabs { BrowserTab, css }
 import server/scenarios { becomes_true, wait }
+import ../share/weights { Weight }
 import ./helpers { Works, january, open_works }
 import ./main { play }
 import ./people { invited }
@@ -115,6 +116,26 @@ test "a weight that's typed in a short outage is saved afterward, if its count i
     tab.set_network(:ok)
     expect becomes_true(20s, () => works.sheet(january).rows[0].counted == some(70))
     expect notices(tab).is_empty()
+  })
+}
+
+test "the server refuses a weight or a paste for a count that has gone, and says so" {
+  play(() => {
+    works = open_works()
+    start_january(works)
+    sheet = works.sheet(january)
+    powder_id = sheet.rows[0].powder_id
+    if each(false, true) { close_as_december(works) } else { discard_january(works) }
+    if each(false, true) { start_january(works) }
+
+    why = "That count has been discarded or moved, so what you typed wasn't saved."
+    change = Edit.of(none, some(Weight(70)))
+    expect works.sam.send(
+      Server.weighing.enter(january, sheet.serial, powder_id, :book, change)
+    ) fails e and e.message == why
+    pasted = weighing.Pasted { powder_id, book: 70, counted: none }
+    expect works.sam.send(Server.weighing.paste(Seen.of(sheet), [pasted])) fails e
+      and e.message == why
   })
 }
 

@@ -44,7 +44,7 @@ export mutation enter(
   claim if succeeds { unmarks_new_weights(old db, db, month) }
   claim changes_only(old db, db, month, serial)
 
-  var count = count_to_weigh(user, db, month)
+  var count = count_typed_on(user, db, month, serial)
   if not db.powders.has(powder_id) { fail calls.not_found("That powder has been removed.") }
 
   edit entry = count.entries.get_or_insert(powder_id, Entry {})
@@ -64,7 +64,7 @@ export mutation paste(user: User, edit db: State, seen: Seen<Sheet>, weights: Li
   claim changes_only(old db, db, seen.value.month, seen.value.serial)
 
   month = seen.value.month
-  var count = count_to_weigh(user, db, month)
+  var count = count_typed_on(user, db, month, seen.value.serial)
   seen.check_unchanged(counts.sheet_of(db, month, count))
 
   if not weights.all(pasted => db.powders.has(pasted.powder_id)) {
@@ -161,6 +161,16 @@ export mutation hand_in(user: User, edit db: State, now: Now, seen: Seen<Sheet>,
   count.status = :in_review
   count.history.push(Event { step: :handed_in, user_id: user.id, at: now, note })
   db.counts.put(month, count)
+}
+
+// A weight may arrive long after it was typed, when another count has the month.
+fn count_typed_on(user: User, db: State, month: Month, serial: Int) -> Count {
+  access.permit(user, :count)
+  if db.counts.get(month)?.serial != serial {
+    fail calls.not_found("That count has been discarded or moved, so what you typed wasn't saved.")
+  }
+
+  count_to_weigh(user, db, month)
 }
 
 fn count_to_weigh(user: User, db: State, month: Month) -> Count {

@@ -131,7 +131,13 @@ test "a hand-in that races a new weight and a new tolerance has just what its st
     racing = [
       works.sam.new_call(Server.weighing.hand_in(Seen.of(seen), "")),
       sue.new_call(
-        Server.weighing.enter(march, seen.serial, clay.id, :counted, Edit.of(seen.rows[0].counted, some(1)))
+        Server.weighing.enter(
+          march,
+          seen.serial,
+          clay.id,
+          :counted,
+          Edit.of(seen.rows[0].counted, some(1)),
+        )
       ),
       works.mia.new_call(Server.powders.update(clay.id, Edit.of(clay.details, looser))),
     ]

@@ -1,6 +1,5 @@
 // What the screens share.
 import avatar { Avatar }
-import drafts
 import icons { Icon }
 import router
 import widgets/dialog
@@ -8,6 +7,7 @@ import widgets/menus
 import widgets/toasts
 import ../../src/account
 import ./sign_in { SignInAgain }
+import ./unsaved_weights { OtherDrafts }
 
 // Goes around every screen.
 pub view Layout(children: view()) {
@@ -71,7 +71,7 @@ pub view Shell(children: view()) in Layout {
     </header>
     <main class="flow">
       // A count's screen lists its own, under its title.
-      if router.segments().first() != "counts" { <drafts.UnsavedDrafts/> }
+      if router.segments().first() != "counts" { <OtherDrafts/> }
       children()
     </main>
   </div>

@@ -1,31 +1,50 @@
-// What a storekeeper had typed, and not saved, when a colleague handed the count in.
+// What a storekeeper had typed, and not saved, when a colleague handed the count in or discarded it.
 import drafts { Summary }
 import ../../src/counts { Sheet }
+import ../../src/overview
 import ./weight_field { is_draft_for }
 
 pub view UnsavedWeights(sheet: Sheet) {
-  live left_out =
-    drafts.all.filter(draft => sheet.status is :in_review | :closed and is_draft_for(sheet, draft))
+  live left_out = drafts.all.filter(
+    draft => sheet.status is :in_review | :closed and is_draft_for(sheet.month, sheet.serial, draft)
+  )
 
-  for draft in @left_out key draft.id { <LeftOut draft={draft}/> }
-
-  // This would repeat the notices. It's only hidden, since without it Stet quotes the text itself.
-  <div class="other-drafts" hidden={not @left_out.is_empty()}><drafts.UnsavedDrafts/></div>
+  for draft in @left_out key draft.id { <LeftOut draft={draft} why={why_left_out(draft)}/> }
+  <OtherDrafts/>
 }
 
-view LeftOut(draft: Summary) {
+fn why_left_out(draft: Summary) -> Str {
   // A save whose reply was lost may have come before the hand-in.
-  live is_in_doubt = draft.status is :sending | :sending_elsewhere | :checking | :may_be_saved
+  if draft.status is :sending | :sending_elsewhere | :checking | :may_be_saved {
+    "This count may have been handed in without what you typed."
+  } else {
+    "This count was handed in without what you typed."
+  }
+}
 
+// A discarded count has no screen of its own, so every screen draws this.
+pub view OtherDrafts() {
+  live formless = drafts.all.filter(draft => not draft.has_form)
+
+  if not @formless.is_empty() { <OnDiscardedCounts formless={@formless}/> }
+  <div class="other-drafts"><drafts.UnsavedDrafts/></div>
+}
+
+view OnDiscardedCounts(formless: [Summary]) {
+  live listed = Server.overview.list()
+
+  if @listed is some(listed) {
+    for draft in formless key draft.id {
+      if listed.any(count => is_draft_for(count.month, count.serial, draft)) { continue }
+      <LeftOut draft={draft} why="A count was discarded, so what you typed on it wasn't saved."/>
+    }
+  }
+}
+
+view LeftOut(draft: Summary, why: Str) {
   <div class="alert warning left-out" role="alert">
     <div>
-      <strong>
-        if @is_in_doubt {
-          "This count may have been handed in without what you typed."
-        } else {
-          "This count was handed in without what you typed."
-        }
-      </strong>
+      <strong>{why}</strong>
       for field in draft.unshown key field.label { <p>"{field.label}: “{field.text}”"</p> }
       if draft.unshown.is_empty() { <p>"You had cleared a weight."</p> }
     </div>

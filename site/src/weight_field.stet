@@ -3,7 +3,6 @@ import drafts { Summary }
 import editing { Draft }
 import form_state
 import ../../share/weights { Weight }
-import ../../src/counts { Sheet }
 import ../../src/saved_count { Month }
 import ../../src/weighing { Column }
 
@@ -62,7 +61,7 @@ fn draft_prefix(serial: Int) -> Text {
   if serial == 0 { "" } else { "/count {serial}: " }
 }
 
-pub fn is_draft_for(sheet: Sheet, draft: Summary) -> Bool {
-  if sheet.serial == 0 { return draft.path == "/counts/{sheet.month}" }
-  draft.place.contains(draft_prefix(sheet.serial))
+pub fn is_draft_for(month: Month, serial: Int, draft: Summary) -> Bool {
+  if serial == 0 { return draft.path == "/counts/{month}" }
+  draft.place.contains(draft_prefix(serial))
 }
