@@ -22,13 +22,17 @@ pub const march = Month { year: 2027, month: 3 }
 // Mia is a manager, and Sam is a storekeeper.
 pub data Works { mia: TestClient, sam: TestClient, sam_id: Text }
 
+pub fn hire_staff() -> Works {
+  ((mia, _), (sam, sam_id)) = (invited("mia", :manager), invited("sam"))
+  Works { mia, sam, sam_id }
+}
+
 // | One batch | Silica ±0.5 | Feldspar ±0.5 | Clay ±0.2 | Cobalt ±0.01 |
 // | Celadon   | 10          | 12            | 3         |              |
 // | Clear     | 8           | 2             |           |              |
 // | Blue      | 5           | 5             |           | 0.2          |
 pub fn open_works() -> Works {
-  ((mia, _), (sam, sam_id)) = (invited("mia", :manager), invited("sam"))
-  works = Works { mia, sam, sam_id }
+  works = hire_staff()
   works.add_powder("Silica", 0.5)
   works.add_powder("Feldspar", 0.5)
   works.add_powder("Clay", 0.2)

@@ -1,0 +1,112 @@
+// Counts that were left open by an earlier release.
+import test_tabs { BrowserTab, css }
+import server/private_rows { Private }
+import server/rules
+import server/saved_state
+import server/scenarios { becomes_true }
+import server/store
+import ./findings { Findings }
+import ./helpers { hire_staff, january }
+import ./main { play_after }
+import ./saved_count { Count, Entry, Month }
+import ./state { CountIndexes, Powder, Recipe, UserName }
+import ./decisions
+
+with scenarios, test_tabs
+
+// The same tables as `State`, without the rules that stop this release from saving such a count.
+type Unruled {
+  names: store.Table<Text, UserName> = store.Table(),
+  powders: store.Table<Text, Powder> = store.Table(),
+  recipes: store.Table<Text, Private<Recipe>> = store.Table(),
+  counts: store.Table<Month, Count, store.InMemory, CountIndexes> = store.Table(),
+  findings: store.Table<Month, Private<Findings>> = store.Table(),
+  counts_started: Int = 0,
+}
+
+Unruled is store.Tables
+
+Unruled is saved_state.Stored {
+  keeps_members = true
+  keeps_jobs = true
+
+  fn rules(_before: Unruled, _after: Unruled, edit _tx: saved_state.Tx) {}
+}
+
+// Saves two powders, Clay and Tin, and this count of them for January.
+fn save_january(count: Count) -> u8 {
+  database = saved_state.Database<Unruled>.new()
+  with saved_state.Store = database.open(state.store_options) catch e { panic("{e}") } {
+    database.change(rules.no_caller(), (db, _) => {
+      db.powders.put("clay", Powder { name: "Clay", tolerance: 0.2 })
+      db.powders.put("tin", Powder { name: "Tin", tolerance: 0.1 })
+      db.counts.put(january, count)
+    }) catch e {
+      panic("{e}")
+    }
+  }
+
+  0
+}
+
+// It has every weight, and was started before counts were numbered.
+fn filled_in() -> Count {
+  Count { entries: Map.of(["clay", "tin"], id => (Text(id), Entry { book: 2000, counted: 1999 })) }
+}
+
+const december = Month { year: 2026, month: 12 }
+const field = "Clay, counted weight"
+const left_out = "This count was handed in without what you typed."
+const quoted = "Clay, counted weight: “19x”"
+
+// This is what release d89f04c stored on the device, when "19x" was typed as Clay's counted weight.
+fn mistype_as_before(tab: BrowserTab) {
+  draft = `{"id":"old","place":"/counts/2027-01#counted weight of clay","path":"/counts/2027-01",`
+    + `"key":"clay[]","presets":[],"changes":[[[],"{\"kind\":\"number\",\"isOptional\":true,`
+    + `\"names\":[],\"parts\":[],\"rowKey\":null,\"hasPassword\":false}",`
+    + `[1,"1999.000","1999.000",null,false,[]],[1,"19x","19x",null,false,[]]]],`
+    + `"fields":{"":[{"label":"Clay, counted weight","text":"19x"}]},"changedAt":1803891600000}`
+  tab.store(:unsent, "stet-draft/old", draft)
+  tab.reload()
+}
+
+fn notices(tab: BrowserTab) -> List<Text> { tab.texts(css(".left-out.alert :is(strong, p)")) }
+
+fn is_held_up(tab: BrowserTab) -> Bool {
+  tab.click("Hand in the count")
+  is_refused =
+    tab.is_visible("What you typed for Clay hasn't been saved.") and tab.is_disabled("Hand it in")
+  tab.click("Keep counting")
+  is_refused
+}
+
+test "a weight that was mistyped before counts were numbered follows its count through a move" {
+  play_after(
+    _ => save_january(filled_in()),
+    () => {
+      works = hire_staff()
+      tab = works.sam.open_tab("/counts/2027-01")
+      mistype_as_before(tab)
+      works.hand_in(january)
+      expect becomes_true(15s, () => notices(tab) == [left_out, quoted])
+
+      works.move(january, december)
+      tab.visit("/counts/2026-12")
+      expect notices(tab) == [left_out, quoted]
+
+      works.mia.send(Server.decisions.send_back(works.turn(december), "Weigh the clay again."))
+      expect becomes_true(15s, () => tab.is_visible("Returned"))
+      expect tab.screen().contains("19x") and is_held_up(tab)
+      if each(false, true) {
+        tab.click("Discard")
+      } else {
+        tab.type(field, "19")
+        tab.press("tab")
+      }
+
+      tab.click("Hand in the count")
+      tab.click("Hand it in")
+      expect tab.is_visible("In review") and not tab.screen().contains("19x")
+    },
+  )
+}
