@@ -6,11 +6,13 @@ import server/saved_state
 import server/scenarios { becomes_true }
 import server/store
 import ./findings { Findings }
-import ./helpers { hire_staff, january }
+import ./helpers { Works, hire_staff, january }
 import ./main { play_after }
 import ./saved_count { Count, Entry, Month }
 import ./state { CountIndexes, Powder, Recipe, UserName }
+import ./counts
 import ./decisions
+import ./weighing
 
 with scenarios, test_tabs
 
@@ -107,6 +109,76 @@ test "a weight that was mistyped before counts were numbered follows its count t
       tab.click("Hand in the count")
       tab.click("Hand it in")
       expect tab.is_visible("In review") and not tab.screen().contains("19x")
+    },
+  )
+}
+
+const november = Month { year: 2026, month: 11 }
+
+type Typed = under_early_release | before_moving | after_first_move
+
+fn send_back(works: Works, month: Month) {
+  works.mia.send(Server.decisions.send_back(works.turn(month), "Weigh the clay again."))
+}
+
+fn mistype(works: Works, month: Month) {
+  tab = works.sam.open_tab("/counts/{month}")
+  tab.type(field, "19x")
+  tab.close()
+}
+
+test "whenever it was typed and wherever its count goes, an unsaved weight stays with just that count" {
+  set_time_limit(120s)
+  play_after(
+    _ => save_january(filled_in()),
+    () => {
+      (works, typed) = (hire_staff(), each(Typed.all))
+      route = each(0, 1, 2, 3)
+      moves: List<Month> = match route {
+        0 => []
+        1 => [december]
+        2 => [december, november]
+        else => [december, january]
+      }
+
+      var month = january
+      if typed is :under_early_release { mistype_as_before(works.sam.open_tab("/")) }
+      if typed is :before_moving or (typed is :after_first_move and moves.is_empty()) {
+        mistype(works, january)
+      }
+
+      works.hand_in(january)
+      for at, to in moves {
+        works.move(month, to)
+        month = to
+        if typed is :after_first_move and at == 0 {
+          send_back(works, month)
+          mistype(works, month)
+          works.hand_in(month)
+        }
+      }
+
+      tab = works.sam.open_tab("/counts/{month}")
+      expect notices(tab) == [left_out, quoted]
+      send_back(works, month)
+      tab.reload()
+      expect is_held_up(tab)
+
+      works.hand_in(month)
+      works.close(month)
+      next = month.plus_months(1) else panic("there's a next month")
+      _ = works.sam.send(Server.counts.start(next))
+      for name in ["Clay", "Tin"] {
+        for column in weighing.Column.all { works.enter(next, name, column, 5) }
+      }
+
+      tab.visit("/counts/{next}")
+      expect tab.value(field) == "5.000" and notices(tab).is_empty() and not is_held_up(tab)
+      tab.type(field, "6")
+      tab.press("tab")
+      tab.type(field, "7x")
+      tab.visit("/counts/{month}")
+      expect notices(tab) == [left_out, quoted]
     },
   )
 }
