@@ -95,6 +95,7 @@ Counts:
 - Everyone can read the notes that go with handing in, returning and closing.
 - A weight that's mistyped or not yet saved stops its storekeeper from handing in from any tab of that browser, until it's mended or discarded. Its row stays in view through a search, and its text is kept on the device through a reload.
 - If a count is handed in without a storekeeper's unsaved weight, its page shows them a notice that says so, until they discard what they typed. The weight stays with its count through a move, and is never put into another count's field.
+- On a count from before counts were numbered, such a weight may be listed in place of being back in its field. Saving a weight in that field mends it.
 - A weight or a paste that arrives after its count was discarded or moved is refused, even if another count has the month. A dialog that's open on such a count closes, and what was typed in it is quoted.
 - If a count is discarded with a storekeeper's weight unsaved, every screen tells them that it wasn't saved, until they discard what they typed.
 - A weight's field takes no edit while that weight is being saved. Typing, deleting, cutting or pasting there gets a notice at once, which names the field and stays until it's dismissed.

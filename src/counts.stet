@@ -19,7 +19,14 @@ pub data Row {
 
 // A count's weights, which everyone may see. `serial` tells one count of a month from the next, and
 // `returns` one round of counting from the next.
-pub data Sheet { month: Month, serial: Int, status: Status, returns: Int, rows: List<Row> }
+pub data Sheet {
+  month: Month,
+  serial: Int,
+  former_months: List<Month>,
+  status: Status,
+  returns: Int,
+  rows: List<Row>,
+}
 
 export query sheet(_user: User, db: State, month: Month) -> Sheet {
   sheet_of(db, month, find(db, month))
@@ -30,8 +37,14 @@ pub fn find(db: State, month: Month) -> Count {
 }
 
 pub fn sheet_of(db: State, month: Month, count: Count) -> Sheet {
-  returns = count.returns()
-  Sheet { month, serial: count.serial, status: count.status, returns, rows: rows_of(db, count) }
+  Sheet {
+    month,
+    serial: count.serial,
+    former_months: count.former_months(),
+    status: count.status,
+    returns: count.returns(),
+    rows: rows_of(db, count),
+  }
 }
 
 // Until it's handed in, a count follows the list of powders.

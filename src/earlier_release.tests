@@ -1,4 +1,5 @@
 // Counts that were left open by an earlier release.
+import calls { Seen }
 import test_tabs { BrowserTab, css }
 import server/private_rows { Private }
 import server/rules
@@ -179,6 +180,41 @@ test "whenever it was typed and wherever its count goes, an unsaved weight stays
       tab.type(field, "7x")
       tab.visit("/counts/{month}")
       expect notices(tab) == [left_out, quoted]
+    },
+  )
+}
+
+test "a weight that was mistyped under an early release can be mended on a count that never moved" {
+  play_after(
+    _ => save_january(filled_in()),
+    () => {
+      works = hire_staff()
+      tab = works.sam.open_tab("/counts/2027-01")
+      mistype_as_before(tab)
+      tab.type("Clay, book weight", "2001")
+      tab.press("tab")
+      expect tab.screen().contains("19x") and is_held_up(tab)
+      tab.type(field, "19")
+      tab.press("tab")
+      expect not tab.screen().contains("19x") and not is_held_up(tab)
+      expect works.sheet(january).rows[0].counted == some(19)
+    },
+  )
+}
+
+test "a weight is said not to be saved if its unnumbered count is discarded" {
+  play_after(
+    _ => save_january(filled_in()),
+    () => {
+      works = hire_staff()
+      tab = works.sam.open_tab("/counts/2027-01")
+      mistype_as_before(tab)
+      works.sam.send(Server.counts.discard(Seen.of(works.sheet(january))))
+      _ = works.sam.send(Server.counts.start(january))
+      tab.reload()
+      expect notices(tab)
+        == ["A count was discarded, so what you typed on it wasn't saved.", quoted]
+      expect tab.value(field) == ""
     },
   )
 }

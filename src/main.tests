@@ -12,11 +12,17 @@ pub fn play(scene: fn()) {
 // Runs a program that saves some data, and only then starts the server and the scene.
 pub fn play_after(save_data: concurrent fn(Str) -> u8, scene: fn()) {
   settings = server_settings() + ["DATA=data"]
-  scenarios.run(main, autostart: false, settings: settings.map(it => it[..]), other_programs: save_data, () => {
-    expect scenarios.run_command("", program: "save-data").exit_code == 0
-    scenarios.start([])
-    scene()
-  })
+  scenarios.run(
+    main,
+    autostart: false,
+    settings: settings.map(it => it[..]),
+    other_programs: save_data,
+    () => {
+      expect scenarios.run_command("", program: "save-data").exit_code == 0
+      scenarios.start([])
+      scene()
+    },
+  )
 }
 
 // Put any settings that the server needs here, as in "LIMIT=5".

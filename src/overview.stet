@@ -10,7 +10,15 @@ import ./saved_count { Count, Event, Month, Status, Step }
 import ./state { State, UserName }
 
 // `short` is none until the count is handed in.
-pub data Summary { key month: Month, serial: Int, status: Status, powders: Int, weighed: Int, short: Kg? }
+pub data Summary {
+  key month: Month,
+  serial: Int,
+  former_months: List<Month>,
+  status: Status,
+  powders: Int,
+  weighed: Int,
+  short: Kg?,
+}
 
 export query list(_user: User, db: State) -> List<Summary> {
   db.counts.all().reversed().map(row => summary(db, row.key(), row.value()))
@@ -21,6 +29,7 @@ pub fn summary(db: State, month: Month, count: Count) -> Summary {
   Summary {
     month,
     serial: count.serial,
+    former_months: count.former_months(),
     status: count.status,
     powders: rows.size,
     weighed: rows.count(row => row.book is not none and row.counted is not none),

@@ -67,6 +67,12 @@ pub fn Count.turns(self) -> Int {
 
 pub fn Count.returns(self) -> Int { @history.count(event => event.step is :returned) }
 
+// A device knows a count that has no serial by its month, so it needs the earlier ones too.
+pub fn Count.former_months(self) -> List<Month> {
+  if @serial != 0 { return [] }
+  @history.filter_map(event => if event.step is :moved(from, _) { some(from) } else { none })
+}
+
 // A surplus of one powder doesn't make up for a shortage of another.
 pub fn Count.total_short(self) -> Kg {
   @lines.values().sum(line => max(0, line.book - line.counted))

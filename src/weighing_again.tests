@@ -239,7 +239,9 @@ test "storekeepers who confirm and weigh at once don't stop each other, or bring
       works.sam.new_call(works.confirming("Clay")),
       sue.new_call(works.confirming("Clay")),
       sid.new_call(works.confirming("Cobalt")),
-      sue.new_call(Server.weighing.enter(march, 1, works.powder("Silica").id, :counted, new_weight)),
+      sue.new_call(
+        Server.weighing.enter(march, 1, works.powder("Silica").id, :counted, new_weight)
+      ),
     ]
     simulate(only: [], () => {
       expect tasks.map_index(4, i => racing[i].send().status()) == [200, 200, 200, 200]

@@ -36,6 +36,7 @@ view CountScreen(month: Month) at "/counts/{month}" in Shell {
       and not last.note.is_blank() {
     <p class="alert">"{last.who} left a note: “{last.note}”"</p>
   }
+
   // The key closes a dialog whose count has gone, or its paste could be sent to the month's next.
   if @may_edit { <HandInBar key={@sheet.serial} sheet={@sheet}/> }
   if @me.allowed.has(:review) and @sheet.status is :in_review | :closed {

@@ -12,6 +12,7 @@ import ./parts { a_few_of, month_name }
 import ./paste_dialog { PasteDialog }
 import ./sheet_table { difference }
 import ./weigh_again { to_weigh_again }
+import ./weight_drafts { CountId }
 import ./weight_field { is_unsaved }
 
 pub view HandInBar(sheet: Sheet) {
@@ -71,7 +72,7 @@ view HandInDialog(sheet: Sheet, seen: Seen<Sheet>, on.close) {
         <button
           class="primary"
           disabled={sheet.rows.any(
-            row => row.doubted is not none or is_unsaved(sheet.serial, row.powder_id)
+            row => row.doubted is not none or is_unsaved(CountId(sheet), row.powder_id)
           )}
         >
           "Hand it in"
@@ -84,7 +85,7 @@ view HandInDialog(sheet: Sheet, seen: Seen<Sheet>, on.close) {
 // A slipped decimal point usually shows up as the largest difference.
 view LastLook(sheet: Sheet) {
   live unsaved =
-    sheet.rows.filter(row => is_unsaved(sheet.serial, row.powder_id)).map(row => row.name)
+    sheet.rows.filter(row => is_unsaved(CountId(sheet), row.powder_id)).map(row => row.name)
   live marked = to_weigh_again(sheet)
 
   <p>"Its weights can't be changed afterward, unless a manager returns it."</p>

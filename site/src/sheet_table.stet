@@ -3,11 +3,11 @@ import fields
 import extra/data_table
 import ../../share/weights { Kg, Weight }
 import ../../src/counts { Sheet }
-import ../../src/saved_count { Month }
 import ../../src/weighing { Doubt }
 import ./missed_edits { MissedEdits }
 import ./parts { Difference, Figure, Verdict }
 import ./weigh_again { WeighAgain }
+import ./weight_drafts { CountId }
 import ./weight_field { WeightField, is_unsaved }
 
 data Row {
@@ -31,6 +31,7 @@ fn Row.new(row: counts.Row) -> Row {
 pub fn difference(row: counts.Row) -> Kg? { (try row.counted) - (try row.book) }
 
 pub view SheetTable(sheet: Sheet, may_edit: Bool) {
+  live count = CountId(sheet)
   live rows = sheet.rows.map(row => Row(row))
   live has_marks = sheet.status is :returned
   live columns = [
@@ -52,8 +53,7 @@ pub view SheetTable(sheet: Sheet, may_edit: Bool) {
   live held = List
     .filled_by(@rows.size, position => position)
     .filter(
-      position => is_unsaved(sheet.serial, @rows[position].id)
-        and not @table.positions.has(position)
+      position => is_unsaved(@count, @rows[position].id) and not @table.positions.has(position)
     )
   live drawn = (@held + @table.positions).filter_map(position => @table.row_at(position))
 
@@ -65,8 +65,7 @@ pub view SheetTable(sheet: Sheet, may_edit: Bool) {
         <data_table.TableRow table={@table} index={index} row={drawn_row}>
           view cell(row, field) {
             <Cell
-              month={sheet.month}
-              serial={sheet.serial}
+              count={@count}
               returns={sheet.returns}
               row={row}
               field={field}
@@ -80,20 +79,18 @@ pub view SheetTable(sheet: Sheet, may_edit: Bool) {
   if @table.page_count > 1 { <data_table.Footer table={@table}/> }
 }
 
-view Cell(month: Month, serial: Int, returns: Int, row: Row, field: Str, may_edit: Bool) {
+view Cell(count: CountId, returns: Int, row: Row, field: Str, may_edit: Bool) {
   match field {
     "name" => "{row.name}"
     "book" if may_edit => <WeightField
-      month={month}
-      serial={serial}
+      count={count}
       powder_id={row.id}
       name={row.name}
       column={:book}
       weight={row.book}
     />
     "counted" if may_edit => <WeightField
-      month={month}
-      serial={serial}
+      count={count}
       powder_id={row.id}
       name={row.name}
       column={:counted}
@@ -104,7 +101,13 @@ view Cell(month: Month, serial: Int, returns: Int, row: Row, field: Str, may_edi
     "mark" => if row.doubted is some(counted) {
       <WeighAgain
         name={row.name}
-        doubt={Doubt { month, serial, returns, powder_id: row.id, counted }}
+        doubt={Doubt {
+          month: count.month,
+          serial: count.serial,
+          returns,
+          powder_id: row.id,
+          counted,
+        }}
         may_confirm={may_edit}
       />
     }

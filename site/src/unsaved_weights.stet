@@ -1,15 +1,25 @@
-// What a storekeeper had typed, and not saved, when a colleague handed the count in or discarded it.
+// What a storekeeper had typed, and not saved, when a colleague handed the count in or discarded
+// it.
 import drafts { Summary }
 import ../../src/counts { Sheet }
 import ../../src/overview
-import ./weight_field { is_draft_for }
+import ./weight_drafts { CountId }
 
 pub view UnsavedWeights(sheet: Sheet) {
-  live left_out = drafts.all.filter(
-    draft => sheet.status is :in_review | :closed and is_draft_for(sheet.month, sheet.serial, draft)
-  )
+  live count = CountId(sheet)
 
-  for draft in @left_out key draft.id { <LeftOut draft={draft} why={why_left_out(draft)}/> }
+  for draft in drafts.all key draft.id {
+    if not @count.owns(draft) { continue }
+    if sheet.status is :in_review | :closed {
+      <LeftOut draft={draft} why={why_left_out(draft)}/>
+    } else if not draft.has_form and draft.path != "/counts/{sheet.month}" {
+      // Stet only lists a draft at the address where it was typed.
+      <LeftOut
+        draft={draft}
+        why="You typed this before the count was moved. Enter it again, or discard it."
+      />
+    }
+  }
   <OtherDrafts/>
 }
 
@@ -35,7 +45,13 @@ view OnDiscardedCounts(formless: [Summary]) {
 
   if @listed is some(listed) {
     for draft in formless key draft.id {
-      if listed.any(count => is_draft_for(count.month, count.serial, draft)) { continue }
+      if listed.any(
+        it => CountId { month: it.month, serial: it.serial, former_months: it.former_months }.owns(
+          draft
+        )
+      ) {
+        continue
+      }
       <LeftOut draft={draft} why="A count was discarded, so what you typed on it wasn't saved."/>
     }
   }
