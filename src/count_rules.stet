@@ -87,6 +87,26 @@ pub fn keeps_weighed_powders(before: State, after: State) -> Bool {
   })
 }
 
+// A powder that's in a count's lines is remembered from then on, and isn't removed while that count
+// is open. This reads the lines itself, so a slip in `has_handed_in` can't let a powder go.
+pub fn keeps_handed_in_powders(before: State, after: State) -> Bool {
+  is_remembered = after.counts.all_changes(before.counts, (_, was, now) => {
+    (some(earlier), some(later)) = (was, now) else return true
+    before.powders.all().keys().all(id => not is_bound(earlier, id) or later.has_handed_in(id))
+  })
+
+  is_listed = after.powders.all_changes(before.powders, (id, _, now) => {
+    now is not none
+      or before.counts.all_with_key(it => it.stage, "open").values().all(count => not is_bound(count, id))
+  })
+
+  is_remembered and is_listed
+}
+
+fn is_bound(count: Count, powder_id: Str) -> Bool {
+  count.lines.has(powder_id) or count.has_handed_in(powder_id)
+}
+
 // `may_settle` goes by the history, so it has to have every hand-in.
 pub fn signs_hand_ins(before: State, after: State, user_id: Str) -> Bool {
   after.counts.all_changes(before.counts, (_, was, now) => {

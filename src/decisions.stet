@@ -439,6 +439,7 @@ export mutation send_back(
   var found = access.findings_for(db, user, month)
   found.withdraw_all()
   count.status = :returned
+  count.returned_powders = Set.of(count.lines.keys())
   count.lines = Map()
   count.to_weigh_again = Map()
   for id, line in doubted { count.to_weigh_again[id] = line.counted }

@@ -53,8 +53,12 @@ pub data Count {
   serial: Int = 0,
 
   // The powders that are marked "Weigh again", by id, each with the counted weight that was handed
-  // in. Like an entry, a mark means nothing once its powder has been removed.
+  // in. A mark means nothing if an earlier release let its powder be removed.
   to_weigh_again: Map<Text, Weight> = Map(),
+
+  // The ids in the `lines` that the latest return dropped. It's none before the first return, and
+  // after one by an earlier release.
+  returned_powders: Set<Text>? = none,
 }
 
 // That field named only the latest hand-in. The history has always had all of them.
@@ -66,6 +70,13 @@ pub fn Count.turns(self) -> Int {
 }
 
 pub fn Count.returns(self) -> Int { @history.count(event => event.step is :returned) }
+
+// Whether a powder that's still listed has been on any hand-in. It can't have left since, so the
+// latest will do. If that wasn't recorded, an entry stands in, since emptying one doesn't remove it.
+pub fn Count.has_handed_in(self, powder_id: Str) -> Bool {
+  if @lines.has(powder_id) { return true }
+  @status is :returned and (@returned_powders?.has(powder_id) else @entries.has(powder_id))
+}
 
 // A device knows a count that has no serial by its month, so it needs the earlier ones too.
 pub fn Count.former_months(self) -> List<Month> {

@@ -172,6 +172,12 @@ pub State is saved_state.Stored {
     )
     proved require kept_hand_ins
 
+    kept_handed_in = tx.keeps_rule(
+      "a powder that has been handed in can't leave that count",
+      count_rules.keeps_handed_in_powders(before, after),
+    )
+    proved require kept_handed_in
+
     kept_history = tx.keeps_rule(
       "a count's history is only added to",
       is_move or count_rules.keeps_history(before, after),

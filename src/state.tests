@@ -308,6 +308,34 @@ test "a powder with a weight on the open count isn't removed" {
     is none
 }
 
+test "a powder that has been handed in can't leave that count" {
+  (rule, silica) =
+    ("a powder that has been handed in can't leave that count", Set.of([Text("silica")]))
+  expect broken_by_return(silica) is none
+  expect broken_by_return(Set()) == rule
+
+  // It has been returned, by this release or an earlier one, and its weights have been emptied.
+  var emptied = with_count(:returned)
+  _ = emptied.counts.update(march, count => {
+    count.lines.clear()
+    count.entries["silica"] = Entry {}
+    count.returned_powders = each(some(silica), none)
+  })
+
+  expect broken_rule(emptied, "mia", current => current.powders.remove("silica")) == rule
+  expect broken_rule(emptied, "sam", current => {
+    _ = current.counts.update(march, count => { count.returned_powders = Set<Text>() })
+  }) == rule
+}
+
+fn broken_by_return(returned_powders: Set<Text>) -> Text? {
+  broken_by_edit(:in_review, "mia", count => {
+    decide(edit count, :returned)
+    count.lines.clear()
+    count.returned_powders = returned_powders
+  })
+}
+
 test "every decision adds to its count's history" {
   (rule, status) =
     ("every decision adds to its count's history", each(Status.returned, Status.closed))
