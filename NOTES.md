@@ -56,6 +56,7 @@ Counts:
 - Weights are in kilograms, to the gram, and at most 1,000,000 kg.
 - No two powders share a name, and nor do two recipes, whatever their capitals.
 - A powder can't be removed while a recipe uses it, or while it has a weight on the open count. Nor can one that has been on any hand-in of the open count, even if its weights are now empty. The refusal says that it can go once the count is closed.
+- On a count that was returned under an earlier release, any powder that has ever had a weight there is taken to have been handed in, until the next hand-in.
 - A suggestion explains only what's missing. What it uses beyond a shortage doesn't raise its rank.
 - Each recipe is suggested once, with the fewest batches that explain the most. One that explains nothing isn't suggested, and nor is one with a powder that wasn't counted.
 - Of two suggestions that explain the same, the one that uses less tolerance comes first, and then they go by name.

@@ -97,7 +97,10 @@ pub fn keeps_handed_in_powders(before: State, after: State) -> Bool {
 
   is_listed = after.powders.all_changes(before.powders, (id, _, now) => {
     now is not none
-      or before.counts.all_with_key(it => it.stage, "open").values().all(count => not is_bound(count, id))
+      or before.counts
+        .all_with_key(it => it.stage, "open")
+        .values()
+        .all(count => not is_bound(count, id))
   })
 
   is_remembered and is_listed

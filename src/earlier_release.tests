@@ -9,10 +9,11 @@ import server/store
 import ./findings { Findings }
 import ./helpers { Works, hire_staff, january }
 import ./main { play_after }
-import ./saved_count { Count, Entry, Month }
+import ./saved_count { Count, Entry, Event, Month }
 import ./state { CountIndexes, Powder, Recipe, UserName }
 import ./counts
 import ./decisions
+import ./powders
 import ./weighing
 
 with scenarios, test_tabs
@@ -215,6 +216,47 @@ test "a weight is said not to be saved if its unnumbered count is discarded" {
       expect notices(tab)
         == ["A count was discarded, so what you typed on it wasn't saved.", quoted]
       expect tab.value(field) == ""
+    },
+  )
+}
+
+// Tin was handed in, and its weights have been emptied. Talc was ticked, and has been removed.
+fn already_returned() -> Count {
+  history = [Event { step: :returned, user_id: "", at: Moment.epoch() }]
+  var count = Count { ..filled_in(), status: :returned, history }
+  count.entries["tin"] = Entry {}
+  count.entries["talc"] = Entry {}
+  count.to_weigh_again["talc"] = 5
+  count
+}
+
+test "a count that was already returned keeps its powders, and one that has gone holds nothing up" {
+  play_after(
+    _ => save_january(already_returned()),
+    () => {
+      works = hire_staff()
+      expect works.mia.send(Server.powders.remove(Seen.of(works.powder("Tin")))) fails e
+        and e.message.contains("has been handed in")
+      works.add_powder("Zircon", 0.1)
+      works.mia.send(Server.powders.remove(Seen.of(works.powder("Zircon"))))
+
+      doubt = weighing.Doubt {
+        month: january,
+        serial: 0,
+        returns: 1,
+        powder_id: "talc",
+        counted: 5,
+      }
+
+      expect works.sam.send(Server.weighing.confirm(Seen.of(doubt))) fails e
+        and e.message == "That powder has been removed."
+      works.add_powder("Talc", 0.1)
+      expect works.to_weigh_again(january).is_empty()
+      for name in ["Talc", "Tin"] {
+        for column in weighing.Column.all { works.enter(january, name, column, 5) }
+      }
+
+      works.hand_in(january)
     },
   )
 }

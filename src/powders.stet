@@ -79,18 +79,18 @@ export mutation remove(user: User, edit db: State, seen: Seen<Powder>) {
   }
 
   // Otherwise a manager could make a shortage vanish.
-  if is_on_open_count(db, id) {
+  open = db.counts.all_with_key(it => it.stage, "open").values()
+  if open.any(count => count.has_handed_in(id)) {
+    fail calls.invalid(
+      "This powder has been handed in on the open count. Remove it once that's closed."
+    )
+  }
+
+  if open.any(count => count.entries.get(id) is some(entry) and entry != Entry {}) {
     fail calls.invalid("This powder has a weight on the open count. Remove it once that's closed.")
   }
 
   db.powders.remove(id)
-}
-
-fn is_on_open_count(db: State, id: Str) -> Bool {
-  db.counts
-    .all_with_key(it => it.stage, "open")
-    .values()
-    .any(count => count.entries.get(id) is some(entry) and entry != Entry {})
 }
 
 pub fn find(db: State, id: Str) -> Powder {

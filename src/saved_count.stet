@@ -72,7 +72,8 @@ pub fn Count.turns(self) -> Int {
 pub fn Count.returns(self) -> Int { @history.count(event => event.step is :returned) }
 
 // Whether a powder that's still listed has been on any hand-in. It can't have left since, so the
-// latest will do. If that wasn't recorded, an entry stands in, since emptying one doesn't remove it.
+// latest will do. If that wasn't recorded, an entry stands in, since emptying one doesn't remove
+// it.
 pub fn Count.has_handed_in(self, powder_id: Str) -> Bool {
   if @lines.has(powder_id) { return true }
   @status is :returned and (@returned_powders?.has(powder_id) else @entries.has(powder_id))

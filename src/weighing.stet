@@ -77,6 +77,8 @@ export mutation paste(user: User, edit db: State, seen: Seen<Sheet>, weights: Li
 }
 
 fn fill_in(edit entries: Map<Text, Entry>, weights: [Pasted]) {
+  claim every id, _ in old entries { entries.has(id) }
+
   for pasted in weights {
     edit entry = entries.get_or_insert(pasted.powder_id, Entry {})
     if pasted.book is some(weight) { entry.book = weight }

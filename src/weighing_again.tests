@@ -156,7 +156,7 @@ test "an emptied weight can't be confirmed, and putting it back as it was isn't 
   })
 }
 
-test "a mark goes with its powder, and doesn't pass to a new one of the same name" {
+test "a marked powder can't be removed to clear its mark" {
   play(() => {
     works = open_works()
     works.add_powder("Talc", 0.1)
@@ -164,16 +164,12 @@ test "a mark goes with its powder, and doesn't pass to a new one of the same nam
     for column in weighing.Column.all { works.enter(march, "Talc", column, 5) }
     works.hand_in(march)
     works.mia.send(works.returning(["Talc"]))
-    confirming = works.confirming("Talc")
     for column in weighing.Column.all { works.enter(march, "Talc", column, none) }
     expect works.hand_in(march) fails e and e.message == "Talc still has to be weighed again."
 
-    works.mia.send(Server.powders.remove(Seen.of(works.powder("Talc"))))
-    expect works.sam.send(confirming) fails e and e.message == "That powder has been removed."
-    works.add_powder("Talc", 0.1)
-    expect works.to_weigh_again().is_empty()
-    for column in weighing.Column.all { works.enter(march, "Talc", column, 5) }
-    works.hand_in(march)
+    expect works.mia.send(Server.powders.remove(Seen.of(works.powder("Talc")))) fails e
+      and e.message.contains("has been handed in")
+    expect works.to_weigh_again() == ["Talc"]
   })
 }
 
