@@ -172,6 +172,19 @@ pub fn records_tolerances(before: State, after: State, user_id: Str) -> Bool {
   })
 }
 
+pub fn records_renames(before: State, after: State, user_id: Str) -> Bool {
+  after.powders.all_changes(before.powders, (_, was, now) => {
+    (some(earlier), some(later)) = (was, now) else return true
+    if later.name == earlier.name { return true }
+    month = before.open_month() else return true
+    (some(old_count), some(count)) =
+      (before.counts.get(month), after.counts.get(month)) else return false
+    count.history.get(old_count.history.size) is some(event)
+      and event.user_id == user_id
+      and event.step == :renamed(earlier.name, later.name)
+  })
+}
+
 // A screen is known to be out of date by the number of turns in the history.
 pub fn records_decisions(before: State, after: State) -> Bool {
   by_batches = after.findings.all_changes(

@@ -95,6 +95,7 @@ fn describe(event: Event, batch: Finding?, found: Findings) -> Text? {
     :closed => "closed it"
     :changed_tolerance(powder, was, now) =>
       "changed {powder}'s tolerance from {kg(was)} to {kg(now)}"
+    :renamed(was, now) => "renamed {was} to {now}"
     :moved(from, to) => "moved it from {month_name(from)} to {month_name(to)}"
     :set_aside(id) => "set {try name_set_aside(id, found)} aside as not mixed"
     :put_back(id) => "put {try name_set_aside(id, found)} back"

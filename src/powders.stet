@@ -56,13 +56,15 @@ export mutation update(
   details = change.over(earlier)
   check_name_is_free(db, id, details.name)
   db.powders.put(id, state.Powder { name: details.name, tolerance: details.tolerance })
-  if details.tolerance != earlier.tolerance and db.open_month() is some(month) {
-    step = Step.changed_tolerance(details.name, earlier.tolerance, details.tolerance)
-    _ = db.counts.update(month, count => count.history.push(Event {
-      step,
-      user_id: user.id,
-      at: now,
-    }))
+  var steps = List<Step>()
+  if details.name != earlier.name { steps.push(:renamed(earlier.name, details.name)) }
+  if details.tolerance != earlier.tolerance {
+    steps.push(:changed_tolerance(details.name, earlier.tolerance, details.tolerance))
+  }
+
+  if not steps.is_empty() and db.open_month() is some(month) {
+    events = steps.map(step => Event { step, user_id: user.id, at: now })
+    _ = db.counts.update(month, count => count.history.extend(events))
   }
 
   details

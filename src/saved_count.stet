@@ -28,6 +28,7 @@ pub type Step =
   | moved(from: Month, to: Month)
   | set_aside(not_mixed_id: Text)
   | put_back(not_mixed_id: Text)
+  | renamed(was: Text, now: Text)  // A powder's names.
 
 pub fn Step.is_only_for_managers(self) -> Bool {
   self is :accepted(_) | :undone(_) | :set_aside(_) | :put_back(_)
@@ -64,9 +65,9 @@ pub data Count {
 // That field named only the latest hand-in. The history has always had all of them.
 pub Count is store.Row { removed = ["handed_in_by"] }
 
-// A count that's in review keeps its tolerances, so a new one doesn't put a screen out of date.
+// A count that's in review keeps its names and tolerances, so new ones put no screen out of date.
 pub fn Count.turns(self) -> Int {
-  @history.count(event => event.step is not :changed_tolerance(_, _, _))
+  @history.count(event => event.step is not :changed_tolerance(_, _, _) | :renamed(_, _))
 }
 
 pub fn Count.returns(self) -> Int { @history.count(event => event.step is :returned) }

@@ -226,6 +226,12 @@ pub State is saved_state.Stored {
     )
     proved require kept_tolerances
 
+    kept_renames = tx.keeps_rule(
+      "a powder's new name is in the open count's history",
+      count_rules.records_renames(before, after, tx.user_id),
+    )
+    proved require kept_renames
+
     kept_serials = tx.keeps_rule(
       "each count has its own serial",
       after.counts_started >= before.counts_started

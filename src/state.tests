@@ -389,6 +389,28 @@ fn broken_by_loosening(before: State, events: [Event]) -> Text? {
   })
 }
 
+test "a powder's new name is in the open count's history" {
+  rule = "a powder's new name is in the open count's history"
+  open = with_count(each(Status.counting, Status.returned, Status.in_review))
+  expect broken_by_renaming(open, [event(:renamed("Silica", "SILICA"), "mia")]) is none
+  expect broken_by_renaming(with_count(:closed), []) is none
+  expect broken_by_renaming(open, []) == rule
+  for wrong in [
+    event(:renamed("Silica", "SILICA"), "max"),
+    event(:renamed("Silica", "Sand"), "mia"),
+    event(:renamed("Sand", "SILICA"), "mia"),
+  ] {
+    expect broken_by_renaming(open, [wrong]) == rule
+  }
+}
+
+fn broken_by_renaming(before: State, events: [Event]) -> Text? {
+  broken_rule(before, "mia", current => {
+    current.powders.put("silica", Powder { name: "SILICA", tolerance: 0.5 })
+    _ = current.counts.update(march, count => count.history.extend(events))
+  })
+}
+
 test "a recipe says when its formula last changed" {
   rule = "a recipe says when its formula last changed"
   before = State { ..with_count(:in_review), counts_started: 3 }

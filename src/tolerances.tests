@@ -45,13 +45,16 @@ test "a tolerance that was loosened for a count shows in its history and in the 
   })
 }
 
-test "in a review, a new tolerance adds a line and changes nothing else, and a new name adds none" {
+test "in a review, a new name or tolerance adds a line and changes nothing else" {
   play(() => {
     works = works_in_review()
     (review, accepting) = (works.review(), works.accepting("Celadon", 2))
     works.edit_powder("Cobalt", details => { details.name = "Cobalt oxide" })
     works.set_tolerance("Clay", 0.05)
-    expect history_of(works.sam)[2..] == ["mia changed Clay's tolerance from 0.2 kg to 0.05 kg"]
+    expect history_of(works.sam)[2..] == [
+      "mia renamed Cobalt to Cobalt oxide",
+      "mia changed Clay's tolerance from 0.2 kg to 0.05 kg",
+    ]
     expect works.review() == review and works.sheet(march).rows[0].tolerance == 0.2
     works.mia.send(accepting)
   })
@@ -77,10 +80,13 @@ test "each change goes to the open count alone, with its time and the powder's n
 
     expect history_of(works.mia, february).size == 3
     expect history_of(works.mia)[1..] == [
+      "mia renamed Clay to Kaolin",
       "mia changed Kaolin's tolerance from 0.3 kg to 0 kg",
       "mia changed Kaolin's tolerance from 0 kg to 0.3 kg",
+      "mia renamed Kaolin to China clay",
     ]
-    expect earliest <= works.mia.send(Server.overview.history(march))[1].at <= Clock.now()
+    expect works.mia.send(Server.overview.history(march))[1..]
+      .all(it => earliest <= it.at <= Clock.now())
   })
 }
 

@@ -75,8 +75,10 @@ test "the history names the powders as they were handed in, in order whatever th
     kill()
     start([])
     works.mia.send(works.returning(["Kaolin", "Feldspar", "agate"]))
-    expect history_of(works.sam)[2..]
-      == ["mia returned it, to have agate, Clay, and Feldspar weighed again"]
+    expect history_of(works.sam)[2..] == [
+      "mia renamed Clay to Kaolin",
+      "mia returned it, to have agate, Clay, and Feldspar weighed again",
+    ]
     expect works.to_weigh_again() == ["agate", "Feldspar", "Kaolin"]
   })
 }

@@ -122,7 +122,7 @@ view PowderEditor(powder: Powder, on.close) {
       <h2>{powder.details.name}</h2>
       <PowderFields details={edit @draft}/>
       <p class="muted">
-        "A count that has been handed in keeps the tolerance that it had then. A new tolerance is noted in the open count's history."
+        "A count that has been handed in keeps the name and tolerance that it had then. A change of either is noted in the open count's history."
       </p>
       <footer>
         <button type="button" class="ghost danger apart" on.click={await remove()}>"Remove"</button>
