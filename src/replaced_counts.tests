@@ -1,5 +1,6 @@
 // A weight that's typed on a count which is then discarded, or whose month goes to another count.
 import calls { Edit, Seen }
+import tasks
 import test_tabs { BrowserTab, css }
 import server/scenarios { becomes_true, wait }
 import ../share/weights { Weight }
@@ -136,6 +137,28 @@ test "the server refuses a weight or a paste for a count that has gone, and says
     pasted = weighing.Pasted { powder_id, book: 70, counted: none }
     expect works.sam.send(Server.weighing.paste(Seen.of(sheet), [pasted])) fails e
       and e.message == why
+  })
+}
+
+test "a weight that races a discard and a new start is never on the new count" {
+  play(() => {
+    works = open_works()
+    start_january(works)
+    (sheet, sue) = (works.sheet(january), invited("sue").0)
+    change = Edit.of(none, some(Weight(70)))
+    racing = [
+      sue.new_call(
+        Server.weighing.enter(january, sheet.serial, sheet.rows[0].powder_id, :counted, change)
+      ),
+      works.sam.new_call(Server.counts.discard(Seen.of(sheet))),
+      works.sam.new_call(Server.counts.start(january)),
+    ]
+    simulate(only: [], () => {
+      worked = tasks.map_index(3, i => racing[i].send().status() == 200)
+      expect worked[0] != worked[1]
+      if worked[1] and not worked[2] { start_january(works) }
+      expect works.sheet(january).rows[0].counted == if worked[0] { some(Weight(70)) } else { none }
+    })
   })
 }
 

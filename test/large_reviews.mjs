@@ -1,6 +1,7 @@
 #!/usr/bin/env node
 // Times the built server on reviews of about 500 recipes, each of which is hard in its own way.
 // Each count is then returned with every powder ticked, which is 505 of them in the last.
+// Last, one more powder is handed in, emptied and renamed, and can't be removed.
 import assert from 'node:assert/strict'
 import { spawn } from 'node:child_process'
 import { randomUUID } from 'node:crypto'
@@ -131,6 +132,26 @@ async function checkReturn(mia, sam) {
   console.log(`returning and confirming ${rows.length} powders: ${Math.round(performance.now() - start)} ms`)
 }
 
+async function checkEmptiedPowder(mia, sam) {
+  const id = await mia('powders/add', { details: { name: 'Tin', tolerance: 0.1 } })
+  const sendBack = async () =>
+    mia('decisions/send_back', { seen: (await mia('reviews/get', { month })).turn, reason: 'Tin.', ticked: [] })
+  const { serial } = await sam('counts/sheet', { month })
+  const enterBoth = async change => {
+    for (const column of ['book', 'counted']) await sam('weighing/enter', { month, serial, powder_id: id, column, change })
+  }
+
+  await sendBack()
+  await enterBoth({ was: null, now: 5 })
+  await sam('weighing/hand_in', { seen: await sam('counts/sheet', { month }), note: '' })
+  await sendBack()
+  await enterBoth({ was: 5, now: null })
+  const details = { name: 'Tin oxide', tolerance: 0.1 }
+  await mia('powders/update', { id, change: { was: { ...details, name: 'Tin' }, now: details } })
+  assert.equal((await sam('overview/history', { month })).at(-1).what, 'renamed Tin to Tin oxide')
+  await assert.rejects(mia('powders/remove', { seen: { id, details } }), /has been handed in/)
+}
+
 for (const one of works) {
   const folder = mkdtempSync(join(tmpdir(), 'glaze-count-'))
   const settings = { PORT, DATA: join(folder, 'data'), SMTP: 'log', ADMIN_EMAIL: 'mia@example.com', ADMIN_PASSWORD: password }
@@ -142,6 +163,7 @@ for (const one of works) {
     const { mia, sam } = await handIn(one, () => log)
     await checkReview(mia, one)
     await checkReturn(mia, sam)
+    await checkEmptiedPowder(mia, sam)
   } finally {
     server.kill('SIGKILL')
     await exited
