@@ -10,7 +10,7 @@ Recipes share their base powders, so the first suggestion may take powder that w
 
 A manager who returns a count ticks the powders to weigh again. Each is marked on the sheet, and the count can't be handed in until a storekeeper has given it a different weight, or pressed "Same weight".
 
-A count shows any tolerance that was changed while it was open, and marks any batch whose recipe had been changed since its start. A manager can move a count that was handed in under the wrong month.
+A count shows any powder that was renamed, or whose tolerance was changed, while it was open. It marks any batch whose recipe had been changed since its start. A manager can move a count that was handed in under the wrong month. A powder that has been handed in can't be removed until its count is closed.
 
 **A manager has to post each count's corrections.** The file shows the recipes of the accepted batches, so don't pass it to a storekeeper. If the corrections aren't posted, the same shortage comes back next month, and the same batches can be accepted again. The app can't tell.
 
@@ -57,12 +57,13 @@ These are in src/decisions.stet, and are about a count that's in review.
 - A count can be moved to any other month that has begun and is later than every other count's, and to no other. When a month begins is only tested.
 - A moved count keeps its weights, stage, batches and history, and the history gains a line with who, when and both months. The month that it left has no count, and whoever handed it in still can't accept or close anything on it.
 
-### Weighing again
+### Weighing, and weighing again
 These are in src/weighing.stet.
+- A typed or pasted weight changes no count but the one whose month and number it was sent with. That the page sends those of the sheet it was typed on is only tested.
 - When typed or pasted weights are saved, a powder's "Weigh again" mark goes just if it now has a counted weight that differs from the one handed in. No mark comes back.
 - "Same weight" is accepted just from a storekeeper whose screen shows that count's latest return, for a powder that's still listed and whose counted weight is the one being confirmed. It clears that mark, and changes nothing else on the count.
 
-The proofs don't say that a typed or pasted weight is saved as it was given, or to the count that was on the screen. [REVIEWS.md](REVIEWS.md) has a case in which a typed one goes to another count.
+The proofs don't say that a typed or pasted weight is accepted, or is saved as it was given.
 
 ### Every change that the server can save
 These are in src/state.stet, and are also checked as each change is made.
@@ -72,8 +73,8 @@ These are in src/state.stet, and are also checked as each change is made.
 - Adding a recipe, or giving it other powders or weights, counts as a change for that warning. No other edit sets or clears it.
 - Each new count gets a number that no earlier one has had, and keeps it, so two counts of one month can be told apart. Counts from before there were numbers all have 0.
 - Only one count is open at a time.
-- A change of tolerance while a count is open adds a line to its history, with the manager, the powder's name and both tolerances. The line's time, and that no other edit adds one, are only tested.
-- A powder that has a weight on the open count isn't removed.
+- A change of tolerance while a count is open adds a line to its history, with the manager, the powder's name and both tolerances. A rename adds one with the manager and both names, before any for the tolerance. The lines' times, that they put no review out of date, and that no other edit adds one are only tested.
+- A powder that has a weight on the open count isn't removed. Nor is one that has been on any hand-in of that count, even if its weights have since been emptied. For a count that an earlier release returned, knowing which those were is only tested. So is that any other powder can be removed.
 - A count is handed in with every listed powder and no others. Each has its two saved weights, its name and its tolerance.
 - A count isn't handed in while a powder that's still listed is marked "Weigh again". A manager changes those marks only by returning a count that's in review, and so can't confirm a weight.
 - What was handed in stays as it is until it's returned, and a closed count never changes. A history is only added to, unless its count is discarded before the hand-in. A move changes none of that.
@@ -82,7 +83,7 @@ These are in src/state.stet, and are also checked as each change is made.
 - Only a manager changes powders or recipes, or decides on a count. A manager never changes a count's weights.
 - Nobody accepts a batch or the losses, or sets a recipe aside or puts one back, on a count that they ever handed in. That goes by account, and says nothing of who typed the weights.
 
-These cover this build's changes, and take the store's word for what it saves. Data from an earlier release is checked when the server starts, but only against the first rule. The three rules that speak of an open count rely on an index to find it, and that the index misses none is only tested.
+These cover this build's changes, and take the store's word for what it saves. Data from an earlier release is checked when the server starts, but only against the first rule. The rules that speak of an open count rely on an index to find it, and that the index misses none is only tested.
 
 ### What a storekeeper can learn
 These are in src/privacy.stet and src/access.stet.
@@ -98,6 +99,8 @@ These cover the calls that privacy.stet lists. They say nothing of timing, or of
 - That the search finishes when at most 100,000 combinations fit, settles ties as NOTES.md says, and on stopping early is no worse than the suggestions and has no needless batch. It's compared with a slow model.
 - That the server answers a review of 500 recipes within two seconds (test/large_reviews.mjs). The page was timed by hand, and opened within a second with up to 15 powders in each recipe, and in about two with 41. It draws the first twelve suggestions at once, and with 500 the rest follow over a few seconds.
 - That a count with no marks left can be handed in, that a refusal names a marked powder, and that a return of 505 powders works (test/large_reviews.mjs).
+- That an edit of a weight during its save gets a notice at once, and that a weight which was left off a count, or whose count was discarded, gets one too. These were tried in Chromium, and in no other real browser.
+- That counts which an earlier release left open work as NOTES.md says.
 - People acting at once, lost replies, crashes and restarts.
 - The wording of a history's lines, and that a manager's history and page show each mark.
 - Which months can be counted or are offered for a move, that a weight is saved as it was typed, and that a complete count can be handed in.
@@ -123,4 +126,6 @@ For a hosting service, run `stet release --verify --target x86_64-linux-gnu` and
 - ADMIN_EMAIL and ADMIN_PASSWORD add an admin. Use an address that's yours, since its mail can reset the password. If no admin can sign in, a new address adds another.
 - SMTP is the mail relay's HOST:PORT, and SMTP_LOGIN is user:password@HOST if it needs a login. MAIL_FROM is the sender's address, and SITE_URL is where a mail's links lead.
 
-Data from an earlier release opens as it is. Once this one has saved a recipe or a count, going back needs a backup.
+Data from an earlier release opens as it is. Once this one has saved a recipe or a count, going back needs a backup. A page that was open during the upgrade can't save a weight until it's reloaded.
+
+**On a count that was started before counts were numbered, a device knows an unsaved weight only by the month of the page where it was typed.** It takes the weight to be for the unnumbered count that has, or has had, that month. So one that's left over from a discarded unnumbered count of the same month is mistaken for that count's. It gets a notice there, and stops its storekeeper's hand-in until they mend or discard it, but it's never saved by itself.
