@@ -3,8 +3,7 @@ import browser
 import widgets/toasts
 
 // Left to itself, a busy form drops a deletion in silence, and enters typed keys later, wherever
-// the caret then is. The field hears of neither, so this listens on the window, and stops them
-// first.
+// the caret then is. The field hears of neither, so this catches them first, at the window.
 pub view MissedEdits() {
   task listen {
     window.on_beforeinput(event => refuse_if_saving(event), capture: true)

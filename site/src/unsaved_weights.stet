@@ -1,5 +1,4 @@
-// What a storekeeper had typed, and not saved, when a colleague handed the count in or discarded
-// it.
+// What a storekeeper had typed, and not saved, when the count was handed in or discarded.
 import drafts { Summary }
 import ../../src/counts { Sheet }
 import ../../src/overview
@@ -44,14 +43,13 @@ view OnDiscardedCounts(formless: [Summary]) {
   live listed = Server.overview.list()
 
   if @listed is some(listed) {
+    ids = listed.map(it => CountId {
+      month: it.month,
+      serial: it.serial,
+      former_months: it.former_months,
+    })
     for draft in formless key draft.id {
-      if listed.any(
-        it => CountId { month: it.month, serial: it.serial, former_months: it.former_months }.owns(
-          draft
-        )
-      ) {
-        continue
-      }
+      if ids.any(count => count.owns(draft)) { continue }
       <LeftOut draft={draft} why="A count was discarded, so what you typed on it wasn't saved."/>
     }
   }
