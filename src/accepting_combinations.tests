@@ -2,13 +2,11 @@
 import calls { Seen }
 import tasks
 import test_tabs { css }
-import server/scenarios { becomes_true, wait }
-import ./account { signed_in }
+import server/scenarios { becomes_true }
 import ./decisions
 import ./helpers { Works, busy_works, history_of, march }
 import ./main { play }
 import ./people { invited }
-import ./recipes
 import ./reviews { Part }
 
 with scenarios
@@ -19,11 +17,6 @@ const all_three: List<Text> = ["2 Blue", "1 Celadon", "2 Clear"]
 
 fn accepted(works: Works) -> List<Text> {
   works.review().accepted.map(it => "{it.batches} {it.name}")
-}
-
-fn change_blue_and_back(works: Works) {
-  works.edit_recipe("Blue", details => { details.ingredients[2].weight = 0.3 })
-  works.edit_recipe("Blue", details => { details.ingredients[2].weight = 0.2 })
 }
 
 test "one press accepts each recipe as a batch of its own, which can be taken back alone"
@@ -82,7 +75,7 @@ test "a screen that has missed a recipe's change accepts nothing, and a fresh on
     max = invited("max", :manager).0.open_tab(address)
     max.set_network(:late_request(2s))
     max.click("Accept the combination")
-    change_blue_and_back(works)
+    works.change_blue_and_back()
     expect becomes_true(
       10s,
       () => max.has_text(css("body"), "Someone has changed this since you saw it."),
@@ -121,15 +114,15 @@ type Change = marked_again | renamed | recolored | removed | moved_on
 test "a combination is refused after any change to one of its recipes, or another decision" {
   play(() => {
     works = busy_works()
-    change_blue_and_back(works)
+    works.change_blue_and_back()
     (accepting, change) = (works.accepting_combination(), each(Change.all))
     match change {
-      :marked_again => change_blue_and_back(works)
+      :marked_again => works.change_blue_and_back()
       :renamed => works.edit_recipe("Clear", details => { details.name = "Gloss" })
       :recolored => works.edit_recipe("Clear", details => { details.color = :rust })
-      :removed => works.mia.send(Server.recipes.remove(Seen.of(works.recipe("Clear"))))
+      :removed => works.remove_recipe("Clear")
       :moved_on => {
-        works.mia.send(Server.decisions.send_back(works.turn(), "Weigh it again."))
+        works.send_back()
         works.hand_in(march)
       }
     }
@@ -184,7 +177,7 @@ test "whoever handed the count in sees its combination once promoted, but can't 
     works = busy_works()
     accepting = works.accepting_combination()
     expect works.sam.send(accepting) fails e and e.message == "Only a manager can review a count."
-    signed_in("admin").send(Server.people.set_role(works.sam_id, :manager))
+    works.promote_sam()
     expect works.sam.send(accepting) fails e and e.message.contains("You handed this count in")
     tab = works.sam.open_tab(address)
     expect tab.is_visible("Explains 65.4 kg") and tab.count(css(".combination button")) == 0

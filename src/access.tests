@@ -57,7 +57,7 @@ test "a storekeeper can't tell what the recipes are, or that a batch was accepte
     })
 
     pry(works)
-    works.mia.send(Server.decisions.close(works.turn(), ""))
+    works.close()
     pry(works)
   })
 }
@@ -70,17 +70,17 @@ test "a storekeeper can't tell that a batch was taken back, or that a returned c
     _ = worlds.secretly(owner: works.mia, outsiders: [copy works.sam, anonymous()], () => {
       works.mia.send(works.accepting("Celadon", 2))
       works.mia.send(works.accepting("Blue", 1))
-      works.mia.post_call(Server.decisions.undo(works.turn(), works.review().accepted[1].id))
+      works.mia.post_call(works.taking_back(1))
     })
 
     // Prying into a returned count hands it in again. The scene ends on a returned one, so that
     // two_worlds makes its own calls there too.
     pry(works)
-    works.mia.send(Server.decisions.send_back(works.turn(), "Weigh it again."))
+    works.send_back()
     pry(works)
     expect works.sheet(march).status is :in_review
     pry(works)
-    works.mia.send(works.returning(["Clay", "Silica"]))
+    works.send_back(["Clay", "Silica"])
   })
 }
 
@@ -228,15 +228,14 @@ fn go_through_a_count(works: Works, name: Str, month: Month) {
   (frit, stain) = ("{name} frit", "{name} stain")
   for powder in [copy frit, copy stain] { works.add_powder(powder, 0.5) }
   works.add_recipe(name, [(frit, 4), (stain, 4)])
-  _ = works.sam.send(Server.counts.start(month))
+  works.start(month)
   for row in works.sheet(month).rows {
     works.enter(month, row.name, :book, 20)
     works.enter(month, row.name, :counted, 10)
   }
 
   works.hand_in(month)
-  ticked = Set.of([works.powder(frit).id])
-  works.mia.send(Server.decisions.send_back(works.turn(month), "Weigh it again.", ticked))
+  works.send_back([frit], month)
   works.sam.send(works.confirming(frit, month))
   works.hand_in(month)
   works.mia.send(works.setting_aside(name, month))
@@ -245,17 +244,11 @@ fn go_through_a_count(works: Works, name: Str, month: Month) {
   works.add_recipe(frit, [(frit, 6)])
   works.add_recipe(stain, [(stain, 6)])
   works.mia.send(works.accepting_combination(month))
-  works.mia.send(Server.decisions.undo(works.turn(month), works.review(month).accepted[0].id))
+  works.mia.send(works.taking_back(0, month))
   works.move(month, february)
   works.move(february, month)
-  works.mia.send(Server.decisions.close(works.turn(month), ""))
+  works.close(month)
 
   // The test needs both of its counts to have the same number of rows.
-  for recipe in works.mia.send(Server.recipes.list()) {
-    works.mia.send(Server.recipes.remove(Seen.of(recipe)))
-  }
-
-  for powder in works.mia.send(Server.powders.list()) {
-    works.mia.send(Server.powders.remove(Seen.of(powder)))
-  }
+  works.remove_recipes_and_powders()
 }

@@ -1,9 +1,9 @@
 // Taking a batch back, returning a count, and closing one.
 import calls { ExportCall, Seen }
 import tasks
-import server/scenarios { kill, start }
+import server/scenarios
 import ./account { signed_in }
-import ./helpers { Works, february, march, works_in_review }
+import ./helpers { Works, february, march, restart_server, works_in_review }
 import ./main { play }
 import ./decisions
 import ./counts
@@ -18,9 +18,9 @@ fn every_decision(works: Works) -> List<ExportCall<()>> {
   works.mia.send(works.accepting("Celadon", 1))
   [
     works.accepting("Blue", 1),
-    Server.decisions.undo(works.turn(), works.review().accepted[0].id),
-    Server.decisions.close(works.turn(), ""),
-    Server.decisions.send_back(works.turn(), "Weigh it again."),
+    works.taking_back(0),
+    works.closing(),
+    works.returning(),
   ]
 }
 
@@ -45,10 +45,9 @@ test "a returned count loses its batches, and is judged afresh on its new weight
     expect works.mia.send(Server.decisions.send_back(old_turn, " ")) fails e
       and e.message == "Tell the storekeepers what to check."
     works.mia.send(Server.decisions.send_back(old_turn, "Look for the clay."))
-    expect works.mia.send(Server.decisions.close(works.turn(), "")) fails e
+    expect works.close() fails e
       and e.message == "This count has been returned to the storekeepers."
-    expect works.sam.send(Server.counts.discard(Seen.of(works.sheet(march)))) fails e
-      and e.message.contains("can't be discarded")
+    expect works.discard(march) fails e and e.message.contains("can't be discarded")
 
     works.enter(march, "Clay", :counted, 90)
     works.hand_in(march)
@@ -62,9 +61,8 @@ test "a closed count is final, and no earlier month can follow it" {
   play(() => {
     works = works_in_review()
     decisions = every_decision(works)
-    works.mia.send(Server.decisions.close(works.turn(), ""))
-    kill()
-    start([])
+    works.close()
+    restart_server()
     for decision in decisions {
       expect works.mia.send(decision) fails e and e.message == "This count has already been closed."
     }
@@ -95,7 +93,7 @@ test "a storekeeper decides nothing, and once promoted can only return their own
       expect works.sam.send(decision) fails e and e.message == "Only a manager can review a count."
     }
 
-    signed_in("admin").send(Server.people.set_role(works.sam_id, :manager))
+    works.promote_sam()
     for decision in decisions[..3] {
       expect works.sam.send(decision) fails e and e.message.contains("You handed this count in")
     }
@@ -107,8 +105,8 @@ test "a storekeeper decides nothing, and once promoted can only return their own
 test "whoever handed a count in still can't settle it once someone else has handed it in again" {
   play(() => {
     works = works_in_review()
-    signed_in("admin").send(Server.people.set_role(works.sam_id, :manager))
-    works.sam.send(Server.decisions.send_back(works.turn(), "Hand this in for me."))
+    works.promote_sam()
+    works.sam.send(works.returning())
     invited("sue").0.send(Server.weighing.hand_in(Seen.of(works.sheet(march)), ""))
 
     decisions = every_decision(works)

@@ -1,7 +1,7 @@
 // The best combination, as a manager sees it. helpers.tests has the recipes and the busy count.
 import test_tabs { BrowserTab, css }
 import server/scenarios
-import ./helpers { busy, busy_works, march, open_works }
+import ./helpers { busy, busy_works, open_works }
 import ./main { play }
 
 with scenarios, test_tabs

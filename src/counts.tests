@@ -31,7 +31,7 @@ test "only a storekeeper starts a count or discards it" {
   play(() => {
     works = open_works()
     expect works.mia.send(Server.counts.start(march)) fails e and e.kind is :forbidden
-    _ = works.sam.send(Server.counts.start(march))
+    works.start(march)
     expect anonymous().send(Server.counts.sheet(march)) fails e and e.kind is :signed_out
 
     outdated = Server.counts.discard(Seen.of(works.sheet(march)))

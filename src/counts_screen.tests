@@ -1,4 +1,3 @@
-import calls { Seen }
 import test_tabs { css, open_blank_tab }
 import time
 import server/scenarios { wait }
@@ -6,9 +5,6 @@ import ./account { sign_in_by_form, signed_in }
 import ./helpers { Works, february, march, open_works, rows_of }
 import ./main { play }
 import ./people { invited }
-import ./decisions
-import ./powders
-import ./recipes
 import ./saved_count { Month }
 
 with scenarios, test_tabs
@@ -98,7 +94,7 @@ test "a store whose powders have all been removed says that it's waiting for som
   play(() => {
     works = open_works()
     count_and_close(works, february)
-    remove_everything(works)
+    works.remove_recipes_and_powders()
     expect works.sam.open_tab("/").texts(css(".banner"))
       == ["There's nothing to count until a manager adds the powders."]
   })
@@ -110,7 +106,7 @@ test "between counts, the first screen gives the real reason that none can be st
     works = open_works()
     (counted, has_powders) = (each(february, march), each(true, false))
     count_and_close(works, counted)
-    if not has_powders { remove_everything(works) }
+    if not has_powders { works.remove_recipes_and_powders() }
 
     (sam, mia) = (works.sam.open_tab("/"), works.mia.open_tab("/"))
     expect sam.is_visible("Start the count") == (has_powders and counted != march)
@@ -124,15 +120,5 @@ test "between counts, the first screen gives the real reason that none can be st
 fn count_and_close(works: Works, month: Month) {
   works.weigh_everything(month)
   works.hand_in(month)
-  works.mia.send(Server.decisions.close(works.turn(month), ""))
-}
-
-fn remove_everything(works: Works) {
-  for recipe in works.mia.send(Server.recipes.list()) {
-    works.mia.send(Server.recipes.remove(Seen.of(recipe)))
-  }
-
-  for powder in works.mia.send(Server.powders.list()) {
-    works.mia.send(Server.powders.remove(Seen.of(powder)))
-  }
+  works.close(month)
 }

@@ -105,7 +105,7 @@ test "a storekeeper can't accept a batch, and can't on their own count once prom
     (accepting, why) = (works.accepting("Celadon", 2), "Only a manager can review a count.")
     expect works.sam.send(Server.reviews.get(march)) fails e and e.message == why
     expect works.sam.send(accepting) fails e and e.message == why
-    signed_in("admin").send(Server.people.set_role(works.sam_id, :manager))
+    works.promote_sam()
     expect works.sam.send(accepting) fails e and e.message.contains("You handed this count in")
   })
 }

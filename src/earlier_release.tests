@@ -7,13 +7,10 @@ import server/saved_state
 import server/scenarios { becomes_true }
 import server/store
 import ./findings { Findings }
-import ./helpers { Works, hire_staff, january }
+import ./helpers { Works, december, hire_staff, january, november }
 import ./main { play_after }
 import ./saved_count { Count, Entry, Event, Month }
 import ./state { CountIndexes, Powder, Recipe, UserName }
-import ./counts
-import ./decisions
-import ./powders
 import ./weighing
 
 with scenarios, test_tabs
@@ -58,7 +55,6 @@ fn filled_in() -> Count {
   Count { entries: Map.of(["clay", "tin"], id => (Text(id), Entry { book: 2000, counted: 1999 })) }
 }
 
-const december = Month { year: 2026, month: 12 }
 const field = "Clay, counted weight"
 const left_out = "This count was handed in without what you typed."
 const quoted = "Clay, counted weight: “19x”"
@@ -98,7 +94,7 @@ test "a weight that was mistyped before counts were numbered follows its count t
       tab.visit("/counts/2026-12")
       expect notices(tab) == [left_out, quoted]
 
-      works.mia.send(Server.decisions.send_back(works.turn(december), "Weigh the clay again."))
+      works.send_back(month: december)
       expect becomes_true(15s, () => tab.is_visible("Returned"))
       expect tab.screen().contains("19x") and is_held_up(tab)
       if each(false, true) {
@@ -115,13 +111,7 @@ test "a weight that was mistyped before counts were numbered follows its count t
   )
 }
 
-const november = Month { year: 2026, month: 11 }
-
 type Typed = under_early_release | before_moving | after_first_move
-
-fn send_back(works: Works, month: Month) {
-  works.mia.send(Server.decisions.send_back(works.turn(month), "Weigh the clay again."))
-}
 
 fn mistype(works: Works, month: Month) {
   tab = works.sam.open_tab("/counts/{month}")
@@ -154,7 +144,7 @@ test "whenever it was typed and wherever its count goes, an unsaved weight stays
         works.move(month, to)
         month = to
         if typed is :after_first_move and at == 0 {
-          send_back(works, month)
+          works.send_back(month: month)
           mistype(works, month)
           works.hand_in(month)
         }
@@ -162,17 +152,15 @@ test "whenever it was typed and wherever its count goes, an unsaved weight stays
 
       tab = works.sam.open_tab("/counts/{month}")
       expect notices(tab) == [left_out, quoted]
-      send_back(works, month)
+      works.send_back(month: month)
       tab.reload()
       expect is_held_up(tab)
 
       works.hand_in(month)
       works.close(month)
       next = month.plus_months(1) else panic("there's a next month")
-      _ = works.sam.send(Server.counts.start(next))
-      for name in ["Clay", "Tin"] {
-        for column in weighing.Column.all { works.enter(next, name, column, 5) }
-      }
+      works.start(next)
+      for name in ["Clay", "Tin"] { works.enter_both(next, name, 5) }
 
       tab.visit("/counts/{next}")
       expect tab.value(field) == "5.000" and notices(tab).is_empty() and not is_held_up(tab)
@@ -210,8 +198,8 @@ test "a weight is said not to be saved if its unnumbered count is discarded" {
       works = hire_staff()
       tab = works.sam.open_tab("/counts/2027-01")
       mistype_as_before(tab)
-      works.sam.send(Server.counts.discard(Seen.of(works.sheet(january))))
-      _ = works.sam.send(Server.counts.start(january))
+      works.discard(january)
+      works.start(january)
       tab.reload()
       expect notices(tab)
         == ["A count was discarded, so what you typed on it wasn't saved.", quoted]
@@ -235,10 +223,9 @@ test "a count that was already returned keeps its powders, and one that has gone
     _ => save_january(already_returned()),
     () => {
       works = hire_staff()
-      expect works.mia.send(Server.powders.remove(Seen.of(works.powder("Tin")))) fails e
-        and e.message.contains("has been handed in")
+      expect works.remove_powder("Tin") fails e and e.message.contains("has been handed in")
       works.add_powder("Zircon", 0.1)
-      works.mia.send(Server.powders.remove(Seen.of(works.powder("Zircon"))))
+      works.remove_powder("Zircon")
 
       doubt = weighing.Doubt {
         month: january,
@@ -252,9 +239,7 @@ test "a count that was already returned keeps its powders, and one that has gone
         and e.message == "That powder has been removed."
       works.add_powder("Talc", 0.1)
       expect works.to_weigh_again(january).is_empty()
-      for name in ["Talc", "Tin"] {
-        for column in weighing.Column.all { works.enter(january, name, column, 5) }
-      }
+      for name in ["Talc", "Tin"] { works.enter_both(january, name, 5) }
 
       works.hand_in(january)
     },

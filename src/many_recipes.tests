@@ -1,5 +1,5 @@
 // A review with more combinations than can be tried.
-import calls { Seen }
+import calls
 import random
 import test_tabs { css }
 import server/scenarios { becomes_true }
@@ -16,10 +16,7 @@ with scenarios
 // Each recipe has from 1 to 10 kg of silica and of feldspar, and 1,000 kg of each is missing.
 fn works_with(recipes_in_all: Int) -> Works {
   works = open_works()
-  for recipe in works.mia.send(Server.recipes.list()) {
-    works.mia.send(Server.recipes.remove(Seen.of(recipe)))
-  }
-
+  works.remove_recipes()
   (silica, feldspar) = (works.powder("Silica").id, works.powder("Feldspar").id)
   var rng = random.new(8)
   for n in 0..recipes_in_all {

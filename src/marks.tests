@@ -1,16 +1,13 @@
 // The mark on a recipe that was changed during a count, and on its batches.
 import calls { Seen }
 import test_tabs { css }
-import server/scenarios { kill, start }
+import server/scenarios
 import ./account { signed_in }
-import ./helpers { Works, february, march, open_works, works_in_review }
+import ./helpers { Works, february, march, open_works, restart_server, works_in_review }
 import ./main { play }
 import ./people { invited }
 import ./saved_count { Month }
-import ./counts
-import ./decisions
 import ./overview
-import ./powders
 import ./recipes
 import ./sample
 import ./weighing
@@ -47,9 +44,8 @@ test "a recipe that's written to fit is marked, and its batch stays marked for g
     expect mia.count(css(".changed")) == 1
     mia.click("Accept Test Blue")
     works.close()
-    works.mia.send(Server.recipes.remove(Seen.of(works.recipe("Test Blue"))))
-    kill()
-    start([])
+    works.remove_recipe("Test Blue")
+    restart_server()
 
     max = invited("max", :manager).0.open_tab("/counts/2027-03")
     expect max.texts(css(".accepted :is(strong, .changed)")) == ["1 batch of Test Blue", mark]
@@ -64,8 +60,7 @@ test "changing a recipe back doesn't clear its mark, which lasts for that count 
   play(() => {
     works = open_works()
     works.weigh_everything(february)
-    works.edit_recipe("Blue", details => { details.ingredients[2].weight = 0.3 })
-    works.edit_recipe("Blue", details => { details.ingredients[2].weight = 0.2 })
+    works.change_blue_and_back()
     works.edit_recipe("Celadon", details => { details.name = "Jade" })
     works.hand_in(february)
     expect marked(works, february) == ["Blue"]
@@ -109,8 +104,7 @@ test "a batch isn't accepted from a screen that has missed its mark" {
   play(() => {
     works = works_in_review()
     accepting = works.accepting("Blue", 1)
-    works.edit_recipe("Blue", details => { details.ingredients[2].weight = 0.3 })
-    works.edit_recipe("Blue", details => { details.ingredients[2].weight = 0.2 })
+    works.change_blue_and_back()
     expect works.mia.send(accepting) fails e and e.code == "changed_elsewhere"
   })
 }
@@ -120,8 +114,8 @@ test "a marked batch stays marked in the history when it's taken back, or its co
     works = works_in_review()
     works.add_recipe("Slip", [("Clay", 2)])
     for batches in [1, 2] { works.mia.send(works.accepting("Slip", batches)) }
-    works.mia.send(Server.decisions.undo(works.turn(), works.review().accepted[0].id))
-    works.mia.send(Server.decisions.send_back(works.turn(), "Weigh it again."))
+    works.mia.send(works.taking_back(0))
+    works.send_back()
     works.hand_in(march)
     expect marked(works) == ["Slip"]
     expect marked_lines(works)
@@ -134,7 +128,7 @@ test "a change during a count that was discarded doesn't mark the next" {
     works = open_works()
     works.weigh_everything(march)
     works.add_recipe("Slip", [("Clay", 2)])
-    works.sam.send(Server.counts.discard(Seen.of(works.sheet(march))))
+    works.discard(march)
     works.weigh_everything(march)
     works.hand_in(march)
     expect marked(works).is_empty()
@@ -146,8 +140,8 @@ test "the sample's recipes are marked if they're loaded during a count" {
     (sam, sam_id) = invited("sam")
     works = Works { mia: signed_in("admin"), sam, sam_id }
     works.add_powder("Grog", 1)
-    _ = works.sam.send(Server.counts.start(march))
-    works.mia.send(Server.powders.remove(Seen.of(works.powder("Grog"))))
+    works.start(march)
+    works.remove_powder("Grog")
     works.mia.send(Server.sample.load())
     weights = works.sheet(march).rows
       .map(row => weighing.Pasted { powder_id: row.powder_id, book: 50, counted: 0 })

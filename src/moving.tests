@@ -1,8 +1,11 @@
 // Moving a count to another month.
 import tasks
-import server/scenarios { kill, start }
+import server/scenarios
 import ./account { signed_in }
-import ./helpers { Works, february, history_of, january, march, open_works, works_in_review }
+import ./helpers {
+  Works, december, february, history_of, january, march, open_works, restart_server,
+  works_in_review,
+}
 import ./main { play }
 import ./people { invited }
 import ./reviews { Review }
@@ -30,7 +33,7 @@ test "a count only moves to another month that has begun, and is later than ever
     works = works_after_january()
     expect works.mia.send(Server.decisions.destinations(march)) == [february]
     for (to, why) in [
-      (Month { year: 2026, month: 12 }, "A later month has already been counted."),
+      (december, "A later month has already been counted."),
       (january, "That month has already been counted."),
       (march, "This count is already for that month."),
       (Month { year: 2027, month: 4 }, "That month hasn't begun yet."),
@@ -39,8 +42,7 @@ test "a count only moves to another month that has begun, and is later than ever
       expect works.move(march, to) fails e and e.message == why
     }
 
-    expect works.sam.send(Server.decisions.move(works.turn(), february)) fails e
-      and e.kind is :forbidden
+    expect works.sam.send(works.moving(march, february)) fails e and e.kind is :forbidden
     expect history_of(works.mia).size == 2
   })
 }
@@ -50,12 +52,11 @@ test "a moved count keeps everything but its month, which can then be counted ag
     works = works_after_january()
     works.add_recipe("Wash", [("Cobalt", 0.1)])
     works.mia.send(works.accepting("Wash", 1))
-    works.mia.send(Server.decisions.undo(works.turn(), works.review().accepted[0].id))
+    works.mia.send(works.taking_back(0))
     works.mia.send(works.accepting("Celadon", 2))
     (sheet, review, history) = (works.sheet(march), works.review(), history_of(works.mia))
     works.move(march, february)
-    kill()
-    start([])
+    restart_server()
 
     line = "mia moved it from March 2027 to February 2027"
     moved = works.review(february)
@@ -80,7 +81,7 @@ test "a count that the storekeepers have can't be moved" {
     works.weigh_everything(march)
     expect works.move(march, february) fails e and e.message.contains("hasn't been handed in")
     works.hand_in(march)
-    works.mia.send(Server.decisions.send_back(works.turn(), "Weigh it again."))
+    works.send_back()
     expect works.move(march, february) fails e and e.message.contains("has been returned")
   })
 }
@@ -88,12 +89,9 @@ test "a count that the storekeepers have can't be moved" {
 test "whoever handed a count in may move it once promoted, and still can't settle it" {
   play(() => {
     works = works_in_review()
-    signed_in("admin").send(Server.people.set_role(works.sam_id, :manager))
-    expect works.sam.send(Server.decisions.move(works.turn(), february)) == february
-    for call in [
-      works.accepting("Celadon", 2, february),
-      Server.decisions.close(works.turn(february), ""),
-    ] {
+    works.promote_sam()
+    expect works.sam.send(works.moving(march, february)) == february
+    for call in [works.accepting("Celadon", 2, february), works.closing(february)] {
       expect works.sam.send(call) fails e and e.message.contains("You handed this count in")
     }
   })
@@ -130,8 +128,8 @@ test "of two moves and a batch at once, exactly one stands" {
   play(() => {
     works = works_in_review()
     racing = [
-      works.mia.new_call(Server.decisions.move(works.turn(), february)),
-      signed_in("admin").new_call(Server.decisions.move(works.turn(), january)),
+      works.mia.new_call(works.moving(march, february)),
+      signed_in("admin").new_call(works.moving(march, january)),
       works.mia.new_call(works.accepting("Celadon", 2)),
     ]
     simulate(only: [], () => {
@@ -149,10 +147,8 @@ test "a count is moved once, with its batches, even if the server crashes or its
   play(() => {
     works = works_in_review()
     works.mia.send(works.accepting("Celadon", 2))
-    (mia, moving) = (
-      works.mia.with_header("idempotency-key", "first"),
-      Server.decisions.move(works.turn(), february),
-    )
+    (mia, moving) =
+      (works.mia.with_header("idempotency-key", "first"), works.moving(march, february))
     _ = simulate(() => mia.post_call(moving))
     expect mia.send(moving) == february
     expect works.review(february).accepted.size == 1 and history_of(works.mia, february).size == 4

@@ -1,13 +1,13 @@
 // Setting a recipe aside as "Not mixed". helpers.tests has the recipes and the busy count.
 import calls { Seen }
 import tasks
-import server/scenarios { kill, start }
-import ./account { signed_in }
+import server/scenarios
 import ./decisions
-import ./helpers { Works, busy, busy_works, february, history_of, march, open_works }
+import ./helpers {
+  Works, busy, busy_works, february, history_of, march, open_works, restart_server,
+}
 import ./main { play }
 import ./people { invited }
-import ./recipes
 import ./saved_count { Month }
 
 with scenarios
@@ -40,7 +40,7 @@ test "a recipe with an accepted batch can't be set aside until that's taken back
     works.mia.send(works.accepting("Celadon", 1))
     expect works.mia.send(works.setting_aside("Celadon")) fails e
       and e.message == "Celadon has an accepted batch. Take that back first."
-    works.mia.send(Server.decisions.undo(works.turn(), works.review().accepted[0].id))
+    works.mia.send(works.taking_back(0))
     works.mia.send(works.setting_aside("Celadon"))
     expect works.mia.send(works.setting_aside("Celadon")) fails e
       and e.message == "Celadon has already been set aside."
@@ -69,11 +69,10 @@ test "a recipe stays aside through a return, a move and a restart, but not into 
   play(() => {
     works = busy_works()
     works.mia.send(works.setting_aside("Blue"))
-    works.mia.send(Server.decisions.send_back(works.turn(), "Weigh it again."))
+    works.send_back()
     works.hand_in(march)
     works.move(march, february)
-    kill()
-    start([])
+    restart_server()
     expect listed(works, february) == ["Blue"]
     expect works.combined(february) == "1 Celadon, 3 Clear: 55 kg"
 
@@ -105,7 +104,7 @@ test "a recipe stays aside when it's edited, and is still named when it's remove
     })
 
     expect works.suggested() == ["4 Clear: 40 kg", "1 Celadon: 25 kg"]
-    works.mia.send(Server.recipes.remove(Seen.of(works.recipe("Azure"))))
+    works.remove_recipe("Azure")
     expect listed(works) == ["Blue"]
     works.mia.send(works.putting_back("Blue"))
     expect history_of(works.mia)[2..] == ["mia set Blue aside as not mixed", "mia put Blue back"]
@@ -150,7 +149,7 @@ test "whoever handed the count in can't set a recipe aside or put one back, even
     works.mia.send(works.setting_aside("Blue"))
     call = each(works.setting_aside("Clear"), works.putting_back("Blue"))
     expect works.sam.send(call) fails e and e.message == "Only a manager can review a count."
-    signed_in("admin").send(Server.people.set_role(works.sam_id, :manager))
+    works.promote_sam()
     expect works.sam.send(call) fails e and e.message.contains("You handed this count in")
   })
 }

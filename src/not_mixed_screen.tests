@@ -1,12 +1,9 @@
 // "Not mixed" on a manager's review. helpers.tests has the recipes and the busy count.
-import calls { Seen }
 import test_tabs { css }
 import server/scenarios
-import ./account { signed_in }
 import ./helpers { busy, busy_works, open_works }
 import ./main { play }
 import ./people { invited }
-import ./recipes
 
 with scenarios, test_tabs
 
@@ -75,7 +72,7 @@ test "every manager sees the list, with what became of each recipe, and still on
     works = busy_works()
     for name in ["Clear", "Blue", "Celadon"] { works.mia.send(works.setting_aside(name)) }
     works.edit_recipe("Blue", details => { details.name = "Azure" })
-    works.mia.send(Server.recipes.remove(Seen.of(works.recipe("Clear"))))
+    works.remove_recipe("Clear")
     max = invited("max", :manager).0
     open = max.open_tab(address)
     expect open.texts(css(".set-aside :is(strong, small)")) == [
@@ -98,7 +95,7 @@ test "whoever handed the count in sees the list once promoted, but has no button
   play(() => {
     works = busy_works()
     works.mia.send(works.setting_aside("Blue"))
-    signed_in("admin").send(Server.people.set_role(works.sam_id, :manager))
+    works.promote_sam()
     tab = works.sam.open_tab(address)
     expect tab.texts(css(".set-aside strong")) == ["Blue"] and tab.is_visible("Explains 55 kg")
     expect tab.count(css(":is(.set-aside, .combination, article) button")) == 0

@@ -1,9 +1,8 @@
 import test_tabs { css }
 import server/scenarios
-import ./helpers { february, march, open_works, rows_of, works_in_review }
+import ./helpers { february, january, march, open_works, rows_of, works_in_review }
 import ./main { play }
 import ./saved_count { Month }
-import ./decisions
 
 with scenarios
 
@@ -11,7 +10,7 @@ test "a manager sees the batches and losses of the closed counts, added up" with
   play(() => {
     works = open_works()
     months: [(Month, List<(Text, Int)>)] = [
-      (Month { year: 2027, month: 1 }, [("Celadon", 2)]),
+      (january, [("Celadon", 2)]),
       (february, [("Blue", 1), ("Celadon", 1)]),
       (march, [("Clear", 3)]),
     ]
@@ -19,9 +18,7 @@ test "a manager sees the batches and losses of the closed counts, added up" with
       works.weigh_everything(month)
       works.hand_in(month)
       for (name, count) in batches { works.mia.send(works.accepting(name, count, month)) }
-      if month != march {
-        works.mia.send(Server.decisions.close(works.turn(month), ""))
-      }
+      if month != march { works.close(month) }
     }
 
     tab = works.mia.open_tab("/")
@@ -51,7 +48,7 @@ test "only the last twelve counts are added up" {
       if month == march { works.enter(month, "Feldspar", :counted, 370.3) }
       works.enter(month, "Cobalt", :counted, 1.99)
       works.hand_in(month)
-      works.mia.send(Server.decisions.close(works.turn(month), ""))
+      works.close(month)
     }
 
     expect works.mia.send(Server.patterns.recent()).lost[0].weight == 345.4  // 11 × 28.7 + 29.7

@@ -26,7 +26,7 @@ test "a powder can't be removed while a recipe uses it" {
     removal = Server.powders.remove(Seen.of(works.powder("Cobalt")))
     expect works.mia.send(removal) fails e
       and e.message == "Blue uses this powder. Change that recipe first."
-    works.mia.send(Server.recipes.remove(Seen.of(works.recipe("Blue"))))
+    works.remove_recipe("Blue")
     works.mia.send(removal)
   })
 }

@@ -5,26 +5,20 @@ import server/scenarios { becomes_true, wait }
 import ./helpers { Works, history_of, march, open_works }
 import ./main { play }
 import ./people { invited }
-import ./state { Name }
-import ./counts
 import ./powders
 
 with scenarios, test_tabs
 
 const address = "/counts/2027-03"
 
-fn rename(works: Works, name: Str, new_name: Name) {
-  works.edit_powder(name, details => { details.name = new_name })
-}
-
 // March has been started, and Silica and Cobalt have then swapped names.
 fn swapped_works() -> Works {
   works = open_works()
-  _ = works.sam.send(Server.counts.start(march))
+  works.start(march)
   wait(5m)
-  rename(works, "Silica", "Spare")
-  rename(works, "Cobalt", "Silica")
-  rename(works, "Spare", "Cobalt")
+  works.rename_powder("Silica", "Spare")
+  works.rename_powder("Cobalt", "Silica")
+  works.rename_powder("Spare", "Cobalt")
   works
 }
 
@@ -43,7 +37,7 @@ test "everyone sees who swapped two powders' names and when, and the count can s
 
     sam.click("Discard the count")
     sam.click("Discard it")
-    _ = works.sam.send(Server.counts.start(march))
+    works.start(march)
     expect history_of(works.mia) == ["sam started the count"]
   })
 }
@@ -90,10 +84,10 @@ test "new capitals are a rename, but an unchanged powder or a closed count gets 
   play(() => {
     works = open_works()
     works.hand_in_short([8, 2, 0, 0])
-    rename(works, "Cobalt", "COBALT")
-    rename(works, "Clay", "Clay")
+    works.rename_powder("Cobalt", "COBALT")
+    works.rename_powder("Clay", "Clay")
     works.close()
-    rename(works, "Clay", "Ball clay")
+    works.rename_powder("Clay", "Ball clay")
     expect history_of(works.sam)[2..] == ["mia renamed Cobalt to COBALT", "mia closed it"]
   })
 }

@@ -4,28 +4,20 @@ import tasks
 import test_tabs { BrowserTab, css }
 import server/scenarios { becomes_true, wait }
 import ../share/weights { Weight }
-import ./helpers { Works, january, open_works }
+import ./helpers { Works, december, january, open_works }
 import ./main { play }
 import ./people { invited }
-import ./saved_count { Month }
 import ./counts
 import ./weighing
 
 with scenarios, test_tabs
 
-const december = Month { year: 2026, month: 12 }
 const field = "Clay, counted weight"
 
 // January's count is empty, and Sue has it open.
 fn sues_tab(works: Works) -> BrowserTab {
-  start_january(works)
+  works.start(january)
   invited("sue").0.open_tab("/counts/2027-01")
-}
-
-fn start_january(works: Works) { _ = works.sam.send(Server.counts.start(january)) }
-
-fn discard_january(works: Works) {
-  works.sam.send(Server.counts.discard(Seen.of(works.sheet(january))))
 }
 
 fn close_as_december(works: Works) {
@@ -73,7 +65,7 @@ test "a weight that arrives after its count was moved stays off the month's next
     }
 
     close_as_december(works)
-    start_january(works)
+    works.start(january)
     if not is_offline { type_and_leave(tab, "70") }
     tab.set_network(:ok)
     wait(30s)
@@ -93,8 +85,8 @@ test "a weight whose count was discarded is said not to be saved, and the next c
     tab = sues_tab(works)
     tab.set_network(:offline)
     type_and_leave(tab, "70")
-    discard_january(works)
-    start_january(works)
+    works.discard(january)
+    works.start(january)
     tab.set_network(:ok)
     wait(30s)
     expect is_january_empty(works, tab)
@@ -123,11 +115,11 @@ test "a weight that's typed in a short outage is saved afterward, if its count i
 test "the server refuses a weight or a paste for a count that has gone, and says so" {
   play(() => {
     works = open_works()
-    start_january(works)
+    works.start(january)
     sheet = works.sheet(january)
     powder_id = sheet.rows[0].powder_id
-    if each(false, true) { close_as_december(works) } else { discard_january(works) }
-    if each(false, true) { start_january(works) }
+    if each(false, true) { close_as_december(works) } else { works.discard(january) }
+    if each(false, true) { works.start(january) }
 
     why = "That count has been discarded or moved, so what you typed wasn't saved."
     change = Edit.of(none, some(Weight(70)))
@@ -143,7 +135,7 @@ test "the server refuses a weight or a paste for a count that has gone, and says
 test "a weight that races a discard and a new start is never on the new count" {
   play(() => {
     works = open_works()
-    start_january(works)
+    works.start(january)
     (sheet, sue) = (works.sheet(january), invited("sue").0)
     change = Edit.of(none, some(Weight(70)))
     racing = [
@@ -156,7 +148,7 @@ test "a weight that races a discard and a new start is never on the new count" {
     simulate(only: [], () => {
       worked = tasks.map_index(3, i => racing[i].send().status() == 200)
       expect worked[0] != worked[1]
-      if worked[1] and not worked[2] { start_january(works) }
+      if worked[1] and not worked[2] { works.start(january) }
       expect works.sheet(january).rows[0].counted == if worked[0] { some(Weight(70)) } else { none }
     })
   })
@@ -194,15 +186,15 @@ test "however a weight is entered, and whatever becomes of its count, it reaches
       }
     }
 
-    if fate is :moved_and_restarted { close_as_december(works) } else { discard_january(works) }
-    if fate is not :discarded { start_january(works) }
+    if fate is :moved_and_restarted { close_as_december(works) } else { works.discard(january) }
+    if fate is not :discarded { works.start(january) }
     if way is :on_stale_screen { type_and_leave(tab, "70") }
     tab.set_network(:ok)
     wait(30s)
     insist(tab)
 
     expect tab.screen().contains(if way is :pasting { "“Clay;2000;70”" } else { "70" })
-    if fate is :discarded { start_january(works) }
+    if fate is :discarded { works.start(january) }
     tab.reload()
     expect is_january_empty(works, tab)
   })
@@ -213,8 +205,8 @@ test "a weight whose count was discarded has its notice on any screen, until it'
     works = open_works()
     tab = sues_tab(works)
     tab.type(field, "70")
-    discard_january(works)
-    if each(false, true) { _ = works.sam.send(Server.counts.start(december)) }
+    works.discard(january)
+    if each(false, true) { works.start(december) }
     expect becomes_true(15s, () => notices(tab) == [discarded, quoted])
     for address in ["/counts/2027-01", "/counts/2026-12", "/powders", "/"] {
       tab.visit(address)

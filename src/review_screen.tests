@@ -4,12 +4,10 @@ import csv
 import test_tabs { css }
 import server/scenarios { becomes_true, wait }
 import ../share/weights { Kg }
-import ./account { signed_in }
 import ./helpers { busy, march, open_works, rows_of, works_in_review }
 import ./main { play }
 import ./people { invited }
 import ./state { Name }
-import ./decisions
 
 with scenarios, test_tabs
 
@@ -181,7 +179,7 @@ test "losses that changed while the dialog was open take a second press" {
 test "someone who was promoted after handing in is only offered a move or a return" {
   play(() => {
     works = works_in_review()
-    signed_in("admin").send(Server.people.set_role(works.sam_id, :manager))
+    works.promote_sam()
     tab = works.sam.open_tab(address)
     expect tab.texts(css(".banner button, article button"))
       == ["Move to another month", "Return the count"]
@@ -203,7 +201,7 @@ test "a storekeeper's open page is sent nothing when a batch is accepted or a re
     wait(8s)
     expect sam.received_text() == received
 
-    works.mia.send(Server.decisions.close(works.turn(), ""))
+    works.close()
     expect becomes_true(15s, () => sam.is_visible("Closed"))
   })
 }
@@ -219,7 +217,7 @@ test "a closed count's corrections bring the stock book to the counted weights" 
     works = works_in_review()
     works.mia.send(works.accepting("Celadon", 2))
     works.mia.send(works.accepting("Blue", 1))
-    works.mia.send(Server.decisions.close(works.turn(), ""))
+    works.close()
     tab = works.mia.open_tab(address)
     tab.click("Download the corrections")
     expect csv.decode<Correction>(tab.downloads()[0].text(), ',')

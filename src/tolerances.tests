@@ -6,7 +6,6 @@ import server/scenarios
 import ./account { signed_in }
 import ./helpers { february, history_of, march, open_works, works_in_review }
 import ./main { play }
-import ./decisions
 import ./overview
 import ./powders
 
@@ -20,7 +19,7 @@ test "a tolerance that was loosened for a count shows in its history and in the 
     works.enter(march, "Silica", :counted, 1140)
     for row in works.sheet(march).rows[..3] { works.enter(march, row.name, :counted, row.book) }
     works.hand_in(march)
-    works.mia.send(Server.decisions.send_back(works.turn(), "Weigh it again."))
+    works.mia.send(works.returning(reason: "Weigh it again."))
     works.set_tolerance("Silica", 500)
     expect works.sam.open_tab("/counts/2027-03")
       .is_visible("mia returned this count: “Weigh it again.”")
@@ -49,7 +48,7 @@ test "in a review, a new name or tolerance adds a line and changes nothing else"
   play(() => {
     works = works_in_review()
     (review, accepting) = (works.review(), works.accepting("Celadon", 2))
-    works.edit_powder("Cobalt", details => { details.name = "Cobalt oxide" })
+    works.rename_powder("Cobalt", "Cobalt oxide")
     works.set_tolerance("Clay", 0.05)
     expect history_of(works.sam)[2..] == [
       "mia renamed Cobalt to Cobalt oxide",
@@ -76,7 +75,7 @@ test "each change goes to the open count alone, with its time and the powder's n
 
     works.set_tolerance("Kaolin", 0)
     works.set_tolerance("Kaolin", 0.3)
-    works.edit_powder("Kaolin", details => { details.name = "China clay" })
+    works.rename_powder("Kaolin", "China clay")
 
     expect history_of(works.mia, february).size == 3
     expect history_of(works.mia)[1..] == [

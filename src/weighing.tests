@@ -1,6 +1,6 @@
 import tasks
-import server/scenarios { kill, start }
-import ./helpers { march, open_works }
+import server/scenarios
+import ./helpers { march, open_works, restart_server }
 import ./main { play }
 import ./people { invited }
 import ./powders
@@ -36,8 +36,7 @@ test "what was handed in stays as it was, even through a restart" {
     loosening = Edit.of(clay.details, powders.Details { name: "Kaolin", tolerance: 50 })
     _ = works.mia.send(Server.powders.update(clay.id, loosening))
     works.add_powder("Talc", 0.1)
-    kill()
-    start([])
+    restart_server()
     expect works.sheet(march) == sheet
   })
 }
@@ -75,7 +74,7 @@ test "nobody hands in a weight that they haven't seen" {
 test "storekeepers who weigh at once keep their own weights, and don't overwrite each other's" {
   play(() => {
     works = open_works()
-    _ = works.sam.send(Server.counts.start(march))
+    works.start(march)
     keepers = [copy works.sam, invited("sue").0, invited("sid").0]
     ids = ["Clay", "Clay", "Cobalt"].map(name => works.powder(name).id)
     weights: [Weight] = [1, 2, 3]

@@ -1,15 +1,16 @@
 // The powders that a return asks to have weighed again. helpers.tests has the count.
 import calls { Edit, Seen }
 import tasks
-import server/scenarios { kill, start }
+import server/scenarios
 import ../share/weights { Weight }
 import ./account { signed_in }
-import ./helpers { Works, doubtful_works, february, history_of, march, open_works, returned_works }
+import ./helpers {
+  Works, doubtful_works, february, history_of, march, open_works, restart_server, returned_works,
+}
 import ./main { play }
 import ./people { invited }
 import ./weighing { Pasted }
 import ./counts
-import ./powders
 import ./overview
 
 with scenarios
@@ -35,7 +36,7 @@ test "any powder can be ticked, but a reason is still needed" {
     expect works.mia.send(works.returning(["Cobalt"], reason: " ")) fails e
       and e.message == "Tell the storekeepers what to check."
     expect works.sheet(march).status is :in_review
-    works.mia.send(works.returning(["Cobalt"]))
+    works.send_back(["Cobalt"])
     expect works.to_weigh_again() == ["Cobalt"]
     expect history_of(works.sam)[2..] == ["mia returned it, to have Cobalt weighed again"]
   })
@@ -44,7 +45,7 @@ test "any powder can be ticked, but a reason is still needed" {
 test "a return with nothing ticked names no powder, and can be handed in at once" {
   play(() => {
     works = doubtful_works()
-    works.mia.send(works.returning([]))
+    works.send_back()
     expect works.to_weigh_again().is_empty() and history_of(works.sam)[2..] == ["mia returned it"]
     works.hand_in(march)
   })
@@ -54,7 +55,7 @@ test "a powder that was added after the hand-in can't be ticked" {
   play(() => {
     works = doubtful_works()
     works.add_powder("Talc", 0.1)
-    expect works.mia.send(works.returning(["Clay", "Talc"])) fails e
+    expect works.send_back(["Clay", "Talc"]) fails e
       and e.message == "That powder isn't on this count."
     expect works.sheet(march).status is :in_review
   })
@@ -63,18 +64,17 @@ test "a powder that was added after the hand-in can't be ticked" {
 test "the history names the powders as they were handed in, in order whatever their capitals" {
   play(() => {
     works = open_works()
-    works.edit_powder("Silica", details => { details.name = "agate" })
-    _ = works.sam.send(Server.counts.start(march))
+    works.rename_powder("Silica", "agate")
+    works.start(march)
     for row in works.sheet(march).rows {
       works.enter(march, row.name, :book, 5)
       works.enter(march, row.name, :counted, 4)
     }
 
     works.hand_in(march)
-    works.edit_powder("Clay", details => { details.name = "Kaolin" })
-    kill()
-    start([])
-    works.mia.send(works.returning(["Kaolin", "Feldspar", "agate"]))
+    works.rename_powder("Clay", "Kaolin")
+    restart_server()
+    works.send_back(["Kaolin", "Feldspar", "agate"])
     expect history_of(works.sam)[2..] == [
       "mia renamed Clay to Kaolin",
       "mia returned it, to have agate, Clay, and Feldspar weighed again",
@@ -91,8 +91,7 @@ test "a mark stays through a rename, a new tolerance and a restart" {
       details.tolerance = 1
     })
 
-    kill()
-    start([])
+    restart_server()
     expect works.to_weigh_again() == ["Ball clay", "Silica"]
     expect works.mia.send(Server.counts.sheet(march)) == works.sheet(march)
     expect history_of(works.sam)[2] == both_asked
@@ -163,14 +162,13 @@ test "a marked powder can't be removed to clear its mark" {
     works = open_works()
     works.add_powder("Talc", 0.1)
     works.weigh_everything(march)
-    for column in weighing.Column.all { works.enter(march, "Talc", column, 5) }
+    works.enter_both(march, "Talc", 5)
     works.hand_in(march)
-    works.mia.send(works.returning(["Talc"]))
-    for column in weighing.Column.all { works.enter(march, "Talc", column, none) }
+    works.send_back(["Talc"])
+    works.enter_both(march, "Talc", none)
     expect works.hand_in(march) fails e and e.message == "Talc still has to be weighed again."
 
-    expect works.mia.send(Server.powders.remove(Seen.of(works.powder("Talc")))) fails e
-      and e.message.contains("has been handed in")
+    expect works.remove_powder("Talc") fails e and e.message.contains("has been handed in")
     expect works.to_weigh_again() == ["Talc"]
   })
 }
@@ -195,7 +193,7 @@ test "each return starts afresh, and refuses a confirmation that was meant for a
     works.hand_in(march)
     expect sue.send(late) fails e and e.message == "This count has already been handed in."
 
-    works.mia.send(works.returning(["Clay"]))
+    works.send_back(["Clay"])
     expect sue.send(late) fails e and e.code == "changed_elsewhere"
     expect works.to_weigh_again() == ["Clay"]
     expect history_of(sue)[2..]
@@ -212,7 +210,7 @@ test "a confirmation is refused by another count that has since taken its month"
     works.move(march, february)
     works.close(february)
     works.hand_in_short([36, 0.5, -0.201, 0])
-    works.mia.send(works.returning(["Clay"]))
+    works.send_back(["Clay"])
     expect works.sam.send(late) fails e and e.code == "changed_elsewhere"
     expect works.to_weigh_again() == ["Clay"]
   })
@@ -230,7 +228,7 @@ test "a weight that a colleague has since replaced can't be confirmed" {
 test "storekeepers who confirm and weigh at once don't stop each other, or bring a mark back" {
   play(() => {
     works = doubtful_works()
-    works.mia.send(works.returning(["Clay", "Cobalt", "Feldspar", "Silica"]))
+    works.send_back(["Clay", "Cobalt", "Feldspar", "Silica"])
     (sue, sid) = (invited("sue").0, invited("sid").0)
     new_weight = Edit.of(some(Weight(1964)), some(Weight(1990)))
     racing = [

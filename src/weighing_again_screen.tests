@@ -1,7 +1,7 @@
 // Ticking powders for a return, and weighing them again. helpers.tests has the count.
 import test_tabs { BrowserTab, css }
 import server/scenarios { becomes_true, wait }
-import ./helpers { doubtful_works, history_of, march, returned_works, rows_of, works_in_review }
+import ./helpers { doubtful_works, march, returned_works, rows_of, works_in_review }
 import ./main { play }
 import ./people { invited }
 
@@ -103,7 +103,7 @@ test "ticks that were left behind at a reload don't come back for a later return
     tab.type(reason, "Look again.")
     wait(2s)
     tab.reload()
-    works.mia.send(works.returning([]))
+    works.send_back()
     works.hand_in(march)
     if each(false, true) { tab.reload() } else { wait(15s) }
     tab.click("Return the count")
@@ -193,7 +193,7 @@ test "a screen that stopped updating can't confirm a weight for a later return" 
     wait(40s)  // until the request that was already waiting for changes has ended
     for name in ["Clay", "Silica"] { works.sam.send(works.confirming(name)) }
     works.hand_in(march)
-    works.mia.send(works.returning(["Clay"]))
+    works.send_back(["Clay"])
 
     expect marked(sue) == ["Clay", "Silica"]
     sue.click("Same weight for Clay")

@@ -5,8 +5,6 @@ import ./account { sign_in_by_form }
 import ./helpers { march, open_works, rows_of }
 import ./main { play }
 import ./people { invited }
-import ./counts
-import ./decisions
 import ./weighing
 
 with scenarios, test_tabs
@@ -119,7 +117,7 @@ test "a weight that was left out is back in its field if the count is returned" 
     tab.type("Clay, counted weight", "8o")
     works.hand_in(march)
     expect becomes_true(15s, () => not notices(tab).is_empty())
-    works.mia.send(Server.decisions.send_back(works.turn(), "Weigh the clay again."))
+    works.send_back()
     expect becomes_true(15s, () => tab.is_visible("Returned"))
     expect notices(tab).is_empty() and tab.value("Clay, counted weight") == "8o"
   })
@@ -152,7 +150,7 @@ test "on a long count, a mistyped weight is still noticed after scrolling away f
     works.weigh_everything(march)
     for number in 10..70 {
       works.add_powder("Stain {number}", 0.1)
-      for column in weighing.Column.all { works.enter(march, "Stain {number}", column, 5) }
+      works.enter_both(march, "Stain {number}", 5)
     }
 
     tab = works.sam.open_tab("/counts/2027-03")
@@ -384,7 +382,7 @@ test "1.250 from a German spreadsheet isn't taken for a kilogram and a quarter" 
 test "in any language, a weight with no comma is pasted just as it would be typed" {
   play(() => {
     works = open_works()
-    _ = works.sam.send(Server.counts.start(march))
+    works.start(march)
     tab = sams_tab_in(each("en-US", "de", "fr"))
     text = each("1.250", "125.000", " +1.250 ", "0.250", "1250.500", "1.25", "1.2500")
     tab.click("Paste weights")
