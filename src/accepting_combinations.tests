@@ -6,13 +6,12 @@ import server/scenarios { becomes_true }
 import ./decisions
 import ./helpers { Works, busy_works, history_of, march }
 import ./main { play }
+import ./page_helpers { march_address, recipe_warning }
 import ./people { invited }
 import ./reviews { Part }
 
 with scenarios
 
-const address = "/counts/2027-03"
-const mark = "Recipe changed during this count"
 const all_three: List<Text> = ["2 Blue", "1 Celadon", "2 Clear"]
 
 fn accepted(works: Works) -> List<Text> {
@@ -23,7 +22,7 @@ test "one press accepts each recipe as a batch of its own, which can be taken ba
     with test_tabs {
   play(() => {
     works = busy_works()
-    tab = works.mia.open_tab(address)
+    tab = works.mia.open_tab(march_address)
     tab.click("Accept the combination")
     expect tab.texts(css(".history p"))[2..] == [
       "mia accepted 2 batches of Blue",
@@ -72,7 +71,7 @@ test "a screen that has missed a recipe's change accepts nothing, and a fresh on
     with test_tabs {
   play(() => {
     works = busy_works()
-    max = invited("max", :manager).0.open_tab(address)
+    max = invited("max", :manager).0.open_tab(march_address)
     max.set_network(:late_request(2s))
     max.click("Accept the combination")
     works.change_blue_and_back()
@@ -82,14 +81,19 @@ test "a screen that has missed a recipe's change accepts nothing, and a fresh on
     )
     expect accepted(works).is_empty()
 
-    tab = works.mia.open_tab(address)
-    titles: List<Text> = ["2 batches of Blue", mark, "1 batch of Celadon", "2 batches of Clear"]
+    tab = works.mia.open_tab(march_address)
+    titles: List<Text> = [
+      "2 batches of Blue",
+      recipe_warning,
+      "1 batch of Celadon",
+      "2 batches of Clear",
+    ]
     expect tab.texts(css(".combination .parts :is(strong, .changed)")) == titles
     tab.click("Accept the combination")
     expect tab.texts(css(".accepted :is(strong, .changed)")) == titles
     expect tab.texts(css(".history :is(p, .changed)"))[2..] == [
       "mia accepted 2 batches of Blue",
-      mark,
+      recipe_warning,
       "mia accepted 1 batch of Celadon",
       "mia accepted 2 batches of Clear",
     ]
@@ -99,7 +103,7 @@ test "a screen that has missed a recipe's change accepts nothing, and a fresh on
 test "a combination that changed while it was on the screen takes a second press" with test_tabs {
   play(() => {
     works = busy_works()
-    max = invited("max", :manager).0.open_tab(address)
+    max = invited("max", :manager).0.open_tab(march_address)
     works.add_recipe("Tub", [("Silica", 16), ("Feldspar", 4)])
     expect becomes_true(15s, () => max.has_text(css(".combination"), "1 batch of Tub"))
     max.click("Accept the combination")
@@ -179,7 +183,7 @@ test "whoever handed the count in sees its combination once promoted, but can't 
     expect works.sam.send(accepting) fails e and e.message == "Only a manager can review a count."
     works.promote_sam()
     expect works.sam.send(accepting) fails e and e.message.contains("You handed this count in")
-    tab = works.sam.open_tab(address)
+    tab = works.sam.open_tab(march_address)
     expect tab.is_visible("Explains 65.4 kg") and tab.count(css(".combination button")) == 0
   })
 }

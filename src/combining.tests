@@ -3,17 +3,17 @@ import test_tabs { BrowserTab, css }
 import server/scenarios
 import ./helpers { busy, busy_works, open_works }
 import ./main { play }
+import ./page_helpers { march_address }
 
 with scenarios, test_tabs
 
-const address = "/counts/2027-03"
 const shown = ".combination :is(.parts strong, .changed, p, .outside li)"
 
 test "the best combination is shown above the suggestions, which stay as they are" {
   play(() => {
     works = busy_works()
     expect works.suggested() == ["4 Clear: 40 kg", "1 Celadon: 25 kg", "2 Blue: 20.4 kg"]
-    tab = works.mia.open_tab(address)
+    tab = works.mia.open_tab(march_address)
     expect tab.texts(css("h2"))[..2] == ["The best combination", "What might have been mixed"]
     expect tab.texts(css(shown)) == [
       "2 batches of Blue",
@@ -30,7 +30,7 @@ test "the best combination is shown above the suggestions, which stay as they ar
 test "only the best answer is highlighted" {
   play(() => {
     works = busy_works()
-    tab = works.mia.open_tab(address)
+    tab = works.mia.open_tab(march_address)
     expect tab.texts(css("button.primary")) == ["Accept the combination"]
     expect tab.count(css(".best")) == 0
 
@@ -43,7 +43,7 @@ test "only the best answer is highlighted" {
 
 test "the dialog for closing warns of the best answer" {
   play(() => {
-    tab = busy_works().mia.open_tab(address)
+    tab = busy_works().mia.open_tab(march_address)
     tab.click("Accept the rest as losses")
     expect tab.texts(css("dialog .alert")) == ["A combination could still explain 65.4 kg."]
     tab.click("Cancel")
@@ -65,7 +65,8 @@ test "a combination may use all of a tolerance" {
     works = open_works()
     works.hand_in_short([25.2, 28.5, 6.1, 0.2])
     expect works.combined() == "1 Blue, 2 Celadon: 59.7 kg"
-    expect works.mia.open_tab(address).is_visible("No powder would be left outside its tolerance.")
+    expect works.mia.open_tab(march_address)
+      .is_visible("No powder would be left outside its tolerance.")
   })
 }
 
@@ -74,7 +75,7 @@ test "no combination is shown if it would use a gram more" {
     works = open_works()
     works.hand_in_short([25.2, 28.499, 6.1, 0.2])
     expect works.suggested() == ["2 Celadon: 50 kg", "3 Clear: 30 kg", "1 Blue: 10.2 kg"]
-    expect works.mia.open_tab(address).count(css(".combination, .stopped-early")) == 0
+    expect works.mia.open_tab(march_address).count(css(".combination, .stopped-early")) == 0
   })
 }
 
@@ -92,7 +93,7 @@ test "a combination lists each powder that it leaves short or over, by its whole
   play(() => {
     works = open_works()
     works.hand_in_short([18.5, 14.501, 3, -0.011])
-    expect works.mia.open_tab(address).texts(css(shown)) == [
+    expect works.mia.open_tab(march_address).texts(css(shown)) == [
       "1 batch of Celadon",
       "1 batch of Clear",
       "Explains 35 kg",
@@ -117,7 +118,7 @@ test "the page says that the search stopped early, even if it shows no combinati
     works = open_works()
     works.add_recipe("Dust", [("Clay", 0.001)])
     works.hand_in_short([0, 0, 200, 0])
-    tab = works.mia.open_tab(address)
+    tab = works.mia.open_tab(march_address)
     expect tab.has_text(css(".stopped-early"), "There may be a better one")
     expect tab.count(css(".combination")) == 0
   })

@@ -4,22 +4,21 @@ import server/scenarios { wait }
 import ../share/weights { Kg, Weight }
 import ./helpers { Works, march, open_works }
 import ./main { play }
+import ./page_helpers { clay_field, march_address, notices }
 
 with scenarios, test_tabs
-
-const field = "Clay, counted weight"
 
 // Types a weight and presses Enter. Its save is half over when this returns.
 fn begin_saving(tab: BrowserTab, text: Str) {
   tab.set_network(:late_reply(1s))
-  tab.type(field, text)
+  tab.type(clay_field, text)
   tab.press("enter")
   wait(500ms)
 }
 
 fn open_sheet(works: Works) -> BrowserTab {
   works.weigh_everything(march)
-  works.sam.open_tab("/counts/2027-03")
+  works.sam.open_tab(march_address)
 }
 
 fn missed(tab: BrowserTab) -> List<Text> {
@@ -32,7 +31,7 @@ test "a Backspace during a save gets a notice at once, which outlasts the next s
     begin_saving(tab, "45")
     tab.press("backspace")
     notices = missed(tab)
-    expect notices.size == 1 and notices[0].contains(field)
+    expect notices.size == 1 and notices[0].contains(clay_field)
 
     wait(800ms)
     tab.press("6")
@@ -80,10 +79,10 @@ test "any keys during a save do as they would otherwise, or their first edit get
       pressed = [first, second, "7"]
       tab.reload()
       tab.set_clipboard("8")
-      tab.type(field, "455")
+      tab.type(clay_field, "455")
       shown = pressed.map(key => {
         tab.press(key)
-        tab.value(field)
+        tab.value(clay_field)
       })
 
       tab.set_clipboard("8")

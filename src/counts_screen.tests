@@ -2,8 +2,9 @@ import test_tabs { css, open_blank_tab }
 import time
 import server/scenarios { wait }
 import ./account { sign_in_by_form, signed_in }
-import ./helpers { Works, february, march, open_works, rows_of }
+import ./helpers { Works, february, march, open_works }
 import ./main { play }
+import ./page_helpers { march_address, rows_of }
 import ./people { invited }
 import ./saved_count { Month }
 
@@ -13,7 +14,7 @@ test "a new store says what it's waiting for" {
   play(() => {
     tab = invited("sam").0.open_tab("/")
     expect tab.is_visible("There's nothing to count until a manager adds the powders.")
-    tab.visit("/counts/2027-03")
+    tab.visit(march_address)
     expect tab.is_visible("There's no count for that month.")
   })
 }

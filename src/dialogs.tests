@@ -3,6 +3,7 @@ import test_tabs { BrowserTab, css }
 import server/scenarios
 import ./helpers { march, open_works }
 import ./main { play }
+import ./page_helpers { click_beside_dialog }
 
 with scenarios, test_tabs
 
@@ -19,10 +20,7 @@ table Form   | address: Str      | opener: Str                 | field: Str {
 }
 
 fn dismiss(tab: BrowserTab, is_click: Bool) {
-  if not is_click { return tab.press("escape") }
-  tab.point_at(css("dialog[open]"), -50.0, 20.0)
-  tab.pointer_down()
-  tab.pointer_up()
+  if is_click { click_beside_dialog(tab) } else { tab.press("escape") }
 }
 
 test "Escape or a click beside a dialog closes it, but asks first if that would lose typing" {

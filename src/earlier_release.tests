@@ -1,6 +1,6 @@
 // Counts that were left open by an earlier release.
 import calls { Seen }
-import test_tabs { BrowserTab, css }
+import test_tabs { BrowserTab }
 import server/private_rows { Private }
 import server/rules
 import server/saved_state
@@ -9,6 +9,9 @@ import server/store
 import ./findings { Findings }
 import ./helpers { Works, december, hire_staff, january, november }
 import ./main { play_after }
+import ./page_helpers {
+  clay_field, discarded_notice, hand_in_from, is_held_up, left_out_notice, notices, type_and_leave,
+}
 import ./saved_count { Count, Entry, Event, Month }
 import ./state { CountIndexes, Powder, Recipe, UserName }
 import ./weighing
@@ -55,8 +58,6 @@ fn filled_in() -> Count {
   Count { entries: Map.of(["clay", "tin"], id => (Text(id), Entry { book: 2000, counted: 1999 })) }
 }
 
-const field = "Clay, counted weight"
-const left_out = "This count was handed in without what you typed."
 const quoted = "Clay, counted weight: “19x”"
 
 // This is what release d89f04c stored on the device, when "19x" was typed as Clay's counted weight.
@@ -70,16 +71,6 @@ fn mistype_as_before(tab: BrowserTab) {
   tab.reload()
 }
 
-fn notices(tab: BrowserTab) -> List<Text> { tab.texts(css(".left-out.alert :is(strong, p)")) }
-
-fn is_held_up(tab: BrowserTab) -> Bool {
-  tab.click("Hand in the count")
-  is_refused =
-    tab.is_visible("What you typed for Clay hasn't been saved.") and tab.is_disabled("Hand it in")
-  tab.click("Keep counting")
-  is_refused
-}
-
 test "a weight that was mistyped before counts were numbered follows its count through a move" {
   play_after(
     _ => save_january(filled_in()),
@@ -88,24 +79,18 @@ test "a weight that was mistyped before counts were numbered follows its count t
       tab = works.sam.open_tab("/counts/2027-01")
       mistype_as_before(tab)
       works.hand_in(january)
-      expect becomes_true(15s, () => notices(tab) == [left_out, quoted])
+      expect becomes_true(15s, () => notices(tab) == [left_out_notice, quoted])
 
       works.move(january, december)
       tab.visit("/counts/2026-12")
-      expect notices(tab) == [left_out, quoted]
+      expect notices(tab) == [left_out_notice, quoted]
 
       works.send_back(month: december)
       expect becomes_true(15s, () => tab.is_visible("Returned"))
       expect tab.screen().contains("19x") and is_held_up(tab)
-      if each(false, true) {
-        tab.click("Discard")
-      } else {
-        tab.type(field, "19")
-        tab.press("tab")
-      }
+      if each(false, true) { tab.click("Discard") } else { type_and_leave(tab, clay_field, "19") }
 
-      tab.click("Hand in the count")
-      tab.click("Hand it in")
+      hand_in_from(tab)
       expect tab.is_visible("In review") and not tab.screen().contains("19x")
     },
   )
@@ -115,7 +100,7 @@ type Typed = under_early_release | before_moving | after_first_move
 
 fn mistype(works: Works, month: Month) {
   tab = works.sam.open_tab("/counts/{month}")
-  tab.type(field, "19x")
+  tab.type(clay_field, "19x")
   tab.close()
 }
 
@@ -151,7 +136,7 @@ test "whenever it was typed and wherever its count goes, an unsaved weight stays
       }
 
       tab = works.sam.open_tab("/counts/{month}")
-      expect notices(tab) == [left_out, quoted]
+      expect notices(tab) == [left_out_notice, quoted]
       works.send_back(month: month)
       tab.reload()
       expect is_held_up(tab)
@@ -163,12 +148,11 @@ test "whenever it was typed and wherever its count goes, an unsaved weight stays
       for name in ["Clay", "Tin"] { works.enter_both(next, name, 5) }
 
       tab.visit("/counts/{next}")
-      expect tab.value(field) == "5.000" and notices(tab).is_empty() and not is_held_up(tab)
-      tab.type(field, "6")
-      tab.press("tab")
-      tab.type(field, "7x")
+      expect tab.value(clay_field) == "5.000" and notices(tab).is_empty() and not is_held_up(tab)
+      type_and_leave(tab, clay_field, "6")
+      tab.type(clay_field, "7x")
       tab.visit("/counts/{month}")
-      expect notices(tab) == [left_out, quoted]
+      expect notices(tab) == [left_out_notice, quoted]
     },
   )
 }
@@ -180,11 +164,9 @@ test "a weight that was mistyped under an early release can be mended on a count
       works = hire_staff()
       tab = works.sam.open_tab("/counts/2027-01")
       mistype_as_before(tab)
-      tab.type("Clay, book weight", "2001")
-      tab.press("tab")
+      type_and_leave(tab, "Clay, book weight", "2001")
       expect tab.screen().contains("19x") and is_held_up(tab)
-      tab.type(field, "19")
-      tab.press("tab")
+      type_and_leave(tab, clay_field, "19")
       expect not tab.screen().contains("19x") and not is_held_up(tab)
       expect works.sheet(january).rows[0].counted == some(19)
     },
@@ -201,9 +183,8 @@ test "a weight is said not to be saved if its unnumbered count is discarded" {
       works.discard(january)
       works.start(january)
       tab.reload()
-      expect notices(tab)
-        == ["A count was discarded, so what you typed on it wasn't saved.", quoted]
-      expect tab.value(field) == ""
+      expect notices(tab) == [discarded_notice, quoted]
+      expect tab.value(clay_field) == ""
     },
   )
 }

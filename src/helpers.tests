@@ -1,6 +1,6 @@
-// What the scenes share: a small glaze works, and a way to read its tables.
+// What the scenes share: a small glaze works, and the calls that its staff make.
+// page_helpers.tests has those that need a page.
 import calls { Edit, ExportCall, Seen }
-import test_tabs { BrowserTab, css }
 import server/scenarios { TestClient, kill }
 import ../share/weights { Kg, Portion, Weight, kg }
 import ./account { signed_in }
@@ -302,12 +302,4 @@ pub fn Works.move(self, from: Month, to: Month) { _ = @mia.send(@moving(from, to
 
 pub fn history_of(reader: TestClient, month: Month = march) -> List<Text> {
   reader.send(Server.overview.history(month)).map(it => "{it.who} {it.what}")
-}
-
-// Reads a table back from the page, with a bar between the cells that aren't blank.
-pub fn rows_of(tab: BrowserTab, label: Str) -> List<Text> {
-  table = "table[aria-label='{label}']"
-  cells = tab.texts(css("{table} tbody td, {table} tbody th"))
-  cells.chunks(tab.count(css("{table} thead th")))
-    .map(row => row.filter(cell => not cell.is_blank()).join(" | "))
 }

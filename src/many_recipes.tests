@@ -6,6 +6,7 @@ import server/scenarios { becomes_true }
 import ../share/weights { Kg, Portion }
 import ./helpers { Works, open_works }
 import ./main { play }
+import ./page_helpers { march_address }
 import ./recipes { Ingredient }
 import ./reviews { Review }
 import ./state { Name }
@@ -60,7 +61,7 @@ test "a long review says that there may be a better combination, and draws every
   set_time_limit(2m)
   play(() => {
     works = works_with(60)
-    tab = works.mia.open_tab("/counts/2027-03")
+    tab = works.mia.open_tab(march_address)
     expect tab.is_visible("The best combination found")
     expect tab.has_text(css(".stopped-early"), "There may be a better one")
     review = works.review()

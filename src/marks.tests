@@ -5,6 +5,7 @@ import server/scenarios
 import ./account { signed_in }
 import ./helpers { Works, february, march, open_works, restart_server, works_in_review }
 import ./main { play }
+import ./page_helpers { march_address, recipe_warning }
 import ./people { invited }
 import ./saved_count { Month }
 import ./overview
@@ -13,8 +14,6 @@ import ./sample
 import ./weighing
 
 with scenarios
-
-const mark = "Recipe changed during this count"
 
 fn marked(works: Works, month: Month = march) -> List<Text> {
   works.review(month).glazes.values().filter(it => it.is_recipe_changed).map(it => it.name)
@@ -33,11 +32,11 @@ test "a recipe that's written to fit is marked, and its batch stays marked for g
     works.add_recipe("Test Blue", [
       ("Silica", 25.2), ("Feldspar", 28.7), ("Clay", 6.1), ("Cobalt", 0.2),
     ])
-    mia = works.mia.open_tab("/counts/2027-03")
+    mia = works.mia.open_tab(march_address)
     expect mia.texts(css("article :is(h3, p, .changed)"))[..5] == [
       "1 batch of Test Blue",
       "Explains 60.2 kg",
-      mark,
+      recipe_warning,
       "2 batches of Celadon",
       "Explains 50 kg",
     ]
@@ -47,11 +46,12 @@ test "a recipe that's written to fit is marked, and its batch stays marked for g
     works.remove_recipe("Test Blue")
     restart_server()
 
-    max = invited("max", :manager).0.open_tab("/counts/2027-03")
-    expect max.texts(css(".accepted :is(strong, .changed)")) == ["1 batch of Test Blue", mark]
+    max = invited("max", :manager).0.open_tab(march_address)
+    expect max.texts(css(".accepted :is(strong, .changed)"))
+      == ["1 batch of Test Blue", recipe_warning]
     expect max.texts(css(".history :is(p, .changed)"))[2..]
-      == ["mia accepted 1 batch of Test Blue", mark, "mia closed it"]
-    expect works.sam.open_tab("/counts/2027-03").texts(css(".history p, .changed"))
+      == ["mia accepted 1 batch of Test Blue", recipe_warning, "mia closed it"]
+    expect works.sam.open_tab(march_address).texts(css(".history p, .changed"))
       == ["sam started the count", "sam handed it in", "mia closed it"]
   })
 }

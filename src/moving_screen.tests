@@ -3,16 +3,15 @@ import server/scenarios { becomes_true, wait }
 import ./account { sign_in_by_form }
 import ./helpers { february, history_of, march, open_works, works_in_review }
 import ./main { play }
+import ./page_helpers { clay_field, hand_in_from, march_address, stop_updating }
 import ./people { invited }
 
 with scenarios, test_tabs
 
-const address = "/counts/2027-03"
-
 test "a manager moves a count, follows it to its new month, and everyone sees who moved it" {
   play(() => {
     works = works_in_review()
-    (mia, sam) = (works.mia.open_tab(address), works.sam.open_tab(address))
+    (mia, sam) = (works.mia.open_tab(march_address), works.sam.open_tab(march_address))
     expect not sam.is_visible("Move to another month")
     mia.click("Accept Celadon")
     mia.click("Move to another month")
@@ -45,7 +44,7 @@ test "a move is only offered once there's a month for it, by the device's own mi
 
     wait(30 * 24h + 14h + 58m)  // until 23:58 on 31 March
     tab = open_blank_tab()
-    tab.visit(address)
+    tab.visit(march_address)
     sign_in_by_form(tab, "mia", "a-password")
     expect tab.is_visible("Return the count") and not tab.is_visible("Move to another month")
     wait(4m)
@@ -58,9 +57,8 @@ test "a screen that stopped updating before a move can't decide on the month's n
   set_time_limit(120s)
   play(() => {
     works = works_in_review()
-    max = invited("max", :manager).0.open_tab(address)
-    max.set_network(:lost_request(1_000), only: "/_calls/live")
-    wait(40s)  // until the request that was already waiting for changes has ended
+    max = invited("max", :manager).0.open_tab(march_address)
+    stop_updating(max)
     works.move(march, february)
     works.close(february)
     works.weigh_everything(march)
@@ -88,18 +86,17 @@ test "an unsaved weight's notice follows its count, and stays out of the month's
   play(() => {
     works = open_works()
     works.weigh_everything(march)
-    first = works.sam.open_tab(address)
-    first.type("Clay, counted weight", "8o")
+    first = works.sam.open_tab(march_address)
+    first.type(clay_field, "8o")
     first.close()
     works.hand_in(march)
     works.move(march, february)
     works.close(february)
     works.weigh_everything(march)
 
-    tab = works.sam.open_tab(address)
-    expect tab.value("Clay, counted weight") == "83.900"
-    tab.click("Hand in the count")
-    tab.click("Hand it in")
+    tab = works.sam.open_tab(march_address)
+    expect tab.value(clay_field) == "83.900"
+    hand_in_from(tab)
     expect tab.is_visible("In review") and tab.count(css(".left-out")) == 0
 
     tab.visit("/counts/2027-02")

@@ -3,15 +3,14 @@ import test_tabs { css }
 import server/scenarios
 import ./helpers { busy, busy_works, open_works }
 import ./main { play }
+import ./page_helpers { march_address }
 import ./people { invited }
 
 with scenarios, test_tabs
 
-const address = "/counts/2027-03"
-
 test "a recipe is set aside from its suggestion or from the combination, and is put back" {
   play(() => {
-    tab = busy_works().mia.open_tab(address)
+    tab = busy_works().mia.open_tab(march_address)
     tab.click(css("{each("article", ".combination")} [aria-label='Not mixed: Blue']"))
     expect tab.texts(css(".set-aside :is(strong, small)")) == ["Blue"]
     expect tab.texts(css("h3")) == ["4 batches of Clear", "1 batch of Celadon"]
@@ -39,7 +38,7 @@ test "a combination that a manager's own decisions have changed takes just one p
     works.add_recipe("Satin", [("Silica", 8), ("Feldspar", 2)])
     works.add_recipe("Tub", [("Silica", 16), ("Feldspar", 4)])
     works.hand_in_short(busy)
-    tab = works.mia.open_tab(address)
+    tab = works.mia.open_tab(march_address)
     for button in each(
       [
         ".combination [aria-label='Not mixed: Tub']",
@@ -61,7 +60,7 @@ test "the page says why a recipe with an accepted batch can't be set aside" {
   play(() => {
     works = busy_works()
     works.mia.send(works.accepting("Blue", 1))
-    tab = works.mia.open_tab(address)
+    tab = works.mia.open_tab(march_address)
     tab.click(css("article [aria-label='Not mixed: Blue']"))
     expect tab.has_text(css("body"), "Blue has an accepted batch. Take that back first.")
   })
@@ -74,7 +73,7 @@ test "every manager sees the list, with what became of each recipe, and still on
     works.edit_recipe("Blue", details => { details.name = "Azure" })
     works.remove_recipe("Clear")
     max = invited("max", :manager).0
-    open = max.open_tab(address)
+    open = max.open_tab(march_address)
     expect open.texts(css(".set-aside :is(strong, small)")) == [
       "Clear",
       "This recipe has since been removed.",
@@ -85,9 +84,9 @@ test "every manager sees the list, with what became of each recipe, and still on
     expect open.is_visible("No whole batch of any other recipe fits what's left.")
 
     works.close()
-    expect max.open_tab(address).texts(css(".set-aside :is(strong, small, button)"))
+    expect max.open_tab(march_address).texts(css(".set-aside :is(strong, small, button)"))
       == ["Clear", "Blue", "Celadon"]
-    expect not works.sam.open_tab(address).has_text(css("body"), "mixed")
+    expect not works.sam.open_tab(march_address).has_text(css("body"), "mixed")
   })
 }
 
@@ -96,7 +95,7 @@ test "whoever handed the count in sees the list once promoted, but has no button
     works = busy_works()
     works.mia.send(works.setting_aside("Blue"))
     works.promote_sam()
-    tab = works.sam.open_tab(address)
+    tab = works.sam.open_tab(march_address)
     expect tab.texts(css(".set-aside strong")) == ["Blue"] and tab.is_visible("Explains 55 kg")
     expect tab.count(css(":is(.set-aside, .combination, article) button")) == 0
   })

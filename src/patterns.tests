@@ -1,7 +1,8 @@
 import test_tabs { css }
 import server/scenarios
-import ./helpers { february, january, march, open_works, rows_of, works_in_review }
+import ./helpers { february, january, march, open_works, works_in_review }
 import ./main { play }
+import ./page_helpers { rows_of }
 import ./saved_count { Month }
 
 with scenarios

@@ -1,8 +1,8 @@
 import test_tabs
 import server/scenarios
 import ./account { signed_in }
-import ./helpers { rows_of }
 import ./main { play }
+import ./page_helpers { rows_of }
 import ./people { invited }
 
 with scenarios

@@ -2,6 +2,7 @@ import test_tabs { BrowserTab, css, role }
 import server/scenarios
 import ./helpers { open_works }
 import ./main { play }
+import ./page_helpers { click_beside_dialog }
 import ./recipes
 
 with scenarios, test_tabs
@@ -92,9 +93,7 @@ test "a click beside the form doesn't throw away a half-written recipe" {
   play(() => {
     tab = open_works().mia.open_tab("/recipes")
     begin_slip(tab)
-    tab.point_at(css("dialog[open]"), -50.0, 20.0)
-    tab.pointer_down()
-    tab.pointer_up()
+    click_beside_dialog(tab)
     expect tab.count(css("dialog .ingredient")) == 1 and tab.value("Clay in one batch") == "20"
   })
 }

@@ -4,12 +4,11 @@ import test_tabs { css }
 import server/scenarios { becomes_true, wait }
 import ./helpers { Works, history_of, march, open_works }
 import ./main { play }
+import ./page_helpers { march_address }
 import ./people { invited }
 import ./powders
 
 with scenarios, test_tabs
-
-const address = "/counts/2027-03"
 
 // March has been started, and Silica and Cobalt have then swapped names.
 fn swapped_works() -> Works {
@@ -25,7 +24,7 @@ fn swapped_works() -> Works {
 test "everyone sees who swapped two powders' names and when, and the count can still be discarded" {
   play(() => {
     works = swapped_works()
-    (mia, sam) = (works.mia.open_tab(address), works.sam.open_tab(address))
+    (mia, sam) = (works.mia.open_tab(march_address), works.sam.open_tab(march_address))
     for tab in [mia, sam] {
       expect tab.texts(css(".history p"))[1..] == [
         "mia renamed Silica to Spare",
@@ -54,7 +53,7 @@ test "a rename marks no recipe as changed" {
     works.enter(march, "Feldspar", :counted, 1998)
     works.hand_in(march)
     expect works.suggested() == ["1 Clear: 10 kg"]
-    expect not works.mia.open_tab(address).screen().contains("Recipe changed")
+    expect not works.mia.open_tab(march_address).screen().contains("Recipe changed")
   })
 }
 
@@ -62,7 +61,7 @@ test "an edit of name and tolerance adds both lines, and leaves a review's scree
   play(() => {
     works = open_works()
     works.hand_in_short([8, 2, 0, 0])
-    (tab, clay) = (works.mia.open_tab(address), works.powder("Clay"))
+    (tab, clay) = (works.mia.open_tab(march_address), works.powder("Clay"))
     change = Edit.of(clay.details, powders.Details { name: "Ball clay", tolerance: 1 })
     _ = invited("max", :manager).0.send(Server.powders.update(clay.id, change))
     expect becomes_true(

@@ -6,13 +6,14 @@ import server/scenarios { becomes_true, wait }
 import ../share/weights { Weight }
 import ./helpers { Works, december, january, open_works }
 import ./main { play }
+import ./page_helpers {
+  clay_field, discarded_notice, left_out_notice, notices, stop_updating, type_and_leave,
+}
 import ./people { invited }
 import ./counts
 import ./weighing
 
 with scenarios, test_tabs
-
-const field = "Clay, counted weight"
 
 // January's count is empty, and Sue has it open.
 fn sues_tab(works: Works) -> BrowserTab {
@@ -30,16 +31,6 @@ fn close_as_december(works: Works) {
   works.close(december)
 }
 
-fn type_and_leave(tab: BrowserTab, text: Str) {
-  tab.type(field, text)
-  tab.press("tab")
-}
-
-fn stop_updating(tab: BrowserTab) {
-  tab.set_network(:lost_request(1_000), only: "/_calls/live")
-  wait(40s)  // until the request that was already waiting for changes has ended
-}
-
 fn is_january_empty(works: Works, tab: BrowserTab) -> Bool {
   works.sheet(january).rows.all(row => {
     row.book is none
@@ -48,9 +39,6 @@ fn is_january_empty(works: Works, tab: BrowserTab) -> Bool {
   })
 }
 
-fn notices(tab: BrowserTab) -> List<Text> { tab.texts(css(".left-out.alert :is(strong, p)")) }
-
-const discarded = "A count was discarded, so what you typed on it wasn't saved."
 const quoted = "Clay, counted weight: “70”"
 
 test "a weight that arrives after its count was moved stays off the month's next count" {
@@ -59,23 +47,23 @@ test "a weight that arrives after its count was moved stays off the month's next
     (tab, is_offline) = (sues_tab(works), each(true, false))
     if is_offline {
       tab.set_network(:offline)
-      type_and_leave(tab, "70")
+      type_and_leave(tab, clay_field, "70")
     } else {
       stop_updating(tab)
     }
 
     close_as_december(works)
     works.start(january)
-    if not is_offline { type_and_leave(tab, "70") }
+    if not is_offline { type_and_leave(tab, clay_field, "70") }
     tab.set_network(:ok)
     wait(30s)
     expect is_january_empty(works, tab)
       and is_january_empty(works, works.sam.open_tab("/counts/2027-01"))
-    expect not tab.is_visible(discarded)
+    expect not tab.is_visible(discarded_notice)
 
     tab.visit("/counts/2026-12")
     expect works.sheet(december).rows[0].counted == some(1999)
-    expect notices(tab) == ["This count was handed in without what you typed.", quoted]
+    expect notices(tab) == [left_out_notice, quoted]
   })
 }
 
@@ -84,15 +72,16 @@ test "a weight whose count was discarded is said not to be saved, and the next c
     works = open_works()
     tab = sues_tab(works)
     tab.set_network(:offline)
-    type_and_leave(tab, "70")
+    type_and_leave(tab, clay_field, "70")
     works.discard(january)
     works.start(january)
     tab.set_network(:ok)
     wait(30s)
     expect is_january_empty(works, tab)
-    expect notices(tab) == [discarded, quoted] and tab.count(css("button", text: "Discard")) == 1
+    expect notices(tab) == [discarded_notice, quoted]
+      and tab.count(css("button", text: "Discard")) == 1
 
-    type_and_leave(tab, "71")
+    type_and_leave(tab, clay_field, "71")
     expect works.sheet(january).rows[0].counted == some(71)
     tab.click("Discard")
     expect notices(tab).is_empty()
@@ -104,7 +93,7 @@ test "a weight that's typed in a short outage is saved afterward, if its count i
     works = open_works()
     tab = sues_tab(works)
     tab.set_network(:offline)
-    type_and_leave(tab, "70")
+    type_and_leave(tab, clay_field, "70")
     wait(10s)
     tab.set_network(:ok)
     expect becomes_true(20s, () => works.sheet(january).rows[0].counted == some(70))
@@ -159,7 +148,7 @@ type Fate = discarded | discarded_and_restarted | moved_and_restarted
 
 // A storekeeper may well press whatever offers to save it, and press again if that's refused.
 fn insist(tab: BrowserTab) {
-  for button in ["Fill in 1 powder", "Fill in 1 powder", "Save {field}"] {
+  for button in ["Fill in 1 powder", "Fill in 1 powder", "Save {clay_field}"] {
     if tab.is_visible(button) { tab.click(button) }
     wait(2s)
   }
@@ -175,11 +164,11 @@ test "however a weight is entered, and whatever becomes of its count, it reaches
     match way {
       :in_short_outage | :in_long_outage => {
         tab.set_network(:offline)
-        type_and_leave(tab, "70")
+        type_and_leave(tab, clay_field, "70")
         if way is :in_long_outage { wait(1m) }
       }
       :on_stale_screen => stop_updating(tab)
-      :still_typing => tab.type(field, "70")
+      :still_typing => tab.type(clay_field, "70")
       :pasting => {
         tab.click("Paste weights")
         tab.type("Rows", "Clay;2000;70")
@@ -188,7 +177,7 @@ test "however a weight is entered, and whatever becomes of its count, it reaches
 
     if fate is :moved_and_restarted { close_as_december(works) } else { works.discard(january) }
     if fate is not :discarded { works.start(january) }
-    if way is :on_stale_screen { type_and_leave(tab, "70") }
+    if way is :on_stale_screen { type_and_leave(tab, clay_field, "70") }
     tab.set_network(:ok)
     wait(30s)
     insist(tab)
@@ -204,13 +193,13 @@ test "a weight whose count was discarded has its notice on any screen, until it'
   play(() => {
     works = open_works()
     tab = sues_tab(works)
-    tab.type(field, "70")
+    tab.type(clay_field, "70")
     works.discard(january)
     if each(false, true) { works.start(december) }
-    expect becomes_true(15s, () => notices(tab) == [discarded, quoted])
+    expect becomes_true(15s, () => notices(tab) == [discarded_notice, quoted])
     for address in ["/counts/2027-01", "/counts/2026-12", "/powders", "/"] {
       tab.visit(address)
-      expect notices(tab) == [discarded, quoted]
+      expect notices(tab) == [discarded_notice, quoted]
     }
 
     tab.click("Discard")

@@ -4,18 +4,17 @@ import csv
 import test_tabs { css }
 import server/scenarios { becomes_true, wait }
 import ../share/weights { Kg }
-import ./helpers { busy, march, open_works, rows_of, works_in_review }
+import ./helpers { busy, march, open_works, works_in_review }
 import ./main { play }
+import ./page_helpers { clay_field, hand_in_from, march_address, rows_of }
 import ./people { invited }
 import ./state { Name }
 
 with scenarios, test_tabs
 
-const address = "/counts/2027-03"
-
 test "a manager sees the suggestions in order, and how each one fits" {
   play(() => {
-    tab = works_in_review().mia.open_tab(address)
+    tab = works_in_review().mia.open_tab(march_address)
     expect tab.texts(css(".stats dd")) == ["60.2 kg", "0 kg", "60.2 kg", "0 kg"]
     expect tab.texts(css("article :is(h3, p, .share)")) == [
       "2 batches of Celadon", "Explains 50 kg", "83%",
@@ -50,14 +49,14 @@ test "a suggestion names at most three of the recipes that it rules out, and cou
     names: [Name] = ["Ash", "Dune", "Moss"]
     for name in names[..added] { works.add_recipe(name, [("Silica", 5)]) }
     works.hand_in_short(busy)
-    expect works.mia.open_tab(address).texts(css("article[aria-label='Clear'] .rivals"))
+    expect works.mia.open_tab(march_address).texts(css("article[aria-label='Clear'] .rivals"))
       == ["Accepting this rules out {ruled_out}."]
   })
 }
 
 test "accepting a batch changes the totals and what's suggested next" {
   play(() => {
-    tab = works_in_review().mia.open_tab(address)
+    tab = works_in_review().mia.open_tab(march_address)
     tab.click("Accept Celadon")
     expect tab.texts(css(".stats dd")) == ["60.2 kg", "50 kg", "10.2 kg", "0 kg"]
     expect tab.texts(css("article :is(h3, p, .share)"))
@@ -80,7 +79,7 @@ test "accepting a batch changes the totals and what's suggested next" {
 test "a manager accepts fewer batches, once, even if the reply is lost" {
   play(() => {
     works = works_in_review()
-    tab = works.mia.open_tab(address)
+    tab = works.mia.open_tab(march_address)
     tab.click("Fewer batches of Celadon")
     expect tab.texts(css("article:first-child :is(h3, p, .share)"))
       == ["1 batch of Celadon", "Explains 25 kg", "41%"]
@@ -95,7 +94,8 @@ test "a manager accepts fewer batches, once, even if the reply is lost" {
 test "of two managers who accept the same batch, the second is told to look again" {
   play(() => {
     works = works_in_review()
-    (mia, max) = (works.mia.open_tab(address), invited("max", :manager).0.open_tab(address))
+    (mia, max) =
+      (works.mia.open_tab(march_address), invited("max", :manager).0.open_tab(march_address))
     for tab in [mia, max] { tab.click("Fewer batches of Celadon") }
 
     // Max clicks first, on a slow connection, and Mia's request overtakes his.
@@ -112,7 +112,7 @@ test "of two managers who accept the same batch, the second is told to look agai
 
 test "a manager takes a batch back, and accepts the rest as losses" {
   play(() => {
-    tab = works_in_review().mia.open_tab(address)
+    tab = works_in_review().mia.open_tab(march_address)
     for button in ["Accept Celadon", "Accept Blue", "Take back 1 batch of Blue"] {
       tab.click(button)
     }
@@ -144,7 +144,7 @@ test "a manager takes a batch back, and accepts the rest as losses" {
 test "a returned count reaches the storekeeper with its reason, and comes back corrected" {
   play(() => {
     works = works_in_review()
-    (mia, sam) = (works.mia.open_tab(address), works.sam.open_tab(address))
+    (mia, sam) = (works.mia.open_tab(march_address), works.sam.open_tab(march_address))
     expect not sam.is_visible("Return the count") and not sam.has_text(css("body"), "Celadon")
     mia.click("Return the count")
     mia.type("What should the storekeepers check?", "Try the back shelf.")
@@ -152,9 +152,8 @@ test "a returned count reaches the storekeeper with its reason, and comes back c
 
     expect becomes_true(15s, () => sam.is_visible("mia returned this count: “Try the back shelf.”"))
     for name in ["Cobalt", "Feldspar", "Silica"] { sam.click("Same weight for {name}") }
-    sam.type("Clay, counted weight", "90")
-    sam.click("Hand in the count")
-    sam.click("Hand it in")
+    sam.type(clay_field, "90")
+    hand_in_from(sam)
     expect becomes_true(
       15s,
       () => mia.texts(css("h3")) == ["3 batches of Clear", "1 batch of Blue"],
@@ -165,7 +164,7 @@ test "a returned count reaches the storekeeper with its reason, and comes back c
 test "losses that changed while the dialog was open take a second press" {
   play(() => {
     works = works_in_review()
-    max = invited("max", :manager).0.open_tab(address)
+    max = invited("max", :manager).0.open_tab(march_address)
     max.click("Accept the rest as losses")
     works.mia.send(works.accepting("Celadon", 2))
     expect becomes_true(15s, () => max.is_visible("Accept 10.2 kg as losses?"))
@@ -180,7 +179,7 @@ test "someone who was promoted after handing in is only offered a move or a retu
   play(() => {
     works = works_in_review()
     works.promote_sam()
-    tab = works.sam.open_tab(address)
+    tab = works.sam.open_tab(march_address)
     expect tab.texts(css(".banner button, article button"))
       == ["Move to another month", "Return the count"]
   })
@@ -189,7 +188,7 @@ test "someone who was promoted after handing in is only offered a move or a retu
 test "a storekeeper's open page is sent nothing when a batch is accepted or a recipe is saved" {
   play(() => {
     works = works_in_review()
-    sam = works.sam.open_tab(each(address, "/"))
+    sam = works.sam.open_tab(each(march_address, "/"))
     wait(3s)
     received = sam.received_text()
     works.mia.send(works.setting_aside("Blue"))
@@ -218,7 +217,7 @@ test "a closed count's corrections bring the stock book to the counted weights" 
     works.mia.send(works.accepting("Celadon", 2))
     works.mia.send(works.accepting("Blue", 1))
     works.close()
-    tab = works.mia.open_tab(address)
+    tab = works.mia.open_tab(march_address)
     tab.click("Download the corrections")
     expect csv.decode<Correction>(tab.downloads()[0].text(), ',')
         .map(it => "{it.powder}: {it.reason}: {it.change}")

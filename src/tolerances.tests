@@ -7,6 +7,7 @@ import ./account { signed_in }
 import ./helpers { february, history_of, march, open_works, works_in_review }
 import ./main { play }
 import ./overview
+import ./page_helpers { march_address }
 import ./powders
 
 with scenarios
@@ -21,14 +22,14 @@ test "a tolerance that was loosened for a count shows in its history and in the 
     works.hand_in(march)
     works.mia.send(works.returning(reason: "Weigh it again."))
     works.set_tolerance("Silica", 500)
-    expect works.sam.open_tab("/counts/2027-03")
+    expect works.sam.open_tab(march_address)
       .is_visible("mia returned this count: “Weigh it again.”")
 
     works.hand_in(march)
     works.close()
     works.set_tolerance("Silica", 0.5)
     for reader in [copy works.mia, copy works.sam] {
-      expect reader.open_tab("/counts/2027-03").texts(css(".history p")) == [
+      expect reader.open_tab(march_address).texts(css(".history p")) == [
         "sam started the count",
         "sam handed it in",
         "mia returned it",

@@ -1,13 +1,13 @@
 // Ticking powders for a return, and weighing them again. helpers.tests has the count.
 import test_tabs { BrowserTab, css }
 import server/scenarios { becomes_true, wait }
-import ./helpers { doubtful_works, march, returned_works, rows_of, works_in_review }
+import ./helpers { doubtful_works, march, returned_works, works_in_review }
 import ./main { play }
+import ./page_helpers { clay_field, hand_in_from, march_address, rows_of, stop_updating }
 import ./people { invited }
 
 with scenarios, test_tabs
 
-const address = "/counts/2027-03"
 const reason = "What should the storekeepers check?"
 
 fn ticked(tab: BrowserTab) -> List<Text> {
@@ -17,7 +17,7 @@ fn ticked(tab: BrowserTab) -> List<Text> {
 test "the powders that are outside their tolerance, short or over, start ticked" {
   play(() => {
     works = doubtful_works()
-    (tab, sam) = (works.mia.open_tab(address), works.sam.open_tab(address))
+    (tab, sam) = (works.mia.open_tab(march_address), works.sam.open_tab(march_address))
     tab.click("Return the count")
     expect tab.texts(css(".ticks :is(span, small)"))
       == ["Clay", "0.201 kg over", "Cobalt", "Feldspar", "Silica", "36 kg short"]
@@ -38,7 +38,7 @@ test "a manager may change any tick or leave none, and still has to give a reaso
   play(() => {
     works = doubtful_works()
     wanted: List<Text> = each(["Cobalt"], [])
-    tab = works.mia.open_tab(address)
+    tab = works.mia.open_tab(march_address)
     tab.click("Return the count")
     for name in ["Clay", "Silica"] { tab.click(name) }
     for name in wanted { tab.click(name) }
@@ -63,7 +63,7 @@ test "the ticks go by what was handed in, and not by batches or later changes to
     })
 
     works.add_powder("Talc", 0.1)
-    tab = works.mia.open_tab(address)
+    tab = works.mia.open_tab(march_address)
     tab.click("Return the count")
     expect tab.count(css(".ticks input")) == 4
     expect ticked(tab) == ["Clay", "Cobalt", "Feldspar", "Silica"]
@@ -76,7 +76,7 @@ test "the ticks go by what was handed in, and not by batches or later changes to
 test "the dialog starts afresh after a Cancel, and for the next return" {
   play(() => {
     works = doubtful_works()
-    tab = works.mia.open_tab(address)
+    tab = works.mia.open_tab(march_address)
     for button in ["Cancel", "Return it"] {
       tab.click("Return the count")
       expect ticked(tab) == ["Clay", "Silica"]
@@ -97,7 +97,7 @@ test "the dialog starts afresh after a Cancel, and for the next return" {
 test "ticks that were left behind at a reload don't come back for a later return" {
   play(() => {
     works = doubtful_works()
-    tab = works.mia.open_tab(address)
+    tab = works.mia.open_tab(march_address)
     tab.click("Return the count")
     for name in ["Clay", "Cobalt"] { tab.click(name) }
     tab.type(reason, "Look again.")
@@ -122,7 +122,7 @@ test "a storekeeper weighs one marked powder again, confirms the other, and can 
   set_time_limit(120s)
   play(() => {
     works = returned_works()
-    tab = works.sam.open_tab(address)
+    tab = works.sam.open_tab(march_address)
     expect marked(tab) == ["Clay", "Silica"]
       and tab.is_visible("2 powders remain to be weighed again.")
     names = ["Clay", "Cobalt", "Feldspar", "Silica"]
@@ -140,8 +140,7 @@ test "a storekeeper weighs one marked powder again, confirms the other, and can 
     expect refusal(tab) == ["Weigh Clay again first."]
     tab.click("Same weight for Clay")
     expect marked(tab).is_empty() and tab.is_visible("No powder remains to be weighed again.")
-    tab.click("Hand in the count")
-    tab.click("Hand it in")
+    hand_in_from(tab)
     expect tab.is_visible("In review")
     expect rows_of(tab, "Weights")[0] == "Clay | 2,000.000 | 2,000.201 | +0.201 | 0.200 | Over"
   })
@@ -158,13 +157,13 @@ fn refusal(tab: BrowserTab) -> List<Text> {
 test "a weight that's emptied and typed again can be confirmed with one press" {
   play(() => {
     works = returned_works()
-    tab = works.sam.open_tab(address)
-    tab.type("Clay, counted weight", "")
+    tab = works.sam.open_tab(march_address)
+    tab.type(clay_field, "")
     tab.click("Same weight for Clay")
     expect tab.has_text(css("body"), "Clay has no counted weight to confirm.")
     expect marked(tab) == ["Clay", "Silica"]
 
-    tab.type("Clay, counted weight", "2000.201")
+    tab.type(clay_field, "2000.201")
     tab.click("Same weight for Clay")
     expect marked(tab) == ["Silica"]
   })
@@ -178,7 +177,7 @@ test "a manager sees the marks, and isn't offered a way to clear them" {
       details.tolerance = 1
     })
 
-    tab = works.mia.open_tab(address)
+    tab = works.mia.open_tab(march_address)
     expect marked(tab) == ["Ball clay", "Silica"]
     expect tab.is_visible("2 powders remain to be weighed again.")
     expect not tab.screen().contains("Same weight")
@@ -188,9 +187,8 @@ test "a manager sees the marks, and isn't offered a way to clear them" {
 test "a screen that stopped updating can't confirm a weight for a later return" {
   play(() => {
     works = returned_works()
-    sue = invited("sue").0.open_tab(address)
-    sue.set_network(:lost_request(1_000), only: "/_calls/live")
-    wait(40s)  // until the request that was already waiting for changes has ended
+    sue = invited("sue").0.open_tab(march_address)
+    stop_updating(sue)
     for name in ["Clay", "Silica"] { works.sam.send(works.confirming(name)) }
     works.hand_in(march)
     works.send_back(["Clay"])
@@ -205,7 +203,7 @@ test "a screen that stopped updating can't confirm a weight for a later return" 
 test "a colleague's work on another powder, or a lost reply, doesn't cost a second press" {
   play(() => {
     works = returned_works()
-    sue = invited("sue").0.open_tab(address)
+    sue = invited("sue").0.open_tab(march_address)
     works.enter(march, "Silica", :counted, 1990)
     expect becomes_true(15s, () => marked(sue) == ["Clay"])
     sue.set_network(each(:ok, :lost_reply(1)))
@@ -217,9 +215,9 @@ test "a colleague's work on another powder, or a lost reply, doesn't cost a seco
 
 test "on a tablet, a weight can still be read beside its mark" {
   play(() => {
-    tab = returned_works().sam.open_tab(address)
-    full = tab.bounding_box("Clay, counted weight").width
+    tab = returned_works().sam.open_tab(march_address)
+    full = tab.bounding_box(clay_field).width
     tab.resize(800, 900)
-    expect tab.bounding_box("Clay, counted weight").width == full
+    expect tab.bounding_box(clay_field).width == full
   })
 }

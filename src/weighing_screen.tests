@@ -2,8 +2,12 @@ import calls { Seen }
 import test_tabs { BrowserTab, css, open_blank_tab }
 import server/scenarios { becomes_true, kill, start, wait }
 import ./account { sign_in_by_form }
-import ./helpers { march, open_works, rows_of }
+import ./helpers { march, open_works }
 import ./main { play }
+import ./page_helpers {
+  clay_field, hand_in_from, is_held_up, left_out_notice, march_address, notices, rows_of,
+  type_and_leave,
+}
 import ./people { invited }
 import ./weighing
 
@@ -14,9 +18,8 @@ test "a storekeeper weighs the last powder, and hands the count in with a note" 
     works = open_works()
     works.weigh_everything(march)
     works.add_powder("Talc", 0.1)
-    tab = works.sam.open_tab("/counts/2027-03")
-    tab.type("Talc, book weight", "50")
-    tab.press("tab")
+    tab = works.sam.open_tab(march_address)
+    type_and_leave(tab, "Talc, book weight", "50")
     expect tab.is_visible("4 of 5 powders have both weights.")
       and tab.is_disabled("Hand in the count")
     tab.type("Talc, counted weight", "80.5")
@@ -28,7 +31,7 @@ test "a storekeeper weighs the last powder, and hands the count in with a note" 
     tab.click("Hand it in")
     expect rows_of(tab, "Weights")[4] == "Talc | 50.000 | 80.500 | +30.500 | 0.100 | Over"
     expect tab.texts(css(".history blockquote")) == ["A sack turned up."]
-    expect works.mia.open_tab("/counts/2027-03").is_visible("sam left a note: “A sack turned up.”")
+    expect works.mia.open_tab(march_address).is_visible("sam left a note: “A sack turned up.”")
   })
 }
 
@@ -36,11 +39,9 @@ test "a weight that wasn't saved stops the hand-in" {
   play(() => {
     works = open_works()
     works.weigh_everything(march)
-    tab = works.sam.open_tab("/counts/2027-03")
-    tab.type("Clay, counted weight", each("-5", "8o", "1.2345"))
-    tab.click("Hand in the count")
-    expect tab.is_visible("What you typed for Clay hasn't been saved.")
-      and tab.is_disabled("Hand it in")
+    tab = works.sam.open_tab(march_address)
+    tab.type(clay_field, each("-5", "8o", "1.2345"))
+    expect is_held_up(tab)
   })
 }
 
@@ -48,13 +49,11 @@ test "a weight is saved whatever the network does, and shows on a colleague's sc
   play(() => {
     works = open_works()
     works.weigh_everything(march)
-    (sam, sue) =
-      (works.sam.open_tab("/counts/2027-03"), invited("sue").0.open_tab("/counts/2027-03"))
+    (sam, sue) = (works.sam.open_tab(march_address), invited("sue").0.open_tab(march_address))
     sam.set_network(each(:lost_request(1), :lost_reply(1)))
-    sam.type("Clay, counted weight", "70.125")
-    sam.press("tab")
+    type_and_leave(sam, clay_field, "70.125")
     wait(20s)
-    expect becomes_true(15s, () => sue.value("Clay, counted weight") == "70.125")
+    expect becomes_true(15s, () => sue.value(clay_field) == "70.125")
     expect sam.count(css(".field-error, .form-error")) == 0
   })
 }
@@ -63,10 +62,10 @@ test "a manager can watch a count, and a storekeeper can discard it" {
   play(() => {
     works = open_works()
     works.weigh_everything(march)
-    mia = works.mia.open_tab("/counts/2027-03")
+    mia = works.mia.open_tab(march_address)
     expect mia.count(css("td input")) == 0 and not mia.is_visible("Discard the count")
 
-    sam = works.sam.open_tab("/counts/2027-03")
+    sam = works.sam.open_tab(march_address)
     sam.click("Discard the count")
     sam.click("Discard it")
     expect sam.address() == "/" and sam.is_visible("Start the count")
@@ -77,13 +76,13 @@ test "after a reload, the only button called Discard drops just the mistyped wei
   play(() => {
     works = open_works()
     works.weigh_everything(march)
-    (sheet, tab) = (works.sheet(march), works.sam.open_tab("/counts/2027-03"))
-    tab.type("Clay, counted weight", "8o")
+    (sheet, tab) = (works.sheet(march), works.sam.open_tab(march_address))
+    tab.type(clay_field, "8o")
     tab.reload()
     expect tab.texts(css("button")).filter(label => label.contains("Discard"))
       == ["Discard the count", "Discard"]
     tab.click("Discard")
-    expect tab.value("Clay, counted weight") == "83.900" and works.sheet(march) == sheet
+    expect tab.value(clay_field) == "83.900" and works.sheet(march) == sheet
   })
 }
 
@@ -91,16 +90,15 @@ test "when a colleague hands the count in, a notice says which weight it went wi
   play(() => {
     works = open_works()
     works.weigh_everything(march)
-    (tab, sue) = (works.sam.open_tab("/counts/2027-03"), invited("sue").0)
-    tab.type("Clay, counted weight", "8o")
+    (tab, sue) = (works.sam.open_tab(march_address), invited("sue").0)
+    tab.type(clay_field, "8o")
     if each(false, true) { tab.reload() }
     expect notices(tab).is_empty()
 
     sue.send(Server.weighing.hand_in(Seen.of(works.sheet(march)), ""))
     expect becomes_true(15s, () => tab.is_visible("In review"))
     if each(false, true) { tab.reload() }
-    expect notices(tab)
-      == ["This count was handed in without what you typed.", "Clay, counted weight: “8o”"]
+    expect notices(tab) == [left_out_notice, "Clay, counted weight: “8o”"]
     expect tab.screen().split_text("8o").list().size == 2
     expect tab.bounding_box(css("h1")).y < tab.bounding_box(css(".left-out")).y
 
@@ -113,13 +111,13 @@ test "a weight that was left out is back in its field if the count is returned" 
   play(() => {
     works = open_works()
     works.weigh_everything(march)
-    tab = works.sam.open_tab("/counts/2027-03")
-    tab.type("Clay, counted weight", "8o")
+    tab = works.sam.open_tab(march_address)
+    tab.type(clay_field, "8o")
     works.hand_in(march)
     expect becomes_true(15s, () => not notices(tab).is_empty())
     works.send_back()
     expect becomes_true(15s, () => tab.is_visible("Returned"))
-    expect notices(tab).is_empty() and tab.value("Clay, counted weight") == "8o"
+    expect notices(tab).is_empty() and tab.value(clay_field) == "8o"
   })
 }
 
@@ -127,21 +125,18 @@ test "a weight whose reply was lost isn't said to have been left out" {
   play(() => {
     works = open_works()
     works.weigh_everything(march)
-    tab = works.sam.open_tab("/counts/2027-03")
+    tab = works.sam.open_tab(march_address)
     tab.set_network(:lost_reply(1_000))
-    tab.type("Clay, counted weight", "70")
-    tab.press("tab")
+    type_and_leave(tab, clay_field, "70")
     wait(each(2s, 1m))
     works.hand_in(march)
     tab.set_network(:ok)
     if each(false, true) { tab.reload() }
     expect becomes_true(1m, () => tab.is_visible("In review"))
     expect works.sheet(march).rows[0].counted == some(70)
-    expect not tab.is_visible("This count was handed in without what you typed.")
+    expect not tab.is_visible(left_out_notice)
   })
 }
-
-fn notices(tab: BrowserTab) -> List<Text> { tab.texts(css(".left-out.alert :is(strong, p)")) }
 
 test "on a long count, a mistyped weight is still noticed after scrolling away from it" {
   set_time_limit(120s)
@@ -153,10 +148,9 @@ test "on a long count, a mistyped weight is still noticed after scrolling away f
       works.enter_both(march, "Stain {number}", 5)
     }
 
-    tab = works.sam.open_tab("/counts/2027-03")
+    tab = works.sam.open_tab(march_address)
     tab.type("Stain 69, counted weight", "4,5")
-    tab.click("Hand in the count")
-    expect tab.is_visible("What you typed for Stain 69 hasn't been saved.")
+    expect is_held_up(tab, "Stain 69")
   })
 }
 
@@ -164,10 +158,9 @@ test "a storekeeper is asked before their weight replaces a colleague's" {
   play(() => {
     works = open_works()
     works.weigh_everything(march)
-    sue = invited("sue").0.open_tab("/counts/2027-03")
+    sue = invited("sue").0.open_tab(march_address)
     sue.set_network(:late_request(2s))
-    sue.type("Clay, counted weight", "70")
-    sue.press("tab")
+    type_and_leave(sue, clay_field, "70")
     works.enter(march, "Clay", :counted, 75)
     sue.set_network(:ok)
     expect becomes_true(15s, () => sue.is_visible("Keep mine"))
@@ -182,20 +175,16 @@ test "a mistyped weight stays in view through a search, and stops the hand-in un
   play(() => {
     works = open_works()
     works.weigh_everything(march)
-    tab = works.sam.open_tab("/counts/2027-03")
+    tab = works.sam.open_tab(march_address)
     (search, found) = each(("Sil", "Clay Silica"), ("Unobtainium", "Clay"), ("Cl", "Clay"))
-    tab.type("Clay, counted weight", "8o")
+    tab.type(clay_field, "8o")
     tab.type("Find a powder", search)
     wait(2s)
-    expect powders_shown(tab) == found and tab.value("Clay, counted weight") == "8o"
-    tab.click("Hand in the count")
-    expect tab.is_visible("What you typed for Clay hasn't been saved.")
-      and tab.is_disabled("Hand it in")
+    expect powders_shown(tab) == found and tab.value(clay_field) == "8o"
+    expect is_held_up(tab)
 
-    tab.click("Keep counting")
-    tab.type("Clay, counted weight", "80")
-    tab.click("Hand in the count")
-    tab.click("Hand it in")
+    tab.type(clay_field, "80")
+    hand_in_from(tab)
     sheet = works.sheet(march)
     expect sheet.status is :in_review and sheet.rows[0].counted == some(80)
   })
@@ -205,7 +194,7 @@ test "a weight that hasn't reached the server stays in view through a search, un
   play(() => {
     works = open_works()
     works.weigh_everything(march)
-    tab = works.sam.open_tab("/counts/2027-03")
+    tab = works.sam.open_tab(march_address)
     tab.set_network(:offline)
     tab.type("Clay, book weight", "95")
     tab.type("Find a powder", "Sil")
@@ -221,19 +210,16 @@ test "a mistyped weight still stops the hand-in after a reload, or a visit to an
   play(() => {
     works = open_works()
     works.weigh_everything(march)
-    tab = works.sam.open_tab("/counts/2027-03")
-    tab.type("Clay, counted weight", "8o")
-    tab.press("tab")
+    tab = works.sam.open_tab(march_address)
+    type_and_leave(tab, clay_field, "8o")
     if each(true, false) {
       tab.reload()
     } else {
       tab.click("Powders")
-      tab.visit("/counts/2027-03")
+      tab.visit(march_address)
     }
 
-    tab.click("Hand in the count")
-    expect tab.is_visible("What you typed for Clay hasn't been saved.")
-      and tab.is_disabled("Hand it in")
+    expect is_held_up(tab)
   })
 }
 
@@ -241,14 +227,11 @@ test "a mistyped weight stops the hand-in from another tab of the same browser" 
   play(() => {
     works = open_works()
     works.weigh_everything(march)
-    first = works.sam.open_tab("/counts/2027-03")
-    first.type("Clay, counted weight", "8o")
-    first.press("tab")
+    first = works.sam.open_tab(march_address)
+    type_and_leave(first, clay_field, "8o")
 
-    second = works.sam.open_tab("/counts/2027-03")
-    second.click("Hand in the count")
-    expect second.is_visible("What you typed for Clay hasn't been saved.")
-      and second.is_disabled("Hand it in")
+    second = works.sam.open_tab(march_address)
+    expect is_held_up(second)
   })
 }
 
@@ -259,30 +242,26 @@ test "wherever its storekeeper comes back, an unsaved weight stops the hand-in u
   play(() => {
     works = open_works()
     works.weigh_everything(march)
-    (address, way) = ("/counts/2027-03", each(Return.all))
-    (earlier, first) = (works.sam.open_tab(address), works.sam.open_tab(address))
-    type_without_saving(first, "Clay, counted weight", each("70", "8o"), :outage)
+    way = each(Return.all)
+    (earlier, first) = (works.sam.open_tab(march_address), works.sam.open_tab(march_address))
+    type_without_saving(first, clay_field, each("70", "8o"), :outage)
     if way is :reload { first.reload() }
     if way is :after_closing { first.close() }
     tab = match way {
       :same_tab | :reload => first
       :tab_opened_before => earlier
-      :tab_opened_after | :after_closing => works.sam.open_tab(address)
+      :tab_opened_after | :after_closing => works.sam.open_tab(march_address)
     }
 
-    tab.click("Hand in the count")
-    expect tab.is_visible("What you typed for Clay hasn't been saved.")
-      and tab.is_disabled("Hand it in")
+    expect is_held_up(tab)
 
-    tab.click("Keep counting")
     if way is :same_tab {
-      tab.type("Clay, counted weight", "83.900")
+      tab.type(clay_field, "83.900")
     } else {
       tab.click(css("td button", text: "Discard"))
     }
 
-    tab.click("Hand in the count")
-    tab.click("Hand it in")
+    hand_in_from(tab)
     sheet = works.sheet(march)
     expect sheet.status is :in_review and sheet.rows[0].counted == some(83.9)
   })
@@ -292,9 +271,9 @@ test "a weight that was typed in an outage can be saved afterward, with no Enter
   play(() => {
     works = open_works()
     works.weigh_everything(march)
-    tab = works.sam.open_tab("/counts/2027-03")
+    tab = works.sam.open_tab(march_address)
     tab.set_network(:offline)
-    tab.type("Clay, counted weight", "70")
+    tab.type(clay_field, "70")
     tab.click("Find a powder")
     wait(1m)
     tab.set_network(:ok)
@@ -307,11 +286,10 @@ test "Tab goes from one weight straight to the next, even while the first is bei
   play(() => {
     works = open_works()
     works.weigh_everything(march)
-    tab = works.sam.open_tab("/counts/2027-03")
+    tab = works.sam.open_tab(march_address)
     tab.set_network(:late_request(1s))
-    tab.type("Clay, book weight", "70")
-    tab.press("tab")
-    expect tab.is_focused("Clay, counted weight") and not tab.is_visible("Save")
+    type_and_leave(tab, "Clay, book weight", "70")
+    expect tab.is_focused(clay_field) and not tab.is_visible("Save")
     expect becomes_true(20s, () => works.sheet(march).rows[0].book == some(70))
   })
 }
@@ -333,13 +311,12 @@ test "however a weight came to be unsaved, one tap saves it, and the count can b
   play(() => {
     works = open_works()
     works.weigh_everything(march)
-    (tab, column) = (works.sam.open_tab("/counts/2027-03"), each(weighing.Column.all))
+    (tab, column) = (works.sam.open_tab(march_address), each(weighing.Column.all))
     field = "Clay, {column.name} weight"
     type_without_saving(tab, field, "70", each(Mishap.all))
     tab.click("Save {field}")
     expect tab.count(css("td button")) == 0
-    tab.click("Hand in the count")
-    tab.click("Hand it in")
+    hand_in_from(tab)
 
     sheet = works.sheet(march)
     expect sheet.status is :in_review
@@ -351,8 +328,8 @@ test "a weight that's saved late doesn't replace a colleague's without asking" {
   play(() => {
     works = open_works()
     works.weigh_everything(march)
-    sue = invited("sue").0.open_tab("/counts/2027-03")
-    type_without_saving(sue, "Clay, counted weight", "70", each(Mishap.all))
+    sue = invited("sue").0.open_tab(march_address)
+    type_without_saving(sue, clay_field, "70", each(Mishap.all))
     works.enter(march, "Clay", :counted, 75)
     wait(20s)
     sue.click("Save Clay, counted weight")
@@ -363,7 +340,7 @@ test "a weight that's saved late doesn't replace a colleague's without asking" {
 fn sams_tab_in(language: Str) -> BrowserTab {
   tab = open_blank_tab()
   tab.set_language(language)
-  tab.visit("/counts/2027-03")
+  tab.visit(march_address)
   sign_in_by_form(tab, "sam", "a-password")
   tab
 }
@@ -388,8 +365,7 @@ test "in any language, a weight with no comma is pasted just as it would be type
     tab.click("Paste weights")
     tab.type("Rows", "Clay;{text}")
     tab.click(if tab.is_visible("Fill in 1 powder") { "Fill in 1 powder" } else { "Cancel" })
-    tab.type("Clay, counted weight", text)
-    tab.press("tab")
+    type_and_leave(tab, clay_field, text)
     clay = works.sheet(march).rows[0]
     expect clay.book == clay.counted
   })
