@@ -110,7 +110,7 @@ These cover the calls that privacy.stet lists. They say nothing of timing, or of
 
 ## The code
 - share/matching.stet tries recipes against shortages. Start there. matching_rules.stet says what its answers have to be.
-- src/combinations.stet finds the best combination, by counting through them in trials.stet. combination_rules.stet says what its answer has to be, and trial_proofs.stet why it is.
+- src/combination_search.stet finds the best combination, by counting through them in trials.stet. combination_rules.stet says what its answer has to be, and trial_proofs.stet why it is.
 - src/ is the server. state.stet has what's saved and its rules, access.stet says who may do what, weighing.stet is the storekeepers' side, and reviews.stet and decisions.stet are the managers'.
 - site/ is the page, which starts in site/src/app.stet.
 

@@ -1,8 +1,8 @@
-// What a combination has to be. combinations.stet is proved against this, which calls none of its
-// code, so that one slip can't change both.
+// What a combination has to be. combination_search.stet is proved against this, which calls none of
+// its code, so that one slip can't change both.
 import ../share/matching { Formula, Shortages }
 import ../share/weights { Kg }
-import ./combinations { Combination, Mix }
+import ./combination_search { Combination, Mix }
 
 pub spec fn batches_in(mix: Mix, recipe_id: Str) -> Int { mix.get(recipe_id) else 0 }
 

@@ -5,7 +5,7 @@ import ../share/matching_rules { could_explain, is_in_order, is_match }
 import ../share/weights { Kg }
 import ./access
 import ./combination_rules { explains_most, is_combination }
-import ./combinations { Combination, Mix }
+import ./combination_search { Combination, Mix, Search }
 import ./counts
 import ./findings { Finding, Findings, Glaze, NotMixed }
 import ./roles { Role }
@@ -167,7 +167,8 @@ export query get(user: User, db: State, month: Month) -> Review {
   review.glazes = glazes_of(recipes, count)
   formulas = formulas_to_try(recipes, found)
   review.suggestions = matching.rank(formulas, review.left)
-  combinations.Search { best, has_stopped_early } = combinations.search(formulas, review.left)
+  Search { best, has_stopped_early } =
+    combination_search.search(formulas, review.left)
   review.has_stopped_early = has_stopped_early
   if best.explained > (review.suggestions.first()?.explained else 0) {
     review.combination = Offer {

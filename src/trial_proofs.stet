@@ -3,7 +3,7 @@
 import ../share/matching { Formula, Shortages }
 import ../share/weights { Kg }
 import ./combination_rules { batches_in, grams_in, grams_used }
-import ./combinations { Mix }
+import ./combination_search { Mix }
 import ./trials { Need, Problem, Trial }
 
 // ## A combination, by positions

@@ -1,3 +1,4 @@
+// The search for the best combination, by itself and against a slow model.
 import ../share/matching { Shortage }
 import ../share/weights { Portion }
 
