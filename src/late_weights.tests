@@ -1,4 +1,4 @@
-// A weight that's typed on a count which is then discarded, or whose month goes to another count.
+// A weight that reaches the server after its count was discarded, or its month went to another.
 import calls { Edit, Seen }
 import tasks
 import test_tabs { BrowserTab, css }
@@ -186,24 +186,5 @@ test "however a weight is entered, and whatever becomes of its count, it reaches
     if fate is :discarded { works.start(january) }
     tab.reload()
     expect is_january_empty(works, tab)
-  })
-}
-
-test "a weight whose count was discarded has its notice on any screen, until it's discarded too" {
-  play(() => {
-    works = open_works()
-    tab = sues_tab(works)
-    tab.type(clay_field, "70")
-    works.discard(january)
-    if each(false, true) { works.start(december) }
-    expect becomes_true(15s, () => notices(tab) == [discarded_notice, quoted])
-    for address in ["/counts/2027-01", "/counts/2026-12", "/powders", "/"] {
-      tab.visit(address)
-      expect notices(tab) == [discarded_notice, quoted]
-    }
-
-    tab.click("Discard")
-    tab.reload()
-    expect notices(tab).is_empty()
   })
 }

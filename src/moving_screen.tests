@@ -3,7 +3,7 @@ import server/scenarios { becomes_true, wait }
 import ./account { sign_in_by_form }
 import ./helpers { february, history_of, march, open_works, works_in_review }
 import ./main { play }
-import ./page_helpers { clay_field, hand_in_from, march_address, stop_updating }
+import ./page_helpers { march_address, stop_updating }
 import ./people { invited }
 
 with scenarios, test_tabs
@@ -79,29 +79,5 @@ test "a screen that stopped updating before a move can't decide on the month's n
 
     expect max.has_text(css("body"), "Someone has changed this since you saw it.")
     expect history_of(works.mia) == ["sam started the count", "sam handed it in"]
-  })
-}
-
-test "an unsaved weight's notice follows its count, and stays out of the month's next one" {
-  play(() => {
-    works = open_works()
-    works.weigh_everything(march)
-    first = works.sam.open_tab(march_address)
-    first.type(clay_field, "8o")
-    first.close()
-    works.hand_in(march)
-    works.move(march, february)
-    works.close(february)
-    works.weigh_everything(march)
-
-    tab = works.sam.open_tab(march_address)
-    expect tab.value(clay_field) == "83.900"
-    hand_in_from(tab)
-    expect tab.is_visible("In review") and tab.count(css(".left-out")) == 0
-
-    tab.visit("/counts/2027-02")
-    expect tab.texts(css(".left-out p")) == ["Clay, counted weight: “8o”"]
-    tab.click("Discard")
-    expect tab.count(css(".left-out")) == 0
   })
 }

@@ -167,8 +167,7 @@ export query get(user: User, db: State, month: Month) -> Review {
   review.glazes = glazes_of(recipes, count)
   formulas = formulas_to_try(recipes, found)
   review.suggestions = matching.rank(formulas, review.left)
-  Search { best, has_stopped_early } =
-    combination_search.search(formulas, review.left)
+  Search { best, has_stopped_early } = combination_search.search(formulas, review.left)
   review.has_stopped_early = has_stopped_early
   if best.explained > (review.suggestions.first()?.explained else 0) {
     review.combination = Offer {
