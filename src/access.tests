@@ -1,10 +1,12 @@
 import calls { Edit, Seen }
+import test_tabs
 import server/access_test { Customer }
-import server/scenarios { Call, TestClient, anonymous, served_routes }
+import server/scenarios { Call, TestClient, anonymous, becomes_true, served_routes, wait }
 import server/two_worlds
 import ./account { signed_in }
 import ./helpers { Works, february, january, march, works_in_review }
 import ./main { play }
+import ./page_helpers { march_address }
 import ./people { invited }
 import ./saved_count { Month }
 import ./decisions
@@ -114,6 +116,27 @@ test "a storekeeper can't tell that a moved count has a batch" with scenarios {
     _ = works.sam.send(Server.overview.history(february))
     works.move(february, march)
     pry(works)
+  })
+}
+
+test "a storekeeper's open page is sent nothing when a batch is accepted or a recipe is saved"
+    with scenarios, test_tabs {
+  play(() => {
+    works = works_in_review()
+    sam = works.sam.open_tab(each(march_address, "/"))
+    wait(3s)
+    received = sam.received_text()
+    works.mia.send(works.setting_aside("Blue"))
+    works.mia.send(works.putting_back("Blue"))
+    works.mia.send(works.accepting("Celadon", 1))
+    works.mia.send(works.accepting_combination())
+    works.add_recipe("Slip", [("Clay", 6)])
+    works.edit_recipe("Blue", details => { details.ingredients[2].weight = 0.1 })
+    wait(8s)
+    expect sam.received_text() == received
+
+    works.close()
+    expect becomes_true(15s, () => sam.is_visible("Closed"))
   })
 }
 

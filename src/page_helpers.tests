@@ -14,6 +14,13 @@ pub fn rows_of(tab: BrowserTab, label: Str) -> List<Text> {
     .map(row => row.filter(cell => not cell.is_blank()).join(" | "))
 }
 
+// The powders whose rows say "Weigh again".
+pub fn to_weigh_again_on(tab: BrowserTab) -> List<Text> {
+  rows_of(tab, "Weights")
+    .filter(row => row.contains("Weigh again"))
+    .map(row => Text(row.cut_text(" | ").0))
+}
+
 // Leaving a weight's field is what saves it.
 pub fn type_and_leave(tab: BrowserTab, field: Str, text: Str) {
   tab.type(field, text)

@@ -1,7 +1,6 @@
 import server/scenarios
 import ./helpers { open_works }
 import ./main { play }
-import ./powders
 
 with scenarios
 
@@ -17,17 +16,6 @@ test "a recipe needs a name of its own, and each of its powders once" {
     unknown = Details { name: "Slip", ingredients: [Ingredient { powder_id: "gone", weight: 1 }] }
     expect works.mia.send(Server.recipes.add(unknown)) fails e
       and e.message.contains("has been removed")
-  })
-}
-
-test "a powder can't be removed while a recipe uses it" {
-  play(() => {
-    works = open_works()
-    removal = Server.powders.remove(Seen.of(works.powder("Cobalt")))
-    expect works.mia.send(removal) fails e
-      and e.message == "Blue uses this powder. Change that recipe first."
-    works.remove_recipe("Blue")
-    works.mia.send(removal)
   })
 }
 

@@ -1,6 +1,8 @@
-// Removing a powder while a count is open.
+// When a powder can be removed.
+import calls { Seen }
 import test_tabs
 import server/scenarios
+import ./powders
 import ./helpers { Works, march, open_works, restart_server }
 import ./main { play }
 
@@ -71,5 +73,32 @@ test "the page tells a manager when a powder that has been handed in can go" wit
     tab = works.mia.open_tab("/powders")
     for button in ["Edit Tin", "Remove", "Remove it"] { tab.click(button) }
     expect tab.screen().contains(stays)
+  })
+}
+
+test "a marked powder can't be removed to clear its mark" {
+  play(() => {
+    works = open_works()
+    works.add_powder("Talc", 0.1)
+    works.weigh_everything(march)
+    works.enter_both(march, "Talc", 5)
+    works.hand_in(march)
+    works.send_back(["Talc"])
+    works.enter_both(march, "Talc", none)
+    expect works.hand_in(march) fails e and e.message == "Talc still has to be weighed again."
+
+    expect works.remove_powder("Talc") fails e and e.message.contains("has been handed in")
+    expect works.to_weigh_again() == ["Talc"]
+  })
+}
+
+test "a powder can't be removed while a recipe uses it" {
+  play(() => {
+    works = open_works()
+    removal = Server.powders.remove(Seen.of(works.powder("Cobalt")))
+    expect works.mia.send(removal) fails e
+      and e.message == "Blue uses this powder. Change that recipe first."
+    works.remove_recipe("Blue")
+    works.mia.send(removal)
   })
 }

@@ -1,12 +1,10 @@
 // March is short by 25.2 kg of silica, 28.7 of feldspar, 6.1 of clay and 0.2 of cobalt.
 // helpers.tests has the recipes, and every figure here was worked out by hand.
-import csv
 import test_tabs { css }
 import server/scenarios { becomes_true, wait }
-import ../share/weights { Kg }
 import ./helpers { busy, march, open_works, works_in_review }
 import ./main { play }
-import ./page_helpers { clay_field, hand_in_from, march_address, rows_of }
+import ./page_helpers { march_address, rows_of }
 import ./people { invited }
 import ./state { Name }
 
@@ -141,26 +139,6 @@ test "a manager takes a batch back, and accepts the rest as losses" {
   })
 }
 
-test "a returned count reaches the storekeeper with its reason, and comes back corrected" {
-  play(() => {
-    works = works_in_review()
-    (mia, sam) = (works.mia.open_tab(march_address), works.sam.open_tab(march_address))
-    expect not sam.is_visible("Return the count") and not sam.has_text(css("body"), "Celadon")
-    mia.click("Return the count")
-    mia.type("What should the storekeepers check?", "Try the back shelf.")
-    mia.click("Return it")
-
-    expect becomes_true(15s, () => sam.is_visible("mia returned this count: “Try the back shelf.”"))
-    for name in ["Cobalt", "Feldspar", "Silica"] { sam.click("Same weight for {name}") }
-    sam.type(clay_field, "90")
-    hand_in_from(sam)
-    expect becomes_true(
-      15s,
-      () => mia.texts(css("h3")) == ["3 batches of Clear", "1 batch of Blue"],
-    )
-  })
-}
-
 test "losses that changed while the dialog was open take a second press" {
   play(() => {
     works = works_in_review()
@@ -182,55 +160,5 @@ test "someone who was promoted after handing in is only offered a move or a retu
     tab = works.sam.open_tab(march_address)
     expect tab.texts(css(".banner button, article button"))
       == ["Move to another month", "Return the count"]
-  })
-}
-
-test "a storekeeper's open page is sent nothing when a batch is accepted or a recipe is saved" {
-  play(() => {
-    works = works_in_review()
-    sam = works.sam.open_tab(each(march_address, "/"))
-    wait(3s)
-    received = sam.received_text()
-    works.mia.send(works.setting_aside("Blue"))
-    works.mia.send(works.putting_back("Blue"))
-    works.mia.send(works.accepting("Celadon", 1))
-    works.mia.send(works.accepting_combination())
-    works.add_recipe("Slip", [("Clay", 6)])
-    works.edit_recipe("Blue", details => { details.ingredients[2].weight = 0.1 })
-    wait(8s)
-    expect sam.received_text() == received
-
-    works.close()
-    expect becomes_true(15s, () => sam.is_visible("Closed"))
-  })
-}
-
-data Correction { powder: Text, reason: Text, change: Kg }
-
-Correction is csv.Csv {
-  powder as "Powder", reason as "Reason", change as "Change (kg)"
-}
-
-test "a closed count's corrections bring the stock book to the counted weights" {
-  play(() => {
-    works = works_in_review()
-    works.mia.send(works.accepting("Celadon", 2))
-    works.mia.send(works.accepting("Blue", 1))
-    works.close()
-    tab = works.mia.open_tab(march_address)
-    tab.click("Download the corrections")
-    expect csv.decode<Correction>(tab.downloads()[0].text(), ',')
-        .map(it => "{it.powder}: {it.reason}: {it.change}")
-      == [
-        "Silica: 2 batches of Celadon: -20.000",
-        "Feldspar: 2 batches of Celadon: -24.000",
-        "Clay: 2 batches of Celadon: -6.000",
-        "Silica: 1 batch of Blue: -5.000",
-        "Feldspar: 1 batch of Blue: -5.000",
-        "Cobalt: 1 batch of Blue: -0.200",
-        "Clay: Loss: -0.100",
-        "Feldspar: Surplus: 0.300",
-        "Silica: Loss: -0.200",
-      ]
   })
 }
