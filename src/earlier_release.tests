@@ -9,9 +9,7 @@ import server/store
 import ./findings { Findings }
 import ./helpers { Works, december, hire_staff, january, november }
 import ./main { play_after }
-import ./page_helpers {
-  clay_field, discarded_notice, hand_in_from, is_held_up, left_out_notice, notices, type_and_leave,
-}
+import ./page_helpers { clay_field, discarded_notice, hand_in_from, is_held_up, left_out_notice, notices, type_and_leave }
 import ./saved_count { Count, Entry, Event, Month }
 import ./state { CountIndexes, Powder, Recipe, UserName }
 import ./weighing
@@ -62,8 +60,12 @@ const quoted = "Clay, counted weight: “19x”"
 
 // This is what release d89f04c stored on the device, when "19x" was typed as Clay's counted weight.
 fn mistype_as_before(tab: BrowserTab) {
-  draft = `{"id":"old","place":"/counts/2027-01#counted weight of clay","path":"/counts/2027-01",`
-    + `"key":"clay[]","presets":[],"changes":[[[],"{\"kind\":\"number\",\"isOptional\":true,`
+  store_draft(tab, place: "/counts/2027-01#counted weight of clay", key: "clay[]")
+}
+
+fn store_draft(tab: BrowserTab, place: Str, key: Str) {
+  draft = "\{\"id\":\"old\",\"place\":\"{place}\",\"key\":\"{key}\","
+    + `"path":"/counts/2027-01","presets":[],"changes":[[[],"{\"kind\":\"number\",\"isOptional\":true,`
     + `\"names\":[],\"parts\":[],\"rowKey\":null,\"hasPassword\":false}",`
     + `[1,"1999.000","1999.000",null,false,[]],[1,"19x","19x",null,false,[]]]],`
     + `"fields":{"":[{"label":"Clay, counted weight","text":"19x"}]},"changedAt":1803891600000}`
@@ -185,6 +187,22 @@ test "a weight is said not to be saved if its unnumbered count is discarded" {
       tab.reload()
       expect notices(tab) == [discarded_notice, quoted]
       expect tab.value(clay_field) == ""
+    },
+  )
+}
+
+test "a weight that an earlier release kept for a numbered count is back on just that count" {
+  play_after(
+    _ => save_january(Count { ..filled_in(), serial: 1 }),
+    () => {
+      (tab, serial) = (hire_staff().sam.open_tab("/counts/2027-01"), each(1, 11))
+      store_draft(tab, place: "/count {serial}: counted weight of clay", key: "{serial} clay[]")
+      if serial == 1 {
+        expect tab.value(clay_field) == "19x" and is_held_up(tab) and notices(tab).is_empty()
+      } else {
+        expect tab.value(clay_field) == "1999.000" and not is_held_up(tab)
+        expect notices(tab) == [discarded_notice, quoted]
+      }
     },
   )
 }

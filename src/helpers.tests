@@ -167,11 +167,13 @@ pub fn works_in_review() -> Works {
   works
 }
 
-// Hands in a count that's short by these weights of silica, feldspar, clay and cobalt.
+// Hands in a count that's short by these weights of silica, feldspar, clay and cobalt, whatever
+// they're now called.
 pub fn Works.hand_in_short(self, shortages: [Kg; 4], month: Month = march) {
   @start(month)
+  ids = @mia.send(Server.powders.list()).map(powder => powder.id).sorted()  // as they were added
   weights = List.filled_by(4, i => weighing.Pasted {
-    powder_id: @powder(["Silica", "Feldspar", "Clay", "Cobalt"][i]).id,
+    powder_id: ids[i],
     book: Weight(2000),
     counted: Weight(2000 - shortages[i]),
   })

@@ -1,6 +1,8 @@
 // What the scenes share for working the page, and for reading it back.
+import csv
 import test_tabs { BrowserTab, css }
 import server/scenarios { wait }
+import ../share/weights { Kg }
 
 pub const march_address = "/counts/2027-03"
 pub const clay_field = "Clay, counted weight"
@@ -19,6 +21,19 @@ pub fn to_weigh_again_on(tab: BrowserTab) -> List<Text> {
   rows_of(tab, "Weights")
     .filter(row => row.contains("Weigh again"))
     .map(row => Text(row.cut_text(" | ").0))
+}
+
+data Correction { powder: Text, reason: Text, change: Kg }
+
+Correction is csv.Csv {
+  powder as "Powder", reason as "Reason", change as "Change (kg)"
+}
+
+// The lines of a closed count's corrections file, after its heading.
+pub fn download_corrections(tab: BrowserTab) -> List<Text> {
+  tab.click("Download the corrections")
+  csv.decode<Correction>(tab.downloads()[0].text(), ',')
+    .map(it => "{it.powder}: {it.reason}: {it.change}")
 }
 
 // Leaving a weight's field is what saves it.

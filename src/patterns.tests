@@ -41,6 +41,31 @@ test "a manager sees the batches and losses of the closed counts, added up" with
   })
 }
 
+test "a renamed recipe or powder is added up under its new name, and old counts keep the old one"
+    with test_tabs {
+  play(() => {
+    works = open_works()
+    works.hand_in_short([8, 2, 1, 0], february)
+    works.mia.send(works.accepting("Clear", 1, february))
+    works.close(february)
+    works.edit_recipe("Clear", details => { details.name = "Gloss" })
+    works.rename_powder("Clay", "Ball clay")
+    works.hand_in_short([16, 4, 2, 0])
+    works.mia.send(works.accepting("Gloss", 2))
+    works.close()
+
+    tab = works.mia.open_tab("/")
+    expect tab.texts(css(".forgotten li > :is(div, strong)")) == ["Gloss", "3 batches"]
+    expect tab.texts(css(".lost li :is(span, small, strong)"))
+      == ["Ball clay", "In 2 counts", "3 kg"]
+
+    tab.visit("/counts/2027-02")
+    expect tab.texts(css(".accepted strong")) == ["1 batch of Clear"]
+    expect rows_of(tab, "Differences").any(row => row.starts_with("Clay | "))
+    expect not tab.screen().contains("Gloss") and not tab.screen().contains("Ball clay")
+  })
+}
+
 test "only the last twelve counts are added up" {
   play(() => {
     works = open_works()

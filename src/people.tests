@@ -1,6 +1,6 @@
-import test_tabs
+import test_tabs { open_tab }
 import server/scenarios { TestClient, anonymous, checkpoint }
-import ./account { mailed_code, signed_in }
+import ./account { mailed_code, sign_in_by_form, signed_in }
 import ./main { play }
 import ./people
 import ./reset
@@ -38,6 +38,34 @@ test "an admin invites someone as a manager, demotes them, and disables them"
     office.click("Change ann@example.com")
     office.click("Disable")
     expect ann.send(Server.people.list()) fails e and e.kind is :signed_out
+  })
+}
+
+test "a manager withdraws an invitation, sends another, and disables and enables the account"
+    with scenarios, test_tabs {
+  play(() => {
+    mia = invited("mia", :manager).0
+    (inviting, since) = (Server.people.invite("sam", "sam@example.com", :storekeeper), checkpoint())
+    mia.send(inviting)
+    (first_code, office) = (mailed_code("sam", since), mia.open_tab("/people"))
+    for button in ["Change sam@example.com", "Withdraw the invitation"] { office.click(button) }
+    expect not office.screen().contains("sam@example.com")
+    expect anonymous().send(Server.reset.set_password(first_code, "a-password")) fails e
+      and e.message == "This link has been used or has expired."
+
+    since_withdrawal = checkpoint()
+    mia.send(inviting)
+    anonymous().send(Server.reset.set_password(mailed_code("sam", since_withdrawal), "a-password"))
+
+    office.reload()
+    for button in ["Change sam@example.com", "Disable"] { office.click(button) }
+    tab = open_tab("/", browser: "sam's phone")
+    sign_in_by_form(tab, "sam", "a-password")
+    expect tab.is_visible("That account has been disabled.")
+
+    for button in ["Change sam@example.com", "Enable"] { office.click(button) }
+    sign_in_by_form(tab, "sam", "a-password")
+    expect tab.is_visible("Monthly counts")
   })
 }
 

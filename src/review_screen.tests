@@ -74,6 +74,24 @@ test "accepting a batch changes the totals and what's suggested next" {
   })
 }
 
+test "a recipe is ruled out if a powder wasn't counted, or if none of its powders is missing" {
+  play(() => {
+    works = open_works()
+    works.add_recipe("Pinch", [("Clay", 0.1)])
+    works.hand_in_short([8, 2, 0, 0])
+    works.add_powder("Talc", 0.1)
+    works.add_recipe("Matte", [("Silica", 1), ("Talc", 1)])
+    tab = works.mia.open_tab(march_address)
+    expect tab.texts(css("h3")) == ["1 batch of Clear"]
+
+    tab.click("Why not the other recipes?")
+    expect tab.has_text(css(".ruled-out li:nth-child(3)"), "Matte")
+      and tab.has_text(css(".ruled-out li:nth-child(4)"), "Pinch")
+    expect tab.texts(css(".ruled-out small"))[2..]
+      == ["It uses a powder that isn't on this count.", "None of its powders is missing."]
+  })
+}
+
 test "a manager accepts fewer batches, once, even if the reply is lost" {
   play(() => {
     works = works_in_review()

@@ -1,6 +1,6 @@
 import tasks
 import server/scenarios
-import ./helpers { march, open_works, restart_server }
+import ./helpers { hire_staff, march, open_works, restart_server }
 import ./main { play }
 import ./people { invited }
 import ./powders
@@ -17,6 +17,16 @@ test "a count is handed in only with every weight, and zero is a weight" {
     expect works.hand_in(march) fails e and e.message == "Talc hasn't been weighed yet."
     works.enter(march, "Talc", :counted, 0)
     works.hand_in(march)
+  })
+}
+
+test "a count whose only powder has been removed isn't handed in" {
+  play(() => {
+    works = hire_staff()
+    works.add_powder("Talc", 0.1)
+    works.start(march)
+    works.remove_powder("Talc")
+    expect works.hand_in(march) fails e and e.message == "There are no powders on this count."
   })
 }
 
