@@ -6,6 +6,7 @@ import ../../share/weights { kg }
 import ../../src/counts { Sheet }
 import ../../src/decisions
 import ../../src/reviews { Offer, Review, Turn }
+import ./differences { is_outside, short_or_over }
 import ./not_mixed { NotMixedButton }
 import ./parts { ChangedMark, Tile, batches_of }
 import ./totals
@@ -92,8 +93,7 @@ fn left_outside(review: Review, sheet: Sheet, offer: Offer) -> List<Text> {
 
   sheet.rows.filter_map(row => {
     shortage = try left.get(row.powder_id)
-    if shortage.missing.abs() <= shortage.tolerance { return none }
-    side = if shortage.missing > 0 { "short" } else { "over" }
-    some("{row.name} {kg(shortage.missing.abs())} {side}")
+    gap = -shortage.missing
+    if is_outside(gap, shortage.tolerance) { some("{row.name} {short_or_over(gap)}") } else { none }
   })
 }

@@ -4,13 +4,12 @@ import locale
 import router
 import widgets/dialog
 import widgets/toasts
-import ../../share/weights { kg }
 import ../../src/counts { Sheet }
 import ../../src/weighing
+import ./differences { difference, short_or_over }
 import ./form_dialog { FormDialog }
 import ./parts { a_few_of, month_name }
 import ./paste_dialog { PasteDialog }
-import ./sheet_table { difference }
 import ./weigh_again { to_weigh_again }
 import ./weight_drafts { CountId }
 import ./weight_field { is_unsaved }
@@ -92,8 +91,7 @@ view LastLook(sheet: Sheet) {
   if sheet.rows.max_by(row => difference(row)?.abs() else 0) is some(row)
       and difference(row) is some(gap)
       and gap != 0 {
-    direction = if gap < 0 { "short" } else { "over" }
-    <p>"The largest difference is {row.name}, which is {kg(gap.abs())} {direction}."</p>
+    <p>"The largest difference is {row.name}, which is {short_or_over(gap)}."</p>
   }
   if not @marked.is_empty() {
     <p class="alert danger">"Weigh {a_few_of(@marked)} again first."</p>

@@ -46,25 +46,6 @@ pub view Figure(weight: Kg?) {
   }
 }
 
-// How far a powder is above or below its book weight.
-pub view Difference(weight: Kg?) {
-  if weight is some(known) and known != 0 {
-    sign = if known < 0 { "−" } else { "+" }
-    <span class="number">"{sign}{weights.figure(known.abs())}"</span>
-  } else {
-    <Figure weight={weight}/>
-  }
-}
-
-pub view Verdict(difference: Kg?, tolerance: Kg) {
-  match difference {
-    none => <span class="status muted">"To do"</span>
-    some(known) if known < -tolerance => <span class="status danger">"Short"</span>
-    some(known) if known > tolerance => <span class="status warning">"Over"</span>
-    some(_) => <span class="status success">"Within tolerance"</span>
-  }
-}
-
 // A glaze's test tile, dipped so that its foot is bare.
 pub view Tile(color: Color) {
   <span class="tile" aria-hidden="true" style.background-color={color.css}></span>

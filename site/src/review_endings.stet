@@ -6,10 +6,10 @@ import ../../src/counts { Row, Sheet }
 import ../../src/decisions
 import ../../src/reviews { Review, Turn }
 import ../../src/saved_count { Month }
+import ./differences { difference, is_outside, short_or_over }
 import ./form_dialog { FormDialog }
 import ./months { MonthOptions, begun_here }
 import ./parts { month_name }
-import ./sheet_table { difference }
 import ./totals
 
 type Question = close | send_back | move
@@ -114,22 +114,18 @@ view ReturnDialog(review: Review, turn: Seen<Turn>, sheet: Sheet, on.close) {
 // for the accepted batches would give those away.
 view Tick(row: Row) {
   live gap = difference(row) else never
-  live is_outside = @gap.abs() > row.tolerance
+  live starts_ticked = is_outside(@gap, row.tolerance)
 
   <label>
     <input
       type="checkbox"
       name="ticked"
       value={row.powder_id}
-      checked={@is_outside}
+      checked={@starts_ticked}
       aria-label={row.name}
     />
     <span>{row.name}</span>
-    if @is_outside {
-      <small class="number muted">
-        "{kg(@gap.abs())} {if @gap < 0 { "short" } else { "over" }}"
-      </small>
-    }
+    if @starts_ticked { <small class="number muted">{short_or_over(@gap)}</small> }
   </label>
 }
 

@@ -4,7 +4,8 @@ import extra/data_table
 import ../../share/weights { Kg }
 import ../../src/counts { Sheet }
 import ../../src/reviews { Review }
-import ./parts { Difference, Figure, Verdict }
+import ./differences { Difference, Verdict }
+import ./parts { Figure }
 
 data Row {
   id: Text,
@@ -61,7 +62,7 @@ pub view ReviewTable(review: Review, sheet: Sheet) {
           "used" => <Figure weight={row.used}/>
           "left" => <strong><Difference weight={row.left}/></strong>
           "tolerance" => <Figure weight={row.tolerance}/>
-          else => <Verdict difference={row.left} tolerance={row.tolerance}/>
+          else => <Verdict gap={row.left} tolerance={row.tolerance}/>
         }
       }
     </data_table.Table>

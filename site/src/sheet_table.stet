@@ -4,8 +4,9 @@ import extra/data_table
 import ../../share/weights { Kg, Weight }
 import ../../src/counts { Sheet }
 import ../../src/weighing { Doubt }
+import ./differences { Difference, Verdict, difference }
 import ./missed_edits { MissedEdits }
-import ./parts { Difference, Figure, Verdict }
+import ./parts { Figure }
 import ./weigh_again { WeighAgain }
 import ./weight_drafts { CountId }
 import ./weight_field { WeightField, is_unsaved }
@@ -26,9 +27,6 @@ fn Row.new(row: counts.Row) -> Row {
   counts.Row { powder_id, name, tolerance, book, counted, doubted } = row
   Row { id: powder_id, name, tolerance, book, counted, difference: difference(row), doubted }
 }
-
-// It's negative for a shortage, and none until both weights are in.
-pub fn difference(row: counts.Row) -> Kg? { (try row.counted) - (try row.book) }
 
 pub view SheetTable(sheet: Sheet, may_edit: Bool) {
   live count = CountId(sheet)
@@ -113,6 +111,6 @@ view Cell(count: CountId, returns: Int, row: Row, field: Str, may_edit: Bool) {
     }
     "difference" => <Difference weight={row.difference}/>
     "tolerance" => <Figure weight={row.tolerance}/>
-    else => <Verdict difference={row.difference} tolerance={row.tolerance}/>
+    else => <Verdict gap={row.difference} tolerance={row.tolerance}/>
   }
 }
