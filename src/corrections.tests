@@ -1,8 +1,6 @@
 // The file of corrections that a closed count gives for the stock book.
-import csv
 import test_tabs { css }
 import server/scenarios
-import ../share/weights
 import ./helpers { open_works, works_in_review }
 import ./main { play }
 import ./page_helpers { download_corrections, march_address }

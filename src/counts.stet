@@ -2,10 +2,11 @@
 import calls { Seen }
 import time
 import server/backend { Now, User }
+import ../share/status { Status }
 import ../share/weights { Weight }
 import ./access
 import ./powders
-import ./saved_count { Count, Entry, Event, Month, Status }
+import ./saved_count { Count, Entry, Event, Month }
 import ./state { State }
 
 pub data Row {

@@ -9,7 +9,9 @@ import server/store
 import ./findings { Findings }
 import ./helpers { Works, december, hire_staff, january, november }
 import ./main { play_after }
-import ./page_helpers { clay_field, discarded_notice, hand_in_from, is_held_up, left_out_notice, notices, type_and_leave }
+import ./page_helpers {
+  clay_field, discarded_notice, hand_in_from, is_held_up, left_out_notice, notices, type_and_leave,
+}
 import ./saved_count { Count, Entry, Event, Month }
 import ./state { CountIndexes, Powder, Recipe, UserName }
 import ./weighing

@@ -6,7 +6,9 @@ import server/scenarios { becomes_true, wait }
 import ../share/weights { Weight }
 import ./helpers { Works, december, january, open_works }
 import ./main { play }
-import ./page_helpers { clay_field, discarded_notice, left_out_notice, notices, stop_updating, type_and_leave }
+import ./page_helpers {
+  clay_field, discarded_notice, left_out_notice, notices, stop_updating, type_and_leave,
+}
 import ./people { invited }
 import ./counts
 import ./weighing

@@ -2,7 +2,10 @@
 import tasks
 import server/scenarios
 import ./account { signed_in }
-import ./helpers { Works, december, february, history_of, january, march, open_works, restart_server, works_in_review }
+import ./helpers {
+  Works, december, february, history_of, january, march, open_works, restart_server,
+  works_in_review,
+}
 import ./main { play }
 import ./people { invited }
 import ./reviews { Review }

@@ -3,7 +3,9 @@ import calls { Seen }
 import tasks
 import server/scenarios
 import ./decisions
-import ./helpers { Works, busy, busy_works, february, history_of, march, open_works, restart_server }
+import ./helpers {
+  Works, busy, busy_works, february, history_of, march, open_works, restart_server,
+}
 import ./main { play }
 import ./people { invited }
 import ./saved_count { Month }

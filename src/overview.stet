@@ -2,11 +2,13 @@
 import time
 import server/backend { User }
 import server/store
+import ../share/status { Status }
 import ../share/weights { Kg, kg }
+import ../share/wording { batches_of }
 import ./access
 import ./counts
 import ./findings { Finding, Findings }
-import ./saved_count { Count, Event, Month, Status, Step }
+import ./saved_count { Count, Event, Month, Step }
 import ./state { State, UserName }
 
 // `short` is none until the count is handed in.
@@ -63,7 +65,7 @@ fn happenings(
   found: Findings,
 ) -> List<Happening> {
   events.filter_map(event => {
-    batch = batch_of(event.step, found)
+    batch = batch_in(event.step, found)
     some(Happening {
       who: names.get(event.user_id) else "",
       what: try describe(event, batch, found),
@@ -76,7 +78,7 @@ fn happenings(
   })
 }
 
-fn batch_of(step: Step, found: Findings) -> Finding? {
+fn batch_in(step: Step, found: Findings) -> Finding? {
   match step {
     :accepted(id) | :undone(id) => found.accepted.first_where(it => it.id == id)
       else found.withdrawn.first_where(it => it.id == id)
@@ -85,11 +87,12 @@ fn batch_of(step: Step, found: Findings) -> Finding? {
 }
 
 fn describe(event: Event, batch: Finding?, found: Findings) -> Text? {
+  batches = batch.map(it => batches_of(it.batches, it.name))
   match event.step {
     :started => "started the count"
     :handed_in => "handed it in"
-    :accepted(_) => "accepted {title_of(try batch)}"
-    :undone(_) => "took back {title_of(try batch)}"
+    :accepted(_) => "accepted {try batches}"
+    :undone(_) => "took back {try batches}"
     :returned if event.ticked.is_empty() => "returned it"
     :returned => "returned it, to have {in_words(event.ticked)} weighed again"
     :closed => "closed it"
@@ -113,7 +116,3 @@ fn name_set_aside(id: Str, found: Findings) -> Text? {
 }
 
 fn month_name(month: Month) -> Text { "{time.month_names[month.month - 1]} {month.year}" }
-
-fn title_of(finding: Finding) -> Text {
-  "{finding.batches.with_noun("batch", "batches")} of {finding.name}"
-}

@@ -3,7 +3,9 @@ import calls
 import tasks
 import server/scenarios
 import ./decisions
-import ./helpers { doubtful_works, history_of, march, open_works, restart_server, returned_works, works_in_review }
+import ./helpers {
+  doubtful_works, history_of, march, open_works, restart_server, returned_works, works_in_review,
+}
 import ./main { play }
 import ./overview
 

@@ -1,14 +1,11 @@
 // A month's count, as it's saved.
 import time
 import server/store
+import ../share/status { Status }
 import ../share/weights { Kg, Weight }
 
 pub type Month = time.YearMonth
 pub type Note = Text where it.char_count() <= 1_000, "Keep this to 1,000 characters."
-
-pub type Status = counting | returned | in_review | closed
-
-pub fn Status.is_with_storekeepers(self) -> Bool { self is :counting | :returned }
 
 // What has been entered for a powder so far.
 pub data Entry { book: Weight? = none, counted: Weight? = none }

@@ -1,8 +1,9 @@
 // These tests break each rule in `State.rules` on purpose. The mutations never do, so nothing else
 // would notice if a rule were weakened or removed. The same works for a rule that you add.
+import ../share/status { Status }
 import ./findings { Amount, NotMixed }
 import ./helpers { february, january, march }
-import ./saved_count { Entry, Event, Line, Status, Step }
+import ./saved_count { Entry, Event, Line, Step }
 
 // Mia and Max are managers, and everyone else is a storekeeper.
 fn broken_rule(before: State, user_id: Str, make_edit: fn(edit State)) -> Text? {

@@ -4,7 +4,9 @@ import tasks
 import server/scenarios
 import ../share/weights { Weight }
 import ./account { signed_in }
-import ./helpers { Works, doubtful_works, february, history_of, march, restart_server, returned_works }
+import ./helpers {
+  Works, doubtful_works, february, history_of, march, restart_server, returned_works,
+}
 import ./main { play }
 import ./people { invited }
 import ./weighing { Pasted }

@@ -3,7 +3,9 @@ import test_tabs { BrowserTab, css }
 import server/scenarios { becomes_true }
 import ./helpers { march, returned_works }
 import ./main { play }
-import ./page_helpers { clay_field, hand_in_from, march_address, rows_of, stop_updating, to_weigh_again_on }
+import ./page_helpers {
+  clay_field, hand_in_from, march_address, rows_of, stop_updating, to_weigh_again_on,
+}
 import ./people { invited }
 
 with scenarios, test_tabs

@@ -3,12 +3,13 @@ import calls { Seen }
 import widgets/toasts
 import ../../share/matching
 import ../../share/weights { kg }
+import ../../share/wording { batches_of }
 import ../../src/counts { Sheet }
 import ../../src/decisions
 import ../../src/reviews { Offer, Review, Turn }
 import ./differences { is_outside, short_or_over }
 import ./not_mixed { NotMixedButton }
-import ./parts { ChangedMark, Tile, batches_of }
+import ./parts { ChangedMark, Tile }
 import ./totals
 
 pub view BestCombination(review: Review, turn: Seen<Turn>, sheet: Sheet) {

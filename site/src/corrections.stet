@@ -2,9 +2,10 @@
 import browser
 import csv
 import icons { Icon }
+import ../../share/wording { batches_of }
 import ../../src/counts { Sheet }
 import ../../src/reviews { Review }
-import ./parts { batches_of, name_on }
+import ./parts { name_on }
 
 pub view CorrectionsBar(review: Review, sheet: Sheet) {
   <div class="card banner">

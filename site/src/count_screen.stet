@@ -16,7 +16,7 @@ view CountScreen(month: Month) at "/counts/{month}" in Shell {
   live sheet = await Server.counts.sheet(month)
   live history = await Server.overview.history(month)
   live me = await Server.account.me()
-  live may_edit = @me.allowed.has(:count) and @sheet.status is :counting | :returned
+  live may_edit = @me.allowed.has(:count) and @sheet.status.is_with_storekeepers()
 
   <title>{month_name(month)}</title>
   <header>
@@ -39,7 +39,7 @@ view CountScreen(month: Month) at "/counts/{month}" in Shell {
 
   // The key closes a dialog whose count has gone, or its paste could be sent to the month's next.
   if @may_edit { <HandInBar key={@sheet.serial} sheet={@sheet}/> }
-  if @me.allowed.has(:review) and @sheet.status is :in_review | :closed {
+  if @me.allowed.has(:review) and not @sheet.status.is_with_storekeepers() {
     <ReviewPanel sheet={@sheet}/>
   } else {
     <SheetTable sheet={@sheet} may_edit={@may_edit}/>

@@ -2,13 +2,14 @@
 import fields
 import router
 import extra/data_table
+import ../../share/status { Status }
 import ../../share/weights { Kg, kg }
 import ../../src/account
 import ../../src/counts
 import ../../src/overview { Summary }
 import ../../src/powders
 import ../../src/sample
-import ../../src/saved_count { Month, Status }
+import ../../src/saved_count { Month }
 import ./layout { Shell }
 import ./months { MonthOptions, begun_here }
 import ./parts { Figure, StatusBadge, month_name }

@@ -1,14 +1,11 @@
 // Small pieces that several screens draw.
 import locale
 import ../../share/colors { Color }
+import ../../share/status { Status }
 import ../../share/weights { Kg }
 import ../../src/counts { Sheet }
-import ../../src/saved_count { Month, Status }
+import ../../src/saved_count { Month }
 import ./totals
-
-pub fn batches_of(count: Int, name: Str) -> Text {
-  "{count.with_noun("batch", "batches")} of {name}"
-}
 
 const most_named = 3
 

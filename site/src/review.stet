@@ -1,13 +1,14 @@
 // What a manager sees of a count that has been handed in.
 import calls { Seen }
 import ../../share/weights { kg }
+import ../../share/wording { batches_of }
 import ../../src/counts { Sheet }
 import ../../src/decisions
 import ../../src/reviews { Review, Turn }
 import ./combination { BestCombination }
 import ./corrections { CorrectionsBar }
 import ./not_mixed { NotMixedList }
-import ./parts { ChangedMark, Tile, batches_of, name_on }
+import ./parts { ChangedMark, Tile, name_on }
 import ./review_endings { EndingBar }
 import ./review_table { ReviewTable }
 import ./suggestions { Suggestions }

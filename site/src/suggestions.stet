@@ -3,12 +3,13 @@ import calls { Seen }
 import widgets/toasts
 import ../../share/matching { Formula, Match, Shortages }
 import ../../share/weights { Kg, kg }
+import ../../share/wording { batches_of }
 import ../../src/counts { Sheet }
 import ../../src/decisions
 import ../../src/findings { Glaze }
 import ../../src/reviews { Review, Turn }
 import ./not_mixed { NotMixedButton }
-import ./parts { Bar, ChangedMark, Tile, a_few_of, batches_of, name_on }
+import ./parts { Bar, ChangedMark, Tile, a_few_of, name_on }
 import ./totals
 
 // Drawing 500 cards takes seconds, so a review opens with the first few, and the rest follow.

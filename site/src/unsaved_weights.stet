@@ -9,7 +9,7 @@ pub view UnsavedWeights(sheet: Sheet) {
 
   for draft in drafts.all key draft.id {
     if not @count.owns(draft) { continue }
-    if sheet.status is :in_review | :closed {
+    if not sheet.status.is_with_storekeepers() {
       <LeftOut draft={draft} why={why_left_out(draft)}/>
     } else if not draft.has_form and draft.path != "/counts/{sheet.month}" {
       // Stet only lists a draft at the address where it was typed.
