@@ -7,9 +7,9 @@ import ../../src/decisions
 import ../../src/reviews { Review, Turn }
 import ./combination { BestCombination }
 import ./corrections { CorrectionsBar }
+import ./decision_bar { DecisionBar }
 import ./not_mixed { NotMixedList }
 import ./parts { ChangedMark, Tile, name_on }
-import ./review_endings { EndingBar }
 import ./review_table { ReviewTable }
 import ./suggestions { Suggestions }
 import ./totals
@@ -33,7 +33,7 @@ view Workbench(review: Review, sheet: Sheet) {
 
   <Totals review={review} is_closed={not @is_open}/>
   if @is_open {
-    <EndingBar review={review} turn={@decision.seen} sheet={sheet}/>
+    <DecisionBar review={review} turn={@decision.seen} sheet={sheet}/>
   } else {
     <CorrectionsBar review={review} sheet={sheet}/>
   }
