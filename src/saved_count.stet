@@ -1,6 +1,7 @@
 // A month's count, as it's saved.
 import time
 import server/store
+import ../share/serials { is_numbered }
 import ../share/status { Status }
 import ../share/weights { Kg, Weight }
 
@@ -45,10 +46,7 @@ pub data Count {
   entries: Map<Text, Entry> = Map(),
   lines: Map<Text, Line> = Map(),
   history: List<Event> = [],
-
-  // No other count has this, even one for the same month. It's 0 for those that were started before
-  // counts were numbered.
-  serial: Int = 0,
+  serial: Int = 0,  // share/serials.stet says what this is.
 
   // The powders that are marked "Weigh again", by id, each with the counted weight that was handed
   // in. A mark means nothing if an earlier release let its powder be removed.
@@ -77,9 +75,9 @@ pub fn Count.has_handed_in(self, powder_id: Str) -> Bool {
   @status is :returned and (@returned_powders?.has(powder_id) else @entries.has(powder_id))
 }
 
-// A device knows a count that has no serial by its month, so it needs the earlier ones too.
+// A device knows an unnumbered count by its month, so it needs the earlier ones too.
 pub fn Count.former_months(self) -> List<Month> {
-  if @serial != 0 { return [] }
+  if is_numbered(@serial) { return [] }
   @history.filter_map(event => if event.step is :moved(from, _) { some(from) } else { none })
 }
 

@@ -11,7 +11,7 @@ import ./powders_screen
 import ./recipes_screen
 import ./reset_screens
 import ./sign_in { SignInForm }
-import ./unsaved_weights { OtherDrafts }
+import ./unsaved_notices { UnsavedNotices }
 
 // The page's settings, which an ordinary app leaves as they are.
 const config = site.Config {}
@@ -25,7 +25,7 @@ view ErrorPage(error: CallError) at else in Layout {
   } else {
     <div class="stack refusal">
       <h1>{error.message}</h1>
-      if error.kind is :not_found { <OtherDrafts/> }
+      <UnsavedNotices spot={:under_error(error)}/>
       <a href="/">"Go to the counts"</a>
     </div>
   }

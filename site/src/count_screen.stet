@@ -9,7 +9,7 @@ import ./layout { Shell }
 import ./parts { ChangedMark, StatusBadge, month_name }
 import ./review { ReviewPanel }
 import ./sheet_table { SheetTable }
-import ./unsaved_weights { UnsavedWeights }
+import ./unsaved_notices { UnsavedNotices }
 import ./weigh_again { Remaining }
 
 view CountScreen(month: Month) at "/counts/{month}" in Shell {
@@ -22,7 +22,7 @@ view CountScreen(month: Month) at "/counts/{month}" in Shell {
   <header>
     <div class="row"><h1>{month_name(month)}</h1><StatusBadge status={@sheet.status}/></div>
   </header>
-  <UnsavedWeights sheet={@sheet}/>
+  <UnsavedNotices spot={:under_title(@sheet)}/>
   if @sheet.status is :returned and @history.last_where(it => it.is_return) is some(last) {
     <div class="alert warning">
       <div>

@@ -10,9 +10,8 @@ import ./differences { difference, short_or_over }
 import ./form_dialog { FormDialog }
 import ./parts { a_few_of, month_name }
 import ./paste_dialog { PasteDialog }
+import ./unsaved_weights { CountId }
 import ./weigh_again { to_weigh_again }
-import ./weight_drafts { CountId }
-import ./weight_field { is_unsaved }
 
 pub view HandInBar(sheet: Sheet) {
   live decision = calls.deciding_on(sheet)
@@ -56,6 +55,10 @@ pub view HandInBar(sheet: Sheet) {
 }
 
 view HandInDialog(sheet: Sheet, seen: Seen<Sheet>, on.close) {
+  live count = CountId.of(sheet)
+  live unsaved = sheet.rows.filter(row => @count.has_unsaved(row.powder_id)).map(row => row.name)
+  live waiting = to_weigh_again(sheet)
+
   <FormDialog label="Handing in" on.close={on.close()}>
     <form
       on.submit={
@@ -65,15 +68,16 @@ view HandInDialog(sheet: Sheet, seen: Seen<Sheet>, on.close) {
     >
       <h2>"Hand in {month_name(sheet.month)}?"</h2>
       <LastLook sheet={sheet}/>
+      if not @waiting.is_empty() {
+        <p class="alert danger">"Weigh {a_few_of(@waiting)} again first."</p>
+      }
+      if not @unsaved.is_empty() {
+        <p class="alert danger">"What you typed for {locale.list(@unsaved)} hasn't been saved."</p>
+      }
       <label>"Note for the manager (optional)" <textarea name="note"></textarea></label>
       <footer>
         <button type="button" on.click={on.close()}>"Keep counting"</button>
-        <button
-          class="primary"
-          disabled={sheet.rows.any(
-            row => row.doubted is not none or is_unsaved(CountId(sheet), row.powder_id)
-          )}
-        >
+        <button class="primary" disabled={not @waiting.is_empty() or not @unsaved.is_empty()}>
           "Hand it in"
         </button>
       </footer>
@@ -83,20 +87,10 @@ view HandInDialog(sheet: Sheet, seen: Seen<Sheet>, on.close) {
 
 // A slipped decimal point usually shows up as the largest difference.
 view LastLook(sheet: Sheet) {
-  live unsaved =
-    sheet.rows.filter(row => is_unsaved(CountId(sheet), row.powder_id)).map(row => row.name)
-  live marked = to_weigh_again(sheet)
-
   <p>"Its weights can't be changed afterward, unless a manager returns it."</p>
   if sheet.rows.max_by(row => difference(row)?.abs() else 0) is some(row)
       and difference(row) is some(gap)
       and gap != 0 {
     <p>"The largest difference is {row.name}, which is {short_or_over(gap)}."</p>
-  }
-  if not @marked.is_empty() {
-    <p class="alert danger">"Weigh {a_few_of(@marked)} again first."</p>
-  }
-  if not @unsaved.is_empty() {
-    <p class="alert danger">"What you typed for {locale.list(@unsaved)} hasn't been saved."</p>
   }
 }

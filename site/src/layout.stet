@@ -7,7 +7,7 @@ import widgets/menus
 import widgets/toasts
 import ../../src/account
 import ./sign_in { SignInAgain }
-import ./unsaved_weights { OtherDrafts }
+import ./unsaved_notices { UnsavedNotices }
 
 // Goes around every screen.
 pub view Layout(children: view()) {
@@ -70,8 +70,7 @@ pub view Shell(children: view()) in Layout {
       </menus.Menu>
     </header>
     <main class="flow">
-      // A count's screen lists its own, under its title.
-      if router.segments().first() != "counts" { <OtherDrafts/> }
+      <UnsavedNotices spot={:above_screen}/>
       children()
     </main>
   </div>

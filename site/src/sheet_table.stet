@@ -7,9 +7,9 @@ import ../../src/weighing { Doubt }
 import ./differences { Difference, Verdict, difference }
 import ./missed_edits { MissedEdits }
 import ./parts { Figure }
+import ./unsaved_weights { CountId }
 import ./weigh_again { WeighAgain }
-import ./weight_drafts { CountId }
-import ./weight_field { WeightField, is_unsaved }
+import ./weight_field { WeightField }
 
 data Row {
   id: Text,
@@ -29,7 +29,7 @@ fn Row.new(row: counts.Row) -> Row {
 }
 
 pub view SheetTable(sheet: Sheet, may_edit: Bool) {
-  live count = CountId(sheet)
+  live count = CountId.of(sheet)
   live rows = sheet.rows.map(row => Row(row))
   live has_marks = sheet.status is :returned
   live columns = [
@@ -51,7 +51,7 @@ pub view SheetTable(sheet: Sheet, may_edit: Bool) {
   live held = List
     .filled_by(@rows.size, position => position)
     .filter(
-      position => is_unsaved(@count, @rows[position].id) and not @table.positions.has(position)
+      position => @count.has_unsaved(@rows[position].id) and not @table.positions.has(position)
     )
   live drawn = (@held + @table.positions).filter_map(position => @table.row_at(position))
 

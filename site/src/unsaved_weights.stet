@@ -1,67 +1,111 @@
-// What a storekeeper had typed, and not saved, when the count was handed in or discarded.
+// The weights that have been typed on this device, and that the server doesn't have. Stet keeps
+// each as a draft. This says which count, powder and column a draft is for, and
+// unsaved_notices.stet says what the storekeeper is told about it.
 import drafts { Summary }
+import form_state
+import ../../share/serials { is_numbered }
 import ../../src/counts { Sheet }
-import ../../src/overview
-import ./weight_drafts { CountId }
+import ../../src/saved_count { Month }
+import ../../src/weighing { Column }
 
-pub view UnsavedWeights(sheet: Sheet) {
-  live count = CountId(sheet)
+// ## A draft's name
+// Devices already hold drafts with these names, so their form can't change.
 
-  for draft in drafts.all key draft.id {
-    if not @count.owns(draft) { continue }
-    if not sheet.status.is_with_storekeepers() {
-      <LeftOut draft={draft} why={why_left_out(draft)}/>
-    } else if not draft.has_form and draft.path != "/counts/{sheet.month}" {
-      // Stet only lists a draft at the address where it was typed.
-      <LeftOut
-        draft={draft}
-        why="You typed this before the count was moved. Enter it again, or discard it."
-      />
-    }
-  }
-  <OtherDrafts/>
+// `serial` is none on an unnumbered count.
+data DraftName { serial: Int?, column: Column, powder_id: Text }
+
+// Stet ties a name to the address where it was typed, unless it begins with a slash. So a numbered
+// count's drafts follow it through a move.
+fn DraftName.text(self) -> Text {
+  weight = "{@column.name} weight of {@powder_id}"
+  if @serial is some(serial) { "/count {serial}: {weight}" } else { weight }
 }
 
-fn why_left_out(draft: Summary) -> Str {
-  // A save whose reply was lost may have come before the hand-in.
-  if draft.status is :sending | :sending_elsewhere | :checking | :may_be_saved {
-    "This count may have been handed in without what you typed."
+// A draft's `place` is its name, after its address and a # if it's tied to one.
+fn DraftName.read(place: Str) -> DraftName? {
+  (serial, weight): (Int?, Str) = if place.strip_prefix("/count ") is some(numbered) {
+    (digits, rest) = numbered.cut_text(": ")
+    (some(try digits.to_int()), try rest)
   } else {
-    "This count was handed in without what you typed."
+    (none, try place.cut('#').1)
+  }
+
+  (column, powder_id) = weight.cut_text(" weight of ")
+  DraftName { serial, column: try Column.from_name(column), powder_id: try powder_id }
+}
+
+test "a draft's name is read as it was written" (column: Column) {
+  numbered = DraftName { serial: 12, column, powder_id: "clay" }
+  unnumbered = DraftName { ..numbered, serial: none }
+  expect numbered.text() == "/count 12: {column.name} weight of clay"
+  expect unnumbered.text() == "{column.name} weight of clay"
+  expect DraftName.read(numbered.text()) == numbered
+  expect DraftName.read("/counts/2027-01#{unnumbered.text()}") == unnumbered
+}
+
+pub type UnsavedWeight { pub draft: Summary, name: DraftName }
+
+pub live all = drafts.all.filter_map(draft => some(UnsavedWeight {
+  draft,
+  name: try DraftName.read(draft.place),
+}))
+
+pub fn UnsavedWeight.was_typed_under(self, month: Month) -> Bool {
+  @draft.path == "/counts/{month}"
+}
+
+// ## A count's unsaved weights
+
+// An unnumbered count's drafts have only their address to go by, so any month that it has had will
+// do.
+type KnownBy = serial | months(List<Month>)
+
+pub type CountId { pub month: Month, pub serial: Int, known_by: KnownBy }
+
+pub fn CountId.new(month: Month, serial: Int, former_months: [Month]) -> CountId {
+  known_by: KnownBy = if is_numbered(serial) { :serial } else { :months(former_months + [month]) }
+  CountId { month, serial, known_by }
+}
+
+pub fn CountId.of(sheet: Sheet) -> CountId {
+  CountId(sheet.month, sheet.serial, sheet.former_months)
+}
+
+pub fn CountId.draft_name(self, powder_id: Str, column: Column) -> Text {
+  serial = if @known_by is :serial { some(@serial) } else { none }
+  DraftName { serial, column, powder_id }.text()
+}
+
+pub fn CountId.owns(self, weight: UnsavedWeight) -> Bool {
+  match @known_by {
+    :serial => weight.name.serial == some(@serial)
+    :months(months) =>
+      weight.name.serial is none and months.any(month => weight.was_typed_under(month))
   }
 }
 
-// A discarded count has no screen of its own, so every screen draws this.
-pub view OtherDrafts() {
-  live formless = drafts.all.filter(draft => not draft.has_form)
-
-  if not @formless.is_empty() { <OnDiscardedCounts formless={@formless}/> }
-  <div class="other-drafts"><drafts.UnsavedDrafts/></div>
+// Whether this browser has typing for a powder that the server doesn't. A draft may be another
+// tab's, or be for a row that hasn't been drawn since a reload.
+pub fn CountId.has_unsaved(self, powder_id: Str) -> Bool {
+  Column.all.any(
+    column => form_state.is_dirty(form_id(powder_id, column))
+      or not drafts_for(self, powder_id, column).is_empty()
+  )
 }
 
-view OnDiscardedCounts(formless: [Summary]) {
-  live listed = Server.overview.list()
-
-  if @listed is some(listed) {
-    ids = listed.map(it => CountId {
-      month: it.month,
-      serial: it.serial,
-      former_months: it.former_months,
-    })
-    for draft in formless key draft.id {
-      if ids.any(count => count.owns(draft)) { continue }
-      <LeftOut draft={draft} why="A count was discarded, so what you typed on it wasn't saved."/>
-    }
+// Saving a weight ends its form's own draft, but one that was typed under another month can't be in
+// that form. One that someone is still working on stays.
+pub fn CountId.discard_mended(self, powder_id: Str, column: Column) {
+  if @known_by is :serial { return }
+  for draft in drafts_for(self, powder_id, column) {
+    if draft.status is :restored | :not_saved | :may_be_saved { drafts.discard(draft) }
   }
 }
 
-view LeftOut(draft: Summary, why: Str) {
-  <div class="alert warning left-out" role="alert">
-    <div>
-      <strong>{why}</strong>
-      for field in draft.unshown key field.label { <p>"{field.label}: “{field.text}”"</p> }
-      if draft.unshown.is_empty() { <p>"You had cleared a weight."</p> }
-    </div>
-    <button class="small" on.click={drafts.discard(draft)}>"Discard"</button>
-  </div>
+fn drafts_for(count: CountId, powder_id: Str, column: Column) -> List<Summary> {
+  @all
+    .filter(it => it.name.powder_id == powder_id and it.name.column == column and count.owns(it))
+    .map(it => it.draft)
 }
+
+pub fn form_id(powder_id: Str, column: Column) -> HtmlName { "weight-{column.name}-{powder_id}" }

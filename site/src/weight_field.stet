@@ -4,7 +4,7 @@ import editing { Draft }
 import form_state
 import ../../share/weights { Weight }
 import ../../src/weighing { Column }
-import ./weight_drafts { CountId }
+import ./unsaved_weights { CountId, form_id }
 
 pub view WeightField(count: CountId, powder_id: Str, name: Str, column: Column, weight: Weight?) {
   live label = "{name}, {column.name} weight"
@@ -35,14 +35,3 @@ pub view WeightField(count: CountId, powder_id: Str, name: Str, column: Column, 
     <drafts.Autosave name={count.draft_name(powder_id, column)}/>
   </form>
 }
-
-// Whether this browser has typing for a powder that the server doesn't. A draft may be another
-// tab's, or be for a row that hasn't been drawn since a reload.
-pub fn is_unsaved(count: CountId, powder_id: Str) -> Bool {
-  Column.all.any(
-    column => form_state.is_dirty(form_id(powder_id, column))
-      or not count.drafts_for(powder_id, column).is_empty()
-  )
-}
-
-fn form_id(powder_id: Str, column: Column) -> HtmlName { "weight-{column.name}-{powder_id}" }
