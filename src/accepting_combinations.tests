@@ -67,7 +67,7 @@ test "a combination is accepted whole and once, even if the server crashes or it
   })
 }
 
-test "a screen that has missed a recipe's change accepts nothing, and a fresh one marks just that recipe"
+test "a screen that has missed a recipe's change accepts nothing, and a fresh one warns of just that recipe"
     with test_tabs {
   play(() => {
     works = busy_works()
@@ -113,7 +113,7 @@ test "a combination that changed while it was on the screen takes a second press
   })
 }
 
-type Change = marked_again | renamed | recolored | removed | moved_on
+type Change = changed_again | renamed | recolored | removed | moved_on
 
 test "a combination is refused after any change to one of its recipes, or another decision" {
   play(() => {
@@ -121,7 +121,7 @@ test "a combination is refused after any change to one of its recipes, or anothe
     works.change_blue_and_back()
     (accepting, change) = (works.accepting_combination(), each(Change.all))
     match change {
-      :marked_again => works.change_blue_and_back()
+      :changed_again => works.change_blue_and_back()
       :renamed => works.edit_recipe("Clear", details => { details.name = "Gloss" })
       :recolored => works.edit_recipe("Clear", details => { details.color = :rust })
       :removed => works.remove_recipe("Clear")

@@ -61,7 +61,7 @@ pub fn keeps_weights(before: State, after: State) -> Bool {
   })
 }
 
-pub fn only_marks_by_returning(before: State, after: State) -> Bool {
+pub fn only_asks_by_returning(before: State, after: State) -> Bool {
   after.counts.all_changes(before.counts, (_, was, now) => {
     (some(earlier), some(later)) = (was, now) else return true
     later.to_weigh_again == earlier.to_weigh_again
@@ -69,8 +69,8 @@ pub fn only_marks_by_returning(before: State, after: State) -> Bool {
   })
 }
 
-// This looks at the marks from before the change, so a hand-in can't clear them itself.
-pub fn hands_in_nothing_marked(before: State, after: State) -> Bool {
+// This looks at the list from before the change, so a hand-in can't clear it itself.
+pub fn hands_in_nothing_to_weigh_again(before: State, after: State) -> Bool {
   after.counts.all_changes(before.counts, (_, was, now) => {
     (some(earlier), some(later)) = (was, now) else return true
     if later.status is not :in_review or earlier.status is :in_review { return true }

@@ -15,7 +15,10 @@ pub data Row {
   tolerance: Weight,
   book: Weight?,
   counted: Weight?,
-  doubted: Weight? = none,  // While it's marked "Weigh again", the weight that was handed in.
+
+  // For a powder that's still to weigh again, the counted weight that was handed in. It's the
+  // powder's value in `Count.to_weigh_again`, and keeps this name because it's sent.
+  doubted: Weight? = none,
 }
 
 // A count's weights, which everyone may see. `serial` tells one count of a month from the next, and
@@ -63,14 +66,14 @@ fn rows_of(db: State, count: Count) -> List<Row> {
   rows_to_weigh(db, count.entries, count.to_weigh_again)
 }
 
-fn rows_to_weigh(db: State, entries: Map<Text, Entry>, marks: Map<Text, Weight>) -> List<Row> {
+fn rows_to_weigh(db: State, entries: Map<Text, Entry>, to_weigh_again: Map<Text, Weight>) -> List<Row> {
   claim every row in result {
     db.powders.row(row.powder_id) is some(powder)
       and row.name == powder.name
       and row.tolerance == powder.tolerance
       and row.book == entries.get(row.powder_id)?.book
       and row.counted == entries.get(row.powder_id)?.counted
-      and row.doubted == marks.get(row.powder_id)
+      and row.doubted == to_weigh_again.get(row.powder_id)
   }
 
   claim every id: Text {
@@ -88,7 +91,7 @@ fn rows_to_weigh(db: State, entries: Map<Text, Entry>, marks: Map<Text, Weight>)
       tolerance,
       book: entry.book,
       counted: entry.counted,
-      doubted: marks.get(powder.id),
+      doubted: to_weigh_again.get(powder.id),
     }
   })
 }

@@ -46,7 +46,7 @@ spec fn is_offered(db: State, month: Month, glaze: Glaze, batches: Int) -> Bool 
     }
 }
 
-// The history finds a batch's name and mark among these, so none may be lost or rewritten.
+// The history finds a batch's name and warning among these, so none may be lost or rewritten.
 spec fn keeps_on_record(before: State, after: State, month: Month) -> Bool {
   (earlier, later) = (before.saved_findings(month), after.saved_findings(month))
   (every batch in earlier.accepted { later.accepted.has(batch) or later.withdrawn.has(batch) })
@@ -389,7 +389,7 @@ export mutation put_back(
 }
 
 // Even whoever handed a count in may return it, or a works with one manager could be stuck with it.
-// `ticked` has the ids of the powders to weigh again.
+// `ticked` has the ids of the powders to weigh again, and keeps that name because it's sent.
 export mutation send_back(
   user: User,
   edit db: State,
@@ -404,7 +404,7 @@ export mutation send_back(
       and (old db).counts.row(seen.value.month) is some(saved)
       and every id in ticked { saved.lines.has(id) })
 
-  // Every weight is kept, and just the ticked powders are marked, whatever was marked before.
+  // Every weight is kept, and just these powders are to weigh again, whichever were before.
   claim if succeeds {
     (old db).counts.row(seen.value.month) is some(earlier)
       and db.counts.row(seen.value.month) is some(later)
@@ -432,9 +432,9 @@ export mutation send_back(
   }
 
   // The lines are in order of name.
-  var doubted = copy count.lines
-  doubted.retain((id, _) => ticked.has(id))
-  names = doubted.map((_, line) => line.name)
+  var to_weigh_again = copy count.lines
+  to_weigh_again.retain((id, _) => ticked.has(id))
+  names = to_weigh_again.map((_, line) => line.name)
 
   var found = access.findings_for(db, user, month)
   found.withdraw_all()
@@ -442,7 +442,7 @@ export mutation send_back(
   count.returned_powders = Set.of(count.lines.keys())
   count.lines = Map()
   count.to_weigh_again = Map()
-  for id, line in doubted { count.to_weigh_again[id] = line.counted }
+  for id, line in to_weigh_again { count.to_weigh_again[id] = line.counted }
   count.history.push(Event {
     step: :returned,
     user_id: user.id,

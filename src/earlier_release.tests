@@ -209,7 +209,7 @@ test "a weight that an earlier release kept for a numbered count is back on just
   )
 }
 
-// Tin was handed in, and its weights have been emptied. Talc was ticked, and has been removed.
+// Tin was handed in, and its weights have been emptied. Talc was to weigh again, and is gone.
 fn already_returned() -> Count {
   history = [Event { step: :returned, user_id: "", at: Moment.epoch() }]
   var count = Count { ..filled_in(), status: :returned, history }
@@ -228,7 +228,7 @@ test "a count that was already returned keeps its powders, and one that has gone
       works.add_powder("Zircon", 0.1)
       works.remove_powder("Zircon")
 
-      doubt = weighing.Doubt {
+      confirmation = weighing.Confirmation {
         month: january,
         serial: 0,
         returns: 1,
@@ -236,7 +236,7 @@ test "a count that was already returned keeps its powders, and one that has gone
         counted: 5,
       }
 
-      expect works.sam.send(Server.weighing.confirm(Seen.of(doubt))) fails e
+      expect works.sam.send(Server.weighing.confirm(Seen.of(confirmation))) fails e
         and e.message == "That powder has been removed."
       works.add_powder("Talc", 0.1)
       expect works.to_weigh_again(january).is_empty()

@@ -193,15 +193,15 @@ pub fn busy_works() -> Works {
 
 // Silica is 36 kg short, Feldspar is short by just its tolerance, and Clay is over by a gram more
 // than its own.
-pub fn doubtful_works() -> Works {
+pub fn uneven_works() -> Works {
   works = open_works()
   works.hand_in_short([36, 0.5, -0.201, 0])
   works
 }
 
-// Mia has returned that count, with Clay and Silica ticked.
+// Mia has returned that count, with Clay and Silica to weigh again.
 pub fn returned_works() -> Works {
-  works = doubtful_works()
+  works = uneven_works()
   works.send_back(["Silica", "Clay"])
   works
 }
@@ -211,7 +211,7 @@ pub fn Works.confirming(self, name: Str, month: Month = march) -> ExportCall<()>
   Sheet { serial, returns, rows, .. } = @sheet(month)
   row = rows.first_where(it => it.name == name) else panic("no such row")
   counted = (row.doubted else row.counted) else panic("it has no weight")
-  Server.weighing.confirm(Seen.of(weighing.Doubt {
+  Server.weighing.confirm(Seen.of(weighing.Confirmation {
     month,
     serial,
     returns,

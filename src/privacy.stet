@@ -17,7 +17,7 @@ import ./reviews
 import ./roles { Role }
 import ./saved_count { Event, Month, Note }
 import ./state { Recipe, State }
-import ./weighing { Column, Doubt, Pasted }
+import ./weighing { Column, Confirmation, Pasted }
 
 // Any recipes and batches at all.
 pub type Secrets {
@@ -147,7 +147,7 @@ pub fn hidden_from_pasting(
   trial.ignores_secrets((edit db) => weighing.paste(trial.user, edit db, seen, weights))
 }
 
-pub fn hidden_from_confirming(trial: Trial, seen: Seen<Doubt>) -> ProofOnly<Bool> fails nothing {
+pub fn hidden_from_confirming(trial: Trial, seen: Seen<Confirmation>) -> ProofOnly<Bool> fails nothing {
   claim result
 
   trial.ignores_secrets((edit db) => weighing.confirm(trial.user, edit db, seen))

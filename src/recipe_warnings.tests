@@ -1,4 +1,4 @@
-// The mark on a recipe that was changed during a count, and on its batches.
+// The warning on a recipe that was changed during a count, and on its batches.
 import calls { Seen }
 import test_tabs { css }
 import server/scenarios
@@ -15,17 +15,17 @@ import ./weighing
 
 with scenarios
 
-fn marked(works: Works, month: Month = march) -> List<Text> {
+fn warned_of(works: Works, month: Month = march) -> List<Text> {
   works.review(month).glazes.values().filter(it => it.is_recipe_changed).map(it => it.name)
 }
 
-fn marked_lines(works: Works, month: Month = march) -> List<Text> {
+fn warned_lines(works: Works, month: Month = march) -> List<Text> {
   works.mia.send(Server.overview.history(month))
     .filter(it => it.is_recipe_changed)
     .map(it => it.what)
 }
 
-test "a recipe that's written to fit is marked, and its batch stays marked for good"
+test "a recipe that's written to fit has a warning, and its batch keeps it for good"
     with test_tabs {
   play(() => {
     works = works_in_review()
@@ -56,30 +56,30 @@ test "a recipe that's written to fit is marked, and its batch stays marked for g
   })
 }
 
-test "changing a recipe back doesn't clear its mark, which lasts for that count alone" {
+test "changing a recipe back doesn't clear its warning, which lasts for that count alone" {
   play(() => {
     works = open_works()
     works.weigh_everything(february)
     works.change_blue_and_back()
     works.edit_recipe("Celadon", details => { details.name = "Jade" })
     works.hand_in(february)
-    expect marked(works, february) == ["Blue"]
+    expect warned_of(works, february) == ["Blue"]
 
     works.mia.send(works.accepting("Jade", 2, february))
     works.edit_recipe("Jade", details => { details.ingredients[2].weight = 4 })
-    expect marked(works, february) == ["Blue", "Jade"]
+    expect warned_of(works, february) == ["Blue", "Jade"]
     works.close(february)
     expect works.review(february).accepted.map(it => it.is_recipe_changed) == [false]
-    expect marked_lines(works, february).is_empty()
+    expect warned_lines(works, february).is_empty()
 
     works.edit_recipe("Clear", details => { details.ingredients[0].weight = 7 })
     works.weigh_everything(march)
     works.hand_in(march)
-    expect marked(works).is_empty()
+    expect warned_of(works).is_empty()
   })
 }
 
-test "a powder more or fewer is a change, and a new name, color or order neither marks nor clears" {
+test "a powder more or fewer is a change, and a new name, color or order neither warns nor clears" {
   play(() => {
     works = works_in_review()
     clay = recipes.Ingredient { powder_id: works.powder("Clay").id, weight: 0.001 }
@@ -93,14 +93,14 @@ test "a powder more or fewer is a change, and a new name, color or order neither
       })
     }
 
-    expect marked(works) == ["Blue 2", "Clear"]
+    expect warned_of(works) == ["Blue 2", "Clear"]
 
-    // A tie still goes by name, marked or not.
+    // A tie still goes by name, with a warning or without.
     expect works.suggested() == ["5 Blue 2: 50 kg", "2 Celadon 2: 50 kg", "3 Clear: 30.003 kg"]
   })
 }
 
-test "a batch isn't accepted from a screen that has missed its mark" {
+test "a batch isn't accepted from a screen that has missed its warning" {
   play(() => {
     works = works_in_review()
     accepting = works.accepting("Blue", 1)
@@ -109,7 +109,7 @@ test "a batch isn't accepted from a screen that has missed its mark" {
   })
 }
 
-test "a marked batch stays marked in the history when it's taken back, or its count is returned" {
+test "a batch keeps its warning in the history when it's taken back, or its count is returned" {
   play(() => {
     works = works_in_review()
     works.add_recipe("Slip", [("Clay", 2)])
@@ -117,13 +117,13 @@ test "a marked batch stays marked in the history when it's taken back, or its co
     works.mia.send(works.taking_back(0))
     works.send_back()
     works.hand_in(march)
-    expect marked(works) == ["Slip"]
-    expect marked_lines(works)
+    expect warned_of(works) == ["Slip"]
+    expect warned_lines(works)
       == ["accepted 1 batch of Slip", "accepted 2 batches of Slip", "took back 1 batch of Slip"]
   })
 }
 
-test "a change during a count that was discarded doesn't mark the next" {
+test "a change during a count that was discarded gives the next no warning" {
   play(() => {
     works = open_works()
     works.weigh_everything(march)
@@ -131,11 +131,11 @@ test "a change during a count that was discarded doesn't mark the next" {
     works.discard(march)
     works.weigh_everything(march)
     works.hand_in(march)
-    expect marked(works).is_empty()
+    expect warned_of(works).is_empty()
   })
 }
 
-test "the sample's recipes are marked if they're loaded during a count" {
+test "the sample's recipes have warnings if they're loaded during a count" {
   play(() => {
     (sam, sam_id) = invited("sam")
     works = Works { mia: signed_in("admin"), sam, sam_id }
@@ -147,6 +147,6 @@ test "the sample's recipes are marked if they're loaded during a count" {
       .map(row => weighing.Pasted { powder_id: row.powder_id, book: 50, counted: 0 })
     works.sam.send(Server.weighing.paste(Seen.of(works.sheet(march)), weights))
     works.hand_in(march)
-    expect marked(works).size == 7
+    expect warned_of(works).size == 7
   })
 }

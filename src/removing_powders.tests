@@ -22,9 +22,9 @@ fn count_with_tin() -> Works {
 
 test "a powder that has been handed in stays, even with no weights, until its count is closed" {
   play(() => {
-    (works, is_ticked) = (count_with_tin(), each(false, true))
+    (works, is_to_weigh_again) = (count_with_tin(), each(false, true))
     works.hand_in(march)
-    works.send_back(if is_ticked { ["Tin"] } else { [] })
+    works.send_back(if is_to_weigh_again { ["Tin"] } else { [] })
     works.enter_both(march, "Tin", none)
     expect works.remove_powder("Tin") fails e and e.message == stays
     restart_server()
@@ -76,7 +76,7 @@ test "the page tells a manager when a powder that has been handed in can go" wit
   })
 }
 
-test "a marked powder can't be removed to clear its mark" {
+test "a powder can't be removed in place of being weighed again" {
   play(() => {
     works = open_works()
     works.add_powder("Talc", 0.1)

@@ -41,7 +41,7 @@ test "everyone sees who swapped two powders' names and when, and the count can s
   })
 }
 
-test "a rename marks no recipe as changed" {
+test "a rename gives no recipe a warning" {
   play(() => {
     works = swapped_works()
     for row in works.sheet(march).rows {

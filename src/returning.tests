@@ -4,7 +4,7 @@ import tasks
 import server/scenarios
 import ./decisions
 import ./helpers {
-  doubtful_works, history_of, march, open_works, restart_server, returned_works, works_in_review,
+  uneven_works, history_of, march, open_works, restart_server, returned_works, works_in_review,
 }
 import ./main { play }
 import ./overview
@@ -31,7 +31,7 @@ test "a returned count loses its batches, and is judged afresh on its new weight
   })
 }
 
-test "a return marks the ticked powders, names them in everyone's history, and keeps the weights" {
+test "a return lists the powders to weigh again, names them in everyone's history, and keeps the weights" {
   play(() => {
     works = returned_works()
     expect works.to_weigh_again() == ["Clay", "Silica"]
@@ -44,9 +44,9 @@ test "a return marks the ticked powders, names them in everyone's history, and k
   })
 }
 
-test "any powder can be ticked, but a reason is still needed" {
+test "a return can ask for any powder, but a reason is still needed" {
   play(() => {
-    works = doubtful_works()
+    works = uneven_works()
     expect works.mia.send(works.returning(["Cobalt"], reason: " ")) fails e
       and e.message == "Tell the storekeepers what to check."
     expect works.sheet(march).status is :in_review
@@ -56,18 +56,18 @@ test "any powder can be ticked, but a reason is still needed" {
   })
 }
 
-test "a return with nothing ticked names no powder, and can be handed in at once" {
+test "a return with nothing to weigh again names no powder, and can be handed in at once" {
   play(() => {
-    works = doubtful_works()
+    works = uneven_works()
     works.send_back()
     expect works.to_weigh_again().is_empty() and history_of(works.sam)[2..] == ["mia returned it"]
     works.hand_in(march)
   })
 }
 
-test "a powder that was added after the hand-in can't be ticked" {
+test "a return can't ask for a powder that was added after the hand-in" {
   play(() => {
-    works = doubtful_works()
+    works = uneven_works()
     works.add_powder("Talc", 0.1)
     expect works.send_back(["Clay", "Talc"]) fails e
       and e.message == "That powder isn't on this count."

@@ -1,7 +1,7 @@
 // The dialog for returning a count. helpers.tests has the count.
 import test_tabs { BrowserTab, css }
 import server/scenarios { becomes_true, wait }
-import ./helpers { doubtful_works, march, works_in_review }
+import ./helpers { uneven_works, march, works_in_review }
 import ./main { play }
 import ./page_helpers { clay_field, hand_in_from, march_address, to_weigh_again_on }
 
@@ -15,7 +15,7 @@ fn ticked(tab: BrowserTab) -> List<Text> {
 
 test "the powders that are outside their tolerance, short or over, start ticked" {
   play(() => {
-    works = doubtful_works()
+    works = uneven_works()
     (tab, sam) = (works.mia.open_tab(march_address), works.sam.open_tab(march_address))
     tab.click("Return the count")
     expect tab.texts(css(".ticks :is(span, small)"))
@@ -35,7 +35,7 @@ test "the powders that are outside their tolerance, short or over, start ticked"
 
 test "a manager may change any tick or leave none, and still has to give a reason" {
   play(() => {
-    works = doubtful_works()
+    works = uneven_works()
     wanted: List<Text> = each(["Cobalt"], [])
     tab = works.mia.open_tab(march_address)
     tab.click("Return the count")
@@ -74,7 +74,7 @@ test "the ticks go by what was handed in, and not by batches or later changes to
 
 test "the dialog starts afresh after a Cancel, and for the next return" {
   play(() => {
-    works = doubtful_works()
+    works = uneven_works()
     tab = works.mia.open_tab(march_address)
     for button in ["Cancel", "Return it"] {
       tab.click("Return the count")
@@ -95,7 +95,7 @@ test "the dialog starts afresh after a Cancel, and for the next return" {
 
 test "ticks that were left behind at a reload don't come back for a later return" {
   play(() => {
-    works = doubtful_works()
+    works = uneven_works()
     tab = works.mia.open_tab(march_address)
     tab.click("Return the count")
     for name in ["Clay", "Cobalt"] { tab.click(name) }

@@ -37,7 +37,10 @@ pub data Event {
   user_id: Text,
   at: Moment,
   note: Note = "",
-  ticked: List<Text> = [],  // The powders that a return asked for, by their names at the hand-in.
+
+  // For a return, the powders to weigh again, as they were called at the hand-in. This keeps its
+  // name because it's saved.
+  ticked: List<Text> = [],
 }
 
 // `entries` and `lines` are by powder id. `lines` is empty while the storekeepers have the count.
@@ -48,8 +51,8 @@ pub data Count {
   history: List<Event> = [],
   serial: Int = 0,  // share/serials.stet says what this is.
 
-  // The powders that are marked "Weigh again", by id, each with the counted weight that was handed
-  // in. A mark means nothing if an earlier release let its powder be removed.
+  // The powders that are still to weigh again, by id, each with the counted weight that was handed
+  // in. One that an earlier release let be removed means nothing here.
   to_weigh_again: Map<Text, Weight> = Map(),
 
   // The ids in the `lines` that the latest return dropped. It's none before the first return, and

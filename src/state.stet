@@ -136,15 +136,15 @@ pub State is saved_state.Stored {
     )
     proved require kept_weights
 
-    kept_doubts = tx.keeps_rule(
+    kept_to_weigh_again = tx.keeps_rule(
       "a manager never confirms a weight",
-      not is_manager or is_move or count_rules.only_marks_by_returning(before, after),
+      not is_manager or is_move or count_rules.only_asks_by_returning(before, after),
     )
-    proved require kept_doubts
+    proved require kept_to_weigh_again
 
     kept_waiting = tx.keeps_rule(
       "a count isn't handed in with a powder still to weigh again",
-      is_move or count_rules.hands_in_nothing_marked(before, after),
+      is_move or count_rules.hands_in_nothing_to_weigh_again(before, after),
     )
     proved require kept_waiting
 
@@ -239,11 +239,11 @@ pub State is saved_state.Stored {
     )
     proved require kept_serials
 
-    kept_marks = tx.keeps_rule(
+    kept_recipe_changes = tx.keeps_rule(
       "a recipe says when its formula last changed",
       dates_recipe_changes(before, after),
     )
-    proved require kept_marks
+    proved require kept_recipe_changes
   }
 
   // A release also tests this on all of the rows that it starts with, against an empty `before`.

@@ -269,25 +269,28 @@ test "a count is handed in with the weights that were entered for every powder" 
   expect broken_by_hand_in(count => { count.lines["silica"] = silica_line(0) }, unweighed) == rule
 }
 
-fn with_mark(status: Status, powder_id: Str) -> State {
+fn with_powder_to_weigh_again(status: Status, powder_id: Str) -> State {
   var sample = with_count(status)
   _ = sample.counts.update(march, count => { count.to_weigh_again[powder_id] = 90 })
   sample
 }
 
 test "a count isn't handed in with a powder still to weigh again" {
-  (rule, marked) =
-    ("a count isn't handed in with a powder still to weigh again", with_mark(:returned, "silica"))
-  expect broken_by_hand_in(_ => {}, marked) == rule
-  expect broken_by_hand_in(count => count.to_weigh_again.clear(), marked) == rule
-  expect broken_by_hand_in(_ => {}, with_mark(:returned, "removed")) is none
+  (rule, waiting) = (
+    "a count isn't handed in with a powder still to weigh again",
+    with_powder_to_weigh_again(:returned, "silica"),
+  )
+  expect broken_by_hand_in(_ => {}, waiting) == rule
+  expect broken_by_hand_in(count => count.to_weigh_again.clear(), waiting) == rule
+  expect broken_by_hand_in(_ => {}, with_powder_to_weigh_again(:returned, "removed")) is none
 }
 
 test "a manager never confirms a weight" {
-  (rule, marked) = ("a manager never confirms a weight", with_mark(:returned, "silica"))
-  expect broken_rule(marked, "sam", unmark) is none
-  expect broken_rule(marked, "mia", unmark) == rule
-  expect broken_rule(marked, "mia", current => {
+  (rule, waiting) =
+    ("a manager never confirms a weight", with_powder_to_weigh_again(:returned, "silica"))
+  expect broken_rule(waiting, "sam", confirm_all) is none
+  expect broken_rule(waiting, "mia", confirm_all) == rule
+  expect broken_rule(waiting, "mia", current => {
     _ = current.counts.update(march, count => { count.to_weigh_again["silica"] = 1 })
   }) == rule
 
@@ -297,7 +300,7 @@ test "a manager never confirms a weight" {
   }) is none
 }
 
-fn unmark(edit current: State) {
+fn confirm_all(edit current: State) {
   _ = current.counts.update(march, count => count.to_weigh_again.clear())
 }
 
@@ -435,13 +438,13 @@ test "a recipe says when its formula last changed" {
   expect broken_rule(before, "mia", current => current.recipes.put("new", secret(wash))) == rule
 }
 
-test "a batch of a recipe that changed during its count has to be marked" {
+test "a batch of a recipe that changed during its count has to have the warning" {
   var before = with_count(:in_review)
   wash = opened(before.recipes.get("silica")) else panic("it's there")
   before.recipes.put("silica", secret(Recipe { ..wash, changed_after: 0 }))
   (plain, rule) = (batches_of("silica", 1), "what's accepted is whole batches of a saved recipe")
-  marked = Finding { ..plain, is_recipe_changed: true }
-  expect broken_rule(before, "mia", current => save_findings(edit current, [marked])) is none
+  warned = Finding { ..plain, is_recipe_changed: true }
+  expect broken_rule(before, "mia", current => save_findings(edit current, [warned])) is none
   expect broken_rule(before, "mia", current => save_findings(edit current, [plain])) == rule
 }
 

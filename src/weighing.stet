@@ -12,14 +12,14 @@ import ./state { State }
 
 pub type Column = book | counted
 
-// A mark has gone just if its powder is now counted at another weight than was handed in.
-spec fn unmarks_new_weights(before: State, after: State, month: Month) -> Bool {
+// A powder is no longer to weigh again just if it's now counted at another weight than was handed in.
+spec fn strikes_off_new_weights(before: State, after: State, month: Month) -> Bool {
   before.counts.row(month) is some(earlier)
     and after.counts.row(month) is some(later)
     and every id: Text {
-      mark = earlier.to_weigh_again.get(id)
-      is_new = later.entries.get(id)?.counted is some(weight) and mark != some(weight)
-      later.to_weigh_again.get(id) == if is_new { none } else { mark }
+      handed_in = earlier.to_weigh_again.get(id)
+      is_new = later.entries.get(id)?.counted is some(weight) and handed_in != some(weight)
+      later.to_weigh_again.get(id) == if is_new { none } else { handed_in }
     }
 }
 
@@ -41,7 +41,7 @@ export mutation enter(
   column: Column,
   change: Edit<Weight?>,
 ) -> Weight? {
-  claim if succeeds { unmarks_new_weights(old db, db, month) }
+  claim if succeeds { strikes_off_new_weights(old db, db, month) }
   claim changes_only(old db, db, month, serial)
 
   var count = count_typed_on(user, db, month, serial)
@@ -51,7 +51,7 @@ export mutation enter(
   edit cell = if column is :book { entry.book } else { entry.counted }
   weight = change.over(cell)
   cell = weight
-  unmark_reweighed(edit count)
+  strike_off_new_weights(edit count)
   db.counts.put(month, count)
   weight
 }
@@ -60,7 +60,7 @@ export mutation enter(
 pub data Pasted { powder_id: Text, book: Weight?, counted: Weight? }
 
 export mutation paste(user: User, edit db: State, seen: Seen<Sheet>, weights: List<Pasted>) {
-  claim if succeeds { unmarks_new_weights(old db, db, seen.value.month) }
+  claim if succeeds { strikes_off_new_weights(old db, db, seen.value.month) }
   claim changes_only(old db, db, seen.value.month, seen.value.serial)
 
   month = seen.value.month
@@ -72,7 +72,7 @@ export mutation paste(user: User, edit db: State, seen: Seen<Sheet>, weights: Li
   }
 
   fill_in(edit count.entries, weights)
-  unmark_reweighed(edit count)
+  strike_off_new_weights(edit count)
   db.counts.put(month, count)
 }
 
@@ -88,19 +88,19 @@ fn fill_in(edit entries: Map<Text, Entry>, weights: [Pasted]) {
 
 // This compares with what was handed in, so emptying a field and filling it in as it was isn't a
 // new weight.
-fn unmark_reweighed(edit count: Count) {
-  count.to_weigh_again.retain((id, doubted) => {
+fn strike_off_new_weights(edit count: Count) {
+  count.to_weigh_again.retain((id, handed_in) => {
     counted = count.entries.get(id)?.counted
-    counted is none or counted == doubted
+    counted is none or counted == handed_in
   })
 }
 
-// A counted weight that one return of one count asked about. It leaves out the rest of the sheet,
-// so that several people can confirm weights at once.
-pub data Doubt { month: Month, serial: Int, returns: Int, powder_id: Text, counted: Weight }
+// What "Same weight" confirms: one counted weight, on one return of one count. It leaves out the
+// rest of the sheet, so that several people can confirm weights at once.
+pub data Confirmation { month: Month, serial: Int, returns: Int, powder_id: Text, counted: Weight }
 
 // Says that a powder still weighs what was handed in.
-export mutation confirm(user: User, edit db: State, seen: Seen<Doubt>) {
+export mutation confirm(user: User, edit db: State, seen: Seen<Confirmation>) {
   spec shown = seen.value
   claim succeeds
     == (user.role < Role.manager.rank()
@@ -111,7 +111,7 @@ export mutation confirm(user: User, edit db: State, seen: Seen<Doubt>) {
       and (old db).powders.row(shown.powder_id) is not none
       and saved.entries.get(shown.powder_id)?.counted == some(shown.counted))
 
-  // That powder's mark goes, and nothing else about the count changes.
+  // That powder is no longer to weigh again, and nothing else about the count changes.
   claim if succeeds {
     (old db).counts.row(shown.month) is some(earlier)
       and db.counts.row(shown.month) is some(later)
@@ -127,7 +127,7 @@ export mutation confirm(user: User, edit db: State, seen: Seen<Doubt>) {
   name = powders.find(db, powder_id).details.name
   counted = count.entries.get(powder_id)?.counted
     else fail calls.invalid("{name} has no counted weight to confirm. Enter it first.")
-  seen.check_unchanged(Doubt {
+  seen.check_unchanged(Confirmation {
     month,
     serial: count.serial,
     returns: count.returns(),

@@ -5,7 +5,7 @@ import server/scenarios
 import ../share/weights { Weight }
 import ./account { signed_in }
 import ./helpers {
-  Works, doubtful_works, february, history_of, march, restart_server, returned_works,
+  Works, uneven_works, february, history_of, march, restart_server, returned_works,
 }
 import ./main { play }
 import ./people { invited }
@@ -16,7 +16,7 @@ with scenarios
 
 const both_asked = "mia returned it, to have Clay and Silica weighed again"
 
-test "a mark stays through a rename, a new tolerance and a restart" {
+test "a powder is still to weigh again after a rename, a new tolerance and a restart" {
   play(() => {
     works = returned_works()
     works.edit_powder("Clay", details => {
@@ -31,7 +31,7 @@ test "a mark stays through a rename, a new tolerance and a restart" {
   })
 }
 
-test "a count is handed in only once each marked powder has a new weight, or is confirmed" {
+test "a count is handed in only once each powder to weigh again has a new weight, or is confirmed" {
   play(() => {
     works = returned_works()
     expect works.hand_in(march) fails e and e.message == "Clay still has to be weighed again."
@@ -57,7 +57,7 @@ fn paste_counted(works: Works, weights: [(Text, Weight)]) {
   works.sam.send(Server.weighing.paste(Seen.of(works.sheet(march)), pasted))
 }
 
-test "a book weight, a paste of the same weights or an emptied field clears no mark" {
+test "a book weight, a paste of the same weights or an emptied field isn't weighing again" {
   play(() => {
     works = returned_works()
     works.enter(march, "Silica", :book, 1964)
@@ -142,9 +142,9 @@ test "a weight that a colleague has since replaced can't be confirmed" {
   })
 }
 
-test "storekeepers who confirm and weigh at once don't stop each other, or bring a mark back" {
+test "storekeepers who confirm and weigh at once don't stop each other, or undo each other's work" {
   play(() => {
-    works = doubtful_works()
+    works = uneven_works()
     works.send_back(["Clay", "Cobalt", "Feldspar", "Silica"])
     (sue, sid) = (invited("sue").0, invited("sid").0)
     new_weight = Edit.of(some(Weight(1964)), some(Weight(1990)))

@@ -10,7 +10,7 @@ import ./people { invited }
 
 with scenarios, test_tabs
 
-test "a storekeeper weighs one marked powder again, confirms the other, and can then hand in" {
+test "a storekeeper weighs one powder again, confirms the other, and can then hand in" {
   set_time_limit(120s)
   play(() => {
     works = returned_works()
@@ -63,7 +63,7 @@ test "a weight that's emptied and typed again can be confirmed with one press" {
   })
 }
 
-test "a manager sees the marks, and isn't offered a way to clear them" {
+test "a manager sees the powders to weigh again, and isn't offered a way to confirm them" {
   play(() => {
     works = returned_works()
     works.edit_powder("Clay", details => {
@@ -107,7 +107,7 @@ test "a colleague's work on another powder, or a lost reply, doesn't cost a seco
   })
 }
 
-test "on a tablet, a weight can still be read beside its mark" {
+test "on a tablet, a weight can still be read beside “Weigh again”" {
   play(() => {
     tab = returned_works().sam.open_tab(march_address)
     full = tab.bounding_box(clay_field).width

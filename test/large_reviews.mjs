@@ -1,6 +1,6 @@
 #!/usr/bin/env node
 // Times the built server on reviews of about 500 recipes, each of which is hard in its own way.
-// Each count is then returned with every powder ticked, which is 505 of them in the last.
+// Each count is then returned with every powder to weigh again, which is 505 of them in the last.
 // Last, one more powder is handed in, emptied and renamed, and can't be removed.
 import assert from 'node:assert/strict'
 import { spawn } from 'node:child_process'

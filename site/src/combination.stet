@@ -9,7 +9,7 @@ import ../../src/decisions
 import ../../src/reviews { Offer, Review, Turn }
 import ./differences { is_outside, short_or_over }
 import ./not_mixed { NotMixedButton }
-import ./parts { ChangedMark, Tile }
+import ./parts { RecipeWarning, Tile }
 import ./totals
 
 pub view BestCombination(review: Review, turn: Seen<Turn>, sheet: Sheet) {
@@ -56,7 +56,7 @@ view Combination(review: Review, turn: Seen<Turn>, sheet: Sheet, offer: Offer) {
           <Tile color={part.glaze.color}/>
           <div>
             <strong>{batches_of(part.batches, part.glaze.name)}</strong>
-            if part.glaze.is_recipe_changed { <ChangedMark/> }
+            if part.glaze.is_recipe_changed { <RecipeWarning/> }
           </div>
           if review.may_accept { <NotMixedButton turn={turn} glaze={part.glaze}/> }
         </li>

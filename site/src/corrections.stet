@@ -39,5 +39,5 @@ fn corrections(review: Review, sheet: Sheet) -> Text {
     file.write_row([name_on(sheet, id), reason, (-shortage.missing).text()])
   }
 
-  "\u{feff}{file.take_text()}"  // Excel needs that mark to read UTF-8.
+  "\u{feff}{file.take_text()}"  // Excel needs that prefix to read UTF-8.
 }

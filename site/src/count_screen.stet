@@ -6,7 +6,7 @@ import ../../src/overview { Happening }
 import ../../src/saved_count { Month }
 import ./hand_in { HandInBar }
 import ./layout { Shell }
-import ./parts { ChangedMark, StatusBadge, month_name }
+import ./parts { RecipeWarning, StatusBadge, month_name }
 import ./review { ReviewPanel }
 import ./sheet_table { SheetTable }
 import ./unsaved_notices { UnsavedNotices }
@@ -54,7 +54,7 @@ view History(history: [Happening]) {
       for i, happening in history key i {
         <li>
           <p><strong>{happening.who}</strong>" {happening.what}"</p>
-          if happening.is_recipe_changed { <ChangedMark/> }
+          if happening.is_recipe_changed { <RecipeWarning/> }
           <small class="muted">{locale.date_time(happening.at)}</small>
           if not happening.note.is_blank() { <blockquote>{happening.note}</blockquote> }
         </li>

@@ -30,7 +30,7 @@ pub view StatusBadge(status: Status) {
   }
 }
 
-pub view ChangedMark() {
+pub view RecipeWarning() {
   <span class="badge warning changed">"Recipe changed during this count"</span>
 }
 

@@ -24,7 +24,7 @@ pub view ReturnDialog(review: Review, turn: Seen<Turn>, sheet: Sheet, on.close) 
       <fieldset name="ticked">
         <legend>"Powders to weigh again"</legend>
         <div class="ticks">
-          for row in sheet.rows { <Tick row={row}/> }
+          for row in sheet.rows { <TickBox row={row}/> }
         </div>
       </fieldset>
       <footer>
@@ -35,9 +35,9 @@ pub view ReturnDialog(review: Review, turn: Seen<Turn>, sheet: Sheet, on.close) 
   </FormDialog>
 }
 
-// This goes by the weights as they were handed in. Storekeepers see the ticks, so ones that allowed
-// for the accepted batches would give those away.
-view Tick(row: Row) {
+// This goes by the weights as they were handed in. Storekeepers see which powders they're to weigh
+// again, so ticks that allowed for the accepted batches would give those away.
+view TickBox(row: Row) {
   live gap = difference(row) else never
   live starts_ticked = is_outside(@gap, row.tolerance)
 

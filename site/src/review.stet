@@ -9,7 +9,7 @@ import ./combination { BestCombination }
 import ./corrections { CorrectionsBar }
 import ./decision_bar { DecisionBar }
 import ./not_mixed { NotMixedList }
-import ./parts { ChangedMark, Tile, name_on }
+import ./parts { RecipeWarning, Tile, name_on }
 import ./review_table { ReviewTable }
 import ./suggestions { Suggestions }
 import ./totals
@@ -79,7 +79,7 @@ view Accepted(review: Review, turn: Seen<Turn>, sheet: Sheet) {
           <div>
             <strong>{title}</strong>
             <small>{parts.join(" · ")}</small>
-            if finding.is_recipe_changed { <ChangedMark/> }
+            if finding.is_recipe_changed { <RecipeWarning/> }
           </div>
           if sheet.status is :in_review and review.may_accept {
             <button

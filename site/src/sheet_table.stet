@@ -3,7 +3,7 @@ import fields
 import extra/data_table
 import ../../share/weights { Kg, Weight }
 import ../../src/counts { Sheet }
-import ../../src/weighing { Doubt }
+import ../../src/weighing { Confirmation }
 import ./differences { Difference, Verdict, difference }
 import ./missed_edits { MissedEdits }
 import ./parts { Figure }
@@ -18,25 +18,25 @@ data Row {
   book: Weight?,
   counted: Weight?,
   difference: Kg?,
-  doubted: Weight?,
+  to_weigh_again: Weight?,
 }
 
 Row is fields.Fields { writes_null = true }
 
 fn Row.new(row: counts.Row) -> Row {
-  counts.Row { powder_id, name, tolerance, book, counted, doubted } = row
-  Row { id: powder_id, name, tolerance, book, counted, difference: difference(row), doubted }
+  counts.Row { powder_id, name, tolerance, book, counted, .. } = row
+  Row { id: powder_id, name, tolerance, book, counted, difference: difference(row), to_weigh_again: row.doubted }
 }
 
 pub view SheetTable(sheet: Sheet, may_edit: Bool) {
   live count = CountId.of(sheet)
   live rows = sheet.rows.map(row => Row(row))
-  live has_marks = sheet.status is :returned
+  live is_returned = sheet.status is :returned
   live columns = [
     data_table.column("name", "Powder", cell_class: "wrap"),
     data_table.column("book", "Book (kg)", sortable: false),
     data_table.column("counted", "Counted (kg)", sortable: false),
-    data_table.column("mark", "To check", hidden: not @has_marks, width: 240, has_data: false),
+    data_table.column("weigh_again", "To check", hidden: not @is_returned, width: 240, has_data: false),
     data_table.column("difference", "Difference (kg)"),
     data_table.column("tolerance", "Tolerance (kg)", cell_class: "wide-only"),
     data_table.column("verdict", "Result", width: 180, cell_class: "card-top", has_data: false),
@@ -96,10 +96,10 @@ view Cell(count: CountId, returns: Int, row: Row, field: Str, may_edit: Bool) {
     />
     "book" => <Figure weight={row.book}/>
     "counted" => <Figure weight={row.counted}/>
-    "mark" => if row.doubted is some(counted) {
+    "weigh_again" => if row.to_weigh_again is some(counted) {
       <WeighAgain
         name={row.name}
-        doubt={Doubt {
+        confirmation={Confirmation {
           month: count.month,
           serial: count.serial,
           returns,

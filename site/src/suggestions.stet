@@ -9,7 +9,7 @@ import ../../src/decisions
 import ../../src/findings { Glaze }
 import ../../src/reviews { Review, Turn }
 import ./not_mixed { NotMixedButton }
-import ./parts { Bar, ChangedMark, Tile, a_few_of, name_on }
+import ./parts { Bar, RecipeWarning, Tile, a_few_of, name_on }
 import ./totals
 
 // Drawing 500 cards takes seconds, so a review opens with the first few, and the rest follow.
@@ -100,7 +100,7 @@ view Suggestion(
       </hgroup>
       <strong class="share">"{totals.percent(@explained, totals.missing(review.left))}%"</strong>
     </div>
-    if glaze.is_recipe_changed { <ChangedMark/> }
+    if glaze.is_recipe_changed { <RecipeWarning/> }
     <ul>
       for powder_id, portion in glaze.formula key powder_id {
         <Ingredient

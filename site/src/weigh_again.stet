@@ -1,7 +1,7 @@
 // The powders that a return has asked to have weighed again.
 import calls
 import ../../src/counts { Sheet }
-import ../../src/weighing { Doubt }
+import ../../src/weighing { Confirmation }
 
 // Their names.
 pub fn to_weigh_again(sheet: Sheet) -> List<Text> {
@@ -18,8 +18,8 @@ pub view Remaining(sheet: Sheet) {
   </strong>
 }
 
-pub view WeighAgain(name: Str, doubt: Doubt, may_confirm: Bool) {
-  live decision = calls.deciding_on(doubt)
+pub view WeighAgain(name: Str, confirmation: Confirmation, may_confirm: Bool) {
+  live decision = calls.deciding_on(confirmation)
 
   <div class="row weigh-again">
     <span class="badge warning">"Weigh again"</span>
