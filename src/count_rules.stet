@@ -3,7 +3,7 @@
 import server/private_rows { Reader }
 import ../share/matching { Formula }
 import ./findings { Finding }
-import ./saved_count { Count, Entry, Line, Month }
+import ./saved_count { Count, Entry, Line, Month, Step }
 import ./state { Powder, State }
 
 // Whether all that happened to the counts is that one, which is in review, went with its batches to
@@ -31,7 +31,7 @@ pub fn leaves_one_open(before: State, after: State) -> Bool {
   after.counts.all_new_values(
     before.counts,
     count => count.status is :closed,
-    is_closed => is_closed or after.open_counts() <= 1,
+    is_closed => is_closed or after.number_open() <= 1,
   )
 }
 
@@ -81,7 +81,7 @@ pub fn hands_in_nothing_to_weigh_again(before: State, after: State) -> Bool {
 // A hand-in has only the powders that are listed, so removing one would hide its shortage.
 pub fn keeps_weighed_powders(before: State, after: State) -> Bool {
   after.powders.all_changes(before.powders, (id, _, now) => {
-    now is not none or before.counts.all_with_key(it => it.stage, "open").values().all(count => {
+    now is not none or before.open_counts().all(count => {
       count.entries.get(id)?.book is none and count.entries.get(id)?.counted is none
     })
   })
@@ -96,11 +96,7 @@ pub fn keeps_handed_in_powders(before: State, after: State) -> Bool {
   })
 
   is_listed = after.powders.all_changes(before.powders, (id, _, now) => {
-    now is not none
-      or before.counts
-        .all_with_key(it => it.stage, "open")
-        .values()
-        .all(count => not is_bound(count, id))
+    now is not none or before.open_counts().all(count => not is_bound(count, id))
   })
 
   is_remembered and is_listed
@@ -158,31 +154,40 @@ pub fn keeps_history(before: State, after: State) -> Bool {
   })
 }
 
+pub fn records_renames(before: State, after: State, user_id: Str) -> Bool {
+  after.powders.all_changes(before.powders, (_, was, now) => {
+    (some(earlier), some(later)) = (was, now) else return true
+    later.name == earlier.name
+      or is_in_open_history(before, after, :first, user_id, :renamed(earlier.name, later.name))
+  })
+}
+
 pub fn records_tolerances(before: State, after: State, user_id: Str) -> Bool {
   after.powders.all_changes(before.powders, (_, was, now) => {
     (some(earlier), some(later)) = (was, now) else return true
     if later.tolerance == earlier.tolerance { return true }
-    month = before.open_month() else return true
-    (some(old_count), some(count)) =
-      (before.counts.get(month), after.counts.get(month)) else return false
-    count.history.size > old_count.history.size
-      and count.history.last() is some(event)
-      and event.user_id == user_id
-      and event.step == :changed_tolerance(later.name, earlier.tolerance, later.tolerance)
+    step = Step.changed_tolerance(later.name, earlier.tolerance, later.tolerance)
+    is_in_open_history(before, after, :last, user_id, step)
   })
 }
 
-pub fn records_renames(before: State, after: State, user_id: Str) -> Bool {
-  after.powders.all_changes(before.powders, (_, was, now) => {
-    (some(earlier), some(later)) = (was, now) else return true
-    if later.name == earlier.name { return true }
-    month = before.open_month() else return true
-    (some(old_count), some(count)) =
-      (before.counts.get(month), after.counts.get(month)) else return false
-    count.history.get(old_count.history.size) is some(event)
-      and event.user_id == user_id
-      and event.step == :renamed(earlier.name, later.name)
-  })
+// Which of the lines that a change adds. An edit of both a name and a tolerance adds two.
+type NewLine = first | last
+
+// It's true if no count is open.
+fn is_in_open_history(
+  before: State,
+  after: State,
+  line: NewLine,
+  user_id: Str,
+  step: Step,
+) -> Bool {
+  month = before.open_month() else return true
+  (some(earlier), some(later)) =
+    (before.counts.get(month), after.counts.get(month)) else return false
+  if later.history.size <= earlier.history.size { return false }
+  event = later.history[if line is :first { earlier.history.size } else { later.history.size - 1 }]
+  event.user_id == user_id and event.step == step
 }
 
 // A screen is known to be out of date by the number of turns in the history.

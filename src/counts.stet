@@ -66,7 +66,11 @@ fn rows_of(db: State, count: Count) -> List<Row> {
   rows_to_weigh(db, count.entries, count.to_weigh_again)
 }
 
-fn rows_to_weigh(db: State, entries: Map<Text, Entry>, to_weigh_again: Map<Text, Weight>) -> List<Row> {
+fn rows_to_weigh(
+  db: State,
+  entries: Map<Text, Entry>,
+  to_weigh_again: Map<Text, Weight>,
+) -> List<Row> {
   claim every row in result {
     db.powders.row(row.powder_id) is some(powder)
       and row.name == powder.name
@@ -117,7 +121,7 @@ fn start_refusal(db: State, now: Moment, month: Month) -> Str? {
   if db.counts.has(month) { return "That month's count has already been started." }
   if month > this_month(now) { return "That month hasn't begun yet." }
   if db.counts.all().after(month).count() > 0 { return "A later month has already been counted." }
-  if db.open_counts() > 0 {
+  if db.number_open() > 0 {
     return "The last count has to be closed before the next one starts."
   }
 

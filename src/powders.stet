@@ -81,7 +81,7 @@ export mutation remove(user: User, edit db: State, seen: Seen<Powder>) {
   }
 
   // Otherwise a manager could make a shortage vanish.
-  open = db.counts.all_with_key(it => it.stage, "open").values()
+  open = db.open_counts()
   if open.any(count => count.has_handed_in(id)) {
     fail calls.invalid(
       "This powder has been handed in on the open count. Remove it once that's closed."

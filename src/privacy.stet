@@ -147,7 +147,8 @@ pub fn hidden_from_pasting(
   trial.ignores_secrets((edit db) => weighing.paste(trial.user, edit db, seen, weights))
 }
 
-pub fn hidden_from_confirming(trial: Trial, seen: Seen<Confirmation>) -> ProofOnly<Bool> fails nothing {
+pub fn hidden_from_confirming(trial: Trial, seen: Seen<Confirmation>) -> ProofOnly<Bool>
+    fails nothing {
   claim result
 
   trial.ignores_secrets((edit db) => weighing.confirm(trial.user, edit db, seen))

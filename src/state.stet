@@ -68,11 +68,16 @@ pub CountIndexes is store.Indexes<Month, Count> {
   }
 }
 
-pub fn State.open_counts(self) -> Int { @counts.count_by(it => it.stage, "open") }
-
-pub fn State.open_month(self) -> Month? {
-  @counts.all_with_key(it => it.stage, "open").keys().first()
+fn State.open_rows(self) -> store.Iter<Month, Count, store.InMemory, store.ByIndex<Month>> {
+  @counts.all_with_key(it => it.stage, "open")
 }
+
+// The rules allow only one, but a proof starts from any rows at all.
+pub fn State.open_counts(self) -> List<Count> { @open_rows().values() }
+
+pub fn State.open_month(self) -> Month? { @open_rows().keys().first() }
+
+pub fn State.number_open(self) -> Int { @counts.count_by(it => it.stage, "open") }
 
 pub spec fn State.saved_recipe(self, id: Str) -> Recipe? {
   if @recipes.row(id) is some(stored) { inside(stored) } else { none }

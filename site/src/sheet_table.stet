@@ -25,7 +25,15 @@ Row is fields.Fields { writes_null = true }
 
 fn Row.new(row: counts.Row) -> Row {
   counts.Row { powder_id, name, tolerance, book, counted, .. } = row
-  Row { id: powder_id, name, tolerance, book, counted, difference: difference(row), to_weigh_again: row.doubted }
+  Row {
+    id: powder_id,
+    name,
+    tolerance,
+    book,
+    counted,
+    difference: difference(row),
+    to_weigh_again: row.doubted,
+  }
 }
 
 pub view SheetTable(sheet: Sheet, may_edit: Bool) {
@@ -36,7 +44,13 @@ pub view SheetTable(sheet: Sheet, may_edit: Bool) {
     data_table.column("name", "Powder", cell_class: "wrap"),
     data_table.column("book", "Book (kg)", sortable: false),
     data_table.column("counted", "Counted (kg)", sortable: false),
-    data_table.column("weigh_again", "To check", hidden: not @is_returned, width: 240, has_data: false),
+    data_table.column(
+      "weigh_again",
+      "To check",
+      hidden: not @is_returned,
+      width: 240,
+      has_data: false,
+    ),
     data_table.column("difference", "Difference (kg)"),
     data_table.column("tolerance", "Tolerance (kg)", cell_class: "wide-only"),
     data_table.column("verdict", "Result", width: 180, cell_class: "card-top", has_data: false),
