@@ -3,8 +3,8 @@ import calls { Seen }
 import server/backend { Now, Tx, User }
 import ../share/matching_rules { is_best }
 import ./access
-import ./count_rules
 import ./counts
+import ./finding_rules
 import ./findings { Findings, Glaze, NotMixed }
 import ./reviews { Part, Turn, glaze_of, part_of, turn_of }
 import ./roles { Role }
@@ -69,7 +69,7 @@ spec fn adds_parts(earlier: Findings, later: Findings, parts: [Part]) -> Bool {
         and added.name == part.glaze.name
         and added.batches == part.batches
         and added.is_recipe_changed == part.glaze.is_recipe_changed
-        and count_rules.is_whole_batches(added, part.glaze.formula)
+        and finding_rules.is_whole_batches(added, part.glaze.formula)
     }
 }
 
@@ -108,7 +108,7 @@ export mutation accept(
       and (old db).saved_recipe(added.recipe_id) is some(recipe)
       and recipe.formula == seen_glaze.value.formula
       and added.name == recipe.name
-      and count_rules.is_whole_batches(added, recipe.formula)
+      and finding_rules.is_whole_batches(added, recipe.formula)
   }
 
   claim if succeeds { keeps_on_record(old db, db, seen.value.month) }
@@ -178,7 +178,7 @@ export mutation accept_combination(
         and (old db).saved_recipe(later[at].recipe_id) is some(recipe)
         and later[at].name == recipe.name
         and later[at].is_recipe_changed == recipe.has_changed_during(saved)
-        and count_rules.is_whole_batches(later[at], recipe.formula)
+        and finding_rules.is_whole_batches(later[at], recipe.formula)
     }
   }
 

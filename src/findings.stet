@@ -4,7 +4,7 @@ import ../share/colors { Color }
 import ../share/matching { Formula, Shortage, Shortages }
 import ../share/matching_rules { is_best }
 import ../share/weights { Kg }
-import ./count_rules
+import ./finding_rules
 import ./saved_count { Line }
 
 pub type Amount = Kg where it > 0
@@ -139,7 +139,7 @@ pub fn Findings.accept(
       and added.name == glaze.name
       and added.batches == batches
       and added.is_recipe_changed == glaze.is_recipe_changed
-      and count_rules.is_whole_batches(added, glaze.formula)
+      and finding_rules.is_whole_batches(added, glaze.formula)
       and identical(@accepted[..], (old @accepted + [added])[..])
   }
 

@@ -7,8 +7,11 @@ import server/store
 import ../share/colors { Color }
 import ../share/matching { Formula }
 import ../share/weights { Weight }
+import ./catalog_rules
 import ./count_rules
-import ./findings { Finding, Findings }
+import ./finding_rules
+import ./findings { Findings }
+import ./role_rules
 import ./roles { Role }
 import ./saved_count { Count, Month }
 
@@ -106,209 +109,179 @@ pub State is saved_state.Stored {
   staff_role = Role.manager.rank()  // The lowest rank for an export that takes `Staff`.
 
   // This runs after every change, whichever mutation, job or sign-up made it. If a rule is broken,
-  // nothing is saved. To add a rule, copy one of these, and test it in state.tests.
+  // nothing is saved. To add a rule, copy one of these, and test it in state.tests. In the closures
+  // of the four files of rules, `was` is none for a new row, and `now` is none for one that has
+  // gone.
   fn rules(before: State, after: State, edit tx: saved_state.Tx) {
-    // A new table won't compile until it's listed here. count_rules.stet covers the last three.
-    State { names, powders, recipes, counts: _, findings: _, counts_started: _ } = after
-    is_manager = tx.role >= Role.manager.rank()
+    // A new table won't compile until it's listed here, so that it doesn't go without rules.
+    State { names: _, powders: _, recipes: _, counts: _, findings: _, counts_started: _ } = after
 
     // Most rules compare a month's rows with what they were. To those, a move looks like one count
     // going and another coming, so they let it through. Nothing else can come with it.
     is_move = count_rules.only_moves_a_count(before, after, tx.user_id)
 
-    only_own_name = names.all_changes(before.names, (member_id, _, _) => member_id == tx.user_id)
-    tx.guard_rule("only a manager can set someone else's name", only_own_name or is_manager)
+    // ## What's on record
 
-    same_catalog = powders.all_changes(before.powders, (_, _, _) => false)
-      and recipes.all_changes(before.recipes, (_, _, _) => false)
-    kept_catalog =
-      tx.keeps_rule("only a manager changes powders and recipes", is_manager or same_catalog)
-    proved require kept_catalog
-
-    kept_one_open = tx.keeps_rule(
-      "only one count is open at a time",
-      is_move or count_rules.leaves_one_open(before, after),
-    )
-    proved require kept_one_open
-
-    kept_closed =
+    closed_is_final =
       tx.keeps_rule("a closed count never changes", count_rules.keeps_closed_counts(before, after))
-    proved require kept_closed
+    proved require closed_is_final
 
-    kept_weights = tx.keeps_rule(
-      "a manager never changes a weight",
-      not is_manager or is_move or count_rules.keeps_weights(before, after),
-    )
-    proved require kept_weights
-
-    kept_to_weigh_again = tx.keeps_rule(
-      "a manager never confirms a weight",
-      not is_manager or is_move or count_rules.only_asks_by_returning(before, after),
-    )
-    proved require kept_to_weigh_again
-
-    kept_waiting = tx.keeps_rule(
-      "a count isn't handed in with a powder still to weigh again",
-      is_move or count_rules.hands_in_nothing_to_weigh_again(before, after),
-    )
-    proved require kept_waiting
-
-    kept_powders = tx.keeps_rule(
-      "a powder with a weight on the open count isn't removed",
-      count_rules.keeps_weighed_powders(before, after),
-    )
-    proved require kept_powders
-
-    kept_names = tx.keeps_rule(
-      "nobody hands in a count in someone else's name",
-      is_move or count_rules.signs_hand_ins(before, after, tx.user_id),
-    )
-    proved require kept_names
-
-    kept_lines = tx.keeps_rule(
-      "a count is handed in with the weights that were entered for every powder",
-      is_move or count_rules.hands_in_entries(before, after),
-    )
-    proved require kept_lines
-
-    kept_hand_ins = tx.keeps_rule(
+    lines_stay_in_review = tx.keeps_rule(
       "what was handed in stays until it's returned",
-      is_move or count_rules.keeps_hand_ins(before, after),
+      is_move or count_rules.keeps_lines_in_review(before, after),
     )
-    proved require kept_hand_ins
+    proved require lines_stay_in_review
 
-    kept_handed_in = tx.keeps_rule(
-      "a powder that has been handed in can't leave that count",
-      count_rules.keeps_handed_in_powders(before, after),
-    )
-    proved require kept_handed_in
-
-    kept_history = tx.keeps_rule(
+    history_only_grows = tx.keeps_rule(
       "a count's history is only added to",
       is_move or count_rules.keeps_history(before, after),
     )
-    proved require kept_history
+    proved require history_only_grows
 
-    kept_turns = tx.keeps_rule(
+    decisions_are_recorded = tx.keeps_rule(
       "every decision adds to its count's history",
       is_move or count_rules.records_decisions(before, after),
     )
-    proved require kept_turns
+    proved require decisions_are_recorded
 
-    kept_decisions = tx.keeps_rule(
-      "only a manager decides on a count",
-      is_manager or count_rules.decides_nothing(before, after),
+    // ## Handing in
+
+    none_left_to_weigh_again = tx.keeps_rule(
+      "a count isn't handed in with a powder still to weigh again",
+      is_move or count_rules.hands_in_nothing_to_weigh_again(before, after),
     )
-    proved require kept_decisions
+    proved require none_left_to_weigh_again
 
-    kept_impartial = tx.keeps_rule(
-      "nobody settles a count that they handed in",
-      is_move or count_rules.is_impartial(before, after, tx.user_id),
+    hand_in_is_signed = tx.keeps_rule(
+      "nobody hands in a count in someone else's name",
+      is_move or count_rules.signs_hand_ins(before, after, tx.user_id),
     )
-    proved require kept_impartial
+    proved require hand_in_is_signed
 
-    kept_recipes = tx.keeps_rule(
-      "what's accepted is whole batches of a saved recipe",
-      is_move or accepts_whole_batches(before, after),
+    hand_in_is_as_entered = tx.keeps_rule(
+      "a count is handed in with the weights that were entered for every powder",
+      is_move or count_rules.hands_in_entries(before, after),
     )
-    proved require kept_recipes
+    proved require hand_in_is_as_entered
 
-    kept_aside = tx.keeps_rule(
-      "a recipe that's set aside has no accepted batch",
-      is_move or accepts_nothing_set_aside(before, after),
+    // ## Stages and serials
+
+    one_is_open = tx.keeps_rule(
+      "only one count is open at a time",
+      is_move or count_rules.leaves_one_open(before, after),
     )
-    proved require kept_aside
+    proved require one_is_open
 
-    kept_stages = tx.keeps_rule(
+    stages_are_in_order = tx.keeps_rule(
       "a count only moves on to its next stage",
       count_rules.follows_stages(before, after),
     )
-    proved require kept_stages
+    proved require stages_are_in_order
 
-    kept_tolerances = tx.keeps_rule(
-      "a change of tolerance is in the open count's history",
-      count_rules.records_tolerances(before, after, tx.user_id),
-    )
-    proved require kept_tolerances
-
-    kept_renames = tx.keeps_rule(
-      "a powder's new name is in the open count's history",
-      count_rules.records_renames(before, after, tx.user_id),
-    )
-    proved require kept_renames
-
-    kept_serials = tx.keeps_rule(
+    serials_are_unique = tx.keeps_rule(
       "each count has its own serial",
       after.counts_started >= before.counts_started
         and (is_move or count_rules.numbers_counts(before, after)),
     )
-    proved require kept_serials
+    proved require serials_are_unique
 
-    kept_recipe_changes = tx.keeps_rule(
-      "a recipe says when its formula last changed",
-      dates_recipe_changes(before, after),
+    // ## Powders and recipes
+
+    weighed_powders_stay = tx.keeps_rule(
+      "a powder with a weight on the open count isn't removed",
+      catalog_rules.keeps_weighed_powders(before, after),
     )
-    proved require kept_recipe_changes
+    proved require weighed_powders_stay
+
+    handed_in_powders_stay = tx.keeps_rule(
+      "a powder that has been handed in can't leave that count",
+      catalog_rules.keeps_handed_in_powders(before, after),
+    )
+    proved require handed_in_powders_stay
+
+    renames_are_recorded = tx.keeps_rule(
+      "a powder's new name is in the open count's history",
+      catalog_rules.records_renames(before, after, tx.user_id),
+    )
+    proved require renames_are_recorded
+
+    tolerances_are_recorded = tx.keeps_rule(
+      "a change of tolerance is in the open count's history",
+      catalog_rules.records_tolerances(before, after, tx.user_id),
+    )
+    proved require tolerances_are_recorded
+
+    recipe_changes_are_dated = tx.keeps_rule(
+      "a recipe says when its formula last changed",
+      catalog_rules.dates_recipe_changes(before, after),
+    )
+    proved require recipe_changes_are_dated
+
+    // ## Findings, which have one more rule in `invariants`
+
+    batches_follow_recipes = tx.keeps_rule(
+      "what's accepted is whole batches of a saved recipe",
+      is_move or finding_rules.accepts_whole_batches(before, after),
+    )
+    proved require batches_follow_recipes
+
+    none_aside_is_accepted = tx.keeps_rule(
+      "a recipe that's set aside has no accepted batch",
+      is_move or finding_rules.accepts_nothing_set_aside(before, after),
+    )
+    proved require none_aside_is_accepted
+
+    // ## Who may change what
+
+    is_manager = tx.role >= Role.manager.rank()
+    tx.guard_rule(
+      "only a manager can set someone else's name",
+      is_manager or role_rules.sets_only_own_name(before, after, tx.user_id),
+    )
+
+    only_managers_edit_catalog = tx.keeps_rule(
+      "only a manager changes powders and recipes",
+      is_manager or role_rules.keeps_catalog(before, after),
+    )
+    proved require only_managers_edit_catalog
+
+    managers_never_weigh = tx.keeps_rule(
+      "a manager never changes a weight",
+      not is_manager or is_move or role_rules.keeps_weights(before, after),
+    )
+    proved require managers_never_weigh
+
+    managers_never_confirm = tx.keeps_rule(
+      "a manager never confirms a weight",
+      not is_manager or is_move or role_rules.confirms_nothing(before, after),
+    )
+    proved require managers_never_confirm
+
+    only_managers_decide = tx.keeps_rule(
+      "only a manager decides on a count",
+      is_manager or role_rules.decides_nothing(before, after),
+    )
+    proved require only_managers_decide
+
+    settling_is_impartial = tx.keeps_rule(
+      "nobody settles a count that they handed in",
+      is_move or role_rules.is_impartial(before, after, tx.user_id),
+    )
+    proved require settling_is_impartial
   }
 
   // A release also tests this on all of the rows that it starts with, against an empty `before`.
   fn invariants(before: State, after: State, edit checks: saved_state.Checks) {
-    once = count_rules.explains_nothing_twice(before, after, private_rows.read_as(owner_of_secrets))
-    kept_once = checks.keeps_rule("no missing powder is explained twice", once)
-    proved require kept_once
+    nothing_is_explained_twice = checks.keeps_rule(
+      "no missing powder is explained twice",
+      finding_rules.explains_nothing_twice(before, after, private_rows.read_as(owner_of_secrets)),
+    )
+    proved require nothing_is_explained_twice
   }
 }
 
-// A batch that was accepted earlier may stay though its recipe has changed or gone. The last line
-// stops a second copy of it from being added.
-fn accepts_whole_batches(before: State, after: State) -> Bool {
-  after.findings.all_changes(before.findings, (month, was, now) => {
-    earlier = (opened(was) else Findings {}).accepted
-    later = (opened(now) else Findings {}).accepted
-    later.all(finding => earlier.has(finding) or follows_recipe(before, month, finding))
-      and later[min(earlier.size, later.size)..].all(
-        finding => follows_recipe(before, month, finding)
-      )
-  })
-}
-
-fn follows_recipe(db: State, month: Month, finding: Finding) -> Bool {
-  recipe = opened(db.recipes.get(finding.recipe_id)) else return false
-  count = db.counts.get(month) else return false
-  finding.name == recipe.name
-    and count_rules.is_whole_batches(finding, recipe.formula)
-    and finding.is_recipe_changed
-      == (recipe.changed_after is some(serial) and serial >= count.serial)
-}
-
-// A proof starts from any rows at all, so this lets through a clash that was already saved.
-fn accepts_nothing_set_aside(before: State, after: State) -> Bool {
-  after.findings.all_changes(before.findings, (_, was, now) => {
-    (earlier, later) = (opened(was) else Findings {}, opened(now) else Findings {})
-    later.accepted.all(
-      batch => not clashes(later, batch.recipe_id) or clashes(earlier, batch.recipe_id)
-    )
-  })
-}
-
-fn clashes(found: Findings, recipe_id: Str) -> Bool {
-  found.set_aside.any(aside => aside.recipe_id == recipe_id)
-    and found.accepted.any(batch => batch.recipe_id == recipe_id)
-}
-
-fn dates_recipe_changes(before: State, after: State) -> Bool {
-  after.recipes.all_changes(before.recipes, (_, was, now) => {
-    later = opened(now) else return true
-    if opened(was) is some(earlier) and earlier.formula == later.formula {
-      later.changed_after == earlier.changed_after
-    } else {
-      later.changed_after == some(after.counts_started)
-    }
-  })
-}
-
 // main.stet claims that only the rules can call this.
-fn opened<T: Copy + Owned>(row: Private<T>?) -> T? {
+pub fn opened<T: Copy + Owned>(row: Private<T>?) -> T? {
   stored = try row
   stored.read(private_rows.read_as(stored.owner))
 }

@@ -1,7 +1,7 @@
 // These tests break each rule in `State.rules` on purpose. The mutations never do, so nothing else
 // would notice if a rule were weakened or removed. The same works for a rule that you add.
 import ../share/status { Status }
-import ./findings { Amount, NotMixed }
+import ./findings { Amount, Finding, NotMixed }
 import ./helpers { february, january, march }
 import ./saved_count { Entry, Event, Line, Step }
 
