@@ -65,70 +65,6 @@ fn broken_by_hand_in(make_slip: fn(edit Count), before: State = with_count(:retu
   })
 }
 
-test "only a manager can set someone else's name" {
-  expect is_allowed("ann", current => current.names.put("ann", "Ann"))
-  expect not is_allowed("bo", current => current.names.put("ann", "Ann"))
-  expect is_allowed("mia", current => current.names.put("ann", "Ann"))
-}
-
-test "only a manager changes powders and recipes" {
-  silica = Powder { name: "Silica", tolerance: 0.5 }
-  expect is_allowed("mia", current => current.powders.put("silica", silica))
-  expect not is_allowed("sam", current => current.powders.put("silica", silica))
-
-  clear = secret(Recipe { name: "Clear", color: :clear, formula: Map(), changed_after: 0 })
-  expect is_allowed("mia", current => current.recipes.put("clear", clear))
-  expect not is_allowed("sam", current => current.recipes.put("clear", clear))
-}
-
-test "only one count is open at a time" {
-  expect is_allowed("sam", current => start(edit current, march))
-  expect broken_rule(State {}, "sam", current => {
-    for month in [february, march] { start(edit current, month) }
-  }) == "only one count is open at a time"
-}
-
-fn start(edit current: State, month: Month) {
-  current.counts_started += 1
-  current.counts.put(month, Count { serial: current.counts_started })
-}
-
-test "each count has its own serial" {
-  (rule, before) = ("each count has its own serial", State { counts_started: 3 })
-  expect broken_rule(before, "sam", current => start(edit current, march)) is none
-  for serial in [3, 4] {
-    expect broken_rule(before, "sam", current => current.counts.put(march, Count { serial }))
-      == rule
-  }
-
-  expect broken_rule(before, "sam", current => { current.counts_started = 2 }) == rule
-  expect broken_by_edit(:counting, "sam", count => { count.serial = 7 }) == rule
-}
-
-test "a manager never changes a weight" {
-  (rule, entry) = ("a manager never changes a weight", Entry { counted: 5 })
-  expect broken_by_edit(:counting, "sam", count => { count.entries["silica"] = entry }) is none
-  expect broken_by_edit(:counting, "mia", count => { count.entries["silica"] = entry }) == rule
-  expect broken_by_edit(:counting, "mia", count => { count.lines["silica"] = silica_line(5) })
-    == rule
-}
-
-test "what was handed in stays until it's returned" {
-  rule = "what was handed in stays until it's returned"
-  expect broken_by_edit(:in_review, "sam", count => { count.lines["silica"] = silica_line(5) })
-    == rule
-  expect broken_by_edit(:in_review, "mia", count => { count.status = :counting }) == rule
-  expect broken_by_edit(:in_review, "mia", count => decide(edit count, :returned)) is none
-}
-
-test "a count's history is only added to" {
-  rule = "a count's history is only added to"
-  expect broken_by_edit(:returned, "sam", count => count.history.clear()) == rule
-  expect broken_by_edit(:returned, "sam", count => { count.history[0].user_id = "sue" }) == rule
-  expect broken_by_edit(:in_review, "max", count => { count.history[0].user_id = "sam" }) == rule
-  expect broken_rule(with_count(:returned), "sam", current => current.counts.remove(march)) == rule
-}
-
 fn save_findings(edit current: State, accepted: [Finding]) {
   current.findings.put(march, secret(Findings { accepted }))
   _ = current.counts.update(march, count => count.history.push(event(:accepted(""), "mia")))
@@ -152,72 +88,13 @@ fn force_batches(edit current: State, powder_id: Str, weights: [Amount]) {
   save_findings(edit current, weights.map(weight => batches_of(powder_id, weight)))
 }
 
-test "what's accepted is whole batches of a saved recipe" {
-  (rule, before) = ("what's accepted is whole batches of a saved recipe", with_count(:in_review))
-  right = batches_of("silica", 0.002)
-  wrong = each(
-    Finding { ..right, batches: 1 },
-    Finding { ..right, batches: 3 },
-    Finding { ..right, uses: Map() },
-    Finding { ..right, batches: 0, uses: Map() },
-    Finding { ..right, uses: Map.of(["silica", "clay"], id => (Text(id), Amount(0.002))) },
-    Finding { ..right, recipe_id: "talc" },
-    Finding { ..right, recipe_id: "gone" },
-    Finding { ..right, name: "Celadon" },
-    Finding { ..right, is_recipe_changed: true },
-  )
-  expect broken_rule(before, "mia", current => save_findings(edit current, [right])) is none
-  expect broken_rule(before, "mia", current => save_findings(edit current, [wrong])) == rule
+fn with_powder_to_weigh_again(status: Status, powder_id: Str) -> State {
+  var sample = with_count(status)
+  _ = sample.counts.update(march, count => { count.to_weigh_again[powder_id] = 90 })
+  sample
 }
 
-test "a batch outlasts its recipe, but can't then be accepted again" {
-  (old_batch, new_batch) =
-    (Finding { ..batches_of("silica", 2), recipe_id: "gone" }, batches_of("silica", 1))
-  var before = with_count(:in_review)
-  save_findings(edit before, [old_batch])
-  expect broken_rule(before, "mia", current => save_findings(edit current, [old_batch, new_batch]))
-    is none
-  expect broken_rule(before, "mia", current => save_findings(edit current, [old_batch, old_batch]))
-    == "what's accepted is whole batches of a saved recipe"
-}
-
-test "no missing powder is explained twice" {
-  (rule, before) = ("no missing powder is explained twice", with_count(:in_review))
-  expect broken_rule(before, "mia", current => force_batches(edit current, "silica", [6, 4.5]))
-    is none
-  expect broken_rule(before, "mia", current => force_batches(edit current, "silica", [6, 4.501]))
-    == rule
-  expect broken_rule(before, "mia", current => force_batches(edit current, "talc", [0.1])) == rule
-
-  var explained = copy before
-  force_batches(edit explained, "silica", [10])
-  expect broken_rule(explained, "mia", current => {
-    _ = current.counts.update(march, count => decide(edit count, :returned))
-  }) == rule
-}
-
-test "a recipe that's set aside has no accepted batch" {
-  rule = "a recipe that's set aside has no accepted batch"
-  batch = Findings { accepted: [batches_of("silica", 1)] }
-  aside = NotMixed { id: "", recipe_id: "silica", name: "Wash", color: :clear }
-  both = Findings { ..batch, set_aside: [aside] }
-  expect broken_by_findings(batch, both) == rule
-  expect broken_by_findings(Findings { set_aside: [aside] }, both) == rule
-  expect broken_by_findings(batch, Findings { ..batch, put_back: [aside] }) is none
-  expect broken_by_findings(batch, Findings {
-    ..batch,
-    set_aside: [NotMixed { ..aside, recipe_id: "talc" }],
-  }) is none
-}
-
-fn broken_by_findings(earlier: Findings, later: Findings) -> Text? {
-  var before = with_count(:in_review)
-  before.findings.put(march, secret(earlier))
-  broken_rule(before, "mia", current => {
-    current.findings.put(march, secret(later))
-    _ = current.counts.update(march, count => count.history.push(event(:set_aside(""), "mia")))
-  })
-}
+// ## What's on record
 
 test "a closed count never changes" {
   (rule, before) = ("a closed count never changes", with_count(:closed))
@@ -225,19 +102,46 @@ test "a closed count never changes" {
   expect broken_rule(before, "mia", current => force_batches(edit current, "silica", [1])) == rule
 }
 
-test "only a manager decides on a count" {
-  (rule, before) = ("only a manager decides on a count", with_count(:in_review))
-  status = each(Status.returned, Status.closed)
-  expect broken_by_edit(:in_review, "sam", count => decide(edit count, status)) == rule
-  expect broken_by_edit(:counting, "sam", count => { count.status = :closed }) == rule
-  expect broken_rule(before, "sam", current => force_batches(edit current, "silica", [1])) == rule
+test "what was handed in stays until it's returned" {
+  rule = "what was handed in stays until it's returned"
+  expect broken_by_edit(:in_review, "sam", count => { count.lines["silica"] = silica_line(5) })
+    == rule
+  expect broken_by_edit(:in_review, "mia", count => { count.status = :counting }) == rule
+  expect broken_by_edit(:in_review, "mia", count => decide(edit count, :returned)) is none
 }
 
-test "nobody settles a count that they handed in" {
-  (rule, before) = ("nobody settles a count that they handed in", with_count(:in_review))
-  expect broken_by_edit(:in_review, "mia", count => decide(edit count, :closed)) is none
-  expect broken_by_edit(:in_review, "max", count => decide(edit count, :closed)) == rule
-  expect broken_rule(before, "max", current => force_batches(edit current, "silica", [1])) == rule
+test "a count's history is only added to" {
+  rule = "a count's history is only added to"
+  expect broken_by_edit(:returned, "sam", count => count.history.clear()) == rule
+  expect broken_by_edit(:returned, "sam", count => { count.history[0].user_id = "sue" }) == rule
+  expect broken_by_edit(:in_review, "max", count => { count.history[0].user_id = "sam" }) == rule
+  expect broken_rule(with_count(:returned), "sam", current => current.counts.remove(march)) == rule
+}
+
+test "every decision adds to its count's history" {
+  (rule, status) =
+    ("every decision adds to its count's history", each(Status.returned, Status.closed))
+  expect broken_by_edit(:in_review, "mia", count => { count.status = status }) == rule
+  expect broken_by_edit(:in_review, "mia", count => {
+    count.status = status
+    count.history.push(event(:changed_tolerance("Silica", 0.5, 9), "mia"))
+  }) == rule
+
+  expect broken_rule(with_count(:in_review), "mia", current => {
+    current.findings.put(march, secret(Findings { accepted: [batches_of("silica", 1)] }))
+  }) == rule
+}
+
+// ## Handing in
+
+test "a count isn't handed in with a powder still to weigh again" {
+  (rule, waiting) = (
+    "a count isn't handed in with a powder still to weigh again",
+    with_powder_to_weigh_again(:returned, "silica"),
+  )
+  expect broken_by_hand_in(_ => {}, waiting) == rule
+  expect broken_by_hand_in(count => count.to_weigh_again.clear(), waiting) == rule
+  expect broken_by_hand_in(_ => {}, with_powder_to_weigh_again(:returned, "removed")) is none
 }
 
 test "nobody hands in a count in someone else's name" {
@@ -269,40 +173,49 @@ test "a count is handed in with the weights that were entered for every powder" 
   expect broken_by_hand_in(count => { count.lines["silica"] = silica_line(0) }, unweighed) == rule
 }
 
-fn with_powder_to_weigh_again(status: Status, powder_id: Str) -> State {
-  var sample = with_count(status)
-  _ = sample.counts.update(march, count => { count.to_weigh_again[powder_id] = 90 })
-  sample
+// ## Stages and serials
+
+test "only one count is open at a time" {
+  expect is_allowed("sam", current => start(edit current, march))
+  expect broken_rule(State {}, "sam", current => {
+    for month in [february, march] { start(edit current, month) }
+  }) == "only one count is open at a time"
 }
 
-test "a count isn't handed in with a powder still to weigh again" {
-  (rule, waiting) = (
-    "a count isn't handed in with a powder still to weigh again",
-    with_powder_to_weigh_again(:returned, "silica"),
-  )
-  expect broken_by_hand_in(_ => {}, waiting) == rule
-  expect broken_by_hand_in(count => count.to_weigh_again.clear(), waiting) == rule
-  expect broken_by_hand_in(_ => {}, with_powder_to_weigh_again(:returned, "removed")) is none
+fn start(edit current: State, month: Month) {
+  current.counts_started += 1
+  current.counts.put(month, Count { serial: current.counts_started })
 }
 
-test "a manager never confirms a weight" {
-  (rule, waiting) =
-    ("a manager never confirms a weight", with_powder_to_weigh_again(:returned, "silica"))
-  expect broken_rule(waiting, "sam", confirm_all) is none
-  expect broken_rule(waiting, "mia", confirm_all) == rule
-  expect broken_rule(waiting, "mia", current => {
-    _ = current.counts.update(march, count => { count.to_weigh_again["silica"] = 1 })
-  }) == rule
-
-  expect broken_by_edit(:in_review, "mia", count => {
-    decide(edit count, :returned)
-    count.to_weigh_again["silica"] = 90
-  }) is none
+// Otherwise it could be discarded, along with the record of who had handed it in.
+test "a count that has been handed in never goes back to being a new one" {
+  rule = "a count only moves on to its next stage"
+  expect broken_by_edit(:returned, "sam", count => { count.status = :counting }) == rule
+  expect broken_by_edit(:returned, "mia", count => { count.status = :counting }) == rule
 }
 
-fn confirm_all(edit current: State) {
-  _ = current.counts.update(march, count => count.to_weigh_again.clear())
+test "only a count that's in review is returned" {
+  rule = "a count only moves on to its next stage"
+  expect broken_by_edit(:counting, each("sam", "mia"), count => decide(edit count, :returned))
+    == rule
+  expect broken_rule(State {}, "sam", current => current.counts.put(march, Count {
+    status: :returned,
+  })) == rule
 }
+
+test "each count has its own serial" {
+  (rule, before) = ("each count has its own serial", State { counts_started: 3 })
+  expect broken_rule(before, "sam", current => start(edit current, march)) is none
+  for serial in [3, 4] {
+    expect broken_rule(before, "sam", current => current.counts.put(march, Count { serial }))
+      == rule
+  }
+
+  expect broken_rule(before, "sam", current => { current.counts_started = 2 }) == rule
+  expect broken_by_edit(:counting, "sam", count => { count.serial = 7 }) == rule
+}
+
+// ## Powders and recipes
 
 test "a powder with a weight on the open count isn't removed" {
   rule = "a powder with a weight on the open count isn't removed"
@@ -340,34 +253,26 @@ fn broken_by_return(returned_powders: Set<Text>) -> Text? {
   })
 }
 
-test "every decision adds to its count's history" {
-  (rule, status) =
-    ("every decision adds to its count's history", each(Status.returned, Status.closed))
-  expect broken_by_edit(:in_review, "mia", count => { count.status = status }) == rule
-  expect broken_by_edit(:in_review, "mia", count => {
-    count.status = status
-    count.history.push(event(:changed_tolerance("Silica", 0.5, 9), "mia"))
-  }) == rule
-
-  expect broken_rule(with_count(:in_review), "mia", current => {
-    current.findings.put(march, secret(Findings { accepted: [batches_of("silica", 1)] }))
-  }) == rule
+test "a powder's new name is in the open count's history" {
+  rule = "a powder's new name is in the open count's history"
+  open = with_count(each(Status.counting, Status.returned, Status.in_review))
+  expect broken_by_renaming(open, [event(:renamed("Silica", "SILICA"), "mia")]) is none
+  expect broken_by_renaming(with_count(:closed), []) is none
+  expect broken_by_renaming(open, []) == rule
+  for wrong in [
+    event(:renamed("Silica", "SILICA"), "max"),
+    event(:renamed("Silica", "Sand"), "mia"),
+    event(:renamed("Sand", "SILICA"), "mia"),
+  ] {
+    expect broken_by_renaming(open, [wrong]) == rule
+  }
 }
 
-// Otherwise it could be discarded, along with the record of who had handed it in.
-test "a count that has been handed in never goes back to being a new one" {
-  rule = "a count only moves on to its next stage"
-  expect broken_by_edit(:returned, "sam", count => { count.status = :counting }) == rule
-  expect broken_by_edit(:returned, "mia", count => { count.status = :counting }) == rule
-}
-
-test "only a count that's in review is returned" {
-  rule = "a count only moves on to its next stage"
-  expect broken_by_edit(:counting, each("sam", "mia"), count => decide(edit count, :returned))
-    == rule
-  expect broken_rule(State {}, "sam", current => current.counts.put(march, Count {
-    status: :returned,
-  })) == rule
+fn broken_by_renaming(before: State, events: [Event]) -> Text? {
+  broken_rule(before, "mia", current => {
+    current.powders.put("silica", Powder { name: "SILICA", tolerance: 0.5 })
+    _ = current.counts.update(march, count => count.history.extend(events))
+  })
 }
 
 test "a change of tolerance is in the open count's history" {
@@ -389,28 +294,6 @@ test "a change of tolerance is in the open count's history" {
 fn broken_by_loosening(before: State, events: [Event]) -> Text? {
   broken_rule(before, "mia", current => {
     current.powders.put("silica", Powder { name: "Silica", tolerance: 9 })
-    _ = current.counts.update(march, count => count.history.extend(events))
-  })
-}
-
-test "a powder's new name is in the open count's history" {
-  rule = "a powder's new name is in the open count's history"
-  open = with_count(each(Status.counting, Status.returned, Status.in_review))
-  expect broken_by_renaming(open, [event(:renamed("Silica", "SILICA"), "mia")]) is none
-  expect broken_by_renaming(with_count(:closed), []) is none
-  expect broken_by_renaming(open, []) == rule
-  for wrong in [
-    event(:renamed("Silica", "SILICA"), "max"),
-    event(:renamed("Silica", "Sand"), "mia"),
-    event(:renamed("Sand", "SILICA"), "mia"),
-  ] {
-    expect broken_by_renaming(open, [wrong]) == rule
-  }
-}
-
-fn broken_by_renaming(before: State, events: [Event]) -> Text? {
-  broken_rule(before, "mia", current => {
-    current.powders.put("silica", Powder { name: "SILICA", tolerance: 0.5 })
     _ = current.counts.update(march, count => count.history.extend(events))
   })
 }
@@ -438,6 +321,37 @@ test "a recipe says when its formula last changed" {
   expect broken_rule(before, "mia", current => current.recipes.put("new", secret(wash))) == rule
 }
 
+// ## Findings
+
+test "what's accepted is whole batches of a saved recipe" {
+  (rule, before) = ("what's accepted is whole batches of a saved recipe", with_count(:in_review))
+  right = batches_of("silica", 0.002)
+  wrong = each(
+    Finding { ..right, batches: 1 },
+    Finding { ..right, batches: 3 },
+    Finding { ..right, uses: Map() },
+    Finding { ..right, batches: 0, uses: Map() },
+    Finding { ..right, uses: Map.of(["silica", "clay"], id => (Text(id), Amount(0.002))) },
+    Finding { ..right, recipe_id: "talc" },
+    Finding { ..right, recipe_id: "gone" },
+    Finding { ..right, name: "Celadon" },
+    Finding { ..right, is_recipe_changed: true },
+  )
+  expect broken_rule(before, "mia", current => save_findings(edit current, [right])) is none
+  expect broken_rule(before, "mia", current => save_findings(edit current, [wrong])) == rule
+}
+
+test "a batch outlasts its recipe, but can't then be accepted again" {
+  (old_batch, new_batch) =
+    (Finding { ..batches_of("silica", 2), recipe_id: "gone" }, batches_of("silica", 1))
+  var before = with_count(:in_review)
+  save_findings(edit before, [old_batch])
+  expect broken_rule(before, "mia", current => save_findings(edit current, [old_batch, new_batch]))
+    is none
+  expect broken_rule(before, "mia", current => save_findings(edit current, [old_batch, old_batch]))
+    == "what's accepted is whole batches of a saved recipe"
+}
+
 test "a batch of a recipe that changed during its count has to have the warning" {
   var before = with_count(:in_review)
   wash = opened(before.recipes.get("silica")) else panic("it's there")
@@ -447,6 +361,106 @@ test "a batch of a recipe that changed during its count has to have the warning"
   expect broken_rule(before, "mia", current => save_findings(edit current, [warned])) is none
   expect broken_rule(before, "mia", current => save_findings(edit current, [plain])) == rule
 }
+
+test "a recipe that's set aside has no accepted batch" {
+  rule = "a recipe that's set aside has no accepted batch"
+  batch = Findings { accepted: [batches_of("silica", 1)] }
+  aside = NotMixed { id: "", recipe_id: "silica", name: "Wash", color: :clear }
+  both = Findings { ..batch, set_aside: [aside] }
+  expect broken_by_findings(batch, both) == rule
+  expect broken_by_findings(Findings { set_aside: [aside] }, both) == rule
+  expect broken_by_findings(batch, Findings { ..batch, put_back: [aside] }) is none
+  expect broken_by_findings(batch, Findings {
+    ..batch,
+    set_aside: [NotMixed { ..aside, recipe_id: "talc" }],
+  }) is none
+}
+
+fn broken_by_findings(earlier: Findings, later: Findings) -> Text? {
+  var before = with_count(:in_review)
+  before.findings.put(march, secret(earlier))
+  broken_rule(before, "mia", current => {
+    current.findings.put(march, secret(later))
+    _ = current.counts.update(march, count => count.history.push(event(:set_aside(""), "mia")))
+  })
+}
+
+test "no missing powder is explained twice" {
+  (rule, before) = ("no missing powder is explained twice", with_count(:in_review))
+  expect broken_rule(before, "mia", current => force_batches(edit current, "silica", [6, 4.5]))
+    is none
+  expect broken_rule(before, "mia", current => force_batches(edit current, "silica", [6, 4.501]))
+    == rule
+  expect broken_rule(before, "mia", current => force_batches(edit current, "talc", [0.1])) == rule
+
+  var explained = copy before
+  force_batches(edit explained, "silica", [10])
+  expect broken_rule(explained, "mia", current => {
+    _ = current.counts.update(march, count => decide(edit count, :returned))
+  }) == rule
+}
+
+// ## Who may change what
+
+test "only a manager can set someone else's name" {
+  expect is_allowed("ann", current => current.names.put("ann", "Ann"))
+  expect not is_allowed("bo", current => current.names.put("ann", "Ann"))
+  expect is_allowed("mia", current => current.names.put("ann", "Ann"))
+}
+
+test "only a manager changes powders and recipes" {
+  silica = Powder { name: "Silica", tolerance: 0.5 }
+  expect is_allowed("mia", current => current.powders.put("silica", silica))
+  expect not is_allowed("sam", current => current.powders.put("silica", silica))
+
+  clear = secret(Recipe { name: "Clear", color: :clear, formula: Map(), changed_after: 0 })
+  expect is_allowed("mia", current => current.recipes.put("clear", clear))
+  expect not is_allowed("sam", current => current.recipes.put("clear", clear))
+}
+
+test "a manager never changes a weight" {
+  (rule, entry) = ("a manager never changes a weight", Entry { counted: 5 })
+  expect broken_by_edit(:counting, "sam", count => { count.entries["silica"] = entry }) is none
+  expect broken_by_edit(:counting, "mia", count => { count.entries["silica"] = entry }) == rule
+  expect broken_by_edit(:counting, "mia", count => { count.lines["silica"] = silica_line(5) })
+    == rule
+}
+
+test "a manager never confirms a weight" {
+  (rule, waiting) =
+    ("a manager never confirms a weight", with_powder_to_weigh_again(:returned, "silica"))
+  expect broken_rule(waiting, "sam", confirm_all) is none
+  expect broken_rule(waiting, "mia", confirm_all) == rule
+  expect broken_rule(waiting, "mia", current => {
+    _ = current.counts.update(march, count => { count.to_weigh_again["silica"] = 1 })
+  }) == rule
+
+  expect broken_by_edit(:in_review, "mia", count => {
+    decide(edit count, :returned)
+    count.to_weigh_again["silica"] = 90
+  }) is none
+}
+
+fn confirm_all(edit current: State) {
+  _ = current.counts.update(march, count => count.to_weigh_again.clear())
+}
+
+test "only a manager decides on a count" {
+  (rule, before) = ("only a manager decides on a count", with_count(:in_review))
+  status = each(Status.returned, Status.closed)
+  expect broken_by_edit(:in_review, "sam", count => decide(edit count, status)) == rule
+  expect broken_by_edit(:counting, "sam", count => { count.status = :closed }) == rule
+  expect broken_rule(before, "sam", current => force_batches(edit current, "silica", [1])) == rule
+}
+
+test "nobody settles a count that they handed in" {
+  (rule, before) = ("nobody settles a count that they handed in", with_count(:in_review))
+  expect broken_by_edit(:in_review, "mia", count => decide(edit count, :closed)) is none
+  expect broken_by_edit(:in_review, "max", count => decide(edit count, :closed)) == rule
+  expect broken_rule(before, "max", current => force_batches(edit current, "silica", [1])) == rule
+}
+
+// ## Moves
 
 // Moves March's count, which has a batch, to February, and then makes a slip.
 fn broken_by_move(user_id: Str, make_slip: fn(edit State), status: Status = :in_review) -> Text? {
