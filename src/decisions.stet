@@ -8,7 +8,7 @@ import ./finding_rules
 import ./findings { Findings, Glaze, NotMixed }
 import ./reviews { Part, Turn, glaze_of, part_of, turn_of }
 import ./roles { Role }
-import ./saved_count { Count, Event, Month, Note }
+import ./saved_count { Count, Event, Month, Note, Step }
 import ./state { State }
 
 const out_of_date = "Someone has changed this since you saw it. Take another look, and then decide."
@@ -120,19 +120,14 @@ export mutation accept(
     not findings.explains_once(saved.lines, earlier) or findings.explains_once(saved.lines, later)
   }
 
-  (month, recipe_id) = (seen.value.month, seen_glaze.value.recipe_id)
-  var count = count_to_decide(user, db, month)
-  access.check_impartial(user, count)
-  seen.check_unchanged(turn_of(month, count), out_of_date)
-  glaze = glaze_of(recipe_id, access.recipe(db, user, recipe_id), count)
-  seen_glaze.check_unchanged(glaze, out_of_date)
+  month = seen.value.month
+  count = count_to_settle(user, db, seen)
+  glaze = glaze_as_shown(user, db, count, seen_glaze)
 
   var found = access.findings_for(db, user, month)
   id = tx.new_id()
   add_batches(edit found, count, id, glaze, batches)
-  count.history.push(Event { step: :accepted(id), user_id: user.id, at: now })
-  db.findings.put(month, state.secret(found))
-  db.counts.put(month, count)
+  save(edit db, month, count, found, [done_by(user, now, :accepted(id))])
 }
 
 // This doesn't search again. Each part is held to the rules for a batch that's accepted by itself,
@@ -189,27 +184,17 @@ export mutation accept_combination(
   }
 
   month = seen.value.month
-  var count = count_to_decide(user, db, month)
-  access.check_impartial(user, count)
-  seen.check_unchanged(turn_of(month, count), out_of_date)
+  count = count_to_settle(user, db, seen)
   seen_parts.check_unchanged(as_now_saved(user, db, count, seen_parts.value), out_of_date)
   parts = seen_parts.value
   if parts.is_empty() { fail calls.invalid("Accept at least one whole batch.") }
 
   var found = access.findings_for(db, user, month)
-  var ids = List<Text>()
-  for at in 0..parts.size {
-    invariant ids.size == at
-
-    ids.push(tx.new_id())
-  }
-
+  ids = parts.map(_ => tx.new_id())
   add_parts(edit found, count, ids, parts)
-  events = ids.map(id => Event { step: :accepted(id), user_id: user.id, at: now })
+  events = ids.map(id => done_by(user, now, :accepted(id)))
   prove events[0].step is :accepted(_)
-  count.history.append(events)
-  db.findings.put(month, state.secret(found))
-  db.counts.put(month, count)
+  save(edit db, month, count, found, events)
 }
 
 fn as_now_saved(user: User, db: State, count: Count, parts: [Part]) -> List<Part> {
@@ -279,18 +264,14 @@ export mutation undo(user: User, edit db: State, now: Now, seen: Seen<Turn>, fin
   claim if succeeds { keeps_aside(old db, db, seen.value.month) }
 
   month = seen.value.month
-  var count = count_to_decide(user, db, month)
-  access.check_impartial(user, count)
-  seen.check_unchanged(turn_of(month, count), out_of_date)
+  count = count_to_settle(user, db, seen)
 
   var found = access.findings_for(db, user, month)
   if not found.withdraw(finding_id) {
     fail calls.not_found("That batch isn't one of this count's.")
   }
 
-  count.history.push(Event { step: :undone(finding_id), user_id: user.id, at: now })
-  db.findings.put(month, state.secret(found))
-  db.counts.put(month, count)
+  save(edit db, month, count, found, [done_by(user, now, :undone(finding_id))])
 }
 
 // Says that a recipe wasn't mixed, so that this count's shortages aren't explained by it.
@@ -320,27 +301,19 @@ export mutation set_aside(
       and identical(later, Findings { ..earlier, set_aside: later.set_aside })
   }
 
-  (month, recipe_id) = (seen.value.month, seen_glaze.value.recipe_id)
-  var count = count_to_decide(user, db, month)
-  access.check_impartial(user, count)
-  seen.check_unchanged(turn_of(month, count), out_of_date)
-  glaze = glaze_of(recipe_id, access.recipe(db, user, recipe_id), count)
-  seen_glaze.check_unchanged(glaze, out_of_date)
+  month = seen.value.month
+  count = count_to_settle(user, db, seen)
+  Glaze { recipe_id, name, color, .. } = glaze_as_shown(user, db, count, seen_glaze)
 
   var found = access.findings_for(db, user, month)
-  if found.is_set_aside(recipe_id) {
-    fail calls.invalid("{glaze.name} has already been set aside.")
-  }
-
+  if found.is_set_aside(recipe_id) { fail calls.invalid("{name} has already been set aside.") }
   if found.accepted.any(finding => finding.recipe_id == recipe_id) {
-    fail calls.invalid("{glaze.name} has an accepted batch. Take that back first.")
+    fail calls.invalid("{name} has an accepted batch. Take that back first.")
   }
 
   id = tx.new_id()
-  found.set_aside.push(NotMixed { id, recipe_id, name: glaze.name, color: glaze.color })
-  count.history.push(Event { step: :set_aside(id), user_id: user.id, at: now })
-  db.findings.put(month, state.secret(found))
-  db.counts.put(month, count)
+  found.set_aside.push(NotMixed { id, recipe_id, name, color })
+  save(edit db, month, count, found, [done_by(user, now, :set_aside(id))])
 }
 
 export mutation put_back(
@@ -375,17 +348,13 @@ export mutation put_back(
   }
 
   month = seen.value.month
-  var count = count_to_decide(user, db, month)
-  access.check_impartial(user, count)
-  seen.check_unchanged(turn_of(month, count), out_of_date)
+  count = count_to_settle(user, db, seen)
 
   var found = access.findings_for(db, user, month)
   position = found.set_aside.find_where(it => it.id == not_mixed_id)
     else fail calls.not_found("That recipe isn't set aside on this count.")
   found.put_back.push(found.set_aside.remove(position))
-  count.history.push(Event { step: :put_back(not_mixed_id), user_id: user.id, at: now })
-  db.findings.put(month, state.secret(found))
-  db.counts.put(month, count)
+  save(edit db, month, count, found, [done_by(user, now, :put_back(not_mixed_id))])
 }
 
 // Even whoever handed a count in may return it, or a works with one manager could be stuck with it.
@@ -421,8 +390,7 @@ export mutation send_back(
   claim if succeeds { keeps_aside(old db, db, seen.value.month) }
 
   month = seen.value.month
-  var count = count_to_decide(user, db, month)
-  seen.check_unchanged(turn_of(month, count), out_of_date)
+  var count = count_to_decide(user, db, seen)
   if reason.is_blank() {
     fail calls.invalid("Tell the storekeepers what to check.", field: "reason")
   }
@@ -443,16 +411,8 @@ export mutation send_back(
   count.lines = Map()
   count.to_weigh_again = Map()
   for id, line in to_weigh_again { count.to_weigh_again[id] = line.counted }
-  count.history.push(Event {
-    step: :returned,
-    user_id: user.id,
-    at: now,
-    note: reason,
-    ticked: names,
-  })
-
-  db.findings.put(month, state.secret(found))
-  db.counts.put(month, count)
+  event = Event { ..done_by(user, now, :returned), note: reason, ticked: names }
+  save(edit db, month, count, found, [event])
 }
 
 // Accepts the differences that are left as losses.
@@ -463,14 +423,10 @@ export mutation close(user: User, edit db: State, now: Now, seen: Seen<Turn>, no
   // No batch that was accepted turns into a loss.
   claim identical(db.saved_findings(seen.value.month), (old db).saved_findings(seen.value.month))
 
-  month = seen.value.month
-  var count = count_to_decide(user, db, month)
-  access.check_impartial(user, count)
-  seen.check_unchanged(turn_of(month, count), out_of_date)
-
+  var count = count_to_settle(user, db, seen)
   count.status = :closed
-  count.history.push(Event { step: :closed, user_id: user.id, at: now, note })
-  db.counts.put(month, count)
+  count.history.push(Event { ..done_by(user, now, :closed), note })
+  db.counts.put(seen.value.month, count)
 }
 
 // The months of the past year that a month's count could be moved to, newest first.
@@ -510,16 +466,17 @@ export mutation move(user: User, edit db: State, now: Now, seen: Seen<Turn>, to:
   }
 
   from = seen.value.month
-  var count = count_to_decide(user, db, from)
-  seen.check_unchanged(turn_of(from, count), out_of_date)
+  var count = count_to_decide(user, db, seen)
   if move_refusal(db, now, from, to) is some(reason) { fail calls.invalid(reason, field: "to") }
 
-  count.history.push(Event { step: :moved(from, to), user_id: user.id, at: now })
+  count.history.push(done_by(user, now, :moved(from, to)))
   db.counts.remove(from)
   db.counts.put(to, count)
   if db.findings.get(from) is some(found) {
     db.findings.put(to, found)
   } else {
+    // No call leaves findings under a month that has no count. But a proof starts from any rows at
+    // all, and has to show that the count can't pick up someone else's.
     db.findings.remove(to)
   }
 
@@ -538,7 +495,24 @@ fn move_refusal(db: State, now: Moment, from: Month, to: Month) -> Str? {
   none
 }
 
-fn count_to_decide(user: User, db: State, month: Month) -> Count {
+// ## The steps that decisions share
+
+// Any manager may return or move a count, from a screen that's up to date.
+fn count_to_decide(user: User, db: State, seen: Seen<Turn>) -> Count {
+  count = count_in_review(user, db, seen.value.month)
+  seen.check_unchanged(turn_of(seen.value.month, count), out_of_date)
+  count
+}
+
+// Every other decision settles something, so it's also refused to whoever handed the count in.
+fn count_to_settle(user: User, db: State, seen: Seen<Turn>) -> Count {
+  count = count_in_review(user, db, seen.value.month)
+  access.check_impartial(user, count)
+  seen.check_unchanged(turn_of(seen.value.month, count), out_of_date)
+  count
+}
+
+fn count_in_review(user: User, db: State, month: Month) -> Count {
   access.permit(user, :review)
   count = counts.find(db, month)
   match count.status {
@@ -547,4 +521,22 @@ fn count_to_decide(user: User, db: State, month: Month) -> Count {
     :closed => fail calls.invalid("This count has already been closed.")
     :in_review => count
   }
+}
+
+fn glaze_as_shown(user: User, db: State, count: Count, seen: Seen<Glaze>) -> Glaze {
+  recipe_id = seen.value.recipe_id
+  glaze = glaze_of(recipe_id, access.recipe(db, user, recipe_id), count)
+  seen.check_unchanged(glaze, out_of_date)
+  glaze
+}
+
+fn done_by(user: User, now: Moment, step: Step) -> Event {
+  Event { step, user_id: user.id, at: now }
+}
+
+// Saves a decision that changes a count's findings, with its lines in the history.
+fn save(edit db: State, month: Month, take count: Count, take found: Findings, events: [Event]) {
+  count.history.extend(events)
+  db.findings.put(month, state.secret(found))
+  db.counts.put(month, count)
 }
