@@ -1,77 +1,23 @@
-// What managers decide about a count that has been handed in.
+// What managers decide about a count that has been handed in. Each decision begins with its claims,
+// whose terms are in decision_claims.stet, and then does its own work.
 import calls { Seen }
 import server/backend { Now, Tx, User }
-import ../share/matching_rules { is_best }
+import ./accepting
 import ./access
 import ./counts
-import ./finding_rules
+import ./decision_claims {
+  adds_batches, adds_parts, are_as_shown, asks_for_only, can_be_set_aside, has_aside, has_batch,
+  is_destination, is_offered, keeps_aside, keeps_bar_on_settling, keeps_on_record, may_decide,
+  may_settle, moves_whole, puts_back_only, sets_aside_only, settles_nothing_new, takes_back_only,
+  were_handed_in,
+}
+import ./decision_proofs
 import ./findings { Findings, Glaze, NotMixed }
-import ./reviews { Part, Turn, glaze_of, part_of, turn_of }
-import ./roles { Role }
+import ./reviews { Part, Turn, glaze_of, turn_of }
 import ./saved_count { Count, Event, Month, Note, Step }
 import ./state { State }
 
 const out_of_date = "Someone has changed this since you saw it. Take another look, and then decide."
-
-// A manager is looking at the latest turn of a count that's in review.
-spec fn may_decide(user: User, db: State, turn: Turn) -> Bool {
-  user.role >= Role.manager.rank()
-    and db.counts.row(turn.month) is some(count)
-    and count.status is :in_review
-    and turn.serial == count.serial
-    and turn.number == count.turns()
-}
-
-// They also never handed that count in.
-spec fn may_settle(user: User, db: State, turn: Turn) -> Bool {
-  may_decide(user, db, turn)
-    and db.counts.row(turn.month) is some(count)
-    and every event in count.history { event.step is not :handed_in or event.user_id != user.id }
-}
-
-// The glaze is a saved recipe that isn't set aside, and at least this many batches of it are
-// suggested.
-spec fn is_offered(db: State, month: Month, glaze: Glaze, batches: Int) -> Bool {
-  db.counts.row(month) is some(count)
-    and db.saved_recipe(glaze.recipe_id) is some(recipe)
-    and glaze == glaze_of(glaze.recipe_id, recipe, count)
-    and (every aside in db.saved_findings(month).set_aside { aside.recipe_id != glaze.recipe_id })
-    and any best: Int {
-      1 <= batches <= best
-        and is_best(
-          recipe.formula,
-          best,
-          findings.shortages_left(count.lines, db.saved_findings(month).accepted),
-        )
-    }
-}
-
-// The history finds a batch's name and warning among these, so none may be lost or rewritten.
-spec fn keeps_on_record(before: State, after: State, month: Month) -> Bool {
-  (earlier, later) = (before.saved_findings(month), after.saved_findings(month))
-  (every batch in earlier.accepted { later.accepted.has(batch) or later.withdrawn.has(batch) })
-    and every batch in earlier.withdrawn { later.withdrawn.has(batch) }
-}
-
-spec fn keeps_aside(before: State, after: State, month: Month) -> Bool {
-  identical(after.saved_findings(month).set_aside, before.saved_findings(month).set_aside)
-}
-
-// Each part has become a batch, in order, and nothing else has changed.
-spec fn adds_parts(earlier: Findings, later: Findings, parts: [Part]) -> Bool {
-  start = earlier.accepted.size
-  identical(later, Findings { ..earlier, accepted: later.accepted })
-    and later.accepted.size == start + parts.size
-    and (every at in 0..start { identical(later.accepted[at], earlier.accepted[at]) })
-    and every at in start..later.accepted.size {
-      (added, part) = (later.accepted[at], parts[at - start])
-      added.recipe_id == part.glaze.recipe_id
-        and added.name == part.glaze.name
-        and added.batches == part.batches
-        and added.is_recipe_changed == part.glaze.is_recipe_changed
-        and finding_rules.is_whole_batches(added, part.glaze.formula)
-    }
-}
 
 // A manager may accept fewer batches than were suggested.
 export mutation accept(
@@ -83,42 +29,24 @@ export mutation accept(
   seen_glaze: Seen<Glaze>,
   batches: Int,
 ) {
-  claim if succeeds { may_settle(user, old db, seen.value) }
+  spec turn = seen.value
+  spec shown = seen_glaze.value
+  claim if succeeds { may_settle(user, old db, turn) }
 
   // So no batch is accepted that only fits in the tolerance, and explains nothing.
-  claim if succeeds {
-    is_offered(old db, seen.value.month, seen_glaze.value, batches)
-  }
+  claim if succeeds { is_offered(old db, turn.month, shown, batches) }
 
   // The rules would all hold if every batch were refused, so this says that no suggested one is.
-  claim if may_settle(user, old db, seen.value)
-      and is_offered(old db, seen.value.month, seen_glaze.value, batches) {
+  claim if may_settle(user, old db, turn) and is_offered(old db, turn.month, shown, batches) {
     succeeds
   }
 
-  // What's saved is the batches that they were shown, beside those that were there.
-  spec earlier = (old db).saved_findings(seen.value.month).accepted
-  claim if succeeds {
-    later = db.saved_findings(seen.value.month).accepted
-    later.last() is some(added)
-      and identical(later[..], (earlier + [added])[..])
-      and added.recipe_id == seen_glaze.value.recipe_id
-      and added.batches == batches
-      and added.is_recipe_changed == seen_glaze.value.is_recipe_changed
-      and (old db).saved_recipe(added.recipe_id) is some(recipe)
-      and recipe.formula == seen_glaze.value.formula
-      and added.name == recipe.name
-      and finding_rules.is_whole_batches(added, recipe.formula)
-  }
+  claim if succeeds { adds_batches(old db, db, turn.month, shown, batches) }
+  claim if succeeds { keeps_on_record(old db, db, turn.month) }
+  claim if succeeds { keeps_aside(old db, db, turn.month) }
 
-  claim if succeeds { keeps_on_record(old db, db, seen.value.month) }
-  claim if succeeds { keeps_aside(old db, db, seen.value.month) }
-
-  // The proof of `State.invariants` needs this.
-  claim if succeeds and (old db).counts.row(seen.value.month) is some(saved) {
-    later = db.saved_findings(seen.value.month).accepted
-    not findings.explains_once(saved.lines, earlier) or findings.explains_once(saved.lines, later)
-  }
+  // This only serves the store's proofs.
+  claim if succeeds { decision_proofs.still_explains_once(old db, db, turn.month) }
 
   month = seen.value.month
   count = count_to_settle(user, db, seen)
@@ -126,7 +54,7 @@ export mutation accept(
 
   var found = access.findings_for(db, user, month)
   id = tx.new_id()
-  add_batches(edit found, count, id, glaze, batches)
+  accepting.add_batches(edit found, count, id, glaze, batches)
   save(edit db, month, count, found, [done_by(user, now, :accepted(id))])
 }
 
@@ -140,128 +68,42 @@ export mutation accept_combination(
   seen: Seen<Turn>,
   seen_parts: Seen<List<Part>>,
 ) {
-  claim if succeeds { may_settle(user, old db, seen.value) }
-
-  // No recipe has been changed, removed or set aside since it was shown.
-  spec earlier = (old db).saved_findings(seen.value.month)
+  spec turn = seen.value
+  spec earlier = (old db).saved_findings(turn.month)
+  claim if succeeds { may_settle(user, old db, turn) }
+  claim if succeeds { are_as_shown(old db, turn.month, seen_parts.value) }
   claim if succeeds {
-    every part in seen_parts.value {
-      (old db).counts.row(seen.value.month) is some(saved)
-        and (old db).saved_recipe(part.glaze.recipe_id) is some(recipe)
-        and part.glaze == glaze_of(part.glaze.recipe_id, recipe, saved)
-        and part.revision == recipe.revision
-        and not earlier.is_set_aside(part.glaze.recipe_id)
-    }
-  }
-
-  // What's saved is all that they were shown, after the batches that were there, or else nothing.
-  claim if succeeds {
-    adds_parts(earlier, db.saved_findings(seen.value.month), seen_parts.value)
+    adds_parts(earlier, db.saved_findings(turn.month), seen_parts.value)
   }
 
   claim if fails { identical(db, old db) }
 
-  // The proofs of `State.rules` and `State.invariants` need these.
-  claim if succeeds {
-    db.counts.row(seen.value.month) is some(later) and later.turns() > seen.value.number
-  }
-
-  claim if succeeds {
-    later = db.saved_findings(seen.value.month).accepted
-    every at in earlier.accepted.size..later.size {
-      (old db).counts.row(seen.value.month) is some(saved)
-        and (old db).saved_recipe(later[at].recipe_id) is some(recipe)
-        and later[at].name == recipe.name
-        and later[at].is_recipe_changed == recipe.has_changed_during(saved)
-        and finding_rules.is_whole_batches(later[at], recipe.formula)
-    }
-  }
-
-  claim if succeeds and (old db).counts.row(seen.value.month) is some(saved) {
-    later = db.saved_findings(seen.value.month).accepted
-    not findings.explains_once(saved.lines, earlier.accepted)
-      or findings.explains_once(saved.lines, later)
-  }
+  // These only serve the store's proofs.
+  claim if succeeds { decision_proofs.is_past(db, turn) }
+  claim if succeeds { decision_proofs.adds_saved_recipes(old db, db, turn.month) }
+  claim if succeeds { decision_proofs.still_explains_once(old db, db, turn.month) }
 
   month = seen.value.month
   count = count_to_settle(user, db, seen)
-  seen_parts.check_unchanged(as_now_saved(user, db, count, seen_parts.value), out_of_date)
+  seen_parts.check_unchanged(accepting.as_now_saved(user, db, count, seen_parts.value), out_of_date)
   parts = seen_parts.value
   if parts.is_empty() { fail calls.invalid("Accept at least one whole batch.") }
 
   var found = access.findings_for(db, user, month)
   ids = parts.map(_ => tx.new_id())
-  add_parts(edit found, count, ids, parts)
+  accepting.add_parts(edit found, count, ids, parts)
   events = ids.map(id => done_by(user, now, :accepted(id)))
   prove events[0].step is :accepted(_)
   save(edit db, month, count, found, events)
 }
 
-fn as_now_saved(user: User, db: State, count: Count, parts: [Part]) -> List<Part> {
-  claim if succeeds {
-    result.size == parts.size and every at, part in parts {
-      db.saved_recipe(part.glaze.recipe_id) is some(recipe)
-        and identical(result[at], part_of(part.glaze.recipe_id, recipe, count, part.batches))
-    }
-  }
-
-  parts.map(part => {
-    recipe_id = part.glaze.recipe_id
-    part_of(recipe_id, access.recipe(db, user, recipe_id), count, part.batches)
-  })
-}
-
-fn add_parts(edit found: Findings, count: Count, ids: [Text], parts: [Part]) {
-  claim if succeeds { adds_parts(old found, found, parts) }
-  claim if succeeds {
-    every part in parts { not found.is_set_aside(part.glaze.recipe_id) }
-  }
-
-  claim if succeeds and findings.explains_once(count.lines, old found.accepted) {
-    findings.explains_once(count.lines, found.accepted)
-  }
-
-  for at, part in parts {
-    invariant adds_parts(old found, found, parts[..at])
-    invariant every done in parts[..at] { not found.is_set_aside(done.glaze.recipe_id) }
-    invariant if findings.explains_once(count.lines, old found.accepted) {
-      findings.explains_once(count.lines, found.accepted)
-    }
-
-    add_batches(edit found, count, ids[at], part.glaze, part.batches)
-  }
-}
-
-fn add_batches(edit found: Findings, count: Count, id: Str, glaze: Glaze, batches: Int) {
-  if found.is_set_aside(glaze.recipe_id) {
-    fail calls.invalid("{glaze.name} has been set aside as not mixed. Put it back first.")
-  }
-
-  if batches < 1 { fail calls.invalid("Accept at least one whole batch.") }
-  if not found.accept(count.lines, id, glaze, batches) {
-    fail calls.invalid("Not enough powder is missing for that much {glaze.name}.")
-  }
-}
-
 // Puts an accepted batch's ingredients back among the shortages.
 export mutation undo(user: User, edit db: State, now: Now, seen: Seen<Turn>, finding_id: Text) {
-  claim succeeds
-    == (may_settle(user, old db, seen.value)
-      and any finding in (old db).saved_findings(seen.value.month).accepted {
-        finding.id == finding_id
-      })
-
-  // The batch that was named goes, and the others stay as they were.
-  spec earlier = (old db).saved_findings(seen.value.month).accepted
-  claim if succeeds {
-    later = db.saved_findings(seen.value.month).accepted
-    any at in 0..earlier.size {
-      earlier[at].id == finding_id and identical(later[..], (earlier[..at] + earlier[at + 1..])[..])
-    }
-  }
-
-  claim if succeeds { keeps_on_record(old db, db, seen.value.month) }
-  claim if succeeds { keeps_aside(old db, db, seen.value.month) }
+  spec turn = seen.value
+  claim succeeds == (may_settle(user, old db, turn) and has_batch(old db, turn.month, finding_id))
+  claim if succeeds { takes_back_only(old db, db, turn.month, finding_id) }
+  claim if succeeds { keeps_on_record(old db, db, turn.month) }
+  claim if succeeds { keeps_aside(old db, db, turn.month) }
 
   month = seen.value.month
   count = count_to_settle(user, db, seen)
@@ -283,23 +125,10 @@ export mutation set_aside(
   seen: Seen<Turn>,
   seen_glaze: Seen<Glaze>,
 ) {
-  spec earlier = (old db).saved_findings(seen.value.month)
-  spec wanted = seen_glaze.value.recipe_id
-  claim succeeds
-    == (may_settle(user, old db, seen.value)
-      and (old db).counts.row(seen.value.month) is some(saved)
-      and (old db).saved_recipe(wanted) is some(recipe)
-      and seen_glaze.value == glaze_of(wanted, recipe, saved)
-      and (every aside in earlier.set_aside { aside.recipe_id != wanted })
-      and every batch in earlier.accepted { batch.recipe_id != wanted })
-
-  claim if succeeds {
-    later = db.saved_findings(seen.value.month)
-    later.set_aside.last() is some(added)
-      and added.recipe_id == wanted
-      and identical(later.set_aside[..], (earlier.set_aside + [added])[..])
-      and identical(later, Findings { ..earlier, set_aside: later.set_aside })
-  }
+  spec turn = seen.value
+  spec shown = seen_glaze.value
+  claim succeeds == (may_settle(user, old db, turn) and can_be_set_aside(old db, turn.month, shown))
+  claim if succeeds { sets_aside_only(old db, db, turn.month, shown.recipe_id) }
 
   month = seen.value.month
   count = count_to_settle(user, db, seen)
@@ -323,29 +152,10 @@ export mutation put_back(
   seen: Seen<Turn>,
   not_mixed_id: Text,
 ) {
-  spec earlier = (old db).saved_findings(seen.value.month)
-  claim succeeds
-    == (may_settle(user, old db, seen.value)
-      and any aside in earlier.set_aside { aside.id == not_mixed_id })
-
-  // The recipe that was named goes, and the others stay as they were.
-  claim if succeeds {
-    later = db.saved_findings(seen.value.month)
-    any at in 0..earlier.set_aside.size {
-      earlier.set_aside[at].id == not_mixed_id
-        and identical(
-          later.set_aside[..],
-          (earlier.set_aside[..at] + earlier.set_aside[at + 1..])[..],
-        )
-    }
-  }
-
-  claim if succeeds {
-    later = db.saved_findings(seen.value.month)
-    identical(later.accepted, earlier.accepted)
-      and identical(later.withdrawn, earlier.withdrawn)
-      and every aside in later.set_aside { earlier.set_aside.has(aside) }
-  }
+  spec turn = seen.value
+  claim succeeds == (may_settle(user, old db, turn) and has_aside(old db, turn.month, not_mixed_id))
+  claim if succeeds { puts_back_only(old db, db, turn.month, not_mixed_id) }
+  claim if succeeds { settles_nothing_new(old db, db, turn.month) }
 
   month = seen.value.month
   count = count_to_settle(user, db, seen)
@@ -367,27 +177,16 @@ export mutation send_back(
   reason: Note,
   ticked: Set<Text> = Set(),
 ) {
+  spec turn = seen.value
   claim succeeds
-    == (may_decide(user, old db, seen.value)
+    == (may_decide(user, old db, turn)
       and not reason.is_blank()
-      and (old db).counts.row(seen.value.month) is some(saved)
-      and every id in ticked { saved.lines.has(id) })
-
-  // Every weight is kept, and just these powders are to weigh again, whichever were before.
-  claim if succeeds {
-    (old db).counts.row(seen.value.month) is some(earlier)
-      and db.counts.row(seen.value.month) is some(later)
-      and identical(later.entries, earlier.entries)
-      and every id: Text {
-        later.to_weigh_again.get(id)
-          == if ticked.has(id) { earlier.lines.get(id)?.counted } else { none }
-      }
-  }
-
-  claim if succeeds { db.counts.row(seen.value.month)?.status == :returned }
-  claim if succeeds { db.saved_findings(seen.value.month).accepted.is_empty() }
-  claim if succeeds { keeps_on_record(old db, db, seen.value.month) }
-  claim if succeeds { keeps_aside(old db, db, seen.value.month) }
+      and were_handed_in(old db, turn.month, ticked))
+  claim if succeeds { asks_for_only(old db, db, turn.month, ticked) }
+  claim if succeeds { db.counts.row(turn.month)?.status == :returned }
+  claim if succeeds { db.saved_findings(turn.month).accepted.is_empty() }
+  claim if succeeds { keeps_on_record(old db, db, turn.month) }
+  claim if succeeds { keeps_aside(old db, db, turn.month) }
 
   month = seen.value.month
   var count = count_to_decide(user, db, seen)
@@ -438,32 +237,10 @@ export query destinations(user: User, db: State, now: Now, month: Month) -> List
 // Puts a count under the month that it was really for. That settles nothing, so even whoever handed
 // it in may.
 export mutation move(user: User, edit db: State, now: Now, seen: Seen<Turn>, to: Month) -> Month {
-  spec from_month = seen.value.month
-  claim succeeds
-    == (may_decide(user, old db, seen.value)
-      and to != from_month
-      and to <= counts.this_month(now)
-      and every other: Month {
-        if other != from_month and (old db).counts.row(other) is not none { other < to }
-      })
-
-  claim if succeeds {
-    moved = Event { step: :moved(from_month, to), user_id: user.id, at: now }
-    (old db).counts.row(from_month) is some(earlier)
-      and db.counts.row(to) is some(later)
-      and identical(later, Count { ..earlier, history: later.history })
-      and identical(later.history[..], (earlier.history + [moved])[..])
-      and identical(db.saved_findings(to), (old db).saved_findings(from_month))
-      and db.counts.row(from_month) is none
-      and db.findings.row(from_month) is none
-  }
-
-  // Moving a count is no way round the bar on settling one's own.
-  claim if succeeds and (old db).counts.row(from_month) is some(earlier) {
-    every anyone: User, turn: Turn {
-      if turn.month == to and may_settle(anyone, db, turn) { access.is_impartial(anyone, earlier) }
-    }
-  }
+  spec turn = seen.value
+  claim succeeds == (may_decide(user, old db, turn) and is_destination(old db, now, turn.month, to))
+  claim if succeeds { moves_whole(old db, db, turn.month, to, user, now) }
+  claim if succeeds { keeps_bar_on_settling(old db, db, turn.month, to) }
 
   from = seen.value.month
   var count = count_to_decide(user, db, seen)
