@@ -87,25 +87,20 @@ pub fn CountId.owns(self, weight: UnsavedWeight) -> Bool {
 // Whether this browser has typing for a powder that the server doesn't. A draft may be another
 // tab's, or be for a row that hasn't been drawn since a reload.
 pub fn CountId.has_unsaved(self, powder_id: Str) -> Bool {
-  Column.all.any(
-    column => form_state.is_dirty(form_id(powder_id, column))
-      or not drafts_for(self, powder_id, column).is_empty()
-  )
+  Column.all.any(column => form_state.is_dirty(form_id(powder_id, column)))
+    or unsaved_weights.all.any(weight => weight.name.powder_id == powder_id and @owns(weight))
 }
 
 // Saving a weight ends its form's own draft, but one that was typed under another month can't be in
 // that form. One that someone is still working on stays.
 pub fn CountId.discard_mended(self, powder_id: Str, column: Column) {
   if @known_by is :serial { return }
-  for draft in drafts_for(self, powder_id, column) {
-    if draft.status is :restored | :not_saved | :may_be_saved { drafts.discard(draft) }
+  mended = DraftName { serial: none, column, powder_id }
+  for weight in unsaved_weights.all.filter(it => it.name == mended and @owns(it)) {
+    if weight.draft.status is :restored | :not_saved | :may_be_saved {
+      drafts.discard(weight.draft)
+    }
   }
-}
-
-fn drafts_for(count: CountId, powder_id: Str, column: Column) -> List<Summary> {
-  @all
-    .filter(it => it.name.powder_id == powder_id and it.name.column == column and count.owns(it))
-    .map(it => it.draft)
 }
 
 pub fn form_id(powder_id: Str, column: Column) -> HtmlName { "weight-{column.name}-{powder_id}" }
