@@ -1,120 +1,109 @@
 # Glaze Count
 
-A monthly count of a pottery supplier's raw materials, which explains several shortages at once by finding the glaze that someone mixed and forgot to record.
+Glaze Count is a web app for a pottery supplier's monthly count of its raw materials. When several powders are short at once, someone may have mixed a glaze and forgotten to record it. The app finds that glaze.
 
-Storekeepers enter each powder's counted weight beside its book weight, and hand the count in. The app tries every recipe in whole batches, and ranks them by how much of the shortage they explain. A manager accepts batches, and then accepts the rest as losses or returns the count. A closed count gives the corrections to post to the stock book. [NOTES.md](NOTES.md) has the rules.
-
-Recipes share their base powders, so the first suggestion may take powder that went into another glaze. If batches of several recipes together explain more, the best such combination is shown above the suggestions, and one press accepts it. A manager who knows that a glaze wasn't made can set its recipe aside as "Not mixed".
-
-**The search tries at most 100,000 combinations.** If no more than that fit, it finds the best. Otherwise it stops early, and the page says that there may be a better one. What it then offers explains at least as much as accepting the first suggestion again and again would. Accepting a batch or setting a recipe aside leaves fewer to try.
-
-A manager who returns a count ticks the powders to weigh again. Each is marked on the sheet, and the count can't be handed in until a storekeeper has given it a different weight, or pressed "Same weight".
-
-A count shows any powder that was renamed, or whose tolerance was changed, while it was open. It marks any batch whose recipe had been changed since its start. A manager can move a count that was handed in under the wrong month. A powder that has been handed in can't be removed until its count is closed.
-
-**A manager has to post each count's corrections.** The file shows the recipes of the accepted batches, so don't pass it to a storekeeper. If the corrections aren't posted, the same shortage comes back next month, and the same batches can be accepted again. The app can't tell.
+Storekeepers enter each powder's counted weight beside its book weight, and hand the count in. The app suggests whole batches of the recipes that would explain the most, and the best combination of several if that explains more. A manager accepts the batches that were really mixed, and then closes the count or returns it to be weighed again. A closed count gives a file of corrections for the stock book, which is kept elsewhere. [NOTES.md](NOTES.md) has the detailed rules.
 
 ![A manager's review, with a combination of three recipes above the suggestions](docs/review.png)
 
-## Starting it
-It's written in Stet. Its tests and `stet run --watch` need Node 22.15 or later.
+## Making your first count
+The app is written in Stet. Start it from this folder:
 
     ADMIN_EMAIL=you@example.com ADMIN_PASSWORD=choose-a-password stet run
 
-1. Sign in at http://127.0.0.1:8080, and press **Load a sample**.
-2. Under **People**, invite a storekeeper, since managers can't enter weights. The mail is printed in the terminal. Open its link in a private window.
-3. As the storekeeper, start a count, paste in [docs/sample-count.txt](docs/sample-count.txt), and hand it in.
-4. Review it as yourself. It hides two batches of Tenmoku and one of Floating Blue.
+1. Sign in at http://127.0.0.1:8080 with that address and password, and press **Load a sample**. It adds 14 powders and 7 recipes.
+2. Under **People**, invite a storekeeper, since managers can't enter weights. The mail is printed in the terminal. Open its link in a private window, choose a password, and sign in.
+3. As the storekeeper, press **Start the count** and then **Paste weights**. Paste in the text of [docs/sample-count.txt](docs/sample-count.txt), and press **Fill in 14 powders**. Then press **Hand in the count** and **Hand it in**.
+4. In your own window, go to **Counts** and press **Review the count**. It's 86.092 kg short. The best combination is 1 batch of Floating Blue and 2 of Tenmoku, which explains 79.6 kg. That leaves Ball clay 6 kg short and Talc 1.2 kg over.
+5. Press **Accept the combination**, and then **Accept the rest as losses**. The dialog asks "Accept 6.492 kg as losses?" and says "A surplus of 1.6 kg is accepted too." Press **Close the count**.
+6. Press **Download the corrections**. You get a CSV file of 23 corrections, which include these:
 
-Admins give out roles, and can demote or disable each other.
+| Powder | Reason | Change (kg) |
+|-|-|-:|
+| Nepheline syenite | 1 batch of Floating Blue | -11.800 |
+| Potash feldspar | 2 batches of Tenmoku | -22.500 |
+| Ball clay | Loss | -6.000 |
+| Talc | Surplus | 1.200 |
+
+Each powder's lines add up to its counted weight less its book weight.
+
+## Warnings and limits
+- **A manager has to post each count's corrections to the stock book.** Otherwise the same shortage comes back next month, and the same batches can be accepted again. The app can't tell.
+- **Don't pass the corrections file to a storekeeper.** It shows recipes, and whoever knows one could make a theft look like a forgotten batch.
+- **The search tries at most 100,000 combinations.** If more than that fit, it stops early, and the page says that there may be a better one. Accepting a batch, or setting a recipe aside as "Not mixed", leaves fewer to try.
+- **A mistyped weight stops the hand-in only in its own browser.** The server can't see it, so it doesn't stop a colleague or another device.
+- **Admins can demote or disable each other.**
+- **On a count that was started before counts were numbered, a device knows an unsaved weight only by the month that it was typed under.** So one that's left over from a discarded unnumbered count of the same month is mistaken for this count's. It gets a notice, and stops its storekeeper's hand-in until they mend or discard it, but it's never saved by itself.
 
 ## What's proved
-`stet prove --thorough` proves these, for calls that return. They're all about the server. That the page shows what it's sent, and sends back what it showed, is only tested.
+`stet prove --thorough` proves the following about the server, for calls that return. Batches *fit* if they use no more of any powder than what's left of its shortage, plus its tolerance.
 
-### What a manager is shown
-These are in src/reviews.stet, against share/matching_rules.stet and src/combination_rules.stet. Batches *fit* if they use no more of any powder than what's left of its shortage, plus its tolerance.
-- Every manager gets a review of any count that exists, and nobody else does. Its shortages come from the saved weights, less the accepted batches.
-- Each suggestion is whole batches of a saved recipe, and fits.
-- The weight that it explains is exact. No number of batches that fits explains more, and any smaller number explains less.
-- While a count is in review, a recipe is suggested, once, if a batch of it fits and one of its powders is missing, unless it's set aside. One that's set aside is never suggested. A count that isn't in review has no suggestion or combination.
-- The suggestion that explains most comes first, and of two that explain the same, the one that uses less tolerance. That any other tie goes by name is only tested.
-- A suggestion, or a recipe in a combination, says "Recipe changed during this count" just when that recipe was added, or given other powders or weights, after the count was started.
-- A combination is whole batches of saved recipes that aren't set aside. The weight that it explains is exact, and is more than the first suggestion's.
-- A combination fits. That's checked on every call, and that the search never fails the check is only tested.
-- Unless the review says that the search stopped early, no combination that fits explains more than the first thing that it offers, leaving out recipes that are set aside. When it stops early, what it has found by then, and how ties are settled are only tested.
+**What a manager is shown** is proved in src/reviews.stet.
+- Every manager gets a review of any count, and nobody else does. Its shortages are the saved ones, less the accepted batches.
+- While a count is in review, a recipe is suggested just if a batch of it fits, one of its powders is missing, and it isn't set aside. It's suggested once, with the fewest whole batches that fit and explain the most, and with the exact weight that they explain.
+- The suggestion that explains the most comes first. Of two that explain the same, the one that uses less tolerance does.
+- A combination is whole batches of recipes that aren't set aside. Its weight is exact, and is more than the first suggestion's. That it fits is checked on every call.
+- Unless the search stopped early, no combination of those recipes that fits explains more than the first thing that's offered.
+- A recipe has the warning "Recipe changed during this count" just if it was added, or given other powders or weights, after the count was started.
 
-### A manager's decisions
-These are in src/decisions.stet, and are about a count that's in review.
+**A manager's decisions** are proved in src/decisions.stet.
 - A decision is refused if its screen has missed another decision or a hand-in, or shows another count that had the same month.
-- From an up-to-date screen, any manager can return the count or move it. Only one who never handed it in can accept or take back batches, set a recipe aside or put it back, or close the count.
-- Such a manager can accept any number of a suggestion's batches, up to what's suggested and no more. That's refused if the recipe's weights, or its "Recipe changed" warning, aren't as they were shown.
-- Accepting a suggestion saves exactly those batches, with the warning if it had one, and takes exactly their ingredients off the shortages. Earlier batches stay.
-- A combination is accepted whole or not at all. Each of its recipes becomes a batch, with the name, number, weights and warning that were shown, in the order shown.
-- A combination is refused if one of its recipes has since been removed, set aside or edited. That every edit is noticed, even one that was changed back, is only tested. So is that a combination that's offered can be accepted, and that its recipes are in order of name.
-- Any accepted batch can be taken back, which removes that one and no other. Closing a count keeps them all. A batch that's taken back, or whose count is returned, stays on record with its warning.
-- A recipe can be set aside if it's as it was shown and has no accepted batch, and can be put back. That changes no batch and no other recipe. It stays aside when batches are accepted or taken back, and when the count is returned, moved or closed.
-- A return needs a reason, and may tick any of the count's powders. It keeps every weight, and marks just the ticked powders "Weigh again". Which ones start ticked, and that the history names them, are only tested.
-- A count can be moved to any other month that has begun and is later than every other count's, and to no other. When a month begins is only tested.
-- A moved count keeps its weights, stage, batches and history, and the history gains a line with who, when and both months. The month that it left has no count, and whoever handed it in still can't accept or close anything on it.
+- Any manager can return or move a count that's in review. One who never handed it in can also accept or take back batches, set recipes aside or put them back, and close it.
+- Such a manager can accept up to the suggested number of batches, and no more. Exactly those batches are saved, with any warning, and their ingredients come off the shortages.
+- A combination is accepted whole and as it was shown, or not at all. Nothing is accepted from a recipe that's set aside, or that no longer is as it was shown.
+- Taking a batch back removes just that one, and closing a count keeps them all. A batch that's taken back stays on record, and so does one whose count is returned.
+- Setting a recipe aside or putting it back changes no batch and no other recipe. No other decision on the count changes which are set aside.
+- A return needs a reason. It keeps every weight, and asks for just the chosen powders to be weighed again.
+- A count can be moved just to another month that has begun and is later than every other count's. It keeps everything else, and its history says who moved it.
 
-### Weighing, and weighing again
-These are in src/weighing.stet.
-- A typed or pasted weight changes no count but the one whose month and number it was sent with. That the page sends those of the sheet it was typed on is only tested.
-- When typed or pasted weights are saved, a powder's "Weigh again" mark goes just if it now has a counted weight that differs from the one handed in. No mark comes back.
-- "Same weight" is accepted just from a storekeeper whose screen shows that count's latest return, for a powder that's still listed and whose counted weight is the one being confirmed. It clears that mark, and changes nothing else on the count.
+**Weighing** is proved in src/weighing.stet.
+- A typed or pasted weight changes no count but the one that it was sent for.
+- When weights are saved, a powder is no longer to weigh again just if its counted weight now differs from the one that was handed in.
+- "Same weight" is accepted just from a storekeeper who sees the latest return and a listed powder's present weight. That powder is then no longer to weigh again, and nothing else on the count changes.
 
-The proofs don't say that a typed or pasted weight is accepted, or is saved as it was given.
+**Every change that the server saves** keeps the rules in src/state.stet, which are also checked as it's made.
+- No missing powder is explained twice. Together, a count's accepted batches use no more of a powder than its shortage plus its tolerance, and a returned count has none.
+- What's accepted is whole batches of a recipe that's saved at the time, with the right warning. No recipe comes to be both set aside and accepted on one count.
+- Only one count is open at a time, and each new one gets a number of its own.
+- A count is handed in with just the listed powders and their saved weights, and with none of them left to weigh again.
+- What was handed in stays until it's returned, and a closed count never changes. A count that has been handed in can't be discarded.
+- A powder isn't removed while it has a weight on the open count, or has been on any hand-in of it.
+- Unless a count is discarded, its history is only added to. It has every decision, every hand-in with who made it, and every rename or change of tolerance while the count was open.
+- Only a manager changes powders or recipes, or decides on a count. A manager never changes or confirms a weight, and no account settles a count that it ever handed in.
 
-### Every change that the server can save
-These are in src/state.stet, and are also checked as each change is made.
-- No missing powder is explained twice: together, a count's accepted batches use no more of a powder than its shortage plus its tolerance. A returned count has no accepted batches.
-- What's newly accepted is a whole number of batches, at least one, of a recipe that's saved at the time, with exactly its weights. It has the "Recipe changed" warning just when that recipe was changed after the count was started.
-- No change leaves a recipe both set aside and with an accepted batch on the same count, if it wasn't so already.
-- Adding a recipe, or giving it other powders or weights, counts as a change for that warning. No other edit sets or clears it.
-- Each new count gets a number that no earlier one has had, and keeps it, so two counts of one month can be told apart. Counts from before there were numbers all have 0.
-- Only one count is open at a time.
-- A change of tolerance while a count is open adds a line to its history, with the manager, the powder's name and both tolerances. A rename adds one with the manager and both names, before any for the tolerance. The lines' times, that they put no review out of date, and that no other edit adds one are only tested.
-- A powder that has a weight on the open count isn't removed. Nor is one that has been on any hand-in of that count, even if its weights have since been emptied. For a count that an earlier release returned, knowing which those were is only tested. So is that any other powder can be removed.
-- A count is handed in with every listed powder and no others. Each has its two saved weights, its name and its tolerance.
-- A count isn't handed in while a powder that's still listed is marked "Weigh again". A manager changes those marks only by returning a count that's in review, and so can't confirm a weight.
-- What was handed in stays as it is until it's returned, and a closed count never changes. A history is only added to, unless its count is discarded before the hand-in. A move changes none of that.
-- A count is only returned from review, and can never be discarded once it has been handed in.
-- Every decision adds to the history, and a hand-in's line there names whoever handed it in. That a decision's line names the right manager is only tested.
-- Only a manager changes powders or recipes, or decides on a count. A manager never changes a count's weights.
-- Nobody accepts a batch or the losses, or sets a recipe aside or puts one back, on a count that they ever handed in. That goes by account, and says nothing of who typed the weights.
+Those rules cover this build's changes, and take the store's word for what it saves. Data from an earlier release is checked when the server starts, but only against the first of them.
 
-These cover this build's changes, and take the store's word for what it saves. Data from an earlier release is checked when the server starts, but only against the first rule. The rules that speak of an open count rely on an index to find it, and that the index misses none is only tested.
-
-### What a storekeeper can learn
-These are in src/privacy.stet and src/access.stet.
+**What a storekeeper can learn** is proved in src/privacy.stet and src/access.stet.
 - Only a manager's call, or the checks on each change, can read a saved recipe or batch.
-- Whatever recipes and batches are saved or set aside, a storekeeper gets the same reply or refusal when they ask about counts, powders, recipes or their own account. Starting, weighing, pasting, confirming, discarding and handing in give the same answer too, and save the same count.
-- Accepting a batch, setting a recipe aside or undoing either also adds to the count's history. That makes no difference to the sheet, the history or the count's summary that a storekeeper sees. That it makes none to their other calls is only tested.
+- Whatever recipes and batches are saved, a storekeeper gets the same answers to the calls that privacy.stet lists, and saves the same count.
+- The history's lines about batches, and about recipes that are set aside, make no difference to the sheet, history or summary that a storekeeper sees.
 
-These cover the calls that privacy.stet lists. They say nothing of timing, or of what a manager gives away in a note or a return's ticks, which everyone sees. That a manager's call doesn't copy a secret to where a storekeeper can read it is only tested. So is that a storekeeper's open page is sent nothing when a batch or a combination is accepted, or a recipe is saved or set aside.
+That says nothing of timing, or of what a manager gives away by a note or by choosing powders to weigh again.
 
 ## What's only tested
-`stet test --thorough --scripts` runs the tests.
-- That a storekeeper can't tell, by any export, that a recipe was added or changed, that a recipe was set aside or put back, that a batch or a combination was accepted, that a batch was taken back, or that a returned or moved count had one. A test fails if a new export is left out.
-- That the search finishes when at most 100,000 combinations fit, settles ties as NOTES.md says, and on stopping early is no worse than the suggestions and has no needless batch. It's compared with a slow model.
-- That the server answers a review of 500 recipes within two seconds (test/large_reviews.mjs). The page was timed by hand, and opened within a second with up to 15 powders in each recipe, and in about two with 41. It draws the first twelve suggestions at once, and with 500 the rest follow over a few seconds.
-- That a count with no marks left can be handed in, that a refusal names a marked powder, and that a return of 505 powders works (test/large_reviews.mjs).
-- That an edit of a weight during its save gets a notice at once, and that a weight which was left off a count, or whose count was discarded, gets one too. These were tried in Chromium, and in no other real browser.
-- That counts which an earlier release left open work as NOTES.md says.
-- People acting at once, lost replies, crashes and restarts.
-- The wording of a history's lines, and that a manager's history and page show each mark.
-- Which months can be counted or are offered for a move, that a weight is saved as it was typed, and that a complete count can be handed in.
-- Refusing a hand-in, a paste or an edit from an out-of-date screen.
-- Signing in, invitations, and who may call what, apart from the above.
-- Everything on the page, including its totals, the powders that a combination leaves outside their tolerance, pasting, the corrections file and the twelve-count summary, and that a mistyped weight stops the hand-in. The server can't see such a weight, so it doesn't stop a colleague, or another device.
+`stet test --thorough --scripts` runs the tests, which need Node 22.15 or later. Nothing in this list is proved.
+- **The page** shows what it's sent, and sends back what it showed. Its totals, the corrections file and the summary of past counts are right, and pasting and unsaved weights work as NOTES.md says. Chromium is the only real browser that was tried.
+- **The search** never fails its own check, stops early only past its limit, and is then no worse than the suggestions. It's compared with a slow model, which also covers its ties. Any last tie between suggestions goes by name, and a combination's recipes are in order of name.
+- **The server is fast enough** to answer a review of 500 recipes within two seconds, and it can return a count of 505 powders (test/large_reviews.mjs). Timed by hand, the page opened such a review within a second with 15 powders in each recipe, and in about two with 41.
+- **Good input is accepted.** A weight is saved as it was given, a complete count can be handed in, a combination that's offered can be accepted, and a powder that nothing keeps can be removed.
+- **Other out-of-date screens are refused.** That covers a hand-in, a paste, an edit, and a combination whose recipe was edited and changed back.
+- **The right months** can be counted or are offered for a move, from the time that each begins.
+- **The history** has the right words and times, and no needless lines. It names the manager who made each decision, and the powders that a return asked for. A rename or a new tolerance puts no review out of date.
+- **No other call gives a secret away.** No export lets a storekeeper tell that a recipe or a batch was touched, no manager's call copies one to where they can read it, and their open page is sent nothing when one changes.
+- **The open count is always found,** which several proved rules rely on. A count that an earlier release left open still works, and keeps the powders that were handed in on it.
+- **Signing in and invitations work,** and the remaining calls are refused to those who may not make them.
+- **Saved data stays right** when people act at once, replies are lost, or the server crashes or restarts.
 
 ## The code
-- share/matching.stet tries recipes against shortages. Start there. matching_rules.stet says what its answers have to be.
-- src/combination_search.stet finds the best combination, by counting through them in trials.stet. combination_rules.stet says what its answer has to be, and trial_proofs.stet why it is.
-- src/ is the server. state.stet has what's saved and its rules, access.stet says who may do what, weighing.stet is the storekeepers' side, and reviews.stet and decisions.stet are the managers'.
+- share/matching.stet tries recipes against shortages, and is the place to start. src/combination_search.stet finds the best combination.
+- src/ is the server. state.stet has what's saved and lists its rules, and access.stet says who may do what. weighing.stet is the storekeepers' side, and reviews.stet and decisions.stet are the managers'.
 - site/ is the page, which starts in site/src/app.stet.
 
-The page uses Stet's look, data table, dialogs, menus, toasts and combobox. It leaves out the data table's `grid`, since storekeepers count on phones, where a plain field with a number pad is easier than a cell cursor, and since pasting by position could put a weight on the wrong powder. It leaves out tabs and tooltips so that a whole review shows on one page, which can be printed. It leaves out a loop's `row_height` for the suggestions, since that doesn't work in a grid. A return's powders are plain tick boxes, and not a `MultiSelect` or a data table's selection, so that every powder shows without a search and the form sends the ticks itself.
+The page uses Stet's look, data table, dialogs, menus, toasts and combobox. It leaves out these parts:
+- The data table's `grid` is harder on a phone than a plain field, and pasting by position could put a weight on the wrong powder.
+- Tabs and tooltips would hide parts of a review, which has to print as one page.
+- A loop's `row_height` doesn't work in the grid of suggestions. A review draws the first twelve at once, and the rest follow.
+- A `MultiSelect` or a table's selection would suit a return less than plain tick boxes, which show every powder without a search, and which the form sends itself.
 
 ## Putting it online
 Stet's pages are experimental, and `stet doc KNOWN.pages` lists their known bugs.
@@ -126,6 +115,4 @@ For a hosting service, run `stet release --verify --target x86_64-linux-gnu` and
 - ADMIN_EMAIL and ADMIN_PASSWORD add an admin. Use an address that's yours, since its mail can reset the password. If no admin can sign in, a new address adds another.
 - SMTP is the mail relay's HOST:PORT, and SMTP_LOGIN is user:password@HOST if it needs a login. MAIL_FROM is the sender's address, and SITE_URL is where a mail's links lead.
 
-Data from an earlier release opens as it is. Once this one has saved a recipe or a count, going back needs a backup. A page that was open during the upgrade can't save a weight until it's reloaded.
-
-**On a count that was started before counts were numbered, a device knows an unsaved weight only by the month of the page where it was typed.** It takes the weight to be for the unnumbered count that has, or has had, that month. So one that's left over from a discarded unnumbered count of the same month is mistaken for that count's. It gets a notice there, and stops its storekeeper's hand-in until they mend or discard it, but it's never saved by itself.
+Data from an earlier release opens as it is. Back it up before an upgrade, since an older release may not open it once this one has saved a recipe or a count. A page that was open during an upgrade may have to be reloaded before it can save a weight.
