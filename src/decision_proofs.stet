@@ -1,6 +1,5 @@
 // What the proofs of `State.rules` and `State.invariants` need to know about accepting batches.
-// None of it is a rule of its own, so a reader of decisions.stet can skip the claims that name this
-// file.
+// None of it is a rule of its own, so a reader can skip the claims that name this file.
 import ./finding_rules
 import ./findings
 import ./reviews { Turn }

@@ -4,7 +4,7 @@ import server/scenarios { wait }
 import ../share/weights { Kg, Weight }
 import ./helpers { Works, march, open_works }
 import ./main { play }
-import ./page_helpers { clay_field, march_address, notices }
+import ./page_helpers { clay_field, march_address }
 
 with scenarios, test_tabs
 
@@ -30,14 +30,14 @@ test "a Backspace during a save gets a notice at once, which outlasts the next s
     tab = open_sheet(open_works())
     begin_saving(tab, "45")
     tab.press("backspace")
-    notices = missed(tab)
-    expect notices.size == 1 and notices[0].contains(clay_field)
+    at_once = missed(tab)
+    expect at_once.size == 1 and at_once[0].contains(clay_field)
 
     wait(800ms)
     tab.press("6")
     tab.press("tab")
     wait(1m)
-    expect missed(tab) == notices
+    expect missed(tab) == at_once
   })
 }
 

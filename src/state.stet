@@ -109,9 +109,8 @@ pub State is saved_state.Stored {
   staff_role = Role.manager.rank()  // The lowest rank for an export that takes `Staff`.
 
   // This runs after every change, whichever mutation, job or sign-up made it. If a rule is broken,
-  // nothing is saved. To add a rule, copy one of these, and test it in state.tests. In the closures
-  // of the four files of rules, `was` is none for a new row, and `now` is none for one that has
-  // gone.
+  // nothing is saved. To add a rule, copy one of these, and test it in state.tests. In the checks
+  // that these call, `was` is none for a new row, and `now` is none for one that has gone.
   fn rules(before: State, after: State, edit tx: saved_state.Tx) {
     // A new table won't compile until it's listed here, so that it doesn't go without rules.
     State { names: _, powders: _, recipes: _, counts: _, findings: _, counts_started: _ } = after

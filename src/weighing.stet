@@ -12,8 +12,7 @@ import ./state { State }
 
 pub type Column = book | counted
 
-// A powder is no longer to weigh again just if it's now counted at another weight than was handed
-// in.
+// A powder is no longer to weigh again just if its counted weight isn't the one that was handed in.
 spec fn strikes_off_new_weights(before: State, after: State, month: Month) -> Bool {
   before.counts.row(month) is some(earlier)
     and after.counts.row(month) is some(later)
