@@ -210,6 +210,10 @@ export mutation send_back(
   count.lines = Map()
   count.to_weigh_again = Map()
   for id, line in to_weigh_again { count.to_weigh_again[id] = line.counted }
+  prove every id: Text {
+    count.to_weigh_again.get(id) == to_weigh_again.get(id)?.counted
+  }
+
   event = Event { ..done_by(user, now, :returned), note: reason, ticked: names }
   save(edit db, month, count, found, [event])
 }
